@@ -1,0 +1,41 @@
+# Notes
+
+## Open questions about the spec
+- **Does "the same number of postponements" mean that a past flight got this far, or that it
+  stopped here?** We take it as "got this far". A delay on its second postponement is compared with
+  every finished flight that had a second one, even if a third followed. Leaving those out would
+  hide the very delays that kept growing. The screen gives the narrower count too.
+- **Which reason counts when the airline changes its story?** The one given at that postponement. A
+  second postponement for crew is compared with other second postponements for crew.
+- **What are spare minutes counted from?** The latest promised departure. A past flight is measured
+  from what it was promised at the same postponement, and one that left on the last spare minute
+  was in time.
+- **Which duplicates does a supervisor merge?** Both kinds: two reasons that mean the same, and two
+  delays that are one flight, as with a codeshare.
+- **What if the airline brings a time forward?** That isn't a postponement, so it adds no step. The
+  agent corrects the latest step instead.
+
+## Rules that always hold
+Who may do what:
+- A visitor sees nothing of the desk's, and nobody joins without an invitation.
+- An agent sees every delay and traveler. They log and correct live delays, finish them, and add
+  and remove travelers.
+- Only a supervisor adds, renames, retires or merges reasons, and merges or deletes delays.
+- A finished delay is only changed by a supervisor, except that whoever finished it may reopen it
+  within an hour.
+- An admin is a supervisor who also gives out roles.
+
+The log:
+- Two agents who log the same announcement create one step, even if they save at once.
+- A flight has one delay, however many agents open it.
+- Each step promises a later time than the step before it, and than the schedule.
+- Merging two delays loses no announcement, traveler or outcome.
+- Nobody records a departure that hasn't happened yet.
+- What a delay's history says is never rewritten.
+
+The counts:
+- Only finished delays serve as comparisons.
+- Each of them counts once.
+- A canceled flight always counts as missing the traveler's deadline.
+
+## Other rules that a user would notice
