@@ -1,0 +1,30 @@
+// Small views that several screens use.
+import icons { Icon }
+import widgets/dialog
+import widgets/menus
+
+pub view ReasonBadge(name: Str, hue: Int) {
+  <span class="badge reason hue-{hue}">{name}</span>
+}
+
+pub view TitledDialog(title: Str, on.close, children: view()) {
+  <dialog.Dialog class="titled" aria-label={title} on.close={on.close()}>
+    <h2>{title}</h2>
+    children()
+  </dialog.Dialog>
+}
+
+// The buttons at the foot of a dialog's form.
+pub view FormButtons(submit: Str, on.cancel) {
+  <footer>
+    <button type="button" on.click={on.cancel()}>"Close"</button>
+    <button class="primary">{submit}</button>
+  </footer>
+}
+
+pub view MoreMenu(name: Str, children: view()) {
+  <menus.Menu class="ghost icon" aria-label={name}>
+    view label() { <Icon name={icons.ellipsis}/> }
+    children()
+  </menus.Menu>
+}

@@ -1,0 +1,79 @@
+// The list of reasons, which supervisors keep and agents choose from.
+import calls { Edit }
+import fields
+import unicode
+import server/backend { Staff, Tx, User }
+import ./access
+import ./model/reason { Hue, Reason, Wording }
+import ./state { State }
+
+pub data ListedReason { key id: Text, wording: Wording, hue: Hue, is_retired: Bool }
+
+pub ListedReason is fields.Fields
+
+fn listed(db: State) -> List<ListedReason> {
+  rows = db.reasons.all().to_list().map(((id, reason)) => ListedReason {
+    id,
+    wording: reason.wording,
+    hue: reason.hue,
+    is_retired: reason.is_retired,
+  })
+
+  rows.sorted_by(row => unicode.name_key(row.wording.name))
+}
+
+export query list(_: Staff, db: State) -> List<ListedReason> { listed(db) }
+
+// The reasons that a new step may be given.
+export query choices(_: User, db: State) -> List<ListedReason> {
+  listed(db).filter(reason => not reason.is_retired)
+}
+
+export mutation add(_: Staff, edit db: State, edit tx: Tx, wording: Wording) -> Text {
+  id = tx.new_id()
+  check_name_is_free(db, wording.name, id)
+  insert(edit db, id, wording)
+  id
+}
+
+const usual: List<Wording> = [
+  Wording { name: "Air traffic control", hint: "Ground stops, flow control and lost slots" },
+  Wording { name: "Crew", hint: "Waiting for a crew, or one that has run out of hours" },
+  Wording { name: "Ground handling", hint: "Fuel, bags, catering, cleaning or a gate" },
+  Wording { name: "Late aircraft", hint: "The plane hasn't arrived from its last flight" },
+  Wording { name: "Maintenance", hint: "A fault, an inspection or a change of plane" },
+  Wording { name: "Weather", hint: "Storms, fog, wind or de-icing, at either end" },
+]
+
+// Gives a new desk a list to start from.
+export mutation add_usual(_: Staff, edit db: State, edit tx: Tx) {
+  for wording in usual {
+    if id_named(db, wording.name) is none { insert(edit db, tx.new_id(), wording) }
+  }
+}
+
+export mutation reword(_: Staff, edit db: State, id: Text, change: Edit<Wording>) -> Wording {
+  reason = access.reason(db, id)
+  wording = change.over(reason.wording)
+  check_name_is_free(db, wording.name, id)
+  db.reasons.put(id, Reason { ..reason, wording })
+  wording
+}
+
+export mutation set_retired(_: Staff, edit db: State, id: Text, is_retired: Bool) {
+  db.reasons.put(id, Reason { ..access.reason(db, id), is_retired })
+}
+
+fn insert(edit db: State, id: Str, wording: Wording) {
+  db.reasons.insert(id, Reason { wording, hue: db.reasons.size() % 6 + 1 })
+}
+
+fn id_named(db: State, name: Str) -> Text? {
+  db.reasons.find(it => it.name, unicode.name_key(name)).map(found => copy found.0)
+}
+
+fn check_name_is_free(db: State, name: Str, own_id: Str) {
+  if id_named(db, name) is some(id) and id != own_id {
+    fail calls.invalid("There's already a reason with that name.", field: "name")
+  }
+}
