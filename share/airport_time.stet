@@ -1,0 +1,113 @@
+// Airlines announce times by the departure airport's clock, so that's how agents type and read
+// them, wherever they sit. They're saved as instants, so that a delay across midnight or a change
+// of the clocks has its true length.
+import time
+import tzdata
+import zone
+
+// An instant, in whole minutes since 1970 began in UTC. The range covers every `time.Date`.
+pub type Minute = Int where -(1 << 33) <= it <= 1 << 33
+
+pub const hour = 60
+pub const day = 24 * hour
+
+pub fn minute_of(moment: Moment) -> Minute { moment.seconds().floor_div(60) }
+
+fn moment_of(minute: Int) -> Moment { Moment.from_seconds(minute * 60) }
+
+// Reads a time as agents write it: 23:15, 2315, 11:15 pm or a reservation system's 1115P.
+pub fn parse_clock(typed: Str) -> time.TimeOfDay? {
+  text = typed.lower_ascii().replace(" ", "")
+  if (text.strip_suffix("am") else text.strip_suffix("a")) is some(digits) {
+    return parse_twelve_hour(digits, 0)
+  }
+
+  if (text.strip_suffix("pm") else text.strip_suffix("p")) is some(digits) {
+    return parse_twelve_hour(digits, 12)
+  }
+
+  parse_digits(text)
+}
+
+fn parse_twelve_hour(digits: Str, first_hour: Int) -> time.TimeOfDay? {
+  read = try parse_digits(digits)
+  if not (1 <= read.hour <= 12) { return none }
+  time.TimeOfDay.of(first_hour + read.hour % 12, read.minute, 0)
+}
+
+fn parse_digits(text: Str) -> time.TimeOfDay? {
+  (hours, minutes) = text.cut(':')
+  if minutes is some(pair) and pair.size != 2 { return none }
+  digits = "{hours}{minutes else ""}"
+  if not (3 <= digits.size <= 4) { return none }
+  number = try digits.parse_digits(10)
+  time.TimeOfDay.of(number / 100, number % 100, 0)
+}
+
+pub type ClockText = Text
+  where parse_clock(it) is not none, "Enter a time such as 23:15, 2315 or 11:15p."
+
+// What an airport's clock and calendar show. On the night when the clocks go back, they show the
+// same hour twice, and `is_repeat` means the second time.
+pub data WallTime { date: time.Date, time: ClockText, is_repeat: Bool = false }
+
+pub type ZoneName = Text
+  where tzdata.load(it) is not none, "Choose a time zone, such as America/Chicago."
+
+pub type AirportClock { rules: zone.Zone }
+
+pub fn AirportClock.new(name: ZoneName) -> AirportClock {
+  AirportClock { rules: tzdata.load(name) else panic("a ZoneName is in the database") }
+}
+
+// Returns none for a time that the clocks skip when they go forward.
+pub fn AirportClock.minute_at(self, wall: WallTime) -> Minute? {
+  match @rules.to_moment(zone.LocalTime { date: wall.date, time: try parse_clock(wall.time) }) {
+    :unique(moment) => minute_of(moment)
+    :ambiguous(first, second) => minute_of(if wall.is_repeat { second } else { first })
+    :skipped(_, _) => none
+  }
+}
+
+pub fn AirportClock.wall_time(self, minute: Int) -> WallTime {
+  first = WallTime { date: @date(minute), time: @time_text(minute) }
+  WallTime { ..first, is_repeat: @minute_at(first) != minute }
+}
+
+pub fn AirportClock.shows_twice(self, wall: WallTime) -> Bool {
+  @minute_at(WallTime { ..wall, is_repeat: false })
+    != @minute_at(WallTime { ..wall, is_repeat: true })
+}
+
+// The date on which the clock next shows this time, from the minute `from` on.
+pub fn AirportClock.next_date_showing(self, shown: time.TimeOfDay, from: Int) -> time.Date {
+  start = @rules.to_local(moment_of(from))
+  if shown < start.time { start.date.plus_days(1) else start.date } else { start.date }
+}
+
+pub fn AirportClock.date(self, minute: Int) -> time.Date { @rules.to_local(moment_of(minute)).date }
+
+// As in 23:15.
+pub fn AirportClock.time_text(self, minute: Int) -> Text {
+  @rules.format("%H:%M", moment_of(minute))
+}
+
+// As in Mon 1 Mar.
+pub fn AirportClock.day_text(self, minute: Int) -> Text {
+  @rules.format("%a %-d %b", moment_of(minute))
+}
+
+// As in CST.
+pub fn AirportClock.zone_text(self, minute: Int) -> Text { @rules.format("%Z", moment_of(minute)) }
+
+// As in 45 min, 2 h or 2 h 05.
+pub fn span_text(minutes: Int) -> Text {
+  if minutes < hour { return "{minutes} min" }
+  if minutes % hour == 0 { return "{minutes / hour} h" }
+  "{minutes / hour} h {(minutes % hour).zero_pad(2)}"
+}
+
+// As in +45 min or −5 min.
+pub fn slip_text(minutes: Int) -> Text {
+  if minutes < 0 { "−{span_text(-minutes)}" } else { "+{span_text(minutes)}" }
+}

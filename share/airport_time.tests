@@ -1,0 +1,48 @@
+fn wall(date: Str, shown: ClockText, is_repeat: Bool = false) -> WallTime {
+  WallTime { date: time.Date.parse(date) else panic("not a date"), time: shown, is_repeat }
+}
+
+fn chicago_minutes(from: WallTime, to: WallTime) -> Int? {
+  clock = AirportClock("America/Chicago")
+  (try clock.minute_at(to)) - (try clock.minute_at(from))
+}
+
+test "a time is read however agents write it" {
+  expect parse_clock(each("23:15", "2315", "11:15 pm", "1115P", " 23:15 "))
+    == time.TimeOfDay.of(23, 15, 0)
+  expect parse_clock(each("0:05", "005", "0005", "12:05am", "1205A")) == time.TimeOfDay.of(0, 5, 0)
+  expect parse_clock("12:30p") == time.TimeOfDay.of(12, 30, 0)
+}
+
+test "what could be a slip of the finger isn't read as a time" {
+  expect parse_clock(
+    each("", "23", "24:00", "23:60", "23:1", "2:315", "13:00p", "0:30a", "-115", ":15")
+  ) is none
+}
+
+test "a delay has its true length across midnight and a change of the clocks" {
+  expect chicago_minutes(wall("2027-02-28", "23:40"), wall("2027-03-01", "00:25")) == 45
+  expect chicago_minutes(wall("2027-03-14", "01:45"), wall("2027-03-14", "03:15")) == 30
+  expect chicago_minutes(wall("2027-03-14", "01:45"), wall("2027-03-14", "02:15")) is none
+  expect chicago_minutes(wall("2027-11-07", "01:45"), wall("2027-11-07", "01:15", is_repeat: true))
+    == 30
+}
+
+test "every minute of the night when the clocks go back reads back as itself" {
+  clock = AirportClock("America/Chicago")
+  midnight = clock.minute_at(wall("2027-11-07", "00:00")) else panic("midnight isn't skipped")
+  for minute in midnight..midnight + 4 * hour {
+    expect clock.minute_at(clock.wall_time(minute)) == minute
+    expect clock.shows_twice(clock.wall_time(minute)) == (hour <= minute - midnight < 3 * hour)
+  }
+}
+
+test "a time just after midnight falls on the next day" {
+  clock = AirportClock("America/Chicago")
+  evening = clock.minute_at(wall("2027-02-28", "22:00")) else panic("that isn't skipped")
+  (typed, date) = each(("22:00", "2027-02-28"), ("23:59", "2027-02-28"), ("00:10", "2027-03-01"))
+  expect "{clock.next_date_showing(parse_clock(typed) else panic("not a time"), evening)}" == date
+}
+
+expect [0, 59, 60, 125].map(span_text) == ["0 min", "59 min", "1 h", "2 h 05"]
+expect [-5, 0, 90].map(slip_text) == ["−5 min", "+0 min", "+1 h 30"]
