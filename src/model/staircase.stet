@@ -1,0 +1,41 @@
+// The departure times that an airline has promised for one flight. An announcement is known by the
+// time that it promises, so it has one step however many agents hear it.
+import /share/airport_time { Minute }
+
+// `heard_by` has the ids of the agents who logged it.
+pub data Step { promised: Minute, reason_id: Text, heard_by: List<Text> }
+
+pub type Steps = List<Step>
+  where it.size > 0 and every later in 0..it.size {
+    every earlier in 0..later { it[earlier].promised < it[later].promised }
+  }
+
+pub fn position_of(steps: [Step], promised: Int) -> Size? {
+  steps.find_where(step => step.promised == promised)
+}
+
+pub spec fn promises(steps: [Step], minute: Int) -> Bool {
+  any step in steps { step.promised == minute }
+}
+
+// An announcement that's already there keeps its reason, and gains those who heard it. A new one
+// goes in by its time, so it makes no difference which is logged first.
+pub fn with_step(steps: Steps, heard: Step) -> Steps {
+  claim promises(result, heard.promised)
+  claim result.size == steps.size + (if promises(steps, heard.promised) { 0 } else { 1 })
+  claim every step in steps {
+    any kept in result {
+      kept.promised == step.promised and kept.reason_id == step.reason_id
+    }
+  }
+
+  var all: List<Step> = copy steps
+  at = steps.find_where(step => step.promised >= heard.promised) else steps.size
+  if at < steps.size and steps[at].promised == heard.promised {
+    all[at].heard_by += heard.heard_by.filter(id => not steps[at].heard_by.has(id))
+  } else {
+    all.insert(at, heard)
+  }
+
+  all
+}
