@@ -39,3 +39,11 @@ The counts:
 - A canceled flight always counts as missing the traveler's deadline.
 
 ## Other rules that a user would notice
+- Every time is typed and shown by the departure airport's clock.
+- A flight is its number, its departure airport and the day that it was scheduled for. Opening one
+  that's already logged adds to its delay, whose schedule and destination stand.
+- An announcement is known by the time that it promises. If a second agent gives another reason, the
+  first stands, and they're told.
+- A time before the latest promise is refused, unless the agent says that the desk missed it.
+- A flight is scheduled at most a week ahead, and its other times are within a week of that. Older
+  flights may be entered, to build up a history.

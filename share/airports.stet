@@ -32,6 +32,14 @@ pub type AirportCode = Text
 pub type FlightNumber = Text
   where flight_number(it) is not none, "Enter a flight number, such as UA 482."
 
+pub fn spell_airport(typed: AirportCode) -> Text {
+  airport_code(typed) else panic("its type has checked it")
+}
+
+pub fn spell_number(typed: FlightNumber) -> Text {
+  flight_number(typed) else panic("its type has checked it")
+}
+
 // The time zones of the busiest airports. An agent says what any other's is, the first time that it
 // comes up.
 const airports_by_zone: List<(Text, Text)> = [

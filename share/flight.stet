@@ -20,4 +20,24 @@ pub fn Flight.identity(self) -> FlightKey { (@number, @origin, @date) }
 pub fn Flight.clock(self) -> AirportClock { AirportClock(@zone) }
 pub fn Flight.route(self) -> Text { "{@origin} → {@destination}" }
 
+// As in 21:10 on Mon 1 Mar.
+pub fn Flight.schedule_text(self) -> Text {
+  clock = @clock()
+  "{clock.time_text(@scheduled)} on {clock.day_text(@scheduled)}"
+}
+
+// As in 23:15, or as a timetable has it, 00:40⁺¹ for the day after the scheduled one.
+pub fn Flight.time_text(self, minute: Int) -> Text {
+  clock = @clock()
+  "{clock.time_text(minute)}{day_mark(time.days_between(@date, clock.date(minute)))}"
+}
+
+fn day_mark(days: Int) -> Text {
+  if days == 0 { return "" }
+  raised = ["⁰", "¹", "²", "³", "⁴", "⁵", "⁶", "⁷", "⁸", "⁹"]
+  var mark = if days < 0 { "⁻" } else { "⁺" }
+  for digit in "{days.abs()}".bytes { mark.add(raised[digit - '0']) }
+  mark
+}
+
 pub type Outcome = departed(Minute) | canceled

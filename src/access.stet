@@ -1,9 +1,26 @@
 // Who may do what. Everyone who is signed in was invited to the desk, and sees all of its work. An
 // export that's only for supervisors takes `Staff`.
 import calls
+import ./model/delay { Delay }
 import ./model/reason { Reason }
 import ./state { State }
 
 pub fn reason(db: State, id: Str) -> Reason {
   db.reasons.get(id) else fail calls.not_found("There's no such reason.")
+}
+
+// A delay, and the id that it's saved under.
+pub data Found { id: Text, delay: Delay }
+
+pub fn delay(db: State, id: Str) -> Found {
+  saved = db.delays.get(id) else fail calls.not_found("That delay isn't in the log.")
+  Found { id, delay: saved }
+}
+
+pub fn check_is_live(saved: Delay) {
+  match saved.finish?.outcome {
+    none => {}
+    some(:departed(_)) => fail calls.invalid("This flight is already recorded as departed.")
+    some(:canceled) => fail calls.invalid("This flight is already recorded as canceled.")
+  }
 }

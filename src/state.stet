@@ -4,6 +4,8 @@ import unicode
 import server/members
 import server/saved_state
 import server/store
+import ../share/flight { FlightKey }
+import ./model/delay { Delay }
 import ./model/reason { Reason }
 import ./roles { Role }
 
@@ -19,10 +21,26 @@ pub ReasonIndexes is store.Indexes<Text, Reason> {
   }
 }
 
+pub data DelayIndexes {
+  flight: store.Index<FlightKey>,
+  airport: store.Index<(Text, Int)>,  // with the scheduled time
+  is_live: store.Index<Bool>,
+}
+
+pub DelayIndexes is store.Indexes<Text, Delay> {
+  fn add_keys(edit self, _id: Text, delay: Delay) {
+    // This is what keeps a flight from having two delays.
+    @flight.add_unique(delay.flight.identity())
+    @airport.add((delay.flight.origin, delay.flight.scheduled))
+    @is_live.add(delay.finish is none)
+  }
+}
+
 pub type State {
   // By user id. Show these to others, and not email addresses.
   pub names: store.Table<Text, UserName> = store.Table(),
   pub reasons: store.Table<Text, Reason, store.InMemory, ReasonIndexes> = store.Table(),
+  pub delays: store.Table<Text, Delay, store.InMemory, DelayIndexes> = store.Table(),
 }
 
 pub State is store.Tables
@@ -48,7 +66,7 @@ pub State is saved_state.Stored {
   // This runs after every change, whichever mutation made it. If a rule is broken, nothing is
   // saved.
   fn rules(before: State, after: State, edit tx: saved_state.Tx) {
-    State { names, reasons } = after
+    State { names, reasons, delays: _ } = after
     is_supervisor = tx.role >= Role.supervisor.rank()
 
     only_own_name = names.all_changes(before.names, (member_id, _, _) => member_id == tx.user_id)

@@ -1,0 +1,59 @@
+// Checks what agents type. Each refusal names the form's field, so that it's shown there.
+import calls
+import ../share/airport_time { AirportClock, Minute, WallTime, day, minute_of }
+import ../share/flight { Flight }
+import ./state { State }
+
+// A time that's further off than this is almost surely a mistyped date, and would spoil the counts.
+const horizon = 7 * day
+
+fn refusal(message: Str, field: Str) -> calls.CallError {
+  calls.invalid(message, field: "{field}.time")
+}
+
+fn minute_at(clock: AirportClock, wall: WallTime, field: Str) -> Minute {
+  clock.minute_at(wall)
+    else fail refusal("The clocks go forward that night, and skip that time.", field)
+}
+
+pub fn scheduled_time(clock: AirportClock, wall: WallTime, now: Moment) -> Minute {
+  minute = minute_at(clock, wall, "scheduled")
+  if minute > minute_of(now) + horizon {
+    fail refusal("That's more than a week from now. Check the date.", "scheduled")
+  }
+
+  minute
+}
+
+// Reads a time from the flight's scheduled departure on.
+pub fn flight_time(flight: Flight, wall: WallTime, field: Str) -> Minute {
+  minute = minute_at(flight.clock(), wall, field)
+  if minute < flight.scheduled {
+    fail refusal("That's before the scheduled departure, {flight.schedule_text()}.", field)
+  }
+
+  if minute > flight.scheduled + horizon {
+    fail refusal("That's more than a week after the scheduled departure. Check the date.", field)
+  }
+
+  minute
+}
+
+pub fn promised_time(flight: Flight, wall: WallTime) -> Minute {
+  minute = flight_time(flight, wall, "promised")
+  if minute == flight.scheduled {
+    fail refusal("That's the scheduled departure, so it isn't a postponement.", "promised")
+  }
+
+  minute
+}
+
+// Returns the id to save for the reason that an agent chose, from a list that may be out of date.
+pub fn chosen_reason(db: State, id: Str) -> Text {
+  reason = db.reasons.get(id) else fail calls.invalid("Choose a reason.", field: "reason_id")
+  if reason.is_retired {
+    fail calls.invalid("A supervisor has retired that reason. Choose another.", field: "reason_id")
+  }
+
+  id
+}

@@ -1,0 +1,27 @@
+// A delay as the page gets it, with names in place of the ids that are saved.
+import ../share/airport_time { Minute }
+import ../share/flight { Flight, Outcome }
+import ./access
+import ./account
+import ./model/delay { Delay }
+import ./model/reason { Hue }
+import ./state { State }
+
+pub data ShownReason { key id: Text, name: Text, hue: Hue }
+pub data ShownStep { key promised: Minute, reason: ShownReason, heard_by: List<Text> }
+pub data ShownDelay { key id: Text, flight: Flight, steps: List<ShownStep>, outcome: Outcome? }
+
+pub fn reason(db: State, id: Str) -> ShownReason {
+  saved = access.reason(db, id)
+  ShownReason { id, name: saved.wording.name, hue: saved.hue }
+}
+
+pub fn delay(db: State, id: Str, saved: Delay) -> ShownDelay {
+  steps = saved.steps.map(step => ShownStep {
+    promised: step.promised,
+    reason: reason(db, step.reason_id),
+    heard_by: step.heard_by.map(agent_id => account.name_of(db, agent_id)),
+  })
+
+  ShownDelay { id, flight: saved.flight, steps, outcome: saved.finish?.outcome }
+}
