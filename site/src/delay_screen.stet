@@ -1,0 +1,38 @@
+// One flight's delay.
+import ../../src/delays
+import ../../src/shown { ShownDelay }
+import ./clock { Countdown }
+import ./layout { Desk }
+import ./staircase { Staircase }
+
+view DelayScreen(id: Text) at "/delays/{id}" in Desk {
+  live delay = await Server.delays.one(id)
+
+  <title>{@delay.flight.number}</title>
+  <header>
+    <FlightHeading delay={@delay}/>
+  </header>
+  <div class="workspace">
+    <section class="card promises">
+      <div class="row">
+        <h2>"The promises"</h2>
+        if @delay.outcome is none and @delay.steps.last() is some(latest) {
+          <span class="end"><Countdown promised={latest.promised}/></span>
+        }
+      </div>
+      <Staircase delay={@delay}/>
+    </section>
+  </div>
+}
+
+view FlightHeading(delay: ShownDelay) {
+  live flight = delay.flight
+
+  <hgroup>
+    <h1>{@flight.number} " " <span class="muted">{@flight.route()}</span></h1>
+    <p>
+      "Scheduled for {@flight.schedule_text()} {@flight.date.year}. "
+      "Times are {@flight.origin}'s ({@flight.clock().zone_text(@flight.scheduled)})."
+    </p>
+  </hgroup>
+}
