@@ -15,6 +15,23 @@
 .clock { font-family: ui-monospace, "SF Mono", Menlo, Consolas, monospace; letter-spacing: -0.03em; white-space: nowrap }
 .short-form { max-width: 28rem }
 
+dialog.titled { width: 30rem }
+.field-row { display: grid; grid-auto-flow: column; grid-auto-columns: minmax(0, 1fr); gap: 0.75rem }
+input.code { text-transform: uppercase }
+.time-field { display: grid; grid-template-columns: minmax(0, 1fr) minmax(9.5rem, 1fr); gap: 0.5rem 0.75rem; margin: 0; border: 0; padding: 0 }
+.time-field > :nth-child(n + 3) { grid-column: 1 / -1 }
+
+.workspace { display: grid; grid-template-columns: minmax(0, 1fr) 22rem; align-items: start; gap: 1rem }
+.main-column, .side-column { display: grid; grid-template-columns: minmax(0, 1fr); gap: 1rem }
+.workspace .card { margin: 0 }
+
+/* In one column, the form for a new time comes straight after the staircase. */
+@media (max-width: 60rem) {
+  .workspace { grid-template-columns: minmax(0, 1fr) }
+  .main-column, .side-column { display: contents }
+  .workspace .promises, .workspace form.card { order: -1 }
+}
+
 .welcome { display: grid; place-items: center; min-height: 100dvh; padding: 1rem }
 .sign-in { width: 100%; max-width: 24rem; margin-inline: auto }
 .signed-out { visibility: hidden }

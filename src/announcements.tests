@@ -1,5 +1,7 @@
 import tasks
-import server/scenarios { anonymous, kill, start }
+import test_tabs { css, open_blank_tab }
+import server/scenarios { anonymous, becomes_true, kill, start }
+import ./account { sign_in_by_form }
 import ./delays
 import ./desk { at, at_desk, entry }
 import ./reasons
@@ -111,5 +113,97 @@ test "a small airport needs a time zone, which is remembered" with scenarios {
       )
     )
     expect desk.bo.send(Server.announcements.last_zone("BZN")) == "America/Denver"
+  })
+}
+
+// ## Through the page
+
+test "an agent logs a delay by its times alone, and the dates fill themselves in"
+    with scenarios, test_tabs {
+  at_desk(desk => {
+    tab = desk.ann.open_tab("/")
+    tab.click("Log a delay")
+    typing = [
+      ("Flight", "ua482"), ("From", "ord"), ("To", "sfo"), ("Scheduled for", "1130p"),
+      ("Postponed to", "0:75"), ("Stated reason", "Crew"),
+    ]
+    for (field, text) in typing { tab.type(field, text) }
+    tab.click("Log the delay")
+    expect tab.is_visible("Enter a time such as 23:15, 2315 or 11:15p.")
+    tab.type("Postponed to", "0015")
+    tab.click("Log the delay")
+    expect tab.is_visible("Scheduled for 23:30 on Sun 28 Feb 2027. Times are ORD's (CST).")
+    expect tab.texts(css(".staircase .rise")) == ["+45 min"]
+  })
+}
+
+test "agents in different time zones share a step, though one's screen is behind"
+    with scenarios, test_tabs {
+  at_desk(desk => {
+    id = desk.delay("UA 482", ["22:30"])
+    (ann, bo) = (desk.ann.open_tab("/delays/{id}"), open_blank_tab())
+    bo.set_time_zone("Asia/Manila")
+    bo.visit("/delays/{id}")
+    sign_in_by_form(bo, "bo", "a-password")
+    bo.type("New time", "12:40 am")
+    bo.set_network(:offline)
+    ann.type("New time", "0040")
+    ann.set_network(:lost_reply(1))
+    ann.click("Log it")
+    bo.click("Log it")
+    bo.set_network(:ok)
+    expect becomes_true(
+      30s,
+      () => bo.is_visible("That announcement was already logged, so it's still one step."),
+    )
+    expect becomes_true(30s, () => ann.value("New time") == "")
+    expect desk.steps(id) == ["22:30 Crew ann", "00:40⁺¹ Crew ann+bo"]
+  })
+}
+
+test "last evening's time isn't taken for the next evening's, unless the agent says so"
+    with scenarios, test_tabs {
+  at_desk(desk => {
+    id = desk.delay("UA 482", ["22:30", "09:00"])
+    tab = desk.bo.open_tab("/delays/{id}")
+    tab.type("New time", "2230")
+    tab.click("Log it")
+    expect desk.steps(id) == ["22:30 Crew ann+bo", "09:00⁺¹ Crew ann"]
+    tab.type("New time", "2230")
+    tab.type("New time, date", "2027-03-01")
+    expect tab.texts(css(".preview")) == ["+13 h 30 from the latest promise"]
+    tab.click("Log it")
+    expect desk.steps(id).last() == "22:30⁺¹ Crew bo"
+  })
+}
+
+test "the form asks before it takes an earlier time" with scenarios, test_tabs {
+  at_desk(desk => {
+    tab = desk.bo.open_tab("/delays/{desk.delay("UA 482", ["23:30"])}")
+    tab.type("New time", "2245")
+    tab.click("Log it")
+    expect tab.has_text(css(".time-field"), "The latest promise is already 23:30.")
+    tab.click("It's an earlier announcement that we missed")
+    tab.click("Log it")
+    expect tab.texts(css(".staircase .clock")) == ["22:00", "22:45", "23:30"]
+  })
+}
+
+test "the form asks for a small airport's time zone once" with scenarios, test_tabs {
+  at_desk(desk => {
+    tab = desk.ann.open_tab("/")
+    tab.click("Log a delay")
+    typing = [
+      ("Flight", "DL 7"), ("From", "BZN"), ("To", "SLC"), ("Scheduled for", "2300"),
+      ("Postponed to", "2345"), ("Stated reason", "Crew"), ("BZN's time zone", "denver"),
+    ]
+    for (field, text) in typing { tab.type(field, text) }
+    tab.click("America/Denver")
+    tab.click("Log the delay")
+    expect tab.is_visible("Scheduled for 23:00 on Sun 28 Feb 2027. Times are BZN's (MST).")
+    tab.visit("/")
+    tab.click("Log a delay")
+    tab.type("From", "BZN")
+    expect tab.value("BZN's time zone") == "America/Denver"
   })
 }

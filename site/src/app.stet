@@ -2,10 +2,10 @@
 // import that file here.
 import calls { CallError }
 import site
-import ./layout { Layout }
 import ./account_screen
 import ./board_screen
 import ./delay_screen
+import ./layout { Layout }
 import ./people_screen
 import ./reasons_screen
 import ./reset_screens

@@ -1,7 +1,10 @@
 // The first screen, which has the delays that are still going on.
+import icons { Icon }
 import ../../share/airport_time { span_text }
 import ../../src/delays
+import ../../src/reasons
 import ../../src/shown { ShownDelay }
+import ./announcement_forms { NewDelayDialog }
 import ./clock { Countdown }
 import ./layout { Desk }
 import ./parts { ReasonBadge }
@@ -10,6 +13,8 @@ import ./words { ordinal }
 
 view BoardScreen() at "/" in Desk {
   live board = await Server.delays.board()
+  live choices = await Server.reasons.choices()
+  var is_adding = false
 
   <title>"Live delays"</title>
   <header>
@@ -19,6 +24,9 @@ view BoardScreen() at "/" in Desk {
         "The promise that runs out first is first. Times are by each departure airport's clock."
       </p>
     </hgroup>
+    <button class="primary" on.click={@is_adding = true}>
+      <Icon name={icons.plus}/>"Log a delay"
+    </button>
   </header>
   if @board.is_empty() {
     <p class="empty">"A quiet night. When an airline postpones a flight, log it here."</p>
@@ -26,6 +34,9 @@ view BoardScreen() at "/" in Desk {
   <ul class="board">
     for delay in @board { <DelayCard delay={delay}/> }
   </ul>
+  if @is_adding {
+    <NewDelayDialog reasons={@choices} on.close={@is_adding = false}/>
+  }
 }
 
 view DelayCard(delay: ShownDelay) {

@@ -1,28 +1,40 @@
 // One flight's delay.
 import ../../src/delays
+import ../../src/reasons
 import ../../src/shown { ShownDelay }
+import ./announcement_forms { NewStepForm }
 import ./clock { Countdown }
 import ./layout { Desk }
 import ./staircase { Staircase }
 
 view DelayScreen(id: Text) at "/delays/{id}" in Desk {
   live delay = await Server.delays.one(id)
+  live choices = await Server.reasons.choices()
 
   <title>{@delay.flight.number}</title>
   <header>
     <FlightHeading delay={@delay}/>
   </header>
   <div class="workspace">
-    <section class="card promises">
-      <div class="row">
-        <h2>"The promises"</h2>
-        if @delay.outcome is none and @delay.steps.last() is some(latest) {
-          <span class="end"><Countdown promised={latest.promised}/></span>
-        }
-      </div>
-      <Staircase delay={@delay}/>
-    </section>
+    <div class="main-column">
+      <Promises delay={@delay}/>
+    </div>
+    <div class="side-column">
+      if @delay.outcome is none { <NewStepForm delay={@delay} reasons={@choices}/> }
+    </div>
   </div>
+}
+
+view Promises(delay: ShownDelay) {
+  <section class="card stack promises">
+    <div class="row">
+      <h2>"The promises"</h2>
+      if delay.outcome is none and delay.steps.last() is some(latest) {
+        <span class="end"><Countdown promised={latest.promised}/></span>
+      }
+    </div>
+    <Staircase delay={delay}/>
+  </section>
 }
 
 view FlightHeading(delay: ShownDelay) {

@@ -1,0 +1,196 @@
+// The forms that log a flight's first postponement, and each one after it.
+import icons { Icon }
+import router
+import text_search
+import tzdata
+import widgets/combobox
+import widgets/toasts
+import ../../share/airport_time { ZoneName, hour, slip_text }
+import ../../share/airports { airport_code, well_known_zone }
+import ../../src/announcements { Effect }
+import ../../src/reasons { ListedReason }
+import ../../src/shown { ShownDelay }
+import ./clock
+import ./layout { Field }
+import ./parts { FormButtons, TitledDialog }
+import ./time_field { DateGuess, TimeEntry, TimeField }
+
+fn announce(effect: Effect) {
+  match effect {
+    :opened => toasts.show("The delay is on the board.", kind: :success)
+    :new_step => toasts.show("The new time is logged.", kind: :success)
+    :earlier_step => toasts.show("Logged as an earlier step. A later promise still stands.")
+    :same_step => toasts.show("That announcement was already logged, so it's still one step.")
+    :other_reason(name) => toasts.show(
+      "That time was already logged, for {name}. Correct its step if that's wrong.",
+      kind: :warning,
+      duration: 15s,
+    )
+  }
+}
+
+pub view NewDelayDialog(reasons: List<ListedReason>, on.close) {
+  var origin = ""
+  var chosen_zone: ZoneName? = none
+  var scheduled = TimeEntry {}
+  var promised = TimeEntry {}
+  live airport = airport_code(@origin)
+  live known_zone = well_known_zone(@airport else "")
+  live zone: ZoneName = @known_zone else @chosen_zone else "UTC"
+  live around_now = DateGuess { zone: @zone, from: clock.now - 12 * hour }
+  live after_schedule = DateGuess {
+    zone: @zone,
+    from: (@scheduled.minute(@around_now) else clock.now) - 2 * hour,
+  }
+
+  <TitledDialog title="New delay" on.close={on.close()}>
+    <form
+      on.submit={
+        logged = await Server.announcements.open(form)
+        announce(logged.effect)
+        router.push("/delays/{logged.delay_id}")
+        on.close()
+      }
+    >
+      <div class="field-row">
+        <Field
+          label="Flight"
+          name="number"
+          placeholder="UA 482"
+          class="code"
+          required
+          autofocus
+          autocomplete="off"
+        />
+        <Field
+          label="From"
+          name="origin"
+          value={edit @origin}
+          placeholder="ORD"
+          class="code"
+          required
+          autocomplete="off"
+        />
+        <Field
+          label="To"
+          name="destination"
+          placeholder="SFO"
+          class="code"
+          required
+          autocomplete="off"
+        />
+      </div>
+      if @airport is some(code) and @known_zone is none {
+        <ZoneField airport={code} key={code} zone={edit @chosen_zone}/>
+      }
+      <TimeField
+        label="Scheduled for"
+        name="scheduled"
+        guess={@around_now}
+        entry={edit @scheduled}
+      />
+      <TimeField
+        label="Postponed to"
+        name="promised"
+        guess={@after_schedule}
+        entry={edit @promised}
+      />
+      <ReasonField reasons={reasons}/>
+      <p class="muted">
+        "Use the departure airport's clock. If a colleague has this flight, you'll join them."
+      </p>
+      <FormButtons submit="Log the delay" on.cancel={on.close()}/>
+    </form>
+  </TitledDialog>
+}
+
+// Asks for a small airport's time zone, and starts with the one that it was last given.
+view ZoneField(airport: Text, edit zone: ZoneName?) {
+  var typed = ""
+  live last_used = Server.announcements.last_zone(airport)
+  live matches = tzdata.names()
+    .filter(name => name.has('/') and text_search.contains(name, @typed.replace(" ", "_")))
+
+  task fill_in {
+    restart on @last_used
+
+    if @typed.is_empty() and @last_used is some(some(name)) { enter(name) }
+  }
+
+  fn enter(name: Str) {
+    @typed = name
+    @zone = ZoneName.of(name)
+  }
+
+  <div>
+    <label>
+      "{airport}'s time zone"
+      <combobox.Combobox
+        name="zone"
+        placeholder="A large city on the same time"
+        text={@typed}
+        options={@matches[..min(@matches.size, 30)]}
+        mode={:auto_highlight}
+        on.input={enter(value)}
+        on.pick={enter(value)}
+      >
+        view row(name) { {name} }
+      </combobox.Combobox>
+    </label>
+  </div>
+}
+
+pub view ReasonField(reasons: List<ListedReason>, initial: Str = "") {
+  <div>
+    <label>
+      "Stated reason"
+      <select name="reason_id" value={initial} required>
+        <option value="">
+          if reasons.is_empty() { "A supervisor has to add some first" } else { "Choose…" }
+        </option>
+        for reason in reasons { <option value={reason.id}>{reason.wording.name}</option> }
+      </select>
+    </label>
+  </div>
+}
+
+pub view NewStepForm(delay: ShownDelay, reasons: List<ListedReason>) {
+  var promised = TimeEntry {}
+  live guess = DateGuess.during(delay)
+  live minute = @promised.minute(@guess)
+
+  latest = delay.steps.last() else return
+
+  <form
+    class="card"
+    on.submit={
+      logged = await Server.announcements.log(delay.id, form)
+      announce(logged.effect)
+      @promised = TimeEntry {}
+      form.reset()
+    }
+  >
+    <h2>"Heard a new time?"</h2>
+    <TimeField
+      label="New time"
+      name="promised"
+      id="new-time"
+      guess={@guess}
+      entry={edit @promised}
+    />
+    if @minute is some(typed) {
+      if @guess.known.has(typed) {
+        <p class="muted preview">"That time is already logged. You'll be added to its step."</p>
+      } else {
+        <p class="muted preview">"{slip_text(typed - latest.promised)} from the latest promise"</p>
+        if typed < latest.promised {
+          <label>
+            <input type="checkbox" name="was_missed"/>"It's an earlier announcement that we missed"
+          </label>
+        }
+      }
+    }
+    <ReasonField reasons={reasons} initial={latest.reason.id}/>
+    <button class="primary"><Icon name={icons.megaphone}/>"Log it"</button>
+  </form>
+}
