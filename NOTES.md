@@ -47,3 +47,5 @@ The counts:
 - A time before the latest promise is refused, unless the agent says that the desk missed it.
 - A flight is scheduled at most a week ahead, and its other times are within a week of that. Older
   flights may be entered, to build up a history.
+- A flight may leave before its latest promise, but not before its schedule. A departure may be up
+  to two minutes ahead of the server's clock.

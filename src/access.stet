@@ -1,8 +1,9 @@
 // Who may do what. Everyone who is signed in was invited to the desk, and sees all of its work. An
 // export that's only for supervisors takes `Staff`.
 import calls
-import ./model/delay { Delay }
+import ./model/delay { Delay, Finish }
 import ./model/reason { Reason }
+import ./roles { Role }
 import ./state { State }
 
 pub fn reason(db: State, id: Str) -> Reason {
@@ -23,4 +24,9 @@ pub fn check_is_live(saved: Delay) {
     some(:departed(_)) => fail calls.invalid("This flight is already recorded as departed.")
     some(:canceled) => fail calls.invalid("This flight is already recorded as canceled.")
   }
+}
+
+// An agent can undo their own slip without waking a supervisor.
+pub fn may_reopen(finish: Finish, user_id: Str, rank: Int, now: Moment) -> Bool {
+  rank >= Role.supervisor.rank() or (finish.agent_id == user_id and now <= finish.at + 1h)
 }

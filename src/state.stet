@@ -5,7 +5,7 @@ import server/members
 import server/saved_state
 import server/store
 import ../share/flight { FlightKey }
-import ./model/delay { Delay }
+import ./model/delay { Delay, has_happened }
 import ./model/reason { Reason }
 import ./roles { Role }
 
@@ -66,7 +66,7 @@ pub State is saved_state.Stored {
   // This runs after every change, whichever mutation made it. If a rule is broken, nothing is
   // saved.
   fn rules(before: State, after: State, edit tx: saved_state.Tx) {
-    State { names, reasons, delays: _ } = after
+    State { names, reasons, delays } = after
     is_supervisor = tx.role >= Role.supervisor.rank()
 
     only_own_name = names.all_changes(before.names, (member_id, _, _) => member_id == tx.user_id)
@@ -76,5 +76,24 @@ pub State is saved_state.Stored {
     kept_reasons =
       tx.keeps_rule("only a supervisor changes the reasons", is_supervisor or same_reasons)
     proved require kept_reasons
+
+    only_own_and_recent = delays.all_old_rows(before.delays, delay => {
+      finish = delay.finish else return true
+      finish.agent_id == tx.user_id and tx.now <= finish.at + 1h
+    })
+
+    kept_finished = tx.keeps_rule(
+      "an agent only changes a finished delay within an hour of finishing it",
+      is_supervisor or only_own_and_recent,
+    )
+    proved require kept_finished
+
+    are_past = delays.all_new_values(
+      before.delays,
+      delay => delay.finish?.outcome,
+      outcome => outcome is none or (outcome is some(ended) and has_happened(ended, tx.now)),
+    )
+    kept_past = tx.keeps_rule("nobody records a departure that hasn't happened", are_past)
+    proved require kept_past
   }
 }

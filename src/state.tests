@@ -1,19 +1,41 @@
 // These tests break each rule in `State.rules` on purpose. The mutations never do, so nothing else
 // would notice if a rule were weakened or removed.
+import time
+import ../share/flight { Flight, Outcome }
+import ./model/delay { Finish }
 import ./model/reason { Wording }
+import ./model/staircase { step }
 
 const crew = Reason { wording: Wording { name: "Crew", hint: "" }, hue: 1 }
+
+fn live_delay(number: Str) -> Delay {
+  date = time.date(Moment.epoch())
+  Delay {
+    flight: Flight { number, origin: "LHR", destination: "JFK", zone: "UTC", date, scheduled: 0 },
+    steps: [step(30)],
+  }
+}
+
+// The time at which the rules are run.
+const now = Moment.epoch() + 2h
+
+fn finished_delay(number: Str, outcome: Outcome, ago: Duration = 0s) -> Delay {
+  Delay { ..live_delay(number), finish: Finish { outcome, agent_id: "ann", at: now - ago } }
+}
 
 fn sample_state() -> State {
   var sample = State {}
   sample.reasons.insert("crew", crew)
+  sample.delays.insert("live", live_delay("BA 1"))
+  sample.delays.insert("recent", finished_delay("BA 2", :canceled, ago: 60m))
+  sample.delays.insert("old", finished_delay("BA 3", :canceled, ago: 61m))
   sample
 }
 
 // Returns whether the rules let this user make an edit to the sample.
 fn is_allowed(user_id: Str, role: Role, make_edit: fn(edit State)) -> Bool {
   before = sample_state()
-  var after = copy before, tx = saved_state.fake_tx(user_id, Moment.epoch(), role.rank())
+  var after = copy before, tx = saved_state.fake_tx(user_id, now, role.rank())
   make_edit(edit after)
   saved_state.run_rules(before, after, edit tx)
   tx.broken_rule is none
@@ -29,4 +51,24 @@ test "only a supervisor changes the reasons" {
   retired = Reason { ..crew, is_retired: true }
   expect is_allowed("sue", :supervisor, db => db.reasons.put("crew", retired))
   expect not is_allowed("ann", :agent, db => db.reasons.put("crew", retired))
+}
+
+test "an agent only changes a finished delay within an hour of finishing it" {
+  expect is_allowed("ann", :agent, db => db.delays.put("recent", live_delay("BA 2")))
+  expect not is_allowed("bo", :agent, db => db.delays.put("recent", live_delay("BA 2")))
+  expect not is_allowed("ann", :agent, db => db.delays.put("old", live_delay("BA 3")))
+  expect is_allowed("sue", :supervisor, db => db.delays.put("old", live_delay("BA 3")))
+}
+
+test "nobody records a departure that hasn't happened" {
+  expect is_allowed(
+    "ann",
+    :agent,
+    db => db.delays.put("live", finished_delay("BA 1", :departed(122))),
+  )
+  expect not is_allowed(
+    "sue",
+    :admin,
+    db => db.delays.put("live", finished_delay("BA 1", :departed(123))),
+  )
 }

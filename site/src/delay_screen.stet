@@ -5,6 +5,7 @@ import ../../src/shown { ShownDelay }
 import ./announcement_forms { NewStepForm }
 import ./clock { Countdown }
 import ./layout { Desk }
+import ./outcome_forms { OutcomeBanner, OutcomeButtons }
 import ./staircase { Staircase }
 
 view DelayScreen(id: Text) at "/delays/{id}" in Desk {
@@ -14,7 +15,11 @@ view DelayScreen(id: Text) at "/delays/{id}" in Desk {
   <title>{@delay.flight.number}</title>
   <header>
     <FlightHeading delay={@delay}/>
+    <div class="row">
+      if @delay.outcome is none { <OutcomeButtons delay={@delay}/> }
+    </div>
   </header>
+  if @delay.outcome is some(outcome) { <OutcomeBanner delay={@delay} outcome={outcome}/> }
   <div class="workspace">
     <div class="main-column">
       <Promises delay={@delay}/>

@@ -1,4 +1,5 @@
 // One flight's delay, from its first postponement until it leaves or is canceled.
+import /share/airport_time { minute_of }
 import /share/flight { Flight, Outcome }
 import ./staircase { Step, Steps }
 
@@ -10,3 +11,11 @@ pub data Delay { flight: Flight, steps: Steps, finish: Finish? = none }
   where flight.scheduled < steps[0].promised
 
 pub fn Delay.latest(self) -> read Step { @steps[@steps.size - 1] }
+
+// This allows for a clock at the gate that's a little ahead of the server's.
+pub fn has_happened(outcome: Outcome, now: Moment) -> Bool {
+  match outcome {
+    :departed(minute) => minute <= minute_of(now) + 2
+    :canceled => true
+  }
+}

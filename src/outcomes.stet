@@ -1,0 +1,57 @@
+// How a delay ends. Once it has an outcome it serves as a comparison, until someone reopens it.
+import calls { Seen }
+import server/backend { Now, Tx, User }
+import ../share/airport_time { WallTime }
+import ../share/flight { Outcome }
+import ./access { Found }
+import ./entries
+import ./model/delay { Delay, Finish, has_happened }
+import ./shown
+import ./shown { ShownDelay }
+import ./state { State }
+
+export mutation record_departure(
+  _: User,
+  edit db: State,
+  edit tx: Tx,
+  id: Text,
+  departed: WallTime,
+) {
+  found = access.delay(db, id)
+  outcome = Outcome.departed(entries.flight_time(found.delay.flight, departed, "departed"))
+  if not has_happened(outcome, tx.now) {
+    fail calls.invalid(
+      "That time hasn't come yet. If it's a promise, log it as a new time.",
+      field: "departed.time",
+    )
+  }
+
+  finish(edit db, edit tx, found, outcome)
+}
+
+export mutation record_cancellation(_: User, edit db: State, edit tx: Tx, id: Text) {
+  finish(edit db, edit tx, access.delay(db, id), :canceled)
+}
+
+fn finish(edit db: State, edit tx: Tx, found: Found, outcome: Outcome) {
+  Found { id, delay } = found
+  if delay.finish?.outcome == outcome { return }  // Another agent saw the same thing.
+  access.check_is_live(delay)
+  db.delays.put(id, Delay { ..delay, finish: Finish { outcome, agent_id: tx.user_id, at: tx.now } })
+}
+
+export query may_reopen(user: User, now: Now, db: State, id: Text) -> Bool {
+  access.delay(db, id).delay.finish is some(saved)
+    and access.may_reopen(saved, user.id, user.role, now)
+}
+
+export mutation reopen(_: User, edit db: State, edit tx: Tx, seen: Seen<ShownDelay>) {
+  Found { id, delay } = access.delay(db, seen.value.id)
+  saved = delay.finish else return
+  if not access.may_reopen(saved, tx.user_id, tx.role, tx.now) {
+    fail calls.forbidden("Only a supervisor can reopen this now.")
+  }
+
+  seen.check_unchanged(shown.delay(db, id, delay))
+  db.delays.put(id, Delay { ..delay, finish: none })
+}

@@ -1,0 +1,81 @@
+import tasks
+import test_tabs { css }
+import server/scenarios { move_clock }
+import ./announcements
+import ./delays
+import ./desk { at, at_desk }
+
+test "an agent records a departure, but not before it has happened" with scenarios, test_tabs {
+  at_desk(desk => {
+    tab = desk.ann.open_tab("/delays/{desk.delay("UA 482", ["22:30", "02:15"])}")
+    tab.click("It departed")
+    tab.type("Real departure", "0330")
+    tab.click("Record the departure")
+    expect tab.is_visible("That time hasn't come yet. If it's a promise, log it as a new time.")
+    tab.type("Real departure", "0240")
+    tab.click("Record the departure")
+    expect tab.texts(css(".outcome p"))
+      == ["Departed at 02:40⁺¹, 4 h 40 late, after 2 postponements."]
+    expect tab.texts(css(".staircase .rise")) == ["+30 min", "+3 h 45", "+25 min"]
+    expect desk.bo.send(Server.delays.board()).is_empty()
+  })
+}
+
+test "an agent takes back their own cancellation, and another can't" with scenarios, test_tabs {
+  at_desk(desk => {
+    id = desk.delay("UA 482", ["22:30"])
+    tab = desk.ann.open_tab("/delays/{id}")
+    tab.click("It was canceled")
+    tab.click("Record the cancellation")
+    expect tab.is_visible("Canceled after 1 postponement.") and not tab.is_visible("Log it")
+    expect not desk.bo.open_tab("/delays/{id}").is_visible("Reopen")
+    expect desk.bo.send(Server.outcomes.reopen(Seen.of(desk.shown(id)))) fails e
+      and e.kind is :forbidden
+    tab.click("Reopen")
+    expect tab.is_visible("Log it")
+  })
+}
+
+test "after an hour, only a supervisor can reopen a delay" with scenarios {
+  at_desk(desk => {
+    id = desk.delay("UA 482", ["22:30"])
+    desk.ann.send(Server.outcomes.record_cancellation(id))
+    move_clock(61m)
+    reopening = Server.outcomes.reopen(Seen.of(desk.shown(id)))
+    expect desk.ann.send(reopening) fails e and e.kind is :forbidden
+    desk.sue.send(reopening)
+
+    // A screen that still shows the cancellation can't undo the departure that replaced it.
+    desk.bo.send(Server.outcomes.record_departure(id, at("23:00")))
+    expect desk.sue.send(reopening) fails e and e.message.contains("changed since")
+  })
+}
+
+test "a finished delay takes the same outcome again, and nothing else" with scenarios {
+  at_desk(desk => {
+    id = desk.delay("UA 482", ["22:30"])
+    for agent in [desk.ann, desk.bo] {
+      agent.send(Server.outcomes.record_departure(id, at("23:00")))
+    }
+
+    refusal = "This flight is already recorded as departed."
+    expect desk.bo.send(Server.outcomes.record_departure(id, at("23:05"))) fails e
+      and e.message == refusal
+    expect desk.bo.send(Server.announcements.log(id, desk.heard("23:30"))) fails e
+      and e.message == refusal
+    expect desk.delay("UA 482", ["23:30"]) fails e and e.message == refusal
+  })
+}
+
+test "of two outcomes that are saved at once, one stands and the other is refused" with scenarios {
+  at_desk(desk => {
+    id = desk.delay("UA 482", ["22:30"])
+    (departure, cancellation) = tasks.all(
+      () => desk.ann.post_call(Server.outcomes.record_departure(id, at("23:00"))),
+      () => desk.bo.post_call(Server.outcomes.record_cancellation(id)),
+    )
+    is_canceled = desk.shown(id).outcome == :canceled
+    expect (cancellation.status() == 200) == is_canceled
+      and (departure.status() == 200) != is_canceled
+  })
+}
