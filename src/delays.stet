@@ -1,6 +1,8 @@
 // What the board and a delay's own screen show.
 import server/backend { User }
 import ./access
+import ./model/comparison { Comparison }
+import ./outlook
 import ./shown { ShownDelay }
 import ./state { State }
 
@@ -14,4 +16,8 @@ export query board(_: User, db: State) -> List<ShownDelay> {
 export query one(_: User, db: State, id: Text) -> ShownDelay {
   found = access.delay(db, id)
   shown.delay(db, found.id, found.delay)
+}
+
+export query comparisons(_: User, db: State, id: Text) -> List<Comparison> {
+  outlook.for_delay(db, access.delay(db, id).delay)
 }

@@ -10,6 +10,7 @@ import ./account { joined }
 import ./announcements { Announcement, FlightEntry }
 import ./delays
 import ./main { play }
+import ./outcomes
 import ./people { invited }
 import ./reasons
 import ./shown { ShownDelay }
@@ -64,6 +65,24 @@ pub fn Desk.delay(
     id = @ann.send(Server.announcements.open(entry(number, nights_ago), heard)).delay_id
   }
 
+  id
+}
+
+pub fn Desk.departed(
+  self,
+  number: FlightNumber,
+  promises: [ClockText],
+  left: ClockText,
+  reason: Str = "Crew",
+) -> Text {
+  id = @delay(number, promises, reason)
+  @ann.send(Server.outcomes.record_departure(id, at(left)))
+  id
+}
+
+pub fn Desk.canceled(self, number: FlightNumber, promises: [ClockText]) -> Text {
+  id = @delay(number, promises)
+  @ann.send(Server.outcomes.record_cancellation(id))
   id
 }
 

@@ -25,6 +25,7 @@ pub data DelayIndexes {
   flight: store.Index<FlightKey>,
   airport: store.Index<(Text, Int)>,  // with the scheduled time
   is_live: store.Index<Bool>,
+  stage: store.Index<(Text, Int)>,  // each step's reason and its number, from 1
 }
 
 pub DelayIndexes is store.Indexes<Text, Delay> {
@@ -33,6 +34,7 @@ pub DelayIndexes is store.Indexes<Text, Delay> {
     @flight.add_unique(delay.flight.identity())
     @airport.add((delay.flight.origin, delay.flight.scheduled))
     @is_live.add(delay.finish is none)
+    for i, step in delay.steps { @stage.add((step.reason_id, i + 1)) }
   }
 }
 

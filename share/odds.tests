@@ -1,0 +1,26 @@
+const endings: List<Ending> = [:left(30), :canceled, :left(-5), :left(31), :left(120)]
+
+test "a flight that left on the last spare minute is in time, and a canceled one never is" {
+  expect tally(endings, 30) == Tally { total: 5, in_time: 2, too_late: 2, canceled: 1 }
+  expect tally(endings, Int.max_value()).in_time == 4
+  expect tally(endings, -10).in_time == 0
+}
+
+test "cancellations raise the spare minutes that are needed" {
+  expect spare_needed(endings, 50) == 31 and spare_needed(endings, 80) == 120
+  expect spare_needed(endings, 81) is none and spare_needed([], 50) is none
+}
+
+test "the spare minutes that are needed are just enough" (slips: List<i8?>) {
+  drawn =
+    slips.map(slip => if slip is some(minutes) { Ending.left(minutes) } else { Ending.canceled })
+  match spare_needed(drawn, 50) {
+    some(spare) => {
+      expect 2 * tally(drawn, spare).in_time >= drawn.size
+      expect 2 * tally(drawn, spare - 1).in_time < drawn.size
+    }
+    none => {
+      expect drawn.is_empty() or 2 * tally(drawn, 127).in_time < drawn.size
+    }
+  }
+}

@@ -1,0 +1,54 @@
+import calls { Seen }
+import server/scenarios
+import ../share/odds { Ending }
+import ./announcements
+import ./delays
+import ./desk { Desk, at_desk }
+import ./outcomes
+
+// Four of these flights had a second postponement for crew. From that promise, one left 10 minutes
+// later, one 45 and one 130, and one was canceled.
+pub fn add_history(desk: Desk) {
+  _ = desk.departed("AA 1", ["22:30", "23:00"], "23:10")
+  _ = desk.departed("AA 2", ["22:20", "22:50", "00:30"], "01:00")
+  _ = desk.canceled("AA 3", ["22:30", "23:45"])
+  _ = desk.delay("AA 4", ["22:15"], "Weather")
+  _ = desk.departed("AA 4", ["23:15"], "00:00")
+
+  // These had only one postponement, or a second for weather.
+  _ = desk.departed("DL 1", ["22:30"], "22:35")
+  _ = desk.delay("DL 2", ["22:30"])
+  _ = desk.departed("DL 2", ["23:00"], "23:00", "Weather")
+}
+
+pub fn compared(desk: Desk, id: Str) -> List<(Text, Ending)> {
+  found = desk.bo.send(Server.delays.comparisons(id))
+  found.sorted_by(it => it.number[..]).map(it => (it.number, it.ending))
+}
+
+test "a delay is compared with the finished flights that reached its stage for its reason"
+    with scenarios {
+  at_desk(desk => {
+    add_history(desk)
+    _ = desk.delay("DL 3", ["22:30", "23:00"])
+    expect compared(desk, desk.delay("UA 482", ["22:30", "03:30"]))
+      == [("AA 1", :left(10)), ("AA 2", :left(130)), ("AA 3", :canceled), ("AA 4", :left(45))]
+    expect compared(desk, desk.delay("UA 482", ["04:00"])) == [("AA 2", :left(30))]
+    _ = desk.delay("UA 9", ["22:30"])
+    expect compared(desk, desk.delay("UA 9", ["23:30"], "Weather")) == [("DL 2", :left(0))]
+  })
+}
+
+test "a flight counts once however many heard it, and not at all while it's reopened"
+    with scenarios {
+  at_desk(desk => {
+    (id, past) = (desk.delay("UA 482", ["22:30"]), desk.delay("AA 1", ["22:30", "23:00"]))
+    _ = desk.bo.send(Server.announcements.log(past, desk.heard("22:30")))
+    for _ in 0..2 {
+      expect compared(desk, id).is_empty()
+      desk.ann.send(Server.outcomes.record_cancellation(past))
+      expect compared(desk, id) == [("AA 1", :canceled)]
+      desk.sue.send(Server.outcomes.reopen(Seen.of(desk.shown(past))))
+    }
+  })
+}
