@@ -21,6 +21,14 @@ input.code { text-transform: uppercase }
 .time-field { display: grid; grid-template-columns: minmax(0, 1fr) minmax(9.5rem, 1fr); gap: 0.5rem 0.75rem; margin: 0; border: 0; padding: 0 }
 .time-field > :nth-child(n + 3) { grid-column: 1 / -1 }
 
+.spare-minutes, .spare-minutes label { display: flex; align-items: center; gap: 0.75rem; white-space: nowrap }
+.spare-minutes input[type=number] { width: 5.5rem }
+.spare-minutes input[type=range] { flex: 1; min-width: 0 }
+
+.in_time { --verdict: var(--success-mark) }
+.too_late { --verdict: var(--input) }
+.canceled { --verdict: var(--hatching) }
+
 .workspace { display: grid; grid-template-columns: minmax(0, 1fr) 22rem; align-items: start; gap: 1rem }
 .main-column, .side-column { display: grid; grid-template-columns: minmax(0, 1fr); gap: 1rem }
 .workspace .card { margin: 0 }

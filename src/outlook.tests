@@ -1,5 +1,6 @@
 import calls { Seen }
-import server/scenarios
+import test_tabs { css }
+import server/scenarios { becomes_true }
 import ../share/odds { Ending }
 import ./announcements
 import ./delays
@@ -50,5 +51,48 @@ test "a flight counts once however many heard it, and not at all while it's reop
       expect compared(desk, id) == [("AA 1", :canceled)]
       desk.sue.send(Server.outcomes.reopen(Seen.of(desk.shown(past))))
     }
+  })
+}
+
+// ## Through the page
+
+test "the count and its chart follow the spare minutes" with scenarios, test_tabs {
+  at_desk(desk => {
+    add_history(desk)
+    tab = desk.bo.open_tab("/delays/{desk.delay("UA 482", ["22:30", "03:30"])}")
+    for (spare, count) in [
+      ("9", "0 of 4"), ("44", "1 of 4"), ("9000000000000000", "3 of 4"), ("45", "2 of 4"),
+    ] {
+      tab.type("Spare minutes", spare)
+      expect tab.texts(css(".headline strong")) == [count]
+    }
+
+    expect tab.texts(css(".legend li")) == ["2 in time", "1 too late", "1 canceled"]
+    expect tab.name_of(css(".brick.too_late")) == "AA 2, Feb 28, 2027: left +2 h 10"
+    expect tab.count(css(".brick.in_time")) == 2 and tab.count(css(".brick.canceled")) == 1
+
+    // Each bin is ten minutes wide, after a first one for the flights that kept their promise.
+    for bin in [2, 6, 14] {
+      expect tab.count(css(".bins .bin:nth-child({bin}) .brick")) == 1
+    }
+
+    expect tab.texts(css(".outlook dd")) == ["+45 min", "Not reached", "1 of 4"]
+    expect tab.has_text(
+      css(".outlook"),
+      "Of the 3 that had no further postponement, 2 left in time.",
+    )
+    tab.click("List these flights")
+    expect tab.texts(css(".outlook tbody a")) == ["AA 1", "AA 4", "AA 2", "AA 3"]
+  })
+}
+
+test "a delay with nothing to compare says so, until a colleague finishes one"
+    with scenarios, test_tabs {
+  at_desk(desk => {
+    tab = desk.bo.open_tab("/delays/{desk.delay("UA 482", ["02:30"])}")
+    expect tab.has_text(css(".outlook"), "No finished flight has had its 1st postponement for Crew")
+    _ = desk.canceled("AA 1", ["22:30"])
+    expect becomes_true(5s, () => tab.texts(css(".headline strong")) == ["0 of 1"])
+    expect tab.has_text(css(".outlook"), "The promised time passed 30 min ago")
   })
 }

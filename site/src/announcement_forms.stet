@@ -46,6 +46,7 @@ pub view NewDelayDialog(reasons: List<ListedReason>, on.close) {
   <TitledDialog title="New delay" on.close={on.close()}>
     <form
       on.submit={
+        // allow(unchecked-edit): The dates are only suggestions, and this replaces nothing.
         logged = await Server.announcements.open(form)
         announce(logged.effect)
         router.push("/delays/{logged.delay_id}")
@@ -164,6 +165,7 @@ pub view NewStepForm(delay: ShownDelay, reasons: List<ListedReason>) {
   <form
     class="card"
     on.submit={
+      // allow(unchecked-edit): The date and reason are suggestions, and this replaces nothing.
       logged = await Server.announcements.log(delay.id, form)
       announce(logged.effect)
       @promised = TimeEntry {}

@@ -6,11 +6,14 @@ import ./announcement_forms { NewStepForm }
 import ./clock { Countdown }
 import ./layout { Desk }
 import ./outcome_forms { OutcomeBanner, OutcomeButtons }
+import ./outlook_panel { OutlookPanel }
 import ./staircase { Staircase }
 
 view DelayScreen(id: Text) at "/delays/{id}" in Desk {
   live delay = await Server.delays.one(id)
   live choices = await Server.reasons.choices()
+  live comparisons = await Server.delays.comparisons(id)
+  var spare = 60
 
   <title>{@delay.flight.number}</title>
   <header>
@@ -23,6 +26,14 @@ view DelayScreen(id: Text) at "/delays/{id}" in Desk {
   <div class="workspace">
     <div class="main-column">
       <Promises delay={@delay}/>
+      if @delay.outcome is none {
+        <OutlookPanel
+          delay={@delay}
+          comparisons={@comparisons}
+          spare={@spare}
+          on.spare={@spare = value}
+        />
+      }
     </div>
     <div class="side-column">
       if @delay.outcome is none { <NewStepForm delay={@delay} reasons={@choices}/> }

@@ -39,6 +39,7 @@ view DepartureDialog(delay: ShownDelay, on.close) {
   live guess = DateGuess.during(delay)
 
   <TitledDialog title="When did {delay.flight.number} leave?" on.close={on.close()}>
+    // allow(unchecked-edit): The date is only a suggestion, and an outcome is never replaced.
     <form on.submit={await Server.outcomes.record_departure(delay.id, form)}>
       <TimeField
         label="Real departure"

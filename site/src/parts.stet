@@ -28,3 +28,22 @@ pub view MoreMenu(name: Str, children: view()) {
     children()
   </menus.Menu>
 }
+
+// The slider covers the usual range, and any other number can be typed.
+pub view SpareMinutes(minutes: Int, on.change: Int) {
+  <div class="spare-minutes">
+    <label>
+      "Spare minutes"
+      <input type="number" class="clock" value={minutes} on.input={on.change(value)}/>
+    </label>
+    <input
+      type="range"
+      aria-label="Spare minutes, by slider"
+      min="0"
+      max="240"
+      step="5"
+      value={minutes.clamp(0, 240)}
+      on.input={on.change(value)}
+    />
+  </div>
+}
