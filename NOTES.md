@@ -49,3 +49,4 @@ The counts:
   flights may be entered, to build up a history.
 - A flight may leave before its latest promise, but not before its schedule. A departure may be up
   to two minutes ahead of the server's clock.
+- A traveler is listed once on a delay, by name, and stays after it ends until someone removes them.

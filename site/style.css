@@ -28,6 +28,8 @@ input.code { text-transform: uppercase }
 .in_time { --verdict: var(--success-mark) }
 .too_late { --verdict: var(--input) }
 .canceled { --verdict: var(--hatching) }
+.tally-bar { display: flex; overflow: hidden; height: 0.5rem; border-radius: 3px }
+.tally-bar span { background: var(--verdict) }
 
 .workspace { display: grid; grid-template-columns: minmax(0, 1fr) 22rem; align-items: start; gap: 1rem }
 .main-column, .side-column { display: grid; grid-template-columns: minmax(0, 1fr); gap: 1rem }

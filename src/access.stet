@@ -1,8 +1,12 @@
 // Who may do what. Everyone who is signed in was invited to the desk, and sees all of its work. An
 // export that's only for supervisors takes `Staff`.
 import calls
+import server/backend { User }
+import server/private_rows { Private }
+import ../share/airport_time { Minute }
 import ./model/delay { Delay, Finish }
 import ./model/reason { Reason }
+import ./model/traveler { Traveler }
 import ./roles { Role }
 import ./state { State }
 
@@ -29,4 +33,29 @@ pub fn check_is_live(saved: Delay) {
 // An agent can undo their own slip without waking a supervisor.
 pub fn may_reopen(finish: Finish, user_id: Str, rank: Int, now: Moment) -> Bool {
   rank >= Role.supervisor.rank() or (finish.agent_id == user_id and now <= finish.at + 1h)
+}
+
+// ## Travelers
+// Their rows are private, and the desk as a whole owns them.
+
+const desk = "desk"
+
+pub fn for_the_desk(traveler: Traveler) -> Private<Traveler> { Private(desk, traveler) }
+
+// This is the only way into a traveler's row. It takes a User so that a visitor's query can't call
+// it.
+pub fn open_row(_: User, stored: Private<Traveler>) -> Traveler? {
+  copy stored.read(private_rows.read_as(desk))
+}
+
+pub data ListedTraveler { key id: Text, name: Text, note: Text, deadline: Minute }
+
+// The earliest deadline comes first.
+pub fn travelers(db: State, user: User, delay_id: Str) -> List<ListedTraveler> {
+  listed = db.travelers.all().under(delay_id).to_list().filter_map(((key, stored)) => {
+    Traveler { name, note, deadline } = try open_row(user, stored)
+    ListedTraveler { id: key.1, name, note, deadline }
+  })
+
+  listed.sorted_by(it => it.deadline)
 }

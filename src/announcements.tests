@@ -21,8 +21,8 @@ test "two agents who open the same flight at once create one delay with one step
     })
 
     board = desk.ann.send(Server.delays.board())
-    expect board.size == 1 and board[0].steps.size == 1
-    expect board[0].steps[0].heard_by.sorted() == ["ann", "bo"]
+    expect board.size == 1 and board[0].delay.steps.size == 1
+    expect board[0].delay.steps[0].heard_by.sorted() == ["ann", "bo"]
   })
 }
 

@@ -2,11 +2,13 @@
 // synced to a log on disk before the reply is sent.
 import unicode
 import server/members
+import server/private_rows { Private }
 import server/saved_state
 import server/store
 import ../share/flight { FlightKey }
 import ./model/delay { Delay, has_happened }
 import ./model/reason { Reason }
+import ./model/traveler { Traveler }
 import ./roles { Role }
 
 // A form shows the message that follows each `where`.
@@ -43,6 +45,9 @@ pub type State {
   pub names: store.Table<Text, UserName> = store.Table(),
   pub reasons: store.Table<Text, Reason, store.InMemory, ReasonIndexes> = store.Table(),
   pub delays: store.Table<Text, Delay, store.InMemory, DelayIndexes> = store.Table(),
+
+  // By their delay's id and their own.
+  pub travelers: store.Table<(Text, Text), Private<Traveler>> = store.Table(),
 }
 
 pub State is store.Tables
@@ -68,7 +73,7 @@ pub State is saved_state.Stored {
   // This runs after every change, whichever mutation made it. If a rule is broken, nothing is
   // saved.
   fn rules(before: State, after: State, edit tx: saved_state.Tx) {
-    State { names, reasons, delays } = after
+    State { names, reasons, delays, travelers: _ } = after
     is_supervisor = tx.role >= Role.supervisor.rank()
 
     only_own_name = names.all_changes(before.names, (member_id, _, _) => member_id == tx.user_id)

@@ -1,15 +1,15 @@
 // The first screen, which has the delays that are still going on.
 import icons { Icon }
 import ../../share/airport_time { span_text }
-import ../../src/delays
+import ../../src/delays { BoardRow }
 import ../../src/reasons
 import ../../src/shown { ShownDelay }
 import ./announcement_forms { NewDelayDialog }
 import ./clock { Countdown }
 import ./layout { Desk }
-import ./parts { ReasonBadge }
+import ./parts { ReasonBadge, TallyBar }
 import ./staircase { SmallStaircase }
-import ./words { ordinal }
+import ./words { ordinal, spare_text }
 
 view BoardScreen() at "/" in Desk {
   live board = await Server.delays.board()
@@ -32,14 +32,16 @@ view BoardScreen() at "/" in Desk {
     <p class="empty">"A quiet night. When an airline postpones a flight, log it here."</p>
   }
   <ul class="board">
-    for delay in @board { <DelayCard delay={delay}/> }
+    for row in @board key row.delay.id {
+      <DelayCard delay={row.delay}><Odds row={row}/></DelayCard>
+    }
   </ul>
   if @is_adding {
     <NewDelayDialog reasons={@choices} on.close={@is_adding = false}/>
   }
 }
 
-view DelayCard(delay: ShownDelay) {
+view DelayCard(delay: ShownDelay, children: view()) {
   live flight = delay.flight
 
   latest = delay.steps.last() else return
@@ -64,5 +66,36 @@ view DelayCard(delay: ShownDelay) {
       <ReasonBadge name={latest.reason.name} hue={latest.reason.hue}/>
       <span>"{ordinal(delay.steps.size)} postponement"</span>
     </p>
+    children()
   </li>
+}
+
+// The odds are for the traveler whose deadline comes next, or else for an hour.
+view Odds(row: BoardRow) {
+  live waiting = row.travelers.filter(it => it.listed.deadline >= clock.now)
+  live stranded = row.travelers.size - @waiting.size
+  live counts = @waiting.first()?.odds else row.within_an_hour
+
+  <div class="odds">
+    if @stranded > 0 {
+      <p class="danger">"{@stranded.with_noun("traveler", "travelers")} past their deadline"</p>
+    }
+    if @waiting.first() is some(next) and row.delay.steps.last() is some(latest) {
+      spare = next.listed.deadline - latest.promised
+      <p class.danger={spare < 0}>
+        <strong>{next.listed.name}</strong>
+        if @waiting.size > 1 { " and {(@waiting.size - 1).with_noun("other", "others")}" }
+        ": {spare_text(spare)}"
+      </p>
+    }
+    <TallyBar counts={@counts}/>
+    <p class="muted">
+      if @counts.total == 0 {
+        "No past flight like it yet"
+      } else {
+        "{@counts.in_time} of {@counts.total} like it left "
+        if @waiting.is_empty() { "within 1 h" } else { "in time" }
+      }
+    </p>
+  </div>
 }

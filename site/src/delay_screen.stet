@@ -1,19 +1,36 @@
 // One flight's delay.
+import ../../share/airport_time { hour }
 import ../../src/delays
 import ../../src/reasons
 import ../../src/shown { ShownDelay }
+import ../../src/travelers
 import ./announcement_forms { NewStepForm }
+import ./clock
 import ./clock { Countdown }
 import ./layout { Desk }
 import ./outcome_forms { OutcomeBanner, OutcomeButtons }
 import ./outlook_panel { OutlookPanel }
 import ./staircase { Staircase }
+import ./travelers_panel { TravelersPanel }
 
 view DelayScreen(id: Text) at "/delays/{id}" in Desk {
   live delay = await Server.delays.one(id)
   live choices = await Server.reasons.choices()
   live comparisons = await Server.delays.comparisons(id)
-  var spare = 60
+  live listed = await Server.travelers.list(id)
+
+  // The outlook is for the minutes that were typed, or else for a traveler, whose minutes shrink as
+  // new times come in. That's the one whose deadline comes next, until the agent picks another.
+  var typed_spare: Int? = none
+  var picked_id = ""
+  live traveler = if @typed_spare is none and @delay.outcome is none {
+    @listed.first_where(it => it.id == @picked_id)
+      else @listed.first_where(it => it.deadline >= clock.now)
+  } else {
+    none
+  }
+
+  live spare = @typed_spare else spare_minutes(@delay, @traveler?.deadline) else hour
 
   <title>{@delay.flight.number}</title>
   <header>
@@ -31,14 +48,27 @@ view DelayScreen(id: Text) at "/delays/{id}" in Desk {
           delay={@delay}
           comparisons={@comparisons}
           spare={@spare}
-          on.spare={@spare = value}
+          on.spare={@typed_spare = value}
         />
       }
     </div>
     <div class="side-column">
       if @delay.outcome is none { <NewStepForm delay={@delay} reasons={@choices}/> }
+      if @delay.outcome is none or not @listed.is_empty() {
+        <TravelersPanel
+          delay={@delay}
+          listed={@listed}
+          endings={@comparisons.map(it => it.ending)}
+          chosen_id={@traveler?.id}
+          on.choose={(@picked_id, @typed_spare) = (value, none)}
+        />
+      }
     </div>
   </div>
+}
+
+fn spare_minutes(delay: ShownDelay, deadline: Int?) -> Int? {
+  (try deadline) - (try delay.steps.last()).promised
 }
 
 view Promises(delay: ShownDelay) {

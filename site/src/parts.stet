@@ -2,6 +2,7 @@
 import icons { Icon }
 import widgets/dialog
 import widgets/menus
+import ../../share/odds { Tally }
 
 pub view ReasonBadge(name: Str, hue: Int) {
   <span class="badge reason hue-{hue}">{name}</span>
@@ -45,5 +46,15 @@ pub view SpareMinutes(minutes: Int, on.change: Int) {
       value={minutes.clamp(0, 240)}
       on.input={on.change(value)}
     />
+  </div>
+}
+
+// The numbers are always written beside this, so a screen reader can skip it.
+pub view TallyBar(counts: Tally) {
+  if counts.total == 0 { return }
+  <div class="tally-bar" aria-hidden="true">
+    <span class="in_time" style.flex-grow="{counts.in_time}"></span>
+    <span class="too_late" style.flex-grow="{counts.too_late}"></span>
+    <span class="canceled" style.flex-grow="{counts.canceled}"></span>
   </div>
 }

@@ -1,4 +1,5 @@
 // Phrases that several screens use.
+import ../../share/airport_time { span_text }
 
 pub fn ordinal(number: Int) -> Text {
   if 11 <= number % 100 <= 13 { return "{number}th" }
@@ -11,3 +12,7 @@ pub fn ordinal(number: Int) -> Text {
 }
 
 expect [1, 2, 3, 4, 11, 13, 22].map(ordinal) == ["1st", "2nd", "3rd", "4th", "11th", "13th", "22nd"]
+
+pub fn spare_text(spare: Int) -> Text {
+  if spare < 0 { "{span_text(-spare)} short" } else { "{span_text(spare)} to spare" }
+}

@@ -1,0 +1,126 @@
+// The travelers on a delay, each with the minutes that they have left and the odds that go with
+// them.
+import icons { Icon }
+import widgets/dialog
+import ../../share/odds { Ending, tally }
+import ../../src/access { ListedTraveler }
+import ../../src/shown { ShownDelay }
+import ../../src/travelers
+import ./clock
+import ./layout { Field }
+import ./parts { FormButtons, TallyBar, TitledDialog }
+import ./time_field { DateGuess, TimeEntry, TimeField }
+import ./words { spare_text }
+
+pub view TravelersPanel(
+  delay: ShownDelay,
+  listed: List<ListedTraveler>,
+  endings: List<Ending>,
+  chosen_id: Text?,
+  on.choose: Text,
+) {
+  var is_adding = false
+
+  <section class="card stack travelers">
+    <div class="row">
+      <h2>"Travelers"</h2>
+      if delay.outcome is none {
+        <button class="small end" on.click={@is_adding = true}>
+          <Icon name={icons.user_plus}/>"Add a traveler"
+        </button>
+      }
+    </div>
+    if listed.is_empty() {
+      <p class="muted">
+        "Add someone's deadline, and their spare minutes will follow each new time."
+      </p>
+    } else {
+      <ul class="list" tabindex="-1">
+        for row in listed {
+          <li class.chosen={row.id == chosen_id}>
+            <div class="traveler">
+              <button class="plain" aria-pressed={row.id == chosen_id} on.click={on.choose(row.id)}>
+                {row.name}
+              </button>
+              <small>
+                "Must leave by {delay.flight.time_text(row.deadline)}"
+                if not row.note.is_blank() { " · {row.note}" }
+              </small>
+              <Prospects delay={delay} deadline={row.deadline} endings={endings}/>
+            </div>
+            <RemoveButton delay_id={delay.id} row={row}/>
+          </li>
+        }
+      </ul>
+    }
+    if @is_adding {
+      <TravelerDialog delay={delay} on.close={@is_adding = false}/>
+    }
+  </section>
+}
+
+view Prospects(delay: ShownDelay, deadline: Int, endings: List<Ending>) {
+  latest = delay.steps.last() else return
+
+  match delay.outcome {
+    some(:departed(minute)) if minute <= deadline => <p class="prospects success">"Left in time"</p>
+    some(_) => <p class="prospects danger">"Missed the deadline"</p>
+    none if deadline < clock.now => <p class="prospects danger">"The deadline has passed"</p>
+    none => {
+      spare = deadline - latest.promised
+      counts = tally(endings, spare)
+      <p class="prospects" class.danger={spare < 0}>
+        {spare_text(spare)}
+        if counts.total > 0 { " · {counts.in_time} of {counts.total} in time" }
+      </p>
+      <TallyBar counts={counts}/>
+    }
+  }
+}
+
+view RemoveButton(delay_id: Text, row: ListedTraveler) {
+  <button
+    class="ghost icon small"
+    aria-label="Remove {row.name}"
+    on.click={
+      if await dialog.confirm(
+        "Take {row.name} off this list?",
+        accept: "Remove",
+        is_destructive: true,
+      ) {
+        await Server.travelers.remove(delay_id, row.id)
+      }
+    }
+  >
+    <Icon name={icons.x}/>
+  </button>
+}
+
+view TravelerDialog(delay: ShownDelay, on.close) {
+  var deadline = TimeEntry {}
+
+  <TitledDialog title="A traveler on {delay.flight.number}" on.close={on.close()}>
+    <form
+      on.submit={
+        // allow(unchecked-edit): The date is only a suggestion, and this replaces nothing.
+        await Server.travelers.add(delay.id, form)
+        on.close()
+      }
+    >
+      <Field label="Name or booking code" name="name" required autofocus autocomplete="off"/>
+      <TimeField
+        label="Must leave by"
+        name="deadline"
+        guess={DateGuess.during(delay)}
+        entry={edit @deadline}
+      />
+      <Field
+        label="What's at stake"
+        name="note"
+        placeholder="Connects to the 08:10 to Tokyo"
+        autocomplete="off"
+      />
+      <FormButtons submit="Add" on.cancel={on.close()}/>
+    </form>
+  </TitledDialog>
+}

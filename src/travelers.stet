@@ -1,0 +1,43 @@
+// The travelers whom the desk is looking after on each delay.
+import calls
+import unicode
+import server/backend { Tx, User }
+import ../share/airport_time { WallTime }
+import ./access { ListedTraveler }
+import ./entries
+import ./model/traveler { Traveler, TravelerName, TravelerNote }
+import ./state { State }
+
+export query list(user: User, db: State, delay_id: Text) -> List<ListedTraveler> {
+  access.travelers(db, user, access.delay(db, delay_id).id)
+}
+
+export mutation add(
+  user: User,
+  edit db: State,
+  edit tx: Tx,
+  delay_id: Text,
+  name: TravelerName,
+  note: TravelerNote,
+  deadline: WallTime,
+) {
+  found = access.delay(db, delay_id)
+  access.check_is_live(found.delay)
+  listed = access.travelers(db, user, found.id)
+  if listed.any(it => unicode.name_key(it.name) == unicode.name_key(name)) {
+    fail calls.invalid("That traveler is already listed on this flight.", field: "name")
+  }
+
+  traveler = Traveler {
+    name,
+    note,
+    deadline: entries.flight_time(found.delay.flight, deadline, "deadline"),
+  }
+
+  db.travelers.insert((found.id, tx.new_id()), access.for_the_desk(traveler))
+}
+
+// A traveler is never edited, so their id says all that the agent saw.
+export mutation remove(_: User, edit db: State, delay_id: Text, id: Text) {
+  db.travelers.remove((access.delay(db, delay_id).id, id))
+}

@@ -1,0 +1,76 @@
+import test_tabs { css }
+import server/scenarios { anonymous, wait }
+import server/two_worlds
+import ./desk { at, at_desk, new_desk }
+import ./main { play }
+import ./outlook { add_history }
+
+test "a traveler's spare minutes and odds shrink as the delay grows" with scenarios, test_tabs {
+  at_desk(desk => {
+    add_history(desk)
+    tab = desk.bo.open_tab("/delays/{desk.delay("UA 482", ["22:30", "03:30"])}")
+    for (name, deadline) in [("Okafor", "0600"), ("Lind", "0415")] {
+      tab.click("Add a traveler")
+      tab.type("Name or booking code", name)
+      tab.type("Must leave by", deadline)
+      tab.click("Add")
+    }
+
+    expect tab.texts(css(".prospects"))
+      == ["45 min to spare · 2 of 4 in time", "2 h 30 to spare · 3 of 4 in time"]
+    expect tab.value("Spare minutes") == "45"
+    expect desk.ann.open_tab("/").texts(css(".odds p"))
+      == ["Lind and 1 other: 45 min to spare", "2 of 4 like it left in time"]
+
+    tab.click("Okafor")
+    _ = desk.delay("UA 482", ["04:30"])
+    wait(2s)
+    expect tab.texts(css(".prospects"))
+      == ["15 min short · 0 of 1 in time", "1 h 30 to spare · 1 of 1 in time"]
+    expect tab.value("Spare minutes") == "90"
+    tab.click("Remove Okafor")
+    tab.click("Remove")
+    expect tab.count(css(".traveler")) == 1 and tab.value("Spare minutes") == "-15"
+  })
+}
+
+test "a deadline that has passed gets no odds, and the outcome says who made it"
+    with scenarios, test_tabs {
+  at_desk(desk => {
+    add_history(desk)
+    id = desk.delay("UA 482", ["22:30", "02:00"])
+    desk.ann.send(Server.travelers.add(id, "Lind", "", at("02:29")))
+    desk.ann.send(Server.travelers.add(id, "Okafor", "", at("02:30")))
+    expect desk.bo.send(Server.travelers.add(id, "LIND", "", at("04:00"))) fails e
+      and e.field == "name"
+    tab = desk.bo.open_tab("/delays/{id}")
+    expect tab.texts(css(".prospects")) == ["The deadline has passed", "The deadline has passed"]
+    expect desk.ann.open_tab("/").texts(css(".odds p"))
+      == ["2 travelers past their deadline", "2 of 4 like it left within 1 h"]
+
+    is_canceled = each(false, true)
+    _ = if is_canceled {
+      desk.canceled("UA 482", ["02:00"])
+    } else {
+      desk.departed("UA 482", ["02:00"], "02:30")
+    }
+
+    wait(2s)
+    expect tab.texts(css(".prospects"))
+      == ["Missed the deadline", if is_canceled { "Missed the deadline" } else { "Left in time" }]
+  })
+}
+
+test "a visitor can't tell who is traveling" with scenarios {
+  set_time_limit(5m)
+  two_worlds.run(play, worlds => {
+    desk = new_desk()
+    id = desk.delay("UA 482", ["22:30"])
+    _ = worlds.secretly_either(
+      owner: desk.ann,
+      outsiders: [anonymous()],
+      () => desk.ann.post_call(Server.travelers.add(id, "Lind", "", at("04:00"))),
+      () => desk.ann.post_call(Server.travelers.add(id, "Okafor", "", at("05:00"))),
+    )
+  })
+}
