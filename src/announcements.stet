@@ -7,6 +7,7 @@ import ../share/airports { AirportCode, FlightNumber, airport_code, flight_numbe
 import ../share/flight { Flight }
 import ./access { Found }
 import ./entries
+import ./history
 import ./model/delay { Delay }
 import ./model/staircase { Step, position_of, with_step }
 import ./shown
@@ -44,6 +45,7 @@ export mutation open(
   delay_id = tx.new_id()
   step = read_step(db, flight, heard, tx.user_id)
   db.delays.insert(delay_id, Delay { flight, steps: [step] })
+  history.record(edit db, edit tx, delay_id, "logged {shown.step_text(db, flight, step)}")
   Logged { delay_id, effect: :opened }
 }
 
@@ -79,6 +81,8 @@ fn add_step(
   }
 
   db.delays.put(id, Delay { ..delay, steps: with_step(delay.steps, step) })
+  verb = if effect is :new_step | :earlier_step { "logged" } else { "also heard" }
+  history.record(edit db, edit tx, id, "{verb} {shown.step_text(db, delay.flight, step)}")
   Logged { delay_id: id, effect }
 }
 

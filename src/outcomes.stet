@@ -5,6 +5,7 @@ import ../share/airport_time { WallTime }
 import ../share/flight { Outcome }
 import ./access { Found }
 import ./entries
+import ./history
 import ./model/delay { Delay, Finish, has_happened }
 import ./shown
 import ./shown { ShownDelay }
@@ -38,6 +39,12 @@ fn finish(edit db: State, edit tx: Tx, found: Found, outcome: Outcome) {
   if delay.finish?.outcome == outcome { return }  // Another agent saw the same thing.
   access.check_is_live(delay)
   db.delays.put(id, Delay { ..delay, finish: Finish { outcome, agent_id: tx.user_id, at: tx.now } })
+  deed = match outcome {
+    :departed(minute) => "recorded the departure at {delay.flight.time_text(minute)}"
+    :canceled => "recorded the cancellation"
+  }
+
+  history.record(edit db, edit tx, id, deed)
 }
 
 export query may_reopen(user: User, now: Now, db: State, id: Text) -> Bool {
@@ -54,4 +61,5 @@ export mutation reopen(_: User, edit db: State, edit tx: Tx, seen: Seen<ShownDel
 
   seen.check_unchanged(shown.delay(db, id, delay))
   db.delays.put(id, Delay { ..delay, finish: none })
+  history.record(edit db, edit tx, id, "reopened it")
 }

@@ -5,6 +5,7 @@ import ./account
 import ./account_mail
 import ./announcements
 import ./delays
+import ./history
 import ./outcomes
 import ./people
 import ./reasons
@@ -24,6 +25,7 @@ pub fn add(edit router: backend.Router) {
   account.add_routes(edit router)
   announcements.add_routes(edit router)
   delays.add_routes(edit router)
+  history.add_routes(edit router)
   outcomes.add_routes(edit router)
   people.add_routes(edit router)
   reasons.add_routes(edit router)

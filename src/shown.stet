@@ -5,6 +5,7 @@ import ./access
 import ./account
 import ./model/delay { Delay }
 import ./model/reason { Hue }
+import ./model/staircase { Step }
 import ./state { State }
 
 pub data ShownReason { key id: Text, name: Text, hue: Hue }
@@ -24,4 +25,9 @@ pub fn delay(db: State, id: Str, saved: Delay) -> ShownDelay {
   })
 
   ShownDelay { id, flight: saved.flight, steps, outcome: saved.finish?.outcome }
+}
+
+// As in "23:15 for Crew".
+pub fn step_text(db: State, flight: Flight, step: Step) -> Text {
+  "{flight.time_text(step.promised)} for {reason(db, step.reason_id).name}"
 }

@@ -15,6 +15,8 @@ import ./roles { Role }
 pub type UserName = Text
   where not it.is_blank() and it.char_count() <= 100, "Enter a name of up to 100 characters."
 
+pub data Event { agent_id: Text, at: Moment, deed: Text }
+
 pub data ReasonIndexes { name: store.Index<Text> }
 
 pub ReasonIndexes is store.Indexes<Text, Reason> {
@@ -46,8 +48,9 @@ pub type State {
   pub reasons: store.Table<Text, Reason, store.InMemory, ReasonIndexes> = store.Table(),
   pub delays: store.Table<Text, Delay, store.InMemory, DelayIndexes> = store.Table(),
 
-  // By their delay's id and their own.
+  // These two are by their delay's id and their own.
   pub travelers: store.Table<(Text, Text), Private<Traveler>> = store.Table(),
+  pub history: store.Table<(Text, Text), Event> = store.Table(),
 }
 
 pub State is store.Tables
@@ -73,7 +76,7 @@ pub State is saved_state.Stored {
   // This runs after every change, whichever mutation made it. If a rule is broken, nothing is
   // saved.
   fn rules(before: State, after: State, edit tx: saved_state.Tx) {
-    State { names, reasons, delays, travelers: _ } = after
+    State { names, reasons, delays, travelers: _, history } = after
     is_supervisor = tx.role >= Role.supervisor.rank()
 
     only_own_name = names.all_changes(before.names, (member_id, _, _) => member_id == tx.user_id)
@@ -102,5 +105,9 @@ pub State is saved_state.Stored {
     )
     kept_past = tx.keeps_rule("nobody records a departure that hasn't happened", are_past)
     proved require kept_past
+
+    is_only_added_to = history.all_old_rows(before.history, _ => false)
+    kept_history = tx.keeps_rule("the history is never rewritten", is_only_added_to)
+    proved require kept_history
   }
 }

@@ -23,12 +23,15 @@ fn finished_delay(number: Str, outcome: Outcome, ago: Duration = 0s) -> Delay {
   Delay { ..live_delay(number), finish: Finish { outcome, agent_id: "ann", at: now - ago } }
 }
 
+const event = Event { agent_id: "ann", at: now, deed: "logged 00:30 for Crew" }
+
 fn sample_state() -> State {
   var sample = State {}
   sample.reasons.insert("crew", crew)
   sample.delays.insert("live", live_delay("BA 1"))
   sample.delays.insert("recent", finished_delay("BA 2", :canceled, ago: 60m))
   sample.delays.insert("old", finished_delay("BA 3", :canceled, ago: 61m))
+  sample.history.insert(("live", "1"), event)
   sample
 }
 
@@ -71,4 +74,14 @@ test "nobody records a departure that hasn't happened" {
     :admin,
     db => db.delays.put("live", finished_delay("BA 1", :departed(123))),
   )
+}
+
+test "the history is never rewritten" {
+  expect is_allowed("ann", :agent, db => db.history.put(("live", "2"), event))
+  expect not is_allowed("sue", :admin, db => db.history.put(("live", "1"), Event {
+    ..event,
+    deed: "",
+  }))
+
+  expect not is_allowed("sue", :admin, db => db.history.remove(("live", "1")))
 }

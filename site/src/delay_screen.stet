@@ -1,12 +1,14 @@
 // One flight's delay.
 import ../../share/airport_time { hour }
 import ../../src/delays
+import ../../src/history
 import ../../src/reasons
 import ../../src/shown { ShownDelay }
 import ../../src/travelers
 import ./announcement_forms { NewStepForm }
 import ./clock
 import ./clock { Countdown }
+import ./history_panel { HistoryPanel }
 import ./layout { Desk }
 import ./outcome_forms { OutcomeBanner, OutcomeButtons }
 import ./outlook_panel { OutlookPanel }
@@ -18,6 +20,7 @@ view DelayScreen(id: Text) at "/delays/{id}" in Desk {
   live choices = await Server.reasons.choices()
   live comparisons = await Server.delays.comparisons(id)
   live listed = await Server.travelers.list(id)
+  live events = await Server.history.list(id)
 
   // The outlook is for the minutes that were typed, or else for a traveler, whose minutes shrink as
   // new times come in. That's the one whose deadline comes next, until the agent picks another.
@@ -63,6 +66,7 @@ view DelayScreen(id: Text) at "/delays/{id}" in Desk {
           on.choose={(@picked_id, @typed_spare) = (value, none)}
         />
       }
+      <HistoryPanel events={@events}/>
     </div>
   </div>
 }
