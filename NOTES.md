@@ -50,3 +50,6 @@ The counts:
 - A flight may leave before its latest promise, but not before its schedule. A departure may be up
   to two minutes ahead of the server's clock.
 - A traveler is listed once on a delay, by name, and stays after it ends until someone removes them.
+- A step that's corrected to another step's time joins it. A delay's only step can't be removed.
+- A departure airport and its time zone can't be corrected. A supervisor deletes the delay, and it's
+  logged again.

@@ -32,11 +32,11 @@ pub type AirportCode = Text
 pub type FlightNumber = Text
   where flight_number(it) is not none, "Enter a flight number, such as UA 482."
 
-pub fn spell_airport(typed: AirportCode) -> Text {
+pub fn spell_airport(typed: AirportCode) -> AirportCode {
   airport_code(typed) else panic("its type has checked it")
 }
 
-pub fn spell_number(typed: FlightNumber) -> Text {
+pub fn spell_number(typed: FlightNumber) -> FlightNumber {
   flight_number(typed) else panic("its type has checked it")
 }
 

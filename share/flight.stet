@@ -1,12 +1,13 @@
 // A flight, and how its delay ended.
 import time
 import ./airport_time { AirportClock, Minute, ZoneName }
+import ./airports { AirportCode, FlightNumber }
 
 // `date` is the day of the scheduled departure at `origin`, whose time zone is `zone`.
 pub data Flight {
-  number: Text,
-  origin: Text,
-  destination: Text,
+  number: FlightNumber,
+  origin: AirportCode,
+  destination: AirportCode,
   zone: ZoneName,
   date: time.Date,
   scheduled: Minute,

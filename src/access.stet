@@ -22,6 +22,12 @@ pub fn delay(db: State, id: Str) -> Found {
   Found { id, delay: saved }
 }
 
+pub fn live_delay(db: State, id: Str) -> Found {
+  found = delay(db, id)
+  check_is_live(found.delay)
+  found
+}
+
 pub fn check_is_live(saved: Delay) {
   match saved.finish?.outcome {
     none => {}

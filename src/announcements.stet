@@ -101,7 +101,7 @@ fn read_step(db: State, flight: Flight, heard: Announcement, agent_id: Str) -> S
   }
 }
 
-fn read_flight(entry: FlightEntry, now: Moment) -> Flight {
+pub fn read_flight(entry: FlightEntry, now: Moment) -> Flight {
   (origin, destination) =
     (airports.spell_airport(entry.origin), airports.spell_airport(entry.destination))
   if origin == destination {

@@ -4,6 +4,7 @@ import server/http
 import ./account
 import ./account_mail
 import ./announcements
+import ./corrections
 import ./delays
 import ./history
 import ./outcomes
@@ -24,6 +25,7 @@ pub fn config() -> http.Config {
 pub fn add(edit router: backend.Router) {
   account.add_routes(edit router)
   announcements.add_routes(edit router)
+  corrections.add_routes(edit router)
   delays.add_routes(edit router)
   history.add_routes(edit router)
   outcomes.add_routes(edit router)

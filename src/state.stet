@@ -87,6 +87,10 @@ pub State is saved_state.Stored {
       tx.keeps_rule("only a supervisor changes the reasons", is_supervisor or same_reasons)
     proved require kept_reasons
 
+    none_removed = delays.all_changes(before.delays, (_, _, delay) => delay is not none)
+    kept_delays = tx.keeps_rule("only a supervisor removes a delay", is_supervisor or none_removed)
+    proved require kept_delays
+
     only_own_and_recent = delays.all_old_rows(before.delays, delay => {
       finish = delay.finish else return true
       finish.agent_id == tx.user_id and tx.now <= finish.at + 1h

@@ -1,6 +1,7 @@
 // These tests break each rule in `State.rules` on purpose. The mutations never do, so nothing else
 // would notice if a rule were weakened or removed.
 import time
+import ../share/airports { FlightNumber }
 import ../share/flight { Flight, Outcome }
 import ./model/delay { Finish }
 import ./model/reason { Wording }
@@ -8,7 +9,7 @@ import ./model/staircase { step }
 
 const crew = Reason { wording: Wording { name: "Crew", hint: "" }, hue: 1 }
 
-fn live_delay(number: Str) -> Delay {
+fn live_delay(number: FlightNumber) -> Delay {
   date = time.date(Moment.epoch())
   Delay {
     flight: Flight { number, origin: "LHR", destination: "JFK", zone: "UTC", date, scheduled: 0 },
@@ -19,7 +20,7 @@ fn live_delay(number: Str) -> Delay {
 // The time at which the rules are run.
 const now = Moment.epoch() + 2h
 
-fn finished_delay(number: Str, outcome: Outcome, ago: Duration = 0s) -> Delay {
+fn finished_delay(number: FlightNumber, outcome: Outcome, ago: Duration = 0s) -> Delay {
   Delay { ..live_delay(number), finish: Finish { outcome, agent_id: "ann", at: now - ago } }
 }
 
@@ -84,4 +85,9 @@ test "the history is never rewritten" {
   }))
 
   expect not is_allowed("sue", :admin, db => db.history.remove(("live", "1")))
+}
+
+test "only a supervisor removes a delay" {
+  expect is_allowed("sue", :supervisor, db => db.delays.remove("live"))
+  expect not is_allowed("ann", :agent, db => db.delays.remove("live"))
 }

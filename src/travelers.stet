@@ -21,8 +21,7 @@ export mutation add(
   note: TravelerNote,
   deadline: WallTime,
 ) {
-  found = access.delay(db, delay_id)
-  access.check_is_live(found.delay)
+  found = access.live_delay(db, delay_id)
   listed = access.travelers(db, user, found.id)
   if listed.any(it => unicode.name_key(it.name) == unicode.name_key(name)) {
     fail calls.invalid("That traveler is already listed on this flight.", field: "name")

@@ -1,13 +1,16 @@
 // One flight's delay.
 import ../../share/airport_time { hour }
+import ../../src/account
 import ../../src/delays
 import ../../src/history
-import ../../src/reasons
+import ../../src/reasons { ListedReason }
 import ../../src/shown { ShownDelay }
 import ../../src/travelers
 import ./announcement_forms { NewStepForm }
 import ./clock
 import ./clock { Countdown }
+import ./correction_forms { StepList }
+import ./delay_menu { DelayMenu }
 import ./history_panel { HistoryPanel }
 import ./layout { Desk }
 import ./outcome_forms { OutcomeBanner, OutcomeButtons }
@@ -21,6 +24,7 @@ view DelayScreen(id: Text) at "/delays/{id}" in Desk {
   live comparisons = await Server.delays.comparisons(id)
   live listed = await Server.travelers.list(id)
   live events = await Server.history.list(id)
+  live is_supervisor = await Server.account.is_supervisor()
 
   // The outlook is for the minutes that were typed, or else for a traveler, whose minutes shrink as
   // new times come in. That's the one whose deadline comes next, until the agent picks another.
@@ -40,12 +44,13 @@ view DelayScreen(id: Text) at "/delays/{id}" in Desk {
     <FlightHeading delay={@delay}/>
     <div class="row">
       if @delay.outcome is none { <OutcomeButtons delay={@delay}/> }
+      <DelayMenu delay={@delay} is_supervisor={@is_supervisor}/>
     </div>
   </header>
   if @delay.outcome is some(outcome) { <OutcomeBanner delay={@delay} outcome={outcome}/> }
   <div class="workspace">
     <div class="main-column">
-      <Promises delay={@delay}/>
+      <Promises delay={@delay} choices={@choices}/>
       if @delay.outcome is none {
         <OutlookPanel
           delay={@delay}
@@ -75,7 +80,7 @@ fn spare_minutes(delay: ShownDelay, deadline: Int?) -> Int? {
   (try deadline) - (try delay.steps.last()).promised
 }
 
-view Promises(delay: ShownDelay) {
+view Promises(delay: ShownDelay, choices: List<ListedReason>) {
   <section class="card stack promises">
     <div class="row">
       <h2>"The promises"</h2>
@@ -84,6 +89,10 @@ view Promises(delay: ShownDelay) {
       }
     </div>
     <Staircase delay={delay}/>
+    <details>
+      <summary>if delay.outcome is none { "Steps and corrections" } else { "Steps" }</summary>
+      <StepList delay={delay} reasons={choices}/>
+    </details>
   </section>
 }
 

@@ -1,0 +1,111 @@
+// The list of a delay's steps, and the forms that correct one of them or the flight.
+import calls
+import editing { Draft }
+import widgets/dialog
+import ../../share/airport_time { WallTime, hour, parse_clock }
+import ../../share/flight { Flight }
+import ../../src/announcements { Announcement }
+import ../../src/corrections { FlightDetails }
+import ../../src/reasons { ListedReason }
+import ../../src/shown { ShownDelay, ShownStep }
+import ./layout { Field }
+import ./parts { FormButtons, ReasonBadge, TitledDialog }
+
+pub view StepList(delay: ShownDelay, reasons: List<ListedReason>) {
+  live decision = calls.deciding_on(delay)
+  var correcting: Int? = none
+
+  <ul class="list steps" tabindex="-1">
+    for step in delay.steps {
+      time = delay.flight.time_text(step.promised)
+      <li>
+        <strong class="clock">{time}</strong>
+        <ReasonBadge name={step.reason.name} hue={step.reason.hue}/>
+        <p class="muted">"Heard by {step.heard_by.join(", ")}"</p>
+        if delay.outcome is none {
+          <button class="ghost small" aria-label="Correct {time}" on.click={@correcting = step.promised}>"Correct"</button>
+        }
+        if delay.outcome is none and delay.steps.size > 1 {
+          <button
+            class="ghost small"
+            aria-label="Remove {time}"
+            on.click={
+              if await dialog.confirm("Remove the step for {time}?", accept: "Remove", is_destructive: true) {
+                await Server.corrections.remove_step(@decision.seen, step.promised)
+              }
+            }
+          >
+            "Remove"
+          </button>
+        }
+      </li>
+    }
+  </ul>
+  if delay.steps.first_where(step => step.promised == @correcting) is some(step) {
+    <StepDialog delay={delay} step={step} key={step.promised} reasons={reasons} on.close={@correcting = none}/>
+  }
+}
+
+view StepDialog(delay: ShownDelay, step: ShownStep, reasons: List<ListedReason>, on.close) {
+  var draft = Draft.of(Announcement { promised: delay.flight.clock().wall_time(step.promised), reason_id: step.reason.id })
+
+  <TitledDialog title="Correct this step" on.close={on.close()}>
+    <form
+      edits={edit @draft}
+      key={step.promised}
+      on.submit={
+        await Server.corrections.correct_step(delay.id, step.promised, form)
+        await on.close()
+      }
+    >
+      <SavedTimeField label="Promised time" flight={delay.flight} near={step.promised} wall={edit @draft.promised}/>
+      <label>
+        "Reason"
+        <select value={edit @draft.reason_id}>
+          <option value={step.reason.id}>{step.reason.name}</option>
+          for reason in reasons if reason.id != step.reason.id { <option value={reason.id}>{reason.wording.name}</option> }
+        </select>
+      </label>
+      <FormButtons submit="Save" on.cancel={on.close()}/>
+    </form>
+  </TitledDialog>
+}
+
+pub view FlightDialog(delay: ShownDelay, on.close) {
+  live flight = delay.flight
+  var draft = Draft.of(FlightDetails { number: @flight.number, destination: @flight.destination, scheduled: @flight.clock().wall_time(@flight.scheduled) })
+
+  <TitledDialog title="Correct the flight" on.close={on.close()}>
+    <form
+      edits={edit @draft}
+      key={delay.id}
+      on.submit={
+        await Server.corrections.correct_flight(delay.id, form)
+        on.close()
+      }
+    >
+      <div class="field-row">
+        <Field label="Flight" class="code" value={edit @draft.number} required autofocus/>
+        <Field label="To" class="code" value={edit @draft.destination} required/>
+      </div>
+      <SavedTimeField label="Scheduled for" flight={@flight} near={@flight.scheduled} wall={edit @draft.scheduled}/>
+      <FormButtons submit="Save" on.cancel={on.close()}/>
+    </form>
+  </TitledDialog>
+}
+
+// Typing a time moves the date to keep it `near` the saved one, as from 00:10 back to 23:50.
+view SavedTimeField(label: Str, flight: Flight, near: Int, edit wall: Draft<WallTime>) {
+  fn follow_time(typed: Str) {
+    shown = parse_clock(typed) else return
+    @wall.date.set(flight.clock().next_date_showing(shown, near - 12 * hour))
+  }
+
+  <div class="time-field">
+    <Field label={label} class="clock" value={edit @wall.time} on.input={follow_time(@wall.time.text())} required/>
+    <Field label="Date" aria-label="{label}, date" type="date" value={edit @wall.date} required/>
+    if @wall.value() is some(typed) and flight.clock().shows_twice(typed) {
+      <label><input type="checkbox" checked={edit @wall.is_repeat}/>"After the clocks go back"</label>
+    }
+  </div>
+}

@@ -1,0 +1,35 @@
+// The rarer things that can be done to a delay.
+import calls
+import router
+import widgets/dialog
+import widgets/menus
+import ../../src/corrections
+import ../../src/shown { ShownDelay }
+import ./correction_forms { FlightDialog }
+import ./parts { MoreMenu }
+
+pub view DelayMenu(delay: ShownDelay, is_supervisor: Bool) {
+  live decision = calls.deciding_on(delay)
+  var is_correcting = false
+
+  action delete() {
+    skip if running
+
+    detail = "Its steps and travelers go too, and this can't be undone."
+    if await dialog.confirm("Delete the delay of {delay.flight.number}?", detail: detail, accept: "Delete", is_destructive: true) {
+      await Server.corrections.delete(@decision.seen)
+      router.replace("/")
+    }
+  }
+
+  if delay.outcome is not none and not is_supervisor { return }
+  <MoreMenu name="More">
+    if delay.outcome is none {
+      <menus.MenuItem on.click={@is_correcting = true}>"Correct the flight"</menus.MenuItem>
+    }
+    if is_supervisor {
+      <menus.MenuItem on.click={delete()}>"Delete this delay"</menus.MenuItem>
+    }
+  </MoreMenu>
+  if @is_correcting { <FlightDialog delay={delay} key={delay.id} on.close={@is_correcting = false}/> }
+}

@@ -1,0 +1,139 @@
+// Putting right what was misheard or mistyped. Any agent may correct a live delay, and the history
+// keeps what it said before.
+import calls { Edit, Seen }
+import server/backend { Staff, Tx, User }
+import ../share/airport_time { Minute, WallTime }
+import ../share/airports { AirportCode, FlightNumber }
+import ./access { Found }
+import ./announcements { Announcement, FlightEntry, read_flight }
+import ./entries
+import ./history
+import ./model/delay { Delay }
+import ./model/staircase { Step, Steps, position_of, with_step }
+import ./shown
+import ./shown { ShownDelay }
+import ./state { State }
+
+fn find_step(delay: Delay, promised: Int) -> Size {
+  position_of(delay.steps, promised)
+    else fail calls.invalid("Someone else has just corrected or removed that step.")
+}
+
+// Returns none if that's the only step.
+fn other_steps(delay: Delay, at: Size) -> Steps? {
+  Steps.of(delay.steps[..at] + delay.steps[at + 1..])
+}
+
+// A step that's corrected to another's time is the same announcement, so the two become one.
+export mutation correct_step(
+  _: User,
+  edit db: State,
+  edit tx: Tx,
+  delay_id: Text,
+  promised: Minute,
+  change: Edit<Announcement>,
+) -> Announcement {
+  Found { id, delay } = access.live_delay(db, delay_id)
+  at = find_step(delay, promised)
+  wrong = delay.steps[at]
+  reason_id = shown.reason(db, wrong.reason_id).id
+  heard =
+    change.over(Announcement { promised: delay.flight.clock().wall_time(promised), reason_id })
+
+  // A step may keep a reason that has been retired since.
+  var step = Step { ..wrong, promised: entries.promised_time(delay.flight, heard.promised) }
+  if heard.reason_id != reason_id { step.reason_id = entries.chosen_reason(db, heard.reason_id) }
+  if step == wrong { return heard }
+
+  steps: Steps = if other_steps(delay, at) is some(others) {
+    with_step(others, step)
+  } else {
+    [step]
+  }
+
+  db.delays.put(id, Delay { ..delay, steps })
+  (was, now) = (shown.step_text(db, delay.flight, wrong), shown.step_text(db, delay.flight, step))
+  history.record(edit db, edit tx, id, "corrected {was} to {now}")
+  heard
+}
+
+export mutation remove_step(
+  _: User,
+  edit db: State,
+  edit tx: Tx,
+  seen: Seen<ShownDelay>,
+  promised: Minute,
+) {
+  Found { id, delay } = access.live_delay(db, seen.value.id)
+  seen.check_unchanged(shown.delay(db, id, delay))
+  at = find_step(delay, promised)
+  steps = other_steps(delay, at) else fail calls.invalid(
+    "That's the only step. Correct it, or have a supervisor delete the delay."
+  )
+  db.delays.put(id, Delay { ..delay, steps })
+  history.record(
+    edit db,
+    edit tx,
+    id,
+    "removed {shown.step_text(db, delay.flight, delay.steps[at])}",
+  )
+}
+
+// The departure airport isn't here, since every time was read by its clock.
+pub data FlightDetails { number: FlightNumber, destination: AirportCode, scheduled: WallTime }
+
+fn details_of(delay: Delay) -> FlightDetails {
+  flight = delay.flight
+  FlightDetails {
+    number: flight.number,
+    destination: flight.destination,
+    scheduled: flight.clock().wall_time(flight.scheduled),
+  }
+}
+
+export mutation correct_flight(
+  _: User,
+  edit db: State,
+  edit tx: Tx,
+  delay_id: Text,
+  change: Edit<FlightDetails>,
+) -> FlightDetails {
+  Found { id, delay } = access.live_delay(db, delay_id)
+  FlightDetails { number, destination, scheduled } = change.over(details_of(delay))
+  was = delay.flight
+  flight = read_flight(
+    FlightEntry { number, origin: was.origin, destination, zone: was.zone, scheduled },
+    tx.now,
+  )
+  if flight.scheduled >= delay.steps[0].promised {
+    fail calls.invalid("That has to be before the first postponed time.", field: "scheduled.time")
+  }
+
+  if db.delays.find(it => it.flight, flight.identity()) is some((other_id, _)) and other_id != id {
+    fail calls.invalid(
+      "That flight already has a delay. A supervisor can merge the two.",
+      field: "number",
+    )
+  }
+
+  corrected = Delay { ..delay, flight }
+  db.delays.put(id, corrected)
+  if flight != was {
+    history.record(
+      edit db,
+      edit tx,
+      id,
+      "corrected the flight, which was {was.number} {was.route()} at {was.schedule_text()}",
+    )
+  }
+
+  details_of(corrected)
+}
+
+// For a delay that never happened. Its travelers go with it.
+export mutation delete(_: Staff, edit db: State, seen: Seen<ShownDelay>) {
+  Found { id, delay } = access.delay(db, seen.value.id)
+  seen.check_unchanged(shown.delay(db, id, delay))
+  for key in db.travelers.all().under(id).keys() { db.travelers.remove(key) }
+  db.delays.remove(id)
+}

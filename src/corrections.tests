@@ -1,0 +1,89 @@
+import test_tabs { css }
+import server/scenarios { stored_rows }
+import ./announcements
+import ./desk { at, at_desk }
+import ./travelers
+
+test "a corrected step moves to its place, or joins the one with that time"
+    with scenarios, test_tabs {
+  at_desk(desk => {
+    id = desk.delay("UA 482", ["22:45", "00:10"])
+    _ = desk.bo.send(Server.announcements.log(id, desk.heard("22:50"), true))
+    tab = desk.bo.open_tab("/delays/{id}")
+    tab.click("Steps and corrections")
+    tab.click("Correct 00:10⁺¹")
+    tab.type("Promised time", "2350")
+    tab.type("Reason", "Weather")
+    tab.click("Save")
+    tab.click("Correct 22:50")
+    tab.type("Promised time", "2245")
+    tab.click("Save")
+    expect desk.steps(id) == ["22:45 Crew ann+bo", "23:50 Weather ann"]
+    expect tab.texts(css(".steps p")) == ["Heard by ann, bo", "Heard by ann"]
+    expect tab.is_visible("bo corrected 00:10⁺¹ for Crew to 23:50 for Weather")
+
+    tab.click("Remove 22:45")
+    tab.click("Remove")
+    expect desk.steps(id) == ["23:50 Weather ann"] and not tab.is_visible("Remove 23:50")
+    left = desk.shown(id)
+    expect desk.bo.send(
+      Server.corrections.remove_step(Seen.of(left), left.steps[0].promised)
+    ) fails e and e.message.contains("only step")
+  })
+}
+
+test "a correction from a screen that's out of date is refused" with scenarios {
+  at_desk(desk => {
+    id = desk.delay("UA 482", ["22:30", "23:00"])
+    seen = desk.shown(id)
+    first = seen.steps[0].promised
+    to_weather = Edit.of(desk.heard("22:30"), desk.heard("22:30", "Weather"))
+    _ = desk.ann.send(Server.corrections.correct_step(id, first, to_weather))
+    later =
+      Server.corrections.correct_step(id, first, Edit.of(desk.heard("22:30"), desk.heard("22:35")))
+    expect desk.bo.send(later) fails e and e.message.contains("changed")
+    expect desk.bo.send(Server.corrections.remove_step(Seen.of(seen), first)) fails e
+      and e.message.contains("changed")
+    _ = desk.canceled("UA 482", ["23:00"])
+    expect desk.ann.send(later) fails e and e.message.contains("already recorded as canceled")
+  })
+}
+
+test "a flight can be corrected, but not into one that's already logged" with scenarios, test_tabs {
+  at_desk(desk => {
+    _ = desk.delay("UA 482", ["22:30"])
+    id = desk.delay("UA 428", ["22:30"])
+    tab = desk.ann.open_tab("/delays/{id}")
+    tab.click("More")
+    expect not tab.is_visible("Delete this delay")
+    tab.click("Correct the flight")
+    tab.type("Flight", "ua482")
+    tab.click("Save")
+    expect tab.is_visible("That flight already has a delay. A supervisor can merge the two.")
+    tab.type("Flight", "ua429")
+    tab.type("Scheduled for", "22:30")
+    tab.click("Save")
+    expect tab.is_visible("That has to be before the first postponed time.")
+    tab.type("Scheduled for", "21:50")
+    tab.click("Save")
+    expect tab.texts(css(".staircase .rise")) == ["+40 min"]
+    expect desk.delay("UA 429", ["22:30"]) == id
+  })
+}
+
+test "only a supervisor deletes a delay, and its travelers go too" with scenarios, test_tabs {
+  at_desk(desk => {
+    id = desk.delay("UA 482", ["22:30"])
+    desk.ann.send(Server.travelers.add(id, "Lind", "", at("04:00")))
+    expect desk.ann.send(Server.corrections.delete(Seen.of(desk.shown(id)))) fails e
+      and e.kind is :forbidden
+    expect stored_rows("travelers").size == 1
+    tab = desk.sue.open_tab("/delays/{id}")
+    tab.click("More")
+    tab.click("Delete this delay")
+    tab.click("Delete")
+    expect tab.address() == "/" and stored_rows("travelers").size == 0
+    expect desk.bo.send(Server.announcements.log(id, desk.heard("23:00"))) fails e
+      and e.kind is :not_found
+  })
+}
