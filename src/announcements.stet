@@ -90,7 +90,11 @@ fn effect_of(db: State, delay: Delay, step: Step) -> Effect {
   if step.promised > delay.latest().promised { return :new_step }
   at = position_of(delay.steps, step.promised) else return :earlier_step
   first_reason = shown.reason(db, delay.steps[at].reason_id)
-  if first_reason.id == step.reason_id { :same_step } else { :other_reason(first_reason.name) }
+  if first_reason.id == db.surviving_reason(step.reason_id) {
+    :same_step
+  } else {
+    :other_reason(first_reason.name)
+  }
 }
 
 fn read_step(db: State, flight: Flight, heard: Announcement, agent_id: Str) -> Step {

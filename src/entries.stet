@@ -50,7 +50,8 @@ pub fn promised_time(flight: Flight, wall: WallTime) -> Minute {
 
 // Returns the id to save for the reason that an agent chose, from a list that may be out of date.
 pub fn chosen_reason(db: State, id: Str) -> Text {
-  reason = db.reasons.get(id) else fail calls.invalid("Choose a reason.", field: "reason_id")
+  reason = db.reasons.get(db.surviving_reason(id))
+    else fail calls.invalid("Choose a reason.", field: "reason_id")
   if reason.is_retired {
     fail calls.invalid("A supervisor has retired that reason. Choose another.", field: "reason_id")
   }

@@ -4,7 +4,9 @@ import ./model/delay { Delay }
 import ./state { State }
 
 pub fn at_stage(db: State, reason_id: Str, postponement: Postponement) -> List<Comparison> {
-  stage = Stage { postponement, reason_ids: [reason_id] }
+  survivor = db.surviving_reason(reason_id)
+  reason_ids = db.reasons.all().keys().filter(id => db.surviving_reason(id) == survivor)
+  stage = Stage { postponement, reason_ids }
   var reached = Map<Text, Delay>()
   for id in stage.reason_ids {
     for row in db.delays.all_with_key(it => it.stage, (id, postponement)) {

@@ -5,9 +5,19 @@ import unicode
 import server/backend { Staff, Tx, User }
 import ./access
 import ./model/reason { Hue, Reason, Wording }
+import ./shown
 import ./state { State }
 
-pub data ListedReason { key id: Text, wording: Wording, hue: Hue, is_retired: Bool }
+// `step_count` is how many steps were logged with this reason itself. If it's merged, `counts_as`
+// names the one that they're compared under.
+pub data ListedReason {
+  key id: Text,
+  wording: Wording,
+  hue: Hue,
+  is_retired: Bool,
+  step_count: Int,
+  counts_as: Text?,
+}
 
 pub ListedReason is fields.Fields
 
@@ -17,6 +27,8 @@ fn listed(db: State) -> List<ListedReason> {
     wording: reason.wording,
     hue: reason.hue,
     is_retired: reason.is_retired,
+    step_count: db.delays.all_by(it => it.stage).under(id).count(),
+    counts_as: reason.merged_into.map(target => shown.reason(db, target).name),
   })
 
   rows.sorted_by(row => unicode.name_key(row.wording.name))
@@ -26,7 +38,7 @@ export query list(_: Staff, db: State) -> List<ListedReason> { listed(db) }
 
 // The reasons that a new step may be given.
 export query choices(_: User, db: State) -> List<ListedReason> {
-  listed(db).filter(reason => not reason.is_retired)
+  listed(db).filter(reason => not reason.is_retired and reason.counts_as is none)
 }
 
 export mutation add(_: Staff, edit db: State, edit tx: Tx, wording: Wording) -> Text {
@@ -62,6 +74,20 @@ export mutation reword(_: Staff, edit db: State, id: Text, change: Edit<Wording>
 
 export mutation set_retired(_: Staff, edit db: State, id: Text, is_retired: Bool) {
   db.reasons.put(id, Reason { ..access.reason(db, id), is_retired })
+}
+
+export mutation merge(_: Staff, edit db: State, id: Text, into_id: Text) {
+  (duplicate, kept) = (access.reason(db, id), access.reason(db, into_id))
+  if id == into_id { fail calls.invalid("A reason can't be merged into itself.") }
+  if duplicate.merged_into is not none or kept.merged_into is not none {
+    fail calls.invalid("One of those reasons has already been merged. Look at the list again.")
+  }
+
+  db.reasons.put(id, Reason { ..duplicate, merged_into: into_id })
+}
+
+export mutation unmerge(_: Staff, edit db: State, id: Text) {
+  db.reasons.put(id, Reason { ..access.reason(db, id), merged_into: none })
 }
 
 fn insert(edit db: State, id: Str, wording: Wording) {

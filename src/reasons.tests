@@ -1,7 +1,10 @@
+import tasks
 import test_tabs { css }
 import server/scenarios
 import ./account { joined, signed_in }
+import ./desk { at_desk }
 import ./main { play }
+import ./outlook { compared }
 
 test "a supervisor adds, rewords and retires reasons" with scenarios, test_tabs {
   play(() => {
@@ -35,5 +38,41 @@ test "the usual reasons are added once, however often they're asked for" with sc
     admin.send(Server.reasons.add_usual())
     admin.send(Server.reasons.add_usual())
     expect admin.send(Server.reasons.list()).size == 6
+  })
+}
+
+test "merged reasons are compared as one, until the merge is undone" with scenarios, test_tabs {
+  at_desk(desk => {
+    _ = desk.departed("AA 1", ["22:30"], "22:40")
+    _ = desk.departed("AA 2", ["22:30", "23:00"], "23:00", "Weather")
+    id = desk.delay("UA 482", ["22:30"], "Weather")
+    tab = desk.sue.open_tab("/reasons")
+    tab.click("Change Weather")
+    tab.click("Merge into another")
+    expect tab.has_text(css("dialog"), "Its 3 steps")
+    tab.type("It means the same as", "Crew")
+    tab.click("Merge")
+    expect tab.is_visible("Counts as Crew")
+    expect compared(desk, id) == [("AA 1", :left(10)), ("AA 2", :left(30))]
+
+    // The list that Ann chose from is out of date, by two merges.
+    desk.sue.send(Server.reasons.merge(desk.reason("Crew"), desk.reason("Maintenance")))
+    late = desk.delay("UA 9", ["22:30"], "Weather")
+    expect desk.steps(late) == ["22:30 Maintenance ann"] and compared(desk, late).size == 2
+    expect desk.ann.send(Server.reasons.choices()).size == 4
+
+    tab.click("Change Weather")
+    tab.click("Undo the merge")
+    expect compared(desk, id) == [("AA 2", :left(30))]
+  })
+}
+
+test "two reasons can't be merged into each other, even at once" with scenarios {
+  at_desk(desk => {
+    ids = [desk.reason("Crew"), desk.reason("Weather")]
+    expect desk.ann.send(Server.reasons.merge(ids[0], ids[1])) fails e and e.kind is :forbidden
+    replies = tasks.map_index(2, i => desk.sue.post_call(Server.reasons.merge(ids[i], ids[1 - i])))
+    expect replies.count(reply => reply.contains("already been merged")) == 1
+    expect desk.ann.send(Server.reasons.choices()).size == 5
   })
 }

@@ -12,7 +12,8 @@ pub data ShownReason { key id: Text, name: Text, hue: Hue }
 pub data ShownStep { key promised: Minute, reason: ShownReason, heard_by: List<Text> }
 pub data ShownDelay { key id: Text, flight: Flight, steps: List<ShownStep>, outcome: Outcome? }
 
-pub fn reason(db: State, id: Str) -> ShownReason {
+pub fn reason(db: State, stated_id: Str) -> ShownReason {
+  id = db.surviving_reason(stated_id)
   saved = access.reason(db, id)
   ShownReason { id, name: saved.wording.name, hue: saved.hue }
 }

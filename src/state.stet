@@ -55,6 +55,13 @@ pub type State {
 
 pub State is store.Tables
 
+// The reason that this one counts as, after any merges. A rule keeps those from going in a circle.
+pub fn State.surviving_reason(self, id: Str) -> Text {
+  var current = Text(id)
+  while @reasons.get(current)?.merged_into is some(next) { current = next }
+  current
+}
+
 pub const database = saved_state.Database<State>.new()
 
 // Users sign in with an email address that they've shown is theirs. Their session is in a cookie.
@@ -86,6 +93,19 @@ pub State is saved_state.Stored {
     kept_reasons =
       tx.keeps_rule("only a supervisor changes the reasons", is_supervisor or same_reasons)
     proved require kept_reasons
+
+    has_no_circle = reasons.all_new_values(
+      before.reasons,
+      reason => reason.merged_into,
+      target => {
+        id = target else return true
+        reasons.get(id) is some(kept) and kept.merged_into is none
+      },
+    )
+
+    kept_no_circle =
+      tx.keeps_rule("a reason is only merged into one that stands alone", has_no_circle)
+    proved require kept_no_circle
 
     none_removed = delays.all_changes(before.delays, (_, _, delay) => delay is not none)
     kept_delays = tx.keeps_rule("only a supervisor removes a delay", is_supervisor or none_removed)

@@ -91,3 +91,10 @@ test "only a supervisor removes a delay" {
   expect is_allowed("sue", :supervisor, db => db.delays.remove("live"))
   expect not is_allowed("ann", :agent, db => db.delays.remove("live"))
 }
+
+test "a reason is only merged into one that stands alone" {
+  pilots = Reason { ..crew, wording: Wording { name: "Pilots", hint: "" }, merged_into: "crew" }
+  expect is_allowed("sue", :supervisor, db => db.reasons.put("pilots", pilots))
+  lost = Reason { ..crew, merged_into: each("crew", "missing") }
+  expect not is_allowed("sue", :supervisor, db => db.reasons.put("crew", lost))
+}

@@ -23,14 +23,24 @@ pub view StepList(delay: ShownDelay, reasons: List<ListedReason>) {
         <ReasonBadge name={step.reason.name} hue={step.reason.hue}/>
         <p class="muted">"Heard by {step.heard_by.join(", ")}"</p>
         if delay.outcome is none {
-          <button class="ghost small" aria-label="Correct {time}" on.click={@correcting = step.promised}>"Correct"</button>
+          <button
+            class="ghost small"
+            aria-label="Correct {time}"
+            on.click={@correcting = step.promised}
+          >
+            "Correct"
+          </button>
         }
         if delay.outcome is none and delay.steps.size > 1 {
           <button
             class="ghost small"
             aria-label="Remove {time}"
             on.click={
-              if await dialog.confirm("Remove the step for {time}?", accept: "Remove", is_destructive: true) {
+              if await dialog.confirm(
+                "Remove the step for {time}?",
+                accept: "Remove",
+                is_destructive: true,
+              ) {
                 await Server.corrections.remove_step(@decision.seen, step.promised)
               }
             }
@@ -42,12 +52,21 @@ pub view StepList(delay: ShownDelay, reasons: List<ListedReason>) {
     }
   </ul>
   if delay.steps.first_where(step => step.promised == @correcting) is some(step) {
-    <StepDialog delay={delay} step={step} key={step.promised} reasons={reasons} on.close={@correcting = none}/>
+    <StepDialog
+      delay={delay}
+      step={step}
+      key={step.promised}
+      reasons={reasons}
+      on.close={@correcting = none}
+    />
   }
 }
 
 view StepDialog(delay: ShownDelay, step: ShownStep, reasons: List<ListedReason>, on.close) {
-  var draft = Draft.of(Announcement { promised: delay.flight.clock().wall_time(step.promised), reason_id: step.reason.id })
+  var draft = Draft.of(Announcement {
+    promised: delay.flight.clock().wall_time(step.promised),
+    reason_id: step.reason.id,
+  })
 
   <TitledDialog title="Correct this step" on.close={on.close()}>
     <form
@@ -58,12 +77,19 @@ view StepDialog(delay: ShownDelay, step: ShownStep, reasons: List<ListedReason>,
         await on.close()
       }
     >
-      <SavedTimeField label="Promised time" flight={delay.flight} near={step.promised} wall={edit @draft.promised}/>
+      <SavedTimeField
+        label="Promised time"
+        flight={delay.flight}
+        near={step.promised}
+        wall={edit @draft.promised}
+      />
       <label>
         "Reason"
         <select value={edit @draft.reason_id}>
           <option value={step.reason.id}>{step.reason.name}</option>
-          for reason in reasons if reason.id != step.reason.id { <option value={reason.id}>{reason.wording.name}</option> }
+          for reason in reasons if reason.id != step.reason.id {
+            <option value={reason.id}>{reason.wording.name}</option>
+          }
         </select>
       </label>
       <FormButtons submit="Save" on.cancel={on.close()}/>
@@ -73,7 +99,11 @@ view StepDialog(delay: ShownDelay, step: ShownStep, reasons: List<ListedReason>,
 
 pub view FlightDialog(delay: ShownDelay, on.close) {
   live flight = delay.flight
-  var draft = Draft.of(FlightDetails { number: @flight.number, destination: @flight.destination, scheduled: @flight.clock().wall_time(@flight.scheduled) })
+  var draft = Draft.of(FlightDetails {
+    number: @flight.number,
+    destination: @flight.destination,
+    scheduled: @flight.clock().wall_time(@flight.scheduled),
+  })
 
   <TitledDialog title="Correct the flight" on.close={on.close()}>
     <form
@@ -88,7 +118,12 @@ pub view FlightDialog(delay: ShownDelay, on.close) {
         <Field label="Flight" class="code" value={edit @draft.number} required autofocus/>
         <Field label="To" class="code" value={edit @draft.destination} required/>
       </div>
-      <SavedTimeField label="Scheduled for" flight={@flight} near={@flight.scheduled} wall={edit @draft.scheduled}/>
+      <SavedTimeField
+        label="Scheduled for"
+        flight={@flight}
+        near={@flight.scheduled}
+        wall={edit @draft.scheduled}
+      />
       <FormButtons submit="Save" on.cancel={on.close()}/>
     </form>
   </TitledDialog>
@@ -102,10 +137,18 @@ view SavedTimeField(label: Str, flight: Flight, near: Int, edit wall: Draft<Wall
   }
 
   <div class="time-field">
-    <Field label={label} class="clock" value={edit @wall.time} on.input={follow_time(@wall.time.text())} required/>
+    <Field
+      label={label}
+      class="clock"
+      value={edit @wall.time}
+      on.input={follow_time(@wall.time.text())}
+      required
+    />
     <Field label="Date" aria-label="{label}, date" type="date" value={edit @wall.date} required/>
     if @wall.value() is some(typed) and flight.clock().shows_twice(typed) {
-      <label><input type="checkbox" checked={edit @wall.is_repeat}/>"After the clocks go back"</label>
+      <label>
+        <input type="checkbox" checked={edit @wall.is_repeat}/>"After the clocks go back"
+      </label>
     }
   </div>
 }

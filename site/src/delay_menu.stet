@@ -16,7 +16,12 @@ pub view DelayMenu(delay: ShownDelay, is_supervisor: Bool) {
     skip if running
 
     detail = "Its steps and travelers go too, and this can't be undone."
-    if await dialog.confirm("Delete the delay of {delay.flight.number}?", detail: detail, accept: "Delete", is_destructive: true) {
+    if await dialog.confirm(
+      "Delete the delay of {delay.flight.number}?",
+      detail: detail,
+      accept: "Delete",
+      is_destructive: true,
+    ) {
       await Server.corrections.delete(@decision.seen)
       router.replace("/")
     }
@@ -31,5 +36,7 @@ pub view DelayMenu(delay: ShownDelay, is_supervisor: Bool) {
       <menus.MenuItem on.click={delete()}>"Delete this delay"</menus.MenuItem>
     }
   </MoreMenu>
-  if @is_correcting { <FlightDialog delay={delay} key={delay.id} on.close={@is_correcting = false}/> }
+  if @is_correcting {
+    <FlightDialog delay={delay} key={delay.id} on.close={@is_correcting = false}/>
+  }
 }

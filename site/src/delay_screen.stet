@@ -90,7 +90,9 @@ view Promises(delay: ShownDelay, choices: List<ListedReason>) {
     </div>
     <Staircase delay={delay}/>
     <details>
-      <summary>if delay.outcome is none { "Steps and corrections" } else { "Steps" }</summary>
+      <summary>
+        if delay.outcome is none { "Steps and corrections" } else { "Steps" }
+      </summary>
       <StepList delay={delay} reasons={choices}/>
     </details>
   </section>

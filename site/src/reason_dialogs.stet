@@ -37,3 +37,28 @@ pub view EditReasonDialog(reason: ListedReason, on.close) {
     </form>
   </TitledDialog>
 }
+
+pub view MergeReasonDialog(reason: ListedReason, all: List<ListedReason>, on.close) {
+  live others = all.filter(it => it.id != reason.id and it.counts_as is none and not it.is_retired)
+
+  <TitledDialog title="Merge “{reason.wording.name}”" on.close={on.close()}>
+    <form
+      on.submit={
+        await Server.reasons.merge(reason.id, form)
+        on.close()
+      }
+    >
+      <label>
+        "It means the same as"
+        <select name="into_id" required>
+          <option value="">"Choose…"</option>
+          for other in @others { <option value={other.id}>{other.wording.name}</option> }
+        </select>
+      </label>
+      <p class="muted">
+        "Its {reason.step_count.with_noun("step", "steps")} will be shown and compared under that reason. You can undo this."
+      </p>
+      <FormButtons submit="Merge" on.cancel={on.close()}/>
+    </form>
+  </TitledDialog>
+}

@@ -5,14 +5,15 @@ import widgets/menus
 import ../../src/reasons { ListedReason }
 import ./layout { Desk }
 import ./parts { MoreMenu, ReasonBadge }
-import ./reason_dialogs { AddReasonDialog, EditReasonDialog }
+import ./reason_dialogs { AddReasonDialog, EditReasonDialog, MergeReasonDialog }
 
 view ReasonsScreen() at "/reasons" in Desk {
   live all = await Server.reasons.list()
   live columns = [
     data_table.column("wording.name", "Reason"),
     data_table.column("wording.hint", "What it covers", sortable: false, cell_class: "wrap"),
-    data_table.column("is_retired", "Status"),
+    data_table.column("is_retired", "Status", sortable: false),
+    data_table.column("step_count", "Steps logged"),
     data_table.actions_column("Actions"),
   ]
   live table = data_table.table(@all, reason => reason.id, @columns)
@@ -39,7 +40,7 @@ view ReasonsScreen() at "/reasons" in Desk {
         match field {
           "wording.name" => <ReasonBadge name={reason.wording.name} hue={reason.hue}/>
           "is_retired" => <ReasonStatus reason={reason}/>
-          "actions" => <ReasonMenu reason={reason}/>
+          "actions" => <ReasonMenu reason={reason} all={@all}/>
           else => "{@table.cell_text(reason, field)}"
         }
       }
@@ -49,23 +50,36 @@ view ReasonsScreen() at "/reasons" in Desk {
 }
 
 view ReasonStatus(reason: ListedReason) {
-  if reason.is_retired {
+  if reason.counts_as is some(name) {
+    <span class="status">"Counts as {name}"</span>
+  } else if reason.is_retired {
     <span class="status">"Retired"</span>
   } else {
     <span class="status success">"In use"</span>
   }
 }
 
-view ReasonMenu(reason: ListedReason) {
+view ReasonMenu(reason: ListedReason, all: List<ListedReason>) {
   var is_editing = false
+  var is_merging = false
 
   <MoreMenu name="Change {reason.wording.name}">
     <menus.MenuItem on.click={@is_editing = true}>"Edit"</menus.MenuItem>
-    <menus.MenuItem on.click={await Server.reasons.set_retired(reason.id, not reason.is_retired)}>
-      if reason.is_retired { "Bring back" } else { "Retire" }
-    </menus.MenuItem>
+    if reason.counts_as is none {
+      <menus.MenuItem on.click={@is_merging = true}>"Merge into another"</menus.MenuItem>
+      <menus.MenuItem on.click={await Server.reasons.set_retired(reason.id, not reason.is_retired)}>
+        if reason.is_retired { "Bring back" } else { "Retire" }
+      </menus.MenuItem>
+    } else {
+      <menus.MenuItem on.click={await Server.reasons.unmerge(reason.id)}>
+        "Undo the merge"
+      </menus.MenuItem>
+    }
   </MoreMenu>
   if @is_editing {
     <EditReasonDialog reason={reason} on.close={@is_editing = false}/>
+  }
+  if @is_merging {
+    <MergeReasonDialog reason={reason} all={all} on.close={@is_merging = false}/>
   }
 }

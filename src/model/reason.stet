@@ -11,5 +11,6 @@ pub type Hue = Int where 1 <= it <= 6
 // `hint` tells agents which announcements belong under this name.
 pub data Wording { name: ReasonName, hint: Hint }
 
-// A retired reason isn't offered for new steps, but the old ones keep it.
-pub data Reason { wording: Wording, hue: Hue, is_retired: Bool = false }
+// A retired reason isn't offered for new steps, but the old ones keep it. Steps also keep a reason
+// that's merged, and count under the one that it's `merged_into`, so a merge can be undone.
+pub data Reason { wording: Wording, hue: Hue, is_retired: Bool = false, merged_into: Text? = none }
