@@ -49,7 +49,11 @@ The counts:
   flights may be entered, to build up a history.
 - A flight may leave before its latest promise, but not before its schedule. A departure may be up
   to two minutes ahead of the server's clock.
-- A traveler is listed once on a delay, by name, and stays after it ends until someone removes them.
+- A traveler's name can't be added twice to a delay, though a merge keeps both delays' entries. They
+  stay listed after it ends, until someone removes them.
 - A step that's corrected to another step's time joins it. A delay's only step can't be removed.
 - A departure airport and its time zone can't be corrected. A supervisor deletes the delay, and it's
   logged again.
+- Steps with a merged reason are shown and compared under the other one. That merge can be undone.
+- Two delays can be merged if they leave one airport within twelve hours, and didn't end differently.
+  That can't be undone. The duplicate's number and link then lead to the delay that was kept.

@@ -17,9 +17,13 @@ pub fn reason(db: State, id: Str) -> Reason {
 // A delay, and the id that it's saved under.
 pub data Found { id: Text, delay: Delay }
 
+// A screen that was opened before a merge may ask for the duplicate, and gets the delay that was
+// kept.
 pub fn delay(db: State, id: Str) -> Found {
-  saved = db.delays.get(id) else fail calls.not_found("That delay isn't in the log.")
-  Found { id, delay: saved }
+  if db.delays.get(id) is some(saved) { return Found { id, delay: saved } }
+  (kept_id, kept) = db.delays.find(it => it.absorbed_id, id)
+    else fail calls.not_found("That delay isn't in the log. A supervisor may have deleted it.")
+  Found { id: kept_id, delay: kept }
 }
 
 pub fn live_delay(db: State, id: Str) -> Found {

@@ -46,6 +46,7 @@ fn set_up_users(name: Str) -> Customer {
     staff_only: [
       "/_calls/people/*",
       "/_calls/corrections/delete",
+      "/_calls/duplicates/*",
       "/_calls/reasons/* except /_calls/reasons/choices",
     ],
     refused: [(signed_out, "/_calls/account/my_name"), (clerk, only_for_admins)],

@@ -6,6 +6,7 @@ import ./account_mail
 import ./announcements
 import ./corrections
 import ./delays
+import ./duplicates
 import ./history
 import ./outcomes
 import ./people
@@ -27,6 +28,7 @@ pub fn add(edit router: backend.Router) {
   announcements.add_routes(edit router)
   corrections.add_routes(edit router)
   delays.add_routes(edit router)
+  duplicates.add_routes(edit router)
   history.add_routes(edit router)
   outcomes.add_routes(edit router)
   people.add_routes(edit router)

@@ -10,7 +10,14 @@ import ./state { State }
 
 pub data ShownReason { key id: Text, name: Text, hue: Hue }
 pub data ShownStep { key promised: Minute, reason: ShownReason, heard_by: List<Text> }
-pub data ShownDelay { key id: Text, flight: Flight, steps: List<ShownStep>, outcome: Outcome? }
+
+pub data ShownDelay {
+  key id: Text,
+  flight: Flight,
+  steps: List<ShownStep>,
+  outcome: Outcome?,
+  other_numbers: List<Text>,
+}
 
 pub fn reason(db: State, stated_id: Str) -> ShownReason {
   id = db.surviving_reason(stated_id)
@@ -25,7 +32,8 @@ pub fn delay(db: State, id: Str, saved: Delay) -> ShownDelay {
     heard_by: step.heard_by.map(agent_id => account.name_of(db, agent_id)),
   })
 
-  ShownDelay { id, flight: saved.flight, steps, outcome: saved.finish?.outcome }
+  other_numbers = saved.absorbed.map(duplicate => Text(duplicate.flight.number))
+  ShownDelay { id, flight: saved.flight, steps, outcome: saved.finish?.outcome, other_numbers }
 }
 
 // As in "23:15 for Crew".

@@ -28,6 +28,8 @@ pub ReasonIndexes is store.Indexes<Text, Reason> {
 pub data DelayIndexes {
   flight: store.Index<FlightKey>,
   airport: store.Index<(Text, Int)>,  // with the scheduled time
+  absorbed_id: store.Index<Text>,
+  slot: store.Index<(Int, Text, Text)>,  // the scheduled time and the route
   is_live: store.Index<Bool>,
   stage: store.Index<(Text, Int)>,  // each step's reason and its number, from 1
 }
@@ -35,7 +37,9 @@ pub data DelayIndexes {
 pub DelayIndexes is store.Indexes<Text, Delay> {
   fn add_keys(edit self, _id: Text, delay: Delay) {
     // This is what keeps a flight from having two delays.
-    @flight.add_unique(delay.flight.identity())
+    for key in delay.flight_keys() { @flight.add_unique(key) }
+    for duplicate in delay.absorbed { @absorbed_id.add_unique(duplicate.id) }
+    @slot.add((delay.flight.scheduled, delay.flight.origin, delay.flight.destination))
     @airport.add((delay.flight.origin, delay.flight.scheduled))
     @is_live.add(delay.finish is none)
     for i, step in delay.steps { @stage.add((step.reason_id, i + 1)) }

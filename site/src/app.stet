@@ -5,6 +5,7 @@ import site
 import ./account_screen
 import ./board_screen
 import ./delay_screen
+import ./duplicates_screen
 import ./layout { Layout }
 import ./people_screen
 import ./reasons_screen

@@ -6,11 +6,13 @@ import widgets/menus
 import ../../src/corrections
 import ../../src/shown { ShownDelay }
 import ./correction_forms { FlightDialog }
+import ./merge_dialog { MergeDialog }
 import ./parts { MoreMenu }
 
 pub view DelayMenu(delay: ShownDelay, is_supervisor: Bool) {
   live decision = calls.deciding_on(delay)
   var is_correcting = false
+  var is_merging = false
 
   action delete() {
     skip if running
@@ -33,9 +35,13 @@ pub view DelayMenu(delay: ShownDelay, is_supervisor: Bool) {
       <menus.MenuItem on.click={@is_correcting = true}>"Correct the flight"</menus.MenuItem>
     }
     if is_supervisor {
+      <menus.MenuItem on.click={@is_merging = true}>"Merge a duplicate into this"</menus.MenuItem>
       <menus.MenuItem on.click={delete()}>"Delete this delay"</menus.MenuItem>
     }
   </MoreMenu>
+  if @is_merging {
+    <MergeDialog kept={delay} on.close={@is_merging = false}/>
+  }
   if @is_correcting {
     <FlightDialog delay={delay} key={delay.id} on.close={@is_correcting = false}/>
   }

@@ -106,6 +106,7 @@ view FlightHeading(delay: ShownDelay) {
     <p>
       "Scheduled for {@flight.schedule_text()} {@flight.date.year}. "
       "Times are {@flight.origin}'s ({@flight.clock().zone_text(@flight.scheduled)})."
+      if not delay.other_numbers.is_empty() { " Also logged as {delay.other_numbers.join(", ")}." }
     </p>
   </hgroup>
 }

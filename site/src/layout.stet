@@ -46,6 +46,7 @@ pub view Desk(children: view()) in Layout {
         <NavLink section=""><Icon name={icons.radio_tower}/>"Live"</NavLink>
         if @is_supervisor {
           <NavLink section="reasons"><Icon name={icons.tags}/>"Reasons"</NavLink>
+          <NavLink section="duplicates"><Icon name={icons.merge}/>"Duplicates"</NavLink>
           <NavLink section="people"><Icon name={icons.users}/>"People"</NavLink>
         }
       </nav>

@@ -1,16 +1,29 @@
 // One flight's delay, from its first postponement until it leaves or is canceled.
 import /share/airport_time { minute_of }
-import /share/flight { Flight, Outcome }
+import /share/flight { Flight, FlightKey, Outcome }
 import ./staircase { Step, Steps }
 
 // Who recorded the outcome, and when they did.
 pub data Finish { outcome: Outcome, agent_id: Text, at: Moment }
 
+// A duplicate that was merged into a delay. Its id and its flight still lead there.
+pub data Absorbed { id: Text, flight: Flight }
+
 // A delay is live until it has a `finish`.
-pub data Delay { flight: Flight, steps: Steps, finish: Finish? = none }
-  where flight.scheduled < steps[0].promised
+pub data Delay {
+  flight: Flight,
+  steps: Steps,
+  finish: Finish? = none,
+  absorbed: List<Absorbed> = [],
+} where flight.scheduled < steps[0].promised
 
 pub fn Delay.latest(self) -> read Step { @steps[@steps.size - 1] }
+
+pub fn Delay.flight_keys(self) -> Set<FlightKey> {
+  var keys = Set.of(@absorbed.map(duplicate => duplicate.flight.identity()))
+  keys.add(@flight.identity())
+  keys
+}
 
 // This allows for a clock at the gate that's a little ahead of the server's.
 pub fn has_happened(outcome: Outcome, now: Moment) -> Bool {

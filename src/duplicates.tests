@@ -1,0 +1,84 @@
+import tasks
+import test_tabs { css }
+import server/scenarios
+import ./announcements
+import ./desk { Desk, at, at_desk }
+import ./outlook { compared }
+import ./travelers
+
+fn pair(desk: Desk, kept_id: Str, duplicate_id: Str) -> Seen<Pair> {
+  Seen.of(Pair { kept: desk.shown(kept_id), duplicate: desk.shown(duplicate_id) })
+}
+
+test "a supervisor merges a codeshare, and its number and link lead to the one delay"
+    with scenarios, test_tabs {
+  at_desk(desk => {
+    (kept, duplicate) =
+      (desk.delay("UA 482", ["22:30", "23:30"]), desk.delay("LH 9052", ["23:00", "23:30"]))
+    _ = desk.delay("UA 482", ["22:30"], nights_ago: 1)
+    desk.bo.send(Server.travelers.add(duplicate, "Lind", "", at("04:00")))
+    tab = desk.sue.open_tab("/duplicates")
+    expect tab.texts(css("main li a")) == ["UA 482", "LH 9052"]
+    tab.click("Merge into UA 482")
+    tab.type("The duplicate", "LH 9052 to SFO, 22:00 on Sun 28 Feb")
+    expect tab.texts(css("dialog .staircase .clock")) == ["22:00", "22:30", "23:00", "23:30"]
+    tab.click("Merge them")
+    expect tab.is_visible("No two delays look like the same flight.")
+
+    expect desk.delay("LH 9052", ["23:45"]) == kept
+    tab.visit("/delays/{duplicate}")
+    expect tab.texts(css(".staircase .clock")) == ["22:00", "22:30", "23:00", "23:30", "23:45"]
+    expect tab.is_visible("Lind") and tab.is_visible("ann logged 23:00 for Crew")
+    expect tab.has_text(css("hgroup"), "Also logged as LH 9052.")
+  })
+}
+
+test "a flight that was finished twice counts once when it's merged, and stays canceled"
+    with scenarios {
+  at_desk(desk => {
+    id = desk.delay("UA 482", ["22:30"])
+    ids = [
+      desk.delay("AA 1", ["22:30"]),
+      desk.canceled("BA 2", ["22:30"]),
+      desk.canceled("IB 3", ["22:30"]),
+    ]
+    expect compared(desk, id).size == 2
+    desk.sue.send(Server.duplicates.merge(pair(desk, ids[1], ids[2])))
+    desk.sue.send(Server.duplicates.merge(pair(desk, ids[0], ids[1])))
+    expect compared(desk, id) == [("AA 1", :canceled)] and desk.shown(ids[2]).id == ids[0]
+  })
+}
+
+test "a merge is refused if it would lose something, or the screen is out of date" with scenarios {
+  at_desk(desk => {
+    (left, canceled) = (desk.departed("AA 1", ["22:30"], "22:40"), desk.canceled("BA 2", ["22:30"]))
+    stale = pair(desk, left, desk.delay("IB 3", ["22:15"]))
+    expect desk.ann.send(Server.duplicates.merge(stale)) fails e and e.kind is :forbidden
+    _ = desk.delay("IB 3", ["22:20"])
+    refusals = [
+      (stale, "changed since"),
+      (pair(desk, left, canceled), "ended differently"),
+      (pair(desk, left, left), "already one delay"),
+      (pair(desk, left, desk.delay("AA 1", ["22:30"], nights_ago: 1)), "within twelve hours"),
+    ]
+    for (seen, words) in refusals {
+      expect desk.sue.send(Server.duplicates.merge(seen)) fails e and e.message.contains(words)
+    }
+  })
+}
+
+test "a time that's logged during a merge isn't lost" with scenarios {
+  set_time_limit(120s)
+  at_desk(desk => {
+    (kept, duplicate) = (desk.delay("UA 482", ["22:30"]), desk.delay("LH 9052", ["22:30"]))
+    seen = pair(desk, kept, duplicate)
+    simulate(only: [], () => {
+      _ = tasks.all(
+        () => desk.sue.post_call(Server.duplicates.merge(seen)),
+        () => desk.bo.post_call(Server.announcements.log(duplicate, desk.heard("23:00"))),
+      )
+    })
+
+    expect desk.steps(duplicate) == ["22:30 Crew ann", "23:00 Crew bo"]
+  })
+}
