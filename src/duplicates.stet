@@ -3,7 +3,7 @@ import calls { Seen }
 import server/backend { Staff, Tx }
 import ./access { Found }
 import ./history
-import ./model/delay { Delay }
+import ./model/delay { Delay, has_happened }
 import ./model/merging { Obstacle, merged, obstacle, widest_gap }
 import ./shown { ShownDelay }
 import ./state { State }
@@ -70,8 +70,15 @@ export mutation merge(_: Staff, edit db: State, edit tx: Tx, seen: Seen<Pair>) {
   })
 
   if obstacle(kept.delay, duplicate.delay) is some(found) { fail calls.invalid(explain(found)) }
+  joined = merged(kept.delay, duplicate.id, duplicate.delay)
+
+  // This can only happen if the server's clock has been set back since the departure was recorded.
+  if joined.finish is some(finish) and not has_happened(finish.outcome, tx.now) {
+    fail calls.invalid("The recorded departure is in the future. Reopen that delay first.")
+  }
+
   db.delays.remove(duplicate.id)
-  db.delays.put(kept.id, merged(kept.delay, duplicate.id, duplicate.delay))
+  db.delays.put(kept.id, joined)
   bring_along(edit db, duplicate.id, kept.id)
   history.record(
     edit db,

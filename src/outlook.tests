@@ -64,6 +64,7 @@ test "the count and its chart follow the spare minutes" with scenarios, test_tab
       ("9", "0 of 4"), ("44", "1 of 4"), ("9000000000000000", "3 of 4"), ("45", "2 of 4"),
     ] {
       tab.type("Spare minutes", spare)
+      tab.press("enter")
       expect tab.texts(css(".headline strong")) == [count]
     }
 

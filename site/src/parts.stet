@@ -35,7 +35,7 @@ pub view SpareMinutes(minutes: Int, on.change: Int) {
   <div class="spare-minutes">
     <label>
       "Spare minutes"
-      <input type="number" class="clock" value={minutes} on.input={on.change(value)}/>
+      <input type="number" class="clock" value={minutes} on.change={on.change(value)}/>
     </label>
     <input
       type="range"
