@@ -4,6 +4,7 @@ import server/http
 import ./account
 import ./account_mail
 import ./announcements
+import ./archive
 import ./corrections
 import ./delays
 import ./duplicates
@@ -26,6 +27,7 @@ pub fn config() -> http.Config {
 pub fn add(edit router: backend.Router) {
   account.add_routes(edit router)
   announcements.add_routes(edit router)
+  archive.add_routes(edit router)
   corrections.add_routes(edit router)
   delays.add_routes(edit router)
   duplicates.add_routes(edit router)

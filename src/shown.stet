@@ -1,4 +1,5 @@
 // A delay as the page gets it, with names in place of the ids that are saved.
+import fields
 import ../share/airport_time { Minute }
 import ../share/flight { Flight, Outcome }
 import ./access
@@ -18,6 +19,8 @@ pub data ShownDelay {
   outcome: Outcome?,
   other_numbers: List<Text>,
 }
+
+pub ShownDelay is fields.Fields
 
 pub fn reason(db: State, stated_id: Str) -> ShownReason {
   id = db.surviving_reason(stated_id)

@@ -3,6 +3,7 @@
 import calls { CallError }
 import site
 import ./account_screen
+import ./archive_screen
 import ./board_screen
 import ./delay_screen
 import ./duplicates_screen

@@ -44,6 +44,7 @@ pub view Desk(children: view()) in Layout {
       <a class="brand" href="/"><Icon name={icons.plane_takeoff}/>"Delay desk"</a>
       <nav>
         <NavLink section=""><Icon name={icons.radio_tower}/>"Live"</NavLink>
+        <NavLink section="past"><Icon name={icons.archive}/>"Past"</NavLink>
         if @is_supervisor {
           <NavLink section="reasons"><Icon name={icons.tags}/>"Reasons"</NavLink>
           <NavLink section="duplicates"><Icon name={icons.merge}/>"Duplicates"</NavLink>

@@ -1,0 +1,1 @@
+.step-count { display: grid; grid-template-columns: 1.5rem 7rem; align-items: center }

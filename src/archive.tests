@@ -1,0 +1,27 @@
+import test_tabs { css }
+import server/scenarios { wait }
+import ./desk { at_desk }
+import ./outlook { add_history }
+
+test "the past flights can be sorted, filtered and searched" with scenarios, test_tabs {
+  at_desk(desk => {
+    _ = desk.delay("UA 482", ["22:30"])
+    tab = desk.ann.open_tab("/past")
+    expect tab.is_visible("No delay has finished yet.")
+    add_history(desk)
+    tab.visit("/past?sort=outcome")
+    expect tab.texts(css("tbody a")) == ["DL 1", "DL 2", "AA 1", "AA 4", "AA 2", "AA 3"]
+    expect tab.texts(css(".ending")) == [
+      "Left 35 min late", "Left 1 h late", "Left 1 h 10 late", "Left 2 h late", "Left 3 h late",
+      "Canceled",
+    ]
+    expect tab.texts(css(".step-count")) == ["1", "2", "2", "2", "3", "2"]
+    tab.type(css("input[type=search]"), "aa4")
+    wait(2s)
+    expect tab.texts(css("tbody .reason")) == ["Weather", "Crew"]
+    tab.visit("/past?filter=outcome:canceled")
+    expect tab.texts(css("tbody a")) == ["AA 3"]
+    tab.visit("/past?sort=flight&filter=reason:{desk.reason("Weather")}")
+    expect tab.texts(css("tbody a")) == ["AA 4", "DL 2"]
+  })
+}
