@@ -10,6 +10,7 @@ import ./delays
 import ./duplicates
 import ./history
 import ./outcomes
+import ./patterns
 import ./people
 import ./reasons
 import ./reset
@@ -33,6 +34,7 @@ pub fn add(edit router: backend.Router) {
   duplicates.add_routes(edit router)
   history.add_routes(edit router)
   outcomes.add_routes(edit router)
+  patterns.add_routes(edit router)
   people.add_routes(edit router)
   reasons.add_routes(edit router)
   reset.add_routes(edit router)

@@ -8,6 +8,7 @@ import ./board_screen
 import ./delay_screen
 import ./duplicates_screen
 import ./layout { Layout }
+import ./patterns_screen
 import ./people_screen
 import ./reasons_screen
 import ./reset_screens
