@@ -12,10 +12,11 @@
   );
 }
 
-.clock { font-family: ui-monospace, "SF Mono", Menlo, Consolas, monospace; letter-spacing: -0.03em; white-space: nowrap }
+.clock { font-variant-numeric: tabular-nums; white-space: nowrap }
 .short-form { max-width: 28rem }
 
-dialog.titled { width: 30rem }
+dialog.titled { width: 30rem; white-space: normal; text-align: start }
+dialog.titled:has(.staircase) { width: 42rem }
 .field-row { display: grid; grid-auto-flow: column; grid-auto-columns: minmax(0, 1fr); gap: 0.75rem }
 input.code { text-transform: uppercase }
 .time-field { display: grid; grid-template-columns: minmax(0, 1fr) minmax(9.5rem, 1fr); gap: 0.5rem 0.75rem; margin: 0; border: 0; padding: 0 }

@@ -118,6 +118,8 @@ test "a small airport needs a time zone, which is remembered" with scenarios {
 
 // ## Through the page
 
+const crew_option = "Crew (Missing, late or out of hours)"
+
 test "an agent logs a delay by its times alone, and the dates fill themselves in"
     with scenarios, test_tabs {
   at_desk(desk => {
@@ -125,7 +127,7 @@ test "an agent logs a delay by its times alone, and the dates fill themselves in
     tab.click("Log a delay")
     typing = [
       ("Flight", "ua482"), ("From", "ord"), ("To", "sfo"), ("Scheduled for", "1130p"),
-      ("Postponed to", "0:75"), ("Stated reason", "Crew"),
+      ("Postponed to", "0:75"), ("Stated reason", crew_option),
     ]
     for (field, text) in typing { tab.type(field, text) }
     tab.click("Log the delay")
@@ -195,7 +197,7 @@ test "the form asks for a small airport's time zone once" with scenarios, test_t
     tab.click("Log a delay")
     typing = [
       ("Flight", "DL 7"), ("From", "BZN"), ("To", "SLC"), ("Scheduled for", "2300"),
-      ("Postponed to", "2345"), ("Stated reason", "Crew"), ("BZN's time zone", "denver"),
+      ("Postponed to", "2345"), ("Stated reason", crew_option), ("BZN's time zone", "denver"),
     ]
     for (field, text) in typing { tab.type(field, text) }
     tab.click("America/Denver")

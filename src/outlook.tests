@@ -82,6 +82,7 @@ test "the count and its chart follow the spare minutes" with scenarios, test_tab
       css(".outlook"),
       "Of the 3 that had no further postponement, 2 left in time.",
     )
+    expect tab.texts(css(".typical .clock")) == ["04:15⁺¹"]
     tab.click("List these flights")
     expect tab.texts(css(".outlook tbody a")) == ["AA 1", "AA 4", "AA 2", "AA 3"]
   })

@@ -49,12 +49,12 @@ export mutation add(_: Staff, edit db: State, edit tx: Tx, wording: Wording) -> 
 }
 
 const usual: List<Wording> = [
-  Wording { name: "Air traffic control", hint: "Ground stops, flow control and lost slots" },
-  Wording { name: "Crew", hint: "Waiting for a crew, or one that has run out of hours" },
-  Wording { name: "Ground handling", hint: "Fuel, bags, catering, cleaning or a gate" },
-  Wording { name: "Late aircraft", hint: "The plane hasn't arrived from its last flight" },
-  Wording { name: "Maintenance", hint: "A fault, an inspection or a change of plane" },
-  Wording { name: "Weather", hint: "Storms, fog, wind or de-icing, at either end" },
+  Wording { name: "Air traffic control", hint: "Ground stop or slot" },
+  Wording { name: "Crew", hint: "Missing, late or out of hours" },
+  Wording { name: "Ground handling", hint: "Fuel, bags or gate" },
+  Wording { name: "Late aircraft", hint: "Still on its way in" },
+  Wording { name: "Maintenance", hint: "Fault or inspection" },
+  Wording { name: "Weather", hint: "Storm, fog or de-icing" },
 ]
 
 // Gives a new desk a list to start from.

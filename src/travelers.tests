@@ -46,7 +46,7 @@ test "a deadline that has passed gets no odds, and the outcome says who made it"
     tab = desk.bo.open_tab("/delays/{id}")
     expect tab.texts(css(".prospects")) == ["The deadline has passed", "The deadline has passed"]
     expect desk.ann.open_tab("/").texts(css(".odds p"))
-      == ["2 travelers past their deadline", "2 of 4 like it left within 1 h"]
+      == ["2 travelers past their deadline", "2 of 4 like it left within 1 h of the promise"]
 
     is_canceled = each(false, true)
     _ = if is_canceled {

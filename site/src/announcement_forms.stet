@@ -141,7 +141,12 @@ view ZoneField(airport: Text, edit zone: ZoneName?) {
   </div>
 }
 
-pub view ReasonField(reasons: List<ListedReason>, initial: Str = "") {
+fn option_text(reason: ListedReason) -> Text {
+  (name, hint) = (reason.wording.name, reason.wording.hint)
+  if hint.is_blank() { name } else { "{name} ({hint})" }
+}
+
+view ReasonField(reasons: List<ListedReason>, initial: Str = "") {
   <div>
     <label>
       "Stated reason"
@@ -149,7 +154,7 @@ pub view ReasonField(reasons: List<ListedReason>, initial: Str = "") {
         <option value="">
           if reasons.is_empty() { "A supervisor has to add some first" } else { "Choose…" }
         </option>
-        for reason in reasons { <option value={reason.id}>{reason.wording.name}</option> }
+        for reason in reasons { <option value={reason.id}>{option_text(reason)}</option> }
       </select>
     </label>
   </div>

@@ -20,9 +20,7 @@ view BoardScreen() at "/" in Desk {
   <header>
     <hgroup>
       <h1>"Live delays"</h1>
-      <p>
-        "The promise that runs out first is first. Times are by each departure airport's clock."
-      </p>
+      <p>"The soonest promise comes first. Times are by each departure airport's clock."</p>
     </hgroup>
     <button class="primary" on.click={@is_adding = true}>
       <Icon name={icons.plus}/>"Log a delay"
@@ -94,7 +92,7 @@ view Odds(row: BoardRow) {
         "No past flight like it yet"
       } else {
         "{@counts.in_time} of {@counts.total} like it left "
-        if @waiting.is_empty() { "within 1 h" } else { "in time" }
+        if @waiting.is_empty() { "within 1 h of the promise" } else { "in time" }
       }
     </p>
   </div>

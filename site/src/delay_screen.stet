@@ -1,5 +1,6 @@
 // One flight's delay.
 import ../../share/airport_time { hour }
+import ../../share/odds { spare_needed }
 import ../../src/account
 import ../../src/delays
 import ../../src/history
@@ -22,6 +23,7 @@ view DelayScreen(id: Text) at "/delays/{id}" in Desk {
   live delay = await Server.delays.one(id)
   live choices = await Server.reasons.choices()
   live comparisons = await Server.delays.comparisons(id)
+  live endings = @comparisons.map(it => it.ending)
   live listed = await Server.travelers.list(id)
   live events = await Server.history.list(id)
   live is_supervisor = await Server.account.is_supervisor()
@@ -50,7 +52,7 @@ view DelayScreen(id: Text) at "/delays/{id}" in Desk {
   if @delay.outcome is some(outcome) { <OutcomeBanner delay={@delay} outcome={outcome}/> }
   <div class="workspace">
     <div class="main-column">
-      <Promises delay={@delay} choices={@choices}/>
+      <Promises delay={@delay} choices={@choices} typical_slip={spare_needed(@endings, 50)}/>
       if @delay.outcome is none {
         <OutlookPanel
           delay={@delay}
@@ -66,7 +68,7 @@ view DelayScreen(id: Text) at "/delays/{id}" in Desk {
         <TravelersPanel
           delay={@delay}
           listed={@listed}
-          endings={@comparisons.map(it => it.ending)}
+          endings={@endings}
           chosen_id={@traveler?.id}
           on.choose={(@picked_id, @typed_spare) = (value, none)}
         />
@@ -80,7 +82,7 @@ fn spare_minutes(delay: ShownDelay, deadline: Int?) -> Int? {
   (try deadline) - (try delay.steps.last()).promised
 }
 
-view Promises(delay: ShownDelay, choices: List<ListedReason>) {
+view Promises(delay: ShownDelay, choices: List<ListedReason>, typical_slip: Int?) {
   <section class="card stack promises">
     <div class="row">
       <h2>"The promises"</h2>
@@ -88,7 +90,7 @@ view Promises(delay: ShownDelay, choices: List<ListedReason>) {
         <span class="end"><Countdown promised={latest.promised}/></span>
       }
     </div>
-    <Staircase delay={delay}/>
+    <Staircase delay={delay} typical_slip={typical_slip}/>
     <details>
       <summary>
         if delay.outcome is none { "Steps and corrections" } else { "Steps" }

@@ -45,7 +45,9 @@ pub view Desk(children: view()) in Layout {
       <nav>
         <NavLink section=""><Icon name={icons.radio_tower}/>"Live"</NavLink>
         <NavLink section="past"><Icon name={icons.archive}/>"Past"</NavLink>
-        <NavLink section="patterns"><Icon name={icons.chart_no_axes_column_increasing}/>"Patterns"</NavLink>
+        <NavLink section="patterns">
+          <Icon name={icons.chart_no_axes_column_increasing}/>"Patterns"
+        </NavLink>
         if @is_supervisor {
           <NavLink section="reasons"><Icon name={icons.tags}/>"Reasons"</NavLink>
           <NavLink section="duplicates"><Icon name={icons.merge}/>"Duplicates"</NavLink>

@@ -12,13 +12,16 @@ view PatternsScreen(edit spare: Int = 60) at "/patterns" in Desk {
   live stage_columns = List.filled_by(@rows.first()?.stages.size else 0, i => {
     data_table.column("{i}", "{ordinal(i + 1)} postponement", has_data: false)
   })
+
   live columns = [data_table.column("reason.name", "Reason")] + @stage_columns
   live table = data_table.table(@rows, row => row.reason.id, @columns, default_sort: "reason.name")
 
   <title>"Patterns"</title>
   <hgroup>
     <h1>"Patterns"</h1>
-    <p>"How many past flights left within the spare minutes of each promise. Gray ones left too late, and hatched ones were canceled."</p>
+    <p>
+      "How many past flights left within the spare minutes of each promise. Gray ones left too late, and hatched ones were canceled."
+    </p>
   </hgroup>
   <div class="short-form"><SpareMinutes minutes={@spare} on.change={@spare = value}/></div>
   <data_table.Table table={@table} label="Patterns" empty="Patterns appear as delays finish.">
@@ -26,7 +29,7 @@ view PatternsScreen(edit spare: Int = 60) at "/patterns" in Desk {
       if field.to_int() is some(stage) {
         <StageCell endings={row.stages[stage]} spare={@spare}/>
       } else {
-        <ReasonBadge name={row.reason.name} hue={row.reason.hue}/>
+        <div><ReasonBadge name={row.reason.name} hue={row.reason.hue}/></div>
       }
     }
   </data_table.Table>

@@ -38,7 +38,7 @@ view ReasonsScreen() at "/reasons" in Desk {
     <data_table.DataTable table={@table} label="Reasons">
       view cell(reason, field) {
         match field {
-          "wording.name" => <ReasonBadge name={reason.wording.name} hue={reason.hue}/>
+          "wording.name" => <div><ReasonBadge name={reason.wording.name} hue={reason.hue}/></div>
           "is_retired" => <ReasonStatus reason={reason}/>
           "actions" => <ReasonMenu reason={reason} all={@all}/>
           else => "{@table.cell_text(reason, field)}"

@@ -4,7 +4,7 @@
 .tone-4 { --tone: var(--ink-4) }
 .tone-5 { --tone: var(--ink-5) }
 .tone-6 { --tone: var(--ink-6) }
-.scheduled { --tone: var(--muted-foreground) }
+.scheduled, .typical { --tone: var(--muted-foreground) }
 .departed { --tone: var(--success) }
 .canceled { --tone: var(--destructive) }
 
@@ -16,6 +16,8 @@
     color-mix(in oklab, var(--tone) 9%, transparent)
   );
 }
+.typical .tread { border: 2px dashed var(--input); border-bottom: 0; background: none }
+.typical strong { color: var(--muted-foreground) }
 .canceled .tread, .canceled.tread { border-top: 0; background: var(--hatching) }
 
 /* The scale lies behind the plots, and the headroom is for the highest tread's label. */

@@ -20,9 +20,11 @@ pub fn percent(part: Int, whole: Int) -> F64 {
   (F64(part) * 1000.0 / F64(max(whole, 1))).round() / 10.0
 }
 
-pub view Staircase(delay: ShownDelay) {
+// `typical_slip` adds a dashed tread, for the time by which half of the comparable flights had
+// left.
+pub view Staircase(delay: ShownDelay, typical_slip: Int? = none) {
   live flight = delay.flight
-  live highest = highest_point(delay)
+  live highest = highest_point(delay) + max(typical_slip else 0, 0)
   live gap = scale_gap(@highest)
   live top = @highest.ceil_div(@gap) * @gap
 
@@ -56,7 +58,16 @@ pub view Staircase(delay: ShownDelay) {
           "Departed"
         </Tread>
         some(:canceled) => <Tread kind="canceled" height={100.0} label="Never">"Canceled"</Tread>
-        none => {}
+        none => if typical_slip is some(slip) {
+          <Tread
+            kind="typical"
+            height={height(latest + slip)}
+            label={@flight.time_text(latest + slip)}
+            rise={slip}
+          >
+            "If it's typical"
+          </Tread>
+        }
       }
     </ol>
   </div>
