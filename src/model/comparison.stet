@@ -69,6 +69,9 @@ pub fn comparisons(delays: Map<Text, Delay>, stage: Stage) -> List<Comparison> {
 
   var all = List<Comparison>()
   for id, past in delays {
+    // Every id so far is that of a delay that's done, so the next one is new.
+    invariant every found in all { not _rest.has(found.id) }
+
     if compare(id, past, stage) is some(found) { all.push(found) }
   }
 
