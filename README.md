@@ -33,7 +33,8 @@ checks that one function alone opens a traveler's row.
 
 ## What's only tested
 Everything else: agents saving at once, lost replies, crashes and stale screens, time zones and clock
-changes, keeping visitors out, and the figures and drawings on each screen.
+changes, keeping visitors out, and the figures and drawings on each screen. test/large_log.sh checks
+the counts on the built server with 3,000 flights.
 
 ## Where things are
 - src/model/ has the staircase, the comparisons and merging, as plain functions with their claims.

@@ -8,6 +8,8 @@ import ./model/merging { Obstacle, merged, obstacle, widest_gap }
 import ./shown { ShownDelay }
 import ./state { State }
 
+const most_groups = 50
+
 // Codeshares have the same route and schedule. So may two airlines' own flights, and a supervisor
 // has to tell which it is. The newest groups come first.
 export query likely(_: Staff, db: State) -> List<List<ShownDelay>> {
@@ -15,6 +17,7 @@ export query likely(_: Staff, db: State) -> List<List<ShownDelay>> {
   var shared = Set<(Int, Text, Text)>()
   for i in 1..slots.size {
     if slots[i] == slots[i - 1] { shared.add(slots[i]) }
+    if shared.size == most_groups { break }
   }
 
   var groups = List<List<ShownDelay>>()

@@ -11,7 +11,7 @@ view DuplicatesScreen() at "/duplicates" in Desk {
   <hgroup>
     <h1>"Possible duplicates"</h1>
     <p>
-      "These share a route and a schedule, as codeshares do. To merge any other two, use the menu on the delay to keep."
+      "These are the latest delays that share a route and a schedule, as codeshares do. To merge any other two, use the menu on the delay to keep."
     </p>
   </hgroup>
   if @groups.is_empty() {

@@ -1,0 +1,83 @@
+#!/bin/sh
+# Logs several years of delays on the built server, with eight agents saving at once, and checks the
+# counts that it then gives. It prints how long each screen's query takes.
+exec python3 - <<'PYTHON'
+import datetime, json, os, socket, subprocess, tempfile, time, urllib.request, uuid
+from concurrent.futures import ThreadPoolExecutor
+
+FLIGHTS = 3000
+cookie = ""
+
+def call(name, **arguments):
+    global cookie
+    headers = {"content-type": "application/json", "origin": site, "cookie": cookie,
+               "idempotency-key": uuid.uuid4().hex}
+    request = urllib.request.Request(f"{site}/_calls/{name}", json.dumps(arguments).encode(), headers)
+    with urllib.request.urlopen(request, timeout=30) as reply:
+        cookies = reply.headers.get_all("set-cookie") or []
+        cookie = cookie or "; ".join(line.split(";")[0] for line in cookies)
+        return json.loads(reply.read() or "null")
+
+def wait_for_server():
+    for _ in range(300):
+        try:
+            return urllib.request.urlopen(f"{site}/healthz").close()
+        except OSError:
+            time.sleep(0.1)
+
+def at(flight, clock):
+    return {"date": str(datetime.date(2020, 1, 1) + datetime.timedelta(flight // 2)), "time": clock}
+
+def log(flight):
+    entry = {"number": f"UA {flight}", "origin": "ORD", "destination": "SFO",
+             "scheduled": at(flight, "20:00")}
+    heard = {"promised": at(flight, "21:00"), "reason_id": reason_id}
+    return call("announcements/open", entry=entry, heard=heard)["delay_id"]
+
+# A third leave on the last minute of the hour, a third just after it, and a third are canceled.
+def finish(flight, delay_id):
+    if flight % 3 == 2:
+        call("outcomes/record_cancellation", id=delay_id)
+    else:
+        call("outcomes/record_departure", id=delay_id, departed=at(flight, f"22:0{flight % 3}"))
+
+def timed(name, **arguments):
+    start = time.monotonic()
+    result = call(name, **arguments)
+    print(f"{name}: {(time.monotonic() - start) * 1000:.0f} ms")
+    return result
+
+with socket.socket() as probe:
+    probe.bind(("127.0.0.1", 0))
+    port = probe.getsockname()[1]
+site = f"http://127.0.0.1:{port}"
+
+with tempfile.TemporaryDirectory() as folder:
+    settings = {"PORT": str(port), "DATA": f"{folder}/data",
+                "ADMIN_EMAIL": "admin@example.com", "ADMIN_PASSWORD": "a-password"}
+    server = subprocess.Popen([os.environ["PROGRAM"]], env=os.environ | settings,
+                              stdout=subprocess.DEVNULL, stderr=subprocess.DEVNULL)
+    try:
+        wait_for_server()
+        call("account/sign_in", email="admin@example.com", password="a-password")
+        reason_id = call("reasons/add", wording={"name": "Crew", "hint": ""})
+        with ThreadPoolExecutor(8) as agents:
+            # Each announcement is logged twice, at about the same time.
+            ids = list(agents.map(log, [n // 2 for n in range(2 * FLIGHTS)]))
+            assert ids[::2] == ids[1::2]
+            list(agents.map(finish, range(FLIGHTS), ids[::2]))
+        for flight in range(FLIGHTS, FLIGHTS + 20):
+            log(flight)
+
+        third = FLIGHTS // 3
+        expected = {"total": FLIGHTS, "in_time": third, "too_late": third, "canceled": third}
+        assert [row["within_an_hour"] for row in timed("delays/board")] == [expected] * 20
+        assert [len(stage) for stage in timed("patterns/list")[0]["stages"]] == [FLIGHTS, 0, 0, 0, 0]
+        assert timed("archive/list", query={"search": "ord"})["total"] == FLIGHTS
+
+        # Each day's two flights share a route and a schedule, and the newest fifty pairs are listed.
+        assert [len(group) for group in timed("duplicates/likely")] == [2] * 50
+    finally:
+        server.kill()
+        server.wait()
+PYTHON
