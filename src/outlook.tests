@@ -77,6 +77,8 @@ test "the count and its chart follow the spare minutes" with scenarios, test_tab
       expect tab.count(css(".bins .bin:nth-child({bin}) .brick")) == 1
     }
 
+    // The deadline is 55 minutes along a scale of 260.
+    expect tab.attribute(css(".deadline"), "style")?.contains("21.2%") == true
     expect tab.texts(css(".outlook dd")) == ["+45 min", "Not reached", "1 of 4"]
     expect tab.has_text(
       css(".outlook"),
