@@ -45,8 +45,10 @@ The counts:
 - An announcement is known by the time that it promises. If a second agent gives another reason, the
   first stands, and they're told.
 - A time before the latest promise is refused, unless the agent says that the desk missed it.
-- A flight is scheduled at most a week ahead, and its other times are within a week of that. Older
-  flights may be entered, to build up a history.
+- A flight is scheduled at most a week ahead, and its other times are within a week of that. A
+  correction or a merge that would put a promise or a departure further off is refused. A traveler's
+  deadline is held to that week when it's typed, and then stands whatever happens to the schedule.
+- Older flights may be entered, to build up a history.
 - A flight may leave before its latest promise, but not before its schedule. A departure may be up
   to two minutes ahead of the server's clock.
 - A traveler's name can't be added twice to a delay, though a merge keeps both delays' entries. They

@@ -8,7 +8,7 @@ import ./access { Found }
 import ./announcements { Announcement, FlightEntry, read_flight }
 import ./entries
 import ./history
-import ./model/delay { Delay }
+import ./model/delay { Delay, horizon }
 import ./model/staircase { Step, Steps, position_of, with_step }
 import ./shown
 import ./shown { ShownDelay }
@@ -107,6 +107,13 @@ export mutation correct_flight(
   )
   if flight.scheduled >= delay.steps[0].promised {
     fail calls.invalid("That has to be before the first postponed time.", field: "scheduled.time")
+  }
+
+  if delay.last_minute() > flight.scheduled + horizon {
+    fail calls.invalid(
+      "That's more than a week before the latest promise. Check the date.",
+      field: "scheduled.time",
+    )
   }
 
   if db.delays.find(it => it.flight, flight.identity()) is some((other_id, _)) and other_id != id {

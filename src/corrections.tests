@@ -1,7 +1,7 @@
 import test_tabs { css }
 import server/scenarios { stored_rows }
 import ./announcements
-import ./desk { at, at_desk }
+import ./desk { Desk, at, at_desk }
 import ./travelers
 
 test "a corrected step moves to its place, or joins the one with that time"
@@ -68,6 +68,28 @@ test "a flight can be corrected, but not into one that's already logged" with sc
     tab.click("Save")
     expect tab.texts(css(".staircase .rise")) == ["+40 min"]
     expect desk.delay("UA 429", ["22:30"]) == id
+  })
+}
+
+// Has Bo correct a delay's number and schedule.
+pub fn correct(desk: Desk, id: Str, number: FlightNumber, scheduled: WallTime) {
+  flight = desk.shown(id).flight
+  was = FlightDetails {
+    number: flight.number,
+    destination: flight.destination,
+    scheduled: flight.clock().wall_time(flight.scheduled),
+  }
+
+  change = Edit.of(was, FlightDetails { ..was, number, scheduled })
+  _ = desk.bo.send(Server.corrections.correct_flight(id, change))
+}
+
+test "a schedule can't be corrected to more than a week before a promise" with scenarios {
+  at_desk(desk => {
+    id = desk.delay("UA 482", ["22:30", "23:00"])
+    expect correct(desk, id, "UA 482", at("22:59", 7)) fails e and e.field == "scheduled.time"
+    correct(desk, id, "UA 482", at("23:00", 7))
+    expect desk.steps(id) == ["22:30⁺⁷ Crew ann", "23:00⁺⁷ Crew ann"]
   })
 }
 

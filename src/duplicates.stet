@@ -59,6 +59,7 @@ table explain(found: Obstacle) -> Str {
   :other_flight    => "These aren't from the same airport and time zone within twelve hours of each other."
   :other_outcome   => "These ended differently. Reopen the one that's wrong, and then merge them."
   :before_schedule => "The other delay starts before this one's schedule. Merge this one into it instead."
+  :past_horizon    => "The other delay has a time that's more than a week after this one's schedule."
 }
 
 pub data Pair { kept: ShownDelay, duplicate: ShownDelay }

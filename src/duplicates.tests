@@ -2,7 +2,9 @@ import tasks
 import test_tabs { css }
 import server/scenarios
 import ./announcements
-import ./desk { Desk, at, at_desk }
+import ./announcements { Announcement, FlightEntry }
+import ./desk { Desk, at, at_desk, entry }
+import ./outcomes
 import ./outlook { compared }
 import ./travelers
 
@@ -64,6 +66,27 @@ test "a merge is refused if it would lose something, or the screen is out of dat
     for (seen, words) in refusals {
       expect desk.sue.send(Server.duplicates.merge(seen)) fails e and e.message.contains(words)
     }
+  })
+}
+
+test "a merge can't bring in a time that's over a week after the schedule" with scenarios {
+  at_desk(desk => {
+    early = desk.delay("UA 482", ["23:30"], nights_ago: 7)
+    opening = Server.announcements.open(
+      FlightEntry { ..entry("LH 9052"), scheduled: at("23:00", 7) },
+      desk.heard("23:30", nights_ago: 7),
+    )
+    id = desk.bo.send(opening).delay_id
+    if each(false, true) {
+      desk.bo.send(Server.outcomes.record_departure(id, at("22:01")))
+    } else {
+      _ = desk.bo.send(Server.announcements.log(id, desk.heard("22:01")))
+    }
+
+    expect desk.sue.send(Server.duplicates.merge(pair(desk, early, id))) fails e
+      and e.message.contains("more than a week")
+    desk.sue.send(Server.duplicates.merge(pair(desk, id, early)))
+    expect desk.shown(early).id == id
   })
 }
 

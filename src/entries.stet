@@ -1,11 +1,9 @@
 // Checks what agents type. Each refusal names the form's field, so that it's shown there.
 import calls
-import ../share/airport_time { AirportClock, Minute, WallTime, day, minute_of }
+import ../share/airport_time { AirportClock, Minute, WallTime, minute_of }
 import ../share/flight { Flight }
+import ./model/delay { horizon }
 import ./state { State }
-
-// A time that's further off than this is almost surely a mistyped date, and would spoil the counts.
-const horizon = 7 * day
 
 fn refusal(message: Str, field: Str) -> calls.CallError {
   calls.invalid(message, field: "{field}.time")

@@ -5,6 +5,7 @@ import server/members
 import server/private_rows { Private }
 import server/saved_state
 import server/store
+import ../share/airport_time { day, minute_of }
 import ../share/flight { FlightKey }
 import ./model/delay { Delay, has_happened }
 import ./model/reason { Reason }
@@ -134,8 +135,50 @@ pub State is saved_state.Stored {
     kept_past = tx.keeps_rule("nobody records a departure that hasn't happened", are_past)
     proved require kept_past
 
+    are_near = delays.all_new_values(
+      before.delays,
+      delay => delay.flight.scheduled,
+      scheduled => scheduled <= minute_of(tx.now) + week,
+    )
+    kept_near = tx.keeps_rule("a flight is scheduled at most a week ahead", are_near)
+    proved require kept_near
+
+    // An earlier release could save a delay that breaks this, and the desk can still work on it.
+    stay_in_week = delays.all_changes(before.delays, (_, old_delay, new_delay) => {
+      delay = new_delay else return true
+      is_within_a_week(delay) or (old_delay is some(was) and not is_within_a_week(was))
+    })
+
+    kept_week = tx.keeps_rule("a delay's times are within a week of its schedule", stay_in_week)
+    proved require kept_week
+
     is_only_added_to = history.all_old_rows(before.history, _ => false)
     kept_history = tx.keeps_rule("the history is never rewritten", is_only_added_to)
     proved require kept_history
   }
+
+  // These run after every change too, and on all the rows when a new release starts.
+  fn invariants(before: State, after: State, edit checks: saved_state.Checks) {
+    none_left_early = after.delays.all_new_values(
+      before.delays,
+      delay => minutes_late(delay),
+      late => (late else 0) >= 0,
+    )
+    kept_schedule = checks.keeps_rule("a flight doesn't leave before its schedule", none_left_early)
+    proved require kept_schedule
+  }
+}
+
+// The rules work these out for themselves, so that a slip in the mutations' helpers can't pass.
+const week = 7 * day
+
+// Returns none for a flight that hasn't left.
+fn minutes_late(delay: Delay) -> Int? {
+  some(:departed(minute)) = delay.finish?.outcome else return none
+  minute - delay.flight.scheduled
+}
+
+fn is_within_a_week(delay: Delay) -> Bool {
+  (minutes_late(delay) else 0) <= week
+    and delay.steps.all(step => step.promised - delay.flight.scheduled <= week)
 }

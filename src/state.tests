@@ -1,6 +1,7 @@
 // These tests break each rule in `State.rules` on purpose. The mutations never do, so nothing else
 // would notice if a rule were weakened or removed.
 import time
+import ../share/airport_time { Minute }
 import ../share/airports { FlightNumber }
 import ../share/flight { Flight, Outcome }
 import ./model/delay { Finish }
@@ -75,6 +76,32 @@ test "nobody records a departure that hasn't happened" {
     :admin,
     db => db.delays.put("live", finished_delay("BA 1", :departed(123))),
   )
+}
+
+fn scheduled_at(scheduled: Minute, promised: Minute) -> Delay {
+  Delay { flight: Flight { ..live_delay("BA 1").flight, scheduled }, steps: [step(promised)] }
+}
+
+test "a flight is scheduled at most a week ahead" {
+  expect is_allowed("ann", :agent, db => db.delays.put("live", scheduled_at(10_200, 10_300)))
+  expect not is_allowed("sue", :admin, db => db.delays.put("live", scheduled_at(10_201, 10_300)))
+}
+
+test "a delay's times are within a week of its schedule" {
+  for (scheduled, is_fair) in [(-10_050, true), (-10_051, false)] {
+    promised_late = scheduled_at(scheduled, 30)
+    finish = Finish { outcome: :departed(30), agent_id: "ann", at: now }
+    left_late = Delay { ..scheduled_at(scheduled, 0), finish }
+    expect is_allowed("ann", :agent, db => db.delays.put("live", promised_late)) == is_fair
+    expect is_allowed("ann", :agent, db => db.delays.put("live", left_late)) == is_fair
+  }
+}
+
+test "a flight doesn't leave before its schedule" {
+  for (minute, is_fair) in [(0, true), (-1, false)] {
+    left = finished_delay("BA 1", :departed(minute))
+    expect is_allowed("ann", :agent, db => db.delays.put("live", left)) == is_fair
+  }
 }
 
 test "the history is never rewritten" {

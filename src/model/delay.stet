@@ -1,7 +1,10 @@
 // One flight's delay, from its first postponement until it leaves or is canceled.
-import /share/airport_time { minute_of }
+import /share/airport_time { Minute, day, minute_of }
 import /share/flight { Flight, FlightKey, Outcome }
 import ./staircase { Step, Steps }
+
+// A time that's further off than this is almost surely a mistyped date, and would spoil the counts.
+pub const horizon = 7 * day
 
 // Who recorded the outcome, and when they did.
 pub data Finish { outcome: Outcome, agent_id: Text, at: Moment }
@@ -18,6 +21,12 @@ pub data Delay {
 } where flight.scheduled < steps[0].promised
 
 pub fn Delay.latest(self) -> read Step { @steps[@steps.size - 1] }
+
+// The last of its promises and its departure.
+pub fn Delay.last_minute(self) -> Minute {
+  promised = @latest().promised
+  if @finish?.outcome is some(:departed(minute)) { max(minute, promised) } else { promised }
+}
 
 pub fn Delay.flight_keys(self) -> Set<FlightKey> {
   var keys = Set.of(@absorbed.map(duplicate => duplicate.flight.identity()))

@@ -1,12 +1,12 @@
 // Joining two delays that turn out to be one flight, as with a codeshare or a mistyped number.
 import /share/airport_time { hour }
-import ./delay { Absorbed, Delay }
+import ./delay { Absorbed, Delay, horizon }
 import ./staircase { Steps, promises, with_step }
 
 // This is short of a day, so that tonight's flight is never merged with last night's.
 pub const widest_gap = 12 * hour
 
-pub type Obstacle = other_flight | other_outcome | before_schedule
+pub type Obstacle = other_flight | other_outcome | before_schedule | past_horizon
 
 pub fn obstacle(kept: Delay, duplicate: Delay) -> Obstacle? {
   (ours, theirs) = (kept.flight, duplicate.flight)
@@ -22,7 +22,8 @@ pub fn obstacle(kept: Delay, duplicate: Delay) -> Obstacle? {
   }
 
   left_early = duplicate.finish?.outcome is some(:departed(minute)) and minute < ours.scheduled
-  if left_early or duplicate.steps[0].promised <= ours.scheduled { :before_schedule } else { none }
+  if left_early or duplicate.steps[0].promised <= ours.scheduled { return :before_schedule }
+  if duplicate.last_minute() > ours.scheduled + horizon { :past_horizon } else { none }
 }
 
 pub fn merged(kept: Delay, duplicate_id: Str, duplicate: Delay) -> Delay {
