@@ -28,7 +28,18 @@ pub fn Delay.last_minute(self) -> Minute {
   if @finish?.outcome is some(:departed(minute)) { max(minute, promised) } else { promised }
 }
 
+// Whether this is that flight's delay, by its own number or a duplicate's.
+pub spec fn Delay.is_flight(self, key: FlightKey) -> Bool {
+  @flight.identity() == key or any duplicate in @absorbed { duplicate.flight.identity() == key }
+}
+
+pub spec fn Delay.has_absorbed(self, id: Str) -> Bool {
+  any duplicate in @absorbed { duplicate.id == id }
+}
+
 pub fn Delay.flight_keys(self) -> Set<FlightKey> {
+  claim every key: FlightKey { result.has(key) == @is_flight(key) }
+
   var keys = Set.of(@absorbed.map(duplicate => duplicate.flight.identity()))
   keys.add(@flight.identity())
   keys

@@ -1,7 +1,8 @@
 // Joining two delays that turn out to be one flight, as with a codeshare or a mistyped number.
 import /share/airport_time { hour }
+import /share/flight { FlightKey }
 import ./delay { Absorbed, Delay, horizon }
-import ./staircase { Steps, promises, with_step }
+import ./staircase { Step, Steps, credits_all, promises, records, with_step }
 
 // This is short of a day, so that tonight's flight is never merged with last night's.
 pub const widest_gap = 12 * hour
@@ -26,14 +27,36 @@ pub fn obstacle(kept: Delay, duplicate: Delay) -> Obstacle? {
   if duplicate.last_minute() > ours.scheduled + horizon { :past_horizon } else { none }
 }
 
+// No announcement is lost, and none is made up. Each keeps its reason, which is ours if both have
+// its time, and everyone who heard it.
+pub spec fn is_union(all: [Step], ours: [Step], theirs: [Step]) -> Bool {
+  (every step in ours { records(all, step) })
+    and (every step in theirs { promises(ours, step.promised) or records(all, step) })
+    and (every step in all { records(ours, step) or records(theirs, step) })
+    and credits_all(all, ours)
+    and credits_all(all, theirs)
+}
+
 pub fn merged(kept: Delay, duplicate_id: Str, duplicate: Delay) -> Delay {
   require obstacle(kept, duplicate) is none
 
-  // No announcement or outcome is lost.
-  claim every step in kept.steps { promises(result.steps, step.promised) }
-  claim every step in duplicate.steps { promises(result.steps, step.promised) }
+  claim is_union(result.steps, kept.steps, duplicate.steps)
+  claim result.flight == kept.flight
+
+  // No outcome is lost, and none is made up.
   claim if kept.finish is some(finish) { result.finish?.outcome == finish.outcome }
   claim if duplicate.finish is some(finish) { result.finish?.outcome == finish.outcome }
+  claim result.finish == kept.finish or result.finish == duplicate.finish
+
+  // It stands for the flights and the ids that either of them did, and for no others.
+  claim every key: FlightKey {
+    result.is_flight(key) == (kept.is_flight(key) or duplicate.is_flight(key))
+  }
+
+  claim every id: Text {
+    result.has_absorbed(id)
+      == (id == duplicate_id or kept.has_absorbed(id) or duplicate.has_absorbed(id))
+  }
 
   var absorbed = kept.absorbed + duplicate.absorbed
   absorbed.push(Absorbed { id: duplicate_id, flight: duplicate.flight })
@@ -46,8 +69,7 @@ pub fn merged(kept: Delay, duplicate_id: Str, duplicate: Delay) -> Delay {
 }
 
 fn with_steps(ours: Steps, theirs: Steps) -> Steps {
-  claim every step in ours { promises(result, step.promised) }
-  claim every step in theirs { promises(result, step.promised) }
+  claim is_union(result, ours, theirs)
 
   var all = copy ours
   for step in theirs { all = with_step(all, step) }

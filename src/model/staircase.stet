@@ -18,16 +18,39 @@ pub spec fn promises(steps: [Step], minute: Int) -> Bool {
   any step in steps { step.promised == minute }
 }
 
+// Whether there's a step with this one's time and reason.
+pub spec fn records(steps: [Step], heard: Step) -> Bool {
+  any step in steps {
+    step.promised == heard.promised and step.reason_id == heard.reason_id
+  }
+}
+
+spec fn credits(steps: [Step], minute: Int, agent_id: Str) -> Bool {
+  any step in steps { step.promised == minute and step.heard_by.has(agent_id) }
+}
+
+pub spec fn credits_all(steps: [Step], heard: [Step]) -> Bool {
+  every step in heard {
+    every id in step.heard_by { credits(steps, step.promised, id) }
+  }
+}
+
 // An announcement that's already there keeps its reason, and gains those who heard it. A new one
 // goes in by its time, so it makes no difference which is logged first.
 pub fn with_step(steps: Steps, heard: Step) -> Steps {
   claim promises(result, heard.promised)
   claim result.size == steps.size + (if promises(steps, heard.promised) { 0 } else { 1 })
-  claim every step in steps {
-    any kept in result {
-      kept.promised == step.promised and kept.reason_id == step.reason_id
-    }
+  claim every step in steps { records(result, step) }
+
+  // A new step has the reason that was heard, and no other is made up.
+  claim promises(steps, heard.promised) or records(result, heard)
+  claim every step in result {
+    records(steps, step) or (step.promised == heard.promised and step.reason_id == heard.reason_id)
   }
+
+  // Everyone who has heard an announcement is listed for it.
+  claim every id in heard.heard_by { credits(result, heard.promised, id) }
+  claim credits_all(result, steps)
 
   var all: List<Step> = copy steps
   at = steps.find_where(step => step.promised >= heard.promised) else steps.size
