@@ -59,6 +59,9 @@ The counts:
 - Steps with a merged reason are shown and compared under the other one. That merge can be undone.
 - Two delays can be merged if they leave one airport within twelve hours, and didn't end differently.
   That can't be undone. The duplicate's number and link then lead to the delay that was kept.
+- When a merged delay's date is corrected, all its numbers move to the new day. If its number is
+  corrected to a duplicate's, the two swap places. Any other correction of the number frees the old
+  one. A correction is refused if any of the numbers would then have two delays.
 - The Duplicates screen lists the newest fifty groups of delays that share a route and a schedule.
 - A form suggests each time's date, and the agent can change it. A new flight's schedule is put
   within twelve hours of now.

@@ -4,11 +4,13 @@ import calls { Edit, Seen }
 import server/backend { Staff, Tx, User }
 import ../share/airport_time { Minute, WallTime }
 import ../share/airports { AirportCode, FlightNumber }
+import ../share/flight { Flight }
 import ./access { Found }
 import ./announcements { Announcement, FlightEntry, read_flight }
 import ./entries
 import ./history
 import ./model/delay { Delay, horizon }
+import ./model/merging { with_flight }
 import ./model/staircase { Step, Steps, position_of, with_step }
 import ./shown
 import ./shown { ShownDelay }
@@ -116,14 +118,8 @@ export mutation correct_flight(
     )
   }
 
-  if db.delays.find(it => it.flight, flight.identity()) is some((other_id, _)) and other_id != id {
-    fail calls.invalid(
-      "That flight already has a delay. A supervisor can merge the two.",
-      field: "number",
-    )
-  }
-
-  corrected = Delay { ..delay, flight }
+  corrected = with_flight(delay, flight)
+  check_flights_are_free(db, id, corrected)
   db.delays.put(id, corrected)
   if flight != was {
     history.record(
@@ -135,6 +131,28 @@ export mutation correct_flight(
   }
 
   details_of(corrected)
+}
+
+fn check_flights_are_free(db: State, id: Str, delay: Delay) {
+  if has_other_delay(db, id, delay.flight) {
+    fail calls.invalid(
+      "That flight already has a delay. A supervisor can merge the two.",
+      field: "number",
+    )
+  }
+
+  for duplicate in delay.absorbed {
+    if has_other_delay(db, id, duplicate.flight) {
+      fail calls.invalid(
+        "{duplicate.flight.number} already has a delay on that day. Correct or delete that one first.",
+        field: "scheduled.time",
+      )
+    }
+  }
+}
+
+fn has_other_delay(db: State, own_id: Str, flight: Flight) -> Bool {
+  db.delays.find(it => it.flight, flight.identity()) is some((id, _)) and id != own_id
 }
 
 // For a delay that never happened. Its travelers go with it.

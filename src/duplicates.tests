@@ -3,6 +3,7 @@ import test_tabs { css }
 import server/scenarios
 import ./announcements
 import ./announcements { Announcement, FlightEntry }
+import ./corrections { correct }
 import ./desk { Desk, at, at_desk, entry }
 import ./outcomes
 import ./outlook { compared }
@@ -32,6 +33,51 @@ test "a supervisor merges a codeshare, and its number and link lead to the one d
     expect tab.texts(css(".staircase .clock")) == ["22:00", "22:30", "23:00", "23:30", "23:45"]
     expect tab.is_visible("Lind") and tab.is_visible("ann logged 23:00 for Crew")
     expect tab.has_text(css("hgroup"), "Also logged as LH 9052.")
+  })
+}
+
+// Returns the id of UA 482's delay, which LH 9052's has been merged into.
+fn merged_codeshare(desk: Desk) -> Text {
+  id = desk.delay("UA 482", ["22:30"])
+  desk.sue.send(Server.duplicates.merge(pair(desk, id, desk.delay("LH 9052", ["22:30"]))))
+  id
+}
+
+test "both numbers of a codeshare follow a corrected date, and free the wrong one" with scenarios {
+  at_desk(desk => {
+    id = merged_codeshare(desk)
+    correct(desk, id, "UA 482", at("22:00", 1))
+    for number in ["UA 482", "LH 9052"] {
+      expect desk.delay(number, ["23:00"], nights_ago: 1) == id
+      expect desk.delay(number, ["23:00"]) != id
+    }
+  })
+}
+
+test "a codeshare that's corrected to its other number keeps both" with scenarios {
+  at_desk(desk => {
+    id = merged_codeshare(desk)
+    correct(desk, id, "LH 9052", at("22:00"))
+    expect desk.delay("UA 482", ["23:00"]) == id and desk.delay("LH 9052", ["23:00"]) == id
+    expect desk.shown(id).other_numbers == ["UA 482"]
+  })
+}
+
+test "a codeshare that's corrected to a third number frees only the wrong one" with scenarios {
+  at_desk(desk => {
+    id = merged_codeshare(desk)
+    correct(desk, id, "UA 428", at("21:50"))
+    expect desk.delay("UA 428", ["23:00"]) == id and desk.delay("LH 9052", ["23:00"]) == id
+    expect desk.delay("UA 482", ["23:00"]) != id
+  })
+}
+
+test "a codeshare can't be moved to a day on which its other number is logged" with scenarios {
+  at_desk(desk => {
+    id = merged_codeshare(desk)
+    _ = desk.delay("LH 9052", ["22:30"], nights_ago: 1)
+    expect correct(desk, id, "UA 482", at("22:00", 1)) fails e
+      and e.message == "LH 9052 already has a delay on that day. Correct or delete that one first."
   })
 }
 

@@ -24,6 +24,8 @@ pub fn Delay.latest(self) -> read Step { @steps[@steps.size - 1] }
 
 // The last of its promises and its departure.
 pub fn Delay.last_minute(self) -> Minute {
+  claim every step in @steps { step.promised <= result }
+
   promised = @latest().promised
   if @finish?.outcome is some(:departed(minute)) { max(minute, promised) } else { promised }
 }

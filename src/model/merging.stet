@@ -1,6 +1,6 @@
 // Joining two delays that turn out to be one flight, as with a codeshare or a mistyped number.
 import /share/airport_time { hour }
-import /share/flight { FlightKey }
+import /share/flight { Flight, FlightKey }
 import ./delay { Absorbed, Delay, horizon }
 import ./staircase { Step, Steps, credits_all, promises, records, with_step }
 
@@ -74,4 +74,47 @@ fn with_steps(ours: Steps, theirs: Steps) -> Steps {
   var all = copy ours
   for step in theirs { all = with_step(all, step) }
   all
+}
+
+// Corrects a delay's flight. The duplicates that were merged into it are that same flight, so they
+// have to follow.
+pub fn with_flight(delay: Delay, flight: Flight) -> Delay {
+  require flight.scheduled < delay.steps[0].promised
+
+  spec was = delay.flight
+  claim identical(result, Delay { ..delay, flight, absorbed: result.absorbed })
+  claim every id: Text { result.has_absorbed(id) == delay.has_absorbed(id) }
+
+  // Each duplicate's number still leads here, and so does the old number if a duplicate's has taken
+  // its place.
+  claim every duplicate in delay.absorbed {
+    result.is_flight((duplicate.flight.number, flight.origin, flight.date))
+      or (flight.date == was.date and result.is_flight(duplicate.flight.identity()))
+  }
+
+  claim if any duplicate in delay.absorbed { duplicate.flight.number == flight.number } {
+    result.is_flight((was.number, flight.origin, flight.date))
+  }
+
+  // It doesn't go on collecting the announcements for the wrong day's flight.
+  claim every key: FlightKey {
+    if flight.date != was.date and result.is_flight(key) { key.2 == flight.date }
+  }
+
+  absorbed = delay.absorbed.map(duplicate => Absorbed {
+    id: duplicate.id,
+    flight: following(duplicate.flight, delay.flight, flight),
+  })
+
+  Delay { ..delay, flight, absorbed }
+}
+
+fn following(duplicate: Flight, was: Flight, corrected: Flight) -> Flight {
+  if corrected.number != was.number and corrected.number == duplicate.number {
+    Flight { ..corrected, number: was.number }
+  } else if corrected.date != was.date {
+    Flight { ..corrected, number: duplicate.number }
+  } else {
+    duplicate
+  }
 }
