@@ -24,3 +24,15 @@ test "the spare minutes that are needed are just enough" (slips: List<i8?>) {
     }
   }
 }
+
+test "a traveler whose flight is canceled has missed their deadline, however far off it is" {
+  expect standing(:canceled, 100, 1 << 33, 0, endings) is :missed
+  expect standing(:departed(130), 100, 130, 200, endings) is :left_in_time
+  expect standing(:departed(131), 100, 130, 200, endings) is :missed
+}
+
+test "a traveler has odds until their deadline's minute is over" {
+  odds = Tally { total: 5, in_time: 2, too_late: 2, canceled: 1 }
+  expect standing(none, 100, 130, 130, endings) == :waiting(30, odds)
+  expect standing(none, 100, 130, 131, endings) is :deadline_passed
+}

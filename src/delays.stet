@@ -1,7 +1,7 @@
 // What the board and a delay's own screen show.
 import server/backend { User }
 import ../share/airport_time { hour, minute_of }
-import ../share/odds { Tally, tally }
+import ../share/odds { Tally, spare_minutes, tally }
 import ./access { ListedTraveler }
 import ./model/comparison { Comparison }
 import ./model/delay { Delay }
@@ -24,7 +24,7 @@ fn board_row(db: State, user: User, id: Str, delay: Delay) -> BoardRow {
   endings = outlook.for_delay(db, delay).map(it => it.ending)
   travelers = access.travelers(db, user, id).map(listed => TravelerOdds {
     listed,
-    odds: tally(endings, listed.deadline - delay.latest().promised),
+    odds: tally(endings, spare_minutes(delay.latest().promised, listed.deadline)),
   })
 
   BoardRow { delay: shown.delay(db, id, delay), within_an_hour: tally(endings, hour), travelers }

@@ -1,6 +1,7 @@
 // The first screen, which has the delays that are still going on.
 import icons { Icon }
 import ../../share/airport_time { span_text }
+import ../../share/odds { spare_minutes }
 import ../../src/delays { BoardRow }
 import ../../src/reasons
 import ../../src/shown { ShownDelay }
@@ -79,7 +80,7 @@ view Odds(row: BoardRow) {
       <p class="danger">"{@stranded.with_noun("traveler", "travelers")} past their deadline"</p>
     }
     if @waiting.first() is some(next) and row.delay.steps.last() is some(latest) {
-      spare = next.listed.deadline - latest.promised
+      spare = spare_minutes(latest.promised, next.listed.deadline)
       <p class.danger={spare < 0}>
         <strong>{next.listed.name}</strong>
         if @waiting.size > 1 { " and {(@waiting.size - 1).with_noun("other", "others")}" }

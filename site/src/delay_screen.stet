@@ -1,6 +1,6 @@
 // One flight's delay.
-import ../../share/airport_time { hour }
-import ../../share/odds { spare_needed }
+import ../../share/airport_time { Minute, hour }
+import ../../share/odds { spare_minutes, spare_needed }
 import ../../src/account
 import ../../src/delays
 import ../../src/history
@@ -39,7 +39,7 @@ view DelayScreen(id: Text) at "/delays/{id}" in Desk {
     none
   }
 
-  live spare = @typed_spare else spare_minutes(@delay, @traveler?.deadline) else hour
+  live spare = @typed_spare else spare_until(@delay, @traveler?.deadline) else hour
 
   <title>{@delay.flight.number}</title>
   <header>
@@ -78,8 +78,8 @@ view DelayScreen(id: Text) at "/delays/{id}" in Desk {
   </div>
 }
 
-fn spare_minutes(delay: ShownDelay, deadline: Int?) -> Int? {
-  (try deadline) - (try delay.steps.last()).promised
+fn spare_until(delay: ShownDelay, deadline: Minute?) -> Int? {
+  spare_minutes((try delay.steps.last()).promised, try deadline)
 }
 
 view Promises(delay: ShownDelay, choices: List<ListedReason>, typical_slip: Int?) {

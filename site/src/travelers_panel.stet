@@ -2,7 +2,8 @@
 // them.
 import icons { Icon }
 import widgets/dialog
-import ../../share/odds { Ending, tally }
+import ../../share/airport_time { Minute }
+import ../../share/odds { Ending, standing }
 import ../../src/access { ListedTraveler }
 import ../../src/shown { ShownDelay }
 import ../../src/travelers
@@ -59,16 +60,14 @@ pub view TravelersPanel(
   </section>
 }
 
-view Prospects(delay: ShownDelay, deadline: Int, endings: List<Ending>) {
+view Prospects(delay: ShownDelay, deadline: Minute, endings: List<Ending>) {
   latest = delay.steps.last() else return
 
-  match delay.outcome {
-    some(:departed(minute)) if minute <= deadline => <p class="prospects success">"Left in time"</p>
-    some(_) => <p class="prospects danger">"Missed the deadline"</p>
-    none if deadline < clock.now => <p class="prospects danger">"The deadline has passed"</p>
-    none => {
-      spare = deadline - latest.promised
-      counts = tally(endings, spare)
+  match standing(delay.outcome, latest.promised, deadline, clock.now, endings) {
+    :left_in_time => <p class="prospects success">"Left in time"</p>
+    :missed => <p class="prospects danger">"Missed the deadline"</p>
+    :deadline_passed => <p class="prospects danger">"The deadline has passed"</p>
+    :waiting(spare, counts) => {
       <p class="prospects" class.danger={spare < 0}>
         {spare_text(spare)}
         if counts.total > 0 { " · {counts.in_time} of {counts.total} in time" }

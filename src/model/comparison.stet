@@ -1,6 +1,6 @@
 // Which past flights a live delay is compared with, and how each of them went on.
 import time
-import /share/odds { Ending }
+import /share/odds { Ending, ending_of }
 import ./delay { Delay }
 
 pub type Postponement = Size where it >= 1
@@ -39,11 +39,7 @@ fn compare(id: Str, past: Delay, stage: Stage) -> Comparison? {
   finish = try past.finish
   step = try past.steps.get(stage.postponement - 1)
   if not stage.reason_ids.has(step.reason_id) { return none }
-  ending: Ending = match finish.outcome {
-    :departed(minute) => :left(minute - step.promised)
-    :canceled => :canceled
-  }
-
+  ending = ending_of(finish.outcome, step.promised)
   later_postponements = past.steps.size - stage.postponement
   Comparison { id, number: past.flight.number, date: past.flight.date, ending, later_postponements }
 }
