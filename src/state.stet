@@ -8,7 +8,7 @@ import server/store
 import ../share/airport_time { day, minute_of }
 import ../share/flight { FlightKey }
 import ./model/delay { Delay, has_happened }
-import ./model/reason { Reason }
+import ./model/reason { Merges, Reason, after_merges, leads_to, only_survivor }
 import ./model/traveler { Traveler }
 import ./roles { Role }
 
@@ -37,8 +37,36 @@ pub data DelayIndexes {
 
 pub DelayIndexes is store.Indexes<Text, Delay> {
   fn add_keys(edit self, _id: Text, delay: Delay) {
+    // These tell a proof which delays each lookup finds.
+    claim every key: FlightKey {
+      @flight.has(key) == ((old @flight).has(key) or delay.is_flight(key))
+    }
+
+    claim every id: Text {
+      @absorbed_id.has(id) == ((old @absorbed_id).has(id) or delay.has_absorbed(id))
+    }
+
+    claim every is_live: Bool {
+      @is_live.has(is_live) == ((old @is_live).has(is_live) or is_live == (delay.finish is none))
+    }
+
+    claim every key: (Text, Int) {
+      @stage.has(key)
+        == ((old @stage).has(key)
+          or (1 <= key.1 <= delay.steps.size and delay.steps[key.1 - 1].reason_id == key.0))
+    }
+
     // This is what keeps a flight from having two delays.
-    for key in delay.flight_keys() { @flight.add_unique(key) }
+    keys = delay.flight_keys()
+    for key in keys {
+      invariant every other: FlightKey {
+        @flight.has(other)
+          == ((old @flight).has(other) or (keys.has(other) and not _rest.has(other)))
+      }
+
+      @flight.add_unique(key)
+    }
+
     for duplicate in delay.absorbed { @absorbed_id.add_unique(duplicate.id) }
     @slot.add((delay.flight.scheduled, delay.flight.origin, delay.flight.destination))
     @airport.add((delay.flight.origin, delay.flight.scheduled))
@@ -62,8 +90,19 @@ pub State is store.Tables
 
 // The reason that this one counts as, after any merges. A rule keeps those from going in a circle.
 pub fn State.surviving_reason(self, id: Str) -> Text {
+  spec reasons = @reasons.contents()
+  claim every survivor: Text { leads_to(reasons, id, survivor) == (survivor == result) }
+
   var current = Text(id)
-  while @reasons.get(current)?.merged_into is some(next) { current = next }
+  spec var merges = 0
+  while @reasons.get(current)?.merged_into is some(next) {
+    invariant merges >= 0 and current == after_merges(reasons, id, merges)
+
+    current = next
+    spec merges += 1
+  }
+
+  proof only_survivor(reasons, id, Merges { count: merges })
   current
 }
 

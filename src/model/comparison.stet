@@ -17,24 +17,29 @@ pub data Comparison {
   later_postponements: Size,
 }
 
-spec fn is_comparable(past: Delay, stage: Stage) -> Bool {
-  past.finish is not none
-    and past.steps.size >= stage.postponement
+pub spec fn has_reached(past: Delay, stage: Stage) -> Bool {
+  past.steps.size >= stage.postponement
     and stage.reason_ids.has(past.steps[stage.postponement - 1].reason_id)
 }
 
-spec fn ended_so(past: Delay, stage: Stage, ending: Ending) -> Bool {
+spec fn is_comparable(past: Delay, stage: Stage) -> Bool {
+  past.finish is not none and has_reached(past, stage)
+}
+
+pub spec fn ended_so(past: Delay, postponement: Postponement, ending: Ending) -> Bool {
   match (past.finish?.outcome, ending) {
     (some(:canceled), :canceled) => true
     (some(:departed(minute)), :left(slip)) =>
-      past.steps.get(stage.postponement - 1) is some(step) and step.promised + slip == minute
+      past.steps.get(postponement - 1) is some(step) and step.promised + slip == minute
     else => false
   }
 }
 
 fn compare(id: Str, past: Delay, stage: Stage) -> Comparison? {
   claim (result is not none) == is_comparable(past, stage)
-  claim if result is some(found) { found.id == id and ended_so(past, stage, found.ending) }
+  claim if result is some(found) {
+    found.id == id and ended_so(past, stage.postponement, found.ending)
+  }
 
   finish = try past.finish
   step = try past.steps.get(stage.postponement - 1)
@@ -49,7 +54,7 @@ pub fn comparisons(delays: Map<Text, Delay>, stage: Stage) -> List<Comparison> {
   claim every found in result {
     delays.get(found.id) is some(past)
       and is_comparable(past, stage)
-      and ended_so(past, stage, found.ending)
+      and ended_so(past, stage.postponement, found.ending)
   }
 
   // None is counted twice, and none is left out.
