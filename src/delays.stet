@@ -6,6 +6,7 @@ import ./access { ListedTraveler }
 import ./model/comparison { Comparison }
 import ./model/delay { Delay }
 import ./outlook
+import ./outlook { is_outlook }
 import ./shown { ShownDelay }
 import ./state { State }
 
@@ -13,14 +14,64 @@ pub data TravelerOdds { listed: ListedTraveler, odds: Tally }
 
 pub data BoardRow { delay: ShownDelay, within_an_hour: Tally, travelers: List<TravelerOdds> }
 
+// Each count is over all the flights that are like this one. Those in time would have left by the
+// deadline, if they'd been given this delay's latest promise.
+spec fn has_true_odds(db: State, delay: Delay, row: BoardRow) -> Bool {
+  promised = delay.steps[delay.steps.size - 1].promised
+  any all: List<Comparison> {
+    is_outlook(db, delay, all)
+      and counts_by(row.within_an_hour, all, promised, promised + 60)
+      and every traveler in row.travelers {
+        counts_by(traveler.odds, all, promised, traveler.listed.deadline)
+      }
+  }
+}
+
+spec fn counts_by(odds: Tally, all: [Comparison], promised: Int, deadline: Int) -> Bool {
+  odds.total == all.size
+    and odds.in_time
+      == all.count(past => past.ending is :left(slip) and promised + slip <= deadline)
+    and odds.canceled == all.count(past => past.ending is :canceled)
+}
+
 // The live delays, with the promise that runs out first at the top.
 export query board(user: User, db: State) -> List<BoardRow> {
+  claim if succeeds {
+    every row in result {
+      db.delays.row(row.delay.id) is some(saved)
+        and saved.finish is none
+        and has_true_odds(db, saved, row)
+    }
+  }
+
+  claim every id: Text {
+    if succeeds and db.delays.row(id) is some(saved) and saved.finish is none {
+      any row in result { row.delay.id == id }
+    }
+  }
+
+  live_delays(db).map(((id, delay)) => board_row(db, user, id, delay))
+}
+
+fn live_delays(db: State) -> List<(Text, Delay)> {
+  claim every (id, delay) in result {
+    identical(db.delays.row(id), some(delay)) and delay.finish is none
+  }
+
+  claim every id: Text {
+    if db.delays.row(id) is some(saved) and saved.finish is none {
+      any row in result { row.0 == id }
+    }
+  }
+
   var rows = db.delays.all_with_key(it => it.is_live, true).to_list()
   rows.sort_by(((_, delay)) => delay.latest().promised)
-  rows.map(((id, delay)) => board_row(db, user, id, delay))
+  rows
 }
 
 fn board_row(db: State, user: User, id: Str, delay: Delay) -> BoardRow {
+  claim if succeeds { result.delay.id == id and has_true_odds(db, delay, result) }
+
   endings = outlook.for_delay(db, delay).map(it => it.ending)
   travelers = access.travelers(db, user, id).map(listed => TravelerOdds {
     listed,
@@ -36,5 +87,7 @@ export query one(_: User, db: State, id: Text) -> ShownDelay {
 }
 
 export query comparisons(_: User, db: State, id: Text) -> List<Comparison> {
+  claim if db.delays.row(id) is some(saved) { succeeds and is_outlook(db, saved, result) }
+
   outlook.for_delay(db, access.delay(db, id).delay)
 }
