@@ -17,9 +17,21 @@ pub fn reason(db: State, id: Str) -> Reason {
 // A delay, and the id that it's saved under.
 pub data Found { id: Text, delay: Delay }
 
+// Whether `id` is that saved delay's own, or was a duplicate's that has been merged into it.
+pub spec fn leads_to(db: State, id: Str, saved_id: Text) -> Bool {
+  db.delays.row(saved_id) is some(saved)
+    and (id == saved_id or (db.delays.contents().get(id) is none and saved.has_absorbed(id)))
+}
+
 // A screen that was opened before a merge may ask for the duplicate, and gets the delay that was
 // kept.
 pub fn delay(db: State, id: Str) -> Found {
+  claim if succeeds {
+    identical(db.delays.row(result.id), some(result.delay)) and leads_to(db, id, result.id)
+  }
+
+  claim succeeds == any saved_id: Text { leads_to(db, id, saved_id) }
+
   if db.delays.get(id) is some(saved) { return Found { id, delay: saved } }
   (kept_id, kept) = db.delays.find(it => it.absorbed_id, id)
     else fail calls.not_found("That delay isn't in the log. A supervisor may have deleted it.")

@@ -2,14 +2,14 @@
 // once, the second finds the first one's delay and step, and adds to them.
 import calls
 import server/backend { Tx, User }
-import ../share/airport_time { AirportClock, WallTime, ZoneName }
+import ../share/airport_time { AirportClock, WallTime, ZoneName, minute_of }
 import ../share/airports { AirportCode, FlightNumber, airport_code, flight_number, well_known_zone }
-import ../share/flight { Flight }
+import ../share/flight { Flight, FlightKey }
 import ./access { Found }
 import ./entries
 import ./history
-import ./model/delay { Delay }
-import ./model/staircase { Step, position_of, with_step }
+import ./model/delay { Delay, horizon }
+import ./model/staircase { Step, is_union, position_of, promises, with_step }
 import ./shown
 import ./state { State }
 
@@ -29,6 +29,53 @@ pub type Effect = opened | new_step | earlier_step | same_step | other_reason(Te
 
 pub data Logged { delay_id: Text, effect: Effect }
 
+spec fn key_of(entry: FlightEntry) -> FlightKey {
+  (airports.spell_number(entry.number), airports.spell_airport(entry.origin), entry.scheduled.date)
+}
+
+// Whether the only change to the delays is that the one with this id now has the announcement.
+spec fn is_added(
+  before: State,
+  after: State,
+  id: Text,
+  heard: Announcement,
+  agent_id: Text,
+) -> Bool {
+  delay = after.delays.row(id) else return false
+  promised = delay.flight.clock().minute_at(heard.promised) else return false
+  step = Step { promised, reason_id: heard.reason_id, heard_by: [agent_id] }
+  after.delays.differs_only_at(before.delays, id)
+    and delay.finish is none
+    and match before.delays.row(id) {
+      some(was) => gains_step(was, delay, step)
+      none => delay.steps == [step]
+    }
+}
+
+spec fn gains_step(was: Delay, delay: Delay, step: Step) -> Bool {
+  identical((delay.flight, delay.finish, delay.absorbed), (was.flight, was.finish, was.absorbed))
+    and is_union(delay.steps, was.steps, [step])
+    and promises(delay.steps, step.promised)
+    and delay.steps.size
+      == was.steps.size + (if promises(was.steps, step.promised) { 0 } else { 1 })
+}
+
+// A live delay has to take its latest promise again, or any later one that's within the week, for a
+// reason that's in use.
+spec fn is_welcome(db: State, delay: Delay, heard: Announcement) -> Bool {
+  delay.finish is none
+    and delay.flight.clock().minute_at(heard.promised) is some(promised)
+    and delay.steps[delay.steps.size - 1].promised
+      <= promised
+      <= delay.flight.scheduled + 7 * 24 * 60
+    and is_in_use(db, heard.reason_id)
+    and is_in_use(db, delay.steps[delay.steps.size - 1].reason_id)
+}
+
+spec fn is_in_use(db: State, reason_id: Text) -> Bool {
+  db.reasons.row(reason_id) is some(reason) and reason.merged_into is none and not reason.is_retired
+}
+
 // Starts a flight's delay, or adds to the one that it already has.
 export mutation open(
   _: User,
@@ -37,8 +84,23 @@ export mutation open(
   entry: FlightEntry,
   heard: Announcement,
 ) -> Logged {
+  spec key = key_of(entry)
+  claim if succeeds { is_added(old db, db, result.delay_id, heard, tx.user_id) }
+  claim if succeeds {
+    db.delays.row(result.delay_id) is some(delay) and delay.is_flight(key)
+  }
+
+  // A flight that has a delay, under any of its numbers, never gets a second.
+  claim every id: Text {
+    if succeeds and (old db).delays.row(id) is some(delay) and delay.is_flight(key) {
+      result.delay_id == id
+    }
+  }
+
   flight = read_flight(entry, tx.now)
   if db.delays.find(it => it.flight, flight.identity()) is some((id, delay)) {
+    // Without this step, the proof that it's still that flight's delay takes a long search.
+    prove delay.is_flight(key)
     return add_step(edit db, edit tx, Found { id, delay }, heard, may_be_earlier: true)
   }
 
@@ -58,6 +120,11 @@ export mutation log(
   heard: Announcement,
   was_missed: Bool = false,
 ) -> Logged {
+  claim if succeeds { access.leads_to(old db, id, result.delay_id) }
+  claim if succeeds { is_added(old db, db, result.delay_id, heard, tx.user_id) }
+
+  claim if (old db).delays.row(id) is some(delay) and is_welcome(old db, delay, heard) { succeeds }
+
   add_step(edit db, edit tx, access.delay(db, id), heard, may_be_earlier: was_missed)
 }
 
@@ -68,6 +135,19 @@ fn add_step(
   heard: Announcement,
   may_be_earlier: Bool,
 ) -> Logged {
+  proved require identical(db.delays.row(found.id), some(found.delay))
+  claim if succeeds {
+    result.delay_id == found.id and is_added(old db, db, found.id, heard, tx.user_id)
+  }
+
+  claim every key: FlightKey {
+    if succeeds and found.delay.is_flight(key) {
+      db.delays.row(found.id) is some(delay) and delay.is_flight(key)
+    }
+  }
+
+  claim if is_welcome(old db, found.delay, heard) { succeeds }
+
   Found { id, delay } = found
   access.check_is_live(delay)
   step = read_step(db, delay.flight, heard, tx.user_id)
@@ -106,6 +186,9 @@ fn read_step(db: State, flight: Flight, heard: Announcement, agent_id: Str) -> S
 }
 
 pub fn read_flight(entry: FlightEntry, now: Moment) -> Flight {
+  claim if succeeds { result.identity() == key_of(entry) }
+  claim if succeeds { result.scheduled <= minute_of(now) + horizon }
+
   (origin, destination) =
     (airports.spell_airport(entry.origin), airports.spell_airport(entry.destination))
   if origin == destination {
@@ -129,4 +212,34 @@ pub fn read_flight(entry: FlightEntry, now: Moment) -> Flight {
 export query last_zone(_: User, db: State, airport: Text) -> ZoneName? {
   latest = db.delays.all_by(it => it.airport).under(airport).reversed().limit(1).values()
   latest.first()?.flight.zone
+}
+
+// Two agents open the same flight with the same announcement, though they may spell the flight
+// differently and give different reasons. Nothing calls this, since it's only here to be proved.
+pub fn two_agents_create_one_step(
+  edit db: State,
+  first: User,
+  second: User,
+  edit first_tx: Tx,
+  edit second_tx: Tx,
+  entries_typed: (FlightEntry, FlightEntry),
+  heard: Announcement,
+  second_reason_id: Text,
+) -> ProofOnly<Bool> {
+  claim if succeeds { result }
+
+  one = open(first, edit db, edit first_tx, entries_typed.0, heard)
+  between = copy db
+  two = open(second, edit db, edit second_tx, entries_typed.1, Announcement {
+    ..heard,
+    reason_id: second_reason_id,
+  })
+
+  proof_only(
+    if key_of(entries_typed.0) == key_of(entries_typed.1) {
+      two.delay_id == one.delay_id
+        and db.delays.differs_only_at(between.delays, one.delay_id)
+        and db.delays.row(one.delay_id)?.steps.size == between.delays.row(one.delay_id)?.steps.size
+    }
+  )
 }

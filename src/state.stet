@@ -92,6 +92,7 @@ pub State is store.Tables
 pub fn State.surviving_reason(self, id: Str) -> Text {
   spec reasons = @reasons.contents()
   claim every survivor: Text { leads_to(reasons, id, survivor) == (survivor == result) }
+  claim if @reasons.row(id)?.merged_into is none { result == id }
 
   var current = Text(id)
   spec var merges = 0

@@ -2,7 +2,7 @@
 import /share/airport_time { hour }
 import /share/flight { Flight, FlightKey }
 import ./delay { Absorbed, Delay, horizon }
-import ./staircase { Step, Steps, credits_all, promises, records, with_step }
+import ./staircase { Steps, is_union, with_step }
 
 // This is short of a day, so that tonight's flight is never merged with last night's.
 pub const widest_gap = 12 * hour
@@ -25,16 +25,6 @@ pub fn obstacle(kept: Delay, duplicate: Delay) -> Obstacle? {
   left_early = duplicate.finish?.outcome is some(:departed(minute)) and minute < ours.scheduled
   if left_early or duplicate.steps[0].promised <= ours.scheduled { return :before_schedule }
   if duplicate.last_minute() > ours.scheduled + horizon { :past_horizon } else { none }
-}
-
-// No announcement is lost, and none is made up. Each keeps its reason, which is ours if both have
-// its time, and everyone who heard it.
-pub spec fn is_union(all: [Step], ours: [Step], theirs: [Step]) -> Bool {
-  (every step in ours { records(all, step) })
-    and (every step in theirs { promises(ours, step.promised) or records(all, step) })
-    and (every step in all { records(ours, step) or records(theirs, step) })
-    and credits_all(all, ours)
-    and credits_all(all, theirs)
 }
 
 pub fn merged(kept: Delay, duplicate_id: Str, duplicate: Delay) -> Delay {

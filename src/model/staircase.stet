@@ -19,7 +19,7 @@ pub spec fn promises(steps: [Step], minute: Int) -> Bool {
 }
 
 // Whether there's a step with this one's time and reason.
-pub spec fn records(steps: [Step], heard: Step) -> Bool {
+spec fn records(steps: [Step], heard: Step) -> Bool {
   any step in steps {
     step.promised == heard.promised and step.reason_id == heard.reason_id
   }
@@ -29,10 +29,20 @@ spec fn credits(steps: [Step], minute: Int, agent_id: Str) -> Bool {
   any step in steps { step.promised == minute and step.heard_by.has(agent_id) }
 }
 
-pub spec fn credits_all(steps: [Step], heard: [Step]) -> Bool {
+spec fn credits_all(steps: [Step], heard: [Step]) -> Bool {
   every step in heard {
     every id in step.heard_by { credits(steps, step.promised, id) }
   }
+}
+
+// No announcement is lost, and none is made up. Each keeps its reason, which is ours if both have
+// its time, and everyone who heard it.
+pub spec fn is_union(all: [Step], ours: [Step], theirs: [Step]) -> Bool {
+  (every step in ours { records(all, step) })
+    and (every step in theirs { promises(ours, step.promised) or records(all, step) })
+    and (every step in all { records(ours, step) or records(theirs, step) })
+    and credits_all(all, ours)
+    and credits_all(all, theirs)
 }
 
 // An announcement that's already there keeps its reason, and gains those who heard it. A new one
