@@ -1,12 +1,15 @@
 // Finding and merging two delays of one flight, which would otherwise count twice.
 import calls { Seen }
 import server/backend { Staff, Tx }
+import server/private_rows { Private }
+import server/store
 import ./access { Found }
 import ./history
 import ./model/delay { Delay, has_happened }
 import ./model/merging { Obstacle, merged, obstacle, widest_gap }
+import ./model/traveler { Traveler }
 import ./shown { ShownDelay }
-import ./state { State }
+import ./state { Event, State }
 
 const most_groups = 50
 
@@ -64,7 +67,30 @@ table explain(found: Obstacle) -> Str {
 
 pub data Pair { kept: ShownDelay, duplicate: ShownDelay }
 
+// The duplicate is gone, the other is what `merged` makes of the two, and the rest are untouched.
+spec fn are_joined(before: State, after: State, kept_id: Text, duplicate_id: Text) -> Bool {
+  kept = before.delays.row(kept_id) else return false
+  duplicate = before.delays.row(duplicate_id) else return false
+  obstacle(kept, duplicate) is none
+    and after.delays.row(kept_id) == merged(kept, duplicate_id, duplicate)
+    and after.delays.row(duplicate_id) is none
+    and every id: Text {
+      id == kept_id or id == duplicate_id or after.delays.row(id) == before.delays.row(id)
+    }
+}
+
 export mutation merge(_: Staff, edit db: State, edit tx: Tx, seen: Seen<Pair>) {
+  spec kept_id = seen.value.kept.id
+  spec duplicate_id = seen.value.duplicate.id
+  claim if succeeds { are_joined(old db, db, kept_id, duplicate_id) }
+  claim if succeeds {
+    are_moved(old db.travelers, db.travelers, duplicate_id, kept_id)
+  }
+
+  claim if succeeds {
+    are_copied(old db.history, db.history, duplicate_id, kept_id)
+  }
+
   kept = access.delay(db, seen.value.kept.id)
   duplicate = access.delay(db, seen.value.duplicate.id)
   if kept.id == duplicate.id { fail calls.invalid("These are already one delay.") }
@@ -83,7 +109,8 @@ export mutation merge(_: Staff, edit db: State, edit tx: Tx, seen: Seen<Pair>) {
 
   db.delays.remove(duplicate.id)
   db.delays.put(kept.id, joined)
-  bring_along(edit db, duplicate.id, kept.id)
+  move_travelers(edit db.travelers, duplicate.id, kept.id)
+  copy_history(edit db.history, duplicate.id, kept.id)
   history.record(
     edit db,
     edit tx,
@@ -92,14 +119,53 @@ export mutation merge(_: Staff, edit db: State, edit tx: Tx, seen: Seen<Pair>) {
   )
 }
 
-// Moves a delay's travelers to another, and copies its history there.
-fn bring_along(edit db: State, from_id: Str, to_id: Str) {
-  for (key, traveler) in db.travelers.all().under(from_id).to_list() {
-    db.travelers.remove(key)
-    db.travelers.insert((to_id, key.1), traveler)
-  }
+type Travelers = store.Table<(Text, Text), Private<Traveler>>
+type Events = store.Table<(Text, Text), Event>
 
-  for (key, event) in db.history.all().under(from_id).to_list() {
-    db.history.insert((to_id, key.1), event)
+// Every traveler is still listed, on the other delay if theirs was `from_id`, and nobody is added.
+spec fn are_moved(before: Travelers, after: Travelers, from_id: Text, to_id: Text) -> Bool {
+  every key: (Text, Text) {
+    if key.0 == from_id {
+      after.row(key) is none
+    } else if key.0 == to_id and before.row((from_id, key.1)) is some(traveler) {
+      before.row(key) is none and after.row(key) == traveler
+    } else {
+      after.row(key) == before.row(key)
+    }
   }
+}
+
+fn move_travelers(edit travelers: Travelers, from_id: Text, to_id: Text) {
+  proved require from_id != to_id
+  claim are_moved(old travelers, travelers, from_id, to_id)
+
+  rows = travelers.all().under(from_id).to_list()
+  for done, (key, traveler) in rows {
+    invariant every other: (Text, Text) {
+      is_done = any i in 0..done { rows[i].0.1 == other.1 }
+      if is_done and other.0 == from_id {
+        travelers.row(other) is none
+      } else if is_done and other.0 == to_id {
+        (old travelers).row(other) is none
+          and travelers.row(other) == (old travelers).row((from_id, other.1))
+      } else {
+        travelers.row(other) == (old travelers).row(other)
+      }
+    }
+
+    travelers.remove(key)
+    travelers.insert((to_id, key.1), traveler)
+  }
+}
+
+spec fn are_copied(before: Events, after: Events, from_id: Text, to_id: Text) -> Bool {
+  every id: Text {
+    if before.row((from_id, id)) is some(event) { after.row((to_id, id)) == event }
+  }
+}
+
+fn copy_history(edit events: Events, from_id: Text, to_id: Text) {
+  claim are_copied(old events, events, from_id, to_id)
+
+  for (key, event) in events.all().under(from_id).to_list() { events.insert((to_id, key.1), event) }
 }
