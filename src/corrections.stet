@@ -93,6 +93,15 @@ fn details_of(delay: Delay) -> FlightDetails {
   }
 }
 
+// Whether the only change to the delays is what `with_flight` does to this one.
+spec fn has_new_flight(before: State, after: State, id: Text) -> Bool {
+  was = before.delays.row(id) else return false
+  corrected = after.delays.row(id) else return false
+  after.delays.differs_only_at(before.delays, id)
+    and corrected.flight.scheduled < was.steps[0].promised
+    and corrected == with_flight(was, corrected.flight)
+}
+
 export mutation correct_flight(
   _: User,
   edit db: State,
@@ -100,6 +109,12 @@ export mutation correct_flight(
   delay_id: Text,
   change: Edit<FlightDetails>,
 ) -> FlightDetails {
+  claim if succeeds {
+    any id: Text {
+      access.leads_to(old db, delay_id, id) and has_new_flight(old db, db, id)
+    }
+  }
+
   Found { id, delay } = access.live_delay(db, delay_id)
   FlightDetails { number, destination, scheduled } = change.over(details_of(delay))
   was = delay.flight
@@ -159,6 +174,6 @@ fn has_other_delay(db: State, own_id: Str, flight: Flight) -> Bool {
 export mutation delete(_: Staff, edit db: State, seen: Seen<ShownDelay>) {
   Found { id, delay } = access.delay(db, seen.value.id)
   seen.check_unchanged(shown.delay(db, id, delay))
-  for key in db.travelers.all().under(id).keys() { db.travelers.remove(key) }
+  _ = db.travelers.remove_range(:under(id))
   db.delays.remove(id)
 }

@@ -156,16 +156,30 @@ pub State is saved_state.Stored {
     kept_delays = tx.keeps_rule("only a supervisor removes a delay", is_supervisor or none_removed)
     proved require kept_delays
 
-    only_own_and_recent = delays.all_old_rows(before.delays, delay => {
-      finish = delay.finish else return true
-      finish.agent_id == tx.user_id and tx.now <= finish.at + 1h
+    only_own_and_recent = delays.all_changes(before.delays, (_, old_delay, new_delay) => {
+      was = old_delay else return true
+      finish = was.finish else return true
+      finish.agent_id == tx.user_id
+        and tx.now <= finish.at + 1h
+        and new_delay == Delay { ..was, finish: none }
     })
 
     kept_finished = tx.keeps_rule(
-      "an agent only changes a finished delay within an hour of finishing it",
+      "an agent only changes a finished delay by reopening it within an hour of finishing it",
       is_supervisor or only_own_and_recent,
     )
     proved require kept_finished
+
+    // The rule above goes by these.
+    are_signed = delays.all_new_values(
+      before.delays,
+      delay => delay.finish,
+      finish => finish is none or (finish?.agent_id == tx.user_id and finish?.at == tx.now),
+    )
+
+    kept_signed =
+      tx.keeps_rule("an agent's outcome has their own name and time", is_supervisor or are_signed)
+    proved require kept_signed
 
     are_past = delays.all_new_values(
       before.delays,
@@ -199,13 +213,40 @@ pub State is saved_state.Stored {
 
   // These run after every change too, and on all the rows when a new release starts.
   fn invariants(before: State, after: State, edit checks: saved_state.Checks) {
-    none_left_early = after.delays.all_new_values(
-      before.delays,
-      delay => minutes_late(delay),
-      late => (late else 0) >= 0,
-    )
+    State { names: _, reasons, delays, travelers, history: _ } = after
+
+    none_left_early =
+      delays.all_new_values(before.delays, delay => minutes_late(delay), late => (late else 0) >= 0)
     kept_schedule = checks.keeps_rule("a flight doesn't leave before its schedule", none_left_early)
     proved require kept_schedule
+
+    // The comparisons would miss a step whose reason wasn't in the list.
+    reasons_exist = delays.all_changes(before.delays, (_, _, new_delay) => {
+      delay = new_delay else return true
+      delay.steps.all(step => reasons.has(step.reason_id))
+    })
+
+    checks.guard_rule("a step's reason is in the list", reasons_exist)
+
+    reasons_stay = reasons.all_changes(before.reasons, (_, _, reason) => reason is not none)
+    kept_reasons = checks.keeps_rule("a reason is never removed", reasons_stay)
+    proved require kept_reasons
+
+    // A traveler who had no delay would be on no screen.
+    delays_exist = travelers.all_changes(
+      before.travelers,
+      (key, _, traveler) => traveler is none or delays.has(key.0),
+    )
+    kept_listed = checks.keeps_rule("a traveler's delay is in the log", delays_exist)
+    proved require kept_listed
+
+    none_left_behind = delays.all_changes(
+      before.delays,
+      (id, _, delay) => delay is not none or travelers.count_under(id) == 0,
+    )
+    kept_with =
+      checks.keeps_rule("a delay that's removed leaves no travelers behind", none_left_behind)
+    proved require kept_with
   }
 }
 

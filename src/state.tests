@@ -27,12 +27,17 @@ fn finished_delay(number: FlightNumber, outcome: Outcome, ago: Duration = 0s) ->
 
 const event = Event { agent_id: "ann", at: now, deed: "logged 00:30 for Crew" }
 
+fn lind() -> Private<Traveler> {
+  Private("desk", Traveler { name: "Lind", note: "", deadline: 90 })
+}
+
 fn sample_state() -> State {
   var sample = State {}
   sample.reasons.insert("crew", crew)
   sample.delays.insert("live", live_delay("BA 1"))
   sample.delays.insert("recent", finished_delay("BA 2", :canceled, ago: 60m))
   sample.delays.insert("old", finished_delay("BA 3", :canceled, ago: 61m))
+  sample.travelers.insert(("old", "1"), lind())
   sample.history.insert(("live", "1"), event)
   sample
 }
@@ -58,11 +63,28 @@ test "only a supervisor changes the reasons" {
   expect not is_allowed("ann", :agent, db => db.reasons.put("crew", retired))
 }
 
-test "an agent only changes a finished delay within an hour of finishing it" {
+test "an agent only changes a finished delay by reopening it within an hour of finishing it" {
+  expect not is_allowed("ann", :agent, db => db.delays.put("recent", live_delay("BA 9")))
+  expect not is_allowed(
+    "ann",
+    :agent,
+    db => db.delays.put("recent", finished_delay("BA 2", :departed(40))),
+  )
   expect is_allowed("ann", :agent, db => db.delays.put("recent", live_delay("BA 2")))
   expect not is_allowed("bo", :agent, db => db.delays.put("recent", live_delay("BA 2")))
   expect not is_allowed("ann", :agent, db => db.delays.put("old", live_delay("BA 3")))
   expect is_allowed("sue", :supervisor, db => db.delays.put("old", live_delay("BA 3")))
+}
+
+test "an agent's outcome has their own name and time" {
+  expect is_allowed("ann", :agent, db => db.delays.put("live", finished_delay("BA 1", :canceled)))
+  expect not is_allowed(
+    "bo",
+    :agent,
+    db => db.delays.put("live", finished_delay("BA 1", :canceled)),
+  )
+  postdated = finished_delay("BA 1", :canceled, ago: -1m)
+  expect not is_allowed("ann", :agent, db => db.delays.put("live", postdated))
 }
 
 test "nobody records a departure that hasn't happened" {
@@ -124,4 +146,20 @@ test "a reason is only merged into one that stands alone" {
   expect is_allowed("sue", :supervisor, db => db.reasons.put("pilots", pilots))
   lost = Reason { ..crew, merged_into: each("crew", "missing") }
   expect not is_allowed("sue", :supervisor, db => db.reasons.put("crew", lost))
+}
+
+test "a step's reason is in the list, and stays there" {
+  unlisted = Delay { ..live_delay("BA 1"), steps: [step(30), step(40, "weather")] }
+  expect not is_allowed("sue", :admin, db => db.delays.put("live", unlisted))
+  expect not is_allowed("sue", :admin, db => db.reasons.remove("crew"))
+}
+
+test "a traveler is always on a delay that's in the log" {
+  expect is_allowed("ann", :agent, db => db.travelers.put(("live", "2"), lind()))
+  expect not is_allowed("ann", :agent, db => db.travelers.put(("missing", "2"), lind()))
+  expect not is_allowed("sue", :supervisor, db => db.delays.remove("old"))
+  expect is_allowed("sue", :supervisor, db => {
+    db.travelers.remove(("old", "1"))
+    db.delays.remove("old")
+  })
 }
