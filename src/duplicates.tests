@@ -9,7 +9,7 @@ import ./outcomes
 import ./outlook { compared }
 import ./travelers
 
-fn pair(desk: Desk, kept_id: Str, duplicate_id: Str) -> Seen<Pair> {
+pub fn pair(desk: Desk, kept_id: Str, duplicate_id: Str) -> Seen<Pair> {
   Seen.of(Pair { kept: desk.shown(kept_id), duplicate: desk.shown(duplicate_id) })
 }
 

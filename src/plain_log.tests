@@ -1,0 +1,363 @@
+// Takes generated actions on both the server and a plain list of delays, which is written from the
+// rules in NOTES.md. They have to accept the same actions, and then show the same steps and counts.
+//
+// There are few numbers, nights, times and reasons, so that actions often meet. Every flight is due
+// at 22:00, and the list keeps each time as the minutes after 22:00 last night.
+import calls { CallError, Edit, Seen }
+import server/scenarios { kill, start }
+import ../share/airport_time { ClockText, WallTime }
+import ../share/airports { FlightNumber }
+import ../share/odds { Ending, Tally }
+import ./announcements { Announcement }
+import ./corrections { correct }
+import ./delays
+import ./desk { Desk, at, at_desk, entry }
+import ./duplicates { pair }
+import ./outcomes
+import ./reasons
+import ./travelers
+
+table Number | text: FlightNumber {
+  united     | "UA 1"
+  lufthansa  | "LH 2"
+  delta      | "DL 3"
+  iberia     | "IB 4"
+}
+
+table Cause   | title: Str {
+  crew        | "Crew"
+  weather     | "Weather"
+  maintenance | "Maintenance"
+}
+
+table Slot | clock: ClockText | minutes: Int {
+  first    | "22:30"          | 30
+  second   | "23:00"          | 60
+  third    | "23:01"          | 61
+  fourth   | "23:30"          | 90
+  fifth    | "00:00"          | 120
+}
+
+type NightsAgo = Int where 0 <= it <= 1
+
+// A position in a list, which wraps around.
+type Pick = Int where 0 <= it <= 7
+
+type Deed =
+  | log(Slot, Cause, was_missed: Bool)
+  | correct_step(Pick, Slot, Cause)
+  | remove_step(Pick)
+  | correct_flight(Number, NightsAgo)
+  | finish(departure: Slot?)
+  | reopen
+  | add_traveler(deadline: Slot)
+  | absorb(Pick)
+  | delete
+
+type Action =
+  | open(Number, NightsAgo, Slot, Cause)
+  | change(Pick, Deed)
+  | merge_reasons(Cause, into: Cause)
+  | unmerge(Cause)
+  | restart
+
+data PlainStep { minute: Int, cause: Cause }
+type PlainEnd = live | departed(Int) | canceled
+
+// Its own number comes first.
+data PlainDelay {
+  id: Text,
+  numbers: List<Number>,
+  nights_ago: Int,
+  steps: List<PlainStep>,
+  end: PlainEnd = :live,
+  deadlines: List<Int> = [],
+}
+
+data PlainLog {
+  delays: List<PlainDelay> = [],
+  merged_into: Map<Cause, Cause> = Map(),
+  traveler_count: Int = 0,
+}
+
+fn minute(slot: Slot, nights_ago: Int) -> Int { slot.minutes - nights_ago * 1440 }
+
+fn PlainLog.counts_as(self, cause: Cause) -> Cause {
+  if @merged_into.get(cause) is some(target) { @counts_as(target) } else { cause }
+}
+
+fn PlainLog.position_of(self, number: Number, nights_ago: Int) -> Size? {
+  @delays.find_where(it => it.nights_ago == nights_ago and it.numbers.has(number))
+}
+
+fn PlainDelay.hear(edit self, step: PlainStep) {
+  if not @steps.any(it => it.minute == step.minute) { @steps.push(step) }
+  @steps.sort_by(it => it.minute)
+}
+
+fn PlainDelay.latest(self) -> PlainStep { @steps[@steps.size - 1] }
+
+// How each flight that's like this live one ended, by its id.
+fn PlainLog.compared_with(self, delay: PlainDelay) -> List<(Text, Ending)> {
+  var found = List<(Text, Ending)>()
+  for past in @delays {
+    step = past.steps.get(delay.steps.size - 1) else continue
+    if @counts_as(step.cause) != @counts_as(delay.latest().cause) { continue }
+    match past.end {
+      :live => {}
+      :departed(left) => found.push((past.id, :left(left - step.minute)))
+      :canceled => found.push((past.id, :canceled))
+    }
+  }
+
+  found.sorted_by(it => it.0[..])
+}
+
+fn PlainLog.odds(self, delay: PlainDelay, deadline: Int) -> Tally {
+  all = @compared_with(delay)
+  in_time = all.count(it => it.1 is :left(slip) and delay.latest().minute + slip <= deadline)
+  canceled = all.count(it => it.1 is :canceled)
+  Tally { total: all.size, in_time, too_late: all.size - in_time - canceled, canceled }
+}
+
+// ## Taking an action on both
+
+// Makes a call, which has to be accepted just if it's fair. Returns whether it was.
+fn is_accepted(is_fair: Bool, call: fn() fails CallError) -> Bool {
+  call() catch refusal {
+    expect not is_fair and refusal.kind is :invalid
+    return false
+  }
+
+  expect is_fair
+  true
+}
+
+fn PlainLog.take_action(edit self, desk: Desk, action: Action) {
+  match action {
+    :open(number, nights_ago, slot, cause) => @open(desk, number, nights_ago, slot, cause)
+    :change(pick, deed) => if not @delays.is_empty() { @change(desk, pick % @delays.size, deed) }
+    :merge_reasons(cause, into) => {
+      is_fair = cause != into and not @merged_into.has(cause) and not @merged_into.has(into)
+      call = Server.reasons.merge(desk.reason(cause.title), desk.reason(into.title))
+      if is_accepted(is_fair, () => desk.sue.send(call)) { @merged_into[cause] = into }
+    }
+    :unmerge(cause) => {
+      desk.sue.send(Server.reasons.unmerge(desk.reason(cause.title)))
+      _ = @merged_into.swap_remove(cause)
+    }
+    :restart => {
+      kill()
+      start([])
+    }
+  }
+}
+
+fn PlainLog.open(edit self, desk: Desk, number: Number, nights_ago: Int, slot: Slot, cause: Cause) {
+  heard = desk.heard(slot.clock, cause.title, nights_ago)
+  call = Server.announcements.open(entry(number.text, nights_ago), heard)
+  step = PlainStep { minute: minute(slot, nights_ago), cause }
+  if @position_of(number, nights_ago) is some(i) {
+    if is_accepted(@delays[i].end is :live, () => { _ = desk.bo.send(call) }) {
+      @delays[i].hear(step)
+    }
+  } else {
+    id = desk.ann.send(call).delay_id
+    @delays.push(PlainDelay { id, numbers: [number], nights_ago, steps: [step] })
+  }
+}
+
+fn PlainLog.change(edit self, desk: Desk, i: Size, deed: Deed) {
+  was = copy @delays[i]
+  (is_live, shown) = (was.end is :live, desk.shown(was.id))
+  match deed {
+    :log(slot, cause, was_missed) => {
+      step = PlainStep { minute: minute(slot, was.nights_ago), cause }
+      is_in_order =
+        step.minute > was.latest().minute or was.steps.any(it => it.minute == step.minute)
+      heard = desk.heard(slot.clock, cause.title, was.nights_ago)
+      call = Server.announcements.log(was.id, heard, was_missed)
+      if is_accepted(is_live and (is_in_order or was_missed), () => { _ = desk.bo.send(call) }) {
+        @delays[i].hear(step)
+      }
+    }
+    :correct_step(pick, slot, cause) => @correct_step(desk, i, pick % was.steps.size, slot, cause)
+    :remove_step(pick) => {
+      position = pick % was.steps.size
+      call = Server.corrections.remove_step(Seen.of(shown), shown.steps[position].promised)
+      if is_accepted(is_live and was.steps.size > 1, () => desk.bo.send(call)) {
+        _ = @delays[i].steps.remove(position)
+      }
+    }
+    :correct_flight(number, nights_ago) => @correct_flight(desk, i, number, nights_ago)
+    :finish(departure) => {
+      end: PlainEnd = if departure is some(slot) {
+        :departed(minute(slot, was.nights_ago))
+      } else {
+        :canceled
+      }
+
+      call = if departure is some(slot) {
+        Server.outcomes.record_departure(was.id, at(slot.clock, was.nights_ago))
+      } else {
+        Server.outcomes.record_cancellation(was.id)
+      }
+
+      if is_accepted(is_live or was.end == end, () => desk.ann.send(call)) { @delays[i].end = end }
+    }
+    :reopen => {
+      desk.sue.send(Server.outcomes.reopen(Seen.of(shown)))
+      @delays[i].end = :live
+    }
+    :add_traveler(slot) => {
+      @traveler_count += 1
+      call = Server.travelers.add(was.id, "T{@traveler_count}", "", at(slot.clock, was.nights_ago))
+      if is_accepted(is_live, () => desk.bo.send(call)) {
+        @delays[i].deadlines.push(minute(slot, was.nights_ago))
+      }
+    }
+    :absorb(pick) => @merge(desk, i, pick % @delays.size)
+    :delete => {
+      desk.sue.send(Server.corrections.delete(Seen.of(shown)))
+      _ = @delays.remove(i)
+    }
+  }
+}
+
+fn PlainLog.correct_step(edit self, desk: Desk, i: Size, position: Size, slot: Slot, cause: Cause) {
+  was = copy @delays[i]
+  shown = desk.shown(was.id)
+  wrong = shown.steps[position]
+  change = Edit.of(
+    Announcement {
+      promised: shown.flight.clock().wall_time(wrong.promised),
+      reason_id: wrong.reason.id,
+    },
+    desk.heard(slot.clock, cause.title, was.nights_ago),
+  )
+
+  call = Server.corrections.correct_step(was.id, wrong.promised, change)
+  if is_accepted(was.end is :live, () => { _ = desk.bo.send(call) }) {
+    // If the agent leaves the reason as it's shown, the step keeps the one that was stated.
+    stated = @delays[i].steps.remove(position).cause
+    @delays[i].hear(PlainStep {
+      minute: minute(slot, was.nights_ago),
+      cause: if cause == @counts_as(stated) { stated } else { cause },
+    })
+  }
+}
+
+fn PlainLog.correct_flight(edit self, desk: Desk, i: Size, number: Number, nights_ago: Int) {
+  was = copy @delays[i]
+  var numbers = copy was.numbers
+  if numbers.find(number) is some(position) {
+    numbers.swap(0, position)
+  } else {
+    numbers[0] = number
+  }
+
+  is_fair = was.end is :live
+    and was.steps[0].minute > -1440 * nights_ago
+    and numbers.all(it => (@position_of(it, nights_ago) else i) == i)
+  if is_accepted(is_fair, () => correct(desk, was.id, number.text, at("22:00", nights_ago))) {
+    @delays[i] = PlainDelay { ..was, numbers, nights_ago }
+  }
+}
+
+fn PlainLog.merge(edit self, desk: Desk, i: Size, other: Size) {
+  (kept, duplicate) = (copy @delays[i], copy @delays[other])
+  is_fair = i != other
+    and kept.nights_ago == duplicate.nights_ago
+    and (kept.end is :live or duplicate.end is :live or kept.end == duplicate.end)
+  call = Server.duplicates.merge(pair(desk, kept.id, duplicate.id))
+  if is_accepted(is_fair, () => desk.sue.send(call)) {
+    for step in duplicate.steps { @delays[i].hear(step) }
+    @delays[i].numbers += duplicate.numbers
+    @delays[i].deadlines += duplicate.deadlines
+    if kept.end is :live { @delays[i].end = duplicate.end }
+    _ = @delays.remove(other)
+  }
+}
+
+// ## Comparing them
+
+// 22:00 on 28 February 2027 in Chicago.
+const last_night = 30_064_560
+
+fn PlainLog.expect_the_board(self, desk: Desk) {
+  (board, live) = (desk.bo.send(Server.delays.board()), @delays.filter(it => it.end is :live))
+  expect board.size == live.size
+  for delay in live {
+    row = board.first_where(it => it.delay.id == delay.id) else panic("it isn't on the board")
+    expect row.within_an_hour == @odds(delay, delay.latest().minute + 60)
+    expect row.travelers.map(it => it.odds) == delay.deadlines.sorted().map(it => @odds(delay, it))
+  }
+}
+
+fn PlainLog.expect_each_delay(self, desk: Desk) {
+  for delay in @delays {
+    shown = desk.shown(delay.id)
+    expect shown.flight.number == delay.numbers[0].text
+    expect shown.other_numbers.sorted() == delay.numbers[1..].map(it => Text(it.text)).sorted()
+    expect shown.steps.map(it => (it.promised - last_night, it.reason.name))
+      == delay.steps.map(it => (it.minute, Text(@counts_as(it.cause).title)))
+    expect delay.end == match shown.outcome {
+      none => :live
+      some(:departed(left)) => :departed(left - last_night)
+      some(:canceled) => :canceled
+    }
+
+    listed = desk.bo.send(Server.travelers.list(delay.id))
+    expect listed.map(it => it.deadline - last_night) == delay.deadlines.sorted()
+    compared = desk.bo.send(Server.delays.comparisons(delay.id)).map(it => (it.id, it.ending))
+    expect compared.sorted_by(it => it.0[..])
+      == if delay.end is :live { @compared_with(delay) } else { [] }
+  }
+}
+
+// This gives the generated actions something to work on: three finished flights, and two live ones
+// that each have a traveler.
+const first_actions: List<Action> = [
+  :open(:united, 1, :first, :crew),
+  :open(:united, 1, :second, :weather),
+  :change(0, :finish(:fourth)),
+  :open(:lufthansa, 1, :first, :weather),
+  :change(1, :finish(none)),
+  :open(:delta, 1, :first, :maintenance),
+  :change(2, :finish(:third)),
+  :open(:united, 0, :second, :crew),
+  :change(3, :add_traveler(:fifth)),
+  :open(:iberia, 0, :first, :weather),
+  :change(4, :add_traveler(:second)),
+]
+
+fn expect_agreement(actions: [Action]) {
+  at_desk(desk => {
+    var log = PlainLog {}
+    for action in first_actions { log.take_action(desk, action) }
+    for action in actions {
+      log.take_action(desk, action)
+      log.expect_the_board(desk)
+    }
+
+    log.expect_each_delay(desk)
+  })
+}
+
+type Actions = List<Action> where it.size <= 40
+
+test "the server agrees with a plain list of delays" (actions: Actions) with scenarios {
+  set_time_limit(5m)
+  expect_agreement(actions)
+}
+
+test "it agrees as a chain of merged reasons is made, and undone in the middle" with scenarios {
+  expect_agreement([
+    :merge_reasons(:crew, :weather),
+    :merge_reasons(:weather, :maintenance),
+    :restart,
+    :unmerge(:weather),
+    :merge_reasons(:maintenance, :weather),
+    :unmerge(:crew),
+  ])
+}
