@@ -60,14 +60,14 @@ pub fn may_reopen(finish: Finish, user_id: Str, rank: Int, now: Moment) -> Bool 
 // ## Travelers
 // Their rows are private, and the desk as a whole owns them.
 
-const desk = "desk"
+const owner = "desk"
 
-pub fn for_the_desk(traveler: Traveler) -> Private<Traveler> { Private(desk, traveler) }
+pub fn for_the_desk(traveler: Traveler) -> Private<Traveler> { Private(owner, traveler) }
 
 // This is the only way into a traveler's row. It takes a User so that a visitor's query can't call
 // it.
 pub fn open_row(_: User, stored: Private<Traveler>) -> Traveler? {
-  copy stored.read(private_rows.read_as(desk))
+  copy stored.read(private_rows.read_as(owner))
 }
 
 pub data ListedTraveler { key id: Text, name: Text, note: Text, deadline: Minute }
