@@ -3,23 +3,19 @@ import test_tabs { css, open_blank_tab }
 import server/scenarios { anonymous, becomes_true, kill, start }
 import ./account { sign_in_by_form }
 import ./delays
-import ./desk { at, at_desk, entry }
+import ./desk { at, at_desk, entry, race }
 import ./reasons
 
 test "two agents who open the same flight at once create one delay with one step" with scenarios {
   set_time_limit(120s)
   at_desk(desk => {
-    openings = [
-      (desk.ann, entry("UA 482")),
-      (desk.bo, FlightEntry { ..entry("ua0482"), origin: "ord" }),
-    ]
-    simulate(only: [], () => {
-      _ = tasks.map_index(
-        2,
-        i => openings[i].0.post_call(Server.announcements.open(openings[i].1, desk.heard("22:30"))),
-      )
-    })
+    (heard, respelled) = (desk.heard("22:30"), FlightEntry { ..entry("ua0482"), origin: "ord" })
+    (ann, bo) = race(
+      () => desk.ann.post_call(Server.announcements.open(entry("UA 482"), heard)),
+      () => desk.bo.post_call(Server.announcements.open(respelled, heard)),
+    )
 
+    expect ann.contains("opened") != bo.contains("opened")
     board = desk.ann.send(Server.delays.board())
     expect board.size == 1 and board[0].delay.steps.size == 1
     expect board[0].delay.steps[0].heard_by.sorted() == ["ann", "bo"]
@@ -37,6 +33,23 @@ test "two agents who log one announcement at once create one step, whatever fail
     for agent in agents { _ = agent.send(call) }
     steps = desk.shown(id).steps
     expect steps.size == 2 and steps[1].heard_by.sorted() == ["ann", "bo"]
+  })
+}
+
+test "of two reasons that are logged at once, one stands and the other agent is told"
+    with scenarios {
+  set_time_limit(120s)
+  at_desk(desk => {
+    id = desk.delay("UA 482", ["22:30"])
+    (ann, bo) = race(
+      () => desk.ann.post_call(Server.announcements.log(id, desk.heard("23:15", "Crew"))),
+      () => desk.bo.post_call(Server.announcements.log(id, desk.heard("23:15", "Weather"))),
+    )
+
+    is_ann_first = bo.contains("other_reason")
+    expect ann.contains("other_reason") != is_ann_first
+    expect desk.steps(id)
+      == ["22:30 Crew ann", if is_ann_first { "23:15 Crew ann+bo" } else { "23:15 Weather bo+ann" }]
   })
 }
 

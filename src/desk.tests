@@ -2,8 +2,9 @@
 //
 // A scene starts at 09:00 UTC on Monday 1 March, which is 03:00 in Chicago. The flights here were
 // due out of Chicago at 22:00, on the evening before unless they're from `nights_ago`.
+import tasks
 import time
-import server/scenarios { TestClient }
+import server/scenarios { Reply, TestClient, set_disk_fault, wait }
 import ../share/airport_time { ClockText, WallTime }
 import ../share/airports { FlightNumber }
 import ./account { joined }
@@ -25,6 +26,23 @@ pub fn new_desk() -> Desk {
   sue.send(Server.reasons.add_usual())
   reason_ids = Map.of(sue.send(Server.reasons.choices()), it => (Text(it.wording.name), it.id))
   Desk { sue, ann: joined("ann"), bo: joined("bo"), reason_ids }
+}
+
+// Makes two calls at about once, in many orders. Either may have a head start, and the disk is
+// slow, so that one can arrive at any point while the other is being saved.
+pub fn race(first: fn() -> Reply, second: fn() -> Reply) -> (Reply, Reply) {
+  head_start = each(0, 1, -1, 3, -3, 6, -6, 12, -12)
+  set_disk_fault(:slow(5ms))
+  simulate(only: [], () => tasks.all(
+    () => {
+      wait(1ms * max(-head_start, 0))
+      first()
+    },
+    () => {
+      wait(1ms * max(head_start, 0))
+      second()
+    },
+  ))
 }
 
 // A time during the night, which runs from noon to noon.

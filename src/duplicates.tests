@@ -1,10 +1,9 @@
-import tasks
 import test_tabs { css }
 import server/scenarios
 import ./announcements
 import ./announcements { Announcement, FlightEntry }
 import ./corrections { correct }
-import ./desk { Desk, at, at_desk, entry }
+import ./desk { Desk, at, at_desk, entry, race }
 import ./outcomes
 import ./outlook { compared }
 import ./travelers
@@ -141,13 +140,29 @@ test "a time that's logged during a merge isn't lost" with scenarios {
   at_desk(desk => {
     (kept, duplicate) = (desk.delay("UA 482", ["22:30"]), desk.delay("LH 9052", ["22:30"]))
     seen = pair(desk, kept, duplicate)
-    simulate(only: [], () => {
-      _ = tasks.all(
-        () => desk.sue.post_call(Server.duplicates.merge(seen)),
-        () => desk.bo.post_call(Server.announcements.log(duplicate, desk.heard("23:00"))),
-      )
-    })
+    (merging, _) = race(
+      () => desk.sue.post_call(Server.duplicates.merge(seen)),
+      () => desk.bo.post_call(Server.announcements.log(duplicate, desk.heard("23:00"))),
+    )
 
+    // If the new time came first, Sue hasn't seen it, and her merge is refused.
+    expect desk.shown(duplicate).id == if merging.status() == 200 { kept } else { duplicate }
+    expect merging.status() == 200 or merging.contains("changed since")
     expect desk.steps(duplicate) == ["22:30 Crew ann", "23:00 Crew bo"]
+  })
+}
+
+test "a traveler who's added during a merge isn't lost" with scenarios {
+  set_time_limit(120s)
+  at_desk(desk => {
+    (kept, duplicate) = (desk.delay("UA 482", ["22:30"]), desk.delay("LH 9052", ["22:30"]))
+    seen = pair(desk, kept, duplicate)
+    (merging, _) = race(
+      () => desk.sue.post_call(Server.duplicates.merge(seen)),
+      () => desk.bo.post_call(Server.travelers.add(duplicate, "Lind", "", at("04:00"))),
+    )
+
+    expect merging.status() == 200
+    expect desk.ann.send(Server.travelers.list(kept)).map(it => it.name) == ["Lind"]
   })
 }

@@ -1,9 +1,8 @@
-import tasks
 import test_tabs { css }
 import server/scenarios { move_clock }
 import ./announcements
 import ./delays
-import ./desk { at, at_desk }
+import ./desk { at, at_desk, race }
 
 test "an agent records a departure, but not before it has happened" with scenarios, test_tabs {
   at_desk(desk => {
@@ -68,9 +67,10 @@ test "a finished delay takes the same outcome again, and nothing else" with scen
 }
 
 test "of two outcomes that are saved at once, one stands and the other is refused" with scenarios {
+  set_time_limit(120s)
   at_desk(desk => {
     id = desk.delay("UA 482", ["22:30"])
-    (departure, cancellation) = tasks.all(
+    (departure, cancellation) = race(
       () => desk.ann.post_call(Server.outcomes.record_departure(id, at("23:00"))),
       () => desk.bo.post_call(Server.outcomes.record_cancellation(id)),
     )

@@ -1,8 +1,7 @@
-import tasks
 import test_tabs { css }
 import server/scenarios
 import ./account { joined, signed_in }
-import ./desk { at_desk }
+import ./desk { at_desk, race }
 import ./main { play }
 import ./outlook { compared }
 
@@ -68,11 +67,16 @@ test "merged reasons are compared as one, until the merge is undone" with scenar
 }
 
 test "two reasons can't be merged into each other, even at once" with scenarios {
+  set_time_limit(120s)
   at_desk(desk => {
     ids = [desk.reason("Crew"), desk.reason("Weather")]
     expect desk.ann.send(Server.reasons.merge(ids[0], ids[1])) fails e and e.kind is :forbidden
-    replies = tasks.map_index(2, i => desk.sue.post_call(Server.reasons.merge(ids[i], ids[1 - i])))
-    expect replies.count(reply => reply.contains("already been merged")) == 1
+    (one_way, other_way) = race(
+      () => desk.sue.post_call(Server.reasons.merge(ids[0], ids[1])),
+      () => desk.sue.post_call(Server.reasons.merge(ids[1], ids[0])),
+    )
+
+    expect one_way.contains("already been merged") != other_way.contains("already been merged")
     expect desk.ann.send(Server.reasons.choices()).size == 5
   })
 }
