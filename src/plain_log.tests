@@ -316,7 +316,7 @@ fn PlainLog.expect_each_delay(self, desk: Desk) {
 }
 
 // This gives the generated actions something to work on: three finished flights, and two live ones
-// that each have a traveler.
+// that each have a traveler. The last is a merged codeshare.
 const first_actions: List<Action> = [
   :open(:united, 1, :first, :crew),
   :open(:united, 1, :second, :weather),
@@ -328,7 +328,9 @@ const first_actions: List<Action> = [
   :open(:united, 0, :second, :crew),
   :change(3, :add_traveler(:fifth)),
   :open(:iberia, 0, :first, :weather),
-  :change(4, :add_traveler(:second)),
+  :open(:delta, 0, :first, :crew),
+  :change(5, :add_traveler(:second)),
+  :change(4, :absorb(5)),
 ]
 
 fn expect_agreement(actions: [Action]) {
