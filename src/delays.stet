@@ -87,7 +87,14 @@ export query one(_: User, db: State, id: Text) -> ShownDelay {
 }
 
 export query comparisons(_: User, db: State, id: Text) -> List<Comparison> {
-  claim if db.delays.row(id) is some(saved) { succeeds and is_outlook(db, saved, result) }
+  claim if db.delays.row(id) is not none { succeeds }
+  claim if succeeds {
+    any saved_id: Text {
+      access.leads_to(db, id, saved_id)
+        and db.delays.row(saved_id) is some(saved)
+        and is_outlook(db, saved, result)
+    }
+  }
 
   outlook.for_delay(db, access.delay(db, id).delay)
 }

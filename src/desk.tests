@@ -33,16 +33,19 @@ pub fn new_desk() -> Desk {
 pub fn race(first: fn() -> Reply, second: fn() -> Reply) -> (Reply, Reply) {
   head_start = each(0, 1, -1, 3, -3, 6, -6, 12, -12)
   set_disk_fault(:slow(5ms))
-  simulate(only: [], () => tasks.all(
-    () => {
-      wait(1ms * max(-head_start, 0))
-      first()
-    },
-    () => {
-      wait(1ms * max(head_start, 0))
-      second()
-    },
-  ))
+  simulate(
+    only: [],
+    () => tasks.all(
+      () => {
+        wait(1ms * max(-head_start, 0))
+        first()
+      },
+      () => {
+        wait(1ms * max(head_start, 0))
+        second()
+      },
+    ),
+  )
 }
 
 // A time during the night, which runs from noon to noon.

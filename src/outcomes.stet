@@ -11,6 +11,23 @@ import ./shown
 import ./shown { ShownDelay }
 import ./state { State }
 
+// Whether the only change to the delays is that the one which `id` leads to has left at the
+// time that was typed, or is canceled if there is none.
+spec fn is_recorded(before: State, after: State, id: Text, departed: WallTime?) -> Bool {
+  any saved_id: Text {
+    access.leads_to(before, id, saved_id)
+      and after.delays.differs_only_at(before.delays, saved_id)
+      and before.delays.row(saved_id) is some(was)
+      and after.delays.row(saved_id) is some(delay)
+      and (delay.flight, delay.steps, delay.absorbed) == (was.flight, was.steps, was.absorbed)
+      and match (delay.finish?.outcome, departed) {
+        (some(:departed(minute)), some(typed)) => was.flight.clock().minute_at(typed) == minute
+        (some(:canceled), none) => true
+        else => false
+      }
+  }
+}
+
 export mutation record_departure(
   _: User,
   edit db: State,
@@ -18,6 +35,8 @@ export mutation record_departure(
   id: Text,
   departed: WallTime,
 ) {
+  claim if succeeds { is_recorded(old db, db, id, departed) }
+
   found = access.delay(db, id)
   outcome = Outcome.departed(entries.flight_time(found.delay.flight, departed, "departed"))
   if not has_happened(outcome, tx.now) {
@@ -31,6 +50,9 @@ export mutation record_departure(
 }
 
 export mutation record_cancellation(_: User, edit db: State, edit tx: Tx, id: Text) {
+  claim if succeeds { is_recorded(old db, db, id, none) }
+  claim if (old db).delays.row(id) is some(delay) and delay.finish is none { succeeds }
+
   finish(edit db, edit tx, access.delay(db, id), :canceled)
 }
 
