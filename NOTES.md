@@ -14,6 +14,9 @@
   delays that are one flight, as with a codeshare.
 - **What if the airline brings a time forward?** That isn't a postponement, so it adds no step. The
   agent corrects the latest step instead.
+- **What if a merged codeshare's number is corrected to its other one?** The two swap places, and
+  both still lead to the delay. The first may have been a typing mistake, but keeping it is safer
+  than letting one flight be logged twice.
 
 ## Rules that always hold
 Who may do what:
@@ -29,8 +32,9 @@ The log:
 - Two agents who log the same announcement create one step, even if they save at once.
 - A flight has one delay, however many agents open it.
 - Each step promises a later time than the step before it, and than the schedule.
-- Merging two delays loses no announcement, traveler or outcome.
-- Nobody records a departure that hasn't happened yet.
+- Merging two delays loses no announcement, traveler, outcome or flight number, and makes none up.
+- Nobody records a departure that hasn't happened yet, or that's before the schedule.
+- A step's reason stays in the list, and a traveler is always on a delay that's in the log.
 - What a delay's history says is never rewritten.
 
 The counts:
@@ -59,9 +63,9 @@ The counts:
 - Steps with a merged reason are shown and compared under the other one. That merge can be undone.
 - Two delays can be merged if they leave one airport within twelve hours, and didn't end differently.
   That can't be undone. The duplicate's number and link then lead to the delay that was kept.
-- When a merged delay's date is corrected, all its numbers move to the new day. If its number is
-  corrected to a duplicate's, the two swap places. Any other correction of the number frees the old
-  one. A correction is refused if any of the numbers would then have two delays.
+- When a merged delay's date is corrected, all its numbers move to the new day. Correcting its
+  number to one that it doesn't have frees the old one. A correction is refused if any of its numbers
+  would then have two delays.
 - The Duplicates screen lists the newest fifty groups of delays that share a route and a schedule.
 - A form suggests each time's date, and the agent can change it. A new flight's schedule is put
   within twelve hours of now.

@@ -15,26 +15,67 @@ finish, and old flights can be entered with their dates. Any admin can demote or
 To check it, run `stet prove` and `stet test --scripts`. That and `--watch` need Node 22.15 or later.
 
 ## What's proved
-- Adding an announcement to a staircase adds a step only if its time is new, and keeps every other
-  step's time and reason. Finding the right delay, and reading the typed time, are only tested.
-- Of the delays that are looked up for a comparison, just the finished ones that reached the same
-  postponement for one of the reason's ids are used, each once and with its real ending. The lookup,
-  and working out which reasons were merged, are only tested.
-- A flight is counted as in time exactly if it left within the spare minutes. A canceled one is
-  always in the total and never in time, and less time never gives better odds.
-- Joining two delays keeps every promised time and the outcome of both. Moving their travelers and
-  history is only tested.
-- No mutation lets an agent change the reasons or remove a delay, or change a finished delay unless
-  they finished it in the last hour. None rewrites the history, or saves a departure that's over
-  two minutes ahead of the server's clock.
+The proofs take the store's word for its tables and indexes, and cover the calls that end without a
+panic. Turning a typed time or flight number into the one that's saved is only tested.
 
-Every save also checks that a delay's promises rise, and that no flight has two delays. The compiler
-checks that one function alone opens a traveler's row.
+**Logging**
+- An announcement that's accepted has exactly one step on its flight's delay. If its time is new,
+  the step has the reason that was heard. Every other step keeps its time, its reason and those who
+  heard it, and no other delay changes.
+- A flight that has a delay, under any of its numbers, never gets a second. So a second agent who
+  logs the same announcement adds no step. That two saves at once take turns is only tested.
+- On a live delay's screen, its latest promise or a later one within the week is always accepted, if
+  its reason and the latest step's are neither retired nor merged. That other fair requests are
+  accepted, and what the second agent is told, are only tested.
+- The departure or cancellation that's saved is the one that the agent gave.
+
+**The counts**
+- A live delay is compared with every finished delay in the log that had the same postponement for
+  the same reason, each once and with its real ending, and with no other. Two reasons are the same
+  if their chains of merges end at one reason.
+- The board has every live delay, and no finished one. Each count on it is over those comparisons,
+  and a past flight is in time exactly if its slip, added to the latest promise, meets the
+  traveler's deadline. That the board lists every traveler, and in what order, is only tested.
+- A canceled flight is always in the total and never in time, and less time never gives better odds.
+  A traveler on a canceled flight has missed their deadline. The page calls these proved functions,
+  but what it passes to them and how it words their answers are only tested, as is the Patterns
+  screen.
+
+**Merging two delays**
+- The result has each promised time of both, with its reason and those who heard it, and no other.
+  Where both have a time, the kept delay's reason stands. It has an outcome just if one of them did,
+  and every flight number and link of both.
+- Every traveler moves to it, and the duplicate's history is copied there. Which pairs may be merged
+  is only tested.
+- When its flight is corrected, each duplicate's number and link still lead to it, and no number is
+  left on a day that was wrong.
+
+**For every mutation, including any that's added later**
+- An agent can't change the reasons, remove a delay, or save an outcome under another name or time.
+  They only change a finished delay by reopening it, within an hour of finishing it themselves.
+- No departure is before its schedule, or over two minutes ahead of the server's clock. No flight is
+  scheduled over a week ahead.
+- No promise or departure is over a week after the schedule. A delay that an earlier release saved
+  like that is let off until it's put right.
+- The history is never rewritten, and a reason is never removed. One is only merged into a reason
+  that stands alone. A traveler is never left on a delay that isn't in the log.
+
+## What's checked as it runs
+Every save checks that a delay's promises rise from its schedule, that no flight has two delays, that
+each step's reason is in the list, and that only a supervisor sets someone else's name. A new release
+won't start on rows that have a departure before its schedule, a step with no reason or a traveler
+with no delay. The compiler checks that one function alone opens a traveler's row.
 
 ## What's only tested
-Everything else: agents saving at once, lost replies, crashes and stale screens, time zones and clock
-changes, keeping visitors out, and the figures and drawings on each screen. test/large_log.sh checks
-the counts on the built server with 3,000 flights.
+- src/plain_log.tests takes generated actions on the server and on a plain list, and compares what
+  they accept and show. Correcting and removing steps rest on that and on examples.
+- Agents who save at once are tried in many orders, and one announcement under crashes and lost
+  replies too. test/large_log.sh checks the counts on the built server with 3,000 flights.
+- src/access.tests has every route refuse visitors, people who have left, and roles that it isn't
+  for. It also checks that no reply to an agent or a visitor gives away an agent's email address, and
+  src/travelers.tests that a visitor can't tell who is traveling.
+- Examples cover the rest: stale screens, time zones and clock changes, and the figures and drawings
+  on each screen.
 
 ## Where things are
 - src/model/ has the staircase, the comparisons and merging, as plain functions with their claims.
