@@ -49,6 +49,9 @@ pub fn Delay.flight_keys(self) -> Set<FlightKey> {
 
 // This allows for a clock at the gate that's a little ahead of the server's.
 pub fn has_happened(outcome: Outcome, now: Moment) -> Bool {
+  // The mutations and `State.rules` both call this, so it needs a claim of its own.
+  claim result == not (outcome is :departed(minute) and minute * 60 > now.seconds() + 120)
+
   match outcome {
     :departed(minute) => minute <= minute_of(now) + 2
     :canceled => true
