@@ -75,6 +75,15 @@ test "an earlier time only goes in if the agent says that the desk missed it" wi
   })
 }
 
+test "opening a flight again doesn't slip an earlier time in" with scenarios {
+  at_desk(desk => {
+    id = desk.delay("UA 482", ["23:30"])
+    opening = Server.announcements.open(entry("UA 482"), desk.heard("23:00"))
+    expect desk.bo.send(opening) fails e and e.code == "earlier"
+    expect desk.steps(id) == ["23:30 Crew ann"]
+  })
+}
+
 test "the same number on another day, or from another airport, is another flight" with scenarios {
   at_desk(desk => {
     _ = desk.delay("UA 482", ["22:30"])
