@@ -60,6 +60,15 @@ spec fn gains_step(was: Delay, delay: Delay, step: Step) -> Bool {
       == was.steps.size + (if promises(was.steps, step.promised) { 0 } else { 1 })
 }
 
+// Whether each new step comes after all that its delay had, so that those keep their numbers.
+spec fn only_grows_at_the_top(before: State, after: State, id: Text) -> Bool {
+  was = before.delays.row(id) else return true
+  delay = after.delays.row(id) else return false
+  every step in delay.steps {
+    promises(was.steps, step.promised) or step.promised > was.steps[was.steps.size - 1].promised
+  }
+}
+
 // A live delay has to take its latest promise again, or any later one that's within the week, for a
 // reason that's in use.
 spec fn is_welcome(db: State, delay: Delay, heard: Announcement) -> Bool {
@@ -86,6 +95,7 @@ export mutation open(
 ) -> Logged {
   spec key = key_of(entry)
   claim if succeeds { is_added(old db, db, result.delay_id, heard, tx.user_id) }
+  claim if succeeds { only_grows_at_the_top(old db, db, result.delay_id) }
   claim if succeeds {
     db.delays.row(result.delay_id) is some(delay) and delay.is_flight(key)
   }
@@ -122,6 +132,7 @@ export mutation log(
 ) -> Logged {
   claim if succeeds { access.leads_to(old db, id, result.delay_id) }
   claim if succeeds { is_added(old db, db, result.delay_id, heard, tx.user_id) }
+  claim if succeeds and not was_missed { only_grows_at_the_top(old db, db, result.delay_id) }
 
   claim if (old db).delays.row(id) is some(delay) and is_welcome(old db, delay, heard) { succeeds }
 
@@ -139,6 +150,8 @@ fn add_step(
   claim if succeeds {
     result.delay_id == found.id and is_added(old db, db, found.id, heard, tx.user_id)
   }
+
+  claim if succeeds and not may_be_earlier { only_grows_at_the_top(old db, db, found.id) }
 
   claim every key: FlightKey {
     if succeeds and found.delay.is_flight(key) {
