@@ -48,7 +48,8 @@ The counts:
   that's already logged adds to its delay, whose schedule and destination stand.
 - An announcement is known by the time that it promises. If a second agent gives another reason, the
   first stands, and they're told.
-- A time before the latest promise is refused, unless the agent says that the desk missed it.
+- A time before the latest promise is refused, unless the agent says that the desk missed it. That
+  goes for the form that opens a flight too.
 - A flight is scheduled at most a week ahead, and its other times are within a week of that. A
   correction or a merge that would put a promise or a departure further off is refused. A traveler's
   deadline is held to that week when it's typed, and then stands whatever happens to the schedule.

@@ -85,17 +85,18 @@ spec fn is_in_use(db: State, reason_id: Text) -> Bool {
   db.reasons.row(reason_id) is some(reason) and reason.merged_into is none and not reason.is_retired
 }
 
-// Starts a flight's delay, or adds to the one that it already has.
+// Starts a flight's delay, or adds to the one that it already has, just as `log` would.
 export mutation open(
   _: User,
   edit db: State,
   edit tx: Tx,
   entry: FlightEntry,
   heard: Announcement,
+  was_missed: Bool = false,
 ) -> Logged {
   spec key = key_of(entry)
   claim if succeeds { is_added(old db, db, result.delay_id, heard, tx.user_id) }
-  claim if succeeds { only_grows_at_the_top(old db, db, result.delay_id) }
+  claim if succeeds and not was_missed { only_grows_at_the_top(old db, db, result.delay_id) }
   claim if succeeds {
     db.delays.row(result.delay_id) is some(delay) and delay.is_flight(key)
   }
@@ -111,7 +112,7 @@ export mutation open(
   if db.delays.find(it => it.flight, flight.identity()) is some((id, delay)) {
     // Without this step, the proof that it's still that flight's delay takes a long search.
     prove delay.is_flight(key)
-    return add_step(edit db, edit tx, Found { id, delay }, heard, may_be_earlier: true)
+    return add_step(edit db, edit tx, Found { id, delay }, heard, was_missed)
   }
 
   delay_id = tx.new_id()
@@ -136,7 +137,7 @@ export mutation log(
 
   claim if (old db).delays.row(id) is some(delay) and is_welcome(old db, delay, heard) { succeeds }
 
-  add_step(edit db, edit tx, access.delay(db, id), heard, may_be_earlier: was_missed)
+  add_step(edit db, edit tx, access.delay(db, id), heard, was_missed)
 }
 
 fn add_step(
@@ -144,14 +145,14 @@ fn add_step(
   edit tx: Tx,
   found: Found,
   heard: Announcement,
-  may_be_earlier: Bool,
+  was_missed: Bool,
 ) -> Logged {
   proved require identical(db.delays.row(found.id), some(found.delay))
   claim if succeeds {
     result.delay_id == found.id and is_added(old db, db, found.id, heard, tx.user_id)
   }
 
-  claim if succeeds and not may_be_earlier { only_grows_at_the_top(old db, db, found.id) }
+  claim if succeeds and not was_missed { only_grows_at_the_top(old db, db, found.id) }
 
   claim every key: FlightKey {
     if succeeds and found.delay.is_flight(key) {
@@ -165,7 +166,7 @@ fn add_step(
   access.check_is_live(delay)
   step = read_step(db, delay.flight, heard, tx.user_id)
   effect = effect_of(db, delay, step)
-  if effect is :earlier_step and not may_be_earlier {
+  if effect is :earlier_step and not was_missed {
     latest = delay.flight.time_text(delay.latest().promised)
     fail calls.invalid(
       "The latest promise is already {latest}. If the airline has brought that forward, correct its step.",

@@ -1,5 +1,5 @@
 import tasks
-import test_tabs { css, open_blank_tab }
+import test_tabs { BrowserTab, css, open_blank_tab }
 import server/scenarios { anonymous, becomes_true, kill, start }
 import ./account { sign_in_by_form }
 import ./delays
@@ -142,16 +142,20 @@ test "a small airport needs a time zone, which is remembered" with scenarios {
 
 const crew_option = "Crew (Missing, late or out of hours)"
 
+fn type_new_delay(tab: BrowserTab, number: Str, scheduled: Str, promised: Str) {
+  tab.click("Log a delay")
+  typing = [
+    ("Flight", number), ("From", "ord"), ("To", "sfo"), ("Scheduled for", scheduled),
+    ("Postponed to", promised), ("Stated reason", crew_option),
+  ]
+  for (field, text) in typing { tab.type(field, text) }
+}
+
 test "an agent logs a delay by its times alone, and the dates fill themselves in"
     with scenarios, test_tabs {
   at_desk(desk => {
     tab = desk.ann.open_tab("/")
-    tab.click("Log a delay")
-    typing = [
-      ("Flight", "ua482"), ("From", "ord"), ("To", "sfo"), ("Scheduled for", "1130p"),
-      ("Postponed to", "0:75"), ("Stated reason", crew_option),
-    ]
-    for (field, text) in typing { tab.type(field, text) }
+    type_new_delay(tab, "ua482", "1130p", "0:75")
     tab.click("Log the delay")
     expect tab.is_visible("Enter a time such as 23:15, 2315 or 11:15p.")
     tab.type("Postponed to", "0015")
@@ -209,6 +213,19 @@ test "the form asks before it takes an earlier time" with scenarios, test_tabs {
     expect tab.has_text(css(".time-field"), "The latest promise is already 23:30.")
     tab.click("It's an earlier announcement that we missed")
     tab.click("Log it")
+    expect tab.texts(css(".staircase .clock")) == ["22:00", "22:45", "23:30"]
+  })
+}
+
+test "so does the form for a new delay, if a colleague has that flight" with scenarios, test_tabs {
+  at_desk(desk => {
+    _ = desk.delay("UA 482", ["23:30"])
+    tab = desk.bo.open_tab("/")
+    type_new_delay(tab, "ua482", "2200", "2245")
+    tab.click("Log the delay")
+    expect tab.has_text(css("dialog"), "The latest promise is already 23:30.")
+    tab.click("It's an earlier announcement that we missed")
+    tab.click("Log the delay")
     expect tab.texts(css(".staircase .clock")) == ["22:00", "22:45", "23:30"]
   })
 }

@@ -47,7 +47,8 @@ test "both numbers of a codeshare follow a corrected date, and free the wrong on
     id = merged_codeshare(desk)
     correct(desk, id, "UA 482", at("22:00", 1))
     for number in ["UA 482", "LH 9052"] {
-      expect desk.delay(number, ["23:00"], nights_ago: 1) == id
+      opening = Server.announcements.open(entry(number, 1), desk.heard("23:00"))
+      expect desk.ann.send(opening).delay_id == id
       expect desk.delay(number, ["23:00"]) != id
     }
   })

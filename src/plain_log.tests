@@ -56,6 +56,7 @@ type Deed =
 
 type Action =
   | open(Number, NightsAgo, Slot, Cause)
+  | open_missed(Number, NightsAgo, Slot, Cause)
   | change(Pick, Deed)
   | merge_reasons(Cause, into: Cause)
   | unmerge(Cause)
@@ -97,6 +98,11 @@ fn PlainDelay.hear(edit self, step: PlainStep) {
 
 fn PlainDelay.latest(self) -> PlainStep { @steps[@steps.size - 1] }
 
+fn PlainDelay.takes(self, step: PlainStep, was_missed: Bool) -> Bool {
+  is_in_order = step.minute > @latest().minute or @steps.any(it => it.minute == step.minute)
+  @end is :live and (is_in_order or was_missed)
+}
+
 // How each flight that's like this live one ended, by its id.
 fn PlainLog.compared_with(self, delay: PlainDelay) -> List<(Text, Ending)> {
   var found = List<(Text, Ending)>()
@@ -136,6 +142,8 @@ fn is_accepted(is_fair: Bool, call: fn() fails CallError) -> Bool {
 fn PlainLog.take_action(edit self, desk: Desk, action: Action) {
   match action {
     :open(number, nights_ago, slot, cause) => @open(desk, number, nights_ago, slot, cause)
+    :open_missed(number, nights_ago, slot, cause) =>
+      @open(desk, number, nights_ago, slot, cause, was_missed: true)
     :change(pick, deed) => if not @delays.is_empty() { @change(desk, pick % @delays.size, deed) }
     :merge_reasons(cause, into) => {
       is_fair = cause != into and not @merged_into.has(cause) and not @merged_into.has(into)
@@ -153,12 +161,20 @@ fn PlainLog.take_action(edit self, desk: Desk, action: Action) {
   }
 }
 
-fn PlainLog.open(edit self, desk: Desk, number: Number, nights_ago: Int, slot: Slot, cause: Cause) {
+fn PlainLog.open(
+  edit self,
+  desk: Desk,
+  number: Number,
+  nights_ago: Int,
+  slot: Slot,
+  cause: Cause,
+  was_missed: Bool = false,
+) {
   heard = desk.heard(slot.clock, cause.title, nights_ago)
-  call = Server.announcements.open(entry(number.text, nights_ago), heard)
+  call = Server.announcements.open(entry(number.text, nights_ago), heard, was_missed)
   step = PlainStep { minute: minute(slot, nights_ago), cause }
   if @position_of(number, nights_ago) is some(i) {
-    if is_accepted(@delays[i].end is :live, () => { _ = desk.bo.send(call) }) {
+    if is_accepted(@delays[i].takes(step, was_missed), () => { _ = desk.bo.send(call) }) {
       @delays[i].hear(step)
     }
   } else {
@@ -173,11 +189,9 @@ fn PlainLog.change(edit self, desk: Desk, i: Size, deed: Deed) {
   match deed {
     :log(slot, cause, was_missed) => {
       step = PlainStep { minute: minute(slot, was.nights_ago), cause }
-      is_in_order =
-        step.minute > was.latest().minute or was.steps.any(it => it.minute == step.minute)
       heard = desk.heard(slot.clock, cause.title, was.nights_ago)
       call = Server.announcements.log(was.id, heard, was_missed)
-      if is_accepted(is_live and (is_in_order or was_missed), () => { _ = desk.bo.send(call) }) {
+      if is_accepted(was.takes(step, was_missed), () => { _ = desk.bo.send(call) }) {
         @delays[i].hear(step)
       }
     }

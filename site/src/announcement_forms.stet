@@ -6,7 +6,7 @@ import tzdata
 import widgets/combobox
 import widgets/toasts
 import ../../share/airport_time { ZoneName, hour, slip_text }
-import ../../share/airports { airport_code, well_known_zone }
+import ../../share/airports { airport_code, flight_number, well_known_zone }
 import ../../src/announcements { Effect }
 import ../../src/reasons { ListedReason }
 import ../../src/shown { ShownDelay }
@@ -29,7 +29,13 @@ fn announce(effect: Effect) {
   }
 }
 
-pub view NewDelayDialog(reasons: List<ListedReason>, on.close) {
+fn has_number(delay: ShownDelay, typed: Str) -> Bool {
+  number = flight_number(typed) else return false
+  delay.flight.number == number or delay.other_numbers.has(number)
+}
+
+pub view NewDelayDialog(on_board: List<ShownDelay>, reasons: List<ListedReason>, on.close) {
+  var number = ""
   var origin = ""
   var chosen_zone: ZoneName? = none
   var scheduled = TimeEntry {}
@@ -38,6 +44,10 @@ pub view NewDelayDialog(reasons: List<ListedReason>, on.close) {
   live known_zone = well_known_zone(@airport else "")
   live zone: ZoneName = @known_zone else @chosen_zone else "UTC"
   live around_now = DateGuess { zone: @zone, from: clock.now - 12 * hour }
+  live namesakes = on_board.filter(it => it.flight.origin == @airport and has_number(it, @number))
+
+  // The delay that a colleague has already opened for this flight.
+  live joined = @namesakes.first_where(it => it.flight.date == @scheduled.date(@around_now))
   live after_schedule = DateGuess {
     zone: @zone,
     from: (@scheduled.minute(@around_now) else clock.now) - 2 * hour,
@@ -57,6 +67,7 @@ pub view NewDelayDialog(reasons: List<ListedReason>, on.close) {
         <Field
           label="Flight"
           name="number"
+          value={edit @number}
           placeholder="UA 482"
           class="code"
           required
@@ -96,6 +107,9 @@ pub view NewDelayDialog(reasons: List<ListedReason>, on.close) {
         guess={@after_schedule}
         entry={edit @promised}
       />
+      if @joined is some(delay) and @promised.minute(@after_schedule) is some(minute) {
+        <StepPreview delay={delay} promised={minute}/>
+      }
       <ReasonField reasons={reasons}/>
       <p class="muted">
         "Use the departure airport's clock. If a colleague has this flight, you'll join them."
@@ -185,19 +199,24 @@ pub view NewStepForm(delay: ShownDelay, reasons: List<ListedReason>) {
       guess={@guess}
       entry={edit @promised}
     />
-    if @minute is some(typed) {
-      if @guess.known.has(typed) {
-        <p class="muted preview">"That time is already logged. You'll be added to its step."</p>
-      } else {
-        <p class="muted preview">"{slip_text(typed - latest.promised)} from the latest promise"</p>
-        if typed < latest.promised {
-          <label>
-            <input type="checkbox" name="was_missed"/>"It's an earlier announcement that we missed"
-          </label>
-        }
-      }
-    }
+    if @minute is some(typed) { <StepPreview delay={delay} promised={typed}/> }
     <ReasonField reasons={reasons} initial={latest.reason.id}/>
     <button class="primary"><Icon name={icons.megaphone}/>"Log it"</button>
   </form>
+}
+
+// Says where a time would go on the staircase, and asks before it goes below the top.
+view StepPreview(delay: ShownDelay, promised: Int) {
+  latest = delay.steps.last() else return
+
+  if delay.steps.any(step => step.promised == promised) {
+    <p class="muted preview">"That time is already logged. You'll be added to its step."</p>
+  } else {
+    <p class="muted preview">"{slip_text(promised - latest.promised)} from the latest promise"</p>
+    if promised < latest.promised {
+      <label>
+        <input type="checkbox" name="was_missed"/>"It's an earlier announcement that we missed"
+      </label>
+    }
+  }
 }

@@ -36,7 +36,11 @@ view BoardScreen() at "/" in Desk {
     }
   </ul>
   if @is_adding {
-    <NewDelayDialog reasons={@choices} on.close={@is_adding = false}/>
+    <NewDelayDialog
+      on_board={@board.map(it => it.delay)}
+      reasons={@choices}
+      on.close={@is_adding = false}
+    />
   }
 }
 
