@@ -205,6 +205,18 @@ test "last evening's time isn't taken for the next evening's, unless the agent s
   })
 }
 
+test "a flight that's held for a day can be given its first promise's time again"
+    with scenarios, test_tabs {
+  at_desk(desk => {
+    id = desk.delay("UA 482", ["22:30"], nights_ago: 1)
+    _ = desk.ann.send(Server.announcements.log(id, desk.heard("22:00")))
+    tab = desk.bo.open_tab("/delays/{id}")
+    tab.type("New time", "2230")
+    tab.click("Log it")
+    expect desk.steps(id) == ["22:30 Crew ann", "22:00⁺¹ Crew ann", "22:30⁺¹ Crew bo"]
+  })
+}
+
 test "the form asks before it takes an earlier time" with scenarios, test_tabs {
   at_desk(desk => {
     tab = desk.bo.open_tab("/delays/{desk.delay("UA 482", ["23:30"])}")

@@ -20,6 +20,20 @@ test "an agent records a departure, but not before it has happened" with scenari
   })
 }
 
+test "a flight that's held for a day isn't recorded as leaving the night before"
+    with scenarios, test_tabs {
+  at_desk(desk => {
+    id = desk.delay("UA 482", ["22:30"], nights_ago: 1)
+    _ = desk.ann.send(Server.announcements.log(id, desk.heard("22:00")))
+    tab = desk.bo.open_tab("/delays/{id}")
+    tab.click("It departed")
+    tab.type("Real departure", "2230")
+    tab.click("Record the departure")
+    expect tab.texts(css(".outcome p"))
+      == ["Departed at 22:30⁺¹, 24 h 30 late, after 2 postponements."]
+  })
+}
+
 test "an agent takes back their own cancellation, and another can't" with scenarios, test_tabs {
   at_desk(desk => {
     id = desk.delay("UA 482", ["22:30"])

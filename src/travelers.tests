@@ -61,6 +61,19 @@ test "a deadline that has passed gets no odds, and the outcome says who made it"
   })
 }
 
+test "a deadline that's hours before the latest promise isn't taken for the next night's"
+    with scenarios, test_tabs {
+  at_desk(desk => {
+    add_history(desk)
+    tab = desk.bo.open_tab("/delays/{desk.delay("UA 482", ["22:30", "11:30"])}")
+    tab.click("Add a traveler")
+    tab.type("Name or booking code", "Lind")
+    tab.type("Must leave by", "0500")
+    tab.click("Add")
+    expect tab.texts(css(".prospects")) == ["6 h 30 short · 0 of 4 in time"]
+  })
+}
+
 test "a visitor can't tell who is traveling" with scenarios {
   set_time_limit(5m)
   two_worlds.run(play, worlds => {
