@@ -68,5 +68,10 @@ The counts:
   number to one that it doesn't have frees the old one. A correction is refused if any of its numbers
   would then have two delays.
 - The Duplicates screen lists the newest fifty groups of delays that share a route and a schedule.
-- A form suggests each time's date, and the agent can change it. A new flight's schedule is put
-  within twelve hours of now.
+- A form suggests each time's date, and the agent can change it.
+  - A new flight's schedule is put within twelve hours of now.
+  - A traveler's deadline is put from six hours ago to eighteen ahead, counting from the schedule
+    if that's still to come.
+  - A departure or a promise is put from six hours before the latest promise to eighteen after it.
+    But a promise with a logged step's time is taken for that step, unless the step is both twelve
+    hours past and eighteen before the latest.

@@ -176,7 +176,7 @@ view ReasonField(reasons: List<ListedReason>, initial: Str = "") {
 
 pub view NewStepForm(delay: ShownDelay, reasons: List<ListedReason>) {
   var promised = TimeEntry {}
-  live guess = DateGuess.during(delay)
+  live guess = DateGuess.for_promise(delay, clock.now)
   live minute = @promised.minute(@guess)
 
   latest = delay.steps.last() else return

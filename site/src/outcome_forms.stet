@@ -36,7 +36,7 @@ pub view OutcomeButtons(delay: ShownDelay) {
 
 view DepartureDialog(delay: ShownDelay, on.close) {
   var departed = TimeEntry {}
-  live guess = DateGuess.during(delay)
+  live guess = DateGuess.for_departure(delay)
 
   <TitledDialog title="When did {delay.flight.number} leave?" on.close={on.close()}>
     // allow(unchecked-edit): The date is only a suggestion, and an outcome is never replaced.

@@ -8,12 +8,28 @@ import ../../src/shown { ShownDelay }
 // first that puts it at or after the minute `from`.
 pub data DateGuess { zone: ZoneName, from: Int, known: List<Int> = [] }
 
+// A departure is near the latest promise, whatever was promised before.
+pub fn DateGuess.for_departure(delay: ShownDelay) -> DateGuess {
+  DateGuess { zone: delay.flight.zone, from: latest_promise(delay) - 6 * hour }
+}
+
 // Without `known`, an evening's announcement that's logged again in the morning would be put on the
-// next evening, and make a second step.
-pub fn DateGuess.during(delay: ShownDelay) -> DateGuess {
-  known = delay.steps.map(step => Int(step.promised))
-  latest = known.last() else delay.flight.scheduled
-  DateGuess { zone: delay.flight.zone, from: latest - 6 * hour, known }
+// next evening, and make a second step. It leaves out the steps that are long past and far below
+// the top, since a flight that's held for a day comes round to their times again.
+pub fn DateGuess.for_promise(delay: ShownDelay, now: Int) -> DateGuess {
+  oldest = min(now - 12 * hour, latest_promise(delay) - 18 * hour)
+  known = delay.steps.map(step => Int(step.promised)).filter(minute => minute >= oldest)
+  DateGuess { ..DateGuess.for_departure(delay), known }
+}
+
+// A deadline doesn't follow the promises. If it did, one that they have overtaken would be put on
+// the next day, and the traveler would seem to have hours to spare.
+pub fn DateGuess.for_deadline(delay: ShownDelay, now: Int) -> DateGuess {
+  DateGuess { zone: delay.flight.zone, from: max(now, delay.flight.scheduled) - 6 * hour }
+}
+
+fn latest_promise(delay: ShownDelay) -> Int {
+  delay.steps.last()?.promised else panic("a delay has a step")
 }
 
 pub data TimeEntry { typed: Text = "", picked_date: time.Date? = none, is_repeat: Bool = false }

@@ -31,8 +31,6 @@ fn delay_rising_by(rises: Rises) -> ShownDelay {
   ShownDelay { id: "", flight, steps, outcome: none, other_numbers: [] }
 }
 
-fn latest_promise(delay: ShownDelay) -> Int { delay.steps[delay.steps.size - 1].promised }
-
 fn is_understood(meant: Int, guess: DateGuess) -> Bool {
   TimeEntry { typed: AirportClock(guess.zone).time_text(meant) }.minute(guess) == meant
 }
@@ -40,14 +38,14 @@ fn is_understood(meant: Int, guess: DateGuess) -> Bool {
 test "a deadline in the coming hours is understood" (rises: Rises, waited: HalfHours) {
   (delay, now) = (delay_rising_by(rises), scheduled + 30 * waited)
   for deadline in now - 6 * hour..now + 18 * hour by 30 {
-    expect is_understood(deadline, DateGuess.during(delay))
+    expect is_understood(deadline, DateGuess.for_deadline(delay, now))
   }
 }
 
 test "a departure near the latest promise is understood" (rises: Rises) {
   delay = delay_rising_by(rises)
   for slip in -6 * hour..18 * hour by 30 {
-    expect is_understood(latest_promise(delay) + slip, DateGuess.during(delay))
+    expect is_understood(latest_promise(delay) + slip, DateGuess.for_departure(delay))
   }
 }
 
@@ -64,7 +62,7 @@ test "a recent promise is understood, and so is a new one soon after the latest"
   plausible = recent + new
   for meant in plausible {
     if plausible.count(other => (other - meant) % day == 0) == 1 {
-      expect is_understood(meant, DateGuess.during(delay))
+      expect is_understood(meant, DateGuess.for_promise(delay, now))
     }
   }
 }

@@ -110,7 +110,7 @@ view TravelerDialog(delay: ShownDelay, on.close) {
       <TimeField
         label="Must leave by"
         name="deadline"
-        guess={DateGuess.during(delay)}
+        guess={DateGuess.for_deadline(delay, clock.now)}
         entry={edit @deadline}
       />
       <Field
