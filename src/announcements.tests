@@ -1,6 +1,6 @@
 import tasks
 import test_tabs { BrowserTab, css, open_blank_tab }
-import server/scenarios { anonymous, becomes_true, kill, start }
+import server/scenarios { anonymous, becomes_true, kill, move_clock, start }
 import ./account { sign_in_by_form }
 import ./delays
 import ./desk { at, at_desk, entry, race }
@@ -239,6 +239,19 @@ test "so does the form for a new delay, if a colleague has that flight" with sce
     tab.click("It's an earlier announcement that we missed")
     tab.click("Log the delay")
     expect tab.texts(css(".staircase .clock")) == ["22:00", "22:45", "23:30"]
+  })
+}
+
+test "an agent who opens last night's flight late the next morning joins its delay"
+    with scenarios, test_tabs {
+  at_desk(desk => {
+    id = desk.delay("UA 482", ["22:30", "11:45"])
+    move_clock(8h)
+    tab = desk.bo.open_tab("/")
+    type_new_delay(tab, "ua482", "2200", "1145")
+    tab.click("Log the delay")
+    expect desk.ann.send(Server.delays.board()).size == 1
+    expect desk.steps(id) == ["22:30 Crew ann", "11:45⁺¹ Crew ann+bo"]
   })
 }
 
