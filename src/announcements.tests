@@ -4,6 +4,7 @@ import server/scenarios { anonymous, becomes_true, kill, move_clock, start }
 import ./account { sign_in_by_form }
 import ./delays
 import ./desk { at, at_desk, entry, race }
+import ./duplicates { merged_codeshare }
 import ./reasons
 
 test "two agents who open the same flight at once create one delay with one step" with scenarios {
@@ -252,6 +253,34 @@ test "an agent who opens last night's flight late the next morning joins its del
     tab.click("Log the delay")
     expect desk.ann.send(Server.delays.board()).size == 1
     expect desk.steps(id) == ["22:30 Crew ann", "11:45⁺¹ Crew ann+bo"]
+  })
+}
+
+test "however late a flight is, two agents who type the promise that's due create one step"
+    with scenarios, test_tabs {
+  set_time_limit(120s)
+  at_desk(desk => {
+    (nights_ago, number) = (each(0, 1, 3), each("ua482", "lh9052"))
+    (waited, promised) = each((0h, at("03:45")), (8h, at("11:45")), (18h, at("21:45", -1)))
+    id = merged_codeshare(desk, nights_ago)
+    heard = Announcement { promised, reason_id: desk.reason("Crew") }
+    _ = desk.ann.send(Server.announcements.log(id, heard))
+    move_clock(waited)
+    tab = desk.bo.open_tab("/")
+    type_new_delay(tab, number, "2200", promised.time)
+    tab.click("Log the delay")
+    expect desk.shown(id).steps.map(it => it.heard_by.join("+")) == ["ann", "ann+bo"]
+  })
+}
+
+test "a delay that nobody finished doesn't take the next night's flight" with scenarios, test_tabs {
+  at_desk(desk => {
+    forgotten = desk.delay("UA 482", ["22:30"], nights_ago: 1)
+    tab = desk.bo.open_tab("/")
+    type_new_delay(tab, "ua482", "2200", "2230")
+    tab.click("Log the delay")
+    expect tab.is_visible("Scheduled for 22:00 on Sun 28 Feb 2027. Times are ORD's (CST).")
+    expect desk.steps(forgotten) == ["22:30 Crew ann"]
   })
 }
 

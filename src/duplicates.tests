@@ -36,9 +36,10 @@ test "a supervisor merges a codeshare, and its number and link lead to the one d
 }
 
 // Returns the id of UA 482's delay, which LH 9052's has been merged into.
-fn merged_codeshare(desk: Desk) -> Text {
-  id = desk.delay("UA 482", ["22:30"])
-  desk.sue.send(Server.duplicates.merge(pair(desk, id, desk.delay("LH 9052", ["22:30"]))))
+pub fn merged_codeshare(desk: Desk, nights_ago: Int = 0) -> Text {
+  id = desk.delay("UA 482", ["22:30"], nights_ago: nights_ago)
+  duplicate_id = desk.delay("LH 9052", ["22:30"], nights_ago: nights_ago)
+  desk.sue.send(Server.duplicates.merge(pair(desk, id, duplicate_id)))
   id
 }
 
