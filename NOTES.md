@@ -69,7 +69,8 @@ The counts:
   would then have two delays.
 - The Duplicates screen lists the newest fifty groups of delays that share a route and a schedule.
 - A form suggests each time's date, and the agent can change it.
-  - A new flight's schedule is put within twelve hours of now.
+  - A new flight's schedule is put within twelve hours of now, unless the board has an older flight
+    with that number, airport and time, whose promise isn't two hours overdue.
   - A traveler's deadline is put from six hours ago to eighteen ahead, counting from the schedule
     if that's still to come.
   - A departure or a promise is put from six hours before the latest promise to eighteen after it.

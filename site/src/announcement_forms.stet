@@ -43,14 +43,15 @@ pub view NewDelayDialog(on_board: List<ShownDelay>, reasons: List<ListedReason>,
   live airport = airport_code(@origin)
   live known_zone = well_known_zone(@airport else "")
   live zone: ZoneName = @known_zone else @chosen_zone else "UTC"
-  live around_now = DateGuess { zone: @zone, from: clock.now - 12 * hour }
   live namesakes = on_board.filter(it => it.flight.origin == @airport and has_number(it, @number))
+  live schedule_guess = DateGuess.for_schedule(@zone, @namesakes, clock.now)
 
   // The delay that a colleague has already opened for this flight.
-  live joined = @namesakes.first_where(it => it.flight.date == @scheduled.date(@around_now))
-  live after_schedule = DateGuess {
-    zone: @zone,
-    from: (@scheduled.minute(@around_now) else clock.now) - 2 * hour,
+  live joined = @namesakes.first_where(it => it.flight.date == @scheduled.date(@schedule_guess))
+  live promise_guess = if @joined is some(delay) {
+    DateGuess.for_promise(delay, clock.now)
+  } else {
+    DateGuess { zone: @zone, from: (@scheduled.minute(@schedule_guess) else clock.now) - 2 * hour }
   }
 
   <TitledDialog title="New delay" on.close={on.close()}>
@@ -98,16 +99,16 @@ pub view NewDelayDialog(on_board: List<ShownDelay>, reasons: List<ListedReason>,
       <TimeField
         label="Scheduled for"
         name="scheduled"
-        guess={@around_now}
+        guess={@schedule_guess}
         entry={edit @scheduled}
       />
       <TimeField
         label="Postponed to"
         name="promised"
-        guess={@after_schedule}
+        guess={@promise_guess}
         entry={edit @promised}
       />
-      if @joined is some(delay) and @promised.minute(@after_schedule) is some(minute) {
+      if @joined is some(delay) and @promised.minute(@promise_guess) is some(minute) {
         <StepPreview delay={delay} promised={minute}/>
       }
       <ReasonField reasons={reasons}/>

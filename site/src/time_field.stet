@@ -8,6 +8,14 @@ import ../../src/shown { ShownDelay }
 // first that puts it at or after the minute `from`.
 pub data DateGuess { zone: ZoneName, from: Int, known: List<Int> = [] }
 
+// `namesakes` are the live delays with this flight's number and airport. However late one of them
+// is, it's the flight that's meant for as long as it's still expected to leave.
+pub fn DateGuess.for_schedule(zone: ZoneName, namesakes: [ShownDelay], now: Int) -> DateGuess {
+  expected = namesakes.filter(it => latest_promise(it) >= now - 2 * hour)
+  schedules = expected.map(it => Int(it.flight.scheduled)).filter(it => it < now + 12 * hour)
+  DateGuess { zone, from: now - 12 * hour, known: schedules.sorted() }
+}
+
 // A departure is near the latest promise, whatever was promised before.
 pub fn DateGuess.for_departure(delay: ShownDelay) -> DateGuess {
   DateGuess { zone: delay.flight.zone, from: latest_promise(delay) - 6 * hour }
