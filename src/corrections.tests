@@ -32,6 +32,19 @@ test "a corrected step moves to its place, or joins the one with that time"
   })
 }
 
+test "a step's corrected date stays when its time is typed next" with scenarios, test_tabs {
+  at_desk(desk => {
+    id = desk.delay("UA 482", ["22:30"])
+    tab = desk.bo.open_tab("/delays/{id}")
+    tab.click("Steps and corrections")
+    tab.click("Correct 22:30")
+    tab.type("Promised time, date", "2027-03-01")
+    tab.type("Promised time", "2300")
+    tab.click("Save")
+    expect desk.steps(id) == ["23:00⁺¹ Crew ann"]
+  })
+}
+
 test "a correction from a screen that's out of date is refused" with scenarios {
   at_desk(desk => {
     id = desk.delay("UA 482", ["22:30", "23:00"])
