@@ -45,6 +45,29 @@ test "a step's corrected date stays when its time is typed next" with scenarios,
   })
 }
 
+test "every form keeps a typed date, whether the time comes before it or after"
+    with scenarios, test_tabs {
+  set_time_limit(120s)
+  at_desk(desk => {
+    tab = desk.bo.open_tab("/delays/{desk.delay("UA 482", ["22:30"])}")
+    forms: List<(List<Text>, Text)> = [
+      ([], "New time"),
+      (["It departed"], "Real departure"),
+      (["Add a traveler"], "Must leave by"),
+      (["Steps and corrections", "Correct 22:30"], "Promised time"),
+      (["More", "Correct the flight"], "Scheduled for"),
+      (["Live", "Log a delay"], "Scheduled for"),
+      (["Live", "Log a delay"], "Postponed to"),
+    ]
+    (clicks, label) = forms[each(0..forms.size)]
+    for control in clicks { tab.click(control) }
+    tab.type(label, "2140")
+    tab.type("{label}, date", "2027-02-26")
+    tab.type(label, "2150")
+    expect tab.value("{label}, date") == "2027-02-26"
+  })
+}
+
 test "a correction from a screen that's out of date is refused" with scenarios {
   at_desk(desk => {
     id = desk.delay("UA 482", ["22:30", "23:00"])
