@@ -25,6 +25,14 @@ test "the board lists the live delays, with the earliest promise first" with sce
   })
 }
 
+test "the Live link leads back to the board" with scenarios, test_tabs {
+  at_desk(desk => {
+    tab = desk.bo.open_tab("/delays/{desk.delay("UA 482", ["22:30"])}")
+    tab.click("Live")
+    expect tab.texts(css(".board h2")) == ["UA 482"]
+  })
+}
+
 test "each tread is as high as its promise is late" with scenarios, test_tabs {
   set_time_limit(120s)
   at_desk(desk => {
