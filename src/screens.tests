@@ -23,7 +23,8 @@ fn on_every_screen(look: fn(BrowserTab)) {
     expect tab.texts(css(".shell > header nav a")) == sections.map(it => it.0)
     for (link, heading) in sections {
       tab.click(css("nav a", text: link))
-      expect tab.texts(css("h1")) == [heading] and tab.texts(css("nav [aria-current]")) == [link]
+      expect tab.texts(css("h1")) == [heading]
+      expect tab.texts(css(".shell > header [aria-current]")) == [link]
       look(tab)
     }
   })

@@ -129,8 +129,8 @@ pub view FlightDialog(delay: ShownDelay, on.close) {
   </TitledDialog>
 }
 
-// Typing a time moves the date to keep it `near` the saved one, as from 00:10 back to 23:50. A date that
-// the agent has typed stays.
+// Typing a time moves the date to keep it `near` the saved one, as from 00:10 back to 23:50. A date
+// that the agent has typed stays.
 view SavedTimeField(label: Str, flight: Flight, near: Int, edit wall: Draft<WallTime>) {
   var is_date_typed = false
 
@@ -148,7 +148,14 @@ view SavedTimeField(label: Str, flight: Flight, near: Int, edit wall: Draft<Wall
       on.input={follow_time(@wall.time.text())}
       required
     />
-    <Field label="Date" aria-label="{label}, date" type="date" value={edit @wall.date} on.input={@is_date_typed = true} required/>
+    <Field
+      label="Date"
+      aria-label="{label}, date"
+      type="date"
+      value={edit @wall.date}
+      on.input={@is_date_typed = true}
+      required
+    />
     if @wall.value() is some(typed) and flight.clock().shows_twice(typed) {
       <label>
         <input type="checkbox" checked={edit @wall.is_repeat}/>"After the clocks go back"
