@@ -1,5 +1,7 @@
 import test_tabs { css }
 import server/scenarios
+import ../share/airport_time { WallTime }
+import ../share/airports { FlightNumber }
 import ./announcements
 import ./announcements { Announcement, FlightEntry }
 import ./corrections { correct }
@@ -79,6 +81,29 @@ test "a codeshare can't be moved to a day on which its other number is logged" w
     _ = desk.delay("LH 9052", ["22:30"], nights_ago: 1)
     expect correct(desk, id, "UA 482", at("22:00", 1)) fails e
       and e.message == "LH 9052 already has a delay on that day. Correct or delete that one first."
+  })
+}
+
+// Opens a delay that was due at 23:50, and one that Bo took to be due at 00:10, which is the next
+// day.
+fn across_midnight(desk: Desk, kept: FlightNumber, duplicate: FlightNumber) -> Seen<Pair> {
+  pair(desk, due_at(desk, kept, at("23:50", 1), 1), due_at(desk, duplicate, at("00:10", 1), 1))
+}
+
+fn due_at(desk: Desk, number: FlightNumber, scheduled: WallTime, nights_ago: Int) -> Text {
+  heard = desk.heard("01:00", nights_ago: nights_ago)
+  desk.bo.send(
+    Server.announcements.open(FlightEntry { ..entry(number), scheduled }, heard)
+  ).delay_id
+}
+
+test "a merge across midnight leaves the next night's flight its own delay" with scenarios {
+  at_desk(desk => {
+    number: FlightNumber = each("UA 482", "LH 9052")
+    seen = across_midnight(desk, "UA 482", number)
+    desk.sue.send(Server.duplicates.merge(seen))
+    expect due_at(desk, number, at("23:50"), 0) != seen.value.kept.id
+    expect due_at(desk, number, at("23:50", 1), 1) == seen.value.kept.id
   })
 }
 
