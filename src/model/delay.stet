@@ -42,6 +42,11 @@ pub spec fn Delay.has_absorbed(self, id: Str) -> Bool {
 pub fn Delay.flight_keys(self) -> Set<FlightKey> {
   claim every key: FlightKey { result.has(key) == @is_flight(key) }
 
+  // Whatever was merged or corrected, it never takes the announcements for another day's flight.
+  claim every key: FlightKey {
+    if result.has(key) { key.2 == @flight.date }
+  }
+
   var keys = Set.of(@absorbed.map(duplicate => duplicate.flight.identity()))
   keys.add(@flight.identity())
   keys
