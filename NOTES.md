@@ -30,7 +30,8 @@ Who may do what:
 
 The log:
 - Two agents who log the same announcement create one step, even if they save at once.
-- A flight has one delay, however many agents open it.
+- A flight has one delay, however many agents open it, and a delay never stands for another day's
+  flight.
 - Each step promises a later time than the step before it, and than the schedule.
 - Merging two delays loses no announcement, traveler, outcome or flight number, and makes none up.
 - Nobody records a departure that hasn't happened yet, or that's before the schedule.
@@ -63,7 +64,8 @@ The counts:
   logged again.
 - Steps with a merged reason are shown and compared under the other one. That merge can be undone.
 - Two delays can be merged if they leave one airport within twelve hours, and didn't end differently.
-  That can't be undone. The duplicate's number and link then lead to the delay that was kept.
+  That can't be undone. The duplicate's number and link then lead to the delay that was kept. Its
+  number moves to that delay's day, so the merge is refused if the number has another delay there.
 - When a merged delay's date is corrected, all its numbers move to the new day. Correcting its
   number to one that it doesn't have frees the old one. A correction is refused if any of its numbers
   would then have two delays.

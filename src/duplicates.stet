@@ -54,8 +54,23 @@ export query candidates(_: Staff, db: State, kept_id: Text) -> List<Candidate> {
 }
 
 fn preview(db: State, kept: Found, id: Str, duplicate: Delay) -> Preview {
-  if obstacle(kept.delay, duplicate) is some(found) { return :refused(explain(found)) }
+  if refusal(db, kept, Found { id, delay: duplicate }) is some(why) { return :refused(why) }
   :merged(shown.delay(db, kept.id, merged(kept.delay, id, duplicate)))
+}
+
+// Says why two delays can't be merged, if they can't.
+fn refusal(db: State, kept: Found, duplicate: Found) -> Text? {
+  claim if result is none { obstacle(kept.delay, duplicate.delay) is none }
+
+  if obstacle(kept.delay, duplicate.delay) is some(found) { return explain(found) }
+  for key in merged(kept.delay, duplicate.id, duplicate.delay).flight_keys() {
+    (id, _) = db.delays.find(it => it.flight, key) else continue
+    if id != kept.id and id != duplicate.id {
+      return "{key.0} has another delay on this one's day. Check the schedules, or merge that one first."
+    }
+  }
+
+  none
 }
 
 table explain(found: Obstacle) -> Str {
@@ -99,7 +114,7 @@ export mutation merge(_: Staff, edit db: State, edit tx: Tx, seen: Seen<Pair>) {
     duplicate: shown.delay(db, duplicate.id, duplicate.delay),
   })
 
-  if obstacle(kept.delay, duplicate.delay) is some(found) { fail calls.invalid(explain(found)) }
+  if refusal(db, kept, duplicate) is some(why) { fail calls.invalid(why) }
   joined = merged(kept.delay, duplicate.id, duplicate.delay)
 
   // This can only happen if the server's clock has been set back since the departure was recorded.

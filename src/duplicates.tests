@@ -107,6 +107,29 @@ test "a merge across midnight leaves the next night's flight its own delay" with
   })
 }
 
+test "a merge can't move a number to a day on which it's logged" with scenarios {
+  at_desk(desk => {
+    seen = across_midnight(desk, "UA 482", "LH 9052")
+    _ = due_at(desk, "LH 9052", at("00:10", 2), 2)
+    why =
+      "LH 9052 has another delay on this one's day. Check the schedules, or merge that one first."
+    expect desk.sue.send(Server.duplicates.merge(seen)) fails e and e.message == why
+    offered = desk.sue.send(Server.duplicates.candidates(seen.value.kept.id))
+    expect offered.map(it => it.preview) == [:refused(why)]
+  })
+}
+
+test "a number that was logged twice is freed when it's corrected" with scenarios {
+  at_desk(desk => {
+    seen = across_midnight(desk, "UA 428", "UA 428")
+    desk.sue.send(Server.duplicates.merge(seen))
+    id = copy seen.value.kept.id
+    expect desk.shown(id).other_numbers == []
+    correct(desk, id, "UA 482", at("23:50", 1))
+    expect due_at(desk, "UA 428", at("23:50", 1), 1) != id
+  })
+}
+
 test "a flight that was finished twice counts once when it's merged, and stays canceled"
     with scenarios {
   at_desk(desk => {

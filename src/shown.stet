@@ -35,7 +35,8 @@ pub fn delay(db: State, id: Str, saved: Delay) -> ShownDelay {
     heard_by: step.heard_by.map(agent_id => account.name_of(db, agent_id)),
   })
 
-  other_numbers = saved.absorbed.map(duplicate => Text(duplicate.flight.number))
+  numbers = saved.absorbed.map(duplicate => Text(duplicate.flight.number))
+  other_numbers = numbers.filter(number => number != saved.flight.number)
   ShownDelay { id, flight: saved.flight, steps, outcome: saved.finish?.outcome, other_numbers }
 }
 

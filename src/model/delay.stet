@@ -9,7 +9,7 @@ pub const horizon = 7 * day
 // Who recorded the outcome, and when they did.
 pub data Finish { outcome: Outcome, agent_id: Text, at: Moment }
 
-// A duplicate that was merged into a delay. Its id and its flight still lead there.
+// A duplicate that was merged into a delay. Its id and its number still lead there.
 pub data Absorbed { id: Text, flight: Flight }
 
 // A delay is live until it has a `finish`.
@@ -30,9 +30,16 @@ pub fn Delay.last_minute(self) -> Minute {
   if @finish?.outcome is some(:departed(minute)) { max(minute, promised) } else { promised }
 }
 
-// Whether this is that flight's delay, by its own number or a duplicate's.
+// Whether this is that flight's delay, by its own number or a duplicate's. An earlier release could
+// leave a duplicate on another day, where its number is a different flight's.
 pub spec fn Delay.is_flight(self, key: FlightKey) -> Bool {
-  @flight.identity() == key or any duplicate in @absorbed { duplicate.flight.identity() == key }
+  key.2 == @flight.date
+    and (@flight.identity() == key
+      or any duplicate in @absorbed { duplicate.flight.identity() == key })
+}
+
+pub spec fn Delay.has_number(self, number: Str) -> Bool {
+  @flight.number == number or any duplicate in @absorbed { duplicate.flight.number == number }
 }
 
 pub spec fn Delay.has_absorbed(self, id: Str) -> Bool {
@@ -47,7 +54,8 @@ pub fn Delay.flight_keys(self) -> Set<FlightKey> {
     if result.has(key) { key.2 == @flight.date }
   }
 
-  var keys = Set.of(@absorbed.map(duplicate => duplicate.flight.identity()))
+  same_day = @absorbed.filter(duplicate => duplicate.flight.date == @flight.date)
+  var keys = Set.of(same_day.map(duplicate => duplicate.flight.identity()))
   keys.add(@flight.identity())
   keys
 }

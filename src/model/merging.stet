@@ -38,9 +38,12 @@ pub fn merged(kept: Delay, duplicate_id: Str, duplicate: Delay) -> Delay {
   claim if duplicate.finish is some(finish) { result.finish?.outcome == finish.outcome }
   claim result.finish == kept.finish or result.finish == duplicate.finish
 
-  // It stands for the flights and the ids that either of them did, and for no others.
+  // It has the numbers and the ids that either of them did, and no others. The numbers are all on
+  // the kept delay's day, since a duplicate on the other side of midnight had the wrong schedule.
   claim every key: FlightKey {
-    result.is_flight(key) == (kept.is_flight(key) or duplicate.is_flight(key))
+    result.is_flight(key)
+      == (key == (key.0, kept.flight.origin, kept.flight.date)
+        and (kept.has_number(key.0) or duplicate.has_number(key.0)))
   }
 
   claim every id: Text {
@@ -54,7 +57,10 @@ pub fn merged(kept: Delay, duplicate_id: Str, duplicate: Delay) -> Delay {
     flight: kept.flight,
     steps: with_steps(kept.steps, duplicate.steps),
     finish: kept.finish else duplicate.finish,
-    absorbed,
+    absorbed: absorbed.map(it => Absorbed {
+      id: it.id,
+      flight: Flight { ..kept.flight, number: it.flight.number },
+    }),
   }
 }
 
@@ -75,21 +81,19 @@ pub fn with_flight(delay: Delay, flight: Flight) -> Delay {
   claim identical(result, Delay { ..delay, flight, absorbed: result.absorbed })
   claim every id: Text { result.has_absorbed(id) == delay.has_absorbed(id) }
 
-  // Each duplicate's number still leads here, and so does the old number if a duplicate's has taken
-  // its place.
+  // Each of its other numbers still leads here, and so does the old number if one of those has
+  // taken its place.
   claim every duplicate in delay.absorbed {
-    result.is_flight((duplicate.flight.number, flight.origin, flight.date))
-      or (flight.date == was.date and result.is_flight(duplicate.flight.identity()))
+    duplicate.flight.number == was.number
+      or result.is_flight((duplicate.flight.number, flight.origin, flight.date))
   }
 
   claim if any duplicate in delay.absorbed { duplicate.flight.number == flight.number } {
     result.is_flight((was.number, flight.origin, flight.date))
   }
 
-  // It doesn't go on collecting the announcements for the wrong day's flight.
-  claim every key: FlightKey {
-    if flight.date != was.date and result.is_flight(key) { key.2 == flight.date }
-  }
+  // Otherwise the old number was a mistake, and is free again.
+  claim if not delay.has_number(flight.number) { not result.has_number(was.number) }
 
   absorbed = delay.absorbed.map(duplicate => Absorbed {
     id: duplicate.id,
@@ -100,11 +104,13 @@ pub fn with_flight(delay: Delay, flight: Flight) -> Delay {
 }
 
 fn following(duplicate: Flight, was: Flight, corrected: Flight) -> Flight {
-  if corrected.number != was.number and corrected.number == duplicate.number {
-    Flight { ..corrected, number: was.number }
-  } else if corrected.date != was.date {
-    Flight { ..corrected, number: duplicate.number }
+  number = if duplicate.number == corrected.number {
+    was.number
+  } else if duplicate.number == was.number {
+    corrected.number
   } else {
-    duplicate
+    duplicate.number
   }
+
+  Flight { ..corrected, number }
 }
