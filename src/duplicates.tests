@@ -1,6 +1,6 @@
 import test_tabs { css }
 import server/scenarios
-import ../share/airport_time { WallTime }
+import ../share/airport_time { WallTime, ZoneName }
 import ../share/airports { FlightNumber }
 import ./announcements
 import ./announcements { Announcement, FlightEntry }
@@ -127,6 +127,21 @@ test "a number that was logged twice is freed when it's corrected" with scenario
     expect desk.shown(id).other_numbers == []
     correct(desk, id, "UA 482", at("23:50", 1))
     expect due_at(desk, "UA 428", at("23:50", 1), 1) != id
+  })
+}
+
+fn from_bozeman(desk: Desk, number: FlightNumber, zone: ZoneName) -> Text {
+  flight = FlightEntry { ..entry(number), origin: "BZN", zone }
+  desk.bo.send(Server.announcements.open(flight, desk.heard("22:30"))).delay_id
+}
+
+test "a codeshare is merged, though its agents named different cities for the time zone"
+    with scenarios {
+  at_desk(desk => {
+    kept = from_bozeman(desk, "UA 482", "America/Denver")
+    duplicate = from_bozeman(desk, "LH 9052", "America/Boise")
+    desk.sue.send(Server.duplicates.merge(pair(desk, kept, duplicate)))
+    expect desk.shown(duplicate).id == kept and desk.steps(kept) == ["22:30 Crew bo"]
   })
 }
 
