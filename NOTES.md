@@ -64,7 +64,8 @@ The counts:
   logged again.
 - Steps with a merged reason are shown and compared under the other one. That merge can be undone.
 - Two delays can be merged if they leave one airport within twelve hours, and didn't end differently.
-  That can't be undone. The duplicate's number and link then lead to the delay that was kept. Its
+  Their time zones have to show the same times, and the duplicate's promises have to be after the
+  kept one's schedule. That can't be undone. The duplicate's number and link then lead to the delay that was kept. Its
   number moves to that delay's day, so the merge is refused if the number has another delay there.
 - When a merged delay's date is corrected, all its numbers move to the new day. Correcting its
   number to one that it doesn't have frees the old one. A correction is refused if any of its numbers

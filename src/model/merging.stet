@@ -1,5 +1,5 @@
 // Joining two delays that turn out to be one flight, as with a codeshare or a mistyped number.
-import /share/airport_time { hour }
+import /share/airport_time { AirportClock, hour }
 import /share/flight { Flight, FlightKey }
 import ./delay { Absorbed, Delay, horizon }
 import ./staircase { Steps, is_union, with_step }
@@ -12,7 +12,7 @@ pub type Obstacle = other_flight | other_outcome | before_schedule | past_horizo
 pub fn obstacle(kept: Delay, duplicate: Delay) -> Obstacle? {
   (ours, theirs) = (kept.flight, duplicate.flight)
   is_near = (ours.scheduled - theirs.scheduled).abs() <= widest_gap
-  if ours.origin != theirs.origin or ours.zone != theirs.zone or not is_near {
+  if ours.origin != theirs.origin or not is_near or not reads_alike(ours.clock(), duplicate) {
     return :other_flight
   }
 
@@ -25,6 +25,14 @@ pub fn obstacle(kept: Delay, duplicate: Delay) -> Obstacle? {
   left_early = duplicate.finish?.outcome is some(:departed(minute)) and minute < ours.scheduled
   if left_early or duplicate.steps[0].promised <= ours.scheduled { return :before_schedule }
   if duplicate.last_minute() > ours.scheduled + horizon { :past_horizon } else { none }
+}
+
+// Whether this clock shows a delay's times as they were typed. Agents may name different cities for
+// one small airport's time zone.
+fn reads_alike(clock: AirportClock, delay: Delay) -> Bool {
+  typed_by = delay.flight.clock()
+  ends = [delay.flight.scheduled, delay.last_minute()]
+  ends.all(minute => clock.wall_time(minute) == typed_by.wall_time(minute))
 }
 
 pub fn merged(kept: Delay, duplicate_id: Str, duplicate: Delay) -> Delay {
