@@ -145,3 +145,13 @@ test "only a supervisor deletes a delay, and its travelers go too" with scenario
       and e.kind is :not_found
   })
 }
+
+test "a traveler who's added after the supervisor looked isn't deleted unseen" with scenarios {
+  at_desk(desk => {
+    id = desk.delay("UA 482", ["22:30"])
+    deleting = Server.corrections.delete(Seen.of(desk.shown(id)))
+    desk.ann.send(Server.travelers.add(id, "Lind", "", at("04:00")))
+    expect desk.sue.send(deleting) fails e and e.message.contains("changed since")
+    expect desk.ann.send(Server.travelers.list(id)).size == 1
+  })
+}
