@@ -1,5 +1,5 @@
 import test_tabs { css }
-import server/scenarios { stored_rows }
+import server/scenarios { stored_rows, wait }
 import ./announcements
 import ./desk { Desk, at, at_desk }
 import ./travelers
@@ -153,5 +153,30 @@ test "a traveler who's added after the supervisor looked isn't deleted unseen" w
     desk.ann.send(Server.travelers.add(id, "Lind", "", at("04:00")))
     expect desk.sue.send(deleting) fails e and e.message.contains("changed since")
     expect desk.ann.send(Server.travelers.list(id)).size == 1
+  })
+}
+
+test "whatever an agent saves while a supervisor confirms, the delay isn't deleted"
+    with scenarios, test_tabs {
+  set_time_limit(120s)
+  at_desk(desk => {
+    id = desk.delay("UA 482", ["22:30"])
+    tab = desk.sue.open_tab("/delays/{id}")
+    for control in ["More", "Delete this delay"] { tab.click(control) }
+    to_weather = Edit.of(desk.heard("22:30"), desk.heard("22:30", "Weather"))
+    match each(0..6) {
+      0 => _ = desk.bo.send(Server.announcements.log(id, desk.heard("22:30")))
+      1 => _ = desk.bo.send(Server.announcements.log(id, desk.heard("23:00")))
+      2 => _ = desk.bo.send(
+        Server.corrections.correct_step(id, desk.shown(id).steps[0].promised, to_weather)
+      )
+      3 => correct(desk, id, "UA 428", at("22:00"))
+      4 => _ = desk.canceled("UA 482", ["22:30"])
+      else => desk.bo.send(Server.travelers.add(id, "Lind", "", at("04:00")))
+    }
+
+    wait(each(0s, 5s))
+    tab.click("Delete")
+    expect stored_rows("delays").size == 1
   })
 }
