@@ -5,7 +5,7 @@ import server/two_worlds
 import ../share/airports { FlightNumber }
 import ./account { joined, mailed_code, signed_in }
 import ./announcements { Announcement }
-import ./corrections { FlightDetails }
+import ./corrections { FlightDetails, deletion }
 import ./delays
 import ./desk { Desk, at, at_desk, entry, new_desk }
 import ./duplicates { Pair, pair }
@@ -108,7 +108,7 @@ fn try_everything(desk: Desk, who: TestClient) -> List<Reply> {
     who.post_call(Server.history.list(id)),
     who.post_call(Server.duplicates.candidates(id)),
     who.post_call(Server.duplicates.merge(pair(desk, id, other_id))),
-    who.post_call(Server.corrections.delete(Seen.of(desk.shown(id)))),
+    who.post_call(Server.corrections.delete(deletion(desk, id))),
   ]
 }
 

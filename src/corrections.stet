@@ -170,10 +170,14 @@ fn has_other_delay(db: State, own_id: Str, flight: Flight) -> Bool {
   db.delays.find(it => it.flight, flight.identity()) is some((id, _)) and id != own_id
 }
 
+// All that deleting a delay would take away. The travelers' ids are sorted.
+pub data Deletion { delay: ShownDelay, traveler_ids: List<Text> }
+
 // For a delay that never happened. Its travelers go with it.
-export mutation delete(_: Staff, edit db: State, seen: Seen<ShownDelay>) {
-  Found { id, delay } = access.delay(db, seen.value.id)
-  seen.check_unchanged(shown.delay(db, id, delay))
+export mutation delete(_: Staff, edit db: State, seen: Seen<Deletion>) {
+  Found { id, delay } = access.delay(db, seen.value.delay.id)
+  traveler_ids = db.travelers.all().under(id).keys().map(key => copy key.1)
+  seen.check_unchanged(Deletion { delay: shown.delay(db, id, delay), traveler_ids })
   _ = db.travelers.remove_range(:under(id))
   db.delays.remove(id)
 }

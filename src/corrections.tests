@@ -129,11 +129,16 @@ test "a schedule can't be corrected to more than a week before a promise" with s
   })
 }
 
+pub fn deletion(desk: Desk, id: Str) -> Seen<Deletion> {
+  traveler_ids = desk.ann.send(Server.travelers.list(id)).map(it => it.id).sorted()
+  Seen.of(Deletion { delay: desk.shown(id), traveler_ids })
+}
+
 test "only a supervisor deletes a delay, and its travelers go too" with scenarios, test_tabs {
   at_desk(desk => {
     id = desk.delay("UA 482", ["22:30"])
     desk.ann.send(Server.travelers.add(id, "Lind", "", at("04:00")))
-    expect desk.ann.send(Server.corrections.delete(Seen.of(desk.shown(id)))) fails e
+    expect desk.ann.send(Server.corrections.delete(deletion(desk, id))) fails e
       and e.kind is :forbidden
     expect stored_rows("travelers").size == 1
     tab = desk.sue.open_tab("/delays/{id}")
@@ -149,7 +154,7 @@ test "only a supervisor deletes a delay, and its travelers go too" with scenario
 test "a traveler who's added after the supervisor looked isn't deleted unseen" with scenarios {
   at_desk(desk => {
     id = desk.delay("UA 482", ["22:30"])
-    deleting = Server.corrections.delete(Seen.of(desk.shown(id)))
+    deleting = Server.corrections.delete(deletion(desk, id))
     desk.ann.send(Server.travelers.add(id, "Lind", "", at("04:00")))
     expect desk.sue.send(deleting) fails e and e.message.contains("changed since")
     expect desk.ann.send(Server.travelers.list(id)).size == 1

@@ -9,7 +9,7 @@ import ../share/airport_time { ClockText, WallTime }
 import ../share/airports { FlightNumber }
 import ../share/odds { Ending, Tally }
 import ./announcements { Announcement }
-import ./corrections { correct }
+import ./corrections { correct, deletion }
 import ./delays
 import ./desk { Desk, at, at_desk, entry }
 import ./duplicates { pair }
@@ -232,7 +232,7 @@ fn PlainLog.change(edit self, desk: Desk, i: Size, deed: Deed) {
     }
     :absorb(pick) => @merge(desk, i, pick % @delays.size)
     :delete => {
-      desk.sue.send(Server.corrections.delete(Seen.of(shown)))
+      desk.sue.send(Server.corrections.delete(deletion(desk, was.id)))
       _ = @delays.remove(i)
     }
   }

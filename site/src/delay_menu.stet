@@ -3,14 +3,16 @@ import calls
 import router
 import widgets/dialog
 import widgets/menus
-import ../../src/corrections
+import ../../src/access { ListedTraveler }
+import ../../src/corrections { Deletion }
 import ../../src/shown { ShownDelay }
 import ./correction_forms { FlightDialog }
 import ./merge_dialog { MergeDialog }
 import ./parts { MoreMenu }
 
-pub view DelayMenu(delay: ShownDelay, is_supervisor: Bool) {
-  live decision = calls.deciding_on(delay)
+pub view DelayMenu(delay: ShownDelay, listed: List<ListedTraveler>, is_supervisor: Bool) {
+  live decision =
+    calls.deciding_on(Deletion { delay, traveler_ids: listed.map(it => it.id).sorted() })
   var is_correcting = false
   var is_merging = false
 

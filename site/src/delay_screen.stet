@@ -46,7 +46,7 @@ view DelayScreen(id: Text) at "/delays/{id}" in Desk {
     <FlightHeading delay={@delay}/>
     <div class="row">
       if @delay.outcome is none { <OutcomeButtons delay={@delay}/> }
-      <DelayMenu delay={@delay} is_supervisor={@is_supervisor}/>
+      <DelayMenu delay={@delay} listed={@listed} is_supervisor={@is_supervisor}/>
     </div>
   </header>
   if @delay.outcome is some(outcome) { <OutcomeBanner delay={@delay} outcome={outcome}/> }
