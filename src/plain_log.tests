@@ -13,6 +13,7 @@ import ./corrections { correct, deletion }
 import ./delays
 import ./desk { Desk, at, at_desk, entry }
 import ./duplicates { pair }
+import ./history
 import ./outcomes
 import ./reasons
 import ./travelers
@@ -251,13 +252,22 @@ fn PlainLog.correct_step(edit self, desk: Desk, i: Size, position: Size, slot: S
   )
 
   call = Server.corrections.correct_step(was.id, wrong.promised, change)
-  if is_accepted(was.end is :live, () => { _ = desk.bo.send(call) }) {
+  earlier_events = desk.bo.send(Server.history.list(was.id)).size
+  var told = ""
+  if is_accepted(was.end is :live, () => { told = desk.bo.send(call).reason_id }) {
     // If the agent leaves the reason as it's shown, the step keeps the one that was stated.
     stated = @delays[i].steps.remove(position).cause
     @delays[i].hear(PlainStep {
       minute: minute(slot, was.nights_ago),
       cause: if cause == @counts_as(stated) { stated } else { cause },
     })
+
+    // The agent and the history are given the reason that now stands for that time.
+    standing = @delays[i].steps.first_where(it => it.minute == minute(slot, was.nights_ago))
+    title = @counts_as(standing?.cause else panic("it was just heard")).title
+    events = desk.bo.send(Server.history.list(was.id))
+    expect told == desk.reason(title)
+    expect events.size == earlier_events or events[0].deed.ends_with("for {title}")
   }
 }
 
@@ -375,5 +385,14 @@ test "it agrees as a chain of merged reasons is made, and undone in the middle" 
     :unmerge(:weather),
     :merge_reasons(:maintenance, :weather),
     :unmerge(:crew),
+  ])
+}
+
+test "it agrees on every correction of a delay's second step" with scenarios {
+  set_time_limit(120s)
+  slot = Slot.all[each(0..Slot.all.size)]
+  expect_agreement([
+    :change(3, :log(:fourth, :weather, was_missed: false)),
+    :change(3, :correct_step(1, slot, each(Cause.crew, Cause.weather, Cause.maintenance))),
   ])
 }
