@@ -59,7 +59,8 @@ The counts:
   to two minutes ahead of the server's clock.
 - A traveler's name can't be added twice to a delay, though a merge keeps both delays' entries. They
   stay listed after it ends, until someone removes them.
-- A step that's corrected to another step's time joins it. A delay's only step can't be removed.
+- A step that's corrected to another step's time joins it, and that step's reason stands. A delay's
+  only step can't be removed.
 - A departure airport and its time zone can't be corrected. A supervisor deletes the delay, and it's
   logged again.
 - Steps with a merged reason are shown and compared under the other one. That merge can be undone.

@@ -26,7 +26,8 @@ fn other_steps(delay: Delay, at: Size) -> Steps? {
   Steps.of(delay.steps[..at] + delay.steps[at + 1..])
 }
 
-// A step that's corrected to another's time is the same announcement, so the two become one.
+// A step that's corrected to another's time is the same announcement, so the two become one. The
+// other's reason stands.
 export mutation correct_step(
   _: User,
   edit db: State,
@@ -54,9 +55,10 @@ export mutation correct_step(
   }
 
   db.delays.put(id, Delay { ..delay, steps })
-  (was, now) = (shown.step_text(db, delay.flight, wrong), shown.step_text(db, delay.flight, step))
+  saved = steps[position_of(steps, step.promised) else panic("it has just been added")]
+  (was, now) = (shown.step_text(db, delay.flight, wrong), shown.step_text(db, delay.flight, saved))
   history.record(edit db, edit tx, id, "corrected {was} to {now}")
-  heard
+  Announcement { ..heard, reason_id: db.surviving_reason(saved.reason_id) }
 }
 
 export mutation remove_step(
