@@ -61,6 +61,21 @@ test "a deadline that has passed gets no odds, and the outcome says who made it"
   })
 }
 
+test "the outlook leaves a traveler once their deadline has passed" with scenarios, test_tabs {
+  at_desk(desk => {
+    add_history(desk)
+    id = desk.delay("UA 482", ["22:30", "02:15"])
+    desk.ann.send(Server.travelers.add(id, "Lind", "", at("03:01")))
+    desk.ann.send(Server.travelers.add(id, "Okafor", "", at("05:15")))
+    tab = desk.bo.open_tab("/delays/{id}")
+    tab.click("Lind")
+    expect tab.value("Spare minutes") == "46"
+    wait(3m)
+    expect tab.texts(css(".prospects"))[0] == "The deadline has passed"
+    expect tab.value("Spare minutes") == "180" and tab.is_disabled("Lind")
+  })
+}
+
 test "a deadline that's hours before the latest promise isn't taken for the next night's"
     with scenarios, test_tabs {
   at_desk(desk => {
