@@ -1,6 +1,7 @@
 // One flight's delay.
 import ../../share/airport_time { Minute, hour }
 import ../../share/odds { spare_minutes, spare_needed }
+import ../../src/access { ListedTraveler }
 import ../../src/account
 import ../../src/delays
 import ../../src/history
@@ -33,8 +34,7 @@ view DelayScreen(id: Text) at "/delays/{id}" in Desk {
   var typed_spare: Int? = none
   var picked_id = ""
   live traveler = if @typed_spare is none and @delay.outcome is none {
-    @listed.first_where(it => it.id == @picked_id)
-      else @listed.first_where(it => it.deadline >= clock.now)
+    followed_traveler(@listed, @picked_id, clock.now)
   } else {
     none
   }
@@ -76,6 +76,17 @@ view DelayScreen(id: Text) at "/delays/{id}" in Desk {
       <HistoryPanel events={@events}/>
     </div>
   </div>
+}
+
+fn followed_traveler(listed: [ListedTraveler], picked_id: Str, now: Int) -> ListedTraveler? {
+  // Nobody is given odds on a deadline that has gone by.
+  claim if result is some(traveler) { traveler.deadline >= now }
+  claim (result is none) == every traveler in listed { traveler.deadline < now }
+  claim if any traveler in listed { traveler.id == picked_id and traveler.deadline >= now } {
+    result?.id == picked_id
+  }
+
+  listed.first_where(it => it.id == picked_id) else listed.first_where(it => it.deadline >= now)
 }
 
 fn spare_until(delay: ShownDelay, deadline: Minute?) -> Int? {
