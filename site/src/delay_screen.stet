@@ -86,7 +86,8 @@ fn followed_traveler(listed: [ListedTraveler], picked_id: Str, now: Int) -> List
     result?.id == picked_id
   }
 
-  listed.first_where(it => it.id == picked_id) else listed.first_where(it => it.deadline >= now)
+  waiting = listed.filter(it => it.deadline >= now)
+  waiting.first_where(it => it.id == picked_id) else waiting.first()
 }
 
 fn spare_until(delay: ShownDelay, deadline: Minute?) -> Int? {
