@@ -90,6 +90,16 @@ test "the count and its chart follow the spare minutes" with scenarios, test_tab
   })
 }
 
+test "the lowest number that can be typed doesn't blank the count" with scenarios, test_tabs {
+  at_desk(desk => {
+    add_history(desk)
+    tab = desk.bo.open_tab("/delays/{desk.delay("UA 482", ["22:30", "03:30"])}")
+    tab.type("Spare minutes", "{Int.min_value()}")
+    tab.press("enter")
+    expect tab.texts(css(".headline strong")) == ["0 of 4"]
+  })
+}
+
 test "a delay with nothing to compare says so, until a colleague finishes one"
     with scenarios, test_tabs {
   at_desk(desk => {
