@@ -46,3 +46,10 @@ test "a time just after midnight falls on the next day" {
 
 expect [0, 59, 60, 125].map(span_text) == ["0 min", "59 min", "1 h", "2 h 05"]
 expect [-5, 0, 90].map(slip_text) == ["−5 min", "+0 min", "+1 h 30"]
+
+test "any number of minutes is put in words that add up to it" (minutes: Int) {
+  words = slip_text(minutes).replace("−", "").replace("+", "").split(' ').list()
+  numbers = words.filter_map(word => word.to_int()).map(number => i128(number))
+  total = if words[1] == "min" { numbers[0] } else { numbers[0] * 60 + (numbers.get(1) else 0) }
+  expect total * (if slip_text(minutes).starts_with("−") { -1 } else { 1 }) == minutes
+}
