@@ -100,14 +100,15 @@ pub fn AirportClock.day_text(self, minute: Int) -> Text {
 // As in CST.
 pub fn AirportClock.zone_text(self, minute: Int) -> Text { @rules.format("%Z", moment_of(minute)) }
 
-// As in 45 min, 2 h or 2 h 05.
+// As in 45 min, 2 h or 2 h 05, with no sign.
 pub fn span_text(minutes: Int) -> Text {
-  if minutes < hour { return "{minutes} min" }
-  if minutes % hour == 0 { return "{minutes / hour} h" }
-  "{minutes / hour} h {(minutes % hour).zero_pad(2)}"
+  (hours, rest) = ((minutes / hour).abs(), (minutes % hour).abs())
+  if hours == 0 { return "{rest} min" }
+  if rest == 0 { return "{hours} h" }
+  "{hours} h {rest.zero_pad(2)}"
 }
 
 // As in +45 min or −5 min.
 pub fn slip_text(minutes: Int) -> Text {
-  if minutes < 0 { "−{span_text(-minutes)}" } else { "+{span_text(minutes)}" }
+  if minutes < 0 { "−{span_text(minutes)}" } else { "+{span_text(minutes)}" }
 }

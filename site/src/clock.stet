@@ -14,7 +14,7 @@ pub view Countdown(promised: Int) {
   live left = promised - @now
 
   if @left < 0 {
-    <span class="status danger countdown">"Overdue by {span_text(-@left)}"</span>
+    <span class="status danger countdown">"Overdue by {span_text(@left)}"</span>
   } else if @left == 0 {
     <span class="status warning countdown">"Due now"</span>
   } else {

@@ -45,7 +45,7 @@ pub view OutlookPanel(delay: ShownDelay, comparisons: List<Comparison>, spare: I
 view Headline(endings: List<Ending>, stage: Str, spare: Int) {
   live counts = tally(endings, spare)
   live limit = if spare < 0 {
-    "at least {span_text(-spare)} before"
+    "at least {span_text(spare)} before"
   } else {
     "within {span_text(spare)} of"
   }

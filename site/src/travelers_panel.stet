@@ -40,7 +40,12 @@ pub view TravelersPanel(
         for row in listed {
           <li class.chosen={row.id == chosen_id}>
             <div class="traveler">
-              <button class="plain" aria-pressed={row.id == chosen_id} disabled={delay.outcome is none and row.deadline < clock.now} on.click={on.choose(row.id)}>
+              <button
+                class="plain"
+                aria-pressed={row.id == chosen_id}
+                disabled={delay.outcome is none and row.deadline < clock.now}
+                on.click={on.choose(row.id)}
+              >
                 {row.name}
               </button>
               <small>

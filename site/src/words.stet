@@ -14,5 +14,5 @@ pub fn ordinal(number: Int) -> Text {
 expect [1, 2, 3, 4, 11, 13, 22].map(ordinal) == ["1st", "2nd", "3rd", "4th", "11th", "13th", "22nd"]
 
 pub fn spare_text(spare: Int) -> Text {
-  if spare < 0 { "{span_text(-spare)} short" } else { "{span_text(spare)} to spare" }
+  if spare < 0 { "{span_text(spare)} short" } else { "{span_text(spare)} to spare" }
 }
