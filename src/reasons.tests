@@ -66,6 +66,19 @@ test "merged reasons are compared as one, until the merge is undone" with scenar
   })
 }
 
+test "a merge says how many steps it moves, with those that were merged in before"
+    with scenarios, test_tabs {
+  at_desk(desk => {
+    _ = desk.delay("UA 482", ["22:30", "23:00"], "Weather")
+    _ = desk.delay("UA 9", ["22:30"])
+    desk.sue.send(Server.reasons.merge(desk.reason("Weather"), desk.reason("Crew")))
+    tab = desk.sue.open_tab("/reasons")
+    tab.click("Change Crew")
+    tab.click("Merge into another")
+    expect tab.has_text(css("dialog"), "Its 3 steps")
+  })
+}
+
 test "two reasons can't be merged into each other, even at once" with scenarios {
   set_time_limit(120s)
   at_desk(desk => {
