@@ -339,6 +339,16 @@ fn PlainLog.expect_each_delay(self, desk: Desk) {
   }
 }
 
+// A reason that stands alone has all the steps that count under it, and a merged one has its own.
+fn PlainLog.expect_the_reasons(self, desk: Desk) {
+  listed = desk.sue.send(Server.reasons.list())
+  steps = @delays.flat_map(it => it.steps)
+  for cause in Cause.all {
+    expect listed.first_where(it => it.id == desk.reason(cause.title))?.step_count
+      == steps.count(it => it.cause == cause or @counts_as(it.cause) == cause)
+  }
+}
+
 // This gives the generated actions something to work on: three finished flights, and two live ones
 // that each have a traveler. The last is a merged codeshare.
 const first_actions: List<Action> = [
@@ -367,6 +377,7 @@ fn expect_agreement(actions: [Action]) {
     }
 
     log.expect_each_delay(desk)
+    log.expect_the_reasons(desk)
   })
 }
 
