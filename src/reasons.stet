@@ -8,8 +8,8 @@ import ./model/reason { Hue, Reason, Wording }
 import ./shown
 import ./state { State }
 
-// `step_count` is how many steps were logged with this reason itself. If it's merged, `counts_as`
-// names the one that they're compared under.
+// `step_count` is how many steps count under this reason. If it's merged, that's those that were
+// logged with it, and `counts_as` names the one that they're compared under.
 pub data ListedReason {
   key id: Text,
   wording: Wording,
@@ -21,13 +21,26 @@ pub data ListedReason {
 
 pub ListedReason is fields.Fields
 
+fn step_counts(db: State) -> Map<Text, Int> {
+  var counts = Map<Text, Int>()
+  for id in db.reasons.all().keys() {
+    logged = db.delays.all_by(it => it.stage).under(id).count()
+    survivor = db.surviving_reason(id)
+    counts.get_or_insert(id, 0) += logged
+    if survivor != id { counts.get_or_insert(survivor, 0) += logged }
+  }
+
+  counts
+}
+
 fn listed(db: State) -> List<ListedReason> {
+  counts = step_counts(db)
   rows = db.reasons.all().to_list().map(((id, reason)) => ListedReason {
     id,
     wording: reason.wording,
     hue: reason.hue,
     is_retired: reason.is_retired,
-    step_count: db.delays.all_by(it => it.stage).under(id).count(),
+    step_count: counts.get(id) else panic("every reason is counted"),
     counts_as: reason.merged_into.map(target => shown.reason(db, target).name),
   })
 

@@ -13,7 +13,7 @@ view ReasonsScreen() at "/reasons" in Desk {
     data_table.column("wording.name", "Reason"),
     data_table.column("wording.hint", "What it covers", sortable: false, cell_class: "wrap"),
     data_table.column("is_retired", "Status", sortable: false),
-    data_table.column("step_count", "Steps logged"),
+    data_table.column("step_count", "Steps"),
     data_table.actions_column("Actions"),
   ]
   live table = data_table.table(@all, reason => reason.id, @columns)
