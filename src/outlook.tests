@@ -100,6 +100,15 @@ test "the lowest number that can be typed doesn't blank the count" with scenario
   })
 }
 
+test "the keyboard can find out why a figure isn't reached" with scenarios, test_tabs {
+  at_desk(desk => {
+    add_history(desk)
+    tab = desk.bo.open_tab("/delays/{desk.delay("UA 482", ["22:30", "03:30"])}")
+    tab.press_in("Spare minutes, by slider", "tab")
+    expect tab.is_focused(css("dd", text: "Not reached"))
+  })
+}
+
 test "a delay with nothing to compare says so, until a colleague finishes one"
     with scenarios, test_tabs {
   at_desk(desk => {
