@@ -34,3 +34,9 @@ test "every link has an address, and the navigation leads to each section"
     with scenarios, test_tabs {
   on_every_screen(tab => { expect tab.texts(css("a:not([href])")) == [] })
 }
+
+test "every tooltip is on something that can take the focus" with scenarios, test_tabs {
+  on_every_screen(tab => {
+    expect tab.texts(css("[data-tip]:not(a):not(button):not([tabindex])")) == []
+  })
+}
