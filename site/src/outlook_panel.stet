@@ -88,7 +88,7 @@ view SpareNeeded(minutes: Int?) {
   if minutes is some(needed) {
     <dd>{slip_text(needed)}</dd>
   } else {
-    <dd data-tip="Too many were canceled">"Not reached"</dd>
+    <dd tabindex="0" data-tip="Too many were canceled">"Not reached"</dd>
   }
 }
 
