@@ -244,6 +244,12 @@ pub fn two_agents_create_one_step(
 
   one = open(first, edit db, edit first_tx, entries_typed.0, heard)
   between = copy db
+
+  // Without this step, the proof takes a long search.
+  prove between.delays.row(one.delay_id) is some(delay)
+    and delay.flight.clock().minute_at(heard.promised) is some(promised)
+    and promises(delay.steps, promised)
+
   two = open(second, edit db, edit second_tx, entries_typed.1, Announcement {
     ..heard,
     reason_id: second_reason_id,

@@ -32,6 +32,7 @@ spec fn counts_by(odds: Tally, all: [Comparison], promised: Int, deadline: Int) 
     and odds.in_time
       == all.count(past => past.ending is :left(slip) and promised + slip <= deadline)
     and odds.canceled == all.count(past => past.ending is :canceled)
+    and odds.in_time + odds.too_late + odds.canceled == odds.total
 }
 
 // The live delays, with the promise that runs out first at the top.

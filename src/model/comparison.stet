@@ -38,7 +38,9 @@ pub spec fn ended_so(past: Delay, postponement: Postponement, ending: Ending) ->
 fn compare(id: Str, past: Delay, stage: Stage) -> Comparison? {
   claim (result is not none) == is_comparable(past, stage)
   claim if result is some(found) {
-    found.id == id and ended_so(past, stage.postponement, found.ending)
+    found.id == id
+      and ended_so(past, stage.postponement, found.ending)
+      and stage.postponement + found.later_postponements == past.steps.size
   }
 
   finish = try past.finish

@@ -10,6 +10,12 @@ pub const widest_gap = 12 * hour
 pub type Obstacle = other_flight | other_outcome | before_schedule | past_horizon
 
 pub fn obstacle(kept: Delay, duplicate: Delay) -> Obstacle? {
+  // A merge can't be undone, so it never joins two airports' flights, or two nights'.
+  claim if result is none {
+    kept.flight.origin == duplicate.flight.origin
+      and -720 <= kept.flight.scheduled - duplicate.flight.scheduled <= 720
+  }
+
   (ours, theirs) = (kept.flight, duplicate.flight)
   is_near = (ours.scheduled - theirs.scheduled).abs() <= widest_gap
   if ours.origin != theirs.origin or not is_near or not reads_alike(ours.clock(), duplicate) {
