@@ -1,6 +1,23 @@
 # Notes
 
 ## Open questions about the spec
+The first five can give a wrong count, and need the owner's answer.
+- **Should a merge keep a number that was only mistyped?** It does, as it can't tell one from a
+  codeshare. If UA 428 is merged into UA 482, and the real UA 428 is then delayed from that airport
+  on that day, its times go onto UA 482's staircase, or are refused once that has finished. Deleting
+  the mistyped delay avoids this. The alternative is to ask the supervisor at each merge.
+- **What if a time is brought forward past an earlier promise?** With 23:00 and 01:00 logged,
+  correcting 01:00 to 22:45 makes it the first step, and spare minutes then count from 23:00. The
+  agent has to remove 23:00 too. The alternative is a staircase that can go down.
+- **May a flight leave before several of its promises?** It may, at any time from its schedule on, so
+  a mistyped 22:10 is accepted after a promise of 02:00, and counts as in time for everyone. The
+  alternative is to ask first.
+- **Which night does a typed time mean?** With 09:00 as the latest promise, a missed 23:15 from the
+  evening before is suggested for the next evening, and is saved as a new promise unless the agent
+  changes the date. The form shows the date and the gap. The alternative is to ask about any long gap.
+- **Should a deadline move when a flight's date is corrected?** It doesn't, and nor do the promises.
+  If all were typed on the wrong day, a traveler seems to have a day more or less to spare until
+  they're added again. The alternative is to offer to move them all together.
 - **Does "the same number of postponements" mean that a past flight got this far, or that it
   stopped here?** We take it as "got this far". A delay on its second postponement is compared with
   every finished flight that had a second one, even if a third followed. Leaving those out would
@@ -54,20 +71,26 @@ The counts:
 - A flight is scheduled at most a week ahead, and its other times are within a week of that. A
   correction or a merge that would put a promise or a departure further off is refused. A traveler's
   deadline is held to that week when it's typed, and then stands whatever happens to the schedule.
-- Older flights may be entered, to build up a history.
+- Older flights may be entered, to build up a history. There's no limit, so a mistyped year is
+  accepted too.
 - A flight may leave before its latest promise, but not before its schedule. A departure may be up
   to two minutes ahead of the server's clock.
 - A traveler's name can't be added twice to a delay, though a merge keeps both delays' entries. They
   stay listed after it ends, until someone removes them.
+- The outlook follows the traveler who was picked, or else the one whose deadline is next. It leaves
+  a traveler once their deadline has passed.
+- A delay isn't deleted if it or its travelers have changed since the supervisor's screen showed it.
 - A step that's corrected to another step's time joins it, and that step's reason stands. A delay's
   only step can't be removed.
 - A departure airport and its time zone can't be corrected. A supervisor deletes the delay, and it's
   logged again.
 - Steps with a merged reason are shown and compared under the other one. That merge can be undone.
 - Two delays can be merged if they leave one airport within twelve hours, and didn't end differently.
-  Their time zones have to show the same times, and the duplicate's promises have to be after the
-  kept one's schedule. That can't be undone. The duplicate's number and link then lead to the delay that was kept. Its
-  number moves to that delay's day, so the merge is refused if the number has another delay there.
+  Their time zones have to show the same times, and the duplicate can't have a promise or a departure
+  before the kept one's schedule.
+- That merge can't be undone. The duplicate's number and link then lead to the delay that was kept.
+  The number moves to that delay's day, so the merge is refused if it has another delay there. One
+  that an earlier release left on another day leads nowhere until the flight is next corrected.
 - When a merged delay's date is corrected, all its numbers move to the new day. Correcting its
   number to one that it doesn't have frees the old one. A correction is refused if any of its numbers
   would then have two delays.

@@ -16,14 +16,17 @@ To check it, run `stet prove` and `stet test --scripts`. That and `--watch` need
 
 ## What's proved
 The proofs take the store's word for its tables and indexes, and cover the calls that end without a
-panic. Turning a typed time or flight number into the one that's saved is only tested.
+panic. Suggesting a time's date, and turning a typed time or flight number into the one that's saved,
+are only tested.
 
 **Logging**
 - An announcement that's accepted has exactly one step on its flight's delay. If its time is new,
   the step has the reason that was heard. Every other step keeps its time, its reason and those who
-  heard it, and no other delay changes.
+  heard it, and no other delay changes. By either form, a new step goes after all the others, unless
+  the agent says that the desk missed it.
 - A flight that has a delay, under any of its numbers, never gets a second. So a second agent who
   logs the same announcement adds no step. That two saves at once take turns is only tested.
+  A delay is only ever found by a flight on its own day.
 - On a live delay's screen, its latest promise or a later one within the week is always accepted, if
   its reason and the latest step's are neither retired nor merged. That other fair requests are
   accepted, and what the second agent is told, are only tested.
@@ -37,18 +40,20 @@ panic. Turning a typed time or flight number into the one that's saved is only t
   and a past flight is in time exactly if its slip, added to the latest promise, meets the
   traveler's deadline. That the board lists every traveler, and in what order, is only tested.
 - A canceled flight is always in the total and never in time, and less time never gives better odds.
-  A traveler on a canceled flight has missed their deadline. The page calls these proved functions,
-  but what it passes to them and how it words their answers are only tested, as is the Patterns
-  screen.
+  A traveler on a canceled flight has missed their deadline. Neither the list of travelers nor the
+  outlook follows a deadline that has gone by. The page calls these proved functions, but what it
+  passes to them and how it words their answers are only tested, as are the Patterns screen and which
+  traveler the board shows.
 
 **Merging two delays**
 - The result has each promised time of both, with its reason and those who heard it, and no other.
   Where both have a time, the kept delay's reason stands. It has an outcome just if one of them did,
-  and every flight number and link of both.
-- Every traveler moves to it, and the duplicate's history is copied there. Which pairs may be merged
-  is only tested.
-- When its flight is corrected, each duplicate's number and link still lead to it, and no number is
-  left on a day that was wrong.
+  every link of both, and their flight numbers on the kept delay's day.
+- Every traveler moves to it, and the duplicate's history is copied there.
+- Flights from two airports, or over twelve hours apart, are never merged. The other refusals, and
+  that a fair pair is accepted, are only tested.
+- When its flight is corrected, its other numbers and its links still lead to it. A number that's
+  corrected to a new one is given up.
 
 **For every mutation, including any that's added later**
 - An agent can't change the reasons, remove a delay, or save an outcome under another name or time.
@@ -74,6 +79,8 @@ with no delay. The compiler checks that one function alone opens a traveler's ro
 - src/access.tests has every route refuse visitors, people who have left, and roles that it isn't
   for. It also checks that no reply to an agent or a visitor gives away an agent's email address, and
   src/travelers.tests that a visitor can't tell who is traveling.
+- site/src/time_field.tests checks the suggested dates on generated delays, and src/screens.tests
+  checks each screen's links and tooltips.
 - Examples cover the rest: stale screens, time zones and clock changes, and the figures and drawings
   on each screen.
 
