@@ -102,4 +102,5 @@ The counts:
     if that's still to come.
   - A departure or a promise is put from six hours before the latest promise to eighteen after it.
     But a promise with a logged step's time is taken for that step, unless the step is both twelve
-    hours past and eighteen before the latest.
+    hours past and eighteen before the latest. The form that opens a flight also reaches back to
+    its schedule, or twelve hours if that's less.

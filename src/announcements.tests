@@ -232,14 +232,15 @@ test "the form asks before it takes an earlier time" with scenarios, test_tabs {
 
 test "so does the form for a new delay, if a colleague has that flight" with scenarios, test_tabs {
   at_desk(desk => {
-    _ = desk.delay("UA 482", ["23:30"])
+    (latest, shown) = each(("23:30", "23:30"), ("09:00", "09:00⁺¹"))
+    _ = desk.delay("UA 482", [latest])
     tab = desk.bo.open_tab("/")
     type_new_delay(tab, "ua482", "2200", "2245")
     tab.click("Log the delay")
-    expect tab.has_text(css("dialog"), "The latest promise is already 23:30.")
+    expect tab.has_text(css("dialog"), "The latest promise is already {shown}.")
     tab.click("It's an earlier announcement that we missed")
     tab.click("Log the delay")
-    expect tab.texts(css(".staircase .clock")) == ["22:00", "22:45", "23:30"]
+    expect tab.texts(css(".staircase .clock")) == ["22:00", "22:45", shown]
   })
 }
 

@@ -49,7 +49,7 @@ pub view NewDelayDialog(on_board: List<ShownDelay>, reasons: List<ListedReason>,
   // The delay that a colleague has already opened for this flight.
   live joined = @namesakes.first_where(it => it.flight.date == @scheduled.date(@schedule_guess))
   live promise_guess = if @joined is some(delay) {
-    DateGuess.for_promise(delay, clock.now)
+    DateGuess.for_joining(delay, clock.now)
   } else {
     DateGuess { zone: @zone, from: (@scheduled.minute(@schedule_guess) else clock.now) - 2 * hour }
   }

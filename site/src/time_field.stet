@@ -30,6 +30,14 @@ pub fn DateGuess.for_promise(delay: ShownDelay, now: Int) -> DateGuess {
   DateGuess { ..DateGuess.for_departure(delay), known }
 }
 
+// An agent who opens a flight that's already logged may be hours behind their colleague, so a time
+// from earlier in the night stays there.
+pub fn DateGuess.for_joining(delay: ShownDelay, now: Int) -> DateGuess {
+  usual = DateGuess.for_promise(delay, now)
+  from = max(delay.flight.scheduled - 2 * hour, min(usual.from, now - 12 * hour))
+  DateGuess { ..usual, from }
+}
+
 // A deadline doesn't follow the promises. If it did, one that they have overtaken would be put on
 // the next day, and the traveler would seem to have hours to spare.
 pub fn DateGuess.for_deadline(delay: ShownDelay, now: Int) -> DateGuess {
