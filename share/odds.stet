@@ -84,6 +84,9 @@ pub fn standing(
     promised + spare == deadline and odds == tally(endings, spare)
   }
 
+  // Nor are they shown more minutes than the clock leaves them.
+  claim if result is :waiting(spare, _) { now + spare <= deadline }
+
   spare = spare_minutes(promised, deadline)
   match outcome {
     some(ended) if verdict(ending_of(ended, promised), spare) is :in_time => :left_in_time

@@ -6,6 +6,8 @@ import ./desk { Desk, at, at_desk }
 import ./outcomes
 import ./outlook { add_history }
 import ./travelers
+import ../share/airport_time { ClockText, span_text }
+import ../share/airports { FlightNumber }
 import ./delays
 
 // Returns the id of a delay that's promised for 02:00. From that postponement, the past flights
@@ -93,5 +95,76 @@ test "a canceled flight stays in, and without it the outlook says that the rest 
     expect not tab.has_text(css(".outlook"), "No finished flight")
     expect tab.texts(css(".prospects")) == ["4 h 49 to spare"]
     expect desk.ann.open_tab("/").is_visible("The 3 flights like it had all left by this point")
+  })
+}
+
+// ## Any flights, at any moment
+// These are in tens of minutes, so that they often tie.
+
+type Slip = Int where -2 <= it <= 9
+type Slips = List<Slip?> where 1 <= it.size <= 5
+type TimeLeft = Int where 0 <= it <= 9
+
+fn tens_from(clock_hour: Int, tens: Int) -> ClockText {
+  minutes = clock_hour * 60 + tens * 10
+  "{(minutes / 60).zero_pad(2)}:{(minutes % 60).zero_pad(2)}"
+}
+
+// A slip of none is a cancellation. It's 03:00, and `overdue` is negative if the promise is later.
+test "every screen gives the minutes that are left, and counts the flights that were still there" (
+  slips: Slips,
+  overdue: Slip,
+  time_left: TimeLeft,
+) with scenarios, test_tabs {
+  set_time_limit(5m)
+  at_desk(desk => {
+    for i, slip in slips {
+      number: FlightNumber = "AA {i + 1}"
+      _ = if slip is some(tens) {
+        desk.departed(number, ["01:00"], tens_from(1, tens))
+      } else {
+        desk.canceled(number, ["01:00"])
+      }
+    }
+
+    id = desk.delay("UA 482", [tens_from(3, -overdue)])
+    desk.ann.send(Server.travelers.add(id, "Kim", "", at(tens_from(3, time_left))))
+    (board, tab) = (desk.ann.open_tab("/"), desk.bo.open_tab("/delays/{id}"))
+
+    // When each flight would leave, counting from now, if it had been given this promise.
+    departures = slips.filter_map(slip => slip.map(tens => tens - overdue))
+    to_come = departures.filter(leaves => overdue <= 0 or leaves >= 0)
+    total = to_come.size + slips.count(slip => slip is none)
+    in_time = to_come.count(leaves => leaves <= time_left)
+    spare = 10 * min(time_left, time_left + overdue)
+
+    worded = "{span_text(spare)} {if spare < 0 { "short" } else { "to spare" }}"
+    expect board.texts(css(".odds p"))[0] == "Kim: {worded}"
+    expect tab.count(css(".brick")) == total and tab.count(css(".brick.in_time")) == in_time
+    if total == 0 {
+      expect tab.texts(css(".prospects")) == [worded] and headline(tab) == []
+    } else {
+      count = "{in_time} of {total}"
+      expect board.texts(css(".odds p"))[1] == "{count} like it left in time"
+      expect tab.texts(css(".prospects")) == ["{worded} · {count} in time"]
+      expect headline(tab) == [count] and tab.value("Spare minutes") == "{spare}"
+    }
+
+    typical = to_come.sorted().get(total.ceil_div(2) - 1)
+    expect tab.texts(css(".typical .clock")).first()
+      == typical.map(tens => "{tens_from(3, tens)}⁺¹")
+  })
+}
+
+test "a minute is gone from the screen as soon as it's over, whenever the page was opened"
+    with scenarios, test_tabs {
+  at_desk(desk => {
+    id = due_at_two(desk)
+    desk.ann.send(Server.travelers.add(id, "Kim", "", at("03:15")))
+    opened_after = each(3s, 8s, 55s)
+    wait(opened_after)
+    board = desk.ann.open_tab("/")
+    wait(1m - opened_after)
+    expect board.is_visible("Kim: 14 min to spare")
   })
 }
