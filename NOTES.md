@@ -24,9 +24,6 @@ The first five can give a wrong count, and need the owner's answer.
   hide the very delays that kept growing. The screen gives the narrower count too.
 - **Which reason counts when the airline changes its story?** The one given at that postponement. A
   second postponement for crew is compared with other second postponements for crew.
-- **What are spare minutes counted from?** The latest promised departure. A past flight is measured
-  from what it was promised at the same postponement, and one that left on the last spare minute
-  was in time.
 - **Which duplicates does a supervisor merge?** Both kinds: two reasons that mean the same, and two
   delays that are one flight, as with a codeshare.
 - **What if the airline brings a time forward?** That isn't a postponement, so it adds no step. The
@@ -59,9 +56,17 @@ The counts:
 - Only finished delays serve as comparisons.
 - Each of them counts once.
 - A canceled flight always counts as missing the traveler's deadline.
+- No traveler is shown more spare minutes than the clock leaves them.
 
 ## Other rules that a user would notice
 - Every time is typed and shown by the departure airport's clock.
+- Spare minutes run from the latest promise, or from now once its minute is over, and so do those
+  that an agent types. With no traveler waiting, there are sixty. Now is by the agent's own device.
+- A past flight's slip is measured from what it was promised at the same postponement. It's in time
+  if that slip, added to the latest promise, is on or before the deadline.
+- Once the promise has passed, the board, the travelers and the outlook leave out each flight whose
+  slip is less than the minutes overdue, but never a canceled one. The outlook says how many, and its
+  chart and figures still measure from the promise. Patterns leaves none out.
 - A flight is its number, its departure airport and the day that it was scheduled for. Opening one
   that's already logged adds to its delay, whose schedule and destination stand.
 - An announcement is known by the time that it promises. If a second agent gives another reason, the

@@ -36,14 +36,18 @@ are only tested.
 - A live delay is compared with every finished delay in the log that had the same postponement for
   the same reason, each once and with its real ending, and with no other. Two reasons are the same
   if their chains of merges end at one reason.
-- The board has every live delay, and no finished one. Each count on it is over those comparisons,
-  and a past flight is in time exactly if its slip, added to the latest promise, meets the
-  traveler's deadline. That the board lists every traveler, and in what order, is only tested.
+- The board has every live delay, and no finished one, each with its latest promise and how those
+  comparisons ended. That the board lists every traveler, and in what order, is only tested.
+- Once the promise has passed, a count leaves out just the flights that would have gone already. One
+  of the rest is in time exactly if its slip, added to the promise, meets the traveler's deadline.
+  Spare minutes run from the promise or from now, whichever is later, so they're never more than the
+  clock leaves.
 - A canceled flight is always in the total and never in time, and less time never gives better odds.
   A traveler on a canceled flight has missed their deadline. Neither the list of travelers nor the
-  outlook follows a deadline that has gone by. The page calls these proved functions, but what it
-  passes to them and how it words their answers are only tested, as are the Patterns screen and which
-  traveler the board shows.
+  outlook follows a deadline that has gone by.
+- The page calls these proved functions, but what it passes to them, including the time, and how it
+  words their answers are only tested. So are the chart, the typical time, the Patterns screen and
+  which traveler the board shows.
 
 **Merging two delays**
 - The result has each promised time of both, with its reason and those who heard it, and no other.
@@ -75,10 +79,11 @@ with no delay. The compiler checks that one function alone opens a traveler's ro
 - src/plain_log.tests takes generated actions on the server and on a plain list, and compares what
   they accept and show. Correcting and removing steps rest on that and on examples.
 - Agents who save at once are tried in many orders, and one announcement under crashes and lost
-  replies too. test/large_log.sh checks the counts on the built server with 3,000 flights.
+  replies too. test/large_log.sh checks the comparisons on the built server with 3,000 flights.
 - src/access.tests has every route refuse visitors, people who have left, and roles that it isn't
   for. It also checks that no reply to an agent or a visitor gives away an agent's email address, and
   src/travelers.tests that a visitor can't tell who is traveling.
+- src/overdue.tests reads each screen's spare minutes and counts for generated flights and promises.
 - site/src/time_field.tests checks the suggested dates on generated delays, and src/screens.tests
   checks each screen's links and tooltips.
 - Examples cover the rest: stale screens, time zones and clock changes, and the figures and drawings

@@ -1,7 +1,6 @@
 // What the board and a delay's own screen show.
 import server/backend { User }
-import ../share/airport_time { hour, minute_of }
-import ../share/odds { Tally, spare_minutes, tally }
+import ../share/odds { Ending }
 import ./access { ListedTraveler }
 import ./model/comparison { Comparison }
 import ./model/delay { Delay }
@@ -10,29 +9,15 @@ import ./outlook { is_outlook }
 import ./shown { ShownDelay }
 import ./state { State }
 
-pub data TravelerOdds { listed: ListedTraveler, odds: Tally }
+// The page counts the `endings` itself, since the odds change with the clock.
+pub data BoardRow { delay: ShownDelay, endings: List<Ending>, travelers: List<ListedTraveler> }
 
-pub data BoardRow { delay: ShownDelay, within_an_hour: Tally, travelers: List<TravelerOdds> }
-
-// Each count is over all the flights that are like this one. Those in time would have left by the
-// deadline, if they'd been given this delay's latest promise.
-spec fn has_true_odds(db: State, delay: Delay, row: BoardRow) -> Bool {
-  promised = delay.steps[delay.steps.size - 1].promised
-  any all: List<Comparison> {
-    is_outlook(db, delay, all)
-      and counts_by(row.within_an_hour, all, promised, promised + 60)
-      and every traveler in row.travelers {
-        counts_by(traveler.odds, all, promised, traveler.listed.deadline)
-      }
-  }
-}
-
-spec fn counts_by(odds: Tally, all: [Comparison], promised: Int, deadline: Int) -> Bool {
-  odds.total == all.size
-    and odds.in_time
-      == all.count(past => past.ending is :left(slip) and promised + slip <= deadline)
-    and odds.canceled == all.count(past => past.ending is :canceled)
-    and odds.in_time + odds.too_late + odds.canceled == odds.total
+// A row has the ending of each flight that's like this one, and the promise to count them from.
+spec fn has_true_endings(db: State, delay: Delay, row: BoardRow) -> Bool {
+  row.delay.steps.last()?.promised == delay.steps[delay.steps.size - 1].promised
+    and any all: List<Comparison> {
+      is_outlook(db, delay, all) and row.endings == all.map(past => past.ending)
+    }
 }
 
 // The live delays, with the promise that runs out first at the top.
@@ -41,7 +26,7 @@ export query board(user: User, db: State) -> List<BoardRow> {
     every row in result {
       db.delays.row(row.delay.id) is some(saved)
         and saved.finish is none
-        and has_true_odds(db, saved, row)
+        and has_true_endings(db, saved, row)
     }
   }
 
@@ -71,15 +56,12 @@ fn live_delays(db: State) -> List<(Text, Delay)> {
 }
 
 fn board_row(db: State, user: User, id: Str, delay: Delay) -> BoardRow {
-  claim if succeeds { result.delay.id == id and has_true_odds(db, delay, result) }
+  claim if succeeds {
+    result.delay.id == id and has_true_endings(db, delay, result)
+  }
 
   endings = outlook.for_delay(db, delay).map(it => it.ending)
-  travelers = access.travelers(db, user, id).map(listed => TravelerOdds {
-    listed,
-    odds: tally(endings, spare_minutes(delay.latest().promised, listed.deadline)),
-  })
-
-  BoardRow { delay: shown.delay(db, id, delay), within_an_hour: tally(endings, hour), travelers }
+  BoardRow { delay: shown.delay(db, id, delay), endings, travelers: access.travelers(db, user, id) }
 }
 
 export query one(_: User, db: State, id: Text) -> ShownDelay {

@@ -78,6 +78,16 @@ test "with no traveler waiting, the board counts the next hour" with scenarios, 
   })
 }
 
+test "up to the promised minute, the board counts the hour after the promise"
+    with scenarios, test_tabs {
+  at_desk(desk => {
+    _ = due_at_two(desk)
+    move_clock(each(-90m, -60m))
+    expect desk.ann.open_tab("/").texts(css(".odds p"))
+      == ["2 of 4 like it left within 1 h of the promise"]
+  })
+}
+
 test "a canceled flight stays in, and without it the outlook says that the rest had left"
     with scenarios, test_tabs {
   at_desk(desk => {

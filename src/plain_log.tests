@@ -7,7 +7,7 @@ import calls { CallError, Edit, Seen }
 import server/scenarios { kill, start }
 import ../share/airport_time { ClockText, WallTime }
 import ../share/airports { FlightNumber }
-import ../share/odds { Ending, Tally }
+import ../share/odds { Ending, Tally, odds_by }
 import ./announcements { Announcement }
 import ./corrections { correct, deletion }
 import ./delays
@@ -120,8 +120,13 @@ fn PlainLog.compared_with(self, delay: PlainDelay) -> List<(Text, Ending)> {
   found.sorted_by(it => it.0[..])
 }
 
-fn PlainLog.odds(self, delay: PlainDelay, deadline: Int) -> Tally {
-  all = @compared_with(delay)
+fn PlainLog.odds(self, delay: PlainDelay, deadline: Int, now: Int) -> Tally {
+  overdue = now - delay.latest().minute
+  var all = @compared_with(delay)
+  if overdue > 0 {
+    all.retain(it => not (it.1 is :left(slip) and slip < overdue))
+  }
+
   in_time = all.count(it => it.1 is :left(slip) and delay.latest().minute + slip <= deadline)
   canceled = all.count(it => it.1 is :canceled)
   Tally { total: all.size, in_time, too_late: all.size - in_time - canceled, canceled }
@@ -313,8 +318,15 @@ fn PlainLog.expect_the_board(self, desk: Desk) {
   expect board.size == live.size
   for delay in live {
     row = board.first_where(it => it.delay.id == delay.id) else panic("it isn't on the board")
-    expect row.within_an_hour == @odds(delay, delay.latest().minute + 60)
-    expect row.travelers.map(it => it.odds) == delay.deadlines.sorted().map(it => @odds(delay, it))
+    promised = row.delay.steps[row.delay.steps.size - 1].promised
+
+    // The page makes these counts from the row, at whatever time it is.
+    for now in Slot.all.map(slot => minute(slot, delay.nights_ago)) {
+      expect odds_by(row.endings, promised, none, last_night + now)
+        == @odds(delay, max(delay.latest().minute, now) + 60, now)
+      expect row.travelers.map(it => odds_by(row.endings, promised, it.deadline, last_night + now))
+        == delay.deadlines.sorted().map(it => @odds(delay, it, now))
+    }
   }
 }
 

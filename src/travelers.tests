@@ -46,7 +46,7 @@ test "a deadline that has passed gets no odds, and the outcome says who made it"
     tab = desk.bo.open_tab("/delays/{id}")
     expect tab.texts(css(".prospects")) == ["The deadline has passed", "The deadline has passed"]
     expect desk.ann.open_tab("/").texts(css(".odds p"))
-      == ["2 travelers past their deadline", "2 of 4 like it left within 1 h of the promise"]
+      == ["2 travelers past their deadline", "0 of 2 like it left within the next hour"]
 
     is_canceled = each(false, true)
     _ = if is_canceled {
@@ -69,10 +69,10 @@ test "the outlook leaves a traveler once their deadline has passed" with scenari
     desk.ann.send(Server.travelers.add(id, "Okafor", "", at("05:15")))
     tab = desk.bo.open_tab("/delays/{id}")
     tab.click("Lind")
-    expect tab.value("Spare minutes") == "46"
+    expect tab.value("Spare minutes") == "1"
     wait(3m)
     expect tab.texts(css(".prospects"))[0] == "The deadline has passed"
-    expect tab.value("Spare minutes") == "180" and tab.is_disabled("Lind")
+    expect tab.value("Spare minutes") == "132" and tab.is_disabled("Lind")
   })
 }
 

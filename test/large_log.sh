@@ -1,6 +1,6 @@
 #!/bin/sh
 # Logs several years of delays on the built server, with eight agents saving at once, and checks the
-# counts that it then gives. It prints how long each screen's query takes.
+# comparisons that it then gives. It prints how long each screen's query takes.
 exec python3 - <<'PYTHON'
 import datetime, json, os, socket, subprocess, tempfile, time, urllib.request, uuid
 from concurrent.futures import ThreadPoolExecutor
@@ -70,8 +70,10 @@ with tempfile.TemporaryDirectory() as folder:
             log(flight)
 
         third = FLIGHTS // 3
-        expected = {"total": FLIGHTS, "in_time": third, "too_late": third, "canceled": third}
-        assert [row["within_an_hour"] for row in timed("delays/board")] == [expected] * 20
+        endings = [{"left": 60}, {"left": 61}, "canceled"]
+        counts = [[len(row["endings"]), *map(row["endings"].count, endings)]
+                  for row in timed("delays/board")]
+        assert counts == [[FLIGHTS, third, third, third]] * 20
         assert [len(stage) for stage in timed("patterns/list")[0]["stages"]] == [FLIGHTS, 0, 0, 0, 0]
         assert timed("archive/list", query={"search": "ord"})["total"] == FLIGHTS
 

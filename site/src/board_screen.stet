@@ -1,7 +1,7 @@
 // The first screen, which has the delays that are still going on.
 import icons { Icon }
 import ../../share/airport_time { span_text }
-import ../../share/odds { spare_minutes }
+import ../../share/odds { odds_by, spare_minutes }
 import ../../src/delays { BoardRow }
 import ../../src/reasons
 import ../../src/shown { ShownDelay }
@@ -10,7 +10,7 @@ import ./clock { Countdown }
 import ./layout { Desk }
 import ./parts { ReasonBadge, TallyBar }
 import ./staircase { SmallStaircase }
-import ./words { ordinal, spare_text }
+import ./words { all_left_text, ordinal, spare_text }
 
 view BoardScreen() at "/" in Desk {
   live board = await Server.delays.board()
@@ -75,29 +75,39 @@ view DelayCard(delay: ShownDelay, children: view()) {
 
 // The odds are for the traveler whose deadline comes next, or else for an hour.
 view Odds(row: BoardRow) {
-  live waiting = row.travelers.filter(it => it.listed.deadline >= clock.now)
+  live waiting = row.travelers.filter(it => it.deadline >= clock.now)
   live stranded = row.travelers.size - @waiting.size
-  live counts = @waiting.first()?.odds else row.within_an_hour
+
+  latest = row.delay.steps.last() else return
+  counts = odds_by(row.endings, latest.promised, @waiting.first()?.deadline, clock.now)
 
   <div class="odds">
     if @stranded > 0 {
       <p class="danger">"{@stranded.with_noun("traveler", "travelers")} past their deadline"</p>
     }
-    if @waiting.first() is some(next) and row.delay.steps.last() is some(latest) {
-      spare = spare_minutes(latest.promised, next.listed.deadline)
+    if @waiting.first() is some(next) {
+      spare = spare_minutes(latest.promised, next.deadline, clock.now)
       <p class.danger={spare < 0}>
-        <strong>{next.listed.name}</strong>
+        <strong>{next.name}</strong>
         if @waiting.size > 1 { " and {(@waiting.size - 1).with_noun("other", "others")}" }
         ": {spare_text(spare)}"
       </p>
     }
-    <TallyBar counts={@counts}/>
+    <TallyBar counts={counts}/>
     <p class="muted">
-      if @counts.total == 0 {
+      if row.endings.is_empty() {
         "No past flight like it yet"
+      } else if counts.total == 0 {
+        {all_left_text(row.endings.size)}
       } else {
-        "{@counts.in_time} of {@counts.total} like it left "
-        if @waiting.is_empty() { "within 1 h of the promise" } else { "in time" }
+        "{counts.in_time} of {counts.total} like it left "
+        if not @waiting.is_empty() {
+          "in time"
+        } else if latest.promised < clock.now {
+          "within the next hour"
+        } else {
+          "within 1 h of the promise"
+        }
       }
     </p>
   </div>

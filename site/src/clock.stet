@@ -3,9 +3,11 @@ import ../../share/airport_time { minute_of, span_text }
 
 pub var now = minute_of(Clock.now())
 
+// This wakes as each minute turns, so that nobody is shown one that has gone. It also wakes in
+// between, in case the device has slept or its clock has been set.
 task tick {
   loop {
-    await sleep(10s)
+    await sleep(Duration.from_ms(10_000 - Clock.now().ms().floor_mod(10_000)))
     @now = minute_of(Clock.now())
   }
 }

@@ -1,6 +1,6 @@
 // One flight's delay.
 import ../../share/airport_time { Minute, hour }
-import ../../share/odds { spare_minutes, spare_needed }
+import ../../share/odds { had_left, minutes_overdue, spare_minutes, spare_needed }
 import ../../src/access { ListedTraveler }
 import ../../src/account
 import ../../src/delays
@@ -18,6 +18,7 @@ import ./layout { Desk }
 import ./outcome_forms { OutcomeBanner, OutcomeButtons }
 import ./outlook_panel { OutlookPanel }
 import ./staircase { Staircase }
+import ./time_field { latest_promise }
 import ./travelers_panel { TravelersPanel }
 
 view DelayScreen(id: Text) at "/delays/{id}" in Desk {
@@ -28,6 +29,9 @@ view DelayScreen(id: Text) at "/delays/{id}" in Desk {
   live listed = await Server.travelers.list(id)
   live events = await Server.history.list(id)
   live is_supervisor = await Server.account.is_supervisor()
+  live overdue = minutes_overdue(latest_promise(@delay), clock.now)
+  live remaining = @comparisons.filter(it => not had_left(it.ending, @overdue))
+  live typical_slip = spare_needed(@remaining.map(it => it.ending), 50)
 
   // The outlook is for the minutes that were typed, or else for a traveler, whose minutes shrink as
   // new times come in. That's the one whose deadline comes next, until the agent picks another.
@@ -39,7 +43,7 @@ view DelayScreen(id: Text) at "/delays/{id}" in Desk {
     none
   }
 
-  live spare = @typed_spare else spare_until(@delay, @traveler?.deadline) else hour
+  live spare = @typed_spare else spare_until(@delay, @traveler?.deadline, clock.now) else hour
 
   <title>{@delay.flight.number}</title>
   <header>
@@ -52,11 +56,13 @@ view DelayScreen(id: Text) at "/delays/{id}" in Desk {
   if @delay.outcome is some(outcome) { <OutcomeBanner delay={@delay} outcome={outcome}/> }
   <div class="workspace">
     <div class="main-column">
-      <Promises delay={@delay} choices={@choices} typical_slip={spare_needed(@endings, 50)}/>
+      <Promises delay={@delay} choices={@choices} typical_slip={@typical_slip}/>
       if @delay.outcome is none {
         <OutlookPanel
           delay={@delay}
-          comparisons={@comparisons}
+          comparisons={@remaining}
+          left_out={@comparisons.size - @remaining.size}
+          overdue={@overdue}
           spare={@spare}
           on.spare={@typed_spare = value}
         />
@@ -90,8 +96,8 @@ fn followed_traveler(listed: [ListedTraveler], picked_id: Str, now: Int) -> List
   waiting.first_where(it => it.id == picked_id) else waiting.first()
 }
 
-fn spare_until(delay: ShownDelay, deadline: Minute?) -> Int? {
-  spare_minutes((try delay.steps.last()).promised, try deadline)
+fn spare_until(delay: ShownDelay, deadline: Minute?, now: Int) -> Int? {
+  spare_minutes(latest_promise(delay), try deadline, now)
 }
 
 view Promises(delay: ShownDelay, choices: List<ListedReason>, typical_slip: Int?) {

@@ -6,15 +6,23 @@ import ../../share/airport_time { slip_text, span_text }
 import ../../share/odds { Ending, spare_needed, tally }
 import ../../src/model/comparison { Comparison }
 import ../../src/shown { ShownDelay }
-import ./clock
 import ./parts { SpareMinutes }
 import ./slip_chart { SlipChart, slip_of }
-import ./words { ordinal }
+import ./words { all_left_text, ordinal }
 
 // With fewer flights than this, the panel warns that they say little.
 const enough_flights = 5
 
-pub view OutlookPanel(delay: ShownDelay, comparisons: List<Comparison>, spare: Int, on.spare: Int) {
+// `comparisons` are the flights that were still there when they were this `overdue`, and `left_out`
+// counts those that had gone.
+pub view OutlookPanel(
+  delay: ShownDelay,
+  comparisons: List<Comparison>,
+  left_out: Int,
+  overdue: Int,
+  spare: Int,
+  on.spare: Int,
+) {
   latest = delay.steps.last() else return
   stage = "{ordinal(delay.steps.size)} postponement for {latest.reason.name}"
 
@@ -22,18 +30,29 @@ pub view OutlookPanel(delay: ShownDelay, comparisons: List<Comparison>, spare: I
     <h2>"Will it leave in time?"</h2>
     if comparisons.is_empty() {
       <p class="empty">
-        "No finished flight has had its {stage}, so there's nothing to compare yet."
+        if left_out == 0 {
+          "No finished flight has had its {stage}, so there's nothing to compare yet."
+        } else {
+          "{all_left_text(left_out)}, {span_text(overdue)} after the promise. That leaves none to compare, so ask the airline for a new time."
+        }
       </p>
     } else {
       <SpareMinutes minutes={spare} on.change={on.spare(value)}/>
-      <Headline endings={comparisons.map(it => it.ending)} stage={stage} spare={spare}/>
-      if latest.promised < clock.now {
+      <Headline
+        endings={comparisons.map(it => it.ending)}
+        stage={stage}
+        spare={spare}
+        overdue={overdue}
+      />
+      if overdue > 0 {
         <p class="alert warning">
-          "The promised time passed {span_text(clock.now - latest.promised)} ago, and the count still starts from it, so it may be too hopeful. Ask the airline for a new time."
+          "The promised time passed {span_text(overdue)} ago, so spare minutes run from now. "
+          "This leaves out {left_out.with_noun("flight", "flights")} that had left by this point. "
+          "The times below are from the promise. Ask the airline for a new one."
         </p>
       }
-      <SlipChart comparisons={comparisons} spare={spare}/>
-      <Tendencies comparisons={comparisons} spare={spare}/>
+      <SlipChart comparisons={comparisons} spare={spare} overdue={overdue}/>
+      <Tendencies comparisons={comparisons} spare={spare} overdue={overdue}/>
       <details>
         <summary>"List these flights"</summary>
         <ComparisonTable comparisons={comparisons}/>
@@ -42,8 +61,8 @@ pub view OutlookPanel(delay: ShownDelay, comparisons: List<Comparison>, spare: I
   </section>
 }
 
-view Headline(endings: List<Ending>, stage: Str, spare: Int) {
-  live counts = tally(endings, spare)
+view Headline(endings: List<Ending>, stage: Str, spare: Int, overdue: Int) {
+  live counts = tally(endings, spare, overdue)
   live limit = if spare < 0 {
     "at least {span_text(spare)} before"
   } else {
@@ -53,7 +72,10 @@ view Headline(endings: List<Ending>, stage: Str, spare: Int) {
   <div class="headline" role="status">
     <strong>"{@counts.in_time} of {@counts.total}"</strong>
     <div>
-      <p>"past flights on their {stage} left {@limit} the time promised then."</p>
+      <p>
+        "past flights on their {stage} left {@limit} "
+        if overdue > 0 { "this point." } else { "the time promised then." }
+      </p>
       <ul class="legend">
         <li class="in_time">"{@counts.in_time} in time"</li>
         <li class="too_late">"{@counts.too_late} too late"</li>
@@ -64,10 +86,13 @@ view Headline(endings: List<Ending>, stage: Str, spare: Int) {
   </div>
 }
 
-view Tendencies(comparisons: List<Comparison>, spare: Int) {
+view Tendencies(comparisons: List<Comparison>, spare: Int, overdue: Int) {
   live endings = comparisons.map(it => it.ending)
-  live stopped_here =
-    tally(comparisons.filter(it => it.later_postponements == 0).map(it => it.ending), spare)
+  live stopped_here = tally(
+    comparisons.filter(it => it.later_postponements == 0).map(it => it.ending),
+    spare,
+    overdue,
+  )
 
   <dl class="stats">
     <div><dt>"Half had left by"</dt><SpareNeeded minutes={spare_needed(@endings, 50)}/></div>

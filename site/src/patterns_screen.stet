@@ -37,7 +37,7 @@ view PatternsScreen(edit spare: Int = 60) at "/patterns" in Desk {
 }
 
 view StageCell(endings: List<Ending>, spare: Int) {
-  live counts = tally(endings, spare)
+  live counts = tally(endings, spare, 0)  // No flight is waiting here, so none is overdue.
   live typical = spare_needed(endings, 50)
 
   if endings.is_empty() {

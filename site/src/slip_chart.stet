@@ -32,11 +32,14 @@ pub fn slip_of(ending: Ending) -> Int? {
   if ending is :left(slip) { slip } else { none }
 }
 
-pub view SlipChart(comparisons: List<Comparison>, spare: Int) {
+pub view SlipChart(comparisons: List<Comparison>, spare: Int, overdue: Int) {
   live width = bin_width(comparisons)
   live bins = sort_into_bins(comparisons, @width)
   live canceled = comparisons.filter(it => it.ending is :canceled)
   live tallest = max(max(@bins.map(bin => bin.size).max() else 0, @canceled.size), 4)
+
+  // The scale starts at the promise. Any number may be typed, so it's cut to the scale first.
+  live deadline = min(spare, bin_count * @width) + overdue
 
   fn position(minutes: Int) -> F64 {
     percent(minutes.clamp(-@width, (bin_count - 1) * @width) + @width, bin_count * @width)
@@ -45,9 +48,11 @@ pub view SlipChart(comparisons: List<Comparison>, spare: Int) {
   <figure class="slip-chart" class.dense={@tallest > 20}>
     <div class="departures">
       <div class="bins">
-        for i, bin in @bins key i { <Bin flights={bin} tallest={@tallest} spare={spare}/> }
+        for i, bin in @bins key i {
+          <Bin flights={bin} tallest={@tallest} spare={spare} overdue={overdue}/>
+        }
       </div>
-      <div class="deadline" style.width="{position(spare)}%"><span>"Deadline"</span></div>
+      <div class="deadline" style.width="{position(@deadline)}%"><span>"Deadline"</span></div>
       for tick in 0..=4 {
         minutes = tick * bins_on_scale / 4 * @width
         <span class="tick" style.left="{position(minutes)}%">
@@ -56,7 +61,7 @@ pub view SlipChart(comparisons: List<Comparison>, spare: Int) {
       }
     </div>
     <div class="cancellations">
-      <Bin flights={@canceled} tallest={@tallest} spare={spare}/>
+      <Bin flights={@canceled} tallest={@tallest} spare={spare} overdue={overdue}/>
       <span class="tick" style.left="50%">"Canceled"</span>
     </div>
     <figcaption class="sr-only">"How long after this promise each past flight left"</figcaption>
@@ -64,7 +69,7 @@ pub view SlipChart(comparisons: List<Comparison>, spare: Int) {
 }
 
 // The keyboard skips the bricks, since the list under the chart has the same links.
-view Bin(flights: List<Comparison>, tallest: Int, spare: Int) {
+view Bin(flights: List<Comparison>, tallest: Int, spare: Int, overdue: Int) {
   <div class="bin">
     for past in flights {
       ending = if slip_of(past.ending) is some(slip) {
@@ -74,7 +79,7 @@ view Bin(flights: List<Comparison>, tallest: Int, spare: Int) {
       }
       label = "{past.number}, {locale.date(past.date)}: {ending}"
       <a
-        class="brick {verdict(past.ending, spare).name}"
+        class="brick {verdict(past.ending, spare, overdue).name}"
         href="/delays/{past.id}"
         style.height="{100.0 / F64(tallest)}%"
         aria-label={label}

@@ -1,7 +1,9 @@
 // A time and its date. An agent on the phone types only the time, and the date fills itself in
 // unless they change it.
 import time
-import ../../share/airport_time { AirportClock, ClockText, WallTime, ZoneName, hour, parse_clock }
+import ../../share/airport_time {
+  AirportClock, ClockText, Minute, WallTime, ZoneName, hour, parse_clock,
+}
 import ../../src/shown { ShownDelay }
 
 // How to choose the date. It's that of a `known` minute that has the typed time, and otherwise the
@@ -44,7 +46,7 @@ pub fn DateGuess.for_deadline(delay: ShownDelay, now: Int) -> DateGuess {
   DateGuess { zone: delay.flight.zone, from: max(now, delay.flight.scheduled) - 6 * hour }
 }
 
-fn latest_promise(delay: ShownDelay) -> Int {
+pub fn latest_promise(delay: ShownDelay) -> Minute {
   delay.steps.last()?.promised else panic("a delay has a step")
 }
 

@@ -16,3 +16,9 @@ expect [1, 2, 3, 4, 11, 13, 22].map(ordinal) == ["1st", "2nd", "3rd", "4th", "11
 pub fn spare_text(spare: Int) -> Text {
   if spare < 0 { "{span_text(spare)} short" } else { "{span_text(spare)} to spare" }
 }
+
+// For a promise that's so overdue that no past flight is left to compare.
+pub fn all_left_text(flights: Int) -> Text {
+  if flights == 1 { return "The 1 flight like it had left by this point" }
+  "The {flights} flights like it had all left by this point"
+}
