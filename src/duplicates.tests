@@ -14,6 +14,8 @@ pub fn pair(desk: Desk, kept_id: Str, duplicate_id: Str) -> Seen<Pair> {
   Seen.of(Pair { kept: desk.shown(kept_id), duplicate: desk.shown(duplicate_id) })
 }
 
+const codeshare_label = "A codeshare, so whatever is logged for it goes to this delay"
+
 test "a supervisor merges a codeshare, and its number and link lead to the one delay"
     with scenarios, test_tabs {
   at_desk(desk => {
@@ -229,5 +231,47 @@ test "a traveler who's added during a merge isn't lost" with scenarios {
 
     expect merging.status() == 200
     expect desk.ann.send(Server.travelers.list(kept)).map(it => it.name) == ["Lind"]
+  })
+}
+
+// ## Mistyped numbers
+
+test "a number isn't kept or freed until the supervisor says which it is" with scenarios {
+  at_desk(desk => {
+    (kept, slip) = (desk.delay("UA 482", ["23:00"]), desk.delay("UA 428", ["23:00"]))
+    expect desk.sue.send(Server.duplicates.merge(pair(desk, kept, slip))) fails e
+      and e.message == "Say whether UA 428 is a codeshare or was mistyped."
+    expect desk.shown(slip).id == slip
+  })
+}
+
+test "the real flight gets its own delay after a merge of its mistyped number, but not a codeshare"
+    with scenarios, test_tabs {
+  at_desk(desk => {
+    (kept, slip) = (desk.delay("UA 482", ["23:00"]), desk.delay("UA 428", ["23:00"]))
+    tab = desk.sue.open_tab("/duplicates")
+    tab.click("Merge into UA 482")
+    tab.type("The duplicate", "UA 428 to SFO, 22:00 on Sun 28 Feb")
+    tab.click("Merge them")
+    expect tab.is_visible("Say whether UA 428 is a codeshare or was mistyped.")
+    expect tab.value("The duplicate") == slip
+
+    is_mistyped = each(true, false)
+    tab.click(
+      if is_mistyped { "Mistyped, so free it for its real flight" } else { codeshare_label }
+    )
+    tab.click("Merge them")
+    to_denver = FlightEntry { ..entry("UA 428"), destination: "DEN", scheduled: at("23:30") }
+    logged = desk.bo.send(Server.announcements.open(to_denver, desk.heard("01:00")))
+    tab.visit("/delays/{slip}")
+    expect tab.texts(css("h1")) == ["UA 482 ORD → SFO"]
+    if is_mistyped {
+      expect logged.effect == :opened and desk.steps(kept) == ["23:00 Crew ann"]
+      expect tab.is_visible("sue merged UA 428 into UA 482, and freed UA 428 as mistyped")
+      expect not tab.has_text(css("hgroup"), "Also logged as")
+    } else {
+      expect desk.steps(kept) == ["23:00 Crew ann", "01:00⁺¹ Crew bo"]
+      expect tab.is_visible("sue merged UA 428 into UA 482")
+    }
   })
 }
