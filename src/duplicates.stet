@@ -3,6 +3,7 @@ import calls { Seen }
 import server/backend { Staff, Tx }
 import server/private_rows { Private }
 import server/store
+import ../share/flight { FlightKey }
 import ./access { Found }
 import ./history
 import ./model/delay { Delay, has_happened }
@@ -94,10 +95,25 @@ spec fn are_joined(before: State, after: State, kept_id: Text, duplicate_id: Tex
     }
 }
 
+// Whether the kept delay stands for no new flight, apart from the duplicate's own codeshares.
+spec fn keeps_its_numbers(before: State, after: State, kept_id: Text, duplicate_id: Text) -> Bool {
+  kept = before.delays.row(kept_id) else return false
+  duplicate = before.delays.row(duplicate_id) else return false
+  joined = after.delays.row(kept_id) else return false
+  every key: FlightKey {
+    if joined.is_flight(key) {
+      kept.has_number(key.0) or (duplicate.has_number(key.0) and key.0 != duplicate.flight.number)
+    }
+  }
+}
+
 export mutation merge(_: Staff, edit db: State, edit tx: Tx, seen: Seen<Pair>) {
   spec kept_id = seen.value.kept.id
   spec duplicate_id = seen.value.duplicate.id
   claim if succeeds { are_joined(old db, db, kept_id, duplicate_id) }
+
+  // A delay doesn't take another flight's announcements on a guess.
+  claim if succeeds { keeps_its_numbers(old db, db, kept_id, duplicate_id) }
   claim if succeeds {
     are_moved(old db.travelers, db.travelers, duplicate_id, kept_id)
   }
