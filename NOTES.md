@@ -1,11 +1,7 @@
 # Notes
 
 ## Open questions about the spec
-The first five can give a wrong count, and need the owner's answer.
-- **Should a merge keep a number that was only mistyped?** It does, as it can't tell one from a
-  codeshare. If UA 428 is merged into UA 482, and the real UA 428 is then delayed from that airport
-  on that day, its times go onto UA 482's staircase, or are refused once that has finished. Deleting
-  the mistyped delay avoids this. The alternative is to ask the supervisor at each merge.
+The first four can give a wrong count, and need the owner's answer.
 - **What if a time is brought forward past an earlier promise?** With 23:00 and 01:00 logged,
   correcting 01:00 to 22:45 makes it the first step, and spare minutes then count from 23:00. The
   agent has to remove 23:00 too. The alternative is a staircase that can go down.
@@ -47,7 +43,8 @@ The log:
 - A flight has one delay, however many agents open it, and a delay never stands for another day's
   flight.
 - Each step promises a later time than the step before it, and than the schedule.
-- Merging two delays loses no announcement, traveler, outcome or flight number, and makes none up.
+- Merging two delays loses no announcement, traveler, outcome or link, and makes none up. It only
+  gives up a flight number that the supervisor says was mistyped.
 - Nobody records a departure that hasn't happened yet, or that's before the schedule.
 - A step's reason stays in the list, and a traveler is always on a delay that's in the log.
 - What a delay's history says is never rewritten.
@@ -93,9 +90,12 @@ The counts:
 - Two delays can be merged if they leave one airport within twelve hours, and didn't end differently.
   Their time zones have to show the same times, and the duplicate can't have a promise or a departure
   before the kept one's schedule.
-- That merge can't be undone. The duplicate's number and link then lead to the delay that was kept.
-  The number moves to that delay's day, so the merge is refused if it has another delay there. One
-  that an earlier release left on another day leads nowhere until the flight is next corrected.
+- If the kept delay doesn't have the duplicate's number, the supervisor has to say whether that's a
+  codeshare or was mistyped. A mistyped one is freed, and the history says so.
+- That merge can't be undone. The duplicate's link and its numbers, apart from a mistyped one, then
+  lead to the delay that was kept. They move to that delay's day, so the merge is refused if one has
+  another delay there. One that an earlier release left on another day leads nowhere until the flight
+  is next corrected.
 - When a merged delay's date is corrected, all its numbers move to the new day. Correcting its
   number to one that it doesn't have frees the old one. A correction is refused if any of its numbers
   would then have two delays.

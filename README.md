@@ -52,7 +52,9 @@ are only tested.
 **Merging two delays**
 - The result has each promised time of both, with its reason and those who heard it, and no other.
   Where both have a time, the kept delay's reason stands. It has an outcome just if one of them did,
-  every link of both, and their flight numbers on the kept delay's day.
+  every link of both, and their flight numbers on the kept delay's day, less one that was mistyped.
+- If the duplicate's number is new to the kept delay, it's neither taken nor freed without the
+  supervisor's answer. What the history says about it is only tested.
 - Every traveler moves to it, and the duplicate's history is copied there.
 - Flights from two airports, or over twelve hours apart, are never merged. The other refusals, and
   that a fair pair is accepted, are only tested.

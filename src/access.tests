@@ -107,7 +107,7 @@ fn try_everything(desk: Desk, who: TestClient) -> List<Reply> {
     who.post_call(Server.delays.comparisons(id)),
     who.post_call(Server.history.list(id)),
     who.post_call(Server.duplicates.candidates(id)),
-    who.post_call(Server.duplicates.merge(pair(desk, id, other_id))),
+    who.post_call(Server.duplicates.merge(pair(desk, id, other_id), :codeshare)),
     who.post_call(Server.corrections.delete(deletion(desk, id))),
   ]
 }
@@ -142,7 +142,7 @@ fn set_up_users(name: Str) -> Customer {
   leaver.send(Server.travelers.add(ids[0], "Guest of {name}", "", at("04:00")))
   (kept, duplicate) =
     (leaver.send(Server.delays.one(ids[0])), leaver.send(Server.delays.one(ids[1])))
-  clerk.send(Server.duplicates.merge(Seen.of(Pair { kept, duplicate })))
+  clerk.send(Server.duplicates.merge(Seen.of(Pair { kept, duplicate }), :codeshare))
   admin.send(Server.people.set_disabled(leaver_id, true))
   Customer {
     people: [user],

@@ -7,7 +7,7 @@ import ../share/flight { FlightKey }
 import ./access { Found }
 import ./history
 import ./model/delay { Delay, has_happened }
-import ./model/merging { Obstacle, merged, obstacle, widest_gap }
+import ./model/merging { NumberKind, Obstacle, brings_new_number, merged, obstacle, widest_gap }
 import ./model/traveler { Traveler }
 import ./shown { ShownDelay }
 import ./state { Event, State }
@@ -35,7 +35,7 @@ export query likely(_: Staff, db: State) -> List<List<ShownDelay>> {
 
 // `preview` is what the merge would give, or else why it would be refused.
 pub type Preview = merged(ShownDelay) | refused(Text)
-pub data Candidate { duplicate: ShownDelay, preview: Preview }
+pub data Candidate { duplicate: ShownDelay, preview: Preview, has_new_number: Bool }
 
 // The delays from the same airport at about the same time, with the nearest first.
 export query candidates(_: Staff, db: State, kept_id: Text) -> List<Candidate> {
@@ -51,20 +51,26 @@ export query candidates(_: Staff, db: State, kept_id: Text) -> List<Candidate> {
   rows.map(((id, delay)) => Candidate {
     duplicate: shown.delay(db, id, delay),
     preview: preview(db, kept, id, delay),
+    has_new_number: brings_new_number(kept.delay, delay),
   })
 }
 
+// The supervisor hasn't yet said what the number is, so this only refuses what neither answer would
+// allow. Both give the same staircase.
 fn preview(db: State, kept: Found, id: Str, duplicate: Delay) -> Preview {
-  if refusal(db, kept, Found { id, delay: duplicate }) is some(why) { return :refused(why) }
-  :merged(shown.delay(db, kept.id, merged(kept.delay, id, duplicate)))
+  if refusal(db, kept, Found { id, delay: duplicate }, :mistyped) is some(why) {
+    return :refused(why)
+  }
+
+  :merged(shown.delay(db, kept.id, merged(kept.delay, id, duplicate, :mistyped)))
 }
 
 // Says why two delays can't be merged, if they can't.
-fn refusal(db: State, kept: Found, duplicate: Found) -> Text? {
+fn refusal(db: State, kept: Found, duplicate: Found, kind: NumberKind) -> Text? {
   claim if result is none { obstacle(kept.delay, duplicate.delay) is none }
 
   if obstacle(kept.delay, duplicate.delay) is some(found) { return explain(found) }
-  for key in merged(kept.delay, duplicate.id, duplicate.delay).flight_keys() {
+  for key in merged(kept.delay, duplicate.id, duplicate.delay, kind).flight_keys() {
     (id, _) = db.delays.find(it => it.flight, key) else continue
     if id != kept.id and id != duplicate.id {
       return "{key.0} has another delay on this one's day. Check the schedules, or merge that one first."
@@ -84,11 +90,17 @@ table explain(found: Obstacle) -> Str {
 pub data Pair { kept: ShownDelay, duplicate: ShownDelay }
 
 // The duplicate is gone, the other is what `merged` makes of the two, and the rest are untouched.
-spec fn are_joined(before: State, after: State, kept_id: Text, duplicate_id: Text) -> Bool {
+spec fn are_joined(
+  before: State,
+  after: State,
+  kept_id: Text,
+  duplicate_id: Text,
+  kind: NumberKind,
+) -> Bool {
   kept = before.delays.row(kept_id) else return false
   duplicate = before.delays.row(duplicate_id) else return false
   obstacle(kept, duplicate) is none
-    and after.delays.row(kept_id) == merged(kept, duplicate_id, duplicate)
+    and after.delays.row(kept_id) == merged(kept, duplicate_id, duplicate, kind)
     and after.delays.row(duplicate_id) is none
     and every id: Text {
       id == kept_id or id == duplicate_id or after.delays.row(id) == before.delays.row(id)
@@ -107,13 +119,32 @@ spec fn keeps_its_numbers(before: State, after: State, kept_id: Text, duplicate_
   }
 }
 
-export mutation merge(_: Staff, edit db: State, edit tx: Tx, seen: Seen<Pair>) {
+// `number_kind` is needed if the kept delay doesn't have the duplicate's number.
+export mutation merge(
+  _: Staff,
+  edit db: State,
+  edit tx: Tx,
+  seen: Seen<Pair>,
+  number_kind: NumberKind? = none,
+) {
   spec kept_id = seen.value.kept.id
   spec duplicate_id = seen.value.duplicate.id
-  claim if succeeds { are_joined(old db, db, kept_id, duplicate_id) }
+  claim if succeeds {
+    are_joined(old db, db, kept_id, duplicate_id, number_kind else :codeshare)
+  }
 
   // A delay doesn't take another flight's announcements on a guess.
-  claim if succeeds { keeps_its_numbers(old db, db, kept_id, duplicate_id) }
+  claim if succeeds and number_kind is not some(:codeshare) {
+    keeps_its_numbers(old db, db, kept_id, duplicate_id)
+  }
+
+  // Nor is a number freed on one.
+  claim if succeeds and number_kind is none {
+    (old db).delays.row(kept_id) is some(was)
+      and (old db).delays.row(duplicate_id) is some(other)
+      and was.has_number(other.flight.number)
+  }
+
   claim if succeeds {
     are_moved(old db.travelers, db.travelers, duplicate_id, kept_id)
   }
@@ -130,8 +161,14 @@ export mutation merge(_: Staff, edit db: State, edit tx: Tx, seen: Seen<Pair>) {
     duplicate: shown.delay(db, duplicate.id, duplicate.delay),
   })
 
-  if refusal(db, kept, duplicate) is some(why) { fail calls.invalid(why) }
-  joined = merged(kept.delay, duplicate.id, duplicate.delay)
+  (number, is_new) = (duplicate.delay.flight.number, brings_new_number(kept.delay, duplicate.delay))
+  if is_new and number_kind is none {
+    fail calls.invalid("Say whether {number} is a codeshare or was mistyped.", field: "number_kind")
+  }
+
+  kind = number_kind else :codeshare  // If the number isn't new, it stays either way.
+  if refusal(db, kept, duplicate, kind) is some(why) { fail calls.invalid(why) }
+  joined = merged(kept.delay, duplicate.id, duplicate.delay, kind)
 
   // This can only happen if the server's clock has been set back since the departure was recorded.
   if joined.finish is some(finish) and not has_happened(finish.outcome, tx.now) {
@@ -142,12 +179,9 @@ export mutation merge(_: Staff, edit db: State, edit tx: Tx, seen: Seen<Pair>) {
   db.delays.put(kept.id, joined)
   move_travelers(edit db.travelers, duplicate.id, kept.id)
   copy_history(edit db.history, duplicate.id, kept.id)
-  history.record(
-    edit db,
-    edit tx,
-    kept.id,
-    "merged {duplicate.delay.flight.number} into {kept.delay.flight.number}",
-  )
+  var deed = "merged {number} into {kept.delay.flight.number}"
+  if is_new and kind is :mistyped { deed.add(", and freed {number} as mistyped") }
+  history.record(edit db, edit tx, kept.id, deed)
 }
 
 type Travelers = store.Table<(Text, Text), Private<Traveler>>

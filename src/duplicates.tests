@@ -28,6 +28,7 @@ test "a supervisor merges a codeshare, and its number and link lead to the one d
     tab.click("Merge into UA 482")
     tab.type("The duplicate", "LH 9052 to SFO, 22:00 on Sun 28 Feb")
     expect tab.texts(css("dialog .staircase .clock")) == ["22:00", "22:30", "23:00", "23:30"]
+    tab.click(codeshare_label)
     tab.click("Merge them")
     expect tab.is_visible("No two delays look like the same flight.")
 
@@ -43,7 +44,7 @@ test "a supervisor merges a codeshare, and its number and link lead to the one d
 pub fn merged_codeshare(desk: Desk, nights_ago: Int = 0) -> Text {
   id = desk.delay("UA 482", ["22:30"], nights_ago: nights_ago)
   duplicate_id = desk.delay("LH 9052", ["22:30"], nights_ago: nights_ago)
-  desk.sue.send(Server.duplicates.merge(pair(desk, id, duplicate_id)))
+  desk.sue.send(Server.duplicates.merge(pair(desk, id, duplicate_id), :codeshare))
   id
 }
 
@@ -103,7 +104,7 @@ test "a merge across midnight leaves the next night's flight its own delay" with
   at_desk(desk => {
     number: FlightNumber = each("UA 482", "LH 9052")
     seen = across_midnight(desk, "UA 482", number)
-    desk.sue.send(Server.duplicates.merge(seen))
+    desk.sue.send(Server.duplicates.merge(seen, :codeshare))
     expect due_at(desk, number, at("23:50"), 0) != seen.value.kept.id
     expect due_at(desk, number, at("23:50", 1), 1) == seen.value.kept.id
   })
@@ -115,8 +116,18 @@ test "a merge can't move a number to a day on which it's logged" with scenarios 
     _ = due_at(desk, "LH 9052", at("00:10", 2), 2)
     why =
       "LH 9052 has another delay on this one's day. Check the schedules, or merge that one first."
-    expect desk.sue.send(Server.duplicates.merge(seen)) fails e and e.message == why
-    offered = desk.sue.send(Server.duplicates.candidates(seen.value.kept.id))
+    expect desk.sue.send(Server.duplicates.merge(seen, :codeshare)) fails e and e.message == why
+
+    // If the number was mistyped, it doesn't move, so the merge is still on offer.
+    kept_id = seen.value.kept.id
+    expect desk.sue.send(Server.duplicates.candidates(kept_id))[0].preview is :merged(_)
+
+    // But the duplicate's own codeshare would have to move, whatever the answer.
+    other_id = due_at(desk, "IB 3", at("00:10", 1), 1)
+    desk.sue.send(
+      Server.duplicates.merge(pair(desk, other_id, seen.value.duplicate.id), :codeshare)
+    )
+    offered = desk.sue.send(Server.duplicates.candidates(kept_id))
     expect offered.map(it => it.preview) == [:refused(why)]
   })
 }
@@ -124,7 +135,7 @@ test "a merge can't move a number to a day on which it's logged" with scenarios 
 test "a number that was logged twice is freed when it's corrected" with scenarios {
   at_desk(desk => {
     seen = across_midnight(desk, "UA 428", "UA 428")
-    desk.sue.send(Server.duplicates.merge(seen))
+    desk.sue.send(Server.duplicates.merge(seen, :codeshare))
     id = copy seen.value.kept.id
     expect desk.shown(id).other_numbers == []
     correct(desk, id, "UA 482", at("23:50", 1))
@@ -142,7 +153,7 @@ test "a codeshare is merged, though its agents named different cities for the ti
   at_desk(desk => {
     kept = from_bozeman(desk, "UA 482", "America/Denver")
     duplicate = from_bozeman(desk, "LH 9052", "America/Boise")
-    desk.sue.send(Server.duplicates.merge(pair(desk, kept, duplicate)))
+    desk.sue.send(Server.duplicates.merge(pair(desk, kept, duplicate), :codeshare))
     expect desk.shown(duplicate).id == kept and desk.steps(kept) == ["22:30 Crew bo"]
   })
 }
@@ -157,8 +168,8 @@ test "a flight that was finished twice counts once when it's merged, and stays c
       desk.canceled("IB 3", ["22:30"]),
     ]
     expect compared(desk, id).size == 2
-    desk.sue.send(Server.duplicates.merge(pair(desk, ids[1], ids[2])))
-    desk.sue.send(Server.duplicates.merge(pair(desk, ids[0], ids[1])))
+    desk.sue.send(Server.duplicates.merge(pair(desk, ids[1], ids[2]), :codeshare))
+    desk.sue.send(Server.duplicates.merge(pair(desk, ids[0], ids[1]), :codeshare))
     expect compared(desk, id) == [("AA 1", :canceled)] and desk.shown(ids[2]).id == ids[0]
   })
 }
@@ -167,7 +178,8 @@ test "a merge is refused if it would lose something, or the screen is out of dat
   at_desk(desk => {
     (left, canceled) = (desk.departed("AA 1", ["22:30"], "22:40"), desk.canceled("BA 2", ["22:30"]))
     stale = pair(desk, left, desk.delay("IB 3", ["22:15"]))
-    expect desk.ann.send(Server.duplicates.merge(stale)) fails e and e.kind is :forbidden
+    expect desk.ann.send(Server.duplicates.merge(stale, :codeshare)) fails e
+      and e.kind is :forbidden
     _ = desk.delay("IB 3", ["22:20"])
     refusals = [
       (stale, "changed since"),
@@ -176,7 +188,8 @@ test "a merge is refused if it would lose something, or the screen is out of dat
       (pair(desk, left, desk.delay("AA 1", ["22:30"], nights_ago: 1)), "within twelve hours"),
     ]
     for (seen, words) in refusals {
-      expect desk.sue.send(Server.duplicates.merge(seen)) fails e and e.message.contains(words)
+      expect desk.sue.send(Server.duplicates.merge(seen, :codeshare)) fails e
+        and e.message.contains(words)
     }
   })
 }
@@ -195,9 +208,9 @@ test "a merge can't bring in a time that's over a week after the schedule" with 
       _ = desk.bo.send(Server.announcements.log(id, desk.heard("22:01")))
     }
 
-    expect desk.sue.send(Server.duplicates.merge(pair(desk, early, id))) fails e
+    expect desk.sue.send(Server.duplicates.merge(pair(desk, early, id), :codeshare)) fails e
       and e.message.contains("more than a week")
-    desk.sue.send(Server.duplicates.merge(pair(desk, id, early)))
+    desk.sue.send(Server.duplicates.merge(pair(desk, id, early), :codeshare))
     expect desk.shown(early).id == id
   })
 }
@@ -208,7 +221,7 @@ test "a time that's logged during a merge isn't lost" with scenarios {
     (kept, duplicate) = (desk.delay("UA 482", ["22:30"]), desk.delay("LH 9052", ["22:30"]))
     seen = pair(desk, kept, duplicate)
     (merging, _) = race(
-      () => desk.sue.post_call(Server.duplicates.merge(seen)),
+      () => desk.sue.post_call(Server.duplicates.merge(seen, :codeshare)),
       () => desk.bo.post_call(Server.announcements.log(duplicate, desk.heard("23:00"))),
     )
 
@@ -225,7 +238,7 @@ test "a traveler who's added during a merge isn't lost" with scenarios {
     (kept, duplicate) = (desk.delay("UA 482", ["22:30"]), desk.delay("LH 9052", ["22:30"]))
     seen = pair(desk, kept, duplicate)
     (merging, _) = race(
-      () => desk.sue.post_call(Server.duplicates.merge(seen)),
+      () => desk.sue.post_call(Server.duplicates.merge(seen, :codeshare)),
       () => desk.bo.post_call(Server.travelers.add(duplicate, "Lind", "", at("04:00"))),
     )
 
@@ -273,5 +286,75 @@ test "the real flight gets its own delay after a merge of its mistyped number, b
       expect desk.steps(kept) == ["23:00 Crew ann", "01:00⁺¹ Crew bo"]
       expect tab.is_visible("sue merged UA 428 into UA 482")
     }
+  })
+}
+
+test "a mistyped number's links and codeshares still lead to the kept delay" with scenarios {
+  at_desk(desk => {
+    numbers: List<FlightNumber> = ["UA 482", "UA 428", "LH 9052", "UA 248"]
+    ids = numbers.map(number => desk.delay(number, ["23:00"]))
+    desk.sue.send(Server.duplicates.merge(pair(desk, ids[1], ids[2]), :codeshare))
+    desk.sue.send(Server.duplicates.merge(pair(desk, ids[1], ids[3]), :mistyped))
+    desk.sue.send(Server.duplicates.merge(pair(desk, ids[0], ids[1]), :mistyped))
+    expect ids.all(id => desk.shown(id).id == ids[0])
+    expect numbers.map(number => desk.delay(number, ["23:00"]) == ids[0])
+      == [true, false, true, false]
+  })
+}
+
+test "a mistyped number isn't in the way of a merge on a day when its real flight is logged"
+    with scenarios {
+  at_desk(desk => {
+    seen = across_midnight(desk, "UA 482", "UA 428")
+    real_id = due_at(desk, "UA 428", at("00:10", 2), 2)
+    desk.sue.send(Server.duplicates.merge(seen, :mistyped))
+    expect due_at(desk, "UA 428", at("00:10", 2), 2) == real_id
+  })
+}
+
+test "a number that the kept delay has isn't asked about, and is never freed"
+    with scenarios, test_tabs {
+  at_desk(desk => {
+    kept_id = due_at(desk, "UA 482", at("23:50", 1), 1)
+    codeshare_id = due_at(desk, "LH 9052", at("23:50", 1), 1)
+    desk.sue.send(Server.duplicates.merge(pair(desk, kept_id, codeshare_id), :codeshare))
+    number: FlightNumber = each("UA 482", "LH 9052")
+    duplicate_id = due_at(desk, number, at("00:10", 1), 1)
+    if each(true, false) {
+      tab = desk.sue.open_tab("/delays/{kept_id}")
+      for control in ["More", "Merge a duplicate into this"] { tab.click(control) }
+      tab.type("The duplicate", "{number} to SFO, 00:10 on Sun 28 Feb")
+      expect not tab.is_visible(codeshare_label)
+      tab.click("Merge them")
+    } else {
+      desk.sue.send(Server.duplicates.merge(pair(desk, kept_id, duplicate_id), :mistyped))
+    }
+
+    expect due_at(desk, number, at("23:50", 1), 1) == kept_id
+    expect desk.sue.send(Server.history.list(kept_id))[1].deed == "merged {number} into UA 482"
+  })
+}
+
+test "the answer about one duplicate isn't carried over to another" with scenarios, test_tabs {
+  at_desk(desk => {
+    numbers: List<FlightNumber> = ["UA 482", "UA 428", "LH 9052"]
+    for number in numbers { _ = desk.delay(number, ["23:00"]) }
+    tab = desk.sue.open_tab("/duplicates")
+    tab.click("Merge into UA 482")
+    tab.type("The duplicate", "LH 9052 to SFO, 22:00 on Sun 28 Feb")
+    tab.click(codeshare_label)
+    tab.type("The duplicate", "UA 428 to SFO, 22:00 on Sun 28 Feb")
+    tab.click("Merge them")
+    expect tab.is_visible("Say whether UA 428 is a codeshare or was mistyped.")
+  })
+}
+
+test "a codeshare that was once mistyped is listed once" with scenarios {
+  at_desk(desk => {
+    numbers: List<FlightNumber> = ["UA 482", "LH 9052", "LH 9025"]
+    ids = numbers.map(number => desk.delay(number, ["23:00"]))
+    desk.sue.send(Server.duplicates.merge(pair(desk, ids[1], ids[2]), :mistyped))
+    desk.sue.send(Server.duplicates.merge(pair(desk, ids[0], ids[1]), :codeshare))
+    expect desk.shown(ids[0]).other_numbers == ["LH 9052"]
   })
 }

@@ -14,6 +14,7 @@ import ./delays
 import ./desk { Desk, at, at_desk, entry }
 import ./duplicates { pair }
 import ./history
+import ./model/merging { NumberKind }
 import ./outcomes
 import ./reasons
 import ./travelers
@@ -52,7 +53,7 @@ type Deed =
   | finish(departure: Slot?)
   | reopen
   | add_traveler(deadline: Slot)
-  | absorb(Pick)
+  | absorb(Pick, NumberKind?)
   | delete
 
 type Action =
@@ -236,7 +237,7 @@ fn PlainLog.change(edit self, desk: Desk, i: Size, deed: Deed) {
         @delays[i].deadlines.push(minute(slot, was.nights_ago))
       }
     }
-    :absorb(pick) => @merge(desk, i, pick % @delays.size)
+    :absorb(pick, kind) => @merge(desk, i, pick % @delays.size, kind)
     :delete => {
       desk.sue.send(Server.corrections.delete(deletion(desk, was.id)))
       _ = @delays.remove(i)
@@ -293,15 +294,18 @@ fn PlainLog.correct_flight(edit self, desk: Desk, i: Size, number: Number, night
   }
 }
 
-fn PlainLog.merge(edit self, desk: Desk, i: Size, other: Size) {
+fn PlainLog.merge(edit self, desk: Desk, i: Size, other: Size, kind: NumberKind?) {
   (kept, duplicate) = (copy @delays[i], copy @delays[other])
+
+  // Two delays on one night never share a number, so the supervisor always has to answer.
   is_fair = i != other
+    and kind is not none
     and kept.nights_ago == duplicate.nights_ago
     and (kept.end is :live or duplicate.end is :live or kept.end == duplicate.end)
-  call = Server.duplicates.merge(pair(desk, kept.id, duplicate.id))
+  call = Server.duplicates.merge(pair(desk, kept.id, duplicate.id), kind)
   if is_accepted(is_fair, () => desk.sue.send(call)) {
     for step in duplicate.steps { @delays[i].hear(step) }
-    @delays[i].numbers += duplicate.numbers
+    @delays[i].numbers += duplicate.numbers[if kind == :mistyped { 1 } else { 0 }..]
     @delays[i].deadlines += duplicate.deadlines
     if kept.end is :live { @delays[i].end = duplicate.end }
     _ = @delays.remove(other)
@@ -376,7 +380,7 @@ const first_actions: List<Action> = [
   :open(:iberia, 0, :first, :weather),
   :open(:delta, 0, :first, :crew),
   :change(5, :add_traveler(:second)),
-  :change(4, :absorb(5)),
+  :change(4, :absorb(5, :codeshare)),
 ]
 
 fn expect_agreement(actions: [Action]) {
@@ -417,5 +421,14 @@ test "it agrees on every correction of a delay's second step" with scenarios {
   expect_agreement([
     :change(3, :log(:fourth, :weather, was_missed: false)),
     :change(3, :correct_step(1, slot, each(Cause.crew, Cause.weather, Cause.maintenance))),
+  ])
+}
+
+test "it agrees on each answer about a duplicate that has a codeshare of its own" with scenarios {
+  set_time_limit(120s)
+  expect_agreement([
+    :change(3, :absorb(4, each(none, some(NumberKind.codeshare), some(NumberKind.mistyped)))),
+    :open(:iberia, 0, :fourth, :crew),
+    :open(:delta, 0, :fifth, :crew),
   ])
 }

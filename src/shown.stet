@@ -35,8 +35,14 @@ pub fn delay(db: State, id: Str, saved: Delay) -> ShownDelay {
     heard_by: step.heard_by.map(agent_id => account.name_of(db, agent_id)),
   })
 
-  numbers = saved.absorbed.map(duplicate => Text(duplicate.flight.number))
-  other_numbers = numbers.filter(number => number != saved.flight.number)
+  var other_numbers = List<Text>()
+  for duplicate in saved.absorbed {
+    number = duplicate.flight.number
+    if number != saved.flight.number and not other_numbers.has(number) {
+      other_numbers.push(number)
+    }
+  }
+
   ShownDelay { id, flight: saved.flight, steps, outcome: saved.finish?.outcome, other_numbers }
 }
 

@@ -43,13 +43,26 @@ view MergePreview(kept: ShownDelay, candidate: Candidate, on.close) {
     :refused(why) => <p class="alert warning">{why}</p>
     :merged(result) => <form
       on.submit={
-        await Server.duplicates.merge(@decision.seen)
+        await Server.duplicates.merge(@decision.seen, form)
         await on.close()
       }
     >
       <Staircase delay={result}/>
+      if candidate.has_new_number {
+        <fieldset name="number_kind">
+          <legend>"What is {candidate.duplicate.flight.number}?"</legend>
+          <label>
+            <input type="radio" name="number_kind" value="codeshare"/>
+            "A codeshare, so whatever is logged for it goes to this delay"
+          </label>
+          <label>
+            <input type="radio" name="number_kind" value="mistyped"/>
+            "Mistyped, so free it for its real flight"
+          </label>
+        </fieldset>
+      }
       <p class="muted">
-        "They'll be one delay, with these steps and the travelers of both. Whatever is logged for {candidate.duplicate.flight.number} will go to it. This can't be undone."
+        "They'll be one delay, with these steps and the travelers of both. This can't be undone."
       </p>
       <FormButtons submit="Merge them" on.cancel={on.close()}/>
     </form>

@@ -9,7 +9,8 @@ pub const horizon = 7 * day
 // Who recorded the outcome, and when they did.
 pub data Finish { outcome: Outcome, agent_id: Text, at: Moment }
 
-// A duplicate that was merged into a delay. Its id and its number still lead there.
+// A duplicate that was merged into a delay. Its id and its number still lead there. If its number
+// was mistyped, it has the delay's own in its place.
 pub data Absorbed { id: Text, flight: Flight }
 
 // A delay is live until it has a `finish`.

@@ -41,7 +41,18 @@ fn reads_alike(clock: AirportClock, delay: Delay) -> Bool {
   ends.all(minute => clock.wall_time(minute) == typed_by.wall_time(minute))
 }
 
-pub fn merged(kept: Delay, duplicate_id: Str, duplicate: Delay) -> Delay {
+// What a supervisor says that the duplicate's own number is.
+pub type NumberKind = codeshare | mistyped
+
+// The kind only matters for a number that the kept delay doesn't have.
+pub fn brings_new_number(kept: Delay, duplicate: Delay) -> Bool {
+  claim result == not kept.has_number(duplicate.flight.number)
+
+  number = duplicate.flight.number
+  kept.flight.number != number and kept.absorbed.all(it => it.flight.number != number)
+}
+
+pub fn merged(kept: Delay, duplicate_id: Str, duplicate: Delay, kind: NumberKind) -> Delay {
   require obstacle(kept, duplicate) is none
 
   claim is_union(result.steps, kept.steps, duplicate.steps)
@@ -52,12 +63,15 @@ pub fn merged(kept: Delay, duplicate_id: Str, duplicate: Delay) -> Delay {
   claim if duplicate.finish is some(finish) { result.finish?.outcome == finish.outcome }
   claim result.finish == kept.finish or result.finish == duplicate.finish
 
-  // It has the numbers and the ids that either of them did, and no others. The numbers are all on
-  // the kept delay's day, since a duplicate on the other side of midnight had the wrong schedule.
+  // It has the numbers and the ids that either of them did, less a mistyped number, and no others.
+  // The numbers are all on the kept delay's day, since a duplicate on the other side of midnight
+  // had the wrong schedule.
   claim every key: FlightKey {
     result.is_flight(key)
       == (key == (key.0, kept.flight.origin, kept.flight.date)
-        and (kept.has_number(key.0) or duplicate.has_number(key.0)))
+        and (kept.has_number(key.0)
+          or (duplicate.has_number(key.0)
+            and (kind is :codeshare or key.0 != duplicate.flight.number))))
   }
 
   claim every id: Text {
@@ -65,8 +79,13 @@ pub fn merged(kept: Delay, duplicate_id: Str, duplicate: Delay) -> Delay {
       == (id == duplicate_id or kept.has_absorbed(id) or duplicate.has_absorbed(id))
   }
 
-  var absorbed = kept.absorbed + duplicate.absorbed
-  absorbed.push(Absorbed { id: duplicate_id, flight: duplicate.flight })
+  // A link that went by a mistyped number stays, under the right one.
+  links = duplicate.absorbed + [Absorbed { id: duplicate_id, flight: duplicate.flight }]
+  absorbed = kept.absorbed + links.map(it => {
+    is_slip = kind is :mistyped and it.flight.number == duplicate.flight.number
+    Absorbed { id: it.id, flight: if is_slip { kept.flight } else { it.flight } }
+  })
+
   Delay {
     flight: kept.flight,
     steps: with_steps(kept.steps, duplicate.steps),
