@@ -93,3 +93,36 @@ test "of two outcomes that are saved at once, one stands and the other is refuse
       and (departure.status() == 200) != is_canceled
   })
 }
+
+// ## Departures long before the promise
+
+test "a departure over 30 minutes before the latest promise isn't saved unasked" with scenarios {
+  at_desk(desk => {
+    id = desk.delay("UA 482", ["23:00", "02:00"])
+    expect desk.bo.send(Server.outcomes.record_departure(id, at(each("01:29", "22:10")))) fails e
+      and e.code == "early"
+    expect desk.shown(id).outcome is none
+    desk.bo.send(Server.outcomes.record_departure(id, at("01:30")))
+    expect desk.shown(id).outcome is some(:departed(_))
+  })
+}
+
+test "the form keeps an early departure, and saves it once that very time is confirmed"
+    with scenarios, test_tabs {
+  at_desk(desk => {
+    id = desk.delay("UA 482", ["23:00", "02:00"])
+    tab = desk.bo.open_tab("/delays/{id}")
+    tab.click("It departed")
+    for typed in ["2210", "0129"] {
+      tab.type("Real departure", typed)
+      tab.click("Record the departure")
+      expect tab.has_text(css("dialog"), "before the latest promise, 02:00⁺¹. Check it")
+      expect tab.value("Real departure") == typed and desk.shown(id).outcome is none
+      tab.click("It really left that early")
+    }
+
+    tab.click("Record the departure")
+    expect tab.texts(css(".outcome p"))
+      == ["Departed at 01:29⁺¹, 3 h 29 late, after 2 postponements."]
+  })
+}
