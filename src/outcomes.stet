@@ -28,6 +28,18 @@ spec fn is_recorded(before: State, after: State, id: Text, departed: WallTime?) 
   }
 }
 
+// Whether each delay that has just ended with a departure left at most 30 minutes before any of its
+// promises.
+spec fn none_left_early(before: State, after: State) -> Bool {
+  every id: Text {
+    if before.delays.row(id) is some(was)
+        and was.finish is none
+        and after.delays.row(id)?.finish?.outcome is some(:departed(minute)) {
+      every step in was.steps { minute >= step.promised - 30 }
+    }
+  }
+}
+
 export mutation record_departure(
   _: User,
   edit db: State,
@@ -36,6 +48,7 @@ export mutation record_departure(
   departed: WallTime,
 ) {
   claim if succeeds { is_recorded(old db, db, id, departed) }
+  claim if succeeds { none_left_early(old db, db) }
 
   found = access.delay(db, id)
   outcome = Outcome.departed(entries.flight_time(found.delay.flight, departed, "departed"))
