@@ -1,13 +1,10 @@
 # Notes
 
 ## Open questions about the spec
-The first four can give a wrong count, and need the owner's answer.
+The first three can give a wrong count, and need the owner's answer.
 - **What if a time is brought forward past an earlier promise?** With 23:00 and 01:00 logged,
   correcting 01:00 to 22:45 makes it the first step, and spare minutes then count from 23:00. The
   agent has to remove 23:00 too. The alternative is a staircase that can go down.
-- **May a flight leave before several of its promises?** It may, at any time from its schedule on, so
-  a mistyped 22:10 is accepted after a promise of 02:00, and counts as in time for everyone. The
-  alternative is to ask first.
 - **Which night does a typed time mean?** With 09:00 as the latest promise, a missed 23:15 from the
   evening before is suggested for the next evening, and is saved as a new promise unless the agent
   changes the date. The form shows the date and the gap. The alternative is to ask about any long gap.
@@ -75,8 +72,9 @@ The counts:
   deadline is held to that week when it's typed, and then stands whatever happens to the schedule.
 - Older flights may be entered, to build up a history. There's no limit, so a mistyped year is
   accepted too.
-- A flight may leave before its latest promise, but not before its schedule. A departure may be up
-  to two minutes ahead of the server's clock.
+- A flight may leave before its latest promise, but not before its schedule. A departure over 30
+  minutes before the latest promise is only saved once the agent confirms it. One may be up to two
+  minutes ahead of the server's clock.
 - A traveler's name can't be added twice to a delay, though a merge keeps both delays' entries. They
   stay listed after it ends, until someone removes them.
 - The outlook follows the traveler who was picked, or else the one whose deadline is next. It leaves

@@ -30,7 +30,9 @@ are only tested.
 - On a live delay's screen, its latest promise or a later one within the week is always accepted, if
   its reason and the latest step's are neither retired nor merged. That other fair requests are
   accepted, and what the second agent is told, are only tested.
-- The departure or cancellation that's saved is the one that the agent gave.
+- The departure or cancellation that's saved is the one that the agent gave. A departure over 30
+  minutes before the latest promise is refused unless it's confirmed. Apart from that, a live delay
+  takes any that has happened, from its schedule to a week after.
 
 **The counts**
 - A live delay is compared with every finished delay in the log that had the same postponement for

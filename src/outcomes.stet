@@ -1,8 +1,9 @@
 // How a delay ends. Once it has an outcome it serves as a comparison, until someone reopens it.
 import calls { Seen }
 import server/backend { Now, Tx, User }
-import ../share/airport_time { WallTime }
+import ../share/airport_time { WallTime, span_text }
 import ../share/flight { Outcome }
+import ../share/questions { is_early_departure }
 import ./access { Found }
 import ./entries
 import ./history
@@ -46,17 +47,37 @@ export mutation record_departure(
   edit tx: Tx,
   id: Text,
   departed: WallTime,
+  is_confirmed: Bool = false,
 ) {
   claim if succeeds { is_recorded(old db, db, id, departed) }
-  claim if succeeds { none_left_early(old db, db) }
+  claim if succeeds and not is_confirmed { none_left_early(old db, db) }
+
+  // Any other departure that has happened within the week is accepted, and so is a confirmed one.
+  claim if (old db).delays.row(id) is some(delay)
+      and delay.finish is none
+      and delay.flight.clock().minute_at(departed) is some(minute)
+      and delay.flight.scheduled <= minute <= delay.flight.scheduled + 7 * 24 * 60
+      and minute * 60 <= tx.now.seconds()
+      and (is_confirmed or minute >= delay.steps[delay.steps.size - 1].promised - 30) {
+    succeeds
+  }
 
   found = access.delay(db, id)
-  outcome = Outcome.departed(entries.flight_time(found.delay.flight, departed, "departed"))
+  (flight, latest) = (found.delay.flight, found.delay.latest().promised)
+  minute = entries.flight_time(flight, departed, "departed")
+  outcome = Outcome.departed(minute)
   if not has_happened(outcome, tx.now) {
     fail calls.invalid(
       "That time hasn't come yet. If it's a promise, log it as a new time.",
       field: "departed.time",
     )
+  }
+
+  if found.delay.finish is none and is_early_departure(minute, latest) and not is_confirmed {
+    fail calls.invalid(
+      "That's {span_text(latest - minute)} before the latest promise, {flight.time_text(latest)}. Check it, and confirm it if it's right.",
+      field: "departed.time",
+    ).with_code("early")
   }
 
   finish(edit db, edit tx, found, outcome)

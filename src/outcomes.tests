@@ -126,3 +126,15 @@ test "the form keeps an early departure, and saves it once that very time is con
       == ["Departed at 01:29⁺¹, 3 h 29 late, after 2 postponements."]
   })
 }
+
+test "confirming doesn't allow a departure before the schedule" with scenarios {
+  at_desk(desk => {
+    id = desk.delay("UA 482", ["23:00", "02:00"])
+    expect desk.bo.send(Server.outcomes.record_departure(id, at("21:59"), true)) fails e
+      and e.message.contains("before the scheduled departure")
+    desk.bo.send(Server.outcomes.record_departure(id, at("22:10"), true))
+
+    // A colleague who saw the same departure saves nothing, so they aren't asked.
+    expect desk.ann.send(Server.outcomes.record_departure(id, at("22:10"))) succeeds
+  })
+}

@@ -50,7 +50,7 @@ type Deed =
   | correct_step(Pick, Slot, Cause)
   | remove_step(Pick)
   | correct_flight(Number, NightsAgo)
-  | finish(departure: Slot?)
+  | finish(departure: Slot?, is_confirmed: Bool)
   | reopen
   | add_traveler(deadline: Slot)
   | absorb(Pick, NumberKind?)
@@ -211,7 +211,7 @@ fn PlainLog.change(edit self, desk: Desk, i: Size, deed: Deed) {
       }
     }
     :correct_flight(number, nights_ago) => @correct_flight(desk, i, number, nights_ago)
-    :finish(departure) => {
+    :finish(departure, is_confirmed) => {
       end: PlainEnd = if departure is some(slot) {
         :departed(minute(slot, was.nights_ago))
       } else {
@@ -219,12 +219,14 @@ fn PlainLog.change(edit self, desk: Desk, i: Size, deed: Deed) {
       }
 
       call = if departure is some(slot) {
-        Server.outcomes.record_departure(was.id, at(slot.clock, was.nights_ago))
+        Server.outcomes.record_departure(was.id, at(slot.clock, was.nights_ago), is_confirmed)
       } else {
         Server.outcomes.record_cancellation(was.id)
       }
 
-      if is_accepted(is_live or was.end == end, () => desk.ann.send(call)) { @delays[i].end = end }
+      is_early = end is :departed(left) and was.latest().minute - left > 30
+      is_fair = if is_live { is_confirmed or not is_early } else { was.end == end }
+      if is_accepted(is_fair, () => desk.ann.send(call)) { @delays[i].end = end }
     }
     :reopen => {
       desk.sue.send(Server.outcomes.reopen(Seen.of(shown)))
@@ -370,11 +372,11 @@ fn PlainLog.expect_the_reasons(self, desk: Desk) {
 const first_actions: List<Action> = [
   :open(:united, 1, :first, :crew),
   :open(:united, 1, :second, :weather),
-  :change(0, :finish(:fourth)),
+  :change(0, :finish(:fourth, is_confirmed: false)),
   :open(:lufthansa, 1, :first, :weather),
-  :change(1, :finish(none)),
+  :change(1, :finish(none, is_confirmed: false)),
   :open(:delta, 1, :first, :maintenance),
-  :change(2, :finish(:third)),
+  :change(2, :finish(:third, is_confirmed: false)),
   :open(:united, 0, :second, :crew),
   :change(3, :add_traveler(:fifth)),
   :open(:iberia, 0, :first, :weather),

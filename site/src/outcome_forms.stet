@@ -4,9 +4,10 @@ import icons { Icon }
 import widgets/dialog
 import ../../share/airport_time { slip_text, span_text }
 import ../../share/flight { Outcome }
+import ../../share/questions { is_early_departure }
 import ../../src/outcomes
 import ../../src/shown { ShownDelay }
-import ./parts { FormButtons, TitledDialog }
+import ./parts { Confirmation, FormButtons, TitledDialog }
 import ./time_field { DateGuess, TimeEntry, TimeField }
 
 pub view OutcomeButtons(delay: ShownDelay) {
@@ -50,6 +51,9 @@ view DepartureDialog(delay: ShownDelay, on.close) {
       />
       if @departed.minute(@guess) is some(minute) and delay.steps.last() is some(latest) {
         <p class="muted">"{slip_text(minute - latest.promised)} from the latest promise"</p>
+        if is_early_departure(minute, latest.promised) {
+          <Confirmation name="is_confirmed" key={minute}>"It really left that early"</Confirmation>
+        }
       }
       <FormButtons submit="Record the departure" on.cancel={on.close()}/>
     </form>

@@ -23,6 +23,11 @@ pub view FormButtons(submit: Str, on.cancel) {
   </footer>
 }
 
+// A box to tick. Give it the key of what it confirms, so that it's cleared when that changes.
+pub view Confirmation(name: HtmlName, children: view()) {
+  <label><input type="checkbox" name={name}/>children()</label>
+}
+
 pub view MoreMenu(name: Str, children: view()) {
   <menus.Menu class="ghost icon" aria-label={name}>
     view label() { <Icon name={icons.ellipsis}/> }

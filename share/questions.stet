@@ -1,0 +1,6 @@
+// The entries that are more likely a slip than true. The forms ask about them, and the server
+// refuses one that comes without the answer.
+
+pub fn is_early_departure(departed: Int, latest_promise: Int) -> Bool {
+  departed < latest_promise - 30
+}
