@@ -303,3 +303,39 @@ test "the form asks for a small airport's time zone once" with scenarios, test_t
     expect tab.value("BZN's time zone") == "America/Denver"
   })
 }
+
+// ## Promises over a day after the schedule
+
+test "a new promise over 24 hours after the schedule isn't saved unasked" with scenarios {
+  at_desk(desk => {
+    id = desk.delay("UA 482", ["22:30", "09:00"])
+    heard = desk.heard(each("22:01", "23:15"), nights_ago: -1)
+    for call in [
+      Server.announcements.log(id, heard),
+      Server.announcements.open(entry("UA 482"), heard),
+      Server.announcements.open(entry("UA 9"), heard),
+    ] {
+      expect desk.bo.send(call) fails e and e.code == "far"
+    }
+
+    expect desk.bo.send(Server.delays.board()).size == 1
+    _ = desk.bo.send(Server.announcements.log(id, desk.heard("22:00", nights_ago: -1)))
+    expect desk.steps(id) == ["22:30 Crew ann", "09:00⁺¹ Crew ann", "22:00⁺¹ Crew bo"]
+  })
+}
+
+test "a missed evening time doesn't land on the next night" with scenarios, test_tabs {
+  at_desk(desk => {
+    id = desk.delay("UA 482", ["22:30", "09:00"])
+    tab = desk.bo.open_tab("/delays/{id}")
+    tab.type("New time", "2315")
+    tab.click("Log it")
+    expect tab.has_text(css(".time-field"), "That's on Mon 1 Mar, 25 h 15 after the schedule.")
+    expect tab.value("New time") == "2315" and desk.steps(id).size == 2
+
+    tab.type("New time, date", "2027-02-28")
+    tab.click("It's an earlier announcement that we missed")
+    tab.click("Log it")
+    expect desk.steps(id) == ["22:30 Crew ann", "23:15 Crew bo", "09:00⁺¹ Crew ann"]
+  })
+}
