@@ -69,6 +69,15 @@ spec fn only_grows_at_the_top(before: State, after: State, id: Text) -> Bool {
   }
 }
 
+// Whether each new step is within 24 hours of its delay's schedule.
+spec fn only_grows_within_a_day(before: State, after: State, id: Text) -> Bool {
+  delay = after.delays.row(id) else return false
+  every step in delay.steps {
+    step.promised <= delay.flight.scheduled + 24 * 60
+      or (before.delays.row(id) is some(was) and promises(was.steps, step.promised))
+  }
+}
+
 // A live delay has to take its latest promise again, or any later one that's within the week, for a
 // reason that's in use.
 spec fn is_welcome(db: State, delay: Delay, heard: Announcement) -> Bool {
@@ -97,6 +106,7 @@ export mutation open(
   spec key = key_of(entry)
   claim if succeeds { is_added(old db, db, result.delay_id, heard, tx.user_id) }
   claim if succeeds and not was_missed { only_grows_at_the_top(old db, db, result.delay_id) }
+  claim if succeeds { only_grows_within_a_day(old db, db, result.delay_id) }
   claim if succeeds {
     db.delays.row(result.delay_id) is some(delay) and delay.is_flight(key)
   }
@@ -134,6 +144,7 @@ export mutation log(
   claim if succeeds { access.leads_to(old db, id, result.delay_id) }
   claim if succeeds { is_added(old db, db, result.delay_id, heard, tx.user_id) }
   claim if succeeds and not was_missed { only_grows_at_the_top(old db, db, result.delay_id) }
+  claim if succeeds { only_grows_within_a_day(old db, db, result.delay_id) }
 
   claim if (old db).delays.row(id) is some(delay) and is_welcome(old db, delay, heard) { succeeds }
 
@@ -153,6 +164,7 @@ fn add_step(
   }
 
   claim if succeeds and not was_missed { only_grows_at_the_top(old db, db, found.id) }
+  claim if succeeds { only_grows_within_a_day(old db, db, found.id) }
 
   claim every key: FlightKey {
     if succeeds and found.delay.is_flight(key) {
