@@ -1,13 +1,10 @@
 # Notes
 
 ## Open questions about the spec
-The first three can give a wrong count, and need the owner's answer.
+The first two can give a wrong count, and need the owner's answer.
 - **What if a time is brought forward past an earlier promise?** With 23:00 and 01:00 logged,
   correcting 01:00 to 22:45 makes it the first step, and spare minutes then count from 23:00. The
   agent has to remove 23:00 too. The alternative is a staircase that can go down.
-- **Which night does a typed time mean?** With 09:00 as the latest promise, a missed 23:15 from the
-  evening before is suggested for the next evening, and is saved as a new promise unless the agent
-  changes the date. The form shows the date and the gap. The alternative is to ask about any long gap.
 - **Should a deadline move when a flight's date is corrected?** It doesn't, and nor do the promises.
   If all were typed on the wrong day, a traveler seems to have a day more or less to spare until
   they're added again. The alternative is to offer to move them all together.
@@ -67,6 +64,8 @@ The counts:
   first stands, and they're told.
 - A time before the latest promise is refused, unless the agent says that the desk missed it. That
   goes for the form that opens a flight too.
+- By either form, a new promise over 24 hours after the schedule is only saved once the agent confirms
+  its date. A time that's already a step is never asked about.
 - A flight is scheduled at most a week ahead, and its other times are within a week of that. A
   correction or a merge that would put a promise or a departure further off is refused. A traveler's
   deadline is held to that week when it's typed, and then stands whatever happens to the schedule.

@@ -23,13 +23,15 @@ are only tested.
 - An announcement that's accepted has exactly one step on its flight's delay. If its time is new,
   the step has the reason that was heard. Every other step keeps its time, its reason and those who
   heard it, and no other delay changes. By either form, a new step goes after all the others, unless
-  the agent says that the desk missed it.
+  the agent says that the desk missed it. It's within 24 hours of the schedule, unless they confirm
+  its date.
 - A flight that has a delay, under any of its numbers, never gets a second. So a second agent who
   logs the same announcement adds no step. That two saves at once take turns is only tested.
   A delay is only ever found by a flight on its own day.
 - On a live delay's screen, its latest promise or a later one within the week is always accepted, if
-  its reason and the latest step's are neither retired nor merged. That other fair requests are
-  accepted, and what the second agent is told, are only tested.
+  its reason and the latest step's are neither retired nor merged, and a new one past 24 hours has its
+  date confirmed. That other fair requests are accepted, and what the second agent is told, are only
+  tested.
 - The departure or cancellation that's saved is the one that the agent gave. A departure over 30
   minutes before the latest promise is refused unless it's confirmed. Apart from that, a live delay
   takes any that has happened, from its schedule to a week after.

@@ -133,12 +133,13 @@ fn set_up_users(name: Str) -> Customer {
 
   // The leaver works on some delays first, so there are ids that have worked for them.
   reason_id = leaver.send(Server.reasons.add(Wording { name: "Fog at {name}", hint: "" }))
-  heard = Announcement { promised: at("22:30"), reason_id }
   nights_ago = if name == access_test.names[0] { 0 } else { 1 }
+  heard = Announcement { promised: at("22:30", nights_ago), reason_id }
   numbers: List<FlightNumber> = ["UA 482", "LH 9052"]
   ids = numbers.map(
     number => leaver.send(Server.announcements.open(entry(number, nights_ago), heard)).delay_id
   )
+  _ = leaver.send(Server.announcements.log(ids[0], heard))
   leaver.send(Server.travelers.add(ids[0], "Guest of {name}", "", at("04:00")))
   (kept, duplicate) =
     (leaver.send(Server.delays.one(ids[0])), leaver.send(Server.delays.one(ids[1])))

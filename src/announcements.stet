@@ -2,9 +2,10 @@
 // once, the second finds the first one's delay and step, and adds to them.
 import calls
 import server/backend { Tx, User }
-import ../share/airport_time { AirportClock, WallTime, ZoneName, minute_of }
+import ../share/airport_time { AirportClock, WallTime, ZoneName, minute_of, span_text }
 import ../share/airports { AirportCode, FlightNumber, airport_code, flight_number, well_known_zone }
 import ../share/flight { Flight, FlightKey }
+import ../share/questions { is_far_promise }
 import ./access { Found }
 import ./entries
 import ./history
@@ -46,6 +47,7 @@ spec fn is_added(
   step = Step { promised, reason_id: heard.reason_id, heard_by: [agent_id] }
   after.delays.differs_only_at(before.delays, id)
     and delay.finish is none
+    and promised <= delay.flight.scheduled + 7 * 24 * 60
     and match before.delays.row(id) {
       some(was) => gains_step(was, delay, step)
       none => delay.steps == [step]
@@ -79,13 +81,16 @@ spec fn only_grows_within_a_day(before: State, after: State, id: Text) -> Bool {
 }
 
 // A live delay has to take its latest promise again, or any later one that's within the week, for a
-// reason that's in use.
-spec fn is_welcome(db: State, delay: Delay, heard: Announcement) -> Bool {
+// reason that's in use. Only a new time that's over a day late needs its date confirmed.
+spec fn is_welcome(db: State, delay: Delay, heard: Announcement, is_date_confirmed: Bool) -> Bool {
   delay.finish is none
     and delay.flight.clock().minute_at(heard.promised) is some(promised)
     and delay.steps[delay.steps.size - 1].promised
       <= promised
       <= delay.flight.scheduled + 7 * 24 * 60
+    and (is_date_confirmed
+      or promised <= delay.flight.scheduled + 24 * 60
+      or promises(delay.steps, promised))
     and is_in_use(db, heard.reason_id)
     and is_in_use(db, delay.steps[delay.steps.size - 1].reason_id)
 }
@@ -102,11 +107,15 @@ export mutation open(
   entry: FlightEntry,
   heard: Announcement,
   was_missed: Bool = false,
+  is_date_confirmed: Bool = false,
 ) -> Logged {
   spec key = key_of(entry)
   claim if succeeds { is_added(old db, db, result.delay_id, heard, tx.user_id) }
   claim if succeeds and not was_missed { only_grows_at_the_top(old db, db, result.delay_id) }
-  claim if succeeds { only_grows_within_a_day(old db, db, result.delay_id) }
+  claim if succeeds and not is_date_confirmed {
+    only_grows_within_a_day(old db, db, result.delay_id)
+  }
+
   claim if succeeds {
     db.delays.row(result.delay_id) is some(delay) and delay.is_flight(key)
   }
@@ -122,17 +131,19 @@ export mutation open(
   if db.delays.find(it => it.flight, flight.identity()) is some((id, delay)) {
     // Without this step, the proof that it's still that flight's delay takes a long search.
     prove delay.is_flight(key)
-    return add_step(edit db, edit tx, Found { id, delay }, heard, was_missed)
+    return add_step(edit db, edit tx, Found { id, delay }, heard, was_missed, is_date_confirmed)
   }
 
   delay_id = tx.new_id()
   step = read_step(db, flight, heard, tx.user_id)
+  if not is_date_confirmed { check_is_near(flight, step.promised) }
   db.delays.insert(delay_id, Delay { flight, steps: [step] })
   history.record(edit db, edit tx, delay_id, "logged {shown.step_text(db, flight, step)}")
   Logged { delay_id, effect: :opened }
 }
 
 // `was_missed` says that this announcement came before one that's already logged.
+// `is_date_confirmed` is needed for a new time that's over a day after the schedule.
 export mutation log(
   _: User,
   edit db: State,
@@ -140,15 +151,21 @@ export mutation log(
   id: Text,
   heard: Announcement,
   was_missed: Bool = false,
+  is_date_confirmed: Bool = false,
 ) -> Logged {
   claim if succeeds { access.leads_to(old db, id, result.delay_id) }
   claim if succeeds { is_added(old db, db, result.delay_id, heard, tx.user_id) }
   claim if succeeds and not was_missed { only_grows_at_the_top(old db, db, result.delay_id) }
-  claim if succeeds { only_grows_within_a_day(old db, db, result.delay_id) }
+  claim if succeeds and not is_date_confirmed {
+    only_grows_within_a_day(old db, db, result.delay_id)
+  }
 
-  claim if (old db).delays.row(id) is some(delay) and is_welcome(old db, delay, heard) { succeeds }
+  claim if (old db).delays.row(id) is some(delay)
+      and is_welcome(old db, delay, heard, is_date_confirmed) {
+    succeeds
+  }
 
-  add_step(edit db, edit tx, access.delay(db, id), heard, was_missed)
+  add_step(edit db, edit tx, access.delay(db, id), heard, was_missed, is_date_confirmed)
 }
 
 fn add_step(
@@ -157,6 +174,7 @@ fn add_step(
   found: Found,
   heard: Announcement,
   was_missed: Bool,
+  is_date_confirmed: Bool,
 ) -> Logged {
   proved require identical(db.delays.row(found.id), some(found.delay))
   claim if succeeds {
@@ -164,7 +182,7 @@ fn add_step(
   }
 
   claim if succeeds and not was_missed { only_grows_at_the_top(old db, db, found.id) }
-  claim if succeeds { only_grows_within_a_day(old db, db, found.id) }
+  claim if succeeds and not is_date_confirmed { only_grows_within_a_day(old db, db, found.id) }
 
   claim every key: FlightKey {
     if succeeds and found.delay.is_flight(key) {
@@ -172,7 +190,7 @@ fn add_step(
     }
   }
 
-  claim if is_welcome(old db, found.delay, heard) { succeeds }
+  claim if is_welcome(old db, found.delay, heard, is_date_confirmed) { succeeds }
 
   Found { id, delay } = found
   access.check_is_live(delay)
@@ -186,10 +204,21 @@ fn add_step(
     ).with_code("earlier")
   }
 
+  is_new = effect is :new_step | :earlier_step
+  if is_new and not is_date_confirmed { check_is_near(delay.flight, step.promised) }
   db.delays.put(id, Delay { ..delay, steps: with_step(delay.steps, step) })
-  verb = if effect is :new_step | :earlier_step { "logged" } else { "also heard" }
+  verb = if is_new { "logged" } else { "also heard" }
   history.record(edit db, edit tx, id, "{verb} {shown.step_text(db, delay.flight, step)}")
   Logged { delay_id: id, effect }
+}
+
+fn check_is_near(flight: Flight, promised: Int) {
+  if is_far_promise(promised, flight.scheduled) {
+    fail calls.invalid(
+      "That's on {flight.clock().day_text(promised)}, {span_text(promised - flight.scheduled)} after the schedule. Change the date, or confirm it.",
+      field: "promised.time",
+    ).with_code("far")
+  }
 }
 
 fn effect_of(db: State, delay: Delay, step: Step) -> Effect {
@@ -241,7 +270,8 @@ export query last_zone(_: User, db: State, airport: Text) -> ZoneName? {
 }
 
 // Two agents open the same flight with the same announcement, though they may spell the flight
-// differently and give different reasons. Nothing calls this, since it's only here to be proved.
+// differently and give different reasons and answers. Nothing calls this, since it's only here to
+// be proved.
 pub fn two_agents_create_one_step(
   edit db: State,
   first: User,
@@ -251,10 +281,18 @@ pub fn two_agents_create_one_step(
   entries_typed: (FlightEntry, FlightEntry),
   heard: Announcement,
   second_reason_id: Text,
+  dates_confirmed: (Bool, Bool),
 ) -> ProofOnly<Bool> {
   claim if succeeds { result }
 
-  one = open(first, edit db, edit first_tx, entries_typed.0, heard)
+  one = open(
+    first,
+    edit db,
+    edit first_tx,
+    entries_typed.0,
+    heard,
+    is_date_confirmed: dates_confirmed.0,
+  )
   between = copy db
 
   // Without this step, the proof takes a long search.
@@ -262,10 +300,14 @@ pub fn two_agents_create_one_step(
     and delay.flight.clock().minute_at(heard.promised) is some(promised)
     and promises(delay.steps, promised)
 
-  two = open(second, edit db, edit second_tx, entries_typed.1, Announcement {
-    ..heard,
-    reason_id: second_reason_id,
-  })
+  two = open(
+    second,
+    edit db,
+    edit second_tx,
+    entries_typed.1,
+    Announcement { ..heard, reason_id: second_reason_id },
+    is_date_confirmed: dates_confirmed.1,
+  )
 
   proof_only(
     if key_of(entries_typed.0) == key_of(entries_typed.1) {

@@ -142,6 +142,7 @@ test "a small airport needs a time zone, which is remembered" with scenarios {
 // ## Through the page
 
 const crew_option = "Crew (Missing, late or out of hours)"
+const monday_label = "It's really promised for Mon 1 Mar"
 
 fn type_new_delay(tab: BrowserTab, number: Str, scheduled: Str, promised: Str) {
   tab.click("Log a delay")
@@ -201,6 +202,7 @@ test "last evening's time isn't taken for the next evening's, unless the agent s
     tab.type("New time", "2230")
     tab.type("New time, date", "2027-03-01")
     expect tab.texts(css(".preview")) == ["+13 h 30 from the latest promise"]
+    tab.click(monday_label)
     tab.click("Log it")
     expect desk.steps(id).last() == "22:30⁺¹ Crew bo"
   })
@@ -213,6 +215,7 @@ test "a flight that's held for a day can be given its first promise's time again
     _ = desk.ann.send(Server.announcements.log(id, desk.heard("22:00")))
     tab = desk.bo.open_tab("/delays/{id}")
     tab.type("New time", "2230")
+    tab.click("It's really promised for Sun 28 Feb")
     tab.click("Log it")
     expect desk.steps(id) == ["22:30 Crew ann", "22:00⁺¹ Crew ann", "22:30⁺¹ Crew bo"]
   })
@@ -265,7 +268,7 @@ test "however late a flight is, two agents who type the promise that's due creat
     (waited, promised) = each((0h, at("03:45")), (8h, at("11:45")), (18h, at("21:45", -1)))
     id = merged_codeshare(desk, nights_ago)
     heard = Announcement { promised, reason_id: desk.reason("Crew") }
-    _ = desk.ann.send(Server.announcements.log(id, heard))
+    _ = desk.ann.send(Server.announcements.log(id, heard, is_date_confirmed: true))
     move_clock(waited)
     tab = desk.bo.open_tab("/")
     type_new_delay(tab, number, "2200", promised.time)
@@ -337,5 +340,63 @@ test "a missed evening time doesn't land on the next night" with scenarios, test
     tab.click("It's an earlier announcement that we missed")
     tab.click("Log it")
     expect desk.steps(id) == ["22:30 Crew ann", "23:15 Crew bo", "09:00⁺¹ Crew ann"]
+  })
+}
+
+test "two agents who confirm a date at once make one step, and a third joins it unasked"
+    with scenarios {
+  set_time_limit(120s)
+  at_desk(desk => {
+    (id, heard) = (desk.delay("UA 482", ["22:30", "09:00"]), desk.heard("23:15", nights_ago: -1))
+    (ann, bo) = race(
+      () => desk.ann.post_call(Server.announcements.log(id, heard, is_date_confirmed: true)),
+      () => desk.bo.post_call(
+        Server.announcements.open(entry("UA 482"), heard, is_date_confirmed: true)
+      ),
+    )
+
+    expect ann.contains("new_step") != bo.contains("new_step")
+    expect desk.sue.send(Server.announcements.log(id, heard)).effect == :same_step
+    steps = desk.shown(id).steps
+    expect steps.size == 3 and steps[2].heard_by.sorted() == ["ann", "bo", "sue"]
+  })
+}
+
+test "the form for a new delay asks about that very date, whether or not a colleague has the flight"
+    with scenarios, test_tabs {
+  at_desk(desk => {
+    if each(false, true) { _ = desk.delay("UA 482", ["22:30"]) }
+    tab = desk.bo.open_tab("/")
+    type_new_delay(tab, "ua482", "2200", "2315")
+    for (date, shown) in [("2027-03-02", "Tue 2 Mar"), ("2027-03-01", "Mon 1 Mar")] {
+      tab.type("Postponed to, date", date)
+      tab.click("Log the delay")
+      expect tab.has_text(css("dialog"), "That's on {shown}")
+      expect tab.value("Flight") == "ua482" and tab.value("Postponed to") == "2315"
+      tab.click("It's really promised for {shown}")
+    }
+
+    tab.click("Log the delay")
+    expect tab.texts(css(".staircase .clock")).last() == "23:15⁺¹"
+    tab.type("New time", "2315")
+    expect not tab.is_visible(monday_label)
+  })
+}
+
+test "a missed announcement that's over a day late needs both answers" with scenarios, test_tabs {
+  at_desk(desk => {
+    id = desk.delay("UA 482", ["22:30"])
+    latest = desk.heard("23:45", nights_ago: -1)
+    _ = desk.ann.send(Server.announcements.log(id, latest, is_date_confirmed: true))
+    tab = desk.bo.open_tab("/delays/{id}")
+    tab.type("New time", "2315")
+    for answer in ["It's an earlier announcement that we missed", monday_label] {
+      tab.click("Log it")
+      expect desk.steps(id).size == 2
+      tab.click(answer)
+    }
+
+    tab.click("Log it")
+    expect desk.steps(id) == ["22:30 Crew ann", "23:15⁺¹ Crew bo", "23:45⁺¹ Crew ann"]
   })
 }

@@ -53,7 +53,8 @@ test "both numbers of a codeshare follow a corrected date, and free the wrong on
     id = merged_codeshare(desk)
     correct(desk, id, "UA 482", at("22:00", 1))
     for number in ["UA 482", "LH 9052"] {
-      opening = Server.announcements.open(entry(number, 1), desk.heard("23:00"))
+      opening =
+        Server.announcements.open(entry(number, 1), desk.heard("23:00"), is_date_confirmed: true)
       expect desk.ann.send(opening).delay_id == id
       expect desk.delay(number, ["23:00"]) != id
     }
@@ -205,7 +206,7 @@ test "a merge can't bring in a time that's over a week after the schedule" with 
     if each(false, true) {
       desk.bo.send(Server.outcomes.record_departure(id, at("22:01")))
     } else {
-      _ = desk.bo.send(Server.announcements.log(id, desk.heard("22:01")))
+      _ = desk.bo.send(Server.announcements.log(id, desk.heard("22:01"), is_date_confirmed: true))
     }
 
     expect desk.sue.send(Server.duplicates.merge(pair(desk, early, id), :codeshare)) fails e

@@ -47,6 +47,7 @@ type Pick = Int where 0 <= it <= 7
 
 type Deed =
   | log(Slot, Cause, was_missed: Bool)
+  | log_a_day_later(Slot, was_missed: Bool, is_date_confirmed: Bool)
   | correct_step(Pick, Slot, Cause)
   | remove_step(Pick)
   | correct_flight(Number, NightsAgo)
@@ -100,9 +101,16 @@ fn PlainDelay.hear(edit self, step: PlainStep) {
 
 fn PlainDelay.latest(self) -> PlainStep { @steps[@steps.size - 1] }
 
-fn PlainDelay.takes(self, step: PlainStep, was_missed: Bool) -> Bool {
-  is_in_order = step.minute > @latest().minute or @steps.any(it => it.minute == step.minute)
-  @end is :live and (is_in_order or was_missed)
+fn PlainDelay.takes(
+  self,
+  step: PlainStep,
+  was_missed: Bool,
+  is_date_confirmed: Bool = false,
+) -> Bool {
+  is_logged = @steps.any(it => it.minute == step.minute)
+  is_in_order = step.minute > @latest().minute or was_missed
+  is_dated = step.minute + 1440 * @nights_ago <= 1440 or is_date_confirmed
+  @end is :live and (is_logged or (is_in_order and is_dated))
 }
 
 // How each flight that's like this live one ended, by its id.
@@ -199,6 +207,16 @@ fn PlainLog.change(edit self, desk: Desk, i: Size, deed: Deed) {
       heard = desk.heard(slot.clock, cause.title, was.nights_ago)
       call = Server.announcements.log(was.id, heard, was_missed)
       if is_accepted(was.takes(step, was_missed), () => { _ = desk.bo.send(call) }) {
+        @delays[i].hear(step)
+      }
+    }
+    :log_a_day_later(slot, was_missed, is_date_confirmed) => {
+      step = PlainStep { minute: minute(slot, was.nights_ago - 1), cause: :crew }
+      heard = desk.heard(slot.clock, "Crew", was.nights_ago - 1)
+      call = Server.announcements.log(was.id, heard, was_missed, is_date_confirmed)
+      if is_accepted(was.takes(step, was_missed, is_date_confirmed), () => {
+        _ = desk.bo.send(call)
+      }) {
         @delays[i].hear(step)
       }
     }

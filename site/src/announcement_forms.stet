@@ -5,14 +5,15 @@ import text_search
 import tzdata
 import widgets/combobox
 import widgets/toasts
-import ../../share/airport_time { ZoneName, hour, slip_text }
+import ../../share/airport_time { AirportClock, ZoneName, hour, slip_text }
 import ../../share/airports { airport_code, flight_number, well_known_zone }
+import ../../share/questions { is_far_promise }
 import ../../src/announcements { Effect }
 import ../../src/reasons { ListedReason }
 import ../../src/shown { ShownDelay }
 import ./clock
 import ./layout { Field }
-import ./parts { FormButtons, TitledDialog }
+import ./parts { Confirmation, FormButtons, TitledDialog }
 import ./time_field { DateGuess, TimeEntry, TimeField }
 
 fn announce(effect: Effect) {
@@ -108,8 +109,12 @@ pub view NewDelayDialog(on_board: List<ShownDelay>, reasons: List<ListedReason>,
         guess={@promise_guess}
         entry={edit @promised}
       />
-      if @joined is some(delay) and @promised.minute(@promise_guess) is some(minute) {
-        <StepPreview delay={delay} promised={minute}/>
+      if @promised.minute(@promise_guess) is some(minute) {
+        if @joined is some(delay) {
+          <StepPreview delay={delay} promised={minute}/>
+        } else if @scheduled.minute(@schedule_guess) is some(due) {
+          <DateQuestion zone={@zone} scheduled={due} promised={minute}/>
+        }
       }
       <ReasonField reasons={reasons}/>
       <p class="muted">
@@ -206,7 +211,8 @@ pub view NewStepForm(delay: ShownDelay, reasons: List<ListedReason>) {
   </form>
 }
 
-// Says where a time would go on the staircase, and asks before it goes below the top.
+// Says where a time would go on the staircase, and asks before it goes below the top or over a day
+// up.
 view StepPreview(delay: ShownDelay, promised: Int) {
   latest = delay.steps.last() else return
 
@@ -219,5 +225,14 @@ view StepPreview(delay: ShownDelay, promised: Int) {
         <input type="checkbox" name="was_missed"/>"It's an earlier announcement that we missed"
       </label>
     }
+    <DateQuestion zone={delay.flight.zone} scheduled={delay.flight.scheduled} promised={promised}/>
+  }
+}
+
+view DateQuestion(zone: ZoneName, scheduled: Int, promised: Int) {
+  if is_far_promise(promised, scheduled) {
+    <Confirmation name="is_date_confirmed" key={promised}>
+      "It's really promised for {AirportClock(zone).day_text(promised)}"
+    </Confirmation>
   }
 }
