@@ -1,4 +1,4 @@
-import test_tabs { css }
+import test_tabs { BrowserTab, css }
 import server/scenarios { stored_rows, wait }
 import ./announcements
 import ./desk { Desk, at, at_desk }
@@ -183,5 +183,52 @@ test "whatever an agent saves while a supervisor confirms, the delay isn't delet
     wait(each(0s, 5s))
     tab.click("Delete")
     expect stored_rows("delays").size == 1
+  })
+}
+
+// ## A time that's brought forward
+
+const forward_label = "The airline brought it forward, so remove 23:00"
+
+// Opens the form for the latest of a delay's three steps, and types this time.
+fn correcting_the_latest(desk: Desk, id: Str, typed: Str) -> BrowserTab {
+  tab = desk.bo.open_tab("/delays/{id}")
+  for control in ["Steps and corrections", "Correct 01:00⁺¹"] { tab.click(control) }
+  tab.type("Promised time", typed)
+  tab
+}
+
+test "the latest step only goes below another once the agent says why" with scenarios, test_tabs {
+  at_desk(desk => {
+    id = desk.delay("UA 482", ["22:30", "23:00", "01:00"])
+    tab = correcting_the_latest(desk, id, "2245")
+    tab.click("Save")
+    expect desk.steps(id) == ["22:30 Crew ann", "23:00 Crew ann", "01:00⁺¹ Crew ann"]
+    expect tab.is_visible("Say whether that time was mistyped or brought forward.")
+    expect tab.value("Promised time") == "2245"
+
+    is_forward = each(true, false)
+    tab.click(if is_forward { forward_label } else { "It was mistyped, so keep 23:00" })
+    tab.click("Save")
+    if is_forward {
+      expect desk.steps(id) == ["22:30 Crew ann", "22:45 Crew ann"]
+      expect tab.is_visible(
+        "bo brought 01:00⁺¹ for Crew forward to 22:45 for Crew, and removed 23:00 for Crew"
+      )
+    } else {
+      expect desk.steps(id) == ["22:30 Crew ann", "22:45 Crew ann", "23:00 Crew ann"]
+      expect tab.is_visible("bo corrected 01:00⁺¹ for Crew to 22:45 for Crew")
+    }
+  })
+}
+
+test "nothing is asked if the corrected time is still the latest" with scenarios, test_tabs {
+  at_desk(desk => {
+    id = desk.delay("UA 482", ["22:30", "23:00", "01:00"])
+    typed = each("23:30", "23:00")
+    tab = correcting_the_latest(desk, id, typed)
+    expect tab.count(css("dialog [type=radio]")) == 0
+    tab.click("Save")
+    expect desk.steps(id).last() == "{typed} Crew ann"
   })
 }
