@@ -26,6 +26,21 @@ fn other_steps(delay: Delay, at: Size) -> Steps? {
   Steps.of(delay.steps[..at] + delay.steps[at + 1..])
 }
 
+// If the step that was corrected was the latest, the time that it was given is the latest now.
+spec fn stays_on_top(
+  before: State,
+  after: State,
+  id: Text,
+  corrected: Minute,
+  to: WallTime,
+) -> Bool {
+  was = before.delays.row(id) else return false
+  delay = after.delays.row(id) else return false
+  if was.steps[was.steps.size - 1].promised == corrected {
+    delay.flight.clock().minute_at(to) == delay.steps[delay.steps.size - 1].promised
+  }
+}
+
 // A step that's corrected to another's time is the same announcement, so the two become one. The
 // other's reason stands.
 export mutation correct_step(
@@ -36,6 +51,13 @@ export mutation correct_step(
   promised: Minute,
   change: Edit<Announcement>,
 ) -> Announcement {
+  claim if succeeds {
+    any id: Text {
+      access.leads_to(old db, delay_id, id)
+        and stays_on_top(old db, db, id, promised, result.promised)
+    }
+  }
+
   Found { id, delay } = access.live_delay(db, delay_id)
   at = find_step(delay, promised)
   wrong = delay.steps[at]
