@@ -1,10 +1,7 @@
 # Notes
 
 ## Open questions about the spec
-The first two can give a wrong count, and need the owner's answer.
-- **What if a time is brought forward past an earlier promise?** With 23:00 and 01:00 logged,
-  correcting 01:00 to 22:45 makes it the first step, and spare minutes then count from 23:00. The
-  agent has to remove 23:00 too. The alternative is a staircase that can go down.
+The first can give a wrong count, and needs the owner's answer.
 - **Should a deadline move when a flight's date is corrected?** It doesn't, and nor do the promises.
   If all were typed on the wrong day, a traveler seems to have a day more or less to spare until
   they're added again. The alternative is to offer to move them all together.
@@ -16,8 +13,6 @@ The first two can give a wrong count, and need the owner's answer.
   second postponement for crew is compared with other second postponements for crew.
 - **Which duplicates does a supervisor merge?** Both kinds: two reasons that mean the same, and two
   delays that are one flight, as with a codeshare.
-- **What if the airline brings a time forward?** That isn't a postponement, so it adds no step. The
-  agent corrects the latest step instead.
 - **What if a merged codeshare's number is corrected to its other one?** The two swap places, and
   both still lead to the delay. The first may have been a typing mistake, but keeping it is safer
   than letting one flight be logged twice.
@@ -79,6 +74,10 @@ The counts:
 - The outlook follows the traveler who was picked, or else the one whose deadline is next. It leaves
   a traveler once their deadline has passed.
 - A delay isn't deleted if it or its travelers have changed since the supervisor's screen showed it.
+- A time that the airline brings forward isn't a postponement, so the agent corrects the latest step.
+  If that puts it before another promise, they have to say whether it was mistyped or brought forward.
+  If it was brought forward, the later promises go in the same save, and the history names them. That's
+  refused if they aren't the ones that the agent's form named.
 - A step that's corrected to another step's time joins it, and that step's reason stands. A delay's
   only step can't be removed.
 - A departure airport and its time zone can't be corrected. A supervisor deletes the delay, and it's

@@ -32,6 +32,9 @@ are only tested.
   its reason and the latest step's are neither retired nor merged, and a new one past 24 hours has its
   date confirmed. That other fair requests are accepted, and what the second agent is told, are only
   tested.
+- When the latest step is corrected, its new time is the latest promise, unless the agent says that it
+  was mistyped. A correction keeps every other step's time and reason, apart from those that the agent
+  agreed to remove by saying that it was brought forward.
 - The departure or cancellation that's saved is the one that the agent gave. A departure over 30
   minutes before the latest promise is refused unless it's confirmed. Apart from that, a live delay
   takes any that has happened, from its schedule to a week after.
@@ -83,7 +86,7 @@ with no delay. The compiler checks that one function alone opens a traveler's ro
 
 ## What's only tested
 - src/plain_log.tests takes generated actions on the server and on a plain list, and compares what
-  they accept and show. Correcting and removing steps rest on that and on examples.
+  they accept and show. Removing a step, and the rest of correcting one, rest on that and on examples.
 - Agents who save at once are tried in many orders, and one announcement under crashes and lost
   replies too. test/large_log.sh checks the comparisons on the built server with 3,000 flights.
 - src/access.tests has every route refuse visitors, people who have left, and roles that it isn't

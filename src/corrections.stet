@@ -11,7 +11,7 @@ import ./entries
 import ./history
 import ./model/delay { Delay, horizon }
 import ./model/merging { with_flight }
-import ./model/staircase { Step, Steps, position_of, with_step }
+import ./model/staircase { Step, Steps, position_of, records, with_step }
 import ./shown
 import ./shown { ShownDelay }
 import ./state { State }
@@ -41,8 +41,27 @@ spec fn stays_on_top(
   }
 }
 
+// Whether each other step is still there, unless it's one of those that were to be removed.
+spec fn keeps_the_rest(
+  before: State,
+  after: State,
+  id: Text,
+  corrected: Minute,
+  removed: [Minute],
+) -> Bool {
+  was = before.delays.row(id) else return false
+  delay = after.delays.row(id) else return false
+  every step in was.steps {
+    step.promised == corrected or removed.has(step.promised) or records(delay.steps, step)
+  }
+}
+
+// Why the latest step is being put before another promise.
+pub type CorrectionKind = mistyped | brought_forward
+
 // A step that's corrected to another's time is the same announcement, so the two become one. The
-// other's reason stands.
+// other's reason stands. `overtaken` has the promises that the agent was told would go if the time
+// was brought forward.
 export mutation correct_step(
   _: User,
   edit db: State,
@@ -50,11 +69,20 @@ export mutation correct_step(
   delay_id: Text,
   promised: Minute,
   change: Edit<Announcement>,
+  kind: CorrectionKind? = none,
+  overtaken: List<Minute> = [],
 ) -> Announcement {
   claim if succeeds {
     any id: Text {
       access.leads_to(old db, delay_id, id)
-        and stays_on_top(old db, db, id, promised, result.promised)
+        and (kind == :mistyped or stays_on_top(old db, db, id, promised, result.promised))
+        and keeps_the_rest(
+          old db,
+          db,
+          id,
+          promised,
+          if kind == :brought_forward { overtaken } else { [] },
+        )
     }
   }
 
@@ -70,17 +98,39 @@ export mutation correct_step(
   if heard.reason_id != reason_id { step.reason_id = entries.chosen_reason(db, heard.reason_id) }
   if step == wrong { return heard }
 
-  steps: Steps = if other_steps(delay, at) is some(others) {
+  var steps: Steps = if other_steps(delay, at) is some(others) {
     with_step(others, step)
   } else {
     [step]
   }
 
-  db.delays.put(id, Delay { ..delay, steps })
-  saved = steps[position_of(steps, step.promised) else panic("it has just been added")]
+  place = position_of(steps, step.promised) else panic("it has just been added")
+  saved = steps[place]
+  later = if at == delay.steps.size - 1 { steps[place + 1..] } else { [] }
+  check_answer(later, kind, overtaken)
+
   (was, now) = (shown.step_text(db, delay.flight, wrong), shown.step_text(db, delay.flight, saved))
-  history.record(edit db, edit tx, id, "corrected {was} to {now}")
+  var deed = "corrected {was} to {now}"
+  if kind == :brought_forward and not later.is_empty() {
+    removed = later.map(it => shown.step_text(db, delay.flight, it)).join(", ")
+    deed = "brought {was} forward to {now}, and removed {removed}"
+    steps.truncate(place + 1)
+  }
+
+  db.delays.put(id, Delay { ..delay, steps })
+  history.record(edit db, edit tx, id, deed)
   Announcement { ..heard, reason_id: db.surviving_reason(saved.reason_id) }
+}
+
+// `later` has the steps that a correction of the latest one would leave above it.
+fn check_answer(later: [Step], kind: CorrectionKind?, overtaken: [Minute]) {
+  if kind is none and not later.is_empty() {
+    fail calls.invalid("Say whether that time was mistyped or brought forward.", field: "kind")
+  }
+
+  if kind == :brought_forward and later.map(it => it.promised) != overtaken {
+    fail calls.invalid("Someone else has just changed this delay's steps. Look at them again.")
+  }
 }
 
 export mutation remove_step(

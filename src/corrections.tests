@@ -1,7 +1,8 @@
 import test_tabs { BrowserTab, css }
 import server/scenarios { stored_rows, wait }
+import ../share/airport_time { ClockText }
 import ./announcements
-import ./desk { Desk, at, at_desk }
+import ./desk { Desk, at, at_desk, race }
 import ./travelers
 
 test "a corrected step moves to its place, or joins the one with that time"
@@ -230,5 +231,51 @@ test "nothing is asked if the corrected time is still the latest" with scenarios
     expect tab.count(css("dialog [type=radio]")) == 0
     tab.click("Save")
     expect desk.steps(id).last() == "{typed} Crew ann"
+  })
+}
+
+test "a time that's brought forward onto an earlier step joins it, and all above it go"
+    with scenarios, test_tabs {
+  at_desk(desk => {
+    id = desk.delay("UA 482", ["22:30", "23:00", "23:30", "01:00"])
+    tab = correcting_the_latest(desk, id, "2230")
+    tab.click("The airline brought it forward, so remove 23:00, 23:30")
+    tab.click("Save")
+    expect desk.steps(id) == ["22:30 Crew ann"]
+    expect tab.has_text(css(".history"), "and removed 23:00 for Crew, 23:30 for Crew")
+  })
+}
+
+test "the question is put again if a colleague adds a step that would go too"
+    with scenarios, test_tabs {
+  at_desk(desk => {
+    id = desk.delay("UA 482", ["22:30", "23:00", "01:00"])
+    tab = correcting_the_latest(desk, id, "2245")
+    tab.click(forward_label)
+    _ = desk.ann.send(Server.announcements.log(id, desk.heard("23:30"), true))
+    wait(2s)
+    tab.click("Save")
+    expect tab.is_visible("Say whether that time was mistyped or brought forward.")
+    expect desk.steps(id).size == 4
+  })
+}
+
+test "a time that's logged as another is brought forward isn't removed unseen" with scenarios {
+  set_time_limit(120s)
+  at_desk(desk => {
+    id = desk.delay("UA 482", ["22:30", "23:00", "01:00"])
+    (steps, change) = (desk.shown(id).steps, Edit.of(desk.heard("01:00"), desk.heard("22:45")))
+    forward = Server.corrections.correct_step(id, steps[2].promised, change, :brought_forward, [
+      steps[1].promised,
+    ])
+    other: ClockText = each("23:30", "02:00")
+    (correction, _) = race(
+      () => desk.bo.post_call(forward),
+      () => desk.sue.post_call(Server.announcements.log(id, desk.heard(other), true)),
+    )
+
+    expect desk.steps(id).any(step => step.starts_with(other))
+    expect desk.steps(id).size == if correction.status() == 200 { 3 } else { 4 }
+    expect correction.status() == 200 or correction.contains("Someone else has just changed")
   })
 }

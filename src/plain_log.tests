@@ -5,11 +5,11 @@
 // at 22:00, and the list keeps each time as the minutes after 22:00 last night.
 import calls { CallError, Edit, Seen }
 import server/scenarios { kill, start }
-import ../share/airport_time { ClockText, WallTime }
+import ../share/airport_time { ClockText, Minute, WallTime }
 import ../share/airports { FlightNumber }
 import ../share/odds { Ending, Tally, odds_by }
 import ./announcements { Announcement }
-import ./corrections { correct, deletion }
+import ./corrections { CorrectionKind, correct, deletion }
 import ./delays
 import ./desk { Desk, at, at_desk, entry }
 import ./duplicates { pair }
@@ -48,7 +48,7 @@ type Pick = Int where 0 <= it <= 7
 type Deed =
   | log(Slot, Cause, was_missed: Bool)
   | log_a_day_later(Slot, was_missed: Bool, is_date_confirmed: Bool)
-  | correct_step(Pick, Slot, Cause)
+  | correct_step(Pick, Slot, Cause, CorrectionKind?)
   | remove_step(Pick)
   | correct_flight(Number, NightsAgo)
   | finish(departure: Slot?, is_confirmed: Bool)
@@ -220,7 +220,8 @@ fn PlainLog.change(edit self, desk: Desk, i: Size, deed: Deed) {
         @delays[i].hear(step)
       }
     }
-    :correct_step(pick, slot, cause) => @correct_step(desk, i, pick % was.steps.size, slot, cause)
+    :correct_step(pick, slot, cause, kind) =>
+      @correct_step(desk, i, pick % was.steps.size, slot, cause, kind)
     :remove_step(pick) => {
       position = pick % was.steps.size
       call = Server.corrections.remove_step(Seen.of(shown), shown.steps[position].promised)
@@ -265,7 +266,15 @@ fn PlainLog.change(edit self, desk: Desk, i: Size, deed: Deed) {
   }
 }
 
-fn PlainLog.correct_step(edit self, desk: Desk, i: Size, position: Size, slot: Slot, cause: Cause) {
+fn PlainLog.correct_step(
+  edit self,
+  desk: Desk,
+  i: Size,
+  position: Size,
+  slot: Slot,
+  cause: Cause,
+  kind: CorrectionKind?,
+) {
   was = copy @delays[i]
   shown = desk.shown(was.id)
   wrong = shown.steps[position]
@@ -277,12 +286,24 @@ fn PlainLog.correct_step(edit self, desk: Desk, i: Size, position: Size, slot: S
     desk.heard(slot.clock, cause.title, was.nights_ago),
   )
 
-  call = Server.corrections.correct_step(was.id, wrong.promised, change)
+  is_latest = position == was.steps.size - 1
+  overtaken =
+    was.steps[..position].filter(it => is_latest and it.minute > minute(slot, was.nights_ago))
+  gone = if kind == :brought_forward { overtaken } else { [] }
+  call = Server.corrections.correct_step(
+    was.id,
+    wrong.promised,
+    change,
+    kind,
+    overtaken.map(it => Minute(last_night + it.minute)),
+  )
   earlier_events = desk.bo.send(Server.history.list(was.id)).size
   var told = ""
-  if is_accepted(was.end is :live, () => { told = desk.bo.send(call).reason_id }) {
+  is_fair = was.end is :live and (overtaken.is_empty() or kind is not none)
+  if is_accepted(is_fair, () => { told = desk.bo.send(call).reason_id }) {
     // If the agent leaves the reason as it's shown, the step keeps the one that was stated.
     stated = @delays[i].steps.remove(position).cause
+    @delays[i].steps.retain(it => not gone.has(it))
     @delays[i].hear(PlainStep {
       minute: minute(slot, was.nights_ago),
       cause: if cause == @counts_as(stated) { stated } else { cause },
@@ -293,7 +314,13 @@ fn PlainLog.correct_step(edit self, desk: Desk, i: Size, position: Size, slot: S
     title = @counts_as(standing?.cause else panic("it was just heard")).title
     events = desk.bo.send(Server.history.list(was.id))
     expect told == desk.reason(title)
-    expect events.size == earlier_events or events[0].deed.ends_with("for {title}")
+    (correction, removed) = events[0].deed.cut_text(", and removed ")
+    expect events.size == earlier_events or correction.ends_with("for {title}")
+    for step in gone {
+      named =
+        "{shown.flight.time_text(last_night + step.minute)} for {@counts_as(step.cause).title}"
+      expect removed?.contains(named) == true
+    }
   }
 }
 
@@ -438,9 +465,22 @@ test "it agrees as a chain of merged reasons is made, and undone in the middle" 
 test "it agrees on every correction of a delay's second step" with scenarios {
   set_time_limit(120s)
   slot = Slot.all[each(0..Slot.all.size)]
+  cause = each(Cause.crew, Cause.weather, Cause.maintenance)
   expect_agreement([
     :change(3, :log(:fourth, :weather, was_missed: false)),
-    :change(3, :correct_step(1, slot, each(Cause.crew, Cause.weather, Cause.maintenance))),
+    :change(3, :correct_step(1, slot, cause, :mistyped)),
+  ])
+}
+
+test "it agrees on each answer about a correction of the latest of three steps, or the one before"
+    with scenarios {
+  set_time_limit(120s)
+  slot = Slot.all[each(0..Slot.all.size)]
+  kind = each(none, some(CorrectionKind.mistyped), some(CorrectionKind.brought_forward))
+  expect_agreement([
+    :change(3, :log(:third, :weather, was_missed: false)),
+    :change(3, :log(:fifth, :crew, was_missed: false)),
+    :change(3, :correct_step(each(1, 2), slot, :crew, kind)),
   ])
 }
 

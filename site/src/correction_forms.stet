@@ -2,7 +2,7 @@
 import calls
 import editing { Draft }
 import widgets/dialog
-import ../../share/airport_time { WallTime, hour, parse_clock }
+import ../../share/airport_time { Minute, WallTime, hour, parse_clock }
 import ../../share/flight { Flight }
 import ../../src/announcements { Announcement }
 import ../../src/corrections { FlightDetails }
@@ -68,6 +68,14 @@ view StepDialog(delay: ShownDelay, step: ShownStep, reasons: List<ListedReason>,
     reason_id: step.reason.id,
   })
 
+  // The promises that would be left above the latest step.
+  live typed = @draft.promised.value().map(wall => delay.flight.clock().minute_at(wall))
+  live overtaken = if step == delay.steps.last() and @typed is some(some(minute)) {
+    delay.steps.map(it => it.promised).filter(it => minute < it < step.promised)
+  } else {
+    []
+  }
+
   <TitledDialog title="Correct this step" on.close={on.close()}>
     <form
       edits={edit @draft}
@@ -83,6 +91,9 @@ view StepDialog(delay: ShownDelay, step: ShownStep, reasons: List<ListedReason>,
         near={step.promised}
         wall={edit @draft.promised}
       />
+      if not @overtaken.is_empty() {
+        <OvertakingQuestion flight={delay.flight} overtaken={@overtaken} key={@overtaken}/>
+      }
       <label>
         "Reason"
         <select value={edit @draft.reason_id}>
@@ -95,6 +106,22 @@ view StepDialog(delay: ShownDelay, step: ShownStep, reasons: List<ListedReason>,
       <FormButtons submit="Save" on.cancel={on.close()}/>
     </form>
   </TitledDialog>
+}
+
+view OvertakingQuestion(flight: Flight, overtaken: List<Minute>) {
+  live times = overtaken.map(minute => flight.time_text(minute)).join(", ")
+
+  <fieldset name="kind">
+    <legend>"Why is that before another promise?"</legend>
+    <label>
+      <input type="radio" name="kind" value="mistyped"/>"It was mistyped, so keep {@times}"
+    </label>
+    <label>
+      <input type="radio" name="kind" value="brought_forward"/>
+      "The airline brought it forward, so remove {@times}"
+    </label>
+    for minute in overtaken { <input type="hidden" name="overtaken" value={minute}/> }
+  </fieldset>
 }
 
 pub view FlightDialog(delay: ShownDelay, on.close) {

@@ -19,7 +19,7 @@ pub spec fn promises(steps: [Step], minute: Int) -> Bool {
 }
 
 // Whether there's a step with this one's time and reason.
-spec fn records(steps: [Step], heard: Step) -> Bool {
+pub spec fn records(steps: [Step], heard: Step) -> Bool {
   any step in steps {
     step.promised == heard.promised and step.reason_id == heard.reason_id
   }
