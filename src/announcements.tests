@@ -1,9 +1,12 @@
+import calls { ExportCall }
 import tasks
 import test_tabs { BrowserTab, css, open_blank_tab }
+import time
 import server/scenarios { anonymous, becomes_true, kill, move_clock, start }
 import ./account { sign_in_by_form }
+import ./corrections { correct }
 import ./delays
-import ./desk { at, at_desk, entry, race }
+import ./desk { Desk, at, at_desk, entry, race }
 import ./duplicates { merged_codeshare }
 import ./reasons
 
@@ -399,4 +402,24 @@ test "a missed announcement that's over a day late needs both answers" with scen
     tab.click("Log it")
     expect desk.steps(id) == ["22:30 Crew ann", "23:15⁺¹ Crew bo", "23:45⁺¹ Crew ann"]
   })
+}
+
+test "a schedule before 2000 is refused, whether it's typed or corrected" with scenarios {
+  at_desk(desk => {
+    (year, month, day) = each((1999, 12, 31), (27, 2, 28))
+    too_old = WallTime { date: time.Date { year, month, day }, time: "22:00" }
+    oldest = WallTime { ..too_old, date: time.Date { year: 2000, month: 1, day: 1 } }
+    refusal = "That's before the year 2000. Check the date."
+    expect desk.ann.send(opening_at(desk, too_old)) fails e and e.message == refusal
+    id = desk.ann.send(opening_at(desk, oldest)).delay_id
+    expect correct(desk, id, "UA 482", too_old) fails e and e.message == refusal
+  })
+}
+
+fn opening_at(desk: Desk, scheduled: WallTime) -> ExportCall<Logged> {
+  promised = WallTime { ..scheduled, time: "23:00" }
+  Server.announcements.open(
+    FlightEntry { ..entry("UA 482"), scheduled },
+    Announcement { promised, reason_id: desk.reason("Crew") },
+  )
 }
