@@ -197,6 +197,12 @@ pub State is saved_state.Stored {
     kept_near = tx.keeps_rule("a flight is scheduled at most a week ahead", are_near)
     proved require kept_near
 
+    // This isn't an invariant, since a log that already has an older flight has to open.
+    are_recent =
+      delays.all_new_values(before.delays, delay => delay.flight.date, date => date.year >= 2000)
+    kept_recent = tx.keeps_rule("a flight isn't scheduled before 2000", are_recent)
+    proved require kept_recent
+
     // An earlier release could save a delay that breaks this, and the desk can still work on it.
     stay_in_week = delays.all_changes(before.delays, (_, old_delay, new_delay) => {
       delay = new_delay else return true

@@ -109,6 +109,15 @@ test "a flight is scheduled at most a week ahead" {
   expect not is_allowed("sue", :admin, db => db.delays.put("live", scheduled_at(10_201, 10_300)))
 }
 
+test "a flight isn't scheduled before 2000" {
+  id = each("live", "new")
+  for (typed, is_fair) in [("2000-01-01", true), ("1999-12-31", false)] {
+    date = time.Date.parse(typed) else panic("not a date")
+    dated = Delay { ..live_delay("BA 9"), flight: Flight { ..live_delay("BA 9").flight, date } }
+    expect is_allowed("sue", :admin, db => db.delays.put(id, dated)) == is_fair
+  }
+}
+
 test "a delay's times are within a week of its schedule" {
   for (scheduled, is_fair) in [(-10_050, true), (-10_051, false)] {
     promised_late = scheduled_at(scheduled, 30)
