@@ -64,8 +64,9 @@ The counts:
 - A flight is scheduled at most a week ahead, and its other times are within a week of that. A
   correction or a merge that would put a promise or a departure further off is refused. A traveler's
   deadline is held to that week when it's typed, and then stands whatever happens to the schedule.
-- Older flights may be entered, to build up a history. There's no limit, so a mistyped year is
-  accepted too.
+- Older flights may be entered, to build up a history. A schedule before 2000, by the airport's
+  calendar, is refused when it's typed or corrected. One that an earlier release saved stays until a
+  supervisor deletes its delay.
 - A flight may leave before its latest promise, but not before its schedule. A departure over 30
   minutes before the latest promise is only saved once the agent confirms it. One may be up to two
   minutes ahead of the server's clock.

@@ -72,7 +72,7 @@ are only tested.
 - An agent can't change the reasons, remove a delay, or save an outcome under another name or time.
   They only change a finished delay by reopening it, within an hour of finishing it themselves.
 - No departure is before its schedule, or over two minutes ahead of the server's clock. No flight is
-  scheduled over a week ahead.
+  scheduled over a week ahead, or given a date before 2000.
 - No promise or departure is over a week after the schedule. A delay that an earlier release saved
   like that is let off until it's put right.
 - The history is never rewritten, and a reason is never removed. One is only merged into a reason

@@ -242,7 +242,9 @@ fn read_step(db: State, flight: Flight, heard: Announcement, agent_id: Str) -> S
 
 pub fn read_flight(entry: FlightEntry, now: Moment) -> Flight {
   claim if succeeds { result.identity() == key_of(entry) }
-  claim if succeeds { result.scheduled <= minute_of(now) + horizon }
+  claim if succeeds {
+    result.date.year >= 2000 and result.scheduled <= minute_of(now) + horizon
+  }
 
   (origin, destination) =
     (airports.spell_airport(entry.origin), airports.spell_airport(entry.destination))

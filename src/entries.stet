@@ -15,6 +15,10 @@ fn minute_at(clock: AirportClock, wall: WallTime, field: Str) -> Minute {
 }
 
 pub fn scheduled_time(clock: AirportClock, wall: WallTime, now: Moment) -> Minute {
+  if wall.date.year < 2000 {
+    fail refusal("That's before the year 2000. Check the date.", "scheduled")
+  }
+
   minute = minute_at(clock, wall, "scheduled")
   if minute > minute_of(now) + horizon {
     fail refusal("That's more than a week from now. Check the date.", "scheduled")
