@@ -1,7 +1,8 @@
-import test_tabs { css }
+import test_tabs { css, role }
 import server/scenarios { wait }
 import ./desk { at_desk }
 import ./outlook { add_history }
+import ./reasons
 
 test "the past flights can be sorted, filtered and searched" with scenarios, test_tabs {
   at_desk(desk => {
@@ -22,6 +23,19 @@ test "the past flights can be sorted, filtered and searched" with scenarios, tes
     tab.visit("/past?filter=outcome:canceled")
     expect tab.texts(css("tbody a")) == ["AA 3"]
     tab.visit("/past?sort=flight&filter=reason:{desk.reason("Weather")}")
+    expect tab.texts(css("tbody a")) == ["AA 4", "DL 2"]
+  })
+}
+
+test "the past flights can be narrowed to a reason that has been retired"
+    with scenarios, test_tabs {
+  at_desk(desk => {
+    add_history(desk)
+    desk.sue.send(Server.reasons.set_retired(desk.reason("Weather"), true))
+    tab = desk.ann.open_tab("/past?sort=flight")
+    tab.click("Filter by Reasons")
+    expect tab.is_visible(role(:checkbox, "Weather"))
+    tab.click(role(:checkbox, "Weather"))
     expect tab.texts(css("tbody a")) == ["AA 4", "DL 2"]
   })
 }
