@@ -39,3 +39,26 @@ test "the past flights can be narrowed to a reason that has been retired"
     expect tab.texts(css("tbody a")) == ["AA 4", "DL 2"]
   })
 }
+
+test "whatever is retired or merged, the filter offers a reason just if past flights show it"
+    with scenarios, test_tabs {
+  set_time_limit(120s)
+  at_desk(desk => {
+    add_history(desk)
+    names = ["Crew", "Weather"]
+    if each(false, true) {
+      desk.sue.send(Server.reasons.merge(desk.reason("Weather"), desk.reason("Crew")))
+    }
+
+    for name in names {
+      desk.sue.send(Server.reasons.set_retired(desk.reason(name), each(false, true)))
+    }
+
+    tab = desk.ann.open_tab("/past")
+    shown = tab.texts(css("tbody .reason"))
+    tab.click("Filter by Reasons")
+    for name in names {
+      expect tab.is_visible(role(:checkbox, name)) == shown.has(name)
+    }
+  })
+}
