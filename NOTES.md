@@ -84,6 +84,7 @@ The counts:
 - A departure airport and its time zone can't be corrected. A supervisor deletes the delay, and it's
   logged again.
 - Steps with a merged reason are shown and compared under the other one. That merge can be undone.
+- A retired reason isn't offered for a new step, but Past can still be narrowed to it.
 - Two delays can be merged if they leave one airport within twelve hours, and didn't end differently.
   Their time zones have to show the same times, and the duplicate can't have a promise or a departure
   before the kept one's schedule.

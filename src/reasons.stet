@@ -49,9 +49,9 @@ fn listed(db: State) -> List<ListedReason> {
 
 export query list(_: Staff, db: State) -> List<ListedReason> { listed(db) }
 
-// The reasons that a new step may be given.
-export query choices(_: User, db: State) -> List<ListedReason> {
-  listed(db).filter(reason => not reason.is_retired and reason.counts_as is none)
+// The reasons that a new step may be given, or `with_retired`, all that a step may be shown under.
+export query choices(_: User, db: State, with_retired: Bool = false) -> List<ListedReason> {
+  listed(db).filter(reason => (with_retired or not reason.is_retired) and reason.counts_as is none)
 }
 
 export mutation add(_: Staff, edit db: State, edit tx: Tx, wording: Wording) -> Text {

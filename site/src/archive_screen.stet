@@ -37,7 +37,7 @@ view ArchiveScreen(
     page_size: @page_size,
   })
 
-  live choices = await Server.reasons.choices()
+  live choices = await Server.reasons.choices(with_retired: true)
   live columns = [
     data_table.column("flight", "Flight"),
     data_table.column("date", "Date"),
