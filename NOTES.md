@@ -1,21 +1,12 @@
 # Notes
 
 ## Open questions about the spec
-The first can give a wrong count, and needs the owner's answer.
-- **Should a deadline move when a flight's date is corrected?** It doesn't, and nor do the promises.
-  If all were typed on the wrong day, a traveler seems to have a day more or less to spare until
-  they're added again. The alternative is to offer to move them all together.
-- **Does "the same number of postponements" mean that a past flight got this far, or that it
-  stopped here?** We take it as "got this far". A delay on its second postponement is compared with
-  every finished flight that had a second one, even if a third followed. Leaving those out would
-  hide the very delays that kept growing. The screen gives the narrower count too.
-- **Which reason counts when the airline changes its story?** The one given at that postponement. A
-  second postponement for crew is compared with other second postponements for crew.
-- **Which duplicates does a supervisor merge?** Both kinds: two reasons that mean the same, and two
-  delays that are one flight, as with a codeshare.
-- **What if a merged codeshare's number is corrected to its other one?** The two swap places, and
-  both still lead to the delay. The first may have been a typing mistake, but keeping it is safer
-  than letting one flight be logged twice.
+- **Should a merge or a correction ask too?** Only recording a departure asks about one that's over
+  30 minutes early, and only the two logging forms ask about a date. So a merge can put a departure
+  long before the other delay's promise, and a step can be corrected to over a day late, unasked.
+- **What about a mistyped number that's already in a merged delay?** It stays, as a codeshare would.
+  That's so if an earlier release merged it, or if the delay that was kept is the mistyped one. To free
+  it, a supervisor deletes the delay, and it's logged again.
 
 ## Rules that always hold
 Who may do what:
@@ -46,6 +37,10 @@ The counts:
 
 ## Other rules that a user would notice
 - Every time is typed and shown by the departure airport's clock.
+- "The same number of postponements" means that a past flight got this far. A delay on its second is
+  compared with every finished flight that had a second, even if a third followed. The screen gives
+  the narrower count too.
+- The reason that counts is the one given at that postponement, whatever was said before or after.
 - Spare minutes run from the latest promise, or from now once its minute is over, and so do those
   that an agent types. With no traveler waiting, there are sixty. Now is by the agent's own device.
 - A past flight's slip is measured from what it was promised at the same postponement. It's in time
@@ -76,13 +71,16 @@ The counts:
   a traveler once their deadline has passed.
 - A delay isn't deleted if it or its travelers have changed since the supervisor's screen showed it.
 - A time that the airline brings forward isn't a postponement, so the agent corrects the latest step.
-  If that puts it before another promise, they have to say whether it was mistyped or brought forward.
-  If it was brought forward, the later promises go in the same save, and the history names them. That's
-  refused if they aren't the ones that the agent's form named.
+  If that puts it before another promise, they have to say whether it was mistyped or brought
+  forward. A mistyped one just moves to its place. If it was brought forward, the later promises go in
+  the same save, and the history names them. That's refused if they aren't the ones that the form
+  named.
 - A step that's corrected to another step's time joins it, and that step's reason stands. A delay's
   only step can't be removed.
 - A departure airport and its time zone can't be corrected. A supervisor deletes the delay, and it's
   logged again.
+- A supervisor merges both kinds of duplicate: two reasons that mean the same, and two delays that
+  are one flight.
 - Steps with a merged reason are shown and compared under the other one. That merge can be undone.
 - A retired reason isn't offered for a new step, but Past can still be narrowed to it.
 - Two delays can be merged if they leave one airport within twelve hours, and didn't end differently.
@@ -94,9 +92,11 @@ The counts:
   lead to the delay that was kept. They move to that delay's day, so the merge is refused if one has
   another delay there. One that an earlier release left on another day leads nowhere until the flight
   is next corrected.
+- When a flight's date is corrected, its promises and its travelers' deadlines stay put.
 - When a merged delay's date is corrected, all its numbers move to the new day. Correcting its
-  number to one that it doesn't have frees the old one. A correction is refused if any of its numbers
-  would then have two delays.
+  number to one that it doesn't have frees the old one. Correcting it to a codeshare's swaps the two,
+  and both still lead to the delay. A correction is refused if any of its numbers would then have two
+  delays.
 - The Duplicates screen lists the newest fifty groups of delays that share a route and a schedule.
 - A form suggests each time's date, and the agent can change it.
   - A new flight's schedule is put within twelve hours of now, unless the board has an older flight

@@ -14,6 +14,11 @@ finish, and old flights can be entered with their dates. Any admin can demote or
 
 To check it, run `stet prove` and `stet test --scripts`. That and `--watch` need Node 22.15 or later.
 
+## A limit
+Correcting a flight's date doesn't move its promises or its travelers' deadlines. If all were typed on
+the wrong day, correct each step and add each traveler again. Until then, a traveler can seem to have
+a day more or less to spare.
+
 ## What's proved
 The proofs take the store's word for its tables and indexes, and cover the calls that end without a
 panic. Suggesting a time's date, and turning a typed time or flight number into the one that's saved,
@@ -95,14 +100,16 @@ with no delay. The compiler checks that one function alone opens a traveler's ro
 - src/overdue.tests reads each screen's spare minutes and counts for generated flights and promises.
 - site/src/time_field.tests checks the suggested dates on generated delays, and src/screens.tests
   checks each screen's links and tooltips.
-- Examples cover the rest: stale screens, time zones and clock changes, and the figures and drawings
-  on each screen.
+- src/old_log.tests opens a log that has a flight from before 2000, and deletes that delay.
+- Examples cover the rest: the forms' questions, stale screens, time zones and clock changes, and the
+  figures and drawings on each screen.
 
 ## Where things are
 - src/model/ has the staircase, the comparisons and merging, as plain functions with their claims.
 - src/state.stet has the tables and their rules, and src/access.stet says who may do what. The other
   files in src/ are mostly the queries and mutations that the page calls.
-- share/ has what both sides use: airport clocks, flight numbers and the count itself.
+- share/ has what both sides use: airport clocks, flight numbers, the count itself, and which times an
+  agent is asked to confirm.
 - site/ is the page. The .tests files are beside what they test, and src/desk.tests has their helpers.
 
 The page uses Stet's look, icons, data_table, dialog, menus, toasts, tooltips and combobox. It leaves

@@ -1,4 +1,4 @@
-// The entries that are more likely a slip than true. The forms ask about them, and the server
+// The times that are more likely a slip than true. The forms ask about them, and the server
 // refuses one that comes without the answer.
 import ./airport_time { day }
 
