@@ -119,6 +119,16 @@ export mutation correct_step(
 
   db.delays.put(id, Delay { ..delay, steps })
   history.record(edit db, edit tx, id, deed)
+
+  // Without these steps, the proof takes a long search.
+  prove kind == :mistyped or stays_on_top(old db, db, id, promised, heard.promised)
+  prove keeps_the_rest(
+    old db,
+    db,
+    id,
+    promised,
+    if kind == :brought_forward { overtaken } else { [] },
+  )
   Announcement { ..heard, reason_id: db.surviving_reason(saved.reason_id) }
 }
 
