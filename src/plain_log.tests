@@ -492,3 +492,11 @@ test "it agrees on each answer about a duplicate that has a codeshare of its own
     :open(:delta, 0, :fifth, :crew),
   ])
 }
+
+test "it agrees on a correction that only restates a reason that has been merged" with scenarios {
+  expect_agreement([
+    :open_missed(:iberia, 0, :fourth, :weather),
+    :merge_reasons(:weather, :crew),
+    :change(4, :correct_step(1, :fourth, :weather, none)),
+  ])
+}
