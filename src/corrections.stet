@@ -96,7 +96,7 @@ export mutation correct_step(
   // A step may keep a reason that has been retired since.
   var step = Step { ..wrong, promised: entries.promised_time(delay.flight, heard.promised) }
   if heard.reason_id != reason_id { step.reason_id = entries.chosen_reason(db, heard.reason_id) }
-  if step == wrong { return heard }
+  if step == wrong { return Announcement { ..heard, reason_id } }
 
   var steps: Steps = if other_steps(delay, at) is some(others) {
     with_step(others, step)
