@@ -1,18 +1,18 @@
 # Notes
 
 ## Open questions about the spec
-- **Should a merge or a correction ask too?** Only recording a departure asks about one that's over
-  30 minutes early, and only the two logging forms ask about a date. So a merge can put a departure
-  long before the other delay's promise, and a step can be corrected to over a day late, unasked.
-- **What about a mistyped number that's already in a merged delay?** It stays, as a codeshare would.
-  That's so if an earlier release merged it, or if the delay that was kept is the mistyped one. To free
-  it, a supervisor deletes the delay, and it's logged again.
+- **Should someone who's enabled again get their travelers back?** They don't. Disabling a person
+  hands back all of theirs, and each trail says so.
+- **Should a supervisor be able to hand back someone else's traveler?** The ticket doesn't list that
+  among their powers, so they take over first.
 
 ## Rules that always hold
 Who may do what:
 - A visitor sees nothing of the desk's, and nobody joins without an invitation.
-- An agent sees every delay and traveler. They log and correct live delays, finish them, and add
-  and remove travelers.
+- An agent sees every delay and traveler. They log and correct live delays, finish them, and look
+  after travelers, even once their delay has ended.
+- While a traveler has a handler, only that person or a supervisor edits, moves, settles or removes
+  them. Anyone may take over, after confirming from whom, and anyone may undo a settling.
 - Only a supervisor adds, renames, retires or merges reasons, and merges or deletes delays.
 - A finished delay is only changed by a supervisor, except that whoever finished it may reopen it
   within an hour.
@@ -28,6 +28,16 @@ The log:
 - Nobody records a departure that hasn't happened yet, or that's before the schedule.
 - A step's reason stays in the list, and a traveler is always on a delay that's in the log.
 - What a delay's history says is never rewritten.
+
+The travelers:
+- Every traveler is on Calls exactly once, unless they're settled or their flight left by their
+  deadline. Only removing them or deleting their delay loses one.
+- A traveler has at most one handler, who isn't disabled.
+- A save is refused if its traveler has changed since the screen showed them.
+- A settled traveler isn't taken, edited or moved.
+- Each change to a traveler adds to their trail, which goes when they do. Their name stays out of the
+  delay's history.
+- A merge keeps every handler, settlement and trail.
 
 The counts:
 - Only finished delays serve as comparisons.
@@ -65,10 +75,34 @@ The counts:
 - A flight may leave before its latest promise, but not before its schedule. A departure over 30
   minutes before the latest promise is only saved once the agent confirms it. One may be up to two
   minutes ahead of the server's clock.
-- A traveler's name can't be added twice to a delay, though a merge keeps both delays' entries. They
-  stay listed after it ends, until someone removes them.
+- A merge or a correction asks neither about an early departure nor about a date.
+- A traveler can be added to a live or a canceled flight, but not to one that has left. They stay
+  listed after it ends, until someone moves or removes them.
+- A delay can't be given a name that it already lists, even a settled traveler's, by adding, renaming
+  or moving. A merge keeps both delays' entries, and each can still be edited.
 - The outlook follows the traveler who was picked, or else the one whose deadline is next. It leaves
-  a traveler once their deadline has passed.
+  a traveler once their deadline has passed, or they're settled. So does the board's card.
+- Calls has four groups, in this order. Within each, the deadline that really comes first leads, and
+  then names go alphabetically, whatever their case or accents.
+  - Stranded: the flight was canceled or left too late, or the deadline's minute is over.
+  - At risk: the latest promise is after the deadline, or under half of their count were in time.
+  - Watching: the rest, even with no count.
+  - Older, which is folded: anyone whose deadline is over 24 hours past.
+- Calls can be narrowed to mine or to untaken, and its groups then count just those. While anyone is
+  Stranded, the board says how many in all, links to Calls, and doesn't call it a quiet night.
+- If two agents take a traveler at once, the loser is told who won. Only the handler hands one back.
+- An edit only checks what it changes, so a deadline that a corrected schedule has left outside its
+  week can stay. One that changes nothing isn't in the trail.
+- A traveler moves to another live delay, with a new deadline by its clock, and keeps their handler,
+  note and trail.
+- A traveler is settled as not traveling, or as rebooked, with words on how that are no longer than a
+  note. They keep their handler until that's undone, which leaves them untaken. On Calls, the notice
+  that they're settled has an Undo.
+- A trail gives the old deadline or flight where that changed, but not an old name or note. A merge
+  isn't in it, and doesn't count as a change to the traveler. One whom an earlier release saved starts
+  untaken and unsettled, with an empty trail.
+- A traveler's form stays open whatever happens to their row. If they've changed, the save is refused,
+  and the form shows the change and keeps what was typed, so it can be sent again.
 - A delay isn't deleted if it or its travelers have changed since the supervisor's screen showed it.
 - A time that the airline brings forward isn't a postponement, so the agent corrects the latest step.
   If that puts it before another promise, they have to say whether it was mistyped or brought
@@ -87,7 +121,8 @@ The counts:
   Their time zones have to show the same times, and the duplicate can't have a promise or a departure
   before the kept one's schedule.
 - If the kept delay doesn't have the duplicate's number, the supervisor has to say whether that's a
-  codeshare or was mistyped. A mistyped one is freed, and the history says so.
+  codeshare or was mistyped. A mistyped one is freed, and the history says so. One that's already
+  merged stays, as README.md says.
 - That merge can't be undone. The duplicate's link and its numbers, apart from a mistyped one, then
   lead to the delay that was kept. They move to that delay's day, so the merge is refused if one has
   another delay there. One that an earlier release left on another day leads nowhere until the flight
@@ -102,7 +137,8 @@ The counts:
   - A new flight's schedule is put within twelve hours of now, unless the board has an older flight
     with that number, airport and time, whose promise isn't two hours overdue.
   - A traveler's deadline is put from six hours ago to eighteen ahead, counting from the schedule
-    if that's still to come.
+    if that's still to come. So is an edited one, unless the saved one is outside those hours, and
+    then it's put within twelve hours of that.
   - A departure or a promise is put from six hours before the latest promise to eighteen after it.
     But a promise with a logged step's time is taken for that step, unless the step is both twelve
     hours past and eighteen before the latest. The form that opens a flight also reaches back to
