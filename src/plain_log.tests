@@ -254,7 +254,7 @@ fn PlainLog.change(edit self, desk: Desk, i: Size, deed: Deed) {
     :add_traveler(slot) => {
       @traveler_count += 1
       call = Server.travelers.add(was.id, "T{@traveler_count}", "", at(slot.clock, was.nights_ago))
-      if is_accepted(is_live, () => desk.bo.send(call)) {
+      if is_accepted(was.end is not :departed(_), () => desk.bo.send(call)) {
         @delays[i].deadlines.push(minute(slot, was.nights_ago))
       }
     }

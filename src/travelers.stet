@@ -21,7 +21,10 @@ export mutation add(
   note: TravelerNote,
   deadline: WallTime,
 ) {
-  found = access.live_delay(db, delay_id)
+  found = access.delay(db, delay_id)
+
+  // Many travelers only phone once their flight is canceled.
+  if found.delay.finish?.outcome is not some(:canceled) { access.check_is_live(found.delay) }
   listed = access.travelers(db, user, found.id)
   if listed.any(it => unicode.name_key(it.name) == unicode.name_key(name)) {
     fail calls.invalid("That traveler is already listed on this flight.", field: "name")

@@ -89,6 +89,26 @@ test "a deadline that's hours before the latest promise isn't taken for the next
   })
 }
 
+test "a traveler can be added to a canceled flight, but not to one that has left"
+    with scenarios, test_tabs {
+  at_desk(desk => {
+    (canceled, left) = (desk.canceled("DL 9", ["23:30"]), desk.departed("AA 7", ["02:00"], "02:30"))
+    before = desk.shown(canceled)
+    tab = desk.bo.open_tab("/delays/{canceled}")
+    tab.click("Add a traveler")
+    tab.type("Name or booking code", "Zoe")
+    tab.type("Must leave by", "0630")
+    tab.click("Add")
+    expect tab.texts(css(".prospects")) == ["Missed the deadline"]
+    expect desk.shown(canceled) == before
+
+    expect desk.bo.send(Server.travelers.add(left, "Zoe", "", at("06:30"))) fails e
+      and e.message.contains("departed")
+    tab.visit("/delays/{left}")
+    expect not tab.is_visible("Add a traveler")
+  })
+}
+
 test "a visitor can't tell who is traveling" with scenarios {
   set_time_limit(5m)
   two_worlds.run(play, worlds => {

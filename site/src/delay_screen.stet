@@ -70,7 +70,7 @@ view DelayScreen(id: Text) at "/delays/{id}" in Desk {
     </div>
     <div class="side-column">
       if @delay.outcome is none { <NewStepForm delay={@delay} reasons={@choices}/> }
-      if @delay.outcome is none or not @listed.is_empty() {
+      if @delay.outcome is not some(:departed(_)) or not @listed.is_empty() {
         <TravelersPanel
           delay={@delay}
           listed={@listed}

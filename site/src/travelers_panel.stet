@@ -25,7 +25,7 @@ pub view TravelersPanel(
   <section class="card stack travelers">
     <div class="row">
       <h2>"Travelers"</h2>
-      if delay.outcome is none {
+      if delay.outcome is not some(:departed(_)) {
         <button class="small end" on.click={@is_adding = true}>
           <Icon name={icons.user_plus}/>"Add a traveler"
         </button>
@@ -33,7 +33,11 @@ pub view TravelersPanel(
     </div>
     if listed.is_empty() {
       <p class="muted">
-        "Add someone's deadline, and their spare minutes will follow each new time."
+        if delay.outcome is none {
+          "Add someone's deadline, and their spare minutes will follow each new time."
+        } else {
+          "Add anyone who needs another flight."
+        }
       </p>
     } else {
       <ul class="list" tabindex="-1">
