@@ -29,6 +29,7 @@ input.code { text-transform: uppercase }
 .in_time { --verdict: var(--success-mark) }
 .too_late { --verdict: var(--input) }
 .canceled { --verdict: var(--hatching) }
+.prospects { margin: 0 }
 .tally-bar { display: flex; overflow: hidden; height: 0.5rem; border-radius: 3px }
 .tally-bar span { background: var(--verdict) }
 

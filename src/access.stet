@@ -72,12 +72,13 @@ pub fn open_row(_: User, stored: Private<Traveler>) -> Traveler? {
 
 pub data ListedTraveler { key id: Text, name: Text, note: Text, deadline: Minute }
 
+pub fn listed(id: Str, traveler: Traveler) -> ListedTraveler {
+  ListedTraveler { id, name: traveler.name, note: traveler.note, deadline: traveler.deadline }
+}
+
 // The earliest deadline comes first.
 pub fn travelers(db: State, user: User, delay_id: Str) -> List<ListedTraveler> {
-  listed = db.travelers.all().under(delay_id).to_list().filter_map(((key, stored)) => {
-    Traveler { name, note, deadline } = try open_row(user, stored)
-    ListedTraveler { id: key.1, name, note, deadline }
-  })
-
-  listed.sorted_by(it => it.deadline)
+  rows = db.travelers.all().under(delay_id).to_list()
+  all = rows.filter_map(((key, stored)) => listed(key.1, try open_row(user, stored)))
+  all.sorted_by(it => it.deadline)
 }

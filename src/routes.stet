@@ -5,6 +5,7 @@ import ./account
 import ./account_mail
 import ./announcements
 import ./archive
+import ./call_list
 import ./corrections
 import ./delays
 import ./duplicates
@@ -29,6 +30,7 @@ pub fn add(edit router: backend.Router) {
   account.add_routes(edit router)
   announcements.add_routes(edit router)
   archive.add_routes(edit router)
+  call_list.add_routes(edit router)
   corrections.add_routes(edit router)
   delays.add_routes(edit router)
   duplicates.add_routes(edit router)

@@ -1,11 +1,12 @@
 // What has to be true of every screen. Sue's are used, since a supervisor's have the most on them.
 import test_tabs { BrowserTab, css }
 import server/scenarios
-import ./desk { at_desk }
+import ./desk { at, at_desk }
 import ./outlook { add_history }
+import ./travelers
 
 const sections: List<(Text, Text)> = [
-  ("Live", "Live delays"), ("Past", "Past flights"), ("Patterns", "Patterns"),
+  ("Live", "Live delays"), ("Calls", "Calls"), ("Past", "Past flights"), ("Patterns", "Patterns"),
   ("Reasons", "Reasons"), ("Duplicates", "Possible duplicates"), ("People", "People"),
 ]
 
@@ -13,6 +14,10 @@ fn on_every_screen(look: fn(BrowserTab)) {
   at_desk(desk => {
     add_history(desk)
     delay_ids = [desk.delay("UA 482", ["22:30", "03:30"]), desk.canceled("UA 9", ["22:30"])]
+    for id in delay_ids {
+      desk.ann.send(Server.travelers.add(id, "Lind", "", at("04:00")))
+    }
+
     tab = desk.sue.open_tab("/account")
     look(tab)
     for id in delay_ids {

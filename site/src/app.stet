@@ -5,6 +5,7 @@ import site
 import ./account_screen
 import ./archive_screen
 import ./board_screen
+import ./calls_screen
 import ./delay_screen
 import ./duplicates_screen
 import ./layout { Layout }

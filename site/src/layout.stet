@@ -44,6 +44,7 @@ pub view Desk(children: view()) in Layout {
       <a class="brand" href="/"><Icon name={icons.plane_takeoff}/>"Delay desk"</a>
       <nav>
         <NavLink section=""><Icon name={icons.radio_tower}/>"Live"</NavLink>
+        <NavLink section="calls"><Icon name={icons.phone}/>"Calls"</NavLink>
         <NavLink section="past"><Icon name={icons.archive}/>"Past"</NavLink>
         <NavLink section="patterns">
           <Icon name={icons.chart_no_axes_column_increasing}/>"Patterns"

@@ -69,7 +69,7 @@ pub view TravelersPanel(
   </section>
 }
 
-view Prospects(delay: ShownDelay, deadline: Minute, endings: List<Ending>) {
+pub view Prospects(delay: ShownDelay, deadline: Minute, endings: List<Ending>) {
   latest = delay.steps.last() else return
 
   match standing(delay.outcome, latest.promised, deadline, clock.now, endings) {

@@ -1,0 +1,128 @@
+// One list of the travelers who may need a call, with the most urgent first.
+import extra/data_table { Query }
+import extra/text_order
+import ../../share/odds { Ending }
+import ../../share/urgency { Urgency, urgency }
+import ../../src/call_list { Call }
+import ../../src/delays
+import ./clock
+import ./layout { Desk }
+import ./time_field { latest_promise }
+import ./travelers_panel { Prospects }
+
+// How the flights that are like each live delay ended, by its id.
+type Endings = Map<Text, List<Ending>>
+
+view CallsScreen() at "/calls" in Desk {
+  live calls = await Server.call_list.list()
+  live board = await Server.delays.board()
+  live endings = Map.of(@board, row => (row.delay.id, row.endings))
+  live ranked = in_order(@calls).map(call => (urgency_of(call, @endings, clock.now), call))
+
+  <title>"Calls"</title>
+  <header>
+    <hgroup>
+      <h1>"Calls"</h1>
+      <p>"The nearest deadline comes first. Times are by each departure airport's clock."</p>
+    </hgroup>
+  </header>
+  if @ranked.is_empty() { <p class="empty">"There's nobody to call."</p> }
+  for group in Urgency.all {
+    members = @ranked.filter(it => it.0 == group).map(it => it.1)
+    if members.is_empty() { continue }
+    <section class="calls {group.name}">
+      if group is :older {
+        <details>
+          <summary><GroupHeading group={group} count={members.size}/></summary>
+          <CallTable group={group} calls={members} endings={@endings}/>
+        </details>
+      } else {
+        <GroupHeading group={group} count={members.size}/>
+        <CallTable group={group} calls={members} endings={@endings}/>
+      }
+    </section>
+  }
+}
+
+fn in_order(calls: [Call]) -> List<Call> {
+  calls.sorted_by(it => (it.traveler.deadline, text_order.sort_key(it.traveler.name)))
+}
+
+fn urgency_of(call: Call, endings: Endings, now: Int) -> Urgency {
+  Call { delay, traveler } = call
+  urgency(
+    delay.outcome,
+    latest_promise(delay),
+    traveler.deadline,
+    now,
+    endings.get(delay.id) else [],
+  )
+}
+
+view GroupHeading(group: Urgency, count: Int) {
+  <h2>
+    "{group.title} "
+    <span class="badge" class.danger={group is :stranded} class.warning={group is :at_risk}>
+      "{count}"
+    </span>
+  </h2>
+}
+
+// Only Older is likely to need a second page.
+const page_size = 100
+
+view CallTable(group: Urgency, calls: List<Call>, endings: Endings) {
+  var query = Query { page_size }
+  live columns = [
+    plain_column("name", "Traveler"),
+    plain_column("flight", "Flight", width: 190),
+    plain_column("deadline", "Must leave by", width: 170),
+    plain_column("prospects", "Outlook", width: 260),
+  ]
+  live table =
+    data_table.table(calls, call => call.traveler.id, @columns, @query, on.query: @query = value)
+
+  <data_table.Table table={@table} label={group.title}>
+    view cell(call, field) {
+      <Cell call={call} field={field} endings={endings.get(call.delay.id) else []}/>
+    }
+  </data_table.Table>
+  if calls.size > page_size { <data_table.Footer table={@table}/> }
+}
+
+// The order is the list's own, so no column sorts.
+fn plain_column(field: Str, label: Str, width: data_table.Width? = none) -> data_table.Column {
+  data_table.column(field, label, sortable: false, width: width, has_data: false)
+}
+
+view Cell(call: Call, field: Str, endings: List<Ending>) {
+  Call { delay, traveler } = call
+  airport = delay.flight.clock()
+
+  match field {
+    "name" => <div>
+      <strong class="name">{traveler.name}</strong>
+      if not traveler.note.is_blank() { <small class="note">{traveler.note}</small> }
+    </div>
+    "flight" => <div>
+      <a href="/delays/{delay.id}">{delay.flight.number}</a>
+      <span class="muted">" {delay.flight.route()}"</span>
+      <small class="progress">
+        match delay.outcome {
+          none => "Promised for {airport.time_text(latest_promise(delay))}"
+          some(:departed(minute)) => "Left at {airport.time_text(minute)}"
+          some(:canceled) => "Canceled"
+        }
+      </small>
+    </div>
+    "deadline" => <div>
+      <span class="clock">
+        "{airport.time_text(traveler.deadline)} {airport.zone_text(traveler.deadline)}"
+      </span>
+      <small>{airport.day_text(traveler.deadline)}</small>
+    </div>
+    else => <div class="outlook">
+      <Prospects delay={delay} deadline={traveler.deadline} endings={endings}/>
+    </div>
+  }
+}

@@ -1,0 +1,148 @@
+import calls { Seen }
+import test_tabs { BrowserTab, css }
+import server/scenarios { move_clock, wait }
+import ../share/airport_time { ClockText }
+import ./announcements { FlightEntry }
+import ./desk { Desk, at, at_desk }
+import ./model/traveler { TravelerName }
+import ./outcomes
+import ./outlook { add_history }
+import ./travelers
+
+// The ids of the night's delays.
+pub data Night { united: Text, southwest: Text, delta: Text, american: Text }
+
+// It's 03:00, and UA 482 is like four past flights, which left 10, 45 and 130 minutes after their
+// promise or were canceled.
+pub fn on_the_night(scene: fn(Desk, Night)) {
+  at_desk(desk => {
+    add_history(desk)
+    night = Night {
+      united: desk.delay("UA 482", ["22:30", "03:30"]),
+      southwest: desk.delay("WN 5", ["04:00"], "Maintenance"),
+      delta: desk.delay("DL 9", ["23:30"], "Weather"),
+      american: desk.delay("AA 7", ["02:00"], "Weather"),
+    }
+
+    everyone: List<(Text, TravelerName, ClockText)> = [
+      (night.united, "Max", "04:15"),
+      (night.united, "Kim", "03:15"),
+      (night.united, "Lee", "04:14"),
+      (night.southwest, "Una", "04:05"),
+      (night.delta, "Roy", "06:00"),
+      (night.american, "Sam", "02:29"),
+      (night.american, "Tia", "02:30"),
+    ]
+    for (id, name, deadline) in everyone {
+      desk.ann.send(Server.travelers.add(id, name, "", at(deadline)))
+    }
+
+    desk.ann.send(Server.outcomes.record_cancellation(night.delta))
+    desk.ann.send(Server.outcomes.record_departure(night.american, at("02:30")))
+    scene(desk, night)
+  })
+}
+
+// The names under Stranded, At risk and Watching, as in "Sam Roy | Kim | Una".
+pub fn groups(tab: BrowserTab) -> Text {
+  ["stranded", "at_risk", "watching"].map(it => tab.texts(css(".{it} .name")).join(" ")).join(" | ")
+}
+
+test "Calls has each traveler whose flight didn't leave in time, in their group"
+    with scenarios, test_tabs {
+  on_the_night((desk, night) => {
+    tab = desk.bo.open_tab("/calls")
+    expect groups(tab) == "Sam Roy | Kim Lee | Una Max"
+    expect tab.texts(css("h2")) == ["Stranded 2", "At risk 2", "Watching 2"]
+    expect tab.texts(css(".calls .clock"))
+      == ["02:29 CST", "06:00 CST", "03:15 CST", "04:14 CST", "04:05 CST", "04:15 CST"]
+    expect tab.texts(css(".progress"))[..3] == ["Left at 02:30", "Canceled", "Promised for 03:30"]
+    prospects = tab.texts(css(".prospects"))
+    expect prospects == [
+      "Missed the deadline",
+      "Missed the deadline",
+      "15 min short · 0 of 4 in time",
+      "44 min to spare · 1 of 4 in time",
+      "5 min to spare",
+      "45 min to spare · 2 of 4 in time",
+    ]
+
+    tab.click(css(".watching a", text: "UA 482"))
+    expect tab.address() == "/delays/{night.united}"
+    expect tab.texts(css(".prospects")) == [prospects[2], prospects[3], prospects[5]]
+  })
+}
+
+test "the deadline that really comes first leads, and then the names, whatever their case"
+    with scenarios, test_tabs {
+  on_the_night((desk, night) => {
+    tab = desk.ann.open_tab("/calls")
+    from_jfk = FlightEntry {
+      number: "B6 1",
+      origin: "JFK",
+      destination: "SFO",
+      scheduled: at("22:00"),
+    }
+
+    id = desk.bo.send(Server.announcements.open(from_jfk, desk.heard("23:00"))).delay_id
+    desk.bo.send(Server.outcomes.record_cancellation(id))
+    desk.bo.send(Server.travelers.add(id, "Zoe", "Has a cruise to catch", at("06:30")))
+    wait(2s)
+    expect groups(tab) == "Sam Zoe Roy | Kim Lee | Una Max"
+    expect tab.is_visible("06:30 EST") and tab.is_visible("Has a cruise to catch")
+
+    desk.bo.send(Server.travelers.add(id, "Éva", "", at("07:00")))
+    desk.bo.send(Server.travelers.add(night.delta, "de Vries", "", at("06:00")))
+    wait(2s)
+    expect groups(tab) == "Sam Zoe de Vries Éva Roy | Kim Lee | Una Max"
+  })
+}
+
+test "the groups follow the clock" with scenarios, test_tabs {
+  set_time_limit(120s)
+  on_the_night((desk, _) => {
+    tab = desk.ann.open_tab("/calls")
+    for (waited, expected) in [
+      (15m, "Sam Roy | Kim Lee | Una Max"),
+      (1m, "Sam Kim Roy | Lee | Una Max"),
+      (24m, "Sam Kim Roy | Lee | Una Max"),
+      (1m, "Sam Kim Roy | Lee Max | Una"),
+    ] {
+      wait(waited)
+      expect groups(tab) == expected
+    }
+
+    expect tab.texts(css(".at_risk .prospects"))[1] == "34 min to spare · 1 of 3 in time"
+  })
+}
+
+test "a traveler is folded under Older once their deadline is over 24 hours past"
+    with scenarios, test_tabs {
+  on_the_night((desk, _) => {
+    move_clock(27h)
+    tab = desk.ann.open_tab("/calls")
+    expect groups(tab) == "Roy |  | " and tab.texts(css("h2")) == ["Stranded 1", "Older 5"]
+    wait(1m)
+    expect tab.texts(css("h2")) == ["Older 6"] and tab.texts(css(".name")) == []
+    tab.click(css("summary"))
+    expect tab.texts(css(".older .name")) == ["Sam", "Kim", "Una", "Lee", "Max", "Roy"]
+  })
+}
+
+test "reopening a flight puts those who left in time back on the list" with scenarios, test_tabs {
+  on_the_night((desk, night) => {
+    tab = desk.ann.open_tab("/calls")
+    desk.sue.send(Server.outcomes.reopen(Seen.of(desk.shown(night.american))))
+    wait(2s)
+    expect groups(tab) == "Sam Tia Roy | Kim Lee | Una Max"
+    desk.sue.send(Server.outcomes.record_departure(night.american, at("02:30")))
+    wait(2s)
+    expect groups(tab) == "Sam Roy | Kim Lee | Una Max"
+  })
+}
+
+test "with no travelers, there's nobody to call" with scenarios, test_tabs {
+  at_desk(desk => {
+    expect desk.ann.open_tab("/calls").is_visible("There's nobody to call.")
+  })
+}
