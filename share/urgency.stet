@@ -11,9 +11,9 @@ pub table Urgency | title: Str {
   older           | "Older"
 }
 
-// Whether the flight didn't leave by the deadline, or no longer can.
-fn has_missed(outcome: Outcome?, deadline: Minute, now: Int) -> Bool {
-  match outcome {
+// The board counts these.
+pub fn is_stranded(outcome: Outcome?, deadline: Minute, now: Int) -> Bool {
+  now <= deadline + day and match outcome {
     some(:departed(minute)) => minute > deadline
     some(:canceled) => true
     none => deadline < now
@@ -32,6 +32,7 @@ pub fn urgency(
   spec is_waiting = outcome is none and now <= deadline
   spec counts = odds_by(endings, promised, deadline, now)
   claim (result is :older) == not is_recent
+  claim (result is :stranded) == is_stranded(outcome, deadline, now)
   claim if outcome is none { (result is :stranded) == (is_recent and deadline < now) }
   claim if is_recent and outcome is some(:canceled) { result is :stranded }
   claim if is_recent and outcome is some(:departed(minute)) and minute > deadline {
@@ -51,7 +52,7 @@ pub fn urgency(
   }
 
   if deadline + day < now { return :older }
-  if has_missed(outcome, deadline, now) { return :stranded }
+  if is_stranded(outcome, deadline, now) { return :stranded }
   odds = odds_by(endings, promised, deadline, now)
   if promised > deadline or 2 * odds.in_time < odds.total { :at_risk } else { :watching }
 }

@@ -2,6 +2,8 @@
 // with the clock.
 import fields
 import server/backend { User }
+import ../share/airport_time { Minute }
+import ../share/flight { Outcome }
 import ./access { ListedTraveler }
 import ./model/traveler { Traveler }
 import ./shown { ShownDelay }
@@ -18,12 +20,23 @@ export query list(user: User, db: State) -> List<Call> {
   })
 }
 
+pub data Stake { deadline: Minute, outcome: Outcome? }
+
+// The least that the board needs, to count those who are stranded.
+export query stakes(user: User, db: State) -> List<Stake> {
+  waiting(db, user)
+    .map(((key, traveler)) => Stake { deadline: traveler.deadline, outcome: outcome_of(db, key.0) })
+}
+
+fn outcome_of(db: State, delay_id: Str) -> Outcome? {
+  try db.delays.read(delay_id, delay => delay.finish?.outcome)
+}
+
 fn waiting(db: State, user: User) -> List<((Text, Text), Traveler)> {
   var found = List<((Text, Text), Traveler)>()
   for row in db.travelers.all() {
     (key, traveler) = (row.key(), access.open_row(user, row.value()) else continue)
-    outcome = db.delays.read(key.0, delay => delay.finish?.outcome)
-    if outcome is some(some(:departed(minute))) and minute <= traveler.deadline { continue }
+    if outcome_of(db, key.0) is some(:departed(minute)) and minute <= traveler.deadline { continue }
     found.push((key, traveler))
   }
 

@@ -141,6 +141,31 @@ test "reopening a flight puts those who left in time back on the list" with scen
   })
 }
 
+test "the board says how many are stranded, and links to Calls" with scenarios, test_tabs {
+  on_the_night((desk, _) => {
+    board = desk.ann.open_tab("/")
+    expect board.is_visible("2 travelers are stranded")
+    wait(16m)
+    board.click("3 travelers are stranded")
+    expect board.address() == "/calls"
+  })
+}
+
+test "it isn't a quiet night until the last who's stranded is under Older"
+    with scenarios, test_tabs {
+  on_the_night((desk, night) => {
+    for id in [night.united, night.southwest] {
+      desk.ann.send(Server.outcomes.record_cancellation(id))
+    }
+
+    move_clock(27h)
+    board = desk.ann.open_tab("/")
+    expect board.is_visible("1 traveler is stranded") and not board.screen().contains("quiet")
+    wait(1m)
+    expect board.has_text(css("main"), "A quiet night.") and board.count(css(".stranded")) == 0
+  })
+}
+
 test "with no travelers, there's nobody to call" with scenarios, test_tabs {
   at_desk(desk => {
     expect desk.ann.open_tab("/calls").is_visible("There's nobody to call.")

@@ -1,6 +1,6 @@
 #!/bin/sh
 # Logs several years of delays on the built server, with eight agents saving at once, and checks the
-# comparisons that it then gives. It prints how long each screen's query takes.
+# comparisons and the call list that it then gives. It prints how long each screen's query takes.
 exec python3 - <<'PYTHON'
 import datetime, json, os, socket, subprocess, tempfile, time, urllib.request, uuid
 from concurrent.futures import ThreadPoolExecutor
@@ -8,7 +8,7 @@ from concurrent.futures import ThreadPoolExecutor
 FLIGHTS = 3000
 cookie = ""
 
-def call(name, **arguments):
+def call(name, /, **arguments):
     global cookie
     headers = {"content-type": "application/json", "origin": site, "cookie": cookie,
                "idempotency-key": uuid.uuid4().hex}
@@ -28,10 +28,10 @@ def wait_for_server():
 def at(flight, clock):
     return {"date": str(datetime.date(2020, 1, 1) + datetime.timedelta(flight // 2)), "time": clock}
 
-def log(flight):
-    entry = {"number": f"UA {flight}", "origin": "ORD", "destination": "SFO",
+def log(flight, reason=None):
+    entry = {"number": f"UA {abs(flight)}", "origin": "ORD", "destination": "SFO",
              "scheduled": at(flight, "20:00")}
-    heard = {"promised": at(flight, "21:00"), "reason_id": reason_id}
+    heard = {"promised": at(flight, "21:00"), "reason_id": reason or reason_id}
     return call("announcements/open", entry=entry, heard=heard)["delay_id"]
 
 # A third leave on the last minute of the hour, a third just after it, and a third are canceled.
@@ -40,6 +40,15 @@ def finish(flight, delay_id):
         call("outcomes/record_cancellation", id=delay_id)
     else:
         call("outcomes/record_departure", id=delay_id, departed=at(flight, f"22:0{flight % 3}"))
+
+def add_traveler(flight, delay_id, deadline):
+    call("travelers/add", delay_id=delay_id, name=f"T{flight}", note="", deadline=at(flight, deadline))
+
+# These are for another reason, so that they stay out of the comparisons.
+def leave_in_time(flight):
+    delay_id = log(flight, other_reason_id)
+    add_traveler(flight, delay_id, "22:00")
+    call("outcomes/record_departure", id=delay_id, departed=at(flight, "22:00"))
 
 def timed(name, **arguments):
     start = time.monotonic()
@@ -67,7 +76,7 @@ with tempfile.TemporaryDirectory() as folder:
             assert ids[::2] == ids[1::2]
             list(agents.map(finish, range(FLIGHTS), ids[::2]))
         for flight in range(FLIGHTS, FLIGHTS + 20):
-            log(flight)
+            add_traveler(flight, log(flight), "23:00")
 
         third = FLIGHTS // 3
         endings = [{"left": 60}, {"left": 61}, "canceled"]
@@ -79,6 +88,14 @@ with tempfile.TemporaryDirectory() as folder:
 
         # Each day's two flights share a route and a schedule, and the newest fifty pairs are listed.
         assert [len(group) for group in timed("duplicates/likely")] == [2] * 50
+
+        # Travelers who left in time are neither listed nor sent, however many there are.
+        other_reason_id = call("reasons/add", wording={"name": "Weather", "hint": ""})
+        with ThreadPoolExecutor(8) as agents:
+            list(agents.map(leave_in_time, range(-FLIGHTS, 0)))
+        names = [row["traveler"]["name"] for row in timed("call_list/list")]
+        assert sorted(names) == [f"T{flight}" for flight in range(FLIGHTS, FLIGHTS + 20)]
+        assert len(timed("call_list/stakes")) == 20
     finally:
         server.kill()
         server.wait()

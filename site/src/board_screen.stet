@@ -2,6 +2,8 @@
 import icons { Icon }
 import ../../share/airport_time { span_text }
 import ../../share/odds { odds_by, spare_minutes }
+import ../../share/urgency { is_stranded }
+import ../../src/call_list
 import ../../src/delays { BoardRow }
 import ../../src/reasons
 import ../../src/shown { ShownDelay }
@@ -15,6 +17,8 @@ import ./words { all_left_text, ordinal, spare_text }
 view BoardScreen() at "/" in Desk {
   live board = await Server.delays.board()
   live choices = await Server.reasons.choices()
+  live stakes = await Server.call_list.stakes()
+  live stranded = @stakes.count(it => is_stranded(it.outcome, it.deadline, clock.now))
   var is_adding = false
 
   <title>"Live delays"</title>
@@ -27,8 +31,16 @@ view BoardScreen() at "/" in Desk {
       <Icon name={icons.plus}/>"Log a delay"
     </button>
   </header>
+  if @stranded > 0 {
+    <p class="alert danger stranded">
+      <a href="/calls">"{@stranded.with_noun("traveler is", "travelers are")} stranded"</a>
+    </p>
+  }
   if @board.is_empty() {
-    <p class="empty">"A quiet night. When an airline postpones a flight, log it here."</p>
+    <p class="empty">
+      if @stranded > 0 { "No delay is live. " } else { "A quiet night. " }
+      "When an airline postpones a flight, log it here."
+    </p>
   }
   <ul class="board">
     for row in @board key row.delay.id {
