@@ -28,17 +28,33 @@ export query stakes(user: User, db: State) -> List<Stake> {
     .map(((key, traveler)) => Stake { deadline: traveler.deadline, outcome: outcome_of(db, key.0) })
 }
 
-fn outcome_of(db: State, delay_id: Str) -> Outcome? {
-  try db.delays.read(delay_id, delay => delay.finish?.outcome)
-}
+fn outcome_of(db: State, delay_id: Str) -> Outcome? { db.delays.get(delay_id)?.finish?.outcome }
 
 fn waiting(db: State, user: User) -> List<((Text, Text), Traveler)> {
   var found = List<((Text, Text), Traveler)>()
   for row in db.travelers.all() {
     (key, traveler) = (row.key(), access.open_row(user, row.value()) else continue)
-    if outcome_of(db, key.0) is some(:departed(minute)) and minute <= traveler.deadline { continue }
+    if departure_of(db, key.0) is some(minute) and minute <= traveler.deadline { continue }
     found.push((key, traveler))
   }
 
   found
+}
+
+// Reading every past delay would make the list four times as slow, so this asks their index. A
+// proof can't follow that walk, but can follow the count that confirms it.
+fn departure_of(db: State, id: Text) -> Int? {
+  spec outcome = db.delays.row(id)?.finish?.outcome
+  claim if outcome is some(:departed(minute)) {
+    result == some(Int(minute))
+  } else {
+    result is none
+  }
+
+  indexed = db.delays.all_by(it => it.departure).under(id).map(row => row.walk_key().1)
+  if indexed.first() is some(minute) and db.delays.count_by(it => it.departure, (id, minute)) > 0 {
+    return minute
+  }
+
+  if outcome_of(db, id) is some(:departed(minute)) { minute } else { none }
 }

@@ -32,11 +32,12 @@ pub data DelayIndexes {
   absorbed_id: store.Index<Text>,
   slot: store.Index<(Int, Text, Text)>,  // the scheduled time and the route
   is_live: store.Index<Bool>,
-  stage: store.Index<(Text, Int)>,  // each step's reason and its number, from 1
+  departure: store.Index<(Text, Int)>,  // with the delay's id
+  stage: store.Index<(Text, Int)>,      // each step's reason and its number, from 1
 }
 
 pub DelayIndexes is store.Indexes<Text, Delay> {
-  fn add_keys(edit self, _id: Text, delay: Delay) {
+  fn add_keys(edit self, own_id: Text, delay: Delay) {
     // These tell a proof which delays each lookup finds.
     claim every key: FlightKey {
       @flight.has(key) == ((old @flight).has(key) or delay.is_flight(key))
@@ -48,6 +49,12 @@ pub DelayIndexes is store.Indexes<Text, Delay> {
 
     claim every is_live: Bool {
       @is_live.has(is_live) == ((old @is_live).has(is_live) or is_live == (delay.finish is none))
+    }
+
+    claim every key: (Text, Int) {
+      @departure.has(key)
+        == ((old @departure).has(key)
+          or (delay.finish?.outcome is some(:departed(minute)) and key == (own_id, minute)))
     }
 
     claim every key: (Text, Int) {
@@ -71,6 +78,7 @@ pub DelayIndexes is store.Indexes<Text, Delay> {
     @slot.add((delay.flight.scheduled, delay.flight.origin, delay.flight.destination))
     @airport.add((delay.flight.origin, delay.flight.scheduled))
     @is_live.add(delay.finish is none)
+    if delay.finish?.outcome is some(:departed(minute)) { @departure.add((own_id, minute)) }
     for i, step in delay.steps { @stage.add((step.reason_id, i + 1)) }
   }
 }
