@@ -70,10 +70,26 @@ pub fn open_row(_: User, stored: Private<Traveler>) -> Traveler? {
   copy stored.read(private_rows.read_as(owner))
 }
 
-pub data ListedTraveler { key id: Text, name: Text, note: Text, deadline: Minute }
+// A traveler, and the key that they're saved under.
+pub data FoundTraveler { key: (Text, Text), traveler: Traveler }
+
+pub fn find_traveler(db: State, user: User, id: Str) -> FoundTraveler? {
+  (key, stored) = try db.travelers.find(it => it.id, id)
+  FoundTraveler { key, traveler: try open_row(user, stored) }
+}
+
+// Each change adds to a traveler's trail, so its length tells even one that was changed back.
+pub data Version { id: Text, revision: Int }
+
+pub fn version(id: Str, traveler: Traveler) -> Version {
+  Version { id, revision: traveler.trail.size }
+}
+
+pub data ListedTraveler { key id: Text, version: Version, name: Text, note: Text, deadline: Minute }
 
 pub fn listed(id: Str, traveler: Traveler) -> ListedTraveler {
-  ListedTraveler { id, name: traveler.name, note: traveler.note, deadline: traveler.deadline }
+  Traveler { name, note, deadline, .. } = traveler
+  ListedTraveler { id, version: version(id, traveler), name, note, deadline }
 }
 
 // The earliest deadline comes first.

@@ -5,6 +5,7 @@ import server/two_worlds
 import ../share/airports { FlightNumber }
 import ./account { joined, mailed_code, signed_in }
 import ./announcements { Announcement }
+import ./call_list
 import ./corrections { FlightDetails, deletion }
 import ./delays
 import ./desk { Desk, at, at_desk, entry, new_desk }
@@ -16,6 +17,7 @@ import ./outcomes
 import ./people { invited }
 import ./reasons
 import ./reset
+import ./trail
 import ./travelers
 
 // The whole desk works on the same delays, so nothing is kept apart among its people. This fails if
@@ -52,7 +54,7 @@ fn hide_address(edit worlds: two_worlds.Worlds, has_worked: Bool) {
 
   expect try_everything(desk, anonymous()).all(reply => reply.status() == 401)
   expect try_everything(desk, desk.bo).map(reply => reply.status())
-    == List.filled(15, 200) + [403, 403, 403]
+    == List.filled(18, 200) + [403, 403, 403]
 }
 
 // Cy's address begins with `mailbox`. If Cy has worked, it's on the delay that the outsiders use.
@@ -85,7 +87,7 @@ test "someone who has left can't use the ids that they know" with scenarios {
 fn try_everything(desk: Desk, who: TestClient) -> List<Reply> {
   (id, other_id) = (desk.delay("UA 482", ["22:30", "22:45"]), desk.delay("LH 9052", ["22:30"]))
   desk.ann.send(Server.travelers.add(id, "Sent by {who.name}", "", at("04:00")))
-  traveler_id = copy desk.ann.send(Server.travelers.list(id))[0].id
+  traveler = copy desk.ann.send(Server.travelers.list(id))[0].version
   steps = desk.shown(id).steps
   to_weather = Edit.of(desk.heard("22:30"), desk.heard("22:30", "Weather"))
   details = FlightDetails { number: "UA 482", destination: "SFO", scheduled: at("22:00") }
@@ -98,7 +100,10 @@ fn try_everything(desk: Desk, who: TestClient) -> List<Reply> {
     who.post_call(Server.corrections.correct_flight(id, to_denver)),
     who.post_call(Server.travelers.add(id, "Okafor", "", at("05:00"))),
     who.post_call(Server.travelers.list(id)),
-    who.post_call(Server.travelers.remove(id, traveler_id)),
+    who.post_call(Server.call_list.list()),
+    who.post_call(Server.call_list.stakes()),
+    who.post_call(Server.trail.list(traveler.id)),
+    who.post_call(Server.travelers.remove(Seen.of(traveler))),
     who.post_call(Server.outcomes.record_departure(id, at("23:10"))),
     who.post_call(Server.outcomes.may_reopen(id)),
     who.post_call(Server.outcomes.reopen(Seen.of(desk.shown(id)))),

@@ -5,7 +5,7 @@ import server/backend { Staff, Tx, User }
 import ../share/airport_time { Minute, WallTime }
 import ../share/airports { AirportCode, FlightNumber }
 import ../share/flight { Flight }
-import ./access { Found }
+import ./access { Found, Version }
 import ./announcements { Announcement, FlightEntry, read_flight }
 import ./entries
 import ./history
@@ -254,14 +254,14 @@ fn has_other_delay(db: State, own_id: Str, flight: Flight) -> Bool {
   db.delays.find(it => it.flight, flight.identity()) is some((id, _)) and id != own_id
 }
 
-// All that deleting a delay would take away. The travelers' ids are sorted.
-pub data Deletion { delay: ShownDelay, traveler_ids: List<Text> }
+// All that deleting a delay would take away. The travelers are in the order that it lists them.
+pub data Deletion { delay: ShownDelay, travelers: List<Version> }
 
 // For a delay that never happened. Its travelers go with it.
-export mutation delete(_: Staff, edit db: State, seen: Seen<Deletion>) {
+export mutation delete(staff: Staff, edit db: State, seen: Seen<Deletion>) {
   Found { id, delay } = access.delay(db, seen.value.delay.id)
-  traveler_ids = db.travelers.all().under(id).keys().map(key => copy key.1)
-  seen.check_unchanged(Deletion { delay: shown.delay(db, id, delay), traveler_ids })
+  travelers = access.travelers(db, User.of_staff(staff), id).map(it => it.version)
+  seen.check_unchanged(Deletion { delay: shown.delay(db, id, delay), travelers })
   _ = db.travelers.remove_range(:under(id))
   db.delays.remove(id)
 }

@@ -131,8 +131,8 @@ test "a schedule can't be corrected to more than a week before a promise" with s
 }
 
 pub fn deletion(desk: Desk, id: Str) -> Seen<Deletion> {
-  traveler_ids = desk.ann.send(Server.travelers.list(id)).map(it => it.id).sorted()
-  Seen.of(Deletion { delay: desk.shown(id), traveler_ids })
+  travelers = desk.ann.send(Server.travelers.list(id)).map(it => it.version)
+  Seen.of(Deletion { delay: desk.shown(id), travelers })
 }
 
 test "only a supervisor deletes a delay, and its travelers go too" with scenarios, test_tabs {

@@ -1,16 +1,14 @@
 // Finding and merging two delays of one flight, which would otherwise count twice.
 import calls { Seen }
 import server/backend { Staff, Tx }
-import server/private_rows { Private }
 import server/store
 import ../share/flight { FlightKey }
 import ./access { Found }
 import ./history
 import ./model/delay { Delay, has_happened }
 import ./model/merging { NumberKind, Obstacle, brings_new_number, merged, obstacle, widest_gap }
-import ./model/traveler { Traveler }
 import ./shown { ShownDelay }
-import ./state { Event, State }
+import ./state { Event, State, Travelers }
 
 const most_groups = 50
 
@@ -184,7 +182,6 @@ export mutation merge(
   history.record(edit db, edit tx, kept.id, deed)
 }
 
-type Travelers = store.Table<(Text, Text), Private<Traveler>>
 type Events = store.Table<(Text, Text), Event>
 
 // Every traveler is still listed, on the other delay if theirs was `from_id`, and nobody is added.

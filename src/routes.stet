@@ -16,6 +16,7 @@ import ./people
 import ./reasons
 import ./reset
 import ./state { database }
+import ./trail
 import ./travelers
 
 // To keep one user from filling the server, add `calls_per_tenant` (`stet doc OVERLOAD`).
@@ -40,6 +41,7 @@ pub fn add(edit router: backend.Router) {
   people.add_routes(edit router)
   reasons.add_routes(edit router)
   reset.add_routes(edit router)
+  trail.add_routes(edit router)
   travelers.add_routes(edit router)
   backend.add_sign_out(edit router, database)
   router.background(() => account_mail.send_codes(database))

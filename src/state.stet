@@ -83,6 +83,15 @@ pub DelayIndexes is store.Indexes<Text, Delay> {
   }
 }
 
+pub data TravelerIndexes { id: store.Index<Text> }
+
+pub TravelerIndexes is store.Indexes<(Text, Text), Private<Traveler>> {
+  // This finds a traveler who has moved, and keeps them from being on two delays.
+  fn add_keys(edit self, key: (Text, Text), _stored: Private<Traveler>) { @id.add_unique(key.1) }
+}
+
+pub type Travelers = store.Table<(Text, Text), Private<Traveler>, store.InMemory, TravelerIndexes>
+
 pub type State {
   // By user id. Show these to others, and not email addresses.
   pub names: store.Table<Text, UserName> = store.Table(),
@@ -90,7 +99,7 @@ pub type State {
   pub delays: store.Table<Text, Delay, store.InMemory, DelayIndexes> = store.Table(),
 
   // These two are by their delay's id and their own.
-  pub travelers: store.Table<(Text, Text), Private<Traveler>> = store.Table(),
+  pub travelers: Travelers = store.Table(),
   pub history: store.Table<(Text, Text), Event> = store.Table(),
 }
 

@@ -1,12 +1,13 @@
 // The travelers whom the desk is looking after on each delay.
-import calls
+import calls { Seen }
 import unicode
 import server/backend { Tx, User }
 import ../share/airport_time { WallTime }
-import ./access { ListedTraveler }
+import ./access { ListedTraveler, Version }
 import ./entries
 import ./model/traveler { Traveler, TravelerName, TravelerNote }
 import ./state { State }
+import ./trail
 
 export query list(user: User, db: State, delay_id: Text) -> List<ListedTraveler> {
   access.travelers(db, user, access.delay(db, delay_id).id)
@@ -36,10 +37,12 @@ export mutation add(
     deadline: entries.flight_time(found.delay.flight, deadline, "deadline"),
   }
 
-  db.travelers.insert((found.id, tx.new_id()), access.for_the_desk(traveler))
+  key = (Text(found.id), tx.new_id())
+  trail.save(edit db, tx, key, traveler, "added them to {found.delay.flight.number}")
 }
 
-// A traveler is never edited, so their id says all that the agent saw.
-export mutation remove(_: User, edit db: State, delay_id: Text, id: Text) {
-  db.travelers.remove((access.delay(db, delay_id).id, id))
+export mutation remove(user: User, edit db: State, seen: Seen<Version>) {
+  found = access.find_traveler(db, user, seen.value.id) else return
+  trail.check_unchanged(db, found, seen)
+  db.travelers.remove(found.key)
 }

@@ -8,6 +8,8 @@ import ../../src/delays
 import ./clock
 import ./layout { Desk }
 import ./time_field { latest_promise }
+import ./traveler_buttons { TravelerButtons }
+import ./traveler_forms { OpenForm, TravelerForm }
 import ./travelers_panel { Prospects }
 
 // How the flights that are like each live delay ended, by its id.
@@ -18,6 +20,7 @@ view CallsScreen() at "/calls" in Desk {
   live board = await Server.delays.board()
   live endings = Map.of(@board, row => (row.delay.id, row.endings))
   live ranked = in_order(@calls).map(call => (urgency_of(call, @endings, clock.now), call))
+  var opened: OpenForm? = none
 
   <title>"Calls"</title>
   <header>
@@ -34,13 +37,16 @@ view CallsScreen() at "/calls" in Desk {
       if group is :older {
         <details>
           <summary><GroupHeading group={group} count={members.size}/></summary>
-          <CallTable group={group} calls={members} endings={@endings}/>
+          <CallTable group={group} calls={members} endings={@endings} on.open={@opened = value}/>
         </details>
       } else {
         <GroupHeading group={group} count={members.size}/>
-        <CallTable group={group} calls={members} endings={@endings}/>
+        <CallTable group={group} calls={members} endings={@endings} on.open={@opened = value}/>
       }
     </section>
+  }
+  if @opened is some(opened) {
+    <TravelerForm opened={opened} on.close={@opened = none}/>
   }
 }
 
@@ -71,20 +77,25 @@ view GroupHeading(group: Urgency, count: Int) {
 // Only Older is likely to need a second page.
 const page_size = 100
 
-view CallTable(group: Urgency, calls: List<Call>, endings: Endings) {
+view CallTable(group: Urgency, calls: List<Call>, endings: Endings, on.open: OpenForm) {
   var query = Query { page_size }
   live columns = [
     plain_column("name", "Traveler"),
     plain_column("flight", "Flight", width: 190),
     plain_column("deadline", "Must leave by", width: 170),
-    plain_column("prospects", "Outlook", width: 260),
+    plain_column("prospects", "Outlook", width: 240),
+    data_table.actions_column("Actions", width: 190),
   ]
   live table =
     data_table.table(calls, call => call.traveler.id, @columns, @query, on.query: @query = value)
 
   <data_table.Table table={@table} label={group.title}>
     view cell(call, field) {
-      <Cell call={call} field={field} endings={endings.get(call.delay.id) else []}/>
+      if field == "actions" {
+        <TravelerButtons call={call} on.open={on.open(value)}/>
+      } else {
+        <Cell call={call} field={field} endings={endings.get(call.delay.id) else []}/>
+      }
     }
   </data_table.Table>
   if calls.size > page_size { <data_table.Footer table={@table}/> }

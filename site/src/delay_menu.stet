@@ -11,8 +11,7 @@ import ./merge_dialog { MergeDialog }
 import ./parts { MoreMenu }
 
 pub view DelayMenu(delay: ShownDelay, listed: List<ListedTraveler>, is_supervisor: Bool) {
-  live decision =
-    calls.deciding_on(Deletion { delay, traveler_ids: listed.map(it => it.id).sorted() })
+  live decision = calls.deciding_on(Deletion { delay, travelers: listed.map(it => it.version) })
   var is_correcting = false
   var is_merging = false
 

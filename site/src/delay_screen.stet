@@ -19,6 +19,7 @@ import ./outcome_forms { OutcomeBanner, OutcomeButtons }
 import ./outlook_panel { OutlookPanel }
 import ./staircase { Staircase }
 import ./time_field { latest_promise }
+import ./traveler_forms { OpenForm, TravelerForm }
 import ./travelers_panel { TravelersPanel }
 
 view DelayScreen(id: Text) at "/delays/{id}" in Desk {
@@ -44,6 +45,7 @@ view DelayScreen(id: Text) at "/delays/{id}" in Desk {
   }
 
   live spare = @typed_spare else spare_until(@delay, @traveler?.deadline, clock.now) else hour
+  var opened: OpenForm? = none
 
   <title>{@delay.flight.number}</title>
   <header>
@@ -77,11 +79,15 @@ view DelayScreen(id: Text) at "/delays/{id}" in Desk {
           endings={@endings}
           chosen_id={@traveler?.id}
           on.choose={(@picked_id, @typed_spare) = (value, none)}
+          on.open={@opened = value}
         />
       }
       <HistoryPanel events={@events}/>
     </div>
   </div>
+  if @opened is some(opened) {
+    <TravelerForm opened={opened} on.close={@opened = none}/>
+  }
 }
 
 fn followed_traveler(listed: [ListedTraveler], picked_id: Str, now: Int) -> ListedTraveler? {

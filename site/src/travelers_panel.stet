@@ -1,16 +1,18 @@
 // The travelers on a delay, each with the minutes that they have left and the odds that go with
 // them.
 import icons { Icon }
-import widgets/dialog
 import ../../share/airport_time { Minute }
 import ../../share/odds { Ending, standing }
 import ../../src/access { ListedTraveler }
+import ../../src/call_list { Call }
 import ../../src/shown { ShownDelay }
 import ../../src/travelers
 import ./clock
 import ./layout { Field }
 import ./parts { FormButtons, TallyBar, TitledDialog }
 import ./time_field { DateGuess, TimeEntry, TimeField }
+import ./traveler_buttons { TravelerButtons }
+import ./traveler_forms { OpenForm }
 import ./words { spare_text }
 
 pub view TravelersPanel(
@@ -19,6 +21,7 @@ pub view TravelersPanel(
   endings: List<Ending>,
   chosen_id: Text?,
   on.choose: Text,
+  on.open: OpenForm,
 ) {
   var is_adding = false
 
@@ -58,7 +61,7 @@ pub view TravelersPanel(
               </small>
               <Prospects delay={delay} deadline={row.deadline} endings={endings}/>
             </div>
-            <RemoveButton delay_id={delay.id} row={row}/>
+            <TravelerButtons call={Call { delay, traveler: row }} on.open={on.open(value)}/>
           </li>
         }
       </ul>
@@ -84,24 +87,6 @@ pub view Prospects(delay: ShownDelay, deadline: Minute, endings: List<Ending>) {
       <TallyBar counts={counts}/>
     }
   }
-}
-
-view RemoveButton(delay_id: Text, row: ListedTraveler) {
-  <button
-    class="ghost icon small"
-    aria-label="Remove {row.name}"
-    on.click={
-      if await dialog.confirm(
-        "Take {row.name} off this list?",
-        accept: "Remove",
-        is_destructive: true,
-      ) {
-        await Server.travelers.remove(delay_id, row.id)
-      }
-    }
-  >
-    <Icon name={icons.x}/>
-  </button>
 }
 
 view TravelerDialog(delay: ShownDelay, on.close) {

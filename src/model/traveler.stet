@@ -7,6 +7,14 @@ pub type TravelerName = Text
 
 pub type TravelerNote = Text where it.char_count() <= 200, "Keep this to 200 characters."
 
+// `deed` follows the agent's name, as in "handed them back".
+pub data TrailEntry { agent_id: Text, at: Moment, deed: Text }
+
 // `deadline` is the latest departure that's any use to them. Saving that, and not their spare
 // minutes, is what makes those shrink with each postponement.
-pub data Traveler { name: TravelerName, note: TravelerNote, deadline: Minute }
+pub data Traveler {
+  name: TravelerName,
+  note: TravelerNote,
+  deadline: Minute,
+  trail: List<TrailEntry> = [],
+}

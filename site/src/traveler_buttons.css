@@ -1,0 +1,1 @@
+.traveler-buttons { --gap: 0.25rem; flex-wrap: nowrap; justify-content: flex-end }

@@ -1,0 +1,44 @@
+import test_tabs { BrowserTab, css }
+import server/scenarios { stored_rows, wait }
+import ./call_list { groups, on_the_night }
+import ./desk { Desk }
+
+// Gives a traveler's trail from its start, as in "ann added them".
+pub fn deeds(desk: Desk, id: Str) -> List<Text> {
+  events = desk.sue.send(Server.trail.list(id)) else panic("they've been removed")
+  events.reversed().map(it => "{it.agent} {it.deed}")
+}
+
+// Picks an item from a traveler's menu.
+pub fn pick(tab: BrowserTab, name: Str, item: Str) {
+  tab.click("More for {name}")
+  tab.click(item)
+}
+
+test "a trail says who added the traveler and when, and goes when they're removed"
+    with scenarios, test_tabs {
+  on_the_night((desk, night) => {
+    wait(5m)
+    tab = desk.bo.open_tab(if each(true, false) { "/calls" } else { "/delays/{night.delta}" })
+    pick(tab, "Roy", "Trail")
+    expect tab.texts(css("dialog li p")) == ["ann added them to DL 9"]
+    expect tab.texts(css("dialog li time")) == ["5 minutes ago"]
+
+    other = desk.ann.open_tab("/calls")
+    for control in ["Remove Roy", "Remove"] { other.click(control) }
+    wait(2s)
+    expect groups(other) == "Sam | Kim Lee | Una Max" and stored_rows("travelers").size == 6
+    expect tab.is_visible("They've been removed, along with their trail.")
+  })
+}
+
+test "a traveler is removed even if their row changes group while the agent confirms"
+    with scenarios, test_tabs {
+  on_the_night((desk, _) => {
+    tab = desk.bo.open_tab("/calls")
+    tab.click("Remove Kim")
+    wait(16m)
+    tab.click("Remove")
+    expect groups(tab) == "Sam Roy | Lee | Una Max"
+  })
+}
