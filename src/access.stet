@@ -4,6 +4,7 @@ import calls
 import server/backend { User }
 import server/private_rows { Private }
 import ../share/airport_time { Minute }
+import ./account
 import ./model/delay { Delay, Finish }
 import ./model/reason { Reason }
 import ./model/traveler { Traveler }
@@ -62,7 +63,7 @@ pub fn may_reopen(finish: Finish, user_id: Str, rank: Int, now: Moment) -> Bool 
 
 const owner = "desk"
 
-pub fn for_the_desk(traveler: Traveler) -> Private<Traveler> { Private(owner, traveler) }
+pub fn for_the_desk(row: Traveler) -> Private<Traveler> { Private(owner, row) }
 
 // This is the only way into a traveler's row. It takes a User so that a visitor's query can't call
 // it.
@@ -78,23 +79,53 @@ pub fn find_traveler(db: State, user: User, id: Str) -> FoundTraveler? {
   FoundTraveler { key, traveler: try open_row(user, stored) }
 }
 
+pub fn traveler(db: State, user: User, id: Str) -> FoundTraveler {
+  find_traveler(db, user, id) else fail calls.not_found("That traveler has been removed.")
+}
+
+// Whether this user may edit, move, settle or remove a traveler.
+fn may_change(user: User, saved: Traveler) -> Bool {
+  saved.handler_id is none or saved.handler_id == user.id or user.role >= Role.supervisor.rank()
+}
+
+pub fn check_may_change(db: State, user: User, saved: Traveler) {
+  if saved.handler_id is some(id) and not may_change(user, saved) {
+    fail calls.forbidden("{account.name_of(db, id)} has {saved.name}. Take over first.")
+  }
+}
+
 // Each change adds to a traveler's trail, so its length tells even one that was changed back.
 pub data Version { id: Text, revision: Int }
 
-pub fn version(id: Str, traveler: Traveler) -> Version {
-  Version { id, revision: traveler.trail.size }
+pub fn version(id: Str, saved: Traveler) -> Version { Version { id, revision: saved.trail.size } }
+
+pub data ListedTraveler {
+  key id: Text,
+  version: Version,
+  name: Text,
+  note: Text,
+  deadline: Minute,
+  handler: Text?,
+  is_mine: Bool,
+  may_change: Bool,
 }
 
-pub data ListedTraveler { key id: Text, version: Version, name: Text, note: Text, deadline: Minute }
-
-pub fn listed(id: Str, traveler: Traveler) -> ListedTraveler {
-  Traveler { name, note, deadline, .. } = traveler
-  ListedTraveler { id, version: version(id, traveler), name, note, deadline }
+pub fn listed(db: State, user: User, id: Str, saved: Traveler) -> ListedTraveler {
+  ListedTraveler {
+    id,
+    version: version(id, saved),
+    name: saved.name,
+    note: saved.note,
+    deadline: saved.deadline,
+    handler: saved.handler_id.map(handler_id => account.name_of(db, handler_id)),
+    is_mine: saved.handler_id == user.id,
+    may_change: may_change(user, saved),
+  }
 }
 
 // The earliest deadline comes first.
 pub fn travelers(db: State, user: User, delay_id: Str) -> List<ListedTraveler> {
   rows = db.travelers.all().under(delay_id).to_list()
-  all = rows.filter_map(((key, stored)) => listed(key.1, try open_row(user, stored)))
+  all = rows.filter_map(((key, stored)) => listed(db, user, key.1, try open_row(user, stored)))
   all.sorted_by(it => it.deadline)
 }

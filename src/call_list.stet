@@ -16,7 +16,7 @@ pub Call is fields.Fields
 export query list(user: User, db: State) -> List<Call> {
   waiting(db, user).map(((key, traveler)) => Call {
     delay: shown.delay(db, key.0, access.delay(db, key.0).delay),
-    traveler: access.listed(key.1, traveler),
+    traveler: access.listed(db, user, key.1, traveler),
   })
 }
 

@@ -4,12 +4,13 @@
 //
 // Nothing here sets a password or an address, since whoever can do that can sign in as anyone, and
 // read what's private to them. People choose their own passwords, by a link that's mailed to them.
-import server/backend { After, Staff, Tx }
+import server/backend { After, Staff, Tx, User }
 import server/members
 import server/password_reset
 import ./account
 import ./account { UserName }
 import ./account_mail
+import ./handling
 import ./roles
 import ./roles { Role }
 import ./state { database, State }
@@ -79,16 +80,18 @@ export mutation set_role(staff: Staff, edit _db: State, edit tx: Tx, id: Text, r
   members.set_role(edit tx, id, role.rank(), members.as_staff(staff), database)
 }
 
-// For someone who has left. They're signed out and can't sign in, and their rows stay.
+// For someone who has left. They're signed out and can't sign in, and their rows stay. Their
+// travelers become untaken.
 export mutation set_disabled(
   staff: Staff,
-  edit _db: State,
+  edit db: State,
   edit tx: Tx,
   id: Text,
   is_disabled: Bool,
 ) {
   if is_disabled {
     members.disable(edit tx, id, members.as_staff(staff), database)
+    handling.hand_back_all(edit db, tx, User.of_staff(staff), id)
   } else {
     members.enable(edit tx, id, members.as_staff(staff), database)
   }

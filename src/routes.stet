@@ -9,6 +9,7 @@ import ./call_list
 import ./corrections
 import ./delays
 import ./duplicates
+import ./handling
 import ./history
 import ./outcomes
 import ./patterns
@@ -35,6 +36,7 @@ pub fn add(edit router: backend.Router) {
   corrections.add_routes(edit router)
   delays.add_routes(edit router)
   duplicates.add_routes(edit router)
+  handling.add_routes(edit router)
   history.add_routes(edit router)
   outcomes.add_routes(edit router)
   patterns.add_routes(edit router)

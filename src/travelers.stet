@@ -44,5 +44,6 @@ export mutation add(
 export mutation remove(user: User, edit db: State, seen: Seen<Version>) {
   found = access.find_traveler(db, user, seen.value.id) else return
   trail.check_unchanged(db, found, seen)
+  access.check_may_change(db, user, found.traveler)
   db.travelers.remove(found.key)
 }

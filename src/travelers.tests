@@ -1,9 +1,19 @@
 import test_tabs { css }
 import server/scenarios { anonymous, wait }
 import server/two_worlds
-import ./desk { at, at_desk, new_desk }
+import ./desk { Desk, at, at_desk, new_desk }
 import ./main { play }
 import ./outlook { add_history }
+
+pub fn named(desk: Desk, delay_id: Str, name: Str) -> ListedTraveler {
+  listed = desk.sue.send(Server.travelers.list(delay_id))
+  listed.first_where(it => it.name == name) else panic("{name} isn't on that delay")
+}
+
+// What a screen that's up to date would send.
+pub fn as_it_is(desk: Desk, delay_id: Str, name: Str) -> Seen<Version> {
+  Seen.of(named(desk, delay_id, name).version)
+}
 
 test "a traveler's spare minutes and odds shrink as the delay grows" with scenarios, test_tabs {
   at_desk(desk => {

@@ -3,23 +3,39 @@ import extra/data_table { Query }
 import extra/text_order
 import ../../share/odds { Ending }
 import ../../share/urgency { Urgency, urgency }
+import ../../src/access { ListedTraveler }
 import ../../src/call_list { Call }
 import ../../src/delays
 import ./clock
 import ./layout { Desk }
 import ./time_field { latest_promise }
-import ./traveler_buttons { TravelerButtons }
+import ./traveler_buttons { Handler, TravelerButtons }
 import ./traveler_forms { OpenForm, TravelerForm }
 import ./travelers_panel { Prospects }
 
 // How the flights that are like each live delay ended, by its id.
 type Endings = Map<Text, List<Ending>>
 
-view CallsScreen() at "/calls" in Desk {
+table Whose | label: Str | if_empty: Str {
+  everyone  | "All"      | "There's nobody to call."
+  mine      | "Mine"     | "You haven't taken anyone who needs a call."
+  untaken   | "Untaken"  | "Nobody is waiting to be taken."
+}
+
+fn Whose.includes(self, traveler: ListedTraveler) -> Bool {
+  match self {
+    :everyone => true
+    :mine => traveler.is_mine
+    :untaken => traveler.handler is none
+  }
+}
+
+view CallsScreen(edit whose: Whose = :everyone) at "/calls" in Desk {
   live calls = await Server.call_list.list()
   live board = await Server.delays.board()
   live endings = Map.of(@board, row => (row.delay.id, row.endings))
-  live ranked = in_order(@calls).map(call => (urgency_of(call, @endings, clock.now), call))
+  live shown = in_order(@calls.filter(it => @whose.includes(it.traveler)))
+  live ranked = @shown.map(call => (urgency_of(call, @endings, clock.now), call))
   var opened: OpenForm? = none
 
   <title>"Calls"</title>
@@ -28,8 +44,13 @@ view CallsScreen() at "/calls" in Desk {
       <h1>"Calls"</h1>
       <p>"The nearest deadline comes first. Times are by each departure airport's clock."</p>
     </hgroup>
+    <div class="segmented" role="group" aria-label="Whose travelers">
+      for choice in Whose.all {
+        <button aria-pressed={choice == @whose} on.click={@whose = choice}>{choice.label}</button>
+      }
+    </div>
   </header>
-  if @ranked.is_empty() { <p class="empty">"There's nobody to call."</p> }
+  if @ranked.is_empty() { <p class="empty">{@whose.if_empty}</p> }
   for group in Urgency.all {
     members = @ranked.filter(it => it.0 == group).map(it => it.1)
     if members.is_empty() { continue }
@@ -82,8 +103,9 @@ view CallTable(group: Urgency, calls: List<Call>, endings: Endings, on.open: Ope
   live columns = [
     plain_column("name", "Traveler"),
     plain_column("flight", "Flight", width: 190),
-    plain_column("deadline", "Must leave by", width: 170),
+    plain_column("deadline", "Must leave by", width: 130),
     plain_column("prospects", "Outlook", width: 240),
+    plain_column("handler", "Handler", width: 120),
     data_table.actions_column("Actions", width: 190),
   ]
   live table =
@@ -132,6 +154,7 @@ view Cell(call: Call, field: Str, endings: List<Ending>) {
       </span>
       <small>{airport.day_text(traveler.deadline)}</small>
     </div>
+    "handler" => <Handler traveler={traveler}/>
     else => <div class="outlook">
       <Prospects delay={delay} deadline={traveler.deadline} endings={endings}/>
     </div>

@@ -6,6 +6,7 @@ import widgets/dialog
 import widgets/menus
 import ../../src/access { ListedTraveler, Version }
 import ../../src/call_list { Call }
+import ../../src/handling
 import ../../src/travelers
 import ./parts { MoreMenu }
 import ./traveler_forms { OpenForm }
@@ -14,12 +15,14 @@ pub view TravelerButtons(call: Call, on.open: OpenForm) {
   live traveler = call.traveler
 
   <div class="row traveler-buttons">
+    <HandlingButton traveler={@traveler}/>
     <MoreMenu name="More for {@traveler.name}">
       <menus.MenuItem on.click={on.open(OpenForm { kind: :trail, call })}>"Trail"</menus.MenuItem>
     </MoreMenu>
     <button
       class="ghost icon small"
       aria-label="Remove {@traveler.name}"
+      disabled={not @traveler.may_change}
       on.click={await remove(@traveler)}
     >
       <Icon name={icons.x}/>
@@ -27,10 +30,54 @@ pub view TravelerButtons(call: Call, on.open: OpenForm) {
   </div>
 }
 
+view HandlingButton(traveler: ListedTraveler) {
+  if traveler.is_mine {
+    <button
+      class="small"
+      aria-label="Hand back {traveler.name}"
+      on.click={await Server.handling.hand_back(as_shown(traveler))}
+    >
+      "Hand back"
+    </button>
+  } else if traveler.handler is some(handler) {
+    <button
+      class="ghost small"
+      aria-label="Take over {traveler.name}"
+      on.click={await take_over(traveler, handler)}
+    >
+      "Take over"
+    </button>
+  } else {
+    <button
+      class="small"
+      aria-label="Take {traveler.name}"
+      on.click={await Server.handling.take_charge(as_shown(traveler))}
+    >
+      "Take"
+    </button>
+  }
+}
+
+pub view Handler(traveler: ListedTraveler) {
+  if traveler.is_mine {
+    <span class="handler badge primary">"Yours"</span>
+  } else if traveler.handler is some(name) {
+    <span class="handler">"With {name}"</span>
+  } else {
+    <span class="handler muted">"Untaken"</span>
+  }
+}
+
 fn as_shown(traveler: ListedTraveler) -> Seen<Version> {
   // allow(unchecked-edit): This is from before any question. A row's own decision wouldn't do, since
   // it starts over if the row changes group while the agent is asked.
   Seen.of(traveler.version)
+}
+
+fn take_over(traveler: ListedTraveler, handler: Str) {
+  if await dialog.confirm("Take over {traveler.name} from {handler}?", accept: "Take over") {
+    await Server.handling.take_charge(as_shown(traveler), is_takeover: true)
+  }
 }
 
 fn remove(traveler: ListedTraveler) {

@@ -1,10 +1,10 @@
-li { align-items: flex-start; margin-inline: -0.6rem; padding-inline: 0.6rem }
+li { flex-direction: column; align-items: stretch; gap: 0.3rem; margin-inline: -0.6rem; padding-inline: 0.6rem }
 li.chosen { background: var(--muted); box-shadow: inset 2px 0 var(--primary) }
-.traveler { position: relative; display: grid; flex: 1 1 0; gap: 0.2rem; overflow-wrap: anywhere }
+.traveler { position: relative; display: grid; flex: none; gap: 0.2rem; overflow-wrap: anywhere }
 .traveler small { white-space: normal }
-.traveler p { margin: 0 }
 .traveler button { position: static; font-weight: 600; text-align: start }
 .traveler button:disabled { opacity: 1 }
+.handling { display: flex; flex: none; align-items: center; justify-content: space-between; gap: 0.5rem }
 
-/* The name's button covers the traveler's whole row. */
+/* The name's button covers all that's said about the traveler. */
 .traveler button::after { content: ""; position: absolute; inset: 0 }

@@ -11,7 +11,7 @@ import ./clock
 import ./layout { Field }
 import ./parts { FormButtons, TallyBar, TitledDialog }
 import ./time_field { DateGuess, TimeEntry, TimeField }
-import ./traveler_buttons { TravelerButtons }
+import ./traveler_buttons { Handler, TravelerButtons }
 import ./traveler_forms { OpenForm }
 import ./words { spare_text }
 
@@ -61,7 +61,10 @@ pub view TravelersPanel(
               </small>
               <Prospects delay={delay} deadline={row.deadline} endings={endings}/>
             </div>
-            <TravelerButtons call={Call { delay, traveler: row }} on.open={on.open(value)}/>
+            <div class="handling">
+              <Handler traveler={row}/>
+              <TravelerButtons call={Call { delay, traveler: row }} on.open={on.open(value)}/>
+            </div>
           </li>
         }
       </ul>

@@ -16,5 +16,6 @@ pub data Traveler {
   name: TravelerName,
   note: TravelerNote,
   deadline: Minute,
+  handler_id: Text? = none,
   trail: List<TrailEntry> = [],
 }
