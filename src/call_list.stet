@@ -4,7 +4,7 @@ import fields
 import server/backend { User }
 import ../share/airport_time { Minute }
 import ../share/flight { Outcome }
-import ./access { ListedTraveler }
+import ./access { FoundTraveler, ListedTraveler }
 import ./model/traveler { Traveler }
 import ./shown { ShownDelay }
 import ./state { State }
@@ -14,10 +14,20 @@ pub data Call { delay: ShownDelay, traveler: ListedTraveler }
 pub Call is fields.Fields
 
 export query list(user: User, db: State) -> List<Call> {
-  waiting(db, user).map(((key, traveler)) => Call {
-    delay: shown.delay(db, key.0, access.delay(db, key.0).delay),
-    traveler: access.listed(db, user, key.1, traveler),
-  })
+  waiting(db, user).map(found => call_for(db, user, found))
+}
+
+// An open form catches up with its traveler by this, even once they're off the list.
+export query one(user: User, db: State, id: Text) -> Call? {
+  call_for(db, user, try access.find_traveler(db, user, id))
+}
+
+fn call_for(db: State, user: User, found: FoundTraveler) -> Call {
+  (delay_id, id) = found.key
+  Call {
+    delay: shown.delay(db, delay_id, access.delay(db, delay_id).delay),
+    traveler: access.listed(db, user, id, found.traveler),
+  }
 }
 
 pub data Stake { deadline: Minute, outcome: Outcome? }
@@ -25,17 +35,17 @@ pub data Stake { deadline: Minute, outcome: Outcome? }
 // The least that the board needs, to count those who are stranded.
 export query stakes(user: User, db: State) -> List<Stake> {
   waiting(db, user)
-    .map(((key, traveler)) => Stake { deadline: traveler.deadline, outcome: outcome_of(db, key.0) })
+    .map(it => Stake { deadline: it.traveler.deadline, outcome: outcome_of(db, it.key.0) })
 }
 
 fn outcome_of(db: State, delay_id: Str) -> Outcome? { db.delays.get(delay_id)?.finish?.outcome }
 
-fn waiting(db: State, user: User) -> List<((Text, Text), Traveler)> {
-  var found = List<((Text, Text), Traveler)>()
+fn waiting(db: State, user: User) -> List<FoundTraveler> {
+  var found = List<FoundTraveler>()
   for row in db.travelers.all() {
     (key, traveler) = (row.key(), access.open_row(user, row.value()) else continue)
     if departure_of(db, key.0) is some(minute) and minute <= traveler.deadline { continue }
-    found.push((key, traveler))
+    found.push(FoundTraveler { key, traveler })
   }
 
   found

@@ -1,6 +1,12 @@
 import test_tabs { css }
-import server/scenarios { anonymous, wait }
+import server/scenarios { TestClient, anonymous, move_clock, wait }
 import server/two_worlds
+import ./call_list { groups, on_the_night }
+import ./corrections { correct }
+import ./duplicates { pair }
+import ./delays
+import ./outcomes
+import ./trail { deeds, pick }
 import ./desk { Desk, at, at_desk, new_desk }
 import ./main { play }
 import ./outlook { add_history }
@@ -130,5 +136,143 @@ test "a visitor can't tell who is traveling" with scenarios {
       () => desk.ann.post_call(Server.travelers.add(id, "Lind", "", at("04:00"))),
       () => desk.ann.post_call(Server.travelers.add(id, "Okafor", "", at("05:00"))),
     )
+  })
+}
+
+// ## Editing
+
+// The edit that a form which is up to date would send.
+pub fn retyped(desk: Desk, delay_id: Str, name: Str, retype: fn(edit Details)) -> Edit<Details> {
+  saved = named(desk, delay_id, name)
+  flight = desk.sue.send(Server.delays.one(delay_id)).flight
+  was = Details {
+    name: saved.name,
+    note: saved.note,
+    deadline: flight.clock().wall_time(saved.deadline),
+  }
+
+  var now = copy was
+  retype(edit now)
+  Edit.of(was, now)
+}
+
+pub fn edit_as(who: TestClient, desk: Desk, delay_id: Str, name: Str, retype: fn(edit Details)) {
+  change = retyped(desk, delay_id, name, retype)
+  _ = who.send(Server.travelers.update(as_it_is(desk, delay_id, name), change))
+}
+
+test "a changed deadline regroups the traveler, and refuses what was begun before it"
+    with scenarios, test_tabs {
+  set_time_limit(120s)
+  on_the_night((desk, night) => {
+    screen = "/delays/{night.united}"
+    (ann, bo, sue) = (
+      desk.ann.open_tab("/calls"),
+      desk.bo.open_tab(if each(true, false) { "/calls" } else { screen }),
+      desk.sue.open_tab(screen),
+    )
+    pick(bo, "Lee", "Edit")
+    has_begun = each(true, false)
+    if has_begun { bo.type("What's at stake", "A wedding") }
+    for control in ["More", "Delete this delay"] { sue.click(control) }
+
+    pick(ann, "Lee", "Edit")
+    ann.type("Must leave by", "0415")
+    ann.click("Save")
+    expect groups(ann) == "Sam Roy | Kim | Una Lee Max"
+    lee = named(desk, night.united, "Lee")
+    expect deeds(desk, lee.id)[1..]
+      == ["ann changed the deadline, which was 04:14 CST on Mon 1 Mar"]
+
+    wait(each(0s, 5s))
+    sue.click("Delete")
+    if not has_begun { bo.type("What's at stake", "A wedding") }
+    bo.click("Save")
+    expect named(desk, night.united, "Lee") == lee
+    expect bo.has_text(css("dialog"), "Lee has changed since you looked: ann changed the deadline")
+    expect bo.value("What's at stake") == "A wedding" and bo.value("Must leave by") == "04:15"
+
+    // Now that he has seen her change, his goes beside it.
+    bo.click("Save")
+    saved = named(desk, night.united, "Lee")
+    expect (saved.note, saved.deadline) == ("A wedding", lee.deadline)
+  })
+}
+
+test "a form keeps its typing as its traveler changes group or leaves the list"
+    with scenarios, test_tabs {
+  on_the_night((desk, night) => {
+    tab = desk.ann.open_tab("/calls")
+    pick(tab, "Kim", "Edit")
+    tab.type("What's at stake", "A wedding")
+    wait(16m)
+    expect groups(tab) == "Sam Kim Roy | Lee | Una Max"
+    desk.bo.send(Server.outcomes.record_departure(night.united, at("03:15")))
+    wait(2s)
+    expect groups(tab) == "Sam Roy |  | Una" and tab.value("What's at stake") == "A wedding"
+    tab.click("Save")
+    expect named(desk, night.united, "Kim").note == "A wedding"
+  })
+}
+
+test "a form keeps its typing when its traveler has been removed" with scenarios, test_tabs {
+  on_the_night((desk, night) => {
+    tab = desk.ann.open_tab("/delays/{night.american}")
+    pick(tab, "Sam", "Edit")
+    tab.type("What's at stake", "A wedding")
+    for name in ["Sam", "Tia"] {
+      desk.bo.send(Server.travelers.remove(as_it_is(desk, night.american, name)))
+    }
+
+    wait(2s)
+    tab.click("Save")
+    expect tab.is_visible("That traveler has been removed.")
+    expect tab.value("What's at stake") == "A wedding"
+  })
+}
+
+test "an edit has the same limits as adding" with scenarios, test_tabs {
+  on_the_night((desk, night) => {
+    tab = desk.ann.open_tab("/calls")
+    pick(tab, "Lee", "Edit")
+    (label, typed, refusal) = each(
+      ("Name or booking code", "max", "already listed"),
+      ("Name or booking code", "x".repeat(61), "up to 60 characters"),
+      ("What's at stake", "x".repeat(201), "200 characters"),
+      ("Must leave by", "2159", "before the scheduled departure"),
+      ("Must leave by, date", "2027-03-08", "more than a week after"),
+    )
+    tab.type(label, typed)
+    tab.click("Save")
+    expect tab.has_text(css("dialog"), refusal)
+    expect deeds(desk, named(desk, night.united, "Lee").id).size == 1
+  })
+}
+
+test "an edit only checks what it changes, and one that changes nothing isn't in the trail"
+    with scenarios {
+  on_the_night((desk, night) => {
+    id = desk.delay("LH 9052", ["22:30"])
+    desk.ann.send(Server.travelers.add(id, "LEE", "", at("22:00")))
+    desk.sue.send(Server.duplicates.merge(pair(desk, night.united, id), :codeshare))
+    correct(desk, night.united, "UA 482", at("22:15"))
+    edit_as(desk.bo, desk, night.united, "LEE", it => { it.deadline.time = "10:00p" })
+    edit_as(desk.bo, desk, night.united, "LEE", it => { (it.name, it.note) = ("lee", "A wedding") })
+    expect deeds(desk, named(desk, night.united, "lee").id)
+      == ["ann added them to LH 9052", "bo changed the name and the note"]
+  })
+}
+
+test "an edited deadline is tonight's, unless the saved one is from another day"
+    with scenarios, test_tabs {
+  on_the_night((desk, _) => {
+    (later, typed, date) =
+      each((0h, "1900", "2027-03-01"), (0h, "2300", "2027-02-28"), (72h, "0700", "2027-03-01"))
+    move_clock(later)
+    tab = desk.ann.open_tab("/calls")
+    if later > 0h { tab.click(css("summary")) }
+    pick(tab, "Roy", "Edit")
+    tab.type("Must leave by", typed)
+    expect tab.value("Must leave by, date") == date
   })
 }

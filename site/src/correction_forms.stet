@@ -158,7 +158,7 @@ pub view FlightDialog(delay: ShownDelay, on.close) {
 
 // Typing a time moves the date to keep it `near` the saved one, as from 00:10 back to 23:50. A date
 // that the agent has typed stays.
-view SavedTimeField(label: Str, flight: Flight, near: Int, edit wall: Draft<WallTime>) {
+pub view SavedTimeField(label: Str, flight: Flight, near: Int, edit wall: Draft<WallTime>) {
   var is_date_typed = false
 
   fn follow_time(typed: Str) {

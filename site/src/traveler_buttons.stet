@@ -9,7 +9,7 @@ import ../../src/call_list { Call }
 import ../../src/handling
 import ../../src/travelers
 import ./parts { MoreMenu }
-import ./traveler_forms { OpenForm }
+import ./traveler_forms { OpenForm, as_shown }
 
 pub view TravelerButtons(call: Call, on.open: OpenForm) {
   live traveler = call.traveler
@@ -17,6 +17,12 @@ pub view TravelerButtons(call: Call, on.open: OpenForm) {
   <div class="row traveler-buttons">
     <HandlingButton traveler={@traveler}/>
     <MoreMenu name="More for {@traveler.name}">
+      <menus.MenuItem
+        disabled={not @traveler.may_change}
+        on.click={on.open(OpenForm { kind: :details, call })}
+      >
+        "Edit"
+      </menus.MenuItem>
       <menus.MenuItem on.click={on.open(OpenForm { kind: :trail, call })}>"Trail"</menus.MenuItem>
     </MoreMenu>
     <button
@@ -66,12 +72,6 @@ pub view Handler(traveler: ListedTraveler) {
   } else {
     <span class="handler muted">"Untaken"</span>
   }
-}
-
-fn as_shown(traveler: ListedTraveler) -> Seen<Version> {
-  // allow(unchecked-edit): This is from before any question. A row's own decision wouldn't do, since
-  // it starts over if the row changes group while the agent is asked.
-  Seen.of(traveler.version)
 }
 
 fn take_over(traveler: ListedTraveler, handler: Str) {
