@@ -93,6 +93,27 @@ export mutation update(
   details_of(traveler, flight)
 }
 
+export mutation move(
+  user: User,
+  edit db: State,
+  edit tx: Tx,
+  seen: Seen<Version>,
+  to_id: Text,
+  deadline: WallTime,
+) {
+  FoundTraveler { key, traveler: was } = to_change(db, user, seen)
+  (left, joined) = (copy access.delay(db, key.0).delay.flight, access.live_delay(db, to_id))
+  flight = joined.delay.flight
+  if is_listed(db, user, joined.id, was.name) {
+    fail calls.invalid("{was.name} is already listed on {flight.number}.")
+  }
+
+  traveler = Traveler { ..was, deadline: entries.flight_time(flight, deadline, "deadline") }
+  deed = "moved them to {flight.number} from {left.number} {left.route()}, where the deadline was {deadline_text(left, was)}"
+  db.travelers.remove(key)
+  trail.save(edit db, tx, (joined.id, key.1), traveler, deed)
+}
+
 // As in 04:14 CST on Mon 1 Mar, which still reads rightly once they're on another flight.
 fn deadline_text(flight: Flight, traveler: Traveler) -> Text {
   (clock, minute) = (flight.clock(), traveler.deadline)

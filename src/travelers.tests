@@ -1,13 +1,15 @@
-import test_tabs { css }
+import test_tabs { BrowserTab, css }
 import server/scenarios { TestClient, anonymous, move_clock, wait }
 import server/two_worlds
+import ./announcements { FlightEntry }
 import ./call_list { groups, on_the_night }
 import ./corrections { correct }
 import ./duplicates { pair }
+import ./handling { handler_on }
 import ./delays
 import ./outcomes
 import ./trail { deeds, pick }
-import ./desk { Desk, at, at_desk, new_desk }
+import ./desk { Desk, at, at_desk, new_desk, race }
 import ./main { play }
 import ./outlook { add_history }
 
@@ -274,5 +276,127 @@ test "an edited deadline is tonight's, unless the saved one is from another day"
     pick(tab, "Roy", "Edit")
     tab.type("Must leave by", typed)
     expect tab.value("Must leave by, date") == date
+  })
+}
+
+// ## Moving
+
+// Opens Roy's form, and chooses UA 482.
+fn moving_roy(desk: Desk, address: Str) -> BrowserTab {
+  tab = desk.ann.open_tab(address)
+  pick(tab, "Roy", "Move to another flight")
+  tab.type("Rebooked onto", "UA 482 ORD → SFO, 22:00 on Sun 28 Feb")
+  tab
+}
+
+test "a traveler moves with their handler, note and trail, and the form gives their count first"
+    with scenarios, test_tabs {
+  on_the_night((desk, night) => {
+    desk.ann.send(Server.handling.take_charge(as_it_is(desk, night.delta, "Roy")))
+    edit_as(desk.ann, desk, night.delta, "Roy", it => { it.note = "A wedding" })
+    tab = moving_roy(desk, if each(true, false) { "/calls" } else { "/delays/{night.delta}" })
+    expect tab.count(css("option")) == 3
+    tab.type("Must leave by", "0539")
+    expect tab.texts(css("dialog .prospects")) == ["2 h 09 to spare · 2 of 4 in time"]
+    tab.type("Must leave by", "0540")
+    expect tab.texts(css("dialog .prospects")) == ["2 h 10 to spare · 3 of 4 in time"]
+    tab.click("Move")
+
+    tab.visit("/calls")
+    expect groups(tab) == "Sam | Kim Lee | Una Max Roy" and handler_on(tab, "Roy") == "Yours"
+    expect desk.bo.send(Server.travelers.list(night.delta)) == []
+    roy = named(desk, night.united, "Roy")
+    expect roy.note == "A wedding"
+    expect deeds(desk, roy.id) == [
+      "ann added them to DL 9",
+      "ann took them",
+      "ann changed the note",
+      "ann moved them to UA 482 from DL 9 ORD → SFO, where the deadline was 06:00 CST on Mon 1 Mar",
+    ]
+  })
+}
+
+test "a move is refused if the flight has just ended, or the traveler has changed"
+    with scenarios, test_tabs {
+  set_time_limit(120s)
+  on_the_night((desk, night) => {
+    tab = moving_roy(desk, "/calls")
+    tab.type("Must leave by", "0540")
+    is_canceled = each(true, false)
+    if is_canceled {
+      desk.bo.send(Server.outcomes.record_cancellation(night.united))
+    } else {
+      edit_as(desk.bo, desk, night.delta, "Roy", it => { it.note = "A wedding" })
+    }
+
+    wait(each(0s, 5s))
+    tab.click("Move")
+    expect tab.has_text(
+      css("dialog"),
+      if is_canceled { "recorded as canceled" } else { "bo changed the note" },
+    )
+    expect tab.value("Must leave by") == "0540" and tab.value("Rebooked onto") == night.united
+    expect desk.bo.send(Server.travelers.list(night.delta)).size == 1
+    tab.click("Move")
+    expect desk.bo.send(Server.travelers.list(night.delta)).size == if is_canceled { 1 } else { 0 }
+  })
+}
+
+test "a move is refused if that flight has left or lists the name, or the deadline is too early"
+    with scenarios {
+  on_the_night((desk, night) => {
+    desk.ann.send(Server.travelers.add(night.southwest, "KIM", "", at("05:00")))
+    kim = as_it_is(desk, night.united, "Kim")
+    refusals: List<(Text, airport_time.ClockText, Text)> = [
+      (night.american, "05:00", "recorded as departed"),
+      (night.southwest, "05:00", "already listed on WN 5"),
+      (night.united, "05:00", "already listed on UA 482"),
+      (desk.delay("AS 1", ["23:00"]), "21:59", "before the scheduled departure"),
+    ]
+    for (id, deadline, why) in refusals {
+      expect desk.bo.send(Server.travelers.move(kim, id, at(deadline))) fails e
+        and e.message.contains(why)
+    }
+  })
+}
+
+test "a moved traveler's deadline is by the new airport's clock" with scenarios, test_tabs {
+  on_the_night((desk, night) => {
+    from_jfk = FlightEntry {
+      number: "B6 1",
+      origin: "JFK",
+      destination: "SFO",
+      scheduled: at("22:00"),
+    }
+
+    id = desk.bo.send(Server.announcements.open(from_jfk, desk.heard("05:00", "Weather"))).delay_id
+    was = named(desk, night.delta, "Roy").deadline
+    tab = moving_roy(desk, "/calls")
+    tab.type("Must leave by", "0600")
+    tab.type("Rebooked onto", "B6 1 JFK → SFO, 22:00 on Sun 28 Feb")
+    expect tab.has_text(css("dialog .prospects"), "1 h to spare")
+    tab.click("Move")
+    expect named(desk, id, "Roy").deadline == was - 60
+  })
+}
+
+test "a traveler whom two agents move at once ends up on exactly one flight" with scenarios {
+  set_time_limit(5m)
+  on_the_night((desk, night) => {
+    sam = as_it_is(desk, night.american, "Sam")
+    (ann, bo) = race(
+      () => desk.ann.post_call(Server.travelers.move(sam, night.united, at("05:00"))),
+      () => desk.bo.post_call(Server.travelers.move(sam, night.southwest, at("05:00"))),
+    )
+    (won, lost, id) = if ann.status() == 200 {
+      (ann, bo, night.united)
+    } else {
+      (bo, ann, night.southwest)
+    }
+
+    expect won.status() == 200 and lost.contains("Sam has changed since you looked")
+    calls = desk.sue.send(Server.call_list.list()).filter(it => it.traveler.name == "Sam")
+    expect calls.map(it => it.delay.id) == [id]
+    expect desk.sue.send(Server.travelers.list(night.american)).map(it => it.name) == ["Tia"]
   })
 }

@@ -8,10 +8,10 @@ import ../../src/call_list { Call }
 import ../../src/delays
 import ./clock
 import ./layout { Desk }
+import ./prospects { Prospects }
 import ./time_field { latest_promise }
 import ./traveler_buttons { Handler, TravelerButtons }
 import ./traveler_forms { OpenForm, TravelerForm }
-import ./travelers_panel { Prospects }
 
 // How the flights that are like each live delay ended, by its id.
 type Endings = Map<Text, List<Ending>>

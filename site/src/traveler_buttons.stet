@@ -9,7 +9,7 @@ import ../../src/call_list { Call }
 import ../../src/handling
 import ../../src/travelers
 import ./parts { MoreMenu }
-import ./traveler_forms { OpenForm, as_shown }
+import ./traveler_forms { FormKind, OpenForm, as_shown }
 
 pub view TravelerButtons(call: Call, on.open: OpenForm) {
   live traveler = call.traveler
@@ -17,13 +17,14 @@ pub view TravelerButtons(call: Call, on.open: OpenForm) {
   <div class="row traveler-buttons">
     <HandlingButton traveler={@traveler}/>
     <MoreMenu name="More for {@traveler.name}">
-      <menus.MenuItem
-        disabled={not @traveler.may_change}
-        on.click={on.open(OpenForm { kind: :details, call })}
-      >
-        "Edit"
-      </menus.MenuItem>
-      <menus.MenuItem on.click={on.open(OpenForm { kind: :trail, call })}>"Trail"</menus.MenuItem>
+      for kind in FormKind.all {
+        <menus.MenuItem
+          disabled={kind is not :trail and not @traveler.may_change}
+          on.click={on.open(OpenForm { kind, call })}
+        >
+          {kind.label}
+        </menus.MenuItem>
+      }
     </MoreMenu>
     <button
       class="ghost icon small"

@@ -5,6 +5,8 @@ import editing { Draft }
 import ../../share/airport_time { day, hour }
 import ../../src/access { ListedTraveler, Version }
 import ../../src/call_list { Call }
+import ../../src/delays
+import ../../src/shown { ShownDelay }
 import ../../src/trail
 import ../../src/travelers { Details }
 import ./clock
@@ -12,9 +14,14 @@ import ./correction_forms { SavedTimeField }
 import ./history_panel { EventList }
 import ./layout { Field }
 import ./parts { FormButtons, TitledDialog }
-import ./time_field { DateGuess }
+import ./prospects { Prospects }
+import ./time_field { DateGuess, TimeEntry, TimeField, latest_promise }
 
-pub type FormKind = details | trail
+pub table FormKind | label: Str {
+  details          | "Edit"
+  move             | "Move to another flight"
+  trail            | "Trail"
+}
 
 // `call` is the traveler as they were when it was opened.
 pub data OpenForm { kind: FormKind, call: Call }
@@ -40,6 +47,11 @@ pub view TravelerForm(opened: OpenForm, on.close) {
 
   match opened.kind {
     :details => <DetailsDialog
+      call={@call}
+      on.refusal={await catch_up_and_show(value)}
+      on.close={on.close()}
+    />
+    :move => <MoveDialog
       call={@call}
       on.refusal={await catch_up_and_show(value)}
       on.close={on.close()}
@@ -88,6 +100,73 @@ view DetailsDialog(call: Call, on.refusal: CallError, on.close) {
       />
       <Field label="What's at stake" value={edit @draft.note} autocomplete="off"/>
       <FormButtons submit="Save" on.cancel={on.close()}/>
+    </form>
+  </TitledDialog>
+}
+
+view MoveDialog(call: Call, on.refusal: CallError, on.close) {
+  live board = Server.delays.board()
+  live others = (@board else []).map(row => row.delay).filter(it => it.id != call.delay.id)
+
+  // The chosen flight stays in the form if it leaves the board, and the server says what became of
+  // it.
+  var chosen: ShownDelay? = none
+  live target = (@board else []).first_where(row => row.delay.id == @chosen?.id)
+  live choices = if @chosen is some(delay) and not @others.any(it => it.id == delay.id) {
+    @others + [delay]
+  } else {
+    @others
+  }
+
+  var deadline = TimeEntry {}
+
+  <TitledDialog
+    title="Move {call.traveler.name} from {call.delay.flight.number}"
+    on.close={on.close()}
+  >
+    <form
+      on.submit={
+        await Server.travelers.move(as_shown(call.traveler), form) catch e { await on.refusal(e) }
+        await on.close()
+      }
+    >
+      <label>
+        "Rebooked onto"
+        <select
+          name="to_id"
+          required
+          autofocus
+          on.change={@chosen = @choices.first_where(it => it.id == value)}
+        >
+          <option value="">"Choose…"</option>
+          for delay in @choices {
+            <option value={delay.id}>
+              "{delay.flight.number} {delay.flight.route()}, {delay.flight.schedule_text()}"
+            </option>
+          }
+        </select>
+      </label>
+      if @board is not none and @choices.is_empty() {
+        <p class="empty">
+          "No other delay is live. If their new flight is on time, settle them as rebooked."
+        </p>
+      }
+      if (@target?.delay else @chosen) is some(delay) {
+        guess = DateGuess.for_deadline(delay, clock.now)
+        <TimeField label="Must leave by" name="deadline" guess={guess} entry={edit @deadline}/>
+        <p class="muted">
+          "That's by {delay.flight.origin}'s clock. It's promised for {delay.flight.time_text(latest_promise(delay))}."
+        </p>
+        if @target is none {
+          <p class="alert warning">"{delay.flight.number} has just left the board."</p>
+        }
+        if @target is some(row) and @deadline.minute(guess) is some(minute) {
+          <div class="stack" role="status">
+            <Prospects delay={row.delay} deadline={minute} endings={row.endings}/>
+          </div>
+        }
+      }
+      <FormButtons submit="Move" on.cancel={on.close()}/>
     </form>
   </TitledDialog>
 }

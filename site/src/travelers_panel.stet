@@ -1,7 +1,6 @@
 // The travelers on a delay, each with the minutes that they have left and the odds that go with
 // them.
 import icons { Icon }
-import ../../share/airport_time { Minute }
 import ../../share/odds { Ending, standing }
 import ../../src/access { ListedTraveler }
 import ../../src/call_list { Call }
@@ -10,10 +9,10 @@ import ../../src/travelers
 import ./clock
 import ./layout { Field }
 import ./parts { FormButtons, TallyBar, TitledDialog }
+import ./prospects { Prospects }
 import ./time_field { DateGuess, TimeEntry, TimeField }
 import ./traveler_buttons { Handler, TravelerButtons }
 import ./traveler_forms { OpenForm }
-import ./words { spare_text }
 
 pub view TravelersPanel(
   delay: ShownDelay,
@@ -73,23 +72,6 @@ pub view TravelersPanel(
       <TravelerDialog delay={delay} on.close={@is_adding = false}/>
     }
   </section>
-}
-
-pub view Prospects(delay: ShownDelay, deadline: Minute, endings: List<Ending>) {
-  latest = delay.steps.last() else return
-
-  match standing(delay.outcome, latest.promised, deadline, clock.now, endings) {
-    :left_in_time => <p class="prospects success">"Left in time"</p>
-    :missed => <p class="prospects danger">"Missed the deadline"</p>
-    :deadline_passed => <p class="prospects danger">"The deadline has passed"</p>
-    :waiting(spare, counts) => {
-      <p class="prospects" class.danger={spare < 0}>
-        {spare_text(spare)}
-        if counts.total > 0 { " · {counts.in_time} of {counts.total} in time" }
-      </p>
-      <TallyBar counts={counts}/>
-    }
-  }
 }
 
 view TravelerDialog(delay: ShownDelay, on.close) {

@@ -1,0 +1,24 @@
+// A traveler's spare minutes and count, which every screen gives by this.
+import ../../share/airport_time { Minute }
+import ../../share/odds { Ending, standing }
+import ../../src/shown { ShownDelay }
+import ./clock
+import ./parts { TallyBar }
+import ./words { spare_text }
+
+pub view Prospects(delay: ShownDelay, deadline: Minute, endings: List<Ending>) {
+  latest = delay.steps.last() else return
+
+  match standing(delay.outcome, latest.promised, deadline, clock.now, endings) {
+    :left_in_time => <p class="prospects success">"Left in time"</p>
+    :missed => <p class="prospects danger">"Missed the deadline"</p>
+    :deadline_passed => <p class="prospects danger">"The deadline has passed"</p>
+    :waiting(spare, counts) => {
+      <p class="prospects" class.danger={spare < 0}>
+        {spare_text(spare)}
+        if counts.total > 0 { " · {counts.in_time} of {counts.total} in time" }
+      </p>
+      <TallyBar counts={counts}/>
+    }
+  }
+}
