@@ -94,10 +94,18 @@ pub fn check_may_change(db: State, user: User, saved: Traveler) {
   }
 }
 
+pub fn check_is_unsettled(saved: Traveler) {
+  if saved.settlement is not none {
+    fail calls.invalid("{saved.name} is settled. Undo that first.")
+  }
+}
+
 // Each change adds to a traveler's trail, so its length tells even one that was changed back.
 pub data Version { id: Text, revision: Int }
 
 pub fn version(id: Str, saved: Traveler) -> Version { Version { id, revision: saved.trail.size } }
+
+pub data ListedSettlement { rebooking: Text?, agent: Text, at: Moment }
 
 pub data ListedTraveler {
   key id: Text,
@@ -106,6 +114,7 @@ pub data ListedTraveler {
   note: Text,
   deadline: Minute,
   handler: Text?,
+  settlement: ListedSettlement?,
   is_mine: Bool,
   may_change: Bool,
 }
@@ -118,6 +127,11 @@ pub fn listed(db: State, user: User, id: Str, saved: Traveler) -> ListedTraveler
     note: saved.note,
     deadline: saved.deadline,
     handler: saved.handler_id.map(handler_id => account.name_of(db, handler_id)),
+    settlement: saved.settlement.map(it => ListedSettlement {
+      rebooking: it.rebooking.map(words => Text(words)),
+      agent: account.name_of(db, it.agent_id),
+      at: it.at,
+    }),
     is_mine: saved.handler_id == user.id,
     may_change: may_change(user, saved),
   }

@@ -44,6 +44,7 @@ fn waiting(db: State, user: User) -> List<FoundTraveler> {
   var found = List<FoundTraveler>()
   for row in db.travelers.all() {
     (key, traveler) = (row.key(), access.open_row(user, row.value()) else continue)
+    if traveler.settlement is not none { continue }
     if departure_of(db, key.0) is some(minute) and minute <= traveler.deadline { continue }
     found.push(FoundTraveler { key, traveler })
   }

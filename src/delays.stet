@@ -9,7 +9,8 @@ import ./outlook { is_outlook }
 import ./shown { ShownDelay }
 import ./state { State }
 
-// The page counts the `endings` itself, since the odds change with the clock.
+// The page counts the `endings` itself, since the odds change with the clock. Settled travelers are
+// left out.
 pub data BoardRow { delay: ShownDelay, endings: List<Ending>, travelers: List<ListedTraveler> }
 
 // A row has the ending of each flight that's like this one, and the promise to count them from.
@@ -61,7 +62,8 @@ fn board_row(db: State, user: User, id: Str, delay: Delay) -> BoardRow {
   }
 
   endings = outlook.for_delay(db, delay).map(it => it.ending)
-  BoardRow { delay: shown.delay(db, id, delay), endings, travelers: access.travelers(db, user, id) }
+  travelers = access.travelers(db, user, id).filter(it => it.settlement is none)
+  BoardRow { delay: shown.delay(db, id, delay), endings, travelers }
 }
 
 export query one(_: User, db: State, id: Text) -> ShownDelay {

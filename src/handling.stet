@@ -17,6 +17,7 @@ export mutation take_charge(
 ) {
   found = access.traveler(db, user, seen.value.id)
   was = found.traveler
+  access.check_is_unsettled(was)
   if was.handler_id == user.id { return }
   handler = was.handler_id.map(id => account.name_of(db, id))
   if handler is some(winner) and not is_takeover {
@@ -25,7 +26,7 @@ export mutation take_charge(
 
   trail.check_unchanged(db, found, seen)
   deed = if handler is some(name) { "took them over from {name}" } else { "took them" }
-  trail.save(edit db, tx, found.key, Traveler { ..was, handler_id: user.id }, deed)
+  _ = trail.save(edit db, tx, found.key, Traveler { ..was, handler_id: user.id }, deed)
 }
 
 export mutation hand_back(user: User, edit db: State, edit tx: Tx, seen: Seen<Version>) {
@@ -35,7 +36,7 @@ export mutation hand_back(user: User, edit db: State, edit tx: Tx, seen: Seen<Ve
     fail calls.forbidden("Only {found.traveler.name}'s handler can hand them back.")
   }
 
-  trail.save(
+  _ = trail.save(
     edit db,
     tx,
     found.key,
@@ -49,7 +50,7 @@ pub fn hand_back_all(edit db: State, tx: Tx, user: User, handler_id: Str) {
   deed = "disabled {account.name_of(db, handler_id)}, which left them untaken"
   for (key, stored) in db.travelers.all().to_list() {
     if access.open_row(user, stored) is some(traveler) and traveler.handler_id == handler_id {
-      trail.save(edit db, tx, key, Traveler { ..traveler, handler_id: none }, deed)
+      _ = trail.save(edit db, tx, key, Traveler { ..traveler, handler_id: none }, deed)
     }
   }
 }

@@ -16,6 +16,7 @@ import ./patterns
 import ./people
 import ./reasons
 import ./reset
+import ./settling
 import ./state { database }
 import ./trail
 import ./travelers
@@ -43,6 +44,7 @@ pub fn add(edit router: backend.Router) {
   people.add_routes(edit router)
   reasons.add_routes(edit router)
   reset.add_routes(edit router)
+  settling.add_routes(edit router)
   trail.add_routes(edit router)
   travelers.add_routes(edit router)
   backend.add_sign_out(edit router, database)

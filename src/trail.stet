@@ -8,10 +8,17 @@ import ./history { ListedEvent }
 import ./model/traveler { TrailEntry, Traveler }
 import ./state { State }
 
-// Every change to a traveler is saved by this, which also makes a new revision of them.
-pub fn save(edit db: State, tx: Tx, key: (Text, Text), take traveler: Traveler, deed: Str) {
+// Every change to a traveler is saved by this, which returns their new version.
+pub fn save(
+  edit db: State,
+  tx: Tx,
+  key: (Text, Text),
+  take traveler: Traveler,
+  deed: Str,
+) -> Version {
   traveler.trail.push(TrailEntry { agent_id: tx.user_id, at: tx.now, deed })
   db.travelers.put(key, access.for_the_desk(traveler))
+  access.version(key.1, traveler)
 }
 
 // Refuses a save from a screen that's out of date, and says what it missed.

@@ -35,7 +35,7 @@ export mutation add(
   }
 
   key = (Text(found.id), tx.new_id())
-  trail.save(edit db, tx, key, traveler, "added them to {found.delay.flight.number}")
+  _ = trail.save(edit db, tx, key, traveler, "added them to {found.delay.flight.number}")
 }
 
 fn is_listed(db: State, user: User, delay_id: Str, name: Str) -> Bool {
@@ -48,7 +48,7 @@ fn name_is_taken() -> calls.CallError {
 }
 
 // Finds a traveler whom this user has seen as they are, and may change.
-fn to_change(db: State, user: User, seen: Seen<Version>) -> FoundTraveler {
+pub fn to_change(db: State, user: User, seen: Seen<Version>) -> FoundTraveler {
   found = access.traveler(db, user, seen.value.id)
   trail.check_unchanged(db, found, seen)
   access.check_may_change(db, user, found.traveler)
@@ -72,6 +72,7 @@ export mutation update(
   change: Edit<Details>,
 ) -> Details {
   FoundTraveler { key, traveler: was } = to_change(db, user, seen)
+  access.check_is_unsettled(was)
   flight = copy access.delay(db, key.0).delay.flight
   Details { name, note, deadline } = change.over(details_of(was, flight))
   if unicode.name_key(name) != unicode.name_key(was.name) and is_listed(db, user, key.0, name) {
@@ -87,7 +88,7 @@ export mutation update(
   }
 
   if not changes.is_empty() {
-    trail.save(edit db, tx, key, traveler, "changed {changes.join(" and ")}")
+    _ = trail.save(edit db, tx, key, traveler, "changed {changes.join(" and ")}")
   }
 
   details_of(traveler, flight)
@@ -102,6 +103,7 @@ export mutation move(
   deadline: WallTime,
 ) {
   FoundTraveler { key, traveler: was } = to_change(db, user, seen)
+  access.check_is_unsettled(was)
   (left, joined) = (copy access.delay(db, key.0).delay.flight, access.live_delay(db, to_id))
   flight = joined.delay.flight
   if is_listed(db, user, joined.id, was.name) {
@@ -111,7 +113,7 @@ export mutation move(
   traveler = Traveler { ..was, deadline: entries.flight_time(flight, deadline, "deadline") }
   deed = "moved them to {flight.number} from {left.number} {left.route()}, where the deadline was {deadline_text(left, was)}"
   db.travelers.remove(key)
-  trail.save(edit db, tx, (joined.id, key.1), traveler, deed)
+  _ = trail.save(edit db, tx, (joined.id, key.1), traveler, deed)
 }
 
 // As in 04:14 CST on Mon 1 Mar, which still reads rightly once they're on another flight.

@@ -91,14 +91,17 @@ view DelayScreen(id: Text) at "/delays/{id}" in Desk {
 }
 
 fn followed_traveler(listed: [ListedTraveler], picked_id: Str, now: Int) -> ListedTraveler? {
-  // Nobody is given odds on a deadline that has gone by.
-  claim if result is some(traveler) { traveler.deadline >= now }
-  claim (result is none) == every traveler in listed { traveler.deadline < now }
-  claim if any traveler in listed { traveler.id == picked_id and traveler.deadline >= now } {
+  // Nobody is given odds on a deadline that has gone by, or once they're settled.
+  claim if result is some(traveler) { traveler.deadline >= now and traveler.settlement is none }
+  claim (result is none)
+    == every traveler in listed { traveler.deadline < now or traveler.settlement is not none }
+  claim if any traveler in listed {
+    traveler.id == picked_id and traveler.deadline >= now and traveler.settlement is none
+  } {
     result?.id == picked_id
   }
 
-  waiting = listed.filter(it => it.deadline >= now)
+  waiting = listed.filter(it => it.deadline >= now and it.settlement is none)
   waiting.first_where(it => it.id == picked_id) else waiting.first()
 }
 

@@ -7,19 +7,21 @@ import widgets/menus
 import ../../src/access { ListedTraveler, Version }
 import ../../src/call_list { Call }
 import ../../src/handling
+import ../../src/settling
 import ../../src/travelers
 import ./parts { MoreMenu }
 import ./traveler_forms { FormKind, OpenForm, as_shown }
 
 pub view TravelerButtons(call: Call, on.open: OpenForm) {
   live traveler = call.traveler
+  live is_open_to_change = @traveler.may_change and @traveler.settlement is none
 
   <div class="row traveler-buttons">
     <HandlingButton traveler={@traveler}/>
     <MoreMenu name="More for {@traveler.name}">
       for kind in FormKind.all {
         <menus.MenuItem
-          disabled={kind is not :trail and not @traveler.may_change}
+          disabled={kind is not :trail and not @is_open_to_change}
           on.click={on.open(OpenForm { kind, call })}
         >
           {kind.label}
@@ -38,7 +40,15 @@ pub view TravelerButtons(call: Call, on.open: OpenForm) {
 }
 
 view HandlingButton(traveler: ListedTraveler) {
-  if traveler.is_mine {
+  if traveler.settlement is not none {
+    <button
+      class="small"
+      aria-label="Undo settling {traveler.name}"
+      on.click={await Server.settling.undo(as_shown(traveler))}
+    >
+      "Undo"
+    </button>
+  } else if traveler.is_mine {
     <button
       class="small"
       aria-label="Hand back {traveler.name}"

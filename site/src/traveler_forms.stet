@@ -2,10 +2,12 @@
 // its traveler changes group or leaves the list.
 import calls { CallError, Seen }
 import editing { Draft }
+import widgets/toasts
 import ../../share/airport_time { day, hour }
 import ../../src/access { ListedTraveler, Version }
 import ../../src/call_list { Call }
 import ../../src/delays
+import ../../src/settling { SettlementKind }
 import ../../src/shown { ShownDelay }
 import ../../src/trail
 import ../../src/travelers { Details }
@@ -20,6 +22,7 @@ import ./time_field { DateGuess, TimeEntry, TimeField, latest_promise }
 pub table FormKind | label: Str {
   details          | "Edit"
   move             | "Move to another flight"
+  settle           | "Settle"
   trail            | "Trail"
 }
 
@@ -53,6 +56,11 @@ pub view TravelerForm(opened: OpenForm, on.close) {
     />
     :move => <MoveDialog
       call={@call}
+      on.refusal={await catch_up_and_show(value)}
+      on.close={on.close()}
+    />
+    :settle => <SettleDialog
+      traveler={@call.traveler}
       on.refusal={await catch_up_and_show(value)}
       on.close={on.close()}
     />
@@ -169,6 +177,65 @@ view MoveDialog(call: Call, on.refusal: CallError, on.close) {
       <FormButtons submit="Move" on.cancel={on.close()}/>
     </form>
   </TitledDialog>
+}
+
+view SettleDialog(traveler: ListedTraveler, on.refusal: CallError, on.close) {
+  var kind = SettlementKind.rebooked
+
+  <TitledDialog title="Settle {traveler.name}" on.close={on.close()}>
+    <form
+      on.submit={
+        settled = await Server.settling.settle(as_shown(traveler), form) catch e {
+          return await on.refusal(e)
+        }
+        offer_undo(traveler.name, settled)
+        await on.close()
+      }
+    >
+      <fieldset>
+        <legend>"Why do they need no more calls?"</legend>
+        <label>
+          <input
+            type="radio"
+            name="kind"
+            value="rebooked"
+            checked={@kind is :rebooked}
+            on.change={@kind = :rebooked}
+          />
+          "Rebooked"
+        </label>
+        <label>
+          <input
+            type="radio"
+            name="kind"
+            value="not_traveling"
+            checked={@kind is :not_traveling}
+            on.change={@kind = :not_traveling}
+          />
+          "Not traveling"
+        </label>
+      </fieldset>
+      <Field
+        label="How"
+        name="how"
+        placeholder="On the 06:10 through DEN"
+        disabled={@kind is :not_traveling}
+        autofocus
+        autocomplete="off"
+      />
+      <FormButtons submit="Save" on.cancel={on.close()}/>
+    </form>
+  </TitledDialog>
+}
+
+// Their row has left Calls, so a slip is put right from here.
+action offer_undo(name: Text, settled: Version) {
+  overlap if running
+
+  if await toasts.show_with_button("{name} is settled.", "Undo") {
+    // allow(unchecked-edit): This is the traveler as the agent has just saved them.
+    await Server.settling.undo(Seen.of(settled))
+  }
 }
 
 view TrailDialog(traveler: ListedTraveler, on.close) {

@@ -1,8 +1,9 @@
 // The travelers on a delay, each with the minutes that they have left and the odds that go with
 // them.
 import icons { Icon }
+import widgets/relative_time { RelativeTime }
 import ../../share/odds { Ending, standing }
-import ../../src/access { ListedTraveler }
+import ../../src/access { ListedSettlement, ListedTraveler }
 import ../../src/call_list { Call }
 import ../../src/shown { ShownDelay }
 import ../../src/travelers
@@ -49,7 +50,9 @@ pub view TravelersPanel(
               <button
                 class="plain"
                 aria-pressed={row.id == chosen_id}
-                disabled={delay.outcome is none and row.deadline < clock.now}
+                disabled={
+                  row.settlement is not none or (delay.outcome is none and row.deadline < clock.now)
+                }
                 on.click={on.choose(row.id)}
               >
                 {row.name}
@@ -58,7 +61,11 @@ pub view TravelersPanel(
                 "Must leave by {delay.flight.time_text(row.deadline)}"
                 if not row.note.is_blank() { " · {row.note}" }
               </small>
-              <Prospects delay={delay} deadline={row.deadline} endings={endings}/>
+              if row.settlement is some(settlement) {
+                <Settled settlement={settlement}/>
+              } else {
+                <Prospects delay={delay} deadline={row.deadline} endings={endings}/>
+              }
             </div>
             <div class="handling">
               <Handler traveler={row}/>
@@ -72,6 +79,15 @@ pub view TravelersPanel(
       <TravelerDialog delay={delay} on.close={@is_adding = false}/>
     }
   </section>
+}
+
+view Settled(settlement: ListedSettlement) {
+  <div class="settlement">
+    <p class="success">
+      if settlement.rebooking is some(how) { "Rebooked: {how}" } else { "Not traveling" }
+    </p>
+    <small>"By {settlement.agent}, " <RelativeTime at={settlement.at} is_past={true}/></small>
+  </div>
 }
 
 view TravelerDialog(delay: ShownDelay, on.close) {

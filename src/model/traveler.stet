@@ -7,6 +7,13 @@ pub type TravelerName = Text
 
 pub type TravelerNote = Text where it.char_count() <= 200, "Keep this to 200 characters."
 
+pub type Rebooking = Text
+  where not it.is_blank() and it.char_count() <= 200,
+    "Say how they were rebooked, in up to 200 characters."
+
+// With no `rebooking`, they aren't traveling.
+pub data Settlement { rebooking: Rebooking?, agent_id: Text, at: Moment }
+
 // `deed` follows the agent's name, as in "handed them back".
 pub data TrailEntry { agent_id: Text, at: Moment, deed: Text }
 
@@ -17,5 +24,6 @@ pub data Traveler {
   note: TravelerNote,
   deadline: Minute,
   handler_id: Text? = none,
+  settlement: Settlement? = none,
   trail: List<TrailEntry> = [],
 }
