@@ -16,3 +16,6 @@
 .promise { --small-height: 4rem; display: grid; grid-template-columns: 9.5rem 1fr; align-items: end; gap: 0.5rem }
 .promise strong { color: var(--primary-text); font-size: 2rem; line-height: 1.15 }
 .odds { display: grid; gap: 0.4rem; margin-top: auto; border-top: 1px solid var(--border); padding-top: 0.8rem }
+
+.stranded { max-width: none; margin-bottom: 1rem }
+.stranded a { color: inherit; font-weight: 600 }

@@ -32,9 +32,9 @@ view BoardScreen() at "/" in Desk {
     </button>
   </header>
   if @stranded > 0 {
-    <p class="alert danger stranded">
+    <div class="alert danger stranded">
       <a href="/calls">"{@stranded.with_noun("traveler is", "travelers are")} stranded"</a>
-    </p>
+    </div>
   }
   if @board.is_empty() {
     <p class="empty">

@@ -133,13 +133,13 @@ view Cell(call: Call, field: Str, endings: List<Ending>) {
   airport = delay.flight.clock()
 
   match field {
-    "name" => <div>
+    "name" => <div class="who">
       <strong class="name">{traveler.name}</strong>
       if not traveler.note.is_blank() { <small class="note">{traveler.note}</small> }
     </div>
-    "flight" => <div>
+    "flight" => <div class="flight">
       <a href="/delays/{delay.id}">{delay.flight.number}</a>
-      <span class="muted">" {delay.flight.route()}"</span>
+      " " <span class="muted route">{delay.flight.route()}</span>
       <small class="progress">
         match delay.outcome {
           none => "Promised for {airport.time_text(latest_promise(delay))}"

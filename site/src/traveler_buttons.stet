@@ -80,7 +80,7 @@ pub view Handler(traveler: ListedTraveler) {
     <span class="handler badge primary">"Yours"</span>
   } else if traveler.handler is some(name) {
     <span class="handler">"With {name}"</span>
-  } else {
+  } else if traveler.settlement is none {
     <span class="handler muted">"Untaken"</span>
   }
 }

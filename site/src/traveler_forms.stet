@@ -169,7 +169,7 @@ view MoveDialog(call: Call, on.refusal: CallError, on.close) {
           <p class="alert warning">"{delay.flight.number} has just left the board."</p>
         }
         if @target is some(row) and @deadline.minute(guess) is some(minute) {
-          <div class="stack" role="status">
+          <div class="stack" style.gap="0.3rem" role="status">
             <Prospects delay={row.delay} deadline={minute} endings={row.endings}/>
           </div>
         }

@@ -5,7 +5,7 @@ li.chosen { background: var(--muted); box-shadow: inset 2px 0 var(--primary) }
 .settlement p { margin: 0 }
 .traveler button { position: static; font-weight: 600; text-align: start }
 .traveler button:disabled { opacity: 1 }
-.handling { display: flex; flex: none; align-items: center; justify-content: space-between; gap: 0.5rem }
+.handling { display: flex; flex: none; align-items: center; gap: 0.5rem }
 
 /* The name's button covers all that's said about the traveler. */
 .traveler button::after { content: ""; position: absolute; inset: 0 }
