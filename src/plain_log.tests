@@ -1,23 +1,30 @@
 // Takes generated actions on both the server and a plain list of delays, which is written from the
-// rules in NOTES.md. They have to accept the same actions, and then show the same steps and counts.
+// rules in NOTES.md. They have to accept the same actions, and then show the same steps, counts
+// and calls.
 //
 // There are few numbers, nights, times and reasons, so that actions often meet. Every flight is due
 // at 22:00, and the list keeps each time as the minutes after 22:00 last night.
-import calls { CallError, Edit, Seen }
-import server/scenarios { kill, start }
-import ../share/airport_time { ClockText, Minute, WallTime }
+import calls { CallError, CallErrorKind, Edit, Seen }
+import server/scenarios { TestClient, kill, start }
+import ../share/airport_time { AirportClock, ClockText, Minute, WallTime }
 import ../share/airports { FlightNumber }
 import ../share/odds { Ending, Tally, odds_by }
+import ./access { Version }
 import ./announcements { Announcement }
+import ./call_list
 import ./corrections { CorrectionKind, correct, deletion }
 import ./delays
 import ./desk { Desk, at, at_desk, entry }
 import ./duplicates { pair }
+import ./handling
 import ./history
 import ./model/merging { NumberKind }
+import ./model/traveler { TravelerName }
 import ./outcomes
 import ./reasons
-import ./travelers
+import ./settling
+import ./trail
+import ./travelers { Details, named }
 
 table Number | text: FlightNumber {
   united     | "UA 1"
@@ -57,16 +64,49 @@ type Deed =
   | absorb(Pick, NumberKind?)
   | delete
 
+type Person = ann | bo | sue
+
+// The first two are one name.
+table Name    | text: TravelerName {
+  kim         | "Kim"
+  shouted_kim | "KIM"
+  lee         | "Lee"
+}
+
+type Errand =
+  | take_charge(is_takeover: Bool)
+  | hand_back
+  | rename(Name)
+  | change_deadline(Slot)
+  | move(Pick, deadline: Slot)
+  | settle
+  | undo_settling
+  | remove
+
 type Action =
   | open(Number, NightsAgo, Slot, Cause)
   | open_missed(Number, NightsAgo, Slot, Cause)
   | change(Pick, Deed)
+  | tend(Pick, Person, Errand)
+  | tend_from_an_old_screen(Pick, Person, Errand)
   | merge_reasons(Cause, into: Cause)
   | unmerge(Cause)
   | restart
 
 data PlainStep { minute: Int, cause: Cause }
 type PlainEnd = live | departed(Int) | canceled
+
+// `earlier` is what a screen showed before their last change.
+data PlainTraveler {
+  id: Text,
+  delay_id: Text,
+  name: TravelerName,
+  deadline: Int,
+  handler: Person? = none,
+  is_settled: Bool = false,
+  trail: List<Person> = [:bo],
+  earlier: Version? = none,
+}
 
 // Its own number comes first.
 data PlainDelay {
@@ -75,11 +115,11 @@ data PlainDelay {
   nights_ago: Int,
   steps: List<PlainStep>,
   end: PlainEnd = :live,
-  deadlines: List<Int> = [],
 }
 
 data PlainLog {
   delays: List<PlainDelay> = [],
+  travelers: List<PlainTraveler> = [],
   merged_into: Map<Cause, Cause> = Map(),
   traveler_count: Int = 0,
 }
@@ -113,6 +153,14 @@ fn PlainDelay.takes(
   @end is :live and (is_logged or (is_in_order and is_dated))
 }
 
+fn PlainLog.delay_of(self, traveler: PlainTraveler) -> PlainDelay {
+  @delays.first_where(it => it.id == traveler.delay_id) else panic("they have no delay")
+}
+
+fn PlainLog.lists(self, delay_id: Str, name: Str) -> Bool {
+  @travelers.any(it => it.delay_id == delay_id and it.name.equals_no_case_ascii(name))
+}
+
 // How each flight that's like this live one ended, by its id.
 fn PlainLog.compared_with(self, delay: PlainDelay) -> List<(Text, Ending)> {
   var found = List<(Text, Ending)>()
@@ -144,9 +192,9 @@ fn PlainLog.odds(self, delay: PlainDelay, deadline: Int, now: Int) -> Tally {
 // ## Taking an action on both
 
 // Makes a call, which has to be accepted just if it's fair. Returns whether it was.
-fn is_accepted(is_fair: Bool, call: fn() fails CallError) -> Bool {
+fn is_accepted(is_fair: Bool, call: fn() fails CallError, kind: CallErrorKind = :invalid) -> Bool {
   call() catch refusal {
-    expect not is_fair and refusal.kind is :invalid
+    expect not is_fair and refusal.kind == kind
     return false
   }
 
@@ -160,6 +208,9 @@ fn PlainLog.take_action(edit self, desk: Desk, action: Action) {
     :open_missed(number, nights_ago, slot, cause) =>
       @open(desk, number, nights_ago, slot, cause, was_missed: true)
     :change(pick, deed) => if not @delays.is_empty() { @change(desk, pick % @delays.size, deed) }
+    :tend(pick, person, errand) => @tend(desk, pick, person, errand, is_stale: false)
+    :tend_from_an_old_screen(pick, person, errand) =>
+      @tend(desk, pick, person, errand, is_stale: true)
     :merge_reasons(cause, into) => {
       is_fair = cause != into and not @merged_into.has(cause) and not @merged_into.has(into)
       call = Server.reasons.merge(desk.reason(cause.title), desk.reason(into.title))
@@ -253,15 +304,18 @@ fn PlainLog.change(edit self, desk: Desk, i: Size, deed: Deed) {
     }
     :add_traveler(slot) => {
       @traveler_count += 1
-      call = Server.travelers.add(was.id, "T{@traveler_count}", "", at(slot.clock, was.nights_ago))
+      name: TravelerName = "T{@traveler_count}"
+      call = Server.travelers.add(was.id, name, "", at(slot.clock, was.nights_ago))
       if is_accepted(was.end is not :departed(_), () => desk.bo.send(call)) {
-        @delays[i].deadlines.push(minute(slot, was.nights_ago))
+        (id, deadline) = (named(desk, was.id, name).id, minute(slot, was.nights_ago))
+        @travelers.push(PlainTraveler { id, delay_id: was.id, name, deadline })
       }
     }
     :absorb(pick, kind) => @merge(desk, i, pick % @delays.size, kind)
     :delete => {
       desk.sue.send(Server.corrections.delete(deletion(desk, was.id)))
       _ = @delays.remove(i)
+      @travelers.retain(it => it.delay_id != was.id)
     }
   }
 }
@@ -353,9 +407,119 @@ fn PlainLog.merge(edit self, desk: Desk, i: Size, other: Size, kind: NumberKind?
   if is_accepted(is_fair, () => desk.sue.send(call)) {
     for step in duplicate.steps { @delays[i].hear(step) }
     @delays[i].numbers += duplicate.numbers[if kind == :mistyped { 1 } else { 0 }..]
-    @delays[i].deadlines += duplicate.deadlines
+    for edit traveler in @travelers {
+      if traveler.delay_id == duplicate.id { traveler.delay_id = kept.id }
+    }
+
     if kept.end is :live { @delays[i].end = duplicate.end }
     _ = @delays.remove(other)
+  }
+}
+
+fn PlainLog.tend(
+  edit self,
+  desk: Desk,
+  pick: Pick,
+  person: Person,
+  errand: Errand,
+  is_stale: Bool,
+) {
+  if @travelers.is_empty() { return }
+  i = pick % @travelers.size
+  was = copy @travelers[i]
+  current = (desk.bo.send(Server.call_list.one(was.id)) else panic("they're lost")).traveler.version
+  seen = if is_stale { was.earlier else current } else { current }
+
+  // Taking one's own traveler again is harmless, whatever the screen showed.
+  is_own = was.handler == person
+  is_current = seen == current or (errand is :take_charge(_) and is_own)
+  is_allowed = match errand {
+    :take_charge(_) | :undo_settling => true
+    :hand_back => is_own
+    else => is_own or was.handler is none or person is :sue
+  }
+
+  after = @after_errand(was, person, errand)
+  client = match person {
+    :ann => desk.ann
+    :bo => desk.bo
+    :sue => desk.sue
+  }
+
+  is_fair = is_current and is_allowed and after is not none
+  kind: CallErrorKind = if is_current and not is_allowed { :forbidden } else { :invalid }
+  if not is_accepted(is_fair, () => @send_errand(client, was, Seen.of(seen), errand), kind) {
+    return
+  }
+
+  if errand is :remove {
+    _ = @travelers.remove(i)
+  } else if after is some(changed) and changed != was {
+    @travelers[i] = PlainTraveler { ..changed, trail: was.trail + [person], earlier: current }
+  }
+}
+
+// Returns none if nobody could do that to them.
+fn PlainLog.after_errand(
+  self,
+  was: PlainTraveler,
+  person: Person,
+  errand: Errand,
+) -> PlainTraveler? {
+  match errand {
+    :hand_back => PlainTraveler { ..was, handler: none }
+    :undo_settling if was.is_settled => PlainTraveler { ..was, handler: none, is_settled: false }
+    :undo_settling | :remove => was
+    _ if was.is_settled => none
+    :take_charge(is_takeover) => {
+      if (was.handler else person) != person and not is_takeover { return none }
+      PlainTraveler { ..was, handler: person }
+    }
+    :rename(name) => {
+      is_new = not name.text.equals_no_case_ascii(was.name)
+      if is_new and @lists(was.delay_id, name.text) { return none }
+      PlainTraveler { ..was, name: name.text }
+    }
+    :change_deadline(slot) => PlainTraveler {
+      ..was,
+      deadline: minute(slot, @delay_of(was).nights_ago),
+    }
+    :move(pick, slot) => {
+      to = @delays[pick % @delays.size]
+      if to.end is not :live or @lists(to.id, was.name) { return none }
+      PlainTraveler { ..was, delay_id: to.id, deadline: minute(slot, to.nights_ago) }
+    }
+    :settle => PlainTraveler { ..was, is_settled: true }
+  }
+}
+
+fn PlainLog.send_errand(
+  self,
+  client: TestClient,
+  was: PlainTraveler,
+  seen: Seen<Version>,
+  errand: Errand,
+) {
+  deadline = AirportClock("America/Chicago").wall_time(last_night + was.deadline)
+  details = Details { name: was.name, note: "", deadline }
+  match errand {
+    :take_charge(is_takeover) => client.send(Server.handling.take_charge(seen, is_takeover))
+    :hand_back => client.send(Server.handling.hand_back(seen))
+    :rename(name) => _ = client.send(Server.travelers.update(seen, Edit.of(details, Details {
+      ..details,
+      name: name.text,
+    })))
+    :change_deadline(slot) => {
+      typed = Details { ..details, deadline: at(slot.clock, @delay_of(was).nights_ago) }
+      _ = client.send(Server.travelers.update(seen, Edit.of(details, typed)))
+    }
+    :move(pick, slot) => {
+      to = @delays[pick % @delays.size]
+      client.send(Server.travelers.move(seen, to.id, at(slot.clock, to.nights_ago)))
+    }
+    :settle => _ = client.send(Server.settling.settle(seen, :not_traveling))
+    :undo_settling => client.send(Server.settling.undo(seen))
+    :remove => client.send(Server.travelers.remove(seen))
   }
 }
 
@@ -370,15 +534,28 @@ fn PlainLog.expect_the_board(self, desk: Desk) {
   for delay in live {
     row = board.first_where(it => it.delay.id == delay.id) else panic("it isn't on the board")
     promised = row.delay.steps[row.delay.steps.size - 1].promised
+    waiting = @travelers.filter(it => it.delay_id == delay.id and not it.is_settled)
 
     // The page makes these counts from the row, at whatever time it is.
     for now in Slot.all.map(slot => minute(slot, delay.nights_ago)) {
       expect odds_by(row.endings, promised, none, last_night + now)
         == @odds(delay, max(delay.latest().minute, now) + 60, now)
       expect row.travelers.map(it => odds_by(row.endings, promised, it.deadline, last_night + now))
-        == delay.deadlines.sorted().map(it => @odds(delay, it, now))
+        == waiting.map(it => it.deadline).sorted().map(it => @odds(delay, it, now))
     }
   }
+}
+
+fn PlainLog.expect_the_calls(self, desk: Desk) {
+  to_call = @travelers.filter(it => {
+    not it.is_settled and not (@delay_of(it).end is :departed(left) and left <= it.deadline)
+  })
+
+  listed = desk.ann.send(Server.call_list.list()).sorted_by(it => it.traveler.id[..])
+  expect listed.map(it => (it.traveler.id, it.delay.id, it.traveler.name, it.traveler.is_mine))
+    == to_call.map(it => (it.id, it.delay_id, Text(it.name), it.handler == :ann))
+  expect desk.ann.send(Server.call_list.stakes()).map(it => it.deadline - last_night).sorted()
+    == to_call.map(it => it.deadline).sorted()
 }
 
 fn PlainLog.expect_each_delay(self, desk: Desk) {
@@ -395,7 +572,20 @@ fn PlainLog.expect_each_delay(self, desk: Desk) {
     }
 
     listed = desk.bo.send(Server.travelers.list(delay.id))
-    expect listed.map(it => it.deadline - last_night) == delay.deadlines.sorted()
+    own = @travelers.filter(it => it.delay_id == delay.id).sorted_by(it => it.deadline)
+    expect listed.map(
+      it => (it.id, it.deadline - last_night, it.handler, it.settlement is not none)
+    )
+      == own.map(
+        it => (it.id, it.deadline, it.handler.map(person => Text(person.name)), it.is_settled)
+      )
+    for traveler in own {
+      events = desk.bo.send(Server.trail.list(traveler.id)) else panic("they're lost")
+      expect events.reversed().map(it => it.agent) == traveler.trail.map(it => Text(it.name))
+      expect desk.bo.send(Server.history.list(delay.id))
+        .all(it => not it.deed.contains(traveler.name))
+    }
+
     compared = desk.bo.send(Server.delays.comparisons(delay.id)).map(it => (it.id, it.ending))
     expect compared.sorted_by(it => it.0[..])
       == if delay.end is :live { @compared_with(delay) } else { [] }
@@ -437,6 +627,7 @@ fn expect_agreement(actions: [Action]) {
     for action in actions {
       log.take_action(desk, action)
       log.expect_the_board(desk)
+      log.expect_the_calls(desk)
     }
 
     log.expect_each_delay(desk)
@@ -449,6 +640,17 @@ type Actions = List<Action> where it.size <= 40
 test "the server agrees with a plain list of delays" (actions: Actions) with scenarios {
   set_time_limit(5m)
   expect_agreement(actions)
+}
+
+// These are mostly about the travelers, so that one of them goes through many changes.
+type Errands = List<(Pick, Person, Errand, Action?)> where it.size <= 25
+
+test "it agrees on whatever is done to the travelers" (errands: Errands) with scenarios {
+  set_time_limit(5m)
+  expect_agreement(errands.flat_map(((pick, person, errand, other)) => {
+    tending: List<Action> = [:tend(pick, person, errand)]
+    if other is some(action) { tending + [action] } else { tending }
+  }))
 }
 
 test "it agrees as a chain of merged reasons is made, and undone in the middle" with scenarios {
