@@ -3,6 +3,7 @@ import server/access_test { Customer }
 import server/scenarios { Reply, TestClient, anonymous, checkpoint }
 import server/two_worlds
 import ../share/airports { FlightNumber }
+import ./access { Version }
 import ./account { joined, mailed_code, signed_in }
 import ./announcements { Announcement }
 import ./call_list
@@ -10,15 +11,18 @@ import ./corrections { FlightDetails, deletion }
 import ./delays
 import ./desk { Desk, at, at_desk, entry, new_desk }
 import ./duplicates { Pair, pair }
+import ./handling
 import ./history
 import ./main { play }
 import ./model/reason { Wording }
+import ./model/traveler { TravelerName }
 import ./outcomes
 import ./people { invited }
 import ./reasons
 import ./reset
+import ./settling
 import ./trail
-import ./travelers
+import ./travelers { named, retyped }
 
 // The whole desk works on the same delays, so nothing is kept apart among its people. This fails if
 // a visitor or someone who has left gets in, or if an agent can use what's only for supervisors.
@@ -54,7 +58,7 @@ fn hide_address(edit worlds: two_worlds.Worlds, has_worked: Bool) {
 
   expect try_everything(desk, anonymous()).all(reply => reply.status() == 401)
   expect try_everything(desk, desk.bo).map(reply => reply.status())
-    == List.filled(18, 200) + [403, 403, 403]
+    == List.filled(25, 200) + [403, 403, 403]
 }
 
 // Cy's address begins with `mailbox`. If Cy has worked, it's on the delay that the outsiders use.
@@ -82,12 +86,14 @@ test "someone who has left can't use the ids that they know" with scenarios {
   })
 }
 
-// Has someone call each export that takes a delay, on UA 482's. Ann supplies the arguments, so that
-// every call would work for a supervisor. An agent may make all but the last three.
+// Has someone call each export that takes a delay or a traveler, on UA 482's. Ann supplies the
+// arguments, so that every call would work for a supervisor. An agent may make all but the last
+// three.
 fn try_everything(desk: Desk, who: TestClient) -> List<Reply> {
   (id, other_id) = (desk.delay("UA 482", ["22:30", "22:45"]), desk.delay("LH 9052", ["22:30"]))
-  desk.ann.send(Server.travelers.add(id, "Sent by {who.name}", "", at("04:00")))
-  traveler = copy desk.ann.send(Server.travelers.list(id))[0].version
+  name: TravelerName = "Sent by {who.name}"
+  desk.ann.send(Server.travelers.add(id, name, "", at("04:00")))
+  traveler_id = copy named(desk, id, name).id
   steps = desk.shown(id).steps
   to_weather = Edit.of(desk.heard("22:30"), desk.heard("22:30", "Weather"))
   details = FlightDetails { number: "UA 482", destination: "SFO", scheduled: at("22:00") }
@@ -102,8 +108,20 @@ fn try_everything(desk: Desk, who: TestClient) -> List<Reply> {
     who.post_call(Server.travelers.list(id)),
     who.post_call(Server.call_list.list()),
     who.post_call(Server.call_list.stakes()),
-    who.post_call(Server.trail.list(traveler.id)),
-    who.post_call(Server.travelers.remove(Seen.of(traveler))),
+    who.post_call(Server.call_list.one(traveler_id)),
+    who.post_call(Server.trail.list(traveler_id)),
+    who.post_call(Server.handling.take_charge(version_of(desk, traveler_id))),
+    who.post_call(Server.handling.hand_back(version_of(desk, traveler_id))),
+    who.post_call(
+      Server.travelers.update(
+        version_of(desk, traveler_id),
+        retyped(desk, id, name, it => { it.note = "Gold" }),
+      )
+    ),
+    who.post_call(Server.travelers.move(version_of(desk, traveler_id), other_id, at("05:00"))),
+    who.post_call(Server.settling.settle(version_of(desk, traveler_id), :not_traveling)),
+    who.post_call(Server.settling.undo(version_of(desk, traveler_id))),
+    who.post_call(Server.travelers.remove(version_of(desk, traveler_id))),
     who.post_call(Server.outcomes.record_departure(id, at("23:10"))),
     who.post_call(Server.outcomes.may_reopen(id)),
     who.post_call(Server.outcomes.reopen(Seen.of(desk.shown(id)))),
@@ -115,6 +133,12 @@ fn try_everything(desk: Desk, who: TestClient) -> List<Reply> {
     who.post_call(Server.duplicates.merge(pair(desk, id, other_id), :codeshare)),
     who.post_call(Server.corrections.delete(deletion(desk, id))),
   ]
+}
+
+fn version_of(desk: Desk, id: Str) -> Seen<Version> {
+  Seen.of(
+    (desk.ann.send(Server.call_list.one(id)) else panic("they've been removed")).traveler.version
+  )
 }
 
 // List what a lower role may use after `except`, so that a route that's added later is refused too.

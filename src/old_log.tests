@@ -1,23 +1,31 @@
-// A log that an earlier release wrote, with a flight that today's rules would refuse.
+// Logs that earlier releases wrote.
 import test_tabs { css }
 import time
+import server/private_rows { Private }
 import server/rules
 import server/saved_state
 import server/scenarios
 import server/store
-import ../share/airport_time { AirportClock, WallTime }
-import ../share/flight { Flight }
+import ../share/airport_time { AirportClock, ClockText, Minute, WallTime }
+import ../share/airports { FlightNumber }
+import ../share/flight { Flight, Outcome }
+import ./call_list { groups }
+import ./desk { at }
 import ./main { test_settings }
-import ./model/delay { Delay }
+import ./model/delay { Delay, Finish }
 import ./model/reason { Reason, Wording }
-import ./model/staircase { step }
+import ./model/staircase { Steps, step }
 import ./people { invited }
 import ./state { State, store_options }
+import ./trail { pick }
+
+data OldTraveler { name: Text, note: Text, deadline: Minute }
 
 // The same tables as State's, without its rules.
 type OldState {
   reasons: store.Table<Text, Reason> = store.Table(),
   delays: store.Table<Text, Delay> = store.Table(),
+  travelers: store.Table<(Text, Text), Private<OldTraveler>> = store.Table(),
 }
 
 OldState is store.Tables
@@ -28,32 +36,105 @@ OldState is saved_state.Stored {
   fn rules(_before: OldState, _after: OldState, edit _tx: saved_state.Tx) {}
 }
 
-fn write_old_log() {
-  (zone, date) = ("America/Chicago", time.Date { year: 27, month: 2, day: 28 })
-  scheduled =
-    AirportClock(zone).minute_at(WallTime { date, time: "22:00" }) else panic("that isn't skipped")
-  flight = Flight { number: "UA 27", origin: "ORD", destination: "SFO", zone, date, scheduled }
+const zone = "America/Chicago"
+
+fn minute_at(wall: WallTime) -> Minute {
+  AirportClock(zone).minute_at(wall) else panic("that isn't skipped")
+}
+
+fn from_chicago(number: FlightNumber, date: time.Date) -> Flight {
+  scheduled = minute_at(WallTime { date, time: "22:00" })
+  Flight { number, origin: "ORD", destination: "SFO", zone, date, scheduled }
+}
+
+// Writes an old log, and then starts today's server on it.
+fn upgraded_main(fill: pure fn(edit OldState)) -> u8 {
+  write_old_log(fill) catch e { panic("the old log wasn't written: {e}") }
+  main.main()
+}
+
+fn write_old_log(fill: pure fn(edit OldState)) {
   database = saved_state.Database<OldState>.new()
   with saved_state.Store = database.open(store_options) {
     database.change(rules.no_caller(), (db, _) => {
-      db.reasons.insert("crew", Reason { wording: Wording { name: "Crew", hint: "" }, hue: 1 })
-      db.delays.insert("old", Delay { flight, steps: [step(scheduled + 60)] })
+      for name in ["crew", "weather", "maintenance"] {
+        db.reasons.insert(name, Reason {
+          wording: Wording { name: "For {name}", hint: "" },
+          hue: 1,
+        })
+      }
+
+      fill(edit db)
     })
 
     database.close()
   }
 }
 
-fn upgraded_main() -> u8 {
-  write_old_log() catch e { panic("the old log wasn't written: {e}") }
-  main.main()
+// Today's rules would refuse this flight.
+fn main_after_year_27() -> u8 {
+  flight = from_chicago("UA 27", time.Date { year: 27, month: 2, day: 28 })
+  upgraded_main(db => db.delays.insert("old", Delay {
+    flight,
+    steps: [step(flight.scheduled + 60)],
+  }))
 }
 
 test "a log with a flight from the year 0027 opens, and a supervisor can delete it"
     with scenarios, test_tabs {
-  scenarios.run(upgraded_main, settings: test_settings(), () => {
+  scenarios.run(main_after_year_27, settings: test_settings(), () => {
     tab = invited("sue", :supervisor).0.open_tab("/")
     for control in ["UA 27", "More", "Delete this delay", "Delete"] { tab.click(control) }
     expect tab.has_text(css("main"), "A quiet night.")
+  })
+}
+
+// ## Before the call list
+
+fn OldState.add(
+  edit self,
+  number: FlightNumber,
+  reason_id: Str,
+  promises: [ClockText],
+  outcome: Outcome?,
+) {
+  steps = Steps.of(promises.map(it => step(minute_at(at(it)), reason_id))) else panic("they rise")
+  finish = outcome.map(it => Finish { outcome: it, agent_id: "ann", at: Moment.epoch() })
+  @delays.insert(number, Delay { flight: from_chicago(number, at("22:00").date), steps, finish })
+}
+
+// This is the night of call_list.tests.
+fn main_after_the_night() -> u8 {
+  upgraded_main(db => {
+    for (number, slip) in [("AA 1", 10), ("AA 2", 45), ("AA 4", 130)] {
+      db.add(number, "crew", ["22:30", "23:00"], :departed(minute_at(at("23:00")) + slip))
+    }
+
+    db.add("AA 3", "crew", ["22:30", "23:00"], :canceled)
+    db.add("UA 482", "crew", ["22:30", "03:30"], none)
+    db.add("WN 5", "maintenance", ["04:00"], none)
+    db.add("DL 9", "weather", ["23:30"], :canceled)
+    db.add("AA 7", "weather", ["02:00"], :departed(minute_at(at("02:30"))))
+    everyone: List<(Text, Text, ClockText)> = [
+      ("UA 482", "Kim", "03:15"), ("UA 482", "Lee", "04:14"), ("UA 482", "Max", "04:15"),
+      ("WN 5", "Una", "04:05"), ("DL 9", "Roy", "06:00"), ("AA 7", "Sam", "02:29"),
+      ("AA 7", "Tia", "02:30"),
+    ]
+    for (id, name, deadline) in everyone {
+      traveler = OldTraveler { name, note: "", deadline: minute_at(at(deadline)) }
+      db.travelers.insert((id, name), Private("desk", traveler))
+    }
+  })
+}
+
+test "travelers who were already saved start untaken and unsettled" with scenarios, test_tabs {
+  scenarios.run(main_after_the_night, settings: test_settings(), () => {
+    tab = invited("bo").0.open_tab("/calls")
+    expect groups(tab) == "Sam Roy | Kim Lee | Una Max"
+    expect tab.texts(css(".handler")) == List.filled(6, "Untaken")
+    pick(tab, "Roy", "Trail")
+    expect tab.is_visible("They were added before the desk kept trails.")
+    for control in ["Close", "Take Roy", "Mine"] { tab.click(control) }
+    expect groups(tab) == "Roy |  | "
   })
 }
