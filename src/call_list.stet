@@ -8,12 +8,54 @@ import ./access { FoundTraveler, ListedTraveler }
 import ./model/traveler { Traveler }
 import ./shown { ShownDelay }
 import ./state { State }
+import ./traveler_rules { saved_at }
 
 pub data Call { delay: ShownDelay, traveler: ListedTraveler }
 
 pub Call is fields.Fields
 
+spec fn needs_a_call(db: State, user: User, key: (Text, Text)) -> Bool {
+  traveler = saved_at(db, user, key) else return false
+  traveler.settlement is none
+    and not (db.delays.row(key.0)?.finish?.outcome is some(:departed(minute))
+      and minute <= traveler.deadline)
+}
+
+spec fn key_of(call: Call) -> (Text, Text) { (call.delay.id, call.traveler.id) }
+
 export query list(user: User, db: State) -> List<Call> {
+  // Everyone who's listed needs a call, and has their real deadline and their flight's outcome.
+  claim if succeeds {
+    every call in result {
+      needs_a_call(db, user, key_of(call))
+        and saved_at(db, user, key_of(call))?.deadline == call.traveler.deadline
+        and db.delays.row(call.delay.id)?.finish?.outcome == call.delay.outcome
+    }
+  }
+
+  // Nobody is left out, and nobody is listed twice.
+  claim every key: (Text, Text) {
+    if succeeds and needs_a_call(db, user, key) {
+      any call in result { key_of(call) == key }
+    }
+  }
+
+  claim if succeeds {
+    every later in 0..result.size {
+      every earlier in 0..later { key_of(result[earlier]) != key_of(result[later]) }
+    }
+  }
+
+  // However the list is made quick, a canceled flight's travelers stay on it until they're settled.
+  claim every key: (Text, Text) {
+    if succeeds
+        and db.delays.row(key.0)?.finish?.outcome is some(:canceled)
+        and saved_at(db, user, key) is some(traveler)
+        and traveler.settlement is none {
+      any call in result { key_of(call) == key }
+    }
+  }
+
   waiting(db, user).map(found => call_for(db, user, found))
 }
 
@@ -23,9 +65,19 @@ export query one(user: User, db: State, id: Text) -> Call? {
 }
 
 fn call_for(db: State, user: User, found: FoundTraveler) -> Call {
+  claim if succeeds {
+    key_of(result) == found.key
+      and result.traveler.deadline == found.traveler.deadline
+      and result.delay.outcome == db.delays.row(found.key.0)?.finish?.outcome
+  }
+
   (delay_id, id) = found.key
   Call {
-    delay: shown.delay(db, delay_id, access.delay(db, delay_id).delay),
+    delay: shown.delay(
+      db,
+      delay_id,
+      db.delays.get(delay_id) else panic("a traveler's delay is in the log"),
+    ),
     traveler: access.listed(db, user, id, found.traveler),
   }
 }
@@ -41,15 +93,36 @@ export query stakes(user: User, db: State) -> List<Stake> {
 fn outcome_of(db: State, delay_id: Str) -> Outcome? { db.delays.get(delay_id)?.finish?.outcome }
 
 fn waiting(db: State, user: User) -> List<FoundTraveler> {
-  var found = List<FoundTraveler>()
+  claim every found in result {
+    needs_a_call(db, user, found.key) and saved_at(db, user, found.key) == found.traveler
+  }
+
+  claim every key: (Text, Text) {
+    if needs_a_call(db, user, key) {
+      any found in result { found.key == key }
+    }
+  }
+
+  claim every later in 0..result.size {
+    every earlier in 0..later { result[earlier].key != result[later].key }
+  }
+
+  var all = List<FoundTraveler>()
   for row in db.travelers.all() {
+    invariant every found in all { not _rest.rows_left().has(found.key) }
+    invariant every key: (Text, Text) {
+      if needs_a_call(db, user, key) and not _rest.rows_left().has(key) {
+        any found in all { found.key == key }
+      }
+    }
+
     (key, traveler) = (row.key(), access.open_row(user, row.value()) else continue)
     if traveler.settlement is not none { continue }
     if departure_of(db, key.0) is some(minute) and minute <= traveler.deadline { continue }
-    found.push(FoundTraveler { key, traveler })
+    all.push(FoundTraveler { key, traveler })
   }
 
-  found
+  all
 }
 
 // Reading every past delay would make the list four times as slow, so this asks their index. A

@@ -259,6 +259,13 @@ pub data Deletion { delay: ShownDelay, travelers: List<Version> }
 
 // For a delay that never happened. Its travelers go with it.
 export mutation delete(staff: Staff, edit db: State, seen: Seen<Deletion>) {
+  // No other delay loses a traveler.
+  claim every key: (Text, Text) {
+    if succeeds and db.delays.row(key.0) is not none {
+      db.travelers.row(key) == (old db).travelers.row(key)
+    }
+  }
+
   Found { id, delay } = access.delay(db, seen.value.delay.id)
   travelers = access.travelers(db, User.of_staff(staff), id).map(it => it.version)
   seen.check_unchanged(Deletion { delay: shown.delay(db, id, delay), travelers })

@@ -5,6 +5,7 @@ import ./access { FoundTraveler, Version }
 import ./model/traveler { Rebooking, Settlement, Traveler }
 import ./state { State }
 import ./trail
+import ./traveler_rules { changes_one, is_theirs_to_change }
 import ./travelers { to_change }
 
 pub type SettlementKind = rebooked | not_traveling
@@ -18,6 +19,16 @@ export mutation settle(
   kind: SettlementKind,
   how: Rebooking? = none,
 ) -> Version {
+  claim if succeeds {
+    changes_one(old db, db, user, seen.value, (was, now) => {
+      is_theirs_to_change(user, was)
+        and was.settlement is none
+        and now.settlement is some(settlement)
+        and (settlement.rebooking is not none) == (kind is :rebooked)
+        and Traveler { ..now, settlement: none } == was
+    })
+  }
+
   FoundTraveler { key, traveler: was } = to_change(db, user, seen)
   access.check_is_unsettled(was)
   rebooking = match kind {
@@ -37,6 +48,12 @@ export mutation settle(
 
 // Any agent may, since whoever settled them may have gone home.
 export mutation undo(user: User, edit db: State, edit tx: Tx, seen: Seen<Version>) {
+  claim if succeeds and not identical(db, old db) {
+    changes_one(old db, db, user, seen.value, (was, now) => {
+      was.settlement is not none and now == Traveler { ..was, settlement: none, handler_id: none }
+    })
+  }
+
   found = access.traveler(db, user, seen.value.id)
   trail.check_unchanged(db, found, seen)
   if found.traveler.settlement is none { return }

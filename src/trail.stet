@@ -16,6 +16,7 @@ pub fn save(
   take traveler: Traveler,
   deed: Str,
 ) -> Version {
+  if not db.delays.has(key.0) { panic("a traveler's delay is in the log") }
   traveler.trail.push(TrailEntry { agent_id: tx.user_id, at: tx.now, deed })
   db.travelers.put(key, access.for_the_desk(traveler))
   access.version(key.1, traveler)

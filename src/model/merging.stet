@@ -58,6 +58,11 @@ pub fn merged(kept: Delay, duplicate_id: Str, duplicate: Delay, kind: NumberKind
   claim is_union(result.steps, kept.steps, duplicate.steps)
   claim result.flight == kept.flight
 
+  // The duplicate brings no promise from beyond the kept delay's week.
+  claim if kept.steps.all(step => step.promised - kept.flight.scheduled <= horizon) {
+    result.steps.all(step => step.promised - kept.flight.scheduled <= horizon)
+  }
+
   // No outcome is lost, and none is made up.
   claim if kept.finish is some(finish) { result.finish?.outcome == finish.outcome }
   claim if duplicate.finish is some(finish) { result.finish?.outcome == finish.outcome }
