@@ -166,6 +166,24 @@ test "it isn't a quiet night until the last who's stranded is under Older"
   })
 }
 
+test "a group of over a hundred has pages, and loses nobody when it shrinks to one"
+    with scenarios, test_tabs {
+  set_time_limit(120s)
+  on_the_night((desk, night) => {
+    for i in 0..99 {
+      name: TravelerName = "Guest {i}"
+      desk.ann.send(Server.travelers.add(night.delta, name, "", at("05:00")))
+    }
+
+    tab = desk.bo.open_tab("/calls")
+    expect tab.texts(css("h2"))[0] == "Stranded 101" and tab.count(css(".stranded .name")) == 100
+    tab.click("Next page")
+    expect tab.texts(css(".stranded .name")) == ["Roy"]
+    for control in ["Remove Roy", "Remove"] { tab.click(control) }
+    expect tab.count(css(".stranded .name")) == 100
+  })
+}
+
 test "with no travelers, there's nobody to call" with scenarios, test_tabs {
   at_desk(desk => {
     expect desk.ann.open_tab("/calls").is_visible("There's nobody to call.")

@@ -36,6 +36,7 @@ view CallsScreen(edit whose: Whose = :everyone) at "/calls" in Desk {
   live endings = Map.of(@board, row => (row.delay.id, row.endings))
   live shown = in_order(@calls.filter(it => @whose.includes(it.traveler)))
   live ranked = @shown.map(call => (urgency_of(call, @endings, clock.now), call))
+  var has_unfolded = false  // Older can be long, so it isn't drawn until it's wanted.
   var opened: OpenForm? = none
 
   <title>"Calls"</title>
@@ -56,9 +57,11 @@ view CallsScreen(edit whose: Whose = :everyone) at "/calls" in Desk {
     if members.is_empty() { continue }
     <section class="calls {group.name}">
       if group is :older {
-        <details>
+        <details on.toggle={@has_unfolded = true}>
           <summary><GroupHeading group={group} count={members.size}/></summary>
-          <CallTable group={group} calls={members} endings={@endings} on.open={@opened = value}/>
+          if @has_unfolded {
+            <CallTable group={group} calls={members} endings={@endings} on.open={@opened = value}/>
+          }
         </details>
       } else {
         <GroupHeading group={group} count={members.size}/>
