@@ -68,6 +68,9 @@ pub fn for_the_desk(row: Traveler) -> Private<Traveler> { Private(owner, row) }
 // This is the only way into a traveler's row. It takes a User so that a visitor's query can't call
 // it.
 pub fn open_row(_: User, stored: Private<Traveler>) -> Traveler? {
+  // The claims about travelers read them by this, and would miss any that it hid.
+  claim (result is not none) == (stored.owner == owner)
+
   copy stored.read(private_rows.read_as(owner))
 }
 
