@@ -88,6 +88,7 @@ The counts:
   - At risk: the latest promise is after the deadline, or under half of their count were in time.
   - Watching: the rest, even with no count.
   - Older, which is folded: anyone whose deadline is over 24 hours past.
+- A group of over a hundred has pages, and its heading counts them all.
 - Calls can be narrowed to mine or to untaken, and its groups then count just those. While anyone is
   Stranded, the board says how many in all, links to Calls, and doesn't call it a quiet night.
 - If two agents take a traveler at once, the loser is told who won. Only the handler hands one back.

@@ -3,6 +3,7 @@
 A log for a night travel desk. Agents record each departure time that an airline announces, its
 stated reason, and how the delay ended. The app draws the promises as a staircase, and says how many
 past flights at the same postponement, for the same reason, left within a traveler's spare minutes.
+Calls lists the travelers of every flight by urgency, for agents to take, edit, move and settle.
 Supervisors keep the reasons and merge duplicates. NOTES.md has the rules and the open questions.
 
 ## Starting it
@@ -14,10 +15,16 @@ finish, and old flights can be entered with their dates. Any admin can demote or
 
 To check it, run `stet prove` and `stet test --scripts`. That and `--watch` need Node 22.15 or later.
 
-## A limit
-Correcting a flight's date doesn't move its promises or its travelers' deadlines. If all were typed on
-the wrong day, correct each step and add each traveler again. Until then, a traveler can seem to have
-a day more or less to spare.
+## Limits
+- Correcting a flight's date doesn't move its promises or its travelers' deadlines. If all were typed
+  on the wrong day, correct each step and edit each traveler. Until then, a traveler can seem to have
+  a day more or less to spare.
+- A mistyped number that's already in a merged delay stays, as a codeshare would. That's so if an
+  earlier release merged it, or if the delay that was kept is the mistyped one. To free it, a
+  supervisor deletes the delay, and it's logged again.
+- Calls and the board go through every saved traveler. Each 3,000 who left in time add about 6 ms to
+  both. Those under Older cost more until they're settled or removed, and with 3,000 of them the board
+  opens in a tenth of a second and Calls in half a second.
 
 ## What's proved
 The proofs take the store's word for its tables and indexes, and cover the calls that end without a
@@ -49,17 +56,39 @@ are only tested.
   the same reason, each once and with its real ending, and with no other. Two reasons are the same
   if their chains of merges end at one reason.
 - The board has every live delay, and no finished one, each with its latest promise and how those
-  comparisons ended. That the board lists every traveler, and in what order, is only tested.
+  comparisons ended. Which travelers the board lists, and in what order, is only tested.
 - Once the promise has passed, a count leaves out just the flights that would have gone already. One
   of the rest is in time exactly if its slip, added to the promise, meets the traveler's deadline.
   Spare minutes run from the promise or from now, whichever is later, so they're never more than the
   clock leaves.
 - A canceled flight is always in the total and never in time, and less time never gives better odds.
   A traveler on a canceled flight has missed their deadline. Neither the list of travelers nor the
-  outlook follows a deadline that has gone by.
+  outlook follows a deadline that has gone by, and the outlook doesn't follow someone who's settled.
 - The page calls these proved functions, but what it passes to them, including the time, and how it
   words their answers are only tested. So are the chart, the typical time, the Patterns screen and
   which traveler the board shows.
+
+**The call list**
+- The server lists every traveler once, unless they're settled or their flight left by their deadline,
+  and nobody else. Each has their real deadline and their flight's outcome. So a canceled flight's
+  travelers stay on it until they're settled.
+- A shared function puts each in the group that NOTES.md gives. A canceled flight's traveler is Stranded
+  until their deadline is over 24 hours past, and nobody is under Older while there's still time. What
+  the page passes to it, the order, the filters and the board's count are only tested.
+- Taking, handing back, editing, moving, settling and undoing each change at most one traveler, who has
+  to be as the screen showed them. They keep that traveler and their trail, add one entry to it, and
+  leave every delay and its history alone. What the entry says is only tested.
+- While a traveler has a handler, only that person or a supervisor edits, moves, settles or removes
+  them, and only that person hands them back. Someone else only takes them by confirming a takeover.
+  An agent whose taking is accepted is the handler.
+- A settled traveler isn't taken, edited or moved. One who's rebooked has words on how, and undoing a
+  settling leaves them untaken.
+- A moved traveler is on the chosen delay, which is live, and no longer on their old one. They have
+  the deadline that was typed, by its clock, and the same name, note and handler.
+- Removing a traveler takes only the one who was seen, and deleting a delay takes none of another's.
+- The function that disabling calls frees all of that person's travelers, and nobody else's. That it's
+  called is only tested. So are adding a traveler, what an edit saves, the limits on names and
+  deadlines, that a stale deletion is refused, and that fair requests are accepted.
 
 **Merging two delays**
 - The result has each promised time of both, with its reason and those who heard it, and no other.
@@ -67,7 +96,8 @@ are only tested.
   every link of both, and their flight numbers on the kept delay's day, less one that was mistyped.
 - If the duplicate's number is new to the kept delay, it's neither taken nor freed without the
   supervisor's answer. What the history says about it is only tested.
-- Every traveler moves to it, and the duplicate's history is copied there.
+- Every traveler moves to it, with their handler, settlement and trail, and the duplicate's history is
+  copied there.
 - Flights from two airports, or over twelve hours apart, are never merged. The other refusals, and
   that a fair pair is accepted, are only tested.
 - When its flight is corrected, its other numbers and its links still lead to it. A number that's
@@ -85,22 +115,26 @@ are only tested.
 
 ## What's checked as it runs
 Every save checks that a delay's promises rise from its schedule, that no flight has two delays, that
-each step's reason is in the list, and that only a supervisor sets someone else's name. A new release
-won't start on rows that have a departure before its schedule, a step with no reason or a traveler
-with no delay. The compiler checks that one function alone opens a traveler's row.
+no traveler is on two, that each step's reason is in the list, and that only a supervisor sets someone
+else's name. A new release won't start on rows that have a departure before its schedule, a step with
+no reason or a traveler with no delay. The compiler checks that one function alone opens a traveler's
+row.
 
 ## What's only tested
 - src/plain_log.tests takes generated actions on the server and on a plain list, and compares what
-  they accept and show. Removing a step, and the rest of correcting one, rest on that and on examples.
+  they accept and show, including the call list. Removing a step, and the rest of correcting one, rest
+  on that and on examples.
 - Agents who save at once are tried in many orders, and one announcement under crashes and lost
-  replies too. test/large_log.sh checks the comparisons on the built server with 3,000 flights.
+  replies too. test/large_log.sh checks the comparisons on the built server with 3,000 flights, and
+  the call list with 3,000 more.
 - src/access.tests has every route refuse visitors, people who have left, and roles that it isn't
   for. It also checks that no reply to an agent or a visitor gives away an agent's email address, and
   src/travelers.tests that a visitor can't tell who is traveling.
 - src/overdue.tests reads each screen's spare minutes and counts for generated flights and promises.
 - site/src/time_field.tests checks the suggested dates on generated delays, and src/screens.tests
   checks each screen's links and tooltips.
-- src/old_log.tests opens a log that has a flight from before 2000, and deletes that delay.
+- src/old_log.tests opens a log that has a flight from before 2000, and deletes that delay. It
+  also opens one whose travelers were saved before the call list.
 - Examples cover the rest: the forms' questions, stale screens, time zones and clock changes, and the
   figures and drawings on each screen.
 
@@ -108,13 +142,17 @@ with no delay. The compiler checks that one function alone opens a traveler's ro
 - src/model/ has the staircase, the comparisons and merging, as plain functions with their claims.
 - src/state.stet has the tables and their rules, and src/access.stet says who may do what. The other
   files in src/ are mostly the queries and mutations that the page calls.
-- share/ has what both sides use: airport clocks, flight numbers, the count itself, and which times an
-  agent is asked to confirm.
+- src/trail.stet saves each change to a traveler, and src/traveler_rules.stet has the terms for the
+  claims about those changes.
+- share/ has what both sides use: airport clocks, flight numbers, the count itself, the groups on
+  Calls, and which times an agent is asked to confirm.
 - site/ is the page. The .tests files are beside what they test, and src/desk.tests has their helpers.
 
 The page uses Stet's look, icons, data_table, dialog, menus, toasts, tooltips and combobox. It leaves
 out tabs, since each screen has an address, and shortcuts, since agents spend their time in text
-fields, where single keys don't work. Stet has no charts, so the two here are plain markup.
+fields, where single keys don't work. Calls has a data_table for each group, and not one grouped
+table, since that scrolls in a box and starts with every group open. Stet has no charts, so the two
+here are plain markup.
 
 ## Putting it online
 Stet's pages are experimental, and `stet doc KNOWN.pages` lists their known bugs.
