@@ -1,10 +1,11 @@
 # Notes
 
 ## Open questions about the spec
-- **Should someone who's enabled again get their travelers back?** They don't. Disabling a person
-  hands back all of theirs, and each trail says so.
-- **Should a supervisor be able to hand back someone else's traveler?** The ticket doesn't list that
-  among their powers, so they take over first.
+- **Is a corrected clock a change to each traveler?** It's taken as one, since their deadline really
+  moves. So it's in their trail, and a form that was open on them has to be saved again. It isn't
+  taken as an edit, so any agent's correction reaches those who are settled or have a handler.
+- **What if the new clock can't show a saved time?** That only happens on a night when the clocks
+  change. The correction is refused until that step or deadline is put right, so no reading changes.
 
 ## Rules that always hold
 Who may do what:
@@ -25,6 +26,8 @@ The log:
 - Each step promises a later time than the step before it, and than the schedule.
 - Merging two delays loses no announcement, traveler, outcome or link, and makes none up. It only
   gives up a flight number that the supervisor says was mistyped.
+- Correcting a departure airport or its time zone loses no step or traveler, and changes no other
+  delay. Every promise and deadline then shows the date and time that it showed before.
 - Nobody records a departure that hasn't happened yet, or that's before the schedule.
 - A step's reason stays in the list, and a traveler is always on a delay that's in the log.
 - What a delay's history says is never rewritten.
@@ -91,7 +94,12 @@ The counts:
 - A group of over a hundred has pages, and its heading counts them all.
 - Calls can be narrowed to mine or to untaken, and its groups then count just those. While anyone is
   Stranded, the board says how many in all, links to Calls, and doesn't call it a quiet night.
-- If two agents take a traveler at once, the loser is told who won. Only the handler hands one back.
+- A traveler on a canceled flight reads "Needs another flight", with the time from now to their
+  deadline, until its minute is over. They then read "Missed the deadline".
+- If two agents take a traveler at once, the loser is told who won. Only the handler hands one back,
+  so a supervisor takes over first.
+- Disabling a person hands back all of their travelers, and each trail says so. They don't get them
+  back if they're enabled again.
 - An edit only checks what it changes, so a deadline that a corrected schedule has left outside its
   week can stay. One that changes nothing isn't in the trail.
 - A traveler moves to another live delay, with a new deadline by its clock, and keeps their handler,
@@ -112,8 +120,18 @@ The counts:
   named.
 - A step that's corrected to another step's time joins it, and that step's reason stands. A delay's
   only step can't be removed.
-- A departure airport and its time zone can't be corrected. A supervisor deletes the delay, and it's
-  logged again.
+- Any agent can correct a live delay's departure airport, in the same save as its other fields, and
+  it's checked as when a flight is opened. The flight is then free at the old airport, under all its
+  numbers. The history gives the old route, and the old time zone if that changed.
+- If that airport's time zone isn't known, the form asks for it, and suggests the one that the desk
+  last gave it. Such a zone can be corrected by itself.
+- The schedule, the promises and the deadlines keep their dates and clock readings, and count by the
+  new clock. The form says beforehand if that makes any of them sooner or later. Each traveler whose
+  deadline it moves has the old one in their trail.
+- That's refused if the new clock skips one of those times, or would put the promises out of order. In
+  an hour that it shows twice, a time is the first, unless it was the second on the old clock too.
+- The forms that correct a flight or a step stay open when a colleague corrects the clock. The flight's
+  also stays if the delay ends, and says why it can't be saved.
 - A supervisor merges both kinds of duplicate: two reasons that mean the same, and two delays that
   are one flight.
 - Steps with a merged reason are shown and compared under the other one. That merge can be undone.
@@ -129,7 +147,7 @@ The counts:
   another delay there. One that an earlier release left on another day leads nowhere until the flight
   is next corrected.
 - When a flight's date is corrected, its promises and its travelers' deadlines stay put.
-- When a merged delay's date is corrected, all its numbers move to the new day. Correcting its
+- When a merged delay's date or airport is corrected, all its numbers move with it. Correcting its
   number to one that it doesn't have frees the old one. Correcting it to a codeshare's swaps the two,
   and both still lead to the delay. A correction is refused if any of its numbers would then have two
   delays.
