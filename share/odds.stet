@@ -112,8 +112,13 @@ pub fn odds_by(endings: [Ending], promised: Minute, deadline: Minute?, now: Int)
 }
 
 // Where a traveler stands. While they're `waiting`, they have spare minutes, and odds to go with
-// them.
-pub type Standing = left_in_time | missed | deadline_passed | waiting(spare: Int, odds: Tally)
+// them. If their flight is canceled, there are `minutes_left` in which to find them another.
+pub type Standing =
+  | left_in_time
+  | missed
+  | needs_flight(minutes_left: Int)
+  | deadline_passed
+  | waiting(spare: Int, odds: Tally)
 
 pub fn standing(
   outcome: Outcome?,
@@ -123,8 +128,10 @@ pub fn standing(
   endings: [Ending],
 ) -> Standing {
   claim (result is :left_in_time) == (outcome is some(:departed(minute)) and minute <= deadline)
-  claim (result is :left_in_time | :missed) == (outcome is not none)
-  claim if outcome is some(:canceled) { result is :missed }
+  claim (result is :left_in_time | :missed | :needs_flight(_)) == (outcome is not none)
+  claim (result is :needs_flight(_)) == (outcome is some(:canceled) and now <= deadline)
+  claim if outcome is some(:canceled) and deadline < now { result is :missed }
+  claim if result is :needs_flight(minutes_left) { now + minutes_left == deadline }
 
   // Nobody is given odds on a deadline that has gone by.
   claim (result is :waiting(_, _)) == (outcome is none and now <= deadline)
@@ -137,6 +144,7 @@ pub fn standing(
 
   match outcome {
     some(:departed(minute)) if minute <= deadline => :left_in_time
+    some(:canceled) if now <= deadline => :needs_flight(deadline - now)
     some(_) => :missed
     none if deadline < now => :deadline_passed
     none =>

@@ -25,8 +25,14 @@ test "the spare minutes that are needed are just enough" (slips: List<i8?>) {
   }
 }
 
-test "a traveler whose flight is canceled has missed their deadline, however far off it is" {
-  expect standing(:canceled, 100, 1 << 33, 0, endings) is :missed
+test "a canceled flight's traveler needs another until their deadline's minute is over" {
+  expect standing(:canceled, 100, 1 << 33, 0, endings) == :needs_flight(1 << 33)
+  expect standing(:canceled, 100, 130, 130, endings) == :needs_flight(0)
+  expect standing(:canceled, 100, 130, 131, endings) is :missed
+}
+
+test "a traveler whose flight has left either made their deadline or missed it" {
+  expect standing(:departed(131), 100, 130, 130, endings) is :missed
   expect standing(:departed(130), 100, 130, 200, endings) is :left_in_time
   expect standing(:departed(131), 100, 130, 200, endings) is :missed
 }

@@ -60,7 +60,7 @@ test "Calls has each traveler whose flight didn't leave in time, in their group"
     prospects = tab.texts(css(".prospects"))
     expect prospects == [
       "Missed the deadline",
-      "Missed the deadline",
+      "Needs another flight · 3 h left",
       "15 min short · 0 of 4 in time",
       "44 min to spare · 1 of 4 in time",
       "5 min to spare",
@@ -114,6 +114,32 @@ test "the groups follow the clock" with scenarios, test_tabs {
 
     expect tab.texts(css(".at_risk .prospects"))[1] == "34 min to spare · 1 of 3 in time"
   })
+}
+
+test "a canceled flight's traveler is stranded, but only misses their deadline once it's over"
+    with scenarios, test_tabs {
+  set_time_limit(120s)
+  on_the_night((desk, night) => {
+    for (later, expected) in [
+      (0m, "Needs another flight · 3 h left"),
+      (135m, "Needs another flight · 45 min left"),
+      (45m, "Needs another flight · 0 min left"),
+    ] {
+      move_clock(later)
+      expect_roy(desk.ann.open_tab("/calls"), desk.bo.open_tab("/delays/{night.delta}"), expected)
+    }
+
+    (list, screen) = (desk.ann.open_tab("/calls"), desk.bo.open_tab("/delays/{night.delta}"))
+    wait(1m)
+    expect_roy(list, screen, "Missed the deadline")
+  })
+}
+
+// His deadline is the last of those who are stranded.
+fn expect_roy(list: BrowserTab, screen: BrowserTab, prospects: Str) {
+  expect list.texts(css(".stranded .name")).last() == "Roy"
+  expect list.texts(css(".stranded .prospects")).last() == prospects
+  expect screen.texts(css(".prospects")) == [prospects]
 }
 
 test "a traveler is folded under Older once their deadline is over 24 hours past"

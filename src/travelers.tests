@@ -117,7 +117,7 @@ test "a traveler can be added to a canceled flight, but not to one that has left
     tab.type("Name or booking code", "Zoe")
     tab.type("Must leave by", "0630")
     tab.click("Add")
-    expect tab.texts(css(".prospects")) == ["Missed the deadline"]
+    expect tab.texts(css(".prospects")) == ["Needs another flight · 3 h 30 left"]
     expect desk.shown(canceled) == before
 
     expect desk.bo.send(Server.travelers.add(left, "Zoe", "", at("06:30"))) fails e
