@@ -74,6 +74,13 @@ pub fn AirportClock.wall_time(self, minute: Int) -> WallTime {
   WallTime { ..first, is_repeat: @minute_at(first) != minute }
 }
 
+// The instant at which the clock in `to` shows what the one in `from` does at this minute. It's
+// none if the clocks skip that time there.
+pub fn same_reading(minute: Minute, from: ZoneName, to: ZoneName) -> Minute? {
+  if from == to { return minute }
+  AirportClock(to).minute_at(AirportClock(from).wall_time(minute))
+}
+
 pub fn AirportClock.shows_twice(self, wall: WallTime) -> Bool {
   @minute_at(WallTime { ..wall, is_repeat: false })
     != @minute_at(WallTime { ..wall, is_repeat: true })

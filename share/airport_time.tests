@@ -37,6 +37,30 @@ test "every minute of the night when the clocks go back reads back as itself" {
   }
 }
 
+// The clocks differ most as they change, so this tries the hours around each zone's changes.
+test "a time that's put on another clock shows the same date and time, unless that clock skips it" (
+  first: u16,
+  second: u16,
+  days: u16,
+  offset: i8,
+) {
+  names = tzdata.names()
+  (from, to): (ZoneName, ZoneName) = (names[first % names.size], names[second % names.size])
+  (old_clock, new_clock) = (AirportClock(from), AirportClock(to))
+  start = moment_of((11_000 + days % 15_000) * day)  // from the year 2000 to 2041
+  for clock in [copy old_clock, copy new_clock] {
+    change = minute_of(clock.rules.next_change(start) else start)
+    for hours in -26..=26 {
+      minute: Minute = change + hours * hour + offset
+      reading = old_clock.rules.to_local(moment_of(minute))
+      match same_reading(minute, from, to) {
+        some(moved) => { expect new_clock.rules.to_local(moment_of(moved)) == reading }
+        none => { expect new_clock.rules.to_moment(reading) is :skipped(_, _) }
+      }
+    }
+  }
+}
+
 test "a time just after midnight falls on the next day" {
   clock = AirportClock("America/Chicago")
   evening = clock.minute_at(wall("2027-02-28", "22:00")) else panic("that isn't skipped")

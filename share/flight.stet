@@ -1,7 +1,7 @@
 // A flight, and how its delay ended.
 import time
 import ./airport_time { AirportClock, Minute, ZoneName }
-import ./airports { AirportCode, FlightNumber }
+import ./airports { AirportCode, FlightNumber, well_known_zone }
 
 // `date` is the day of the scheduled departure at `origin`, whose time zone is `zone`.
 pub data Flight {
@@ -20,6 +20,11 @@ pub type FlightKey = (Text, Text, time.Date)
 pub fn Flight.identity(self) -> FlightKey { (@number, @origin, @date) }
 pub fn Flight.clock(self) -> AirportClock { AirportClock(@zone) }
 pub fn Flight.route(self) -> Text { "{@origin} → {@destination}" }
+
+// The time zone that an agent chose, which they only do for an airport that isn't well known.
+pub fn Flight.chosen_zone(self) -> ZoneName? {
+  if well_known_zone(@origin) is none { @zone } else { none }
+}
 
 // As in 21:10 on Mon 1 Mar.
 pub fn Flight.schedule_text(self) -> Text {

@@ -5,9 +5,9 @@ import server/two_worlds
 import ../share/airports { FlightNumber }
 import ./access { Version }
 import ./account { joined, mailed_code, signed_in }
-import ./announcements { Announcement }
+import ./announcements { Announcement, FlightEntry }
 import ./call_list
-import ./corrections { FlightDetails, deletion }
+import ./corrections { deletion }
 import ./delays
 import ./desk { Desk, at, at_desk, entry, new_desk }
 import ./duplicates { Pair, pair }
@@ -96,8 +96,7 @@ fn try_everything(desk: Desk, who: TestClient) -> List<Reply> {
   traveler_id = copy named(desk, id, name).id
   steps = desk.shown(id).steps
   to_weather = Edit.of(desk.heard("22:30"), desk.heard("22:30", "Weather"))
-  details = FlightDetails { number: "UA 482", destination: "SFO", scheduled: at("22:00") }
-  to_denver = Edit.of(details, FlightDetails { ..details, destination: "DEN" })
+  to_denver = Edit.of(entry("UA 482"), FlightEntry { ..entry("UA 482"), destination: "DEN" })
   [
     who.post_call(Server.announcements.open(entry("UA 482"), desk.heard("22:30"))),
     who.post_call(Server.announcements.log(id, desk.heard("23:00"))),

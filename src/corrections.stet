@@ -3,7 +3,6 @@
 import calls { Edit, Seen }
 import server/backend { Staff, Tx, User }
 import ../share/airport_time { Minute, WallTime }
-import ../share/airports { AirportCode, FlightNumber }
 import ../share/flight { Flight }
 import ./access { Found, Version }
 import ./announcements { Announcement, FlightEntry, read_flight }
@@ -12,6 +11,7 @@ import ./history
 import ./model/delay { Delay, horizon }
 import ./model/merging { with_flight }
 import ./model/staircase { Step, Steps, position_of, records, with_step }
+import ./retiming
 import ./shown
 import ./shown { ShownDelay }
 import ./state { State }
@@ -165,14 +165,12 @@ export mutation remove_step(
   )
 }
 
-// The departure airport isn't here, since every time was read by its clock.
-pub data FlightDetails { number: FlightNumber, destination: AirportCode, scheduled: WallTime }
-
-fn details_of(delay: Delay) -> FlightDetails {
-  flight = delay.flight
-  FlightDetails {
+fn entry_of(flight: Flight) -> FlightEntry {
+  FlightEntry {
     number: flight.number,
+    origin: flight.origin,
     destination: flight.destination,
+    zone: flight.chosen_zone(),
     scheduled: flight.clock().wall_time(flight.scheduled),
   }
 }
@@ -182,17 +180,16 @@ spec fn has_new_flight(before: State, after: State, id: Text) -> Bool {
   was = before.delays.row(id) else return false
   corrected = after.delays.row(id) else return false
   after.delays.differs_only_at(before.delays, id)
-    and corrected.flight.scheduled < was.steps[0].promised
-    and corrected == with_flight(was, corrected.flight)
+    and corrected == with_flight(was, corrected.flight, corrected.steps)
 }
 
 export mutation correct_flight(
-  _: User,
+  user: User,
   edit db: State,
   edit tx: Tx,
   delay_id: Text,
-  change: Edit<FlightDetails>,
-) -> FlightDetails {
+  change: Edit<FlightEntry>,
+) -> FlightEntry {
   claim if succeeds {
     any id: Text {
       access.leads_to(old db, delay_id, id) and has_new_flight(old db, db, id)
@@ -200,36 +197,31 @@ export mutation correct_flight(
   }
 
   Found { id, delay } = access.live_delay(db, delay_id)
-  FlightDetails { number, destination, scheduled } = change.over(details_of(delay))
   was = delay.flight
-  flight = read_flight(
-    FlightEntry { number, origin: was.origin, destination, zone: was.zone, scheduled },
-    tx.now,
-  )
-  if flight.scheduled >= delay.steps[0].promised {
+  flight = read_flight(change.over(entry_of(was)), tx.now)
+  steps = retiming.steps_in(delay, flight.zone)
+  if flight.scheduled >= steps[0].promised {
     fail calls.invalid("That has to be before the first postponed time.", field: "scheduled.time")
   }
 
-  if delay.last_minute() > flight.scheduled + horizon {
+  corrected = with_flight(delay, flight, steps)
+  if corrected.last_minute() > flight.scheduled + horizon {
     fail calls.invalid(
       "That's more than a week before the latest promise. Check the date.",
       field: "scheduled.time",
     )
   }
 
-  corrected = with_flight(delay, flight)
   check_flights_are_free(db, id, corrected)
   db.delays.put(id, corrected)
+  retiming.move_deadlines(edit db, tx, user, id, was, flight.zone)
   if flight != was {
-    history.record(
-      edit db,
-      edit tx,
-      id,
-      "corrected the flight, which was {was.number} {was.route()} at {was.schedule_text()}",
-    )
+    var deed = "corrected the flight, which was {was.number} {was.route()} at {was.schedule_text()}"
+    if flight.zone != was.zone { deed.add(", in the time zone {was.zone}") }
+    history.record(edit db, edit tx, id, deed)
   }
 
-  details_of(corrected)
+  entry_of(flight)
 }
 
 fn check_flights_are_free(db: State, id: Str, delay: Delay) {

@@ -1,6 +1,7 @@
 import test_tabs { BrowserTab, css }
 import server/scenarios { stored_rows, wait }
 import ../share/airport_time { ClockText }
+import ../share/airports { FlightNumber }
 import ./announcements
 import ./desk { Desk, at, at_desk, race }
 import ./travelers
@@ -108,16 +109,17 @@ test "a flight can be corrected, but not into one that's already logged" with sc
   })
 }
 
+// The edit that a flight's form would send, if it was up to date.
+pub fn correction(desk: Desk, id: Str, retype: fn(edit FlightEntry)) -> Edit<FlightEntry> {
+  was = entry_of(desk.shown(id).flight)
+  var now = copy was
+  retype(edit now)
+  Edit.of(was, now)
+}
+
 // Has Bo correct a delay's number and schedule.
 pub fn correct(desk: Desk, id: Str, number: FlightNumber, scheduled: WallTime) {
-  flight = desk.shown(id).flight
-  was = FlightDetails {
-    number: flight.number,
-    destination: flight.destination,
-    scheduled: flight.clock().wall_time(flight.scheduled),
-  }
-
-  change = Edit.of(was, FlightDetails { ..was, number, scheduled })
+  change = correction(desk, id, it => { (it.number, it.scheduled) = (number, scheduled) })
   _ = desk.bo.send(Server.corrections.correct_flight(id, change))
 }
 

@@ -4,8 +4,8 @@ import editing { Draft }
 import widgets/dialog
 import ../../share/airport_time { Minute, WallTime, hour, parse_clock }
 import ../../share/flight { Flight }
-import ../../src/announcements { Announcement }
-import ../../src/corrections { FlightDetails }
+import ../../src/announcements { Announcement, FlightEntry }
+import ../../src/corrections
 import ../../src/reasons { ListedReason }
 import ../../src/shown { ShownDelay, ShownStep }
 import ./layout { Field }
@@ -126,9 +126,11 @@ view OvertakingQuestion(flight: Flight, overtaken: List<Minute>) {
 
 pub view FlightDialog(delay: ShownDelay, on.close) {
   live flight = delay.flight
-  var draft = Draft.of(FlightDetails {
+  var draft = Draft.of(FlightEntry {
     number: @flight.number,
+    origin: @flight.origin,
     destination: @flight.destination,
+    zone: @flight.chosen_zone(),
     scheduled: @flight.clock().wall_time(@flight.scheduled),
   })
 

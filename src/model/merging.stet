@@ -111,12 +111,12 @@ fn with_steps(ours: Steps, theirs: Steps) -> Steps {
 }
 
 // Corrects a delay's flight. The duplicates that were merged into it are that same flight, so they
-// have to follow.
-pub fn with_flight(delay: Delay, flight: Flight) -> Delay {
-  require flight.scheduled < delay.steps[0].promised
+// have to follow. `steps` are its own, by the corrected flight's clock.
+pub fn with_flight(delay: Delay, flight: Flight, steps: Steps) -> Delay {
+  require flight.scheduled < steps[0].promised
 
   spec was = delay.flight
-  claim identical(result, Delay { ..delay, flight, absorbed: result.absorbed })
+  claim identical(result, Delay { ..delay, flight, steps, absorbed: result.absorbed })
   claim every id: Text { result.has_absorbed(id) == delay.has_absorbed(id) }
 
   // Each of its other numbers still leads here, and so does the old number if one of those has
@@ -138,7 +138,7 @@ pub fn with_flight(delay: Delay, flight: Flight) -> Delay {
     flight: following(duplicate.flight, delay.flight, flight),
   })
 
-  Delay { ..delay, flight, absorbed }
+  Delay { ..delay, flight, steps, absorbed }
 }
 
 fn following(duplicate: Flight, was: Flight, corrected: Flight) -> Flight {

@@ -1,0 +1,185 @@
+import calls { Edit }
+import time
+import server/scenarios { StoredRow, anonymous, stored_rows }
+import ../share/airport_time { ClockText, WallTime }
+import ../share/airports { AirportCode }
+import ./announcements { Announcement, FlightEntry }
+import ./call_list { on_the_night }
+import ./corrections { correction }
+import ./desk { Desk, at, at_desk, entry, race }
+import ./duplicates { pair }
+import ./handling
+import ./history
+import ./settling
+import ./trail { deeds }
+import ./travelers { as_it_is, named }
+
+// Has Bo correct a delay's departure airport.
+pub fn move_to(desk: Desk, id: Str, origin: AirportCode, zone: ZoneName? = none) {
+  change = correction(desk, id, it => { (it.origin, it.zone) = (origin, zone) })
+  _ = desk.bo.send(Server.corrections.correct_flight(id, change))
+}
+
+// The dates and times that a delay's schedule, promises and deadlines show.
+fn readings(desk: Desk, id: Str) -> List<Text> {
+  delay = desk.shown(id)
+  deadlines = desk.ann.send(Server.travelers.list(id)).map(it => it.deadline)
+  minutes = [delay.flight.scheduled] + delay.steps.map(it => it.promised) + deadlines
+  minutes.map(it => "{delay.flight.clock().date(it)} {delay.flight.clock().time_text(it)}")
+}
+
+fn all_rows() -> List<StoredRow> {
+  stored_rows("delays") + stored_rows("travelers") + stored_rows("history")
+}
+
+test "the times keep their readings at another airport, and no other delay changes" with scenarios {
+  on_the_night((desk, night) => {
+    (id, others) = (night.united, [night.southwest, night.delta, night.american])
+    (before, lee) = (readings(desk, id), named(desk, id, "Lee"))
+    rest = others.map(it => (desk.shown(it), desk.ann.send(Server.travelers.list(it))))
+    moves: List<(AirportCode, Int)> = [("mdw", 0), ("JFK", -60), ("DEL", -690), ("HNL", 240)]
+    (origin, shift) = moves[each(0..moves.size)]
+    move_to(desk, id, origin)
+    expect readings(desk, id) == before
+    expect desk.steps(id) == ["22:30 Crew ann", "03:30⁺¹ Crew ann"]
+    expect named(desk, id, "Lee").deadline == lee.deadline + shift
+    expect deeds(desk, lee.id).size == if shift == 0 { 1 } else { 2 }
+    expect others.map(it => (desk.shown(it), desk.ann.send(Server.travelers.list(it)))) == rest
+  })
+}
+
+test "a traveler who's settled or someone else's follows the clock too, and their trail says so"
+    with scenarios {
+  on_the_night((desk, night) => {
+    id = night.united
+    desk.ann.send(Server.handling.take_charge(as_it_is(desk, id, "Lee")))
+    _ = desk.ann.send(Server.settling.settle(as_it_is(desk, id, "Max"), :not_traveling))
+    (before, stale) = (desk.ann.send(Server.travelers.list(id)), as_it_is(desk, id, "Kim"))
+    move_to(desk, id, "JFK")
+    expect desk.ann.send(Server.travelers.list(id))
+        .map(it => (it.handler, it.settlement, it.deadline + 60))
+      == before.map(it => (it.handler, it.settlement, Int(it.deadline)))
+    expect deeds(desk, before[1].id).last()
+      == "bo corrected the flight's clock, and with it the deadline, which was 04:14 CST on Mon 1 Mar"
+    expect desk.ann.send(Server.settling.settle(stale, :not_traveling)) fails e
+      and e.message.contains("Kim has changed since you looked")
+  })
+}
+
+test "a merged delay takes all its numbers and links to the new airport, if they're free there"
+    with scenarios {
+  at_desk(desk => {
+    (id, codeshare) = (desk.delay("UA 482", ["22:30"]), desk.delay("LH 9052", ["22:45"]))
+    desk.sue.send(Server.duplicates.merge(pair(desk, id, codeshare), :codeshare))
+    open_at = FlightEntry { ..entry(each("UA 482", "LH 9052")), origin: "MDW" }
+    _ = desk.ann.send(Server.announcements.open(open_at, desk.heard("22:30")))
+    before = all_rows()
+    expect move_to(desk, id, "MDW") fails e and e.message.contains("already has a delay")
+    expect all_rows() == before
+
+    move_to(desk, codeshare, "JFK")
+    at_jfk = FlightEntry { ..open_at, origin: "JFK" }
+    expect desk.ann.send(Server.announcements.open(at_jfk, desk.heard("22:45"))).delay_id == id
+    expect desk.shown(codeshare).flight.route() == "JFK → SFO" and desk.steps(id).size == 2
+    expect desk.delay(open_at.number, ["22:30"]) != id
+  })
+}
+
+test "a visitor can't correct an airport" with scenarios {
+  at_desk(desk => {
+    id = desk.delay("WN 5", ["04:00"])
+    change = correction(desk, id, it => { it.origin = "MDW" })
+    expect anonymous().post_call(Server.corrections.correct_flight(id, change)).status() == 401
+    expect desk.shown(id).flight.origin == "ORD"
+  })
+}
+
+test "a promise or a traveler that's saved as the airport is corrected keeps its reading"
+    with scenarios {
+  set_time_limit(5m)
+  at_desk(desk => {
+    id = desk.delay("UA 482", ["22:30"])
+    change = correction(desk, id, it => { it.origin = "JFK" })
+    is_promise = each(true, false)
+    (corrected, added) = race(
+      () => desk.bo.post_call(Server.corrections.correct_flight(id, change)),
+      () => if is_promise {
+        desk.ann.post_call(Server.announcements.log(id, desk.heard("23:30")))
+      } else {
+        desk.ann.post_call(Server.travelers.add(id, "Kim", "", at("23:30")))
+      },
+    )
+
+    expect corrected.status() == 200 and added.status() == 200
+    expect readings(desk, id) == ["2027-02-28 22:00", "2027-02-28 22:30", "2027-02-28 23:30"]
+  })
+}
+
+// ## When the clocks change
+// In 2026, Chicago's went forward on 8 March and back on 1 November. Phoenix's never change.
+
+fn on(date: Str, shown: ClockText, is_repeat: Bool = false) -> WallTime {
+  WallTime { date: time.Date.parse(date) else panic("not a date"), time: shown, is_repeat }
+}
+
+fn opened(desk: Desk, origin: AirportCode, scheduled: WallTime, promises: [WallTime]) -> Text {
+  flight = FlightEntry { ..entry("UA 482"), origin, scheduled }
+  var id = ""
+  for promised in promises {
+    heard = Announcement { promised, reason_id: desk.reason("Crew") }
+    id = desk.ann.send(Server.announcements.open(flight, heard, is_date_confirmed: true)).delay_id
+  }
+
+  id
+}
+
+test "each time moves by its own amount if only one of the clocks changes that night"
+    with scenarios {
+  at_desk(desk => {
+    night = "2026-03-08"
+    id = opened(desk, "PHX", on(night, "01:00"), [on(night, "01:59"), on(night, "03:00")])
+    desk.ann.send(Server.travelers.add(id, "Kim", "", on(night, "04:00")))
+    before = readings(desk, id)
+    move_to(desk, id, "ORD")
+    steps = desk.shown(id).steps
+    expect readings(desk, id) == before and steps[1].promised - steps[0].promised == 1
+  })
+}
+
+test "a time that the new clock skips is refused, and nothing changes" with scenarios {
+  at_desk(desk => {
+    times: List<(ClockText, ClockText, ClockText, Text)> = [
+      ("02:00", "03:30", "04:00", "skip that time"),
+      ("01:00", "02:30", "04:00", "skip a promise, 02:30"),
+      ("01:00", "03:30", "02:59", "skip Lee's deadline, 02:59"),
+    ]
+    (night, (scheduled, promised, deadline, why)) = ("2026-03-08", times[each(0..times.size)])
+    id = opened(desk, "PHX", on(night, scheduled), [on(night, promised)])
+    desk.ann.send(Server.travelers.add(id, "Kim", "", on(night, "05:00")))
+    desk.ann.send(Server.travelers.add(id, "Lee", "", on(night, deadline)))
+    before = all_rows()
+    expect move_to(desk, id, "ORD") fails e and e.message.contains(why)
+    expect all_rows() == before
+  })
+}
+
+test "promises in the repeated hour only go to a clock that keeps them apart and in order"
+    with scenarios {
+  at_desk(desk => {
+    night = "2026-11-01"
+    again = on(night, each("01:15", "01:45"), is_repeat: true)
+    id = opened(desk, "ORD", on(night, "00:30"), [on(night, "01:45"), again])
+    (before, steps) = (readings(desk, id), desk.shown(id).steps)
+    expect move_to(desk, id, "PHX") fails e and e.message.contains("out of order")
+    move_to(desk, id, "JFK")
+    expect readings(desk, id) == before
+    expect desk.shown(id).steps.map(it => it.promised + 60) == steps.map(it => Int(it.promised))
+  })
+}
+
+test "the week that a promise has to be in is by the new clock" with scenarios {
+  at_desk(desk => {
+    id = opened(desk, "PHX", on("2026-10-28", "22:00"), [on("2026-11-04", "21:01")])
+    expect move_to(desk, id, "ORD") fails e and e.message.contains("more than a week")
+  })
+}
