@@ -1,11 +1,12 @@
 import calls { Edit }
+import test_tabs { BrowserTab, css }
 import time
-import server/scenarios { StoredRow, anonymous, stored_rows }
+import server/scenarios { StoredRow, TestClient, anonymous, stored_rows, wait }
 import ../share/airport_time { ClockText, WallTime }
 import ../share/airports { AirportCode }
 import ./announcements { Announcement, FlightEntry }
-import ./call_list { on_the_night }
-import ./corrections { correction }
+import ./call_list { Night, groups, on_the_night }
+import ./corrections { correction, deletion }
 import ./desk { Desk, at, at_desk, entry, race }
 import ./duplicates { pair }
 import ./handling
@@ -181,5 +182,177 @@ test "the week that a promise has to be in is by the new clock" with scenarios {
   at_desk(desk => {
     id = opened(desk, "PHX", on("2026-10-28", "22:00"), [on("2026-11-04", "21:01")])
     expect move_to(desk, id, "ORD") fails e and e.message.contains("more than a week")
+  })
+}
+
+// ## The form
+
+// The call list's night, less the two who were on AA 7.
+fn on_the_tickets_night(scene: fn(Desk, Night)) {
+  on_the_night((desk, night) => {
+    desk.sue.send(Server.corrections.delete(deletion(desk, night.american)))
+    scene(desk, night)
+  })
+}
+
+// Opens the flight's form, and types an airport in From.
+fn type_from(tab: BrowserTab, origin: Str) {
+  for control in ["More", "Correct the flight"] { tab.click(control) }
+  tab.type("From", origin)
+}
+
+fn screen_of(who: TestClient, id: Str) -> BrowserTab { who.open_tab("/delays/{id}") }
+
+test "an airport on the same clock is corrected, and the flight is free at the old one"
+    with scenarios, test_tabs {
+  on_the_tickets_night((desk, night) => {
+    tab = screen_of(desk.bo, night.united)
+    type_from(tab, "mdw")
+    expect not tab.has_text(css("dialog"), "clock") and not tab.has_text(css("dialog"), "zone")
+    tab.click("Save")
+    expect tab.address() == "/delays/{night.united}"
+      and tab.texts(css("h1")) == ["UA 482 MDW → SFO"]
+    expect desk.steps(night.united) == ["22:30 Crew ann", "03:30⁺¹ Crew ann"]
+    expect tab.texts(css(".history p"))[0]
+      == "bo corrected the flight, which was UA 482 ORD → SFO at 22:00 on Sun 28 Feb"
+    expect groups(desk.ann.open_tab("/calls")) == "Roy | Kim Lee | Una Max"
+
+    afresh = desk.delay("UA 482", ["03:30"])
+    expect afresh != night.united and desk.steps(afresh).size == 1
+    expect desk.ann.send(Server.travelers.list(afresh)) == []
+  })
+}
+
+test "the form says that the clock differs, and open screens then go by the new one"
+    with scenarios, test_tabs {
+  set_time_limit(120s)
+  on_the_tickets_night((desk, night) => {
+    (list, board) = (desk.ann.open_tab("/calls"), desk.ann.open_tab("/"))
+    (tab, at_first) = (screen_of(desk.bo, night.united), list.screen())
+    type_from(tab, "JFK")
+    expect tab.texts(css("dialog .alert")) == [
+      "The clock differs at JFK. The schedule, promises and deadlines keep their dates and times, so 03:30 will come 1 h sooner.",
+    ]
+    tab.click("Save")
+    expect tab.is_visible("Scheduled for 22:00 on Sun 28 Feb 2027. Times are JFK's (EST).")
+    expect desk.steps(night.united) == ["22:30 Crew ann", "03:30⁺¹ Crew ann"]
+    expect tab.is_visible("Overdue by 30 min")
+    expect tab.texts(css(".history p"))[0].ends_with(", in the time zone America/Chicago")
+
+    wait(2s)
+    expect groups(list) == "Kim Roy | Lee Max | Una"
+    expect list.texts(css(".at_risk .clock")) == ["04:14 EST", "04:15 EST"]
+    expect list.texts(css(".at_risk .prospects"))
+      == ["14 min to spare · 0 of 3 in time", "15 min to spare · 1 of 3 in time"]
+    expect board.is_visible("2 travelers are stranded")
+
+    type_from(tab, "ORD")
+    expect tab.has_text(css("dialog .alert"), "03:30 will come 1 h later")
+    tab.click("Save")
+    wait(2s)
+    expect list.screen() == at_first
+  })
+}
+
+test "an airport is checked as when a flight is opened, so the two ends are swapped in one save"
+    with scenarios, test_tabs {
+  on_the_tickets_night((desk, night) => {
+    (tab, before) = (screen_of(desk.bo, night.united), all_rows())
+    type_from(tab, "OR")
+    tab.click("Save")
+    expect tab.is_visible("Enter a three-letter code, such as ORD.")
+    tab.type("From", "SFO")
+    tab.click("Save")
+    expect tab.is_visible("That's where the flight leaves from.") and all_rows() == before
+    tab.type("To", "ORD")
+    tab.click("Save")
+    expect tab.texts(css("h1")) == ["UA 482 SFO → ORD"] and tab.is_visible("Due in 2 h 30")
+    expect tab.texts(css(".prospects"))[1] == "44 min to spare · 1 of 4 in time"
+  })
+}
+
+test "a small airport's time zone is asked for, and can be corrected by itself"
+    with scenarios, test_tabs {
+  on_the_tickets_night((desk, night) => {
+    (tab, before) = (screen_of(desk.bo, night.united), all_rows())
+    type_from(tab, "ASE")
+    tab.click("Save")
+    expect tab.texts(css("dialog .field-error")) == ["Choose ASE's time zone."]
+    tab.type("ASE's time zone", "denver")
+    tab.click("To")
+    tab.click("Save")
+    expect tab.is_visible("Choose a time zone, such as America/Chicago.") and all_rows() == before
+    tab.type("ASE's time zone", "denv")
+    tab.click("America/Denver")
+    tab.click("Save")
+    expect tab.is_visible("Due in 1 h 30")
+
+    for control in ["More", "Correct the flight"] { tab.click(control) }
+    expect tab.value("ASE's time zone") == "America/Denver" and tab.count(css("dialog .alert")) == 0
+    tab.type("ASE's time zone", "chicago")
+    tab.click("America/Chicago")
+    expect tab.has_text(css("dialog .alert"), "The clock differs at ASE.")
+    tab.click("Save")
+    expect tab.is_visible("Due in 30 min")
+    expect tab.texts(css(".history p"))[0]
+      == "bo corrected the flight, which was UA 482 ASE → SFO at 22:00 on Sun 28 Feb, in the time zone America/Denver"
+  })
+}
+
+test "each small airport starts with its own time zone, and never the one that was in the form"
+    with scenarios, test_tabs {
+  at_desk(desk => {
+    (id, other_id) = (desk.delay("UA 482", ["03:30"]), desk.delay("WN 5", ["04:00"]))
+    move_to(desk, id, "ASE", "America/Denver")
+    move_to(desk, other_id, "MNM", "America/Menominee")
+    tab = screen_of(desk.bo, id)
+    type_from(tab, "BZN")
+    expect tab.value("BZN's time zone") == ""
+    tab.type("From", "ASE")
+    expect tab.value("ASE's time zone") == "America/Denver"
+    tab.type("From", "MNM")
+    expect tab.value("MNM's time zone") == "America/Menominee"
+    tab.click("Save")
+    expect desk.shown(id).flight.zone == "America/Menominee"
+
+    // Chicago's zone has another name, but its clock agrees.
+    type_from(tab, "ORD")
+    expect not tab.has_text(css("dialog"), "clock")
+    tab.click("Save")
+    expect desk.shown(id).flight.zone == "America/Chicago"
+  })
+}
+
+test "the schedule is checked against the promises as they'll be, and a refusal keeps the typing"
+    with scenarios, test_tabs {
+  on_the_tickets_night((desk, night) => {
+    (tab, before) = (screen_of(desk.bo, night.united), all_rows())
+    type_from(tab, "DEN")
+    tab.type("Scheduled for", "22:30")
+    tab.click("Save")
+    expect tab.is_visible("That has to be before the first postponed time.")
+      and all_rows() == before
+    expect tab.value("From") == "DEN" and tab.value("Scheduled for") == "22:30"
+    tab.type("Scheduled for", "21:00")
+    tab.click("Save")
+    tab.visit("/")
+    expect tab.texts(css(".lateness")) == ["22:00 · 6 h late", "21:00 · 6 h 30 late"]
+  })
+}
+
+test "the form warns even if the clocks only part before a deadline" with scenarios, test_tabs {
+  at_desk(desk => {
+    night = "2026-03-08"
+    id = opened(desk, "PHX", on(night, "00:30"), [on(night, "01:30")])
+    (deadline, warning): (ClockText, Text) = if each(true, false) {
+      ("04:00", "04:00 will come 1 h sooner")
+    } else {
+      ("02:30", "that clock skips 02:30")
+    }
+
+    desk.ann.send(Server.travelers.add(id, "Kim", "", on(night, deadline)))
+    tab = screen_of(desk.bo, id)
+    type_from(tab, "DEN")
+    expect tab.has_text(css("dialog .alert"), warning)
   })
 }

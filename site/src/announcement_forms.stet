@@ -38,12 +38,12 @@ fn has_number(delay: ShownDelay, typed: Str) -> Bool {
 pub view NewDelayDialog(on_board: List<ShownDelay>, reasons: List<ListedReason>, on.close) {
   var number = ""
   var origin = ""
-  var chosen_zone: ZoneName? = none
+  var typed_zone = ""
   var scheduled = TimeEntry {}
   var promised = TimeEntry {}
   live airport = airport_code(@origin)
   live known_zone = well_known_zone(@airport else "")
-  live zone: ZoneName = @known_zone else @chosen_zone else "UTC"
+  live zone: ZoneName = @known_zone else ZoneName.of(@typed_zone) else "UTC"
   live namesakes = on_board.filter(it => it.flight.origin == @airport and has_number(it, @number))
   live schedule_guess = DateGuess.for_schedule(@zone, @namesakes, clock.now)
 
@@ -80,6 +80,7 @@ pub view NewDelayDialog(on_board: List<ShownDelay>, reasons: List<ListedReason>,
           label="From"
           name="origin"
           value={edit @origin}
+          on.input={@typed_zone = ""}
           placeholder="ORD"
           class="code"
           required
@@ -95,7 +96,7 @@ pub view NewDelayDialog(on_board: List<ShownDelay>, reasons: List<ListedReason>,
         />
       </div>
       if @airport is some(code) and @known_zone is none {
-        <ZoneField airport={code} key={code} zone={edit @chosen_zone}/>
+        <ZoneField airport={code} key={code} name="zone" typed={@typed_zone} on.enter={@typed_zone = value}/>
       }
       <TimeField
         label="Scheduled for"
@@ -125,35 +126,30 @@ pub view NewDelayDialog(on_board: List<ShownDelay>, reasons: List<ListedReason>,
   </TitledDialog>
 }
 
-// Asks for a small airport's time zone, and starts with the one that it was last given.
-view ZoneField(airport: Text, edit zone: ZoneName?) {
-  var typed = ""
+// Asks for a small airport's time zone. If that's blank, it starts with the one that it was last
+// given.
+pub view ZoneField(airport: Text, typed: Text, on.enter: Text, ...input) {
   live last_used = Server.announcements.last_zone(airport)
   live matches = tzdata.names()
-    .filter(name => name.has('/') and text_search.contains(name, @typed.replace(" ", "_")))
+    .filter(name => name.has('/') and text_search.contains(name, typed.replace(" ", "_")))
 
   task fill_in {
     restart on @last_used
 
-    if @typed.is_empty() and @last_used is some(some(name)) { enter(name) }
-  }
-
-  fn enter(name: Str) {
-    @typed = name
-    @zone = ZoneName.of(name)
+    if typed.is_empty() and @last_used is some(some(name)) { on.enter(name) }
   }
 
   <div>
     <label>
       "{airport}'s time zone"
       <combobox.Combobox
-        name="zone"
         placeholder="A large city on the same time"
-        text={@typed}
+        text={typed}
         options={@matches[..min(@matches.size, 30)]}
         mode={:auto_highlight}
-        on.input={enter(value)}
-        on.pick={enter(value)}
+        on.input={on.enter(value)}
+        on.pick={on.enter(value)}
+        ...
       >
         view row(name) { {name} }
       </combobox.Combobox>

@@ -2,12 +2,14 @@
 import calls
 import editing { Draft }
 import widgets/dialog
-import ../../share/airport_time { Minute, WallTime, hour, parse_clock }
+import ../../share/airport_time { AirportClock, Minute, WallTime, ZoneName, hour, parse_clock, same_reading, span_text }
+import ../../share/airports { airport_code, well_known_zone }
 import ../../share/flight { Flight }
 import ../../src/announcements { Announcement, FlightEntry }
 import ../../src/corrections
 import ../../src/reasons { ListedReason }
 import ../../src/shown { ShownDelay, ShownStep }
+import ./announcement_forms { ZoneField }
 import ./layout { Field }
 import ./parts { FormButtons, ReasonBadge, TitledDialog }
 
@@ -87,7 +89,7 @@ view StepDialog(delay: ShownDelay, step: ShownStep, reasons: List<ListedReason>,
     >
       <SavedTimeField
         label="Promised time"
-        flight={delay.flight}
+        zone={delay.flight.zone}
         near={step.promised}
         wall={edit @draft.promised}
       />
@@ -124,7 +126,7 @@ view OvertakingQuestion(flight: Flight, overtaken: List<Minute>) {
   </fieldset>
 }
 
-pub view FlightDialog(delay: ShownDelay, on.close) {
+pub view FlightDialog(delay: ShownDelay, deadlines: List<Minute>, on.close) {
   live flight = delay.flight
   var draft = Draft.of(FlightEntry {
     number: @flight.number,
@@ -133,6 +135,16 @@ pub view FlightDialog(delay: ShownDelay, on.close) {
     zone: @flight.chosen_zone(),
     scheduled: @flight.clock().wall_time(@flight.scheduled),
   })
+
+  live airport = airport_code(@draft.origin.text())
+  live known_zone = well_known_zone(@airport else "")
+  live zone = @known_zone else ZoneName.of(@draft.zone.text()) else @flight.zone
+
+  // One airport's time zone is never taken for another's.
+  fn reset_zone() {
+    is_own = airport_code(@draft.origin.text()) == @flight.origin
+    editing.enter(edit @draft.zone, if is_own { @flight.chosen_zone() else "" } else { "" })
+  }
 
   <TitledDialog title="Correct the flight" on.close={on.close()}>
     <form
@@ -145,28 +157,61 @@ pub view FlightDialog(delay: ShownDelay, on.close) {
     >
       <div class="field-row">
         <Field label="Flight" class="code" value={edit @draft.number} required autofocus/>
+        <Field label="From" class="code" value={edit @draft.origin} on.input={reset_zone()} required/>
         <Field label="To" class="code" value={edit @draft.destination} required/>
       </div>
+      if @airport is some(code) and @known_zone is none {
+        <ZoneField
+          airport={code}
+          key={code}
+          form-part={edit @draft.zone}
+          typed={@draft.zone.text()}
+          on.enter={editing.enter(edit @draft.zone, value)}
+        />
+      }
       <SavedTimeField
         label="Scheduled for"
-        flight={@flight}
-        near={@flight.scheduled}
+        zone={@zone}
+        near={same_reading(@flight.scheduled, @flight.zone, @zone) else @flight.scheduled}
         wall={edit @draft.scheduled}
       />
+      if @airport is some(code) {
+        <ClockWarning delay={delay} deadlines={deadlines} airport={code} zone={@zone}/>
+      }
       <FormButtons submit="Save" on.cancel={on.close()}/>
     </form>
   </TitledDialog>
 }
 
+// Two zones' clocks may agree, or only part on a night when one of them changes. So this goes by the
+// delay's own times, and gives the latest promise as its example if that moves.
+view ClockWarning(delay: ShownDelay, deadlines: List<Minute>, airport: Str, zone: ZoneName) {
+  flight = delay.flight
+  times = delay.steps.reversed().map(it => it.promised) + [flight.scheduled] + deadlines
+  example = times.first_where(it => same_reading(it, flight.zone, zone) != it) else return
+
+  <div class="alert warning" role="status">
+    <p>
+      "The clock differs at {airport}. The schedule, promises and deadlines keep their dates and times, "
+      shown = flight.clock().time_text(example)
+      match same_reading(example, flight.zone, zone) {
+        some(moved) if moved < example => "so {shown} will come {span_text(example - moved)} sooner."
+        some(moved) => "so {shown} will come {span_text(moved - example)} later."
+        none => "but that clock skips {shown}."
+      }
+    </p>
+  </div>
+}
+
 // Typing a time moves the date to keep it `near` the saved one, as from 00:10 back to 23:50. A date
 // that the agent has typed stays.
-pub view SavedTimeField(label: Str, flight: Flight, near: Int, edit wall: Draft<WallTime>) {
+pub view SavedTimeField(label: Str, zone: ZoneName, near: Int, edit wall: Draft<WallTime>) {
   var is_date_typed = false
 
   fn follow_time(typed: Str) {
     if @is_date_typed { return }
     shown = parse_clock(typed) else return
-    @wall.date.set(flight.clock().next_date_showing(shown, near - 12 * hour))
+    @wall.date.set(AirportClock(zone).next_date_showing(shown, near - 12 * hour))
   }
 
   <div class="time-field">
@@ -185,7 +230,7 @@ pub view SavedTimeField(label: Str, flight: Flight, near: Int, edit wall: Draft<
       on.input={@is_date_typed = true}
       required
     />
-    if @wall.value() is some(typed) and flight.clock().shows_twice(typed) {
+    if @wall.value() is some(typed) and AirportClock(zone).shows_twice(typed) {
       <label>
         <input type="checkbox" checked={edit @wall.is_repeat}/>"After the clocks go back"
       </label>

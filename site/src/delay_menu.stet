@@ -44,6 +44,6 @@ pub view DelayMenu(delay: ShownDelay, listed: List<ListedTraveler>, is_superviso
     <MergeDialog kept={delay} on.close={@is_merging = false}/>
   }
   if @is_correcting {
-    <FlightDialog delay={delay} key={delay.id} on.close={@is_correcting = false}/>
+    <FlightDialog delay={delay} deadlines={listed.map(it => it.deadline)} key={delay.id} on.close={@is_correcting = false}/>
   }
 }

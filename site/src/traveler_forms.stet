@@ -102,7 +102,7 @@ view DetailsDialog(call: Call, on.refusal: CallError, on.close) {
       />
       <SavedTimeField
         label="Must leave by"
-        flight={call.delay.flight}
+        zone={call.delay.flight.zone}
         near={@near}
         wall={edit @draft.deadline}
       />
