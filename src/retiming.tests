@@ -12,8 +12,9 @@ import ./duplicates { pair }
 import ./handling
 import ./history
 import ./settling
-import ./trail { deeds }
+import ./trail { deeds, pick }
 import ./travelers { as_it_is, named }
+import ./outcomes
 
 // Has Bo correct a delay's departure airport.
 pub fn move_to(desk: Desk, id: Str, origin: AirportCode, zone: ZoneName? = none) {
@@ -354,5 +355,77 @@ test "the form warns even if the clocks only part before a deadline" with scenar
     tab = screen_of(desk.bo, id)
     type_from(tab, "DEN")
     expect tab.has_text(css("dialog .alert"), warning)
+  })
+}
+
+// ## A colleague's change
+
+test "a form that's open when the flight is canceled is refused, and says why"
+    with scenarios, test_tabs {
+  on_the_tickets_night((desk, night) => {
+    tab = screen_of(desk.ann, night.southwest)
+    type_from(tab, "JFK")
+    desk.bo.send(Server.outcomes.record_cancellation(night.southwest))
+    before = all_rows()
+    wait(each(0s, 5s))
+    tab.click("Save")
+    expect tab.has_text(css("dialog"), "This flight is already recorded as canceled.")
+    expect tab.value("From") == "JFK" and all_rows() == before
+    tab.click("Close")
+    expect not tab.is_visible("More")
+  })
+}
+
+// At JFK, 23:30 is the instant that 22:30 was at ORD.
+test "a step's form stays on its own step when the clock is corrected" with scenarios, test_tabs {
+  at_desk(desk => {
+    id = desk.delay("UA 482", ["22:30", "23:30"])
+    tab = screen_of(desk.ann, id)
+    for control in ["Steps and corrections", "Correct 22:30"] { tab.click(control) }
+    tab.type("Reason", "Weather")
+    move_to(desk, id, "JFK")
+    if each(true, false) {
+      tab.click("Save")
+      expect desk.steps(id) == ["22:30 Crew ann", "23:30 Crew ann"]
+    }
+
+    wait(5s)
+    expect tab.value("Promised time") == "22:30"
+    tab.click("Save")
+    expect desk.steps(id) == ["22:30 Weather ann", "23:30 Crew ann"]
+  })
+}
+
+test "a step's removal that's confirmed after the clock is corrected takes no step"
+    with scenarios, test_tabs {
+  at_desk(desk => {
+    id = desk.delay("UA 482", ["22:30", "23:30"])
+    tab = screen_of(desk.ann, id)
+    for control in ["Steps and corrections", "Remove 22:30"] { tab.click(control) }
+    move_to(desk, id, "JFK")
+    wait(each(0s, 5s))
+    tab.click("Remove")
+    expect desk.steps(id).size == 2
+  })
+}
+
+test "a form that was open as the airport was corrected doesn't put the old one back"
+    with scenarios, test_tabs {
+  on_the_tickets_night((desk, night) => {
+    (screen, list) = (screen_of(desk.ann, night.united), desk.ann.open_tab("/calls"))
+    for control in ["More", "Correct the flight"] { screen.click(control) }
+    screen.type("To", "LAX")
+    pick(list, "Lee", "Edit")
+    list.type("What's at stake", "A wedding")
+    move_to(desk, night.united, "ASE", "America/Denver")
+    lee = named(desk, night.united, "Lee")
+    wait(each(0s, 5s))
+    for tab in [screen, list] { tab.click("Save") }
+    expect screen.value("ASE's time zone") == "America/Denver"
+    expect list.has_text(css("dialog"), "bo corrected the flight's clock")
+    for tab in [screen, list] { tab.click("Save") }
+    expect desk.shown(night.united).flight.route() == "ASE → LAX"
+    saved = named(desk, night.united, "Lee")
+    expect (saved.note, saved.deadline) == ("A wedding", lee.deadline)
   })
 }

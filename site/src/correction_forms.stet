@@ -15,7 +15,11 @@ import ./parts { FormButtons, ReasonBadge, TitledDialog }
 
 pub view StepList(delay: ShownDelay, reasons: List<ListedReason>) {
   live decision = calls.deciding_on(delay)
-  var correcting: Int? = none
+  live clock = delay.flight.clock()
+
+  // A step is known here by its reading, since correcting the airport can give its instant to
+  // another.
+  var correcting: WallTime? = none
 
   <ul class="list steps" tabindex="-1">
     for step in delay.steps {
@@ -28,7 +32,7 @@ pub view StepList(delay: ShownDelay, reasons: List<ListedReason>) {
           <button
             class="ghost small"
             aria-label="Correct {time}"
-            on.click={@correcting = step.promised}
+            on.click={@correcting = @clock.wall_time(step.promised)}
           >
             "Correct"
           </button>
@@ -53,11 +57,11 @@ pub view StepList(delay: ShownDelay, reasons: List<ListedReason>) {
       </li>
     }
   </ul>
-  if delay.steps.first_where(step => step.promised == @correcting) is some(step) {
+  if delay.steps.first_where(step => @clock.wall_time(step.promised) == @correcting) is some(step) {
     <StepDialog
       delay={delay}
       step={step}
-      key={step.promised}
+      key={@correcting}
       reasons={reasons}
       on.close={@correcting = none}
     />
@@ -81,7 +85,7 @@ view StepDialog(delay: ShownDelay, step: ShownStep, reasons: List<ListedReason>,
   <TitledDialog title="Correct this step" on.close={on.close()}>
     <form
       edits={edit @draft}
-      key={step.promised}
+      key={delay.flight.clock().wall_time(step.promised)}
       on.submit={
         await Server.corrections.correct_step(delay.id, step.promised, form)
         await on.close()

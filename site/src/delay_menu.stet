@@ -30,19 +30,22 @@ pub view DelayMenu(delay: ShownDelay, listed: List<ListedTraveler>, is_superviso
     }
   }
 
-  if delay.outcome is not none and not is_supervisor { return }
-  <MoreMenu name="More">
-    if delay.outcome is none {
-      <menus.MenuItem on.click={@is_correcting = true}>"Correct the flight"</menus.MenuItem>
-    }
-    if is_supervisor {
-      <menus.MenuItem on.click={@is_merging = true}>"Merge a duplicate into this"</menus.MenuItem>
-      <menus.MenuItem on.click={delete()}>"Delete this delay"</menus.MenuItem>
-    }
-  </MoreMenu>
+  if delay.outcome is none or is_supervisor {
+    <MoreMenu name="More">
+      if delay.outcome is none {
+        <menus.MenuItem on.click={@is_correcting = true}>"Correct the flight"</menus.MenuItem>
+      }
+      if is_supervisor {
+        <menus.MenuItem on.click={@is_merging = true}>"Merge a duplicate into this"</menus.MenuItem>
+        <menus.MenuItem on.click={delete()}>"Delete this delay"</menus.MenuItem>
+      }
+    </MoreMenu>
+  }
   if @is_merging {
     <MergeDialog kept={delay} on.close={@is_merging = false}/>
   }
+
+  // This stays if the delay ends, so that the agent is told why it can't be saved.
   if @is_correcting {
     <FlightDialog delay={delay} deadlines={listed.map(it => it.deadline)} key={delay.id} on.close={@is_correcting = false}/>
   }
