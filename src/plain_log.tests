@@ -3,16 +3,17 @@
 // and calls.
 //
 // There are few numbers, nights, times and reasons, so that actions often meet. Every flight is due
-// at 22:00, and the list keeps each time as the minutes after 22:00 last night.
+// at 22:00, and the list keeps each time as the minutes after 22:00 last night, by its own
+// airport's clock. So correcting an airport changes none of them.
 import calls { CallError, CallErrorKind, Edit, Seen }
 import server/scenarios { TestClient, kill, start }
-import ../share/airport_time { AirportClock, ClockText, Minute, WallTime }
-import ../share/airports { FlightNumber }
+import ../share/airport_time { AirportClock, ClockText, Minute, WallTime, ZoneName }
+import ../share/airports { AirportCode, FlightNumber }
 import ../share/odds { Ending, Tally, odds_by }
 import ./access { Version }
 import ./announcements { Announcement }
 import ./call_list
-import ./corrections { CorrectionKind, correct, deletion }
+import ./corrections { CorrectionKind, correction, deletion }
 import ./delays
 import ./desk { Desk, at, at_desk, entry }
 import ./duplicates { pair }
@@ -31,6 +32,14 @@ table Number | text: FlightNumber {
   lufthansa  | "LH 2"
   delta      | "DL 3"
   iberia     | "IB 4"
+}
+
+// `last_night` is the instant of 22:00 there on 28 February 2027. A flight is opened at O'Hare.
+table Airport | code: AirportCode | zone: ZoneName     | last_night: Int {
+  ohare       | "ORD"             | "America/Chicago"  | 30_064_560
+  midway      | "MDW"             | "America/Chicago"  | 30_064_560
+  kennedy     | "JFK"             | "America/New_York" | 30_064_500
+  aspen       | "ASE"             | "America/Denver"   | 30_064_620
 }
 
 table Cause   | title: Str {
@@ -57,7 +66,8 @@ type Deed =
   | log_a_day_later(Slot, was_missed: Bool, is_date_confirmed: Bool)
   | correct_step(Pick, Slot, Cause, CorrectionKind?)
   | remove_step(Pick)
-  | correct_flight(Number, NightsAgo)
+  | correct_flight(Number, NightsAgo, Airport?)
+  | correct_airport(Airport)
   | finish(departure: Slot?, is_confirmed: Bool)
   | reopen
   | add_traveler(deadline: Slot)
@@ -115,6 +125,7 @@ data PlainDelay {
   nights_ago: Int,
   steps: List<PlainStep>,
   end: PlainEnd = :live,
+  airport: Airport = :ohare,
 }
 
 data PlainLog {
@@ -130,8 +141,10 @@ fn PlainLog.counts_as(self, cause: Cause) -> Cause {
   if @merged_into.get(cause) is some(target) { @counts_as(target) } else { cause }
 }
 
-fn PlainLog.position_of(self, number: Number, nights_ago: Int) -> Size? {
-  @delays.find_where(it => it.nights_ago == nights_ago and it.numbers.has(number))
+fn PlainLog.position_of(self, number: Number, nights_ago: Int, airport: Airport) -> Size? {
+  @delays.find_where(
+    it => it.nights_ago == nights_ago and it.airport == airport and it.numbers.has(number)
+  )
 }
 
 fn PlainDelay.hear(edit self, step: PlainStep) {
@@ -239,7 +252,7 @@ fn PlainLog.open(
   heard = desk.heard(slot.clock, cause.title, nights_ago)
   call = Server.announcements.open(entry(number.text, nights_ago), heard, was_missed)
   step = PlainStep { minute: minute(slot, nights_ago), cause }
-  if @position_of(number, nights_ago) is some(i) {
+  if @position_of(number, nights_ago, :ohare) is some(i) {
     if is_accepted(@delays[i].takes(step, was_missed), () => { _ = desk.bo.send(call) }) {
       @delays[i].hear(step)
     }
@@ -280,7 +293,9 @@ fn PlainLog.change(edit self, desk: Desk, i: Size, deed: Deed) {
         _ = @delays[i].steps.remove(position)
       }
     }
-    :correct_flight(number, nights_ago) => @correct_flight(desk, i, number, nights_ago)
+    :correct_flight(number, nights_ago, airport) =>
+      @correct_flight(desk, i, number, nights_ago, airport else was.airport)
+    :correct_airport(airport) => @correct_flight(desk, i, was.numbers[0], was.nights_ago, airport)
     :finish(departure, is_confirmed) => {
       end: PlainEnd = if departure is some(slot) {
         :departed(minute(slot, was.nights_ago))
@@ -330,7 +345,7 @@ fn PlainLog.correct_step(
   kind: CorrectionKind?,
 ) {
   was = copy @delays[i]
-  shown = desk.shown(was.id)
+  (shown, last_night) = (desk.shown(was.id), was.airport.last_night)
   wrong = shown.steps[position]
   change = Edit.of(
     Announcement {
@@ -378,7 +393,14 @@ fn PlainLog.correct_step(
   }
 }
 
-fn PlainLog.correct_flight(edit self, desk: Desk, i: Size, number: Number, nights_ago: Int) {
+fn PlainLog.correct_flight(
+  edit self,
+  desk: Desk,
+  i: Size,
+  number: Number,
+  nights_ago: Int,
+  airport: Airport,
+) {
   was = copy @delays[i]
   var numbers = copy was.numbers
   if numbers.find(number) is some(position) {
@@ -389,9 +411,20 @@ fn PlainLog.correct_flight(edit self, desk: Desk, i: Size, number: Number, night
 
   is_fair = was.end is :live
     and was.steps[0].minute > -1440 * nights_ago
-    and numbers.all(it => (@position_of(it, nights_ago) else i) == i)
-  if is_accepted(is_fair, () => correct(desk, was.id, number.text, at("22:00", nights_ago))) {
-    @delays[i] = PlainDelay { ..was, numbers, nights_ago }
+    and numbers.all(it => (@position_of(it, nights_ago, airport) else i) == i)
+  change = correction(desk, was.id, it => {
+    (it.number, it.scheduled) = (number.text, at("22:00", nights_ago))
+    (it.origin, it.zone) = (airport.code, airport.zone)
+  })
+
+  call = Server.corrections.correct_flight(was.id, change)
+  if not is_accepted(is_fair, () => { _ = desk.bo.send(call) }) { return }
+  @delays[i] = PlainDelay { ..was, numbers, nights_ago, airport }
+  for edit traveler in @travelers {
+    if traveler.delay_id == was.id and airport.last_night != was.airport.last_night {
+      traveler.earlier = Version { id: traveler.id, revision: traveler.trail.size }
+      traveler.trail.push(:bo)
+    }
   }
 }
 
@@ -402,6 +435,7 @@ fn PlainLog.merge(edit self, desk: Desk, i: Size, other: Size, kind: NumberKind?
   is_fair = i != other
     and kind is not none
     and kept.nights_ago == duplicate.nights_ago
+    and kept.airport == duplicate.airport
     and (kept.end is :live or duplicate.end is :live or kept.end == duplicate.end)
   call = Server.duplicates.merge(pair(desk, kept.id, duplicate.id), kind)
   if is_accepted(is_fair, () => desk.sue.send(call)) {
@@ -500,7 +534,8 @@ fn PlainLog.send_errand(
   seen: Seen<Version>,
   errand: Errand,
 ) {
-  deadline = AirportClock("America/Chicago").wall_time(last_night + was.deadline)
+  airport = @delay_of(was).airport
+  deadline = AirportClock(airport.zone).wall_time(airport.last_night + was.deadline)
   details = Details { name: was.name, note: "", deadline }
   match errand {
     :take_charge(is_takeover) => client.send(Server.handling.take_charge(seen, is_takeover))
@@ -525,15 +560,13 @@ fn PlainLog.send_errand(
 
 // ## Comparing them
 
-// 22:00 on 28 February 2027 in Chicago.
-const last_night = 30_064_560
-
 fn PlainLog.expect_the_board(self, desk: Desk) {
   (board, live) = (desk.bo.send(Server.delays.board()), @delays.filter(it => it.end is :live))
   expect board.size == live.size
   for delay in live {
     row = board.first_where(it => it.delay.id == delay.id) else panic("it isn't on the board")
     promised = row.delay.steps[row.delay.steps.size - 1].promised
+    last_night = delay.airport.last_night
     waiting = @travelers.filter(it => it.delay_id == delay.id and not it.is_settled)
 
     // The page makes these counts from the row, at whatever time it is.
@@ -554,14 +587,16 @@ fn PlainLog.expect_the_calls(self, desk: Desk) {
   listed = desk.ann.send(Server.call_list.list()).sorted_by(it => it.traveler.id[..])
   expect listed.map(it => (it.traveler.id, it.delay.id, it.traveler.name, it.traveler.is_mine))
     == to_call.map(it => (it.id, it.delay_id, Text(it.name), it.handler == :ann))
-  expect desk.ann.send(Server.call_list.stakes()).map(it => it.deadline - last_night).sorted()
-    == to_call.map(it => it.deadline).sorted()
+  expect desk.ann.send(Server.call_list.stakes()).map(it => Int(it.deadline)).sorted()
+    == to_call.map(it => @delay_of(it).airport.last_night + it.deadline).sorted()
 }
 
 fn PlainLog.expect_each_delay(self, desk: Desk) {
   for delay in @delays {
-    shown = desk.shown(delay.id)
+    (shown, last_night) = (desk.shown(delay.id), delay.airport.last_night)
     expect shown.flight.number == delay.numbers[0].text
+    expect shown.flight.origin == delay.airport.code and shown.flight.zone == delay.airport.zone
+    expect shown.flight.scheduled == last_night - 1440 * delay.nights_ago
     expect shown.other_numbers.sorted() == delay.numbers[1..].map(it => Text(it.text)).sorted()
     expect shown.steps.map(it => (it.promised - last_night, it.reason.name))
       == delay.steps.map(it => (it.minute, Text(@counts_as(it.cause).title)))
@@ -700,5 +735,21 @@ test "it agrees on a correction that only restates a reason that has been merged
     :open_missed(:iberia, 0, :fourth, :weather),
     :merge_reasons(:weather, :crew),
     :change(4, :correct_step(1, :fourth, :weather, none)),
+  ])
+}
+
+test "it agrees as a merged delay goes from any airport to any other, and its number is logged afresh"
+    with scenarios {
+  set_time_limit(120s)
+  (first, second) = (Airport.all[each(0..Airport.all.size)], Airport.all[each(0..Airport.all.size)])
+  expect_agreement([
+    :tend(1, :ann, :take_charge(is_takeover: false)),
+    :change(4, :correct_airport(first)),
+    :tend_from_an_old_screen(1, :ann, :settle),
+    :open(:delta, 0, :fourth, :crew),
+    :change(4, :correct_airport(second)),
+    :change(3, :absorb(4, :codeshare)),
+    :tend(0, :bo, :move(4, :fourth)),
+    :restart,
   ])
 }
