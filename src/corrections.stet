@@ -175,12 +175,21 @@ fn entry_of(flight: Flight) -> FlightEntry {
   }
 }
 
-// Whether the only change to the delays is what `with_flight` does to this one.
-spec fn has_new_flight(before: State, after: State, id: Text) -> Bool {
+// Whether the only change to the delays is what `with_flight` does to this one, whose promises keep
+// their readings. So do its travelers' deadlines, and no other traveler changes.
+spec fn has_new_flight(before: State, after: State, user: User, id: Text) -> Bool {
   was = before.delays.row(id) else return false
   corrected = after.delays.row(id) else return false
   after.delays.differs_only_at(before.delays, id)
+    and retiming.keeps_each_step(was, corrected.flight.zone, corrected.steps)
     and corrected == with_flight(was, corrected.flight, corrected.steps)
+    and every key: (Text, Text) {
+      if key.0 == id {
+        retiming.keeps_traveler(before, after, user, key, was.flight, corrected.flight.zone)
+      } else {
+        after.travelers.row(key) == before.travelers.row(key)
+      }
+    }
 }
 
 export mutation correct_flight(
@@ -192,7 +201,20 @@ export mutation correct_flight(
 ) -> FlightEntry {
   claim if succeeds {
     any id: Text {
-      access.leads_to(old db, delay_id, id) and has_new_flight(old db, db, id)
+      access.leads_to(old db, delay_id, id) and has_new_flight(old db, db, user, id)
+    }
+  }
+
+  // However the times move, nobody is lost and no announcement is.
+  claim every key: (Text, Text) {
+    if succeeds {
+      (db.travelers.row(key) is none) == ((old db).travelers.row(key) is none)
+    }
+  }
+
+  claim every id: Text {
+    if succeeds {
+      db.delays.row(id)?.steps.size == (old db).delays.row(id)?.steps.size
     }
   }
 

@@ -10,7 +10,6 @@ import ./corrections { correction, deletion }
 import ./desk { Desk, at, at_desk, entry, race }
 import ./duplicates { pair }
 import ./handling
-import ./history
 import ./settling
 import ./trail { deeds, pick }
 import ./travelers { as_it_is, named }

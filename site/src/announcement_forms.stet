@@ -96,7 +96,13 @@ pub view NewDelayDialog(on_board: List<ShownDelay>, reasons: List<ListedReason>,
         />
       </div>
       if @airport is some(code) and @known_zone is none {
-        <ZoneField airport={code} key={code} name="zone" typed={@typed_zone} on.enter={@typed_zone = value}/>
+        <ZoneField
+          airport={code}
+          key={code}
+          name="zone"
+          typed={@typed_zone}
+          on.enter={@typed_zone = value}
+        />
       }
       <TimeField
         label="Scheduled for"

@@ -2,7 +2,9 @@
 import calls
 import editing { Draft }
 import widgets/dialog
-import ../../share/airport_time { AirportClock, Minute, WallTime, ZoneName, hour, parse_clock, same_reading, span_text }
+import ../../share/airport_time {
+  AirportClock, Minute, WallTime, ZoneName, hour, parse_clock, same_reading, span_text,
+}
 import ../../share/airports { airport_code, well_known_zone }
 import ../../share/flight { Flight }
 import ../../src/announcements { Announcement, FlightEntry }
@@ -161,7 +163,13 @@ pub view FlightDialog(delay: ShownDelay, deadlines: List<Minute>, on.close) {
     >
       <div class="field-row">
         <Field label="Flight" class="code" value={edit @draft.number} required autofocus/>
-        <Field label="From" class="code" value={edit @draft.origin} on.input={reset_zone()} required/>
+        <Field
+          label="From"
+          class="code"
+          value={edit @draft.origin}
+          on.input={reset_zone()}
+          required
+        />
         <Field label="To" class="code" value={edit @draft.destination} required/>
       </div>
       if @airport is some(code) and @known_zone is none {
@@ -187,8 +195,8 @@ pub view FlightDialog(delay: ShownDelay, deadlines: List<Minute>, on.close) {
   </TitledDialog>
 }
 
-// Two zones' clocks may agree, or only part on a night when one of them changes. So this goes by the
-// delay's own times, and gives the latest promise as its example if that moves.
+// Two zones' clocks may agree, or only part on a night when one of them changes. So this goes by
+// the delay's own times, and gives the latest promise as its example if that moves.
 view ClockWarning(delay: ShownDelay, deadlines: List<Minute>, airport: Str, zone: ZoneName) {
   flight = delay.flight
   times = delay.steps.reversed().map(it => it.promised) + [flight.scheduled] + deadlines
@@ -199,7 +207,8 @@ view ClockWarning(delay: ShownDelay, deadlines: List<Minute>, airport: Str, zone
       "The clock differs at {airport}. The schedule, promises and deadlines keep their dates and times, "
       shown = flight.clock().time_text(example)
       match same_reading(example, flight.zone, zone) {
-        some(moved) if moved < example => "so {shown} will come {span_text(example - moved)} sooner."
+        some(moved)
+          if moved < example => "so {shown} will come {span_text(example - moved)} sooner."
         some(moved) => "so {shown} will come {span_text(moved - example)} later."
         none => "but that clock skips {shown}."
       }

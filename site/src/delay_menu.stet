@@ -47,6 +47,11 @@ pub view DelayMenu(delay: ShownDelay, listed: List<ListedTraveler>, is_superviso
 
   // This stays if the delay ends, so that the agent is told why it can't be saved.
   if @is_correcting {
-    <FlightDialog delay={delay} deadlines={listed.map(it => it.deadline)} key={delay.id} on.close={@is_correcting = false}/>
+    <FlightDialog
+      delay={delay}
+      deadlines={listed.map(it => it.deadline)}
+      key={delay.id}
+      on.close={@is_correcting = false}
+    />
   }
 }

@@ -12,8 +12,9 @@ pub view Prospects(delay: ShownDelay, deadline: Minute, endings: List<Ending>) {
   match standing(delay.outcome, latest.promised, deadline, clock.now, endings) {
     :left_in_time => <p class="prospects success">"Left in time"</p>
     :missed => <p class="prospects danger">"Missed the deadline"</p>
-    :needs_flight(minutes_left) =>
-      <p class="prospects danger">"Needs another flight · {span_text(minutes_left)} left"</p>
+    :needs_flight(minutes_left) => <p class="prospects danger">
+      "Needs another flight · {span_text(minutes_left)} left"
+    </p>
     :deadline_passed => <p class="prospects danger">"The deadline has passed"</p>
     :waiting(spare, counts) => {
       <p class="prospects" class.danger={spare < 0}>

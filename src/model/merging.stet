@@ -133,6 +133,11 @@ pub fn with_flight(delay: Delay, flight: Flight, steps: Steps) -> Delay {
   // Otherwise the old number was a mistake, and is free again.
   claim if not delay.has_number(flight.number) { not result.has_number(was.number) }
 
+  // All its numbers leave from the corrected airport, so they're free at any other.
+  claim every key: FlightKey {
+    if result.is_flight(key) { key.1 == flight.origin }
+  }
+
   absorbed = delay.absorbed.map(duplicate => Absorbed {
     id: duplicate.id,
     flight: following(duplicate.flight, delay.flight, flight),
