@@ -1,11 +1,13 @@
 #!/bin/sh
 # Logs several years of delays on the built server, with eight agents saving at once, and checks the
-# comparisons and the call list that it then gives. It prints how long each screen's query takes.
+# comparisons and the call list that it then gives. It also corrects a crowded flight's airport. It
+# prints how long each screen's query takes.
 exec python3 - <<'PYTHON'
 import datetime, json, os, socket, subprocess, tempfile, time, urllib.request, uuid
 from concurrent.futures import ThreadPoolExecutor
 
 FLIGHTS = 3000
+CROWD = 850  # as many as the largest airliner holds
 cookie = ""
 
 def call(name, /, **arguments):
@@ -49,6 +51,12 @@ def leave_in_time(flight):
     delay_id = log(flight, other_reason_id)
     add_traveler(flight, delay_id, "22:00")
     call("outcomes/record_departure", id=delay_id, departed=at(flight, "22:00"))
+
+# One delay's promises, and the deadline of everyone on Calls.
+def times(delay_id):
+    travelers = [row["traveler"] for row in call("call_list/list")]
+    return ([step["promised"] for step in call("delays/one", id=delay_id)["steps"]],
+            {traveler["name"]: traveler["deadline"] for traveler in travelers})
 
 def timed(name, **arguments):
     start = time.monotonic()
@@ -96,6 +104,23 @@ with tempfile.TemporaryDirectory() as folder:
         names = [row["traveler"]["name"] for row in timed("call_list/list")]
         assert sorted(names) == [f"T{flight}" for flight in range(FLIGHTS, FLIGHTS + 20)]
         assert len(timed("call_list/stakes")) == 20
+
+        # Each promise and deadline comes an hour sooner at JFK, and the other travelers' stay put.
+        flight = FLIGHTS + 20
+        crowded = log(flight)
+        for minute in range(120):
+            promised = at(flight, f"{22 + minute // 60}:{minute % 60:02}")
+            call("announcements/log", id=crowded, heard={"promised": promised, "reason_id": reason_id})
+        for seat in range(CROWD):
+            call("travelers/add", delay_id=crowded, name=f"Seat {seat}", note="", deadline=at(flight, "23:00"))
+        promises, deadlines = times(crowded)
+        was = {"number": f"UA {flight}", "origin": "ORD", "destination": "SFO",
+               "scheduled": at(flight, "20:00")}
+        timed("corrections/correct_flight", delay_id=crowded,
+              change={"was": was, "now": was | {"origin": "JFK"}})
+        assert len(deadlines) == CROWD + 20
+        assert times(crowded) == ([minute - 60 for minute in promises], {
+            name: minute - 60 * name.startswith("Seat") for name, minute in deadlines.items()})
     finally:
         server.kill()
         server.wait()
