@@ -19,6 +19,8 @@ To check it, run `stet prove` and `stet test --scripts`. That and `--watch` need
 - Correcting a flight's date doesn't move its promises or its travelers' deadlines. If all were typed
   on the wrong day, correct each step and edit each traveler. Until then, a traveler can seem to have
   a day more or less to spare.
+- Correcting a small airport's time zone only changes that one delay. Any other that was logged with
+  the wrong zone is corrected by itself, and has to be reopened first if it has ended.
 - A mistyped number that's already in a merged delay stays, as a codeshare would. That's so if an
   earlier release merged it, or if the delay that was kept is the mistyped one. To free it, a
   supervisor deletes the delay, and it's logged again.
@@ -62,7 +64,8 @@ are only tested.
   Spare minutes run from the promise or from now, whichever is later, so they're never more than the
   clock leaves.
 - A canceled flight is always in the total and never in time, and less time never gives better odds.
-  A traveler on a canceled flight has missed their deadline. Neither the list of travelers nor the
+  A traveler on a canceled flight needs another, with just the minutes that the clock leaves them,
+  until their deadline's minute is over. They've then missed it. Neither the list of travelers nor the
   outlook follows a deadline that has gone by, and the outlook doesn't follow someone who's settled.
 - The page calls these proved functions, but what it passes to them, including the time, and how it
   words their answers are only tested. So are the chart, the typical time, the Patterns screen and
@@ -89,6 +92,17 @@ are only tested.
 - The function that disabling calls frees all of that person's travelers, and nobody else's. That it's
   called is only tested. So are adding a traveler, what an edit saves, the limits on names and
   deadlines, that a stale deletion is refused, and that fair requests are accepted.
+
+**Correcting a flight, including its airport or time zone**
+- The delay keeps its links, and each step in its place, with its reason and those who heard it. It
+  keeps every traveler, with their name, note, handler, settlement and trail. No other delay changes,
+  and nor do its travelers.
+- If the zone stays, so do the promises and deadlines. Otherwise each becomes what would be saved if its
+  old date and time were typed on the new clock. That it then shows that date and time is only tested.
+  A traveler's trail gains one entry if their deadline moves, and otherwise none.
+- The delay only stands for flights from its corrected airport, so it leaves the old one's free.
+- That the typed airport and zone are the ones saved, that fair corrections are accepted, the refusals,
+  the form's warning and the words in the history and the trails are only tested.
 
 **Merging two delays**
 - The result has each promised time of both, with its reason and those who heard it, and no other.
@@ -122,17 +136,19 @@ row.
 
 ## What's only tested
 - src/plain_log.tests takes generated actions on the server and on a plain list, and compares what
-  they accept and show, including the call list. Removing a step, and the rest of correcting one, rest
-  on that and on examples.
+  they accept and show, including the call list and corrected airports. Removing a step, and the rest
+  of correcting one, rest on that and on examples.
 - Agents who save at once are tried in many orders, and one announcement under crashes and lost
   replies too. test/large_log.sh checks the comparisons on the built server with 3,000 flights, and
-  the call list with 3,000 more.
+  the call list with 3,000 more. It also corrects the airport of a flight with 850 travelers.
 - src/access.tests has every route refuse visitors, people who have left, and roles that it isn't
   for. It also checks that no reply to an agent or a visitor gives away an agent's email address, and
   src/travelers.tests that a visitor can't tell who is traveling.
 - src/overdue.tests reads each screen's spare minutes and counts for generated flights and promises.
 - site/src/time_field.tests checks the suggested dates on generated delays, and src/screens.tests
   checks each screen's links and tooltips.
+- share/airport_time.tests moves times between generated pairs of zones, around their clock changes.
+  src/retiming.tests corrects airports on such nights, and while colleagues save or have forms open.
 - src/old_log.tests opens a log that has a flight from before 2000, and deletes that delay. It
   also opens one whose travelers were saved before the call list.
 - Examples cover the rest: the forms' questions, stale screens, time zones and clock changes, and the
@@ -144,6 +160,7 @@ row.
   files in src/ are mostly the queries and mutations that the page calls.
 - src/trail.stet saves each change to a traveler, and src/traveler_rules.stet has the terms for the
   claims about those changes.
+- src/retiming.stet puts a delay's promises and deadlines on a corrected airport's clock.
 - share/ has what both sides use: airport clocks, flight numbers, the count itself, the groups on
   Calls, and which times an agent is asked to confirm.
 - site/ is the page. The .tests files are beside what they test, and src/desk.tests has their helpers.
