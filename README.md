@@ -29,9 +29,13 @@ To check it, run `stet prove` and `stet test --scripts`. That and `--watch` need
   opens in a tenth of a second and Calls in half a second.
 
 ## What's proved
-The proofs take the store's word for its tables and indexes, and cover the calls that end without a
-panic. Suggesting a time's date, and turning a typed time or flight number into the one that's saved,
-are only tested.
+These rules are proved of the server, and of the functions that the page counts with. The proofs trust
+Stet's store, and say nothing about a call that crashes. Throughout, these parts are only tested:
+- The page itself: what it sends to the server and passes to those functions, and how it words their
+  answers. That includes the time now, which is by the agent's device.
+- Suggesting a date or a time zone, and turning a typed time or flight number into the one that's saved.
+- What the entries in a history or a trail say.
+- That a fair request is accepted, except where a rule below says so.
 
 **Logging**
 - An announcement that's accepted has exactly one step on its flight's delay. If its time is new,
@@ -39,24 +43,23 @@ are only tested.
   heard it, and no other delay changes. By either form, a new step goes after all the others, unless
   the agent says that the desk missed it. It's within 24 hours of the schedule, unless they confirm
   its date.
-- A flight that has a delay, under any of its numbers, never gets a second. So a second agent who
-  logs the same announcement adds no step. That two saves at once take turns is only tested.
-  A delay is only ever found by a flight on its own day.
-- On a live delay's screen, its latest promise or a later one within the week is always accepted, if
-  its reason and the latest step's are neither retired nor merged, and a new one past 24 hours has its
-  date confirmed. That other fair requests are accepted, and what the second agent is told, are only
-  tested.
-- When the latest step is corrected, its new time is the latest promise, unless the agent says that it
-  was mistyped. A correction keeps every other step's time and reason, apart from those that the agent
-  agreed to remove by saying that it was brought forward.
+- Logging a flight that has a delay, under any of its numbers, never opens a second, and never joins
+  another day's. So a second agent who logs the same announcement adds no step. That two saves at once
+  take turns, and what the second agent is told, are only tested.
+- A live delay's screen always accepts its latest promise again, or a later one within the week, once
+  any date that it asks about is confirmed. That's proved where neither the reason given nor the latest
+  step's is retired or merged.
+- When the latest step is corrected, it stays the latest, unless the agent says that it was mistyped.
+  Every other step keeps its time and reason, apart from those that the agent agreed to remove. That the
+  corrected step gets the time and reason that were typed is only tested.
 - The departure or cancellation that's saved is the one that the agent gave. A departure over 30
   minutes before the latest promise is refused unless it's confirmed. Apart from that, a live delay
   takes any that has happened, from its schedule to a week after.
 
 **The counts**
-- A live delay is compared with every finished delay in the log that had the same postponement for
-  the same reason, each once and with its real ending, and with no other. Two reasons are the same
-  if their chains of merges end at one reason.
+- A live delay on its second postponement, say, is compared with every finished delay that had a second
+  for the same reason, and with no other. Each counts once, with its real ending, and merged reasons
+  count as one. A flight that was logged as two delays counts twice until they're merged.
 - The board has every live delay, and no finished one, each with its latest promise and how those
   comparisons ended. Which travelers the board lists, and in what order, is only tested.
 - Once the promise has passed, a count leaves out just the flights that would have gone already. One
@@ -64,34 +67,35 @@ are only tested.
   Spare minutes run from the promise or from now, whichever is later, so they're never more than the
   clock leaves.
 - A canceled flight is always in the total and never in time, and less time never gives better odds.
-  A traveler on a canceled flight needs another, with just the minutes that the clock leaves them,
-  until their deadline's minute is over. They've then missed it. Neither the list of travelers nor the
-  outlook follows a deadline that has gone by, and the outlook doesn't follow someone who's settled.
-- The page calls these proved functions, but what it passes to them, including the time, and how it
-  words their answers are only tested. So are the chart, the typical time, the Patterns screen and
-  which traveler the board shows.
+- A traveler on a canceled flight needs another, with just the minutes that the clock leaves them,
+  until their deadline's minute is over. They've then missed it.
+- A traveler's row and the outlook never give odds on a deadline that has gone by, and the outlook never
+  follows someone who's settled.
+- The chart, the typical time, the Patterns screen and which traveler the board shows are only tested.
 
 **The call list**
 - The server lists every traveler once, unless they're settled or their flight left by their deadline,
   and nobody else. Each has their real deadline and their flight's outcome. So a canceled flight's
   travelers stay on it until they're settled.
-- A shared function puts each in the group that NOTES.md gives. A canceled flight's traveler is Stranded
-  until their deadline is over 24 hours past, and nobody is under Older while there's still time. What
-  the page passes to it, the order, the filters and the board's count are only tested.
-- Taking, handing back, editing, moving, settling and undoing each change at most one traveler, who has
-  to be as the screen showed them. They keep that traveler and their trail, add one entry to it, and
-  leave every delay and its history alone. What the entry says is only tested.
+- Each is in the group that NOTES.md gives. A canceled flight's traveler is Stranded until their deadline
+  is over 24 hours past, and nobody is under Older while there's still time. The order, the filters and
+  the board's count are only tested.
+- Taking, handing back, editing, moving, settling or undoing changes just that traveler, and only if
+  nobody has changed them since the screen showed them. It adds one entry to their trail, and leaves
+  every delay and its history alone.
 - While a traveler has a handler, only that person or a supervisor edits, moves, settles or removes
-  them, and only that person hands them back. Someone else only takes them by confirming a takeover.
-  An agent whose taking is accepted is the handler.
+  them, and only that person hands them back. Someone else only takes them by confirming a takeover,
+  and is then the handler. Any agent can still undo a settling, or correct the flight's clock, which
+  moves the deadline.
 - A settled traveler isn't taken, edited or moved. One who's rebooked has words on how, and undoing a
   settling leaves them untaken.
 - A moved traveler is on the chosen delay, which is live, and no longer on their old one. They have
   the deadline that was typed, by its clock, and the same name, note and handler.
-- Removing a traveler takes only the one who was seen, and deleting a delay takes none of another's.
-- The function that disabling calls frees all of that person's travelers, and nobody else's. That it's
-  called is only tested. So are adding a traveler, what an edit saves, the limits on names and
-  deadlines, that a stale deletion is refused, and that fair requests are accepted.
+- Removing a traveler takes only the one who was seen. Deleting a delay takes nobody from a delay that
+  stays. That it deletes just the chosen delay, and is refused if that has changed, is only tested.
+- Handing back a disabled person's travelers frees all of theirs, and nobody else's. That disabling
+  someone sets this off is only tested.
+- Adding a traveler, what an edit saves, and the limits on names and deadlines are only tested.
 
 **Correcting a flight, including its airport or time zone**
 - The delay keeps its links, and each step in its place, with its reason and those who heard it. It
@@ -101,38 +105,39 @@ are only tested.
   old date and time were typed on the new clock. That it then shows that date and time is only tested.
   A traveler's trail gains one entry if their deadline moves, and otherwise none.
 - The delay only stands for flights from its corrected airport, so it leaves the old one's free.
-- That the typed airport and zone are the ones saved, that fair corrections are accepted, the refusals,
-  the form's warning and the words in the history and the trails are only tested.
+- That the number, airports, zone and schedule are saved as they were typed is only tested. So are the
+  refusals and the form's warning.
 
 **Merging two delays**
 - The result has each promised time of both, with its reason and those who heard it, and no other.
   Where both have a time, the kept delay's reason stands. It has an outcome just if one of them did,
   every link of both, and their flight numbers on the kept delay's day, less one that was mistyped.
 - If the duplicate's number is new to the kept delay, it's neither taken nor freed without the
-  supervisor's answer. What the history says about it is only tested.
+  supervisor's answer.
 - Every traveler moves to it, with their handler, settlement and trail, and the duplicate's history is
   copied there.
-- Flights from two airports, or over twelve hours apart, are never merged. The other refusals, and
-  that a fair pair is accepted, are only tested.
+- Flights from two airports, or over twelve hours apart, are never merged. The other refusals are only
+  tested.
 - When its flight is corrected, its other numbers and its links still lead to it. A number that's
   corrected to a new one is given up.
 
-**For every mutation, including any that's added later**
+**For every kind of save, including any that's added later**
 - An agent can't change the reasons, remove a delay, or save an outcome under another name or time.
   They only change a finished delay by reopening it, within an hour of finishing it themselves.
 - No departure is before its schedule, or over two minutes ahead of the server's clock. No flight is
   scheduled over a week ahead, or given a date before 2000.
 - No promise or departure is over a week after the schedule. A delay that an earlier release saved
   like that is let off until it's put right.
-- The history is never rewritten, and a reason is never removed. One is only merged into a reason
-  that stands alone. A traveler is never left on a delay that isn't in the log.
+- The history is never rewritten, and a reason is never removed. Nothing is merged into a reason
+  that's already been merged away.
+- A delay that's deleted or merged away leaves no traveler behind.
 
 ## What's checked as it runs
 Every save checks that a delay's promises rise from its schedule, that no flight has two delays, that
-no traveler is on two, that each step's reason is in the list, and that only a supervisor sets someone
-else's name. A new release won't start on rows that have a departure before its schedule, a step with
-no reason or a traveler with no delay. The compiler checks that one function alone opens a traveler's
-row.
+a traveler is on just one delay and it's in the log, that each step's reason is in the list, and that
+only a supervisor sets someone else's name. A new release won't start on rows that have a departure
+before its schedule, a step with no reason or a traveler with no delay. The compiler checks that one
+function alone opens a traveler's row.
 
 ## What's only tested
 - src/plain_log.tests takes generated actions on the server and on a plain list, and compares what
