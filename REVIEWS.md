@@ -61,3 +61,61 @@ Each of these follows the ticket, NOTES.md or README.md, or isn't covered by the
   If he doesn't notice, his step is saved and compared under Maintenance. One that he picked does stay.
 - **Should a step's form stay when a colleague changes that step's time?** It closes without a word,
   and what was typed goes. If the step is later put back to that time, the form opens again by itself.
+
+## 2027-01-09, at 7fc6459
+Two more bugs were found, and neither loses saved data. The program wasn't changed, so the review above
+still stands.
+
+**What was tried.** This looked where that one didn't, in scenes and on the built server through HTTP
+and Chromium. Apart from what's listed further down, these went as they should:
+- Accounts: inviting or withdrawing someone of a higher rank, a disabled or withdrawn invitee's link,
+  two admins demoting each other at once, a restart with the first admin disabled, and signing in again
+  on an open Calls.
+- Opening a log that the first release (520106e) saved, and starting with each data file cut short.
+- Merging or retiring a reason while a form has it chosen, and logging a step while a merge is previewed.
+- Nine windows at once, double clicks on Take, going back from one delay to another with a form half
+  typed, and odd addresses for Past, Patterns and Calls.
+- Six agents on Calls with 3,000 past flights and 50 live ones for one reason, where Take showed in half
+  a second. With 7,000 and 100, it took 6 to 8 seconds and the board took 4, though saves stayed instant.
+
+### Bugs
+**1. Calls can hide most of a group, with no pages to reach them by.**
+- Input: cancel a flight that has 101 travelers. On Calls, set "Rows per page" under Stranded to 25.
+  Then have a colleague settle one of them.
+- Right answer: the other 100 are all shown, or can be paged to. NOTES.md says that "every traveler is on
+  Calls exactly once, unless they're settled or their flight left by their deadline".
+- What it did: the heading says 100, but 25 rows are drawn, and the page buttons and "Rows per page" have
+  gone. An agent who was on the third page is left with just the 51st to the 75th, so the 50 nearest
+  deadlines are among those hidden. Reloading brings them back, but nothing says so.
+
+**2. In the hour that the clocks repeat, a logged promise's time isn't taken for its step.**
+- Input: it's 01:05 CST at ORD on 7 November 2027, just after the clocks went back. UA 482 was due at
+  22:00 and promised for 23:30. Ann logs 01:20, with "After the clocks go back" ticked. Bo hears the same
+  announcement, types 01:20 as the new time, and leaves the rest as the form suggests.
+- Right answer: he's added to her step. NOTES.md says that "a promise with a logged step's time is taken
+  for that step", and SPEC.md that two agents logging one announcement create one step.
+- What it did: it left that box empty, and refused 01:20 with "The latest promise is already 01:20⁺¹".
+  Ticking the box would join her step, but the form also offers "It's an earlier announcement that we
+  missed". With that, the staircase has two steps that read 01:20⁺¹, and the flight is compared as a 3rd
+  postponement. If Bo saves first and Ann second, the same two steps are made, with neither refused.
+
+### For the owner to decide
+- **Should a time in the repeated hour need an answer?** It's the first unless the box is ticked, even
+  when everything else is in the second. On that night, with 01:20 CST promised, Kim must leave by 01:30
+  CST. At 01:57 CST, Bo records the departure as 01:55. It's saved an hour early, and the only hint is
+  "−25 min from the latest promise". Her row then reads "Must leave by 01:30⁺¹" and "Left in time" for a
+  flight that "Departed at 01:55⁺¹", and she's off Calls.
+- **Should "EST" be accepted as a time zone?** It isn't in the list, but can be typed, and it has no
+  summer time. At 03:00 on 1 July at RDU, log a promise of 02:30 with it, and a deadline of 02:45. The
+  flight is "Due in 30 min", and the traveler is under Watching with "15 min to spare". With
+  America/New_York it's overdue, and they're Stranded. Pressing Enter after "EST" picks America/Creston,
+  which is on Mountain time.
+- **Should someone whose flight left too late be allowed onto Calls?** NOTES.md says that nobody is added
+  to a flight that has left. Bo is adding Kim, who had to leave by 02:30, when Ann records the departure
+  at 02:58. His form closes, with a notice that his text may not have been saved, and he can't add her
+  unless Ann or a supervisor reopens the delay. Saved a moment sooner, she'd have been Stranded.
+- **Should a long staircase open at its latest promise?** It opens scrolled to the schedule, so the
+  highest step in view is an old promise. The latest is out of sight from the 10th postponement on a
+  desktop, and cut off from the 5th on a phone.
+- **Should Past find a number however it's spelled?** The forms take "AA 007" and "aa-7" for AA 7, but
+  searching Past for either gives "No results".
