@@ -61,6 +61,23 @@ test "a time that's put on another clock shows the same date and time, unless th
   }
 }
 
+test "a date and a time alone give an instant only if no other shows the same" (
+  pick: u16,
+  days: u16,
+  offset: i8,
+) {
+  names = tzdata.names()
+  clock = AirportClock(names[pick % names.size])
+  start = moment_of((11_000 + days % 15_000) * day)
+  change = minute_of(clock.rules.next_change(start) else start)
+  minutes = List.filled_by(41, i => change + (i - 20) * 30 + offset)
+  readings = minutes.map(it => WallTime { date: clock.date(it), time: clock.time_text(it) })
+  for i in 10..=30 {
+    is_alone = readings.count(it => it == readings[i]) == 1
+    expect clock.minute_at(readings[i]) == if is_alone { minutes[i] } else { none }
+  }
+}
+
 test "a time just after midnight falls on the next day" {
   clock = AirportClock("America/Chicago")
   evening = clock.minute_at(wall("2027-02-28", "22:00")) else panic("that isn't skipped")

@@ -11,9 +11,9 @@ type Rises = List<HalfHours> where 1 <= it.size <= 8
 // 22:00 on 28 February 2027 in Chicago.
 const scheduled = 30_064_560
 
-fn delay_rising_by(rises: Rises) -> ShownDelay {
+fn delay_rising_by(rises: Rises, due: Minute = scheduled) -> ShownDelay {
   reason = ShownReason { id: "crew", name: "Crew", hue: 1 }
-  var steps = List<ShownStep>(), promised = scheduled
+  var steps = List<ShownStep>(), promised = due
   for rise in rises {
     promised += 30 * (rise + 1)
     steps.push(ShownStep { promised, reason, heard_by: ["ann"] })
@@ -24,8 +24,8 @@ fn delay_rising_by(rises: Rises) -> ShownDelay {
     origin: "ORD",
     destination: "SFO",
     zone: "America/Chicago",
-    date: time.Date { year: 2027, month: 2, day: 28 },
-    scheduled,
+    date: AirportClock("America/Chicago").date(due),
+    scheduled: due,
   }
 
   ShownDelay { id: "", flight, steps, outcome: none, other_numbers: [] }
@@ -64,5 +64,21 @@ test "a recent promise is understood, and so is a new one soon after the latest"
     if plausible.count(other => (other - meant) % day == 0) == 1 {
       expect is_understood(meant, DateGuess.for_promise(delay, now))
     }
+  }
+}
+
+// 00:00 on 7 November 2027 in Chicago, two hours before the clocks go back.
+const long_midnight = 30_426_060
+
+test "a promise that reads as a logged step is the last such step, however the clocks change" (
+  rises: Rises,
+) {
+  delay = delay_rising_by(rises.map(it => HalfHours(it % 3)), long_midnight)
+  (clock, promises) = (delay.flight.clock(), delay.steps.map(it => it.promised))
+  for promised in promises {
+    last = promises.last_where(it => clock.time_text(it) == clock.time_text(promised))
+    meant = last else panic("it reads as itself")
+    expect is_understood(meant, DateGuess.for_promise(delay, long_midnight))
+    expect is_understood(meant, DateGuess.for_joining(delay, long_midnight))
   }
 }
