@@ -1,11 +1,9 @@
 # Notes
 
 ## Open questions about the spec
-- **Is a corrected clock a change to each traveler?** It's taken as one, since their deadline really
-  moves. So it's in their trail, and a form that was open on them has to be saved again. It isn't
-  taken as an edit, so any agent's correction reaches those who are settled or have a handler.
-- **What if the new clock can't show a saved time?** That only happens on a night when the clocks
-  change. The correction is refused until that step or deadline is put right, so no reading changes.
+- **Should correcting an airport ask about a time that only the new clock shows twice?** A saved time
+  that isn't retyped asks nothing, so 01:40 at PHX becomes the first 01:40 at ORD. The delay's screen
+  then says "01:40 CDT", and that time's own form changes it to the second.
 
 ## Rules that always hold
 Who may do what:
@@ -21,6 +19,9 @@ Who may do what:
 
 The log:
 - Two agents who log the same announcement create one step, even if they save at once.
+- No form guesses which of two hours was meant. A typed time that the clock shows twice isn't saved
+  until it says which.
+- A saved delay keeps its times and its zone until someone corrects them.
 - A flight has one delay, however many agents open it, and a delay never stands for another day's
   flight.
 - Each step promises a later time than the step before it, and than the schedule.
@@ -49,7 +50,11 @@ The counts:
 - No traveler is shown more spare minutes than the clock leaves them.
 
 ## Other rules that a user would notice
-- Every time is typed and shown by the departure airport's clock.
+- Every time is typed and shown by the departure airport's clock. One that it shows twice is given
+  with its zone, as in "01:20 CST".
+- A form asks whether such a time is the first or the second, and asks again if it's retyped. Neither
+  is chosen beforehand, with two exceptions. A promise that reads as a logged step starts on that step,
+  or the later of two. A saved time that isn't retyped keeps its hour.
 - "The same number of postponements" means that a past flight got this far. A delay on its second is
   compared with every finished flight that had a second, even if a third followed. The screen gives
   the narrower count too.
@@ -127,9 +132,11 @@ The counts:
   last gave it. Such a zone can be corrected by itself.
 - The schedule, the promises and the deadlines keep their dates and clock readings, and count by the
   new clock. The form says beforehand if that makes any of them sooner or later. Each traveler whose
-  deadline it moves has the old one in their trail.
-- That's refused if the new clock skips one of those times, or would put the promises out of order. In
-  an hour that it shows twice, a time is the first, unless it was the second on the old clock too.
+  deadline it moves has the old one in their trail, and a form that was open on them has to be saved
+  again. That isn't an edit, so it reaches those who are settled or have a handler too.
+- That's refused if the new clock skips one of those times, or would put the promises out of order, until
+  they're put right. In an hour that it shows twice, a time that isn't retyped is the first, unless it
+  was the second on the old clock too.
 - The forms that correct a flight or a step stay open when a colleague corrects the clock. The flight's
   also stays if the delay ends, and says why it can't be saved.
 - A supervisor merges both kinds of duplicate: two reasons that mean the same, and two delays that

@@ -16,6 +16,8 @@ finish, and old flights can be entered with their dates. Any admin can demote or
 To check it, run `stet prove` and `stet test --scripts`. That and `--watch` need Node 22.15 or later.
 
 ## Limits
+- In the hour that the clocks repeat, agents say which 01:20 they mean. Agents who answer differently
+  log different times, so one announcement can become two steps. Correcting one to the other joins them.
 - Correcting a flight's date doesn't move its promises or its travelers' deadlines. If all were typed
   on the wrong day, correct each step and edit each traveler. Until then, a traveler can seem to have
   a day more or less to spare.
@@ -55,6 +57,8 @@ Stet's store, and say nothing about a call that crashes. Throughout, these parts
 - The departure or cancellation that's saved is the one that the agent gave. A departure over 30
   minutes before the latest promise is refused unless it's confirmed. Apart from that, a live delay
   takes any that has happened, from its schedule to a week after.
+- A promise or a departure that the clock shows twice is refused unless it says which. That's only
+  tested of schedules and new deadlines, and so is which answer a form starts on.
 
 **The counts**
 - A live delay on its second postponement, say, is compared with every finished delay that had a second
@@ -154,6 +158,7 @@ function alone opens a traveler's row.
   checks each screen's links and tooltips.
 - share/airport_time.tests moves times between generated pairs of zones, around their clock changes.
   src/retiming.tests corrects airports on such nights, and while colleagues save or have forms open.
+- src/repeated_hour.tests types a time that the clock shows twice in every form, and gives each answer.
 - src/old_log.tests opens a log that has a flight from before 2000, and deletes that delay. It
   also opens one whose travelers were saved before the call list.
 - Examples cover the rest: the forms' questions, stale screens, time zones and clock changes, and the

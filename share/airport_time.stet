@@ -47,9 +47,15 @@ fn parse_digits(text: Str) -> time.TimeOfDay? {
 pub type ClockText = Text
   where parse_clock(it) is not none, "Enter a time such as 23:15, 2315 or 11:15p."
 
-// What an airport's clock and calendar show. On the night when the clocks go back, they show the
-// same hour twice, and `is_repeat` means the second time.
-pub data WallTime { date: time.Date, time: ClockText, is_repeat: Bool = false }
+// On the night when the clocks go back, they show the same hour twice.
+pub type Showing = first | second
+
+// What an airport's clock and calendar show. `which` is only needed if they show it twice.
+pub data WallTime { date: time.Date, time: ClockText, which: Showing? = none }
+
+// A saved time as it's carried to another clock. Nobody is asked about that, so it's the first
+// there unless it was the second.
+pub fn WallTime.carried_over(self) -> WallTime { WallTime { ..self, which: @which else :first } }
 
 pub type ZoneName = Text
   where tzdata.load(it) is not none, "Choose a time zone, such as America/Chicago."
@@ -60,30 +66,46 @@ pub fn AirportClock.new(name: ZoneName) -> AirportClock {
   AirportClock { rules: tzdata.load(name) else panic("a ZoneName is in the database") }
 }
 
-// Returns none for a time that the clocks skip when they go forward.
+// Returns none for a time that the clocks skip, and for one that they show twice if it doesn't say
+// which.
 pub fn AirportClock.minute_at(self, wall: WallTime) -> Minute? {
   match @rules.to_moment(zone.LocalTime { date: wall.date, time: try parse_clock(wall.time) }) {
     :unique(moment) => minute_of(moment)
-    :ambiguous(first, second) => minute_of(if wall.is_repeat { second } else { first })
+    :ambiguous(first, second) => minute_of(if (try wall.which) is :first { first } else { second })
     :skipped(_, _) => none
   }
 }
 
+// A time that doesn't say which is only read if the answer would make no difference.
+pub proof fn never_guesses(clock: AirportClock, wall: WallTime, which: Showing) {
+  claim if wall.which is none and clock.minute_at(wall) is some(minute) {
+    clock.minute_at(WallTime { ..wall, which }) == minute
+  }
+}
+
 pub fn AirportClock.wall_time(self, minute: Int) -> WallTime {
-  first = WallTime { date: @date(minute), time: @time_text(minute) }
-  WallTime { ..first, is_repeat: @minute_at(first) != minute }
+  wall = WallTime { date: @date(minute), time: @time_text(minute) }
+  WallTime { ..wall, which: @which_among(wall, [minute]) }
+}
+
+// If the clock shows this time twice, which of the two is one of `minutes`, or the later if both
+// are.
+pub fn AirportClock.which_among(self, wall: WallTime, minutes: [Int]) -> Showing? {
+  if not @shows_twice(wall) { return none }
+  Showing.all.last_where(
+    which => @minute_at(WallTime { ..wall, which }) is some(minute) and minutes.has(minute)
+  )
 }
 
 // The instant at which the clock in `to` shows what the one in `from` does at this minute. It's
 // none if the clocks skip that time there.
 pub fn same_reading(minute: Minute, from: ZoneName, to: ZoneName) -> Minute? {
   if from == to { return minute }
-  AirportClock(to).minute_at(AirportClock(from).wall_time(minute))
+  AirportClock(to).minute_at(AirportClock(from).wall_time(minute).carried_over())
 }
 
 pub fn AirportClock.shows_twice(self, wall: WallTime) -> Bool {
-  @minute_at(WallTime { ..wall, is_repeat: false })
-    != @minute_at(WallTime { ..wall, is_repeat: true })
+  @minute_at(WallTime { ..wall, which: :first }) != @minute_at(WallTime { ..wall, which: :second })
 }
 
 // The date on which the clock next shows this time, from the minute `from` on.
@@ -97,6 +119,12 @@ pub fn AirportClock.date(self, minute: Int) -> time.Date { @rules.to_local(momen
 // As in 23:15.
 pub fn AirportClock.time_text(self, minute: Int) -> Text {
   @rules.format("%H:%M", moment_of(minute))
+}
+
+// As in 23:15, or 01:20 CST for a time that the clock shows twice.
+pub fn AirportClock.exact_text(self, minute: Int) -> Text {
+  wall = @wall_time(minute)
+  if wall.which is none { wall.time } else { "{wall.time} {@zone_text(minute)}" }
 }
 
 // As in Mon 1 Mar.

@@ -1,5 +1,5 @@
-fn wall(date: Str, shown: ClockText, is_repeat: Bool = false) -> WallTime {
-  WallTime { date: time.Date.parse(date) else panic("not a date"), time: shown, is_repeat }
+fn wall(date: Str, shown: ClockText, which: Showing? = none) -> WallTime {
+  WallTime { date: time.Date.parse(date) else panic("not a date"), time: shown, which }
 }
 
 fn chicago_minutes(from: WallTime, to: WallTime) -> Int? {
@@ -24,7 +24,7 @@ test "a delay has its true length across midnight and a change of the clocks" {
   expect chicago_minutes(wall("2027-02-28", "23:40"), wall("2027-03-01", "00:25")) == 45
   expect chicago_minutes(wall("2027-03-14", "01:45"), wall("2027-03-14", "03:15")) == 30
   expect chicago_minutes(wall("2027-03-14", "01:45"), wall("2027-03-14", "02:15")) is none
-  expect chicago_minutes(wall("2027-11-07", "01:45"), wall("2027-11-07", "01:15", is_repeat: true))
+  expect chicago_minutes(wall("2027-11-07", "01:45", :first), wall("2027-11-07", "01:15", :second))
     == 30
 }
 

@@ -2,6 +2,7 @@ import calls { Edit, Seen }
 import server/access_test { Customer }
 import server/scenarios { Reply, TestClient, anonymous, checkpoint }
 import server/two_worlds
+import ../share/airport_time { WallTime }
 import ../share/airports { FlightNumber }
 import ./access { Version }
 import ./account { joined, mailed_code, signed_in }
@@ -168,6 +169,9 @@ fn set_up_users(name: Str) -> Customer {
     number => leaver.send(Server.announcements.open(entry(number, nights_ago), heard)).delay_id
   )
   _ = leaver.send(Server.announcements.log(ids[0], heard))
+  promised = leaver.send(Server.delays.one(ids[0])).steps[0].promised
+  answered = Announcement { ..heard, promised: WallTime { ..heard.promised, which: :first } }
+  _ = leaver.send(Server.corrections.correct_step(ids[0], promised, Edit.of(heard, answered)))
   leaver.send(Server.travelers.add(ids[0], "Guest of {name}", "", at("04:00")))
   (kept, duplicate) =
     (leaver.send(Server.delays.one(ids[0])), leaver.send(Server.delays.one(ids[1])))

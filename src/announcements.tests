@@ -170,6 +170,15 @@ test "an agent logs a delay by its times alone, and the dates fill themselves in
   })
 }
 
+test "a new time that's being typed is still there after a reload" with scenarios, test_tabs {
+  at_desk(desk => {
+    tab = desk.ann.open_tab("/delays/{desk.delay("UA 482", ["22:30"])}")
+    tab.type("New time", "2345")
+    tab.reload()
+    expect tab.value("New time") == "2345"
+  })
+}
+
 test "agents in different time zones share a step, though one's screen is behind"
     with scenarios, test_tabs {
   at_desk(desk => {

@@ -10,8 +10,12 @@ fn refusal(message: Str, field: Str) -> calls.CallError {
 }
 
 fn minute_at(clock: AirportClock, wall: WallTime, field: Str) -> Minute {
-  clock.minute_at(wall)
-    else fail refusal("The clocks go forward that night, and skip that time.", field)
+  if clock.minute_at(wall) is some(minute) { return minute }
+  if clock.shows_twice(wall) {
+    fail calls.invalid("Say whether that's the first or the second.", field: "{field}.which")
+  }
+
+  fail refusal("The clocks go forward that night, and skip that time.", field)
 }
 
 pub fn scheduled_time(clock: AirportClock, wall: WallTime, now: Moment) -> Minute {

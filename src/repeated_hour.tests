@@ -1,11 +1,13 @@
 // The night of 6 November 2027, when Chicago's clocks go back from 02:00 CDT to 01:00 CST.
 import test_tabs { BrowserTab, css }
 import time
-import server/scenarios { StoredRow, TestClient, move_clock, stored_rows }
-import ../share/airport_time { ClockText, WallTime }
+import server/scenarios { StoredRow, TestClient, move_clock, stored_rows, wait }
+import ../share/airport_time { ClockText, Showing, WallTime }
 import ./announcements { Announcement, FlightEntry }
-import ./desk { Desk, entry, new_desk }
+import ./call_list { groups }
+import ./desk { Desk, entry, new_desk, race }
 import ./main { play }
+import ./trail { pick }
 import ./travelers
 
 // In UTC, the first 01:00 is 06:00 and the second is 07:00.
@@ -26,7 +28,8 @@ fn tonight(shown: ClockText) -> WallTime {
   }
 }
 
-fn second(shown: ClockText) -> WallTime { WallTime { ..tonight(shown), is_repeat: true } }
+fn first(shown: ClockText) -> WallTime { WallTime { ..tonight(shown), which: :first } }
+fn second(shown: ClockText) -> WallTime { WallTime { ..tonight(shown), which: :second } }
 
 fn heard(desk: Desk, promised: WallTime) -> Announcement {
   Announcement { promised, reason_id: desk.reason("Crew") }
@@ -38,6 +41,14 @@ fn open(desk: Desk, flight: FlightEntry, scheduled: ClockText, promised: ClockTe
 }
 
 fn screen_of(who: TestClient, id: Str) -> BrowserTab { who.open_tab("/delays/{id}") }
+
+// The answers that are chosen, as "first" or "second".
+fn chosen(tab: BrowserTab) -> List<Text> {
+  expect tab.count(css("input[type=radio][value=first], input[type=radio][value=second]")) == 2
+  ["first", "second"]
+    .filter(it => tab.is_checked(css("input[type=radio][value={it}]")))
+    .map(it => Text(it))
+}
 
 test "a second agent who types a logged 01:20 is added to its step" with scenarios, test_tabs {
   at_utc("07:05", (desk, id) => {
@@ -120,6 +131,8 @@ const forms: List<Form> = [
   },
 ]
 
+const refusal = "Say whether that's the first or the second."
+
 fn saved_rows() -> List<StoredRow> { stored_rows("delays") + stored_rows("travelers") }
 
 test "no form saves a time that the clock shows twice until the agent says which"
@@ -135,5 +148,190 @@ test "no form saves a time that the clock shows twice until the agent says which
     tab.type(form.field, "01:40")
     tab.click(form.button)
     expect saved_rows() == before and tab.value(form.field) == "01:40"
+    expect tab.is_visible(refusal) and chosen(tab) == []
+
+    // An answer is for the time that it was given about.
+    tab.click("The second, 01:40 CST")
+    tab.type(form.field, "01:45")
+    tab.click(form.button)
+    expect saved_rows() == before and chosen(tab) == []
+
+    (answer, minute) =
+      each(("The first, 01:45 CDT", 30_426_165), ("The second, 01:45 CST", 30_426_225))
+    tab.click(answer)
+    expect not tab.is_visible(refusal)
+    tab.click(form.button)
+    expect saved_rows().count(row => row.value.contains("{minute}")) == 1
+  })
+}
+
+// ## Promises
+
+fn staircase(tab: BrowserTab) -> List<Text> { tab.texts(css(".staircase .clock")) }
+
+// Types a promise for UA 482, on its screen or in "Log a delay". Returns the button that saves it.
+fn type_promise(tab: BrowserTab, promised: Str, is_on_its_screen: Bool) -> Text {
+  if is_on_its_screen {
+    tab.type("New time", promised)
+    return "Log it"
+  }
+
+  for control in ["Live", "Log a delay"] { tab.click(control) }
+  for (field, text) in new_flight { tab.type(field, text) }
+  for (field, text) in [
+    ("Flight", "ua482"),
+    ("Scheduled for", "22:00"),
+    ("Postponed to", promised),
+  ] {
+    tab.type(field, text)
+  }
+
+  "Log the delay"
+}
+
+test "the first agent says which 01:20 it is, and the second needn't" with scenarios, test_tabs {
+  at_utc("07:05", (desk, id) => {
+    (ann, bo) = (screen_of(desk.ann, id), screen_of(desk.bo, id))
+    ann.type("New time", "01:20")
+    ann.click("Log it")
+    expect desk.steps(id) == ["23:30 Crew ann"] and ann.value("New time") == "01:20"
+    for control in ["The second, 01:20 CST", "Log it"] { ann.click(control) }
+    expect staircase(ann) == ["22:00", "23:30", "01:20 CST⁺¹"] and ann.is_visible("Due in 15 min")
+    expect ann.is_visible("ann logged 01:20 CST⁺¹ for Crew")
+
+    // Her answer isn't kept for the next time.
+    ann.type("New time", "01:50")
+    expect chosen(ann) == []
+
+    wait(2s)
+    bo.click(type_promise(bo, "01:20", each(true, false)))
+    expect desk.steps(id) == ["23:30 Crew ann", "01:20 CST⁺¹ Crew ann+bo"]
+  })
+}
+
+test "a postponement from one 01:20 to the other is a step, and the next agent starts on the later"
+    with scenarios, test_tabs {
+  at_utc("06:05", (desk, id) => {
+    (ann, is_on_its_screen) = (screen_of(desk.ann, id), each(true, false))
+    ann.type("New time", "01:20")
+    for control in ["The first, 01:20 CDT", "Log it"] { ann.click(control) }
+
+    bo = screen_of(desk.bo, id)
+    button = type_promise(bo, "01:20", is_on_its_screen)
+    expect chosen(bo) == ["first"]
+    for control in ["The second, 01:20 CST", button] { bo.click(control) }
+    expect staircase(bo) == ["22:00", "23:30", "01:20 CDT⁺¹", "01:20 CST⁺¹"]
+
+    wait(2s)
+    ann.click(type_promise(ann, "01:20", is_on_its_screen))
+    expect desk.steps(id) == ["23:30 Crew ann", "01:20 CDT⁺¹ Crew ann", "01:20 CST⁺¹ Crew bo+ann"]
+  })
+}
+
+test "two agents who save one 01:20 at once create one step, if they answer alike" with scenarios {
+  set_time_limit(120s)
+  at_utc("06:05", (desk, id) => {
+    answer = each(Showing.first, Showing.second)
+    (ann, bo) = race(
+      () => desk.ann.post_call(Server.announcements.log(id, heard(desk, first("01:20")), true)),
+      () => desk.bo.post_call(Server.announcements.log(id, heard(desk, WallTime {
+        ..tonight("01:20"),
+        which: answer,
+      }))),
+    )
+
+    expect ann.status() == 200 and bo.status() == 200
+    expect desk.steps(id).size == if answer is :first { 2 } else { 3 }
+  })
+}
+
+test "a step's form keeps its hour, can change it, and starts on a step that it's retyped as"
+    with scenarios, test_tabs {
+  at_utc("07:05", (desk, id) => {
+    _ = desk.ann.send(Server.announcements.log(id, heard(desk, first("01:20"))))
+    _ = desk.bo.send(Server.announcements.log(id, heard(desk, second("01:50"))))
+    tab = screen_of(desk.bo, id)
+    for control in ["Steps and corrections", "Correct 01:20 CDT⁺¹"] { tab.click(control) }
+    tab.type("Reason", "Weather")
+    tab.click("Save")
+    expect desk.steps(id)[1] == "01:20 CDT⁺¹ Weather ann"
+    for control in ["Correct 01:20 CDT⁺¹", "The second, 01:20 CST", "Save"] { tab.click(control) }
+    expect desk.steps(id)[1] == "01:20 CST⁺¹ Weather ann"
+
+    tab.click("Correct 01:50 CST⁺¹")
+    tab.type("Promised time", "01:20")
+    expect chosen(tab) == ["second"]
+    tab.click("Save")
+    expect desk.steps(id) == ["23:30 Crew ann", "01:20 CST⁺¹ Weather ann+bo"]
+  })
+}
+
+// ## Deadlines and schedules
+
+test "a traveler whose flight left at the second 01:55 has missed the second 01:30"
+    with scenarios, test_tabs {
+  set_time_limit(120s)
+  at_utc("07:57", (desk, id) => {
+    _ = desk.ann.send(Server.announcements.log(id, heard(desk, second("01:20"))))
+    tab = screen_of(desk.ann, id)
+    for (name, deadline) in [("Kim", "01:30"), ("Lee", "00:59"), ("Max", "02:00")] {
+      tab.click("Add a traveler")
+      tab.type("Name or booking code", name)
+      tab.type("Must leave by", deadline)
+      if name == "Kim" { tab.click("The second, 01:30 CST") }
+      expect name == "Kim" or tab.count(css("input[type=radio]")) == 0
+      tab.click("Add")
+    }
+
+    pick(tab, "Kim", "Edit")
+    tab.type("What's at stake", "A wedding")
+    tab.click("Save")
+    expect tab.texts(css(".traveler small"))
+      == ["Must leave by 00:59⁺¹", "Must leave by 01:30 CST⁺¹ · A wedding", "Must leave by 02:00⁺¹"]
+
+    tab.click("It departed")
+    tab.type("Real departure", "01:55")
+    for control in ["The second, 01:55 CST", "Record the departure"] { tab.click(control) }
+    expect tab.is_visible("Departed at 01:55 CST⁺¹, 4 h 55 late, after 2 postponements.")
+    tab.visit("/calls")
+    expect groups(tab) == "Lee Kim |  | " and tab.texts(css(".progress"))[1] == "Left at 01:55 CST"
+    expect tab.texts(css(".prospects"))[1] == "Missed the deadline"
+  })
+}
+
+test "a schedule is asked about by whoever types it, and not again when the rest is corrected"
+    with scenarios, test_tabs {
+  at_utc("07:05", (desk, _) => {
+    flight = FlightEntry { ..entry("DL 9"), scheduled: second("01:10") }
+    id = desk.ann.send(Server.announcements.open(flight, heard(desk, tonight("03:00")))).delay_id
+    tab = screen_of(desk.bo, id)
+    for control in ["More", "Correct the flight"] { tab.click(control) }
+    tab.type("From", "JFK")
+    tab.click("Save")
+    expect tab.has_text(css("hgroup"), "Scheduled for 01:10 EST on Sun 7 Nov 2027.")
+
+    for control in ["Live", "Log a delay"] { tab.click(control) }
+    for (field, text) in [("Flight", "DL 9"), ("From", "JFK"), ("Scheduled for", "01:10")] {
+      tab.type(field, text)
+    }
+
+    expect chosen(tab) == []
+  })
+}
+
+// Phoenix's clocks never change.
+test "times that aren't retyped go to a clock that repeats them as its first, and open forms stay"
+    with scenarios, test_tabs {
+  at_utc("07:05", (desk, _) => {
+    id = open(desk, FlightEntry { ..entry("WN 5"), origin: "PHX" }, "01:10", "01:40")
+    (ann, bo) = (screen_of(desk.ann, id), screen_of(desk.bo, id))
+    for control in ["Steps and corrections", "Correct 01:40"] { ann.click(control) }
+    for control in ["More", "Correct the flight"] { bo.click(control) }
+    bo.type("From", "ORD")
+    expect chosen(bo) == ["first"]
+    bo.click("Save")
+    expect staircase(bo) == ["01:10 CDT", "01:40 CDT"]
+    wait(2s)
+    expect ann.value("Promised time") == "01:40" and chosen(ann) == ["first"]
   })
 }

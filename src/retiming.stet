@@ -2,7 +2,7 @@
 // typed what they heard, so each time keeps its date and its reading, and its instant moves.
 import calls
 import server/backend { Tx, User }
-import ../share/airport_time { AirportClock, Minute, ZoneName, same_reading }
+import ../share/airport_time { AirportClock, Minute, WallTime, ZoneName, same_reading }
 import ../share/flight { Flight }
 import ./access
 import ./model/delay { Delay }
@@ -14,11 +14,13 @@ import ./traveler_rules { has_one_more_entry, leaves_the_log, saved_at }
 import ./travelers { deadline_text }
 
 // Whether `now` is what would be saved if the date and time that `was` showed were typed in `zone`.
+// If that clock shows them twice, it's the first, unless `was` was a second.
 spec fn is_retyped(flight: Flight, was: Minute, zone: ZoneName, now: Minute) -> Bool {
   if zone == flight.zone {
     now == was
   } else {
-    AirportClock(zone).minute_at(flight.clock().wall_time(was)) == now
+    wall = flight.clock().wall_time(was)
+    AirportClock(zone).minute_at(WallTime { ..wall, which: wall.which else :first }) == now
   }
 }
 

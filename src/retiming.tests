@@ -2,7 +2,7 @@ import calls { Edit }
 import test_tabs { BrowserTab, css }
 import time
 import server/scenarios { StoredRow, TestClient, anonymous, stored_rows, wait }
-import ../share/airport_time { ClockText, WallTime }
+import ../share/airport_time { ClockText, Showing, WallTime }
 import ../share/airports { AirportCode }
 import ./announcements { Announcement, FlightEntry }
 import ./call_list { Night, groups, on_the_night }
@@ -119,8 +119,8 @@ test "a promise or a traveler that's saved as the airport is corrected keeps its
 // ## When the clocks change
 // In 2026, Chicago's went forward on 8 March and back on 1 November. Phoenix's never change.
 
-fn on(date: Str, shown: ClockText, is_repeat: Bool = false) -> WallTime {
-  WallTime { date: time.Date.parse(date) else panic("not a date"), time: shown, is_repeat }
+fn on(date: Str, shown: ClockText, which: Showing? = none) -> WallTime {
+  WallTime { date: time.Date.parse(date) else panic("not a date"), time: shown, which }
 }
 
 fn opened(desk: Desk, origin: AirportCode, scheduled: WallTime, promises: [WallTime]) -> Text {
@@ -168,8 +168,8 @@ test "promises in the repeated hour only go to a clock that keeps them apart and
     with scenarios {
   at_desk(desk => {
     night = "2026-11-01"
-    again = on(night, each("01:15", "01:45"), is_repeat: true)
-    id = opened(desk, "ORD", on(night, "00:30"), [on(night, "01:45"), again])
+    again = on(night, each("01:15", "01:45"), :second)
+    id = opened(desk, "ORD", on(night, "00:30"), [on(night, "01:45", :first), again])
     (before, steps) = (readings(desk, id), desk.shown(id).steps)
     expect move_to(desk, id, "PHX") fails e and e.message.contains("out of order")
     move_to(desk, id, "JFK")

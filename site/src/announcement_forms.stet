@@ -52,7 +52,9 @@ pub view NewDelayDialog(on_board: List<ShownDelay>, reasons: List<ListedReason>,
   live promise_guess = if @joined is some(delay) {
     DateGuess.for_joining(delay, clock.now)
   } else {
-    DateGuess { zone: @zone, from: (@scheduled.minute(@schedule_guess) else clock.now) - 2 * hour }
+    // The date doesn't wait for an answer about the schedule's hour.
+    earliest = TimeEntry { ..@scheduled, answer: :first }.minute(@schedule_guess)
+    DateGuess { zone: @zone, from: (earliest else clock.now) - 2 * hour }
   }
 
   <TitledDialog title="New delay" on.close={on.close()}>

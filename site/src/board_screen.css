@@ -13,7 +13,8 @@
 /* The flight's link covers its whole card. */
 .card h2 a::after { content: ""; position: absolute; inset: 0 }
 
-.promise { --small-height: 4rem; display: grid; grid-template-columns: 9.5rem 1fr; align-items: end; gap: 0.5rem }
+.promise { --small-height: 4rem; display: grid; grid-template-columns: min-content 1fr; align-items: end; gap: 0.5rem }
+.promise > :first-child { min-width: 9.5rem }
 .promise strong { color: var(--primary-text); font-size: 2rem; line-height: 1.15 }
 .odds { display: grid; gap: 0.4rem; margin-top: auto; border-top: 1px solid var(--border); padding-top: 0.8rem }
 

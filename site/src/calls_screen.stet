@@ -145,8 +145,8 @@ view Cell(call: Call, field: Str, endings: List<Ending>) {
       " " <span class="muted route">{delay.flight.route()}</span>
       <small class="progress">
         match delay.outcome {
-          none => "Promised for {airport.time_text(latest_promise(delay))}"
-          some(:departed(minute)) => "Left at {airport.time_text(minute)}"
+          none => "Promised for {airport.exact_text(latest_promise(delay))}"
+          some(:departed(minute)) => "Left at {airport.exact_text(minute)}"
           some(:canceled) => "Canceled"
         }
       </small>

@@ -14,13 +14,15 @@ import ../../src/shown { ShownDelay, ShownStep }
 import ./announcement_forms { ZoneField }
 import ./layout { Field }
 import ./parts { FormButtons, ReasonBadge, TitledDialog }
+import ./time_field { HourQuestion }
+
+// A step is known by its reading, since correcting the airport can give its instant to another.
+fn reading(delay: ShownDelay, step: ShownStep) -> WallTime {
+  delay.flight.clock().wall_time(step.promised).carried_over()
+}
 
 pub view StepList(delay: ShownDelay, reasons: List<ListedReason>) {
   live decision = calls.deciding_on(delay)
-  live clock = delay.flight.clock()
-
-  // A step is known here by its reading, since correcting the airport can give its instant to
-  // another.
   var correcting: WallTime? = none
 
   <ul class="list steps" tabindex="-1">
@@ -34,7 +36,7 @@ pub view StepList(delay: ShownDelay, reasons: List<ListedReason>) {
           <button
             class="ghost small"
             aria-label="Correct {time}"
-            on.click={@correcting = @clock.wall_time(step.promised)}
+            on.click={@correcting = reading(delay, step)}
           >
             "Correct"
           </button>
@@ -59,7 +61,7 @@ pub view StepList(delay: ShownDelay, reasons: List<ListedReason>) {
       </li>
     }
   </ul>
-  if delay.steps.first_where(step => @clock.wall_time(step.promised) == @correcting) is some(step) {
+  if delay.steps.first_where(step => reading(delay, step) == @correcting) is some(step) {
     <StepDialog
       delay={delay}
       step={step}
@@ -87,7 +89,7 @@ view StepDialog(delay: ShownDelay, step: ShownStep, reasons: List<ListedReason>,
   <TitledDialog title="Correct this step" on.close={on.close()}>
     <form
       edits={edit @draft}
-      key={delay.flight.clock().wall_time(step.promised)}
+      key={reading(delay, step)}
       on.submit={
         await Server.corrections.correct_step(delay.id, step.promised, form)
         await on.close()
@@ -97,6 +99,7 @@ view StepDialog(delay: ShownDelay, step: ShownStep, reasons: List<ListedReason>,
         label="Promised time"
         zone={delay.flight.zone}
         near={step.promised}
+        steps={delay.steps.map(it => Int(it.promised))}
         wall={edit @draft.promised}
       />
       if not @overtaken.is_empty() {
@@ -152,6 +155,16 @@ pub view FlightDialog(delay: ShownDelay, deadlines: List<Minute>, on.close) {
     editing.enter(edit @draft.zone, if is_own { @flight.chosen_zone() else "" } else { "" })
   }
 
+  // A schedule that isn't retyped goes to another clock as the promises do.
+  task carry_schedule_over {
+    restart on @zone
+
+    saved = @flight.clock().wall_time(@flight.scheduled)
+    if @draft.scheduled.value() == saved and AirportClock(@zone).shows_twice(saved) {
+      @draft.scheduled.set(saved.carried_over())
+    }
+  }
+
   <TitledDialog title="Correct the flight" on.close={on.close()}>
     <form
       edits={edit @draft}
@@ -205,7 +218,7 @@ view ClockWarning(delay: ShownDelay, deadlines: List<Minute>, airport: Str, zone
   <div class="alert warning" role="status">
     <p>
       "The clock differs at {airport}. The schedule, promises and deadlines keep their dates and times, "
-      shown = flight.clock().time_text(example)
+      shown = flight.clock().exact_text(example)
       match same_reading(example, flight.zone, zone) {
         some(moved)
           if moved < example => "so {shown} will come {span_text(example - moved)} sooner."
@@ -217,36 +230,47 @@ view ClockWarning(delay: ShownDelay, deadlines: List<Minute>, airport: Str, zone
 }
 
 // Typing a time moves the date to keep it `near` the saved one, as from 00:10 back to 23:50. A date
-// that the agent has typed stays.
-pub view SavedTimeField(label: Str, zone: ZoneName, near: Int, edit wall: Draft<WallTime>) {
+// that the agent has typed stays. A retyped time that the clock shows twice is asked about afresh,
+// unless it reads as one of the `steps`.
+pub view SavedTimeField(
+  label: Str,
+  zone: ZoneName,
+  near: Int,
+  edit wall: Draft<WallTime>,
+  steps: List<Int> = [],
+) {
   var is_date_typed = false
 
-  fn follow_time(typed: Str) {
-    if @is_date_typed { return }
-    shown = parse_clock(typed) else return
-    @wall.date.set(AirportClock(zone).next_date_showing(shown, near - 12 * hour))
+  fn follow_typing() {
+    clock = AirportClock(zone)
+    if not @is_date_typed and parse_clock(@wall.time.text()) is some(shown) {
+      @wall.date.set(clock.next_date_showing(shown, near - 12 * hour))
+    }
+
+    @wall.which.set(
+      if @wall.value() is some(typed) { clock.which_among(typed, steps) } else { none }
+    )
   }
 
   <div class="time-field">
-    <Field
-      label={label}
-      class="clock"
-      value={edit @wall.time}
-      on.input={follow_time(@wall.time.text())}
-      required
-    />
+    <Field label={label} class="clock" value={edit @wall.time} on.input={follow_typing()} required/>
     <Field
       label="Date"
       aria-label="{label}, date"
       type="date"
       value={edit @wall.date}
-      on.input={@is_date_typed = true}
+      on.input={
+        @is_date_typed = true
+        follow_typing()
+      }
       required
     />
-    if @wall.value() is some(typed) and AirportClock(zone).shows_twice(typed) {
-      <label>
-        <input type="checkbox" checked={edit @wall.is_repeat}/>"After the clocks go back"
-      </label>
+    if @wall.value() is some(typed) {
+      <HourQuestion zone={zone} wall={typed} form-part={edit @wall.which}>
+        view radio(which) {
+          <input type="radio" value={which.name} checked={edit @wall.which}/>
+        }
+      </HourQuestion>
     }
   </div>
 }

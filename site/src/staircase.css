@@ -31,7 +31,7 @@
   font-size: 0.72rem;
 }
 ol { position: relative; display: flex; overflow-x: auto; margin: 0; padding: var(--headroom) 0 0; list-style: none }
-li { flex: 1 0 4.2rem; min-width: 0; margin: 0; text-align: center }
+li { flex: 1 0 4.2rem; min-width: min-content; margin: 0; text-align: center }
 .plot { display: flex; flex-direction: column; justify-content: flex-end; height: var(--plot-height) }
 .plot > * { flex: none }
 .plot strong { font-size: 1.1rem; line-height: 1.25 }

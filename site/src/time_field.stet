@@ -2,13 +2,14 @@
 // unless they change it.
 import time
 import ../../share/airport_time {
-  AirportClock, ClockText, Minute, WallTime, ZoneName, hour, parse_clock,
+  AirportClock, ClockText, Minute, Showing, WallTime, ZoneName, hour, parse_clock,
 }
 import ../../src/shown { ShownDelay }
 
 // How to choose the date. It's that of a `known` minute that has the typed time, and otherwise the
-// first that puts it at or after the minute `from`.
-pub data DateGuess { zone: ZoneName, from: Int, known: List<Int> = [] }
+// first that puts it at or after the minute `from`. A time that the clock shows twice starts on one
+// of the `steps` that reads the same, and otherwise has to be asked about.
+pub data DateGuess { zone: ZoneName, from: Int, known: List<Int> = [], steps: List<Int> = [] }
 
 // `namesakes` are the live delays with this flight's number and airport. However late one of them
 // is, it's the flight that's meant for as long as it's still expected to leave.
@@ -28,8 +29,8 @@ pub fn DateGuess.for_departure(delay: ShownDelay) -> DateGuess {
 // the top, since a flight that's held for a day comes round to their times again.
 pub fn DateGuess.for_promise(delay: ShownDelay, now: Int) -> DateGuess {
   oldest = min(now - 12 * hour, latest_promise(delay) - 18 * hour)
-  known = delay.steps.map(step => Int(step.promised)).filter(minute => minute >= oldest)
-  DateGuess { ..DateGuess.for_departure(delay), known }
+  steps = delay.steps.map(step => Int(step.promised))
+  DateGuess { ..DateGuess.for_departure(delay), known: steps.filter(it => it >= oldest), steps }
 }
 
 // An agent who opens a flight that's already logged may be hours behind their colleague, so a time
@@ -50,7 +51,7 @@ pub fn latest_promise(delay: ShownDelay) -> Minute {
   delay.steps.last()?.promised else panic("a delay has a step")
 }
 
-pub data TimeEntry { typed: Text = "", picked_date: time.Date? = none, is_repeat: Bool = false }
+pub data TimeEntry { typed: Text = "", picked_date: time.Date? = none, answer: Showing? = none }
 
 pub fn TimeEntry.date(self, guess: DateGuess) -> time.Date? {
   if @picked_date is some(picked) { return picked }
@@ -60,7 +61,8 @@ pub fn TimeEntry.date(self, guess: DateGuess) -> time.Date? {
 }
 
 fn TimeEntry.wall_time(self, guess: DateGuess) -> WallTime? {
-  WallTime { date: try @date(guess), time: try ClockText.of(@typed), is_repeat: @is_repeat }
+  wall = WallTime { date: try @date(guess), time: try ClockText.of(@typed) }
+  WallTime { ..wall, which: @answer else AirportClock(guess.zone).which_among(wall, guess.steps) }
 }
 
 pub fn TimeEntry.minute(self, guess: DateGuess) -> Int? {
@@ -69,9 +71,6 @@ pub fn TimeEntry.minute(self, guess: DateGuess) -> Int? {
 
 // A form reads this as the WallTime called `name`.
 pub view TimeField(label: Str, name: HtmlName, guess: DateGuess, edit entry: TimeEntry, ...input) {
-  live is_ambiguous =
-    @entry.wall_time(guess) is some(wall) and AirportClock(guess.zone).shows_twice(wall)
-
   <fieldset class="time-field" name="{name}.time">
     <label>
       {label}
@@ -79,6 +78,8 @@ pub view TimeField(label: Str, name: HtmlName, guess: DateGuess, edit entry: Tim
         class="clock"
         name="{name}.time"
         value={edit @entry.typed}
+        // Stet doesn't bring typing back after a reload if its handler has written to a record.
+        on.input={if @entry.answer is not none { @entry.answer = none }}
         placeholder="hh:mm"
         required
         autocomplete="off"
@@ -92,14 +93,35 @@ pub view TimeField(label: Str, name: HtmlName, guess: DateGuess, edit entry: Tim
         name="{name}.date"
         aria-label="{label}, date"
         value={@entry.date(guess)}
-        on.input={@entry.picked_date = value}
+        on.input={(@entry.picked_date, @entry.answer) = (value, none)}
       />
     </label>
-    if @is_ambiguous {
-      <label>
-        <input type="checkbox" name="{name}.is_repeat" checked={edit @entry.is_repeat}/>
-        "After the clocks go back"
-      </label>
+    if @entry.wall_time(guess) is some(wall) {
+      <HourQuestion zone={guess.zone} wall={wall} name="{name}.which">
+        view radio(which) {
+          <input
+            type="radio"
+            name="{name}.which"
+            value={which.name}
+            checked={wall.which == which}
+            on.change={@entry.answer = which}
+          />
+        }
+      </HourQuestion>
+    }
+  </fieldset>
+}
+
+// Asks which is meant, if the clock shows this time twice.
+pub view HourQuestion(zone: ZoneName, wall: WallTime, radio: view(Showing), ...fieldset) {
+  clock = AirportClock(zone)
+  if not clock.shows_twice(wall) { return }
+
+  <fieldset ...>
+    <legend>"The clocks go back that night. Which is it?"</legend>
+    for which in Showing.all {
+      minute = clock.minute_at(WallTime { ..wall, which }) else continue
+      <label>radio(which) "The {which.name}, {clock.exact_text(minute)}"</label>
     }
   </fieldset>
 }

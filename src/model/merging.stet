@@ -38,7 +38,9 @@ pub fn obstacle(kept: Delay, duplicate: Delay) -> Obstacle? {
 fn reads_alike(clock: AirportClock, delay: Delay) -> Bool {
   typed_by = delay.flight.clock()
   ends = [delay.flight.scheduled, delay.last_minute()]
-  ends.all(minute => clock.wall_time(minute) == typed_by.wall_time(minute))
+  ends.all(
+    minute => clock.wall_time(minute).carried_over() == typed_by.wall_time(minute).carried_over()
+  )
 }
 
 // What a supervisor says that the duplicate's own number is.
