@@ -7,6 +7,7 @@ import ./desk { Desk, at, at_desk }
 import ./model/traveler { TravelerName }
 import ./outcomes
 import ./outlook { add_history }
+import ./settling
 import ./travelers
 
 // The ids of the night's delays.
@@ -207,6 +208,55 @@ test "a group of over a hundred has pages, and loses nobody when it shrinks to o
     expect tab.texts(css(".stranded .name")) == ["Roy"]
     for control in ["Remove Roy", "Remove"] { tab.click(control) }
     expect tab.count(css(".stranded .name")) == 100
+  })
+}
+
+// Adds guests to a canceled flight, all with one deadline.
+fn add_guests(desk: Desk, id: Str, from: Int, through: Int) {
+  for i in from..=through {
+    desk.ann.send(Server.travelers.add(id, "Guest {i.zero_pad(3)}", "", at("05:00")))
+  }
+}
+
+fn settle_all_but(desk: Desk, id: Str, count: Int) {
+  listed = desk.ann.send(Server.travelers.list(id)).filter(it => it.settlement is none)
+  for traveler in listed.sorted_by(it => it.name[..])[count..] {
+    _ = desk.ann.send(Server.settling.settle(Seen.of(traveler.version), :not_traveling))
+  }
+}
+
+fn guests(count: Int) -> List<Text> { List.filled_by(count, i => "Guest {(i + 1).zero_pad(3)}") }
+
+fn can_press(tab: BrowserTab, button: Str) -> Bool {
+  tab.is_visible(button) and tab.is_enabled(button)
+}
+
+// Turns back to the first page, and then reads each in turn.
+fn reachable(tab: BrowserTab) -> List<Text> {
+  while can_press(tab, "Previous page") { tab.click("Previous page") }
+  var names = tab.texts(css(".name"))
+  while can_press(tab, "Next page") {
+    tab.click("Next page")
+    names += tab.texts(css(".name"))
+  }
+
+  names
+}
+
+test "a group that shrinks to a hundred keeps its short pages" with scenarios, test_tabs {
+  set_time_limit(120s)
+  at_desk(desk => {
+    id = desk.canceled("DL 9", ["23:30"])
+    add_guests(desk, id, 1, 101)
+    tab = desk.bo.open_tab("/calls")
+    tab.type("Rows per page", "25")
+    for _ in 0..2 { tab.click("Next page") }
+    settle_all_but(desk, id, 100)
+    wait(2s)
+    expect tab.texts(css("h2")) == ["Stranded 100"] and reachable(tab) == guests(100)
+    settle_all_but(desk, id, 20)
+    wait(2s)
+    expect tab.texts(css(".name")) == guests(20)
   })
 }
 
