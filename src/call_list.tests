@@ -212,17 +212,23 @@ test "a group of over a hundred has pages, and loses nobody when it shrinks to o
 }
 
 // Adds guests to a canceled flight, all with one deadline.
-fn add_guests(desk: Desk, id: Str, from: Int, through: Int) {
-  for i in from..=through {
+fn add_guests(desk: Desk, id: Str, count: Int) {
+  for i in 1..=count {
     desk.ann.send(Server.travelers.add(id, "Guest {i.zero_pad(3)}", "", at("05:00")))
   }
 }
 
-fn settle_all_but(desk: Desk, id: Str, count: Int) {
-  listed = desk.ann.send(Server.travelers.list(id)).filter(it => it.settlement is none)
-  for traveler in listed.sorted_by(it => it.name[..])[count..] {
-    _ = desk.ann.send(Server.settling.settle(Seen.of(traveler.version), :not_traveling))
+// Settles guests, or undoes that, until just the first `count` are on Calls.
+fn leave_waiting(desk: Desk, id: Str, count: Int) {
+  for i, guest in desk.ann.send(Server.travelers.list(id)).sorted_by(it => it.name[..]) {
+    (seen, is_settled) = (Seen.of(guest.version), guest.settlement is not none)
+    if i < count and is_settled { desk.ann.send(Server.settling.undo(seen)) }
+    if i >= count and not is_settled {
+      _ = desk.ann.send(Server.settling.settle(seen, :not_traveling))
+    }
   }
+
+  wait(2s)
 }
 
 fn guests(count: Int) -> List<Text> { List.filled_by(count, i => "Guest {(i + 1).zero_pad(3)}") }
@@ -247,16 +253,41 @@ test "a group that shrinks to a hundred keeps its short pages" with scenarios, t
   set_time_limit(120s)
   at_desk(desk => {
     id = desk.canceled("DL 9", ["23:30"])
-    add_guests(desk, id, 1, 101)
+    add_guests(desk, id, 101)
     tab = desk.bo.open_tab("/calls")
     tab.type("Rows per page", "25")
     for _ in 0..2 { tab.click("Next page") }
-    settle_all_but(desk, id, 100)
-    wait(2s)
+    leave_waiting(desk, id, 100)
     expect tab.texts(css("h2")) == ["Stranded 100"] and reachable(tab) == guests(100)
-    settle_all_but(desk, id, 20)
-    wait(2s)
+    leave_waiting(desk, id, 20)
     expect tab.texts(css(".name")) == guests(20)
+  })
+}
+
+// These are at the edges of the pages that an agent can choose.
+const group_sizes: List<Int> = [1, 10, 11, 25, 26, 51, 100, 101]
+const page_sizes: List<Text> = ["10", "25", "50", "100"]
+
+// Each has a page size to choose, if that's offered, and the size that the group then has.
+type Turns = List<(u8, u8)> where 1 <= it.size <= 4
+
+test "everyone whom a heading counts can be reached, however the group grows or shrinks" (
+  turns: Turns,
+) with scenarios, test_tabs {
+  set_time_limit(5m)
+  at_desk(desk => {
+    id = desk.canceled("DL 9", ["23:30"])
+    add_guests(desk, id, 101)
+    tab = desk.bo.open_tab("/calls")
+    for (rows, size) in turns {
+      if tab.is_visible("Rows per page") {
+        tab.type("Rows per page", page_sizes[rows % page_sizes.size])
+      }
+
+      count = group_sizes[size % group_sizes.size]
+      leave_waiting(desk, id, count)
+      expect tab.texts(css("h2")) == ["Stranded {count}"] and reachable(tab) == guests(count)
+    }
   })
 }
 
