@@ -36,6 +36,7 @@ The log:
 The travelers:
 - Every traveler is on Calls exactly once, unless they're settled or their flight left by their
   deadline. Only removing them or deleting their delay loses one.
+- Everyone whom a heading on Calls counts can be reached there, without a reload.
 - A traveler has at most one handler, who isn't disabled.
 - A save is refused if its traveler has changed since the screen showed them.
 - A settled traveler isn't taken, edited or moved.
@@ -96,7 +97,8 @@ The counts:
   - At risk: the latest promise is after the deadline, or under half of their count were in time.
   - Watching: the rest, even with no count.
   - Older, which is folded: anyone whose deadline is over 24 hours past.
-- A group of over a hundred has pages, and its heading counts them all.
+- A group has pages whenever it doesn't fit on one, which holds a hundred unless the agent chose fewer.
+  Its heading counts them all.
 - Calls can be narrowed to mine or to untaken, and its groups then count just those. While anyone is
   Stranded, the board says how many in all, links to Calls, and doesn't call it a quiet night.
 - A traveler on a canceled flight reads "Needs another flight", with the time from now to their

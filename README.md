@@ -153,6 +153,7 @@ function alone opens a traveler's row.
 - src/access.tests has every route refuse visitors, people who have left, and roles that it isn't
   for. It also checks that no reply to an agent or a visitor gives away an agent's email address, and
   src/travelers.tests that a visitor can't tell who is traveling.
+- src/call_list.tests reads every page of a group on Calls as it grows and shrinks.
 - src/overdue.tests reads each screen's spare minutes and counts for generated flights and promises.
 - site/src/time_field.tests checks the suggested dates on generated delays, and src/screens.tests
   checks each screen's links and tooltips.

@@ -261,6 +261,10 @@ test "a group that shrinks to a hundred keeps its short pages" with scenarios, t
     expect tab.texts(css("h2")) == ["Stranded 100"] and reachable(tab) == guests(100)
     leave_waiting(desk, id, 20)
     expect tab.texts(css(".name")) == guests(20)
+
+    // It doesn't jump back to the page that has gone, away from the nearest deadlines.
+    leave_waiting(desk, id, 60)
+    expect tab.texts(css(".name")) == guests(25)
   })
 }
 

@@ -123,7 +123,7 @@ view CallTable(group: Urgency, calls: List<Call>, endings: Endings, on.open: Ope
       }
     }
   </data_table.Table>
-  if calls.size > page_size { <data_table.Footer table={@table}/> }
+  if @table.page_count > 1 { <data_table.Footer table={@table}/> }
 }
 
 // The order is the list's own, so no column sorts.
