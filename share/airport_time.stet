@@ -60,6 +60,10 @@ pub fn WallTime.carried_over(self) -> WallTime { WallTime { ..self, which: @whic
 pub type ZoneName = Text
   where tzdata.load(it) is not none, "Choose a time zone, such as America/Chicago."
 
+// A zone such as EST or Etc/GMT+5 doesn't follow any place's changes of the clocks. This isn't part
+// of ZoneName, since a delay that was saved with one has to open.
+pub fn names_a_place(name: Str) -> Bool { name.has('/') and not name.starts_with("Etc/") }
+
 pub type AirportClock { rules: zone.Zone }
 
 pub fn AirportClock.new(name: ZoneName) -> AirportClock {

@@ -5,7 +5,7 @@ import server/members
 import server/private_rows { Private }
 import server/saved_state
 import server/store
-import ../share/airport_time { day, minute_of }
+import ../share/airport_time { day, minute_of, names_a_place }
 import ../share/flight { FlightKey }
 import ./model/delay { Delay, has_happened }
 import ./model/reason { Merges, Reason, after_merges, leads_to, only_survivor }
@@ -219,6 +219,15 @@ pub State is saved_state.Stored {
       delays.all_new_values(before.delays, delay => delay.flight.date, date => date.year >= 2000)
     kept_recent = tx.keeps_rule("a flight isn't scheduled before 2000", are_recent)
     proved require kept_recent
+
+    // A zone that an earlier release saved may stay, but not go to another airport.
+    are_places = delays.all_new_values(
+      before.delays,
+      delay => (delay.flight.origin, delay.flight.zone),
+      given => names_a_place(given.1),
+    )
+    kept_places = tx.keeps_rule("an airport is only given a zone that names a place", are_places)
+    proved require kept_places
 
     // An earlier release could save a delay that breaks this, and the desk can still work on it.
     stay_in_week = delays.all_changes(before.delays, (_, old_delay, new_delay) => {

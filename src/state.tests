@@ -1,7 +1,7 @@
 // These tests break each rule in `State.rules` on purpose. The mutations never do, so nothing else
 // would notice if a rule were weakened or removed.
 import time
-import ../share/airport_time { Minute }
+import ../share/airport_time { Minute, ZoneName }
 import ../share/airports { FlightNumber }
 import ../share/flight { Flight, Outcome }
 import ./model/delay { Finish }
@@ -13,7 +13,14 @@ const crew = Reason { wording: Wording { name: "Crew", hint: "" }, hue: 1 }
 fn live_delay(number: FlightNumber) -> Delay {
   date = time.date(Moment.epoch())
   Delay {
-    flight: Flight { number, origin: "LHR", destination: "JFK", zone: "UTC", date, scheduled: 0 },
+    flight: Flight {
+      number,
+      origin: "LHR",
+      destination: "JFK",
+      zone: "Europe/London",
+      date,
+      scheduled: 0,
+    },
     steps: [step(30)],
   }
 }
@@ -115,6 +122,16 @@ test "a flight isn't scheduled before 2000" {
     date = time.Date.parse(typed) else panic("not a date")
     dated = Delay { ..live_delay("BA 9"), flight: Flight { ..live_delay("BA 9").flight, date } }
     expect is_allowed("sue", :admin, db => db.delays.put(id, dated)) == is_fair
+  }
+}
+
+test "an airport is only given a zone that names a place" {
+  id = each("live", "new")
+  zones: List<(ZoneName, Bool)> = [("Europe/Jersey", true), ("GMT", false), ("Etc/GMT+5", false)]
+  for (zone, is_fair) in zones {
+    var given = live_delay("BA 9")
+    (given.flight.zone, given.flight.date) = (zone, time.Date { year: 2027, month: 7, day: 1 })
+    expect is_allowed("sue", :admin, db => db.delays.put(id, given)) == is_fair
   }
 }
 

@@ -1,6 +1,6 @@
 // The time zones that agents give small airports.
 import test_tabs { BrowserTab, css }
-import time
+import tzdata
 import server/scenarios { move_clock, stored_rows }
 import ./desk { Desk, new_desk }
 import ./main { play }
@@ -46,5 +46,33 @@ test "a delay isn't logged with EST as its zone" with scenarios, test_tabs {
     tab.click("To")
     tab.click("Log the delay")
     expect stored_rows("delays") == []
+  })
+}
+
+fn words_of(name: Str) -> List<Text> {
+  name.lower_ascii()
+    .replace("/", " ")
+    .replace("_", " ")
+    .replace("-", " ")
+    .words()
+    .list()
+    .map(it => Text(it))
+}
+
+test "the list only offers places with a word that begins with what was typed"
+    with scenarios, test_tabs {
+  set_time_limit(120s)
+  in_july(desk => {
+    tab = desk.ann.open_tab("/")
+    type_new_delay(tab, "")
+
+    // These are the database's abbreviations and other short names, such as EST, UTC and Japan.
+    for typed in tzdata.names().filter(it => not it.has('/')) {
+      tab.type(zone_field, typed)
+      for offered in tab.texts(css("[role=option]")) {
+        expect offered.has('/') and not offered.starts_with("Etc/")
+        expect words_of(offered).any(word => word.starts_with(words_of(typed)[0]))
+      }
+    }
   })
 }
