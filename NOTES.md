@@ -4,6 +4,8 @@
 - **Should correcting an airport ask about a time that only the new clock shows twice?** A saved time
   that isn't retyped asks nothing, so 01:40 at PHX becomes the first 01:40 at ORD. The delay's screen
   then says "01:40 CDT", and that time's own form changes it to the second.
+- **Which zones name a place?** They're taken to be those with an area, other than Etc. So US/Eastern,
+  which has summer time, is still accepted. A bare name such as Japan isn't, and Asia/Tokyo is.
 
 ## Rules that always hold
 Who may do what:
@@ -67,6 +69,9 @@ The counts:
 - Once the promise has passed, the board, the travelers and the outlook leave out each flight whose
   slip is less than the minutes overdue, but never a canceled one. The outlook says how many, and its
   chart and figures still measure from the promise. Patterns leaves none out.
+- Both forms refuse a time zone that names no place, and ask for a city. The list only offers places
+  with a word that begins with what was typed. A delay that an earlier release saved with such a zone
+  may keep it at its own airport, but that zone is never suggested.
 - A flight is its number, its departure airport and the day that it was scheduled for. Opening one
   that's already logged adds to its delay, whose schedule and destination stand.
 - An announcement is known by the time that it promises. If a second agent gives another reason, the

@@ -132,6 +132,8 @@ Stet's store, and say nothing about a call that crashes. Throughout, these parts
   scheduled over a week ahead, or given a date before 2000.
 - No promise or departure is over a week after the schedule. A delay that an earlier release saved
   like that is let off until it's put right.
+- No airport is given a time zone that has no area, such as EST, or one under Etc. A delay that an
+  earlier release saved with one can keep it, but not take it to another airport.
 - The history is never rewritten, and a reason is never removed. Nothing is merged into a reason
   that's already been merged away.
 - A delay that's deleted or merged away leaves no traveler behind.
@@ -161,7 +163,7 @@ function alone opens a traveler's row.
   src/retiming.tests corrects airports on such nights, and while colleagues save or have forms open.
 - src/repeated_hour.tests types a time that the clock shows twice in every form, and gives each answer.
 - src/old_log.tests opens a log that has a flight from before 2000, and deletes that delay. It
-  also opens one whose travelers were saved before the call list.
+  also opens one whose travelers were saved before the call list, and one that has EST as a zone.
 - Examples cover the rest: the forms' questions, stale screens, time zones and clock changes, and the
   figures and drawings on each screen.
 

@@ -1,6 +1,7 @@
 // Airlines announce times by the departure airport's clock, so that's how agents type and read
 // them, wherever they sit. They're saved as instants, so that a delay across midnight or a change
 // of the clocks has its true length.
+import text_search
 import time
 import tzdata
 import zone
@@ -58,11 +59,20 @@ pub data WallTime { date: time.Date, time: ClockText, which: Showing? = none }
 pub fn WallTime.carried_over(self) -> WallTime { WallTime { ..self, which: @which else :first } }
 
 pub type ZoneName = Text
-  where tzdata.load(it) is not none, "Choose a time zone, such as America/Chicago."
+  where tzdata.load(it) is not none, "Choose a city's time zone, such as America/Chicago."
 
 // A zone such as EST or Etc/GMT+5 doesn't follow any place's changes of the clocks. This isn't part
 // of ZoneName, since a delay that was saved with one has to open.
 pub fn names_a_place(name: Str) -> Bool { name.has('/') and not name.starts_with("Etc/") }
+
+// The places with a word that begins with what was typed.
+pub fn zones_matching(typed: Str) -> List<Text> {
+  start = " {spaced(typed).trim()}"
+  tzdata.names()
+    .filter(name => names_a_place(name) and text_search.contains(" {spaced(name)}", start))
+}
+
+fn spaced(name: Str) -> Text { name.replace("/", " ").replace("_", " ").replace("-", " ") }
 
 pub type AirportClock { rules: zone.Zone }
 

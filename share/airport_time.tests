@@ -85,6 +85,14 @@ test "a time just after midnight falls on the next day" {
   expect "{clock.next_date_showing(parse_clock(typed) else panic("not a time"), evening)}" == date
 }
 
+test "a place is found by the start of any of its words" {
+  expect zones_matching(each("york", "new york", "New_Y", " YORK ", "America/New_York"))
+    == ["America/New_York"]
+  expect zones_matching("são p") == ["America/Sao_Paulo"]
+  expect zones_matching("prince") == ["America/Lower_Princes", "America/Port-au-Prince"]
+  expect zones_matching(each("EST", "MST", "UTC", "gmt", "etc", "ork")) == []
+}
+
 expect [0, 59, 60, 125].map(span_text) == ["0 min", "59 min", "1 h", "2 h 05"]
 expect [-5, 0, 90].map(slip_text) == ["−5 min", "+0 min", "+1 h 30"]
 

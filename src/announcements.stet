@@ -2,7 +2,7 @@
 // once, the second finds the first one's delay and step, and adds to them.
 import calls
 import server/backend { Tx, User }
-import ../share/airport_time { AirportClock, WallTime, ZoneName, minute_of, span_text }
+import ../share/airport_time { AirportClock, WallTime, ZoneName, minute_of, names_a_place, span_text }
 import ../share/airports { AirportCode, FlightNumber, airport_code, flight_number, well_known_zone }
 import ../share/flight { Flight, FlightKey }
 import ../share/questions { is_far_promise }
@@ -240,7 +240,9 @@ fn read_step(db: State, flight: Flight, heard: Announcement, agent_id: Str) -> S
   }
 }
 
-pub fn read_flight(entry: FlightEntry, now: Moment) -> Flight {
+// `was` is the flight that's being corrected, which may keep whatever zone it has.
+pub fn read_flight(entry: FlightEntry, now: Moment, was: Flight? = none) -> Flight {
+  claim if succeeds { names_a_place(result.zone) or (was?.origin == result.origin and was?.zone == result.zone) }
   claim if succeeds { result.identity() == key_of(entry) }
   claim if succeeds {
     result.date.year >= 2000 and result.scheduled <= minute_of(now) + horizon
@@ -254,6 +256,9 @@ pub fn read_flight(entry: FlightEntry, now: Moment) -> Flight {
 
   zone = (well_known_zone(origin) else entry.zone)
     else fail calls.invalid("Choose {origin}'s time zone.", field: "zone")
+  if not names_a_place(zone) and (was?.origin != origin or was?.zone != zone) {
+    fail calls.invalid("Choose a city's time zone, such as America/Chicago.", field: "zone")
+  }
 
   Flight {
     number: airports.spell_number(entry.number),
@@ -267,8 +272,12 @@ pub fn read_flight(entry: FlightEntry, now: Moment) -> Flight {
 
 // The time zone that the desk last gave this airport.
 export query last_zone(_: User, db: State, airport: Text) -> ZoneName? {
-  latest = db.delays.all_by(it => it.airport).under(airport).reversed().limit(1).values()
-  latest.first()?.flight.zone
+  for row in db.delays.all_by(it => it.airport).under(airport).reversed() {
+    zone = row.value().flight.zone
+    if names_a_place(zone) { return zone }
+  }
+
+  none
 }
 
 // Two agents open the same flight with the same announcement, though they may spell the flight

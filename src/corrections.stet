@@ -220,7 +220,7 @@ export mutation correct_flight(
 
   Found { id, delay } = access.live_delay(db, delay_id)
   was = delay.flight
-  flight = read_flight(change.over(entry_of(was)), tx.now)
+  flight = read_flight(change.over(entry_of(was)), tx.now, was)
   steps = retiming.steps_in(delay, flight.zone)
   if flight.scheduled >= steps[0].promised {
     fail calls.invalid("That has to be before the first postponed time.", field: "scheduled.time")

@@ -6,8 +6,8 @@ import server/rules
 import server/saved_state
 import server/scenarios
 import server/store
-import ../share/airport_time { AirportClock, ClockText, Minute, WallTime }
-import ../share/airports { FlightNumber }
+import ../share/airport_time { AirportClock, ClockText, Minute, WallTime, ZoneName }
+import ../share/airports { AirportCode, FlightNumber }
 import ../share/flight { Flight, Outcome }
 import ./call_list { groups }
 import ./desk { at }
@@ -18,6 +18,8 @@ import ./model/staircase { Steps, step }
 import ./people { invited }
 import ./state { State, store_options }
 import ./trail { pick }
+import ./zones { suggested }
+import ./delays
 
 data OldTraveler { name: Text, note: Text, deadline: Minute }
 
@@ -86,6 +88,51 @@ test "a log with a flight from the year 0027 opens, and a supervisor can delete 
     tab = invited("sue", :supervisor).0.open_tab("/")
     for control in ["UA 27", "More", "Delete this delay", "Delete"] { tab.click(control) }
     expect tab.has_text(css("main"), "A quiet night.")
+  })
+}
+
+// ## Before a zone had to name a place
+
+fn small_delay(
+  number: FlightNumber,
+  origin: AirportCode,
+  chosen: ZoneName,
+  due: ClockText,
+) -> Delay {
+  wall = at(due)
+  scheduled = AirportClock(chosen).minute_at(wall) else panic("that isn't skipped")
+  flight = Flight { number, origin, destination: "SFO", zone: chosen, date: wall.date, scheduled }
+  Delay { flight, steps: [step(scheduled + 60)] }
+}
+
+fn main_after_est() -> u8 {
+  upgraded_main(db => db.delays.insert("old", small_delay("DL 7", "RDU", "EST", "22:00")))
+}
+
+test "a delay that was saved with EST keeps working, but that zone is never suggested or passed on"
+    with scenarios, test_tabs {
+  set_time_limit(120s)
+  scenarios.run(main_after_est, settings: test_settings(), () => {
+    bo = invited("bo").0
+    tab = bo.open_tab("/delays/old")
+    expect tab.is_visible("Scheduled for 22:00 on Sun 28 Feb 2027. Times are RDU's (EST).")
+    tab.type("New time", "23:30")
+    for control in ["Log it", "More", "Correct the flight"] { tab.click(control) }
+    tab.type("To", "ATL")
+    tab.click("Save")
+    expect tab.texts(css("h1")) == ["DL 7 RDU → ATL"]
+    expect tab.texts(css(".staircase .clock")) == ["22:00", "23:00", "23:30"]
+    expect bo.send(Server.delays.one("old")).flight.zone == "EST" and suggested(bo, "RDU") == ""
+
+    for control in ["More", "Correct the flight"] { tab.click(control) }
+    tab.type("From", "GSO")
+    tab.type("GSO's time zone", "EST")
+    tab.click("Save")
+    expect tab.is_visible("Choose a city's time zone, such as America/Chicago.")
+    tab.type("From", "RDU")
+    tab.type("RDU's time zone", "york")
+    for control in ["America/New_York", "Save"] { tab.click(control) }
+    expect suggested(bo, "RDU") == "America/New_York"
   })
 }
 

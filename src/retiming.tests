@@ -281,7 +281,8 @@ test "a small airport's time zone is asked for, and can be corrected by itself"
     tab.type("ASE's time zone", "denver")
     tab.click("To")
     tab.click("Save")
-    expect tab.is_visible("Choose a time zone, such as America/Chicago.") and all_rows() == before
+    expect tab.is_visible("Choose a city's time zone, such as America/Chicago.")
+      and all_rows() == before
     tab.type("ASE's time zone", "denv")
     tab.click("America/Denver")
     tab.click("Save")

@@ -1,7 +1,8 @@
 // The time zones that agents give small airports.
 import test_tabs { BrowserTab, css }
 import tzdata
-import server/scenarios { move_clock, stored_rows }
+import server/scenarios { TestClient, move_clock, stored_rows }
+import ./call_list { groups }
 import ./desk { Desk, new_desk }
 import ./main { play }
 
@@ -11,6 +12,16 @@ fn in_july(scene: fn(Desk)) {
     move_clock(24h * 122 - 2h)
     scene(new_desk())
   })
+}
+
+// The zone that "Log a delay" fills in for an airport.
+pub fn suggested(who: TestClient, airport: Str) -> Text {
+  tab = who.open_tab("/")
+  tab.click("Log a delay")
+  tab.type("From", airport)
+  zone = tab.value("{airport}'s time zone")
+  tab.click("Close")
+  zone
 }
 
 const zone_field = "RDU's time zone"
@@ -29,23 +40,45 @@ fn type_new_delay(tab: BrowserTab, zone: Str) {
   for (field, text) in typing { tab.type(field, text) }
 }
 
-test "EST isn't taken for RDU's time zone, and Enter doesn't pick another for it"
-    with scenarios, test_tabs {
+test "Enter doesn't pick a place for an abbreviation" with scenarios, test_tabs {
   in_july(desk => {
-    tab = desk.ann.open_tab("/")
-    type_new_delay(tab, "EST")
+    (tab, typed) = (desk.ann.open_tab("/"), each("EST", "MST"))
+    type_new_delay(tab, typed)
     tab.press_in(zone_field, "enter")
-    expect tab.value(zone_field) == "EST"
+    expect tab.value(zone_field) == typed and stored_rows("delays") == []
   })
 }
 
-test "a delay isn't logged with EST as its zone" with scenarios, test_tabs {
+fn expect_only_places(tab: BrowserTab, button: Str) {
+  before = stored_rows("delays")
+  for zone in ["EST", "UTC", "Etc/GMT+5", "EDT"] {
+    tab.type(zone_field, zone)
+    for control in ["To", button] { tab.click(control) }
+    expect tab.texts(css("dialog .field-error"))
+      == ["Choose a city's time zone, such as America/Chicago."]
+    expect stored_rows("delays") == before
+  }
+}
+
+test "both forms refuse a zone that names no place, and a city gives RDU its summer time"
+    with scenarios, test_tabs {
+  set_time_limit(120s)
   in_july(desk => {
     tab = desk.ann.open_tab("/")
-    type_new_delay(tab, "EST")
-    tab.click("To")
-    tab.click("Log the delay")
-    expect stored_rows("delays") == []
+    type_new_delay(tab, "")
+    expect_only_places(tab, "Log the delay")
+    tab.type(zone_field, each("york", "new york"))
+    for control in ["America/New_York", "Log the delay"] { tab.click(control) }
+    expect tab.is_visible("Overdue by 30 min")
+
+    tab.click("Add a traveler")
+    tab.type("Name or booking code", "Kim")
+    tab.type("Must leave by", "02:45")
+    tab.click("Add")
+    expect groups(desk.bo.open_tab("/calls")) == "Kim |  | "
+
+    for control in ["More", "Correct the flight"] { tab.click(control) }
+    expect_only_places(tab, "Save")
   })
 }
 

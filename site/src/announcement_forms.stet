@@ -1,11 +1,9 @@
 // The forms that log a flight's first postponement, and each one after it.
 import icons { Icon }
 import router
-import text_search
-import tzdata
 import widgets/combobox
 import widgets/toasts
-import ../../share/airport_time { AirportClock, ZoneName, hour, slip_text }
+import ../../share/airport_time { AirportClock, ZoneName, hour, slip_text, zones_matching }
 import ../../share/airports { airport_code, flight_number, well_known_zone }
 import ../../share/questions { is_far_promise }
 import ../../src/announcements { Effect }
@@ -138,8 +136,7 @@ pub view NewDelayDialog(on_board: List<ShownDelay>, reasons: List<ListedReason>,
 // given.
 pub view ZoneField(airport: Text, typed: Text, on.enter: Text, ...input) {
   live last_used = Server.announcements.last_zone(airport)
-  live matches = tzdata.names()
-    .filter(name => name.has('/') and text_search.contains(name, typed.replace(" ", "_")))
+  live matches = zones_matching(typed)
 
   task fill_in {
     restart on @last_used
