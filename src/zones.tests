@@ -2,9 +2,13 @@
 import test_tabs { BrowserTab, css }
 import tzdata
 import server/scenarios { TestClient, move_clock, stored_rows }
+import ../share/airport_time { ClockText, ZoneName }
+import ../share/airports { AirportCode, FlightNumber }
+import ./announcements { FlightEntry }
 import ./call_list { groups }
-import ./desk { Desk, new_desk }
+import ./desk { Desk, at, at_desk, entry, new_desk }
 import ./main { play }
+import ./retiming { move_to }
 
 // It's 03:00 on 1 July at RDU, where EST would make it 02:00.
 fn in_july(scene: fn(Desk)) {
@@ -107,5 +111,32 @@ test "the list only offers places with a word that begins with what was typed"
         expect words_of(offered).any(word => word.starts_with(words_of(typed)[0]))
       }
     }
+  })
+}
+
+// ## Which zone is suggested
+
+fn open_from(
+  desk: Desk,
+  origin: AirportCode,
+  zone: ZoneName,
+  number: FlightNumber,
+  due: ClockText,
+  nights_ago: Int = 0,
+) -> Text {
+  flight = FlightEntry { ..entry(number), origin, zone, scheduled: at(due, nights_ago) }
+  desk.ann.send(
+    Server.announcements.open(flight, desk.heard("01:00", nights_ago: nights_ago))
+  ).delay_id
+}
+
+test "a corrected zone is suggested, until a delay that's still there is given another"
+    with scenarios, test_tabs {
+  set_time_limit(120s)
+  at_desk(desk => {
+    _ = open_from(desk, "ASE", "America/Chicago", "UA 2", "23:50")
+    earlier = open_from(desk, "ASE", "America/Chicago", "UA 3", "22:00")
+    move_to(desk, earlier, "ASE", "America/Denver")
+    expect suggested(desk.ann, "ASE") == "America/Denver"
   })
 }
