@@ -1,13 +1,17 @@
 // The time zones that agents give small airports.
+import calls { Seen }
 import test_tabs { BrowserTab, css }
 import tzdata
-import server/scenarios { TestClient, move_clock, stored_rows }
+import server/scenarios { TestClient, kill, move_clock, start, stored_rows }
 import ../share/airport_time { ClockText, ZoneName }
 import ../share/airports { AirportCode, FlightNumber }
 import ./announcements { FlightEntry }
 import ./call_list { groups }
+import ./corrections { correct, correction, deletion }
 import ./desk { Desk, at, at_desk, entry, new_desk }
+import ./duplicates { pair }
 import ./main { play }
+import ./outcomes
 import ./retiming { move_to }
 
 // It's 03:00 on 1 July at RDU, where EST would make it 02:00.
@@ -138,5 +142,104 @@ test "a corrected zone is suggested, until a delay that's still there is given a
     earlier = open_from(desk, "ASE", "America/Chicago", "UA 3", "22:00")
     move_to(desk, earlier, "ASE", "America/Denver")
     expect suggested(desk.ann, "ASE") == "America/Denver"
+  })
+}
+
+// The zones' clocks agree, so that any two delays at an airport can be merged.
+table Airport | code: AirportCode {
+  aspen       | "ASE"
+  bozeman     | "BZN"
+}
+
+table City | zone: ZoneName {
+  denver   | "America/Denver"
+  boise    | "America/Boise"
+  phoenix  | "America/Phoenix"
+}
+
+table Due | clock: ClockText {
+  early   | "21:00"
+  usual   | "22:00"
+  late    | "23:50"
+}
+
+type Deed =
+  | correct_place(Airport, City)
+  | correct_schedule(Due)
+  | correct_destination
+  | log_again(City)
+  | cancel_and_reopen
+  | absorb(u8)
+  | delete
+
+type Action = open(Airport, City, Due) | change(u8, Deed) | restart
+type Actions = List<Action> where it.size <= 20
+
+data Given { id: Text, airport: Airport, city: City }
+
+// `given` has each delay, with the one that was given its zone last at the end.
+fn change(desk: Desk, edit given: List<Given>, i: Size, deed: Deed) {
+  was = copy given[i]
+  flight = desk.shown(was.id).flight
+  match deed {
+    :correct_place(airport, city) => {
+      move_to(desk, was.id, airport.code, city.zone)
+      if (airport, city) != (was.airport, was.city) {
+        _ = given.remove(i)
+        given.push(Given { id: was.id, airport, city })
+      }
+    }
+    :correct_schedule(due) => correct(desk, was.id, flight.number, at(due.clock))
+    :correct_destination => {
+      to_atlanta = correction(desk, was.id, it => { it.destination = "ATL" })
+      _ = desk.bo.send(Server.corrections.correct_flight(was.id, to_atlanta))
+    }
+    :log_again(city) => {
+      expect open_from(desk, flight.origin, city.zone, flight.number, "22:00") == was.id
+    }
+    :cancel_and_reopen => {
+      desk.ann.send(Server.outcomes.record_cancellation(was.id))
+      desk.ann.send(Server.outcomes.reopen(Seen.of(desk.shown(was.id))))
+    }
+    :absorb(pick) => {
+      other = copy given[pick % given.size]
+      if other.id == was.id or other.airport != was.airport { return }
+      desk.sue.send(Server.duplicates.merge(pair(desk, was.id, other.id), :codeshare))
+      given.retain(it => it.id != other.id)
+    }
+    :delete => {
+      desk.sue.send(Server.corrections.delete(deletion(desk, was.id)))
+      _ = given.remove(i)
+    }
+  }
+}
+
+test "an airport's suggestion is the zone of the delay there that was given it last" (
+  actions: Actions,
+) with scenarios {
+  set_time_limit(5m)
+  at_desk(desk => {
+    var given = List<Given>()
+    first: List<Action> = [:open(:aspen, :denver, :early), :open(:aspen, :boise, :usual)]
+    for count, action in first + actions {
+      match action {
+        :open(airport, city, due) => {
+          id = open_from(desk, airport.code, city.zone, "UA {count + 1}", due.clock)
+          given.push(Given { id, airport, city })
+        }
+        :change(pick, deed) => if not given.is_empty() {
+          change(desk, edit given, pick % given.size, deed)
+        }
+        :restart => {
+          kill()
+          start([])
+        }
+      }
+
+      for airport in Airport.all {
+        expect desk.bo.send(Server.announcements.last_zone(airport.code))
+          == given.last_where(it => it.airport == airport)?.city.zone
+      }
+    }
   })
 }
