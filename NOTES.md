@@ -135,8 +135,10 @@ The counts:
 - Any agent can correct a live delay's departure airport, in the same save as its other fields, and
   it's checked as when a flight is opened. The flight is then free at the old airport, under all its
   numbers. The history gives the old route, and the old time zone if that changed.
-- If that airport's time zone isn't known, the form asks for it, and suggests the one that the desk
-  last gave it. Such a zone can be corrected by itself.
+- If an airport's time zone isn't known, both forms ask for it, and it can be corrected by itself. Of
+  the delays now at that airport, they suggest the zone of the one that was given it last, by being
+  opened or by a corrected airport or zone. Those that haven't been given one since an earlier release
+  saved them count as earlier, in the order of their schedules.
 - The schedule, the promises and the deadlines keep their dates and clock readings, and count by the
   new clock. The form says beforehand if that makes any of them sooner or later. Each traveler whose
   deadline it moves has the old one in their trail, and a form that was open on them has to be saved

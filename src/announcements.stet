@@ -2,7 +2,9 @@
 // once, the second finds the first one's delay and step, and adds to them.
 import calls
 import server/backend { Tx, User }
-import ../share/airport_time { AirportClock, WallTime, ZoneName, minute_of, names_a_place, span_text }
+import ../share/airport_time {
+  AirportClock, WallTime, ZoneName, minute_of, names_a_place, span_text,
+}
 import ../share/airports { AirportCode, FlightNumber, airport_code, flight_number, well_known_zone }
 import ../share/flight { Flight, FlightKey }
 import ../share/questions { is_far_promise }
@@ -137,7 +139,7 @@ export mutation open(
   delay_id = tx.new_id()
   step = read_step(db, flight, heard, tx.user_id)
   if not is_date_confirmed { check_is_near(flight, step.promised) }
-  db.delays.insert(delay_id, Delay { flight, steps: [step] })
+  db.delays.insert(delay_id, Delay { flight, steps: [step], zone_stamp: delay_id })
   history.record(edit db, edit tx, delay_id, "logged {shown.step_text(db, flight, step)}")
   Logged { delay_id, effect: :opened }
 }
@@ -242,7 +244,10 @@ fn read_step(db: State, flight: Flight, heard: Announcement, agent_id: Str) -> S
 
 // `was` is the flight that's being corrected, which may keep whatever zone it has.
 pub fn read_flight(entry: FlightEntry, now: Moment, was: Flight? = none) -> Flight {
-  claim if succeeds { names_a_place(result.zone) or (was?.origin == result.origin and was?.zone == result.zone) }
+  claim if succeeds {
+    names_a_place(result.zone) or (was?.origin == result.origin and was?.zone == result.zone)
+  }
+
   claim if succeeds { result.identity() == key_of(entry) }
   claim if succeeds {
     result.date.year >= 2000 and result.scheduled <= minute_of(now) + horizon
@@ -270,14 +275,11 @@ pub fn read_flight(entry: FlightEntry, now: Moment, was: Flight? = none) -> Flig
   }
 }
 
-// The time zone that the desk last gave this airport.
+// The time zone of the delay at this airport that was given its zone last, of those that name a
+// place.
 export query last_zone(_: User, db: State, airport: Text) -> ZoneName? {
-  for row in db.delays.all_by(it => it.airport).under(airport).reversed() {
-    zone = row.value().flight.zone
-    if names_a_place(zone) { return zone }
-  }
-
-  none
+  latest = db.delays.all_by(it => it.place_zone).under(airport).reversed().limit(1).values()
+  latest.first()?.flight.zone
 }
 
 // Two agents open the same flight with the same announcement, though they may spell the flight

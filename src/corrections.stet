@@ -182,7 +182,8 @@ spec fn has_new_flight(before: State, after: State, user: User, id: Text) -> Boo
   corrected = after.delays.row(id) else return false
   after.delays.differs_only_at(before.delays, id)
     and retiming.keeps_each_step(was, corrected.flight.zone, corrected.steps)
-    and corrected == with_flight(was, corrected.flight, corrected.steps)
+    and Delay { ..corrected, zone_stamp: was.zone_stamp }
+      == with_flight(was, corrected.flight, corrected.steps)
     and every key: (Text, Text) {
       if key.0 == id {
         retiming.keeps_traveler(before, after, user, key, was.flight, corrected.flight.zone)
@@ -226,7 +227,8 @@ export mutation correct_flight(
     fail calls.invalid("That has to be before the first postponed time.", field: "scheduled.time")
   }
 
-  corrected = with_flight(delay, flight, steps)
+  var corrected = with_flight(delay, flight, steps)
+  if flight.origin != was.origin or flight.zone != was.zone { corrected.zone_stamp = tx.new_id() }
   if corrected.last_minute() > flight.scheduled + horizon {
     fail calls.invalid(
       "That's more than a week before the latest promise. Check the date.",

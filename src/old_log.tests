@@ -9,10 +9,11 @@ import server/store
 import ../share/airport_time { AirportClock, ClockText, Minute, WallTime, ZoneName }
 import ../share/airports { AirportCode, FlightNumber }
 import ../share/flight { Flight, Outcome }
+import ./announcements { Announcement, FlightEntry }
 import ./call_list { groups }
-import ./desk { at }
+import ./desk { at, entry }
 import ./main { test_settings }
-import ./model/delay { Delay, Finish }
+import ./model/delay { Absorbed, Finish }
 import ./model/reason { Reason, Wording }
 import ./model/staircase { Steps, step }
 import ./people { invited }
@@ -23,10 +24,17 @@ import ./delays
 
 data OldTraveler { name: Text, note: Text, deadline: Minute }
 
+data OldDelay {
+  flight: Flight,
+  steps: Steps,
+  finish: Finish? = none,
+  absorbed: List<Absorbed> = [],
+}
+
 // The same tables as State's, without its rules.
 type OldState {
   reasons: store.Table<Text, Reason> = store.Table(),
-  delays: store.Table<Text, Delay> = store.Table(),
+  delays: store.Table<Text, OldDelay> = store.Table(),
   travelers: store.Table<(Text, Text), Private<OldTraveler>> = store.Table(),
 }
 
@@ -76,7 +84,7 @@ fn write_old_log(fill: pure fn(edit OldState)) {
 // Today's rules would refuse this flight.
 fn main_after_year_27() -> u8 {
   flight = from_chicago("UA 27", time.Date { year: 27, month: 2, day: 28 })
-  upgraded_main(db => db.delays.insert("old", Delay {
+  upgraded_main(db => db.delays.insert("old", OldDelay {
     flight,
     steps: [step(flight.scheduled + 60)],
   }))
@@ -98,11 +106,11 @@ fn small_delay(
   origin: AirportCode,
   chosen: ZoneName,
   due: ClockText,
-) -> Delay {
+) -> OldDelay {
   wall = at(due)
   scheduled = AirportClock(chosen).minute_at(wall) else panic("that isn't skipped")
   flight = Flight { number, origin, destination: "SFO", zone: chosen, date: wall.date, scheduled }
-  Delay { flight, steps: [step(scheduled + 60)] }
+  OldDelay { flight, steps: [step(scheduled + 60)] }
 }
 
 fn main_after_est() -> u8 {
@@ -136,6 +144,29 @@ test "a delay that was saved with EST keeps working, but that zone is never sugg
   })
 }
 
+fn main_after_three_zones() -> u8 {
+  upgraded_main(db => {
+    db.delays.insert("a", small_delay("UA 1", "ASE", "MST", "23:55"))
+    db.delays.insert("b", small_delay("UA 2", "ASE", "America/Boise", "23:50"))
+    db.delays.insert("c", small_delay("UA 3", "ASE", "America/Denver", "22:00"))
+  })
+}
+
+test "saved delays' zones go by their schedules, and count as earlier than any that's given now"
+    with scenarios {
+  scenarios.run(main_after_three_zones, settings: test_settings(), () => {
+    bo = invited("bo").0
+    expect bo.send(Server.announcements.last_zone("ASE")) == "America/Boise"
+    flight = FlightEntry { ..entry("UA 4", nights_ago: 30), origin: "ASE", zone: "America/Phoenix" }
+    _ = bo.send(Server.announcements.open(flight, Announcement {
+      promised: at("23:00", 30),
+      reason_id: "crew",
+    }))
+
+    expect bo.send(Server.announcements.last_zone("ASE")) == "America/Phoenix"
+  })
+}
+
 // ## Before the call list
 
 fn OldState.add(
@@ -147,7 +178,7 @@ fn OldState.add(
 ) {
   steps = Steps.of(promises.map(it => step(minute_at(at(it)), reason_id))) else panic("they rise")
   finish = outcome.map(it => Finish { outcome: it, agent_id: "ann", at: Moment.epoch() })
-  @delays.insert(number, Delay { flight: from_chicago(number, at("22:00").date), steps, finish })
+  @delays.insert(number, OldDelay { flight: from_chicago(number, at("22:00").date), steps, finish })
 }
 
 // This is the night of call_list.tests.

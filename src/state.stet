@@ -28,7 +28,8 @@ pub ReasonIndexes is store.Indexes<Text, Reason> {
 
 pub data DelayIndexes {
   flight: store.Index<FlightKey>,
-  airport: store.Index<(Text, Int)>,  // with the scheduled time
+  airport: store.Index<(Text, Int)>,           // with the scheduled time
+  place_zone: store.Index<(Text, Text, Int)>,  // the airport, the zone's stamp and the schedule
   absorbed_id: store.Index<Text>,
   slot: store.Index<(Int, Text, Text)>,  // the scheduled time and the route
   is_live: store.Index<Bool>,
@@ -77,6 +78,10 @@ pub DelayIndexes is store.Indexes<Text, Delay> {
     for duplicate in delay.absorbed { @absorbed_id.add_unique(duplicate.id) }
     @slot.add((delay.flight.scheduled, delay.flight.origin, delay.flight.destination))
     @airport.add((delay.flight.origin, delay.flight.scheduled))
+    if names_a_place(delay.flight.zone) {
+      @place_zone.add((delay.flight.origin, delay.zone_stamp, delay.flight.scheduled))
+    }
+
     @is_live.add(delay.finish is none)
     if delay.finish?.outcome is some(:departed(minute)) { @departure.add((own_id, minute)) }
     for i, step in delay.steps { @stage.add((step.reason_id, i + 1)) }

@@ -138,9 +138,25 @@ test "a corrected zone is suggested, until a delay that's still there is given a
     with scenarios, test_tabs {
   set_time_limit(120s)
   at_desk(desk => {
-    _ = open_from(desk, "ASE", "America/Chicago", "UA 2", "23:50")
+    later = open_from(desk, "ASE", "America/Chicago", "UA 2", "23:50")
     earlier = open_from(desk, "ASE", "America/Chicago", "UA 3", "22:00")
     move_to(desk, earlier, "ASE", "America/Denver")
+    expect suggested(desk.ann, "ASE") == "America/Denver"
+
+    kill()
+    start([])
+    _ = desk.ann.send(Server.announcements.log(later, desk.heard("01:30")))
+    to_atlanta = correction(desk, later, it => { it.destination = "ATL" })
+    _ = desk.ann.send(Server.corrections.correct_flight(later, to_atlanta))
+    tab = desk.bo.open_tab("/delays/{desk.delay("WN 5", ["04:00"])}")
+    for control in ["More", "Correct the flight"] { tab.click(control) }
+    tab.type("From", "ASE")
+    expect tab.value("ASE's time zone") == "America/Denver"
+    expect suggested(desk.ann, "ASE") == "America/Denver"
+
+    last_month = open_from(desk, "ASE", "America/Boise", "UA 4", "22:00", nights_ago: 30)
+    expect suggested(desk.ann, "ASE") == "America/Boise"
+    desk.sue.send(Server.corrections.delete(deletion(desk, last_month)))
     expect suggested(desk.ann, "ASE") == "America/Denver"
   })
 }

@@ -13,12 +13,15 @@ pub data Finish { outcome: Outcome, agent_id: Text, at: Moment }
 // was mistyped, it has the delay's own in its place.
 pub data Absorbed { id: Text, flight: Flight }
 
-// A delay is live until it has a `finish`.
+// A delay is live until it has a `finish`. `zone_stamp` is an id that was made when it was last
+// given an airport or a time zone, so later ones sort after it. An earlier release's delays have
+// "".
 pub data Delay {
   flight: Flight,
   steps: Steps,
   finish: Finish? = none,
   absorbed: List<Absorbed> = [],
+  zone_stamp: Text = "",
 } where flight.scheduled < steps[0].promised
 
 pub fn Delay.latest(self) -> read Step { @steps[@steps.size - 1] }

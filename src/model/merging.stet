@@ -58,7 +58,7 @@ pub fn merged(kept: Delay, duplicate_id: Str, duplicate: Delay, kind: NumberKind
   require obstacle(kept, duplicate) is none
 
   claim is_union(result.steps, kept.steps, duplicate.steps)
-  claim result.flight == kept.flight
+  claim result.flight == kept.flight and result.zone_stamp == kept.zone_stamp
 
   // The duplicate brings no promise from beyond the kept delay's week.
   claim if kept.steps.all(step => step.promised - kept.flight.scheduled <= horizon) {
@@ -94,7 +94,7 @@ pub fn merged(kept: Delay, duplicate_id: Str, duplicate: Delay, kind: NumberKind
   })
 
   Delay {
-    flight: kept.flight,
+    ..kept,
     steps: with_steps(kept.steps, duplicate.steps),
     finish: kept.finish else duplicate.finish,
     absorbed: absorbed.map(it => Absorbed {
