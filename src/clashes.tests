@@ -1,10 +1,16 @@
 // What an agent is told when a correction would give a flight a second delay.
+import calls { Edit, Seen }
 import test_tabs { BrowserTab, css }
 import server/scenarios
 import ../share/airport_time { ClockText }
-import ./announcements { FlightEntry }
+import ../share/airports { AirportCode, FlightNumber }
+import ./announcements { Announcement, FlightEntry }
+import ./corrections { correction, deletion }
 import ./desk { Desk, at, at_desk, entry }
-import ./travelers
+import ./duplicates { pair }
+import ./model/merging { NumberKind }
+import ./outcomes
+import ./travelers { as_it_is }
 
 fn from_midway(desk: Desk, flight: FlightEntry, promised: ClockText, nights_ago: Int = 0) -> Text {
   heard = desk.heard(promised, nights_ago: nights_ago)
@@ -28,5 +34,116 @@ test "a clash at another airport is put right without a merge" with scenarios, t
     tab = try_correcting(desk, hers, "From", "MDW")
     expect tab.has_text(css("dialog"), "already has a delay")
       and not tab.has_text(css("dialog"), "merge")
+  })
+}
+
+// ## Following the advice
+
+// How a second delay of one flight was mistyped. The flight was due out of ORD at 22:00, and is
+// promised for 23:00, but this one has 23:30.
+table Slip   | origin: AirportCode | due: ClockText | nights_ago: Int | has_its_number: Bool {
+  number     | "ORD"               | "22:00"        | 0               | false
+  later_time | "ORD"               | "23:15"        | 0               | false
+  airport    | "MDW"               | "22:00"        | 0               | true
+  clock      | "JFK"               | "22:00"        | 0               | false
+  date       | "ORD"               | "22:00"        | 1               | true
+}
+
+// Whose codeshare the number that they clash on is.
+type Codeshare = nobodys | ours | theirs
+type Ending = live | departed | canceled
+
+fn open(desk: Desk, flight: FlightEntry, promised: ClockText) -> Text {
+  desk.ann.send(
+    Server.announcements.open(flight, desk.heard(promised), is_date_confirmed: true)
+  ).delay_id
+}
+
+fn open_with_codeshare(
+  desk: Desk,
+  flight: FlightEntry,
+  number: FlightNumber,
+  promised: ClockText,
+) -> Text {
+  (id, other_id) =
+    (open(desk, FlightEntry { ..flight, number }, promised), open(desk, flight, promised))
+  desk.sue.send(Server.duplicates.merge(pair(desk, id, other_id), :codeshare))
+  id
+}
+
+fn refusal_of(desk: Desk, id: Str, change: Edit<FlightEntry>) -> Text {
+  _ = desk.ann.send(Server.corrections.correct_flight(id, change)) catch e { return e.message }
+  panic("the flight has two delays")
+}
+
+// Tries each way round, with each answer.
+fn are_merged(desk: Desk, one: Str, other: Str) -> Bool {
+  [(one, other), (other, one)].any(
+    ((kept, duplicate)) => NumberKind.all.any(
+      kind => desk.sue.post_call(Server.duplicates.merge(pair(desk, kept, duplicate), kind))
+          .status()
+        == 200
+    )
+  )
+}
+
+test "a refusal speaks of a merge just if there can be one, and its advice leaves one whole delay"
+    with scenarios {
+  set_time_limit(5m)
+  at_desk(desk => {
+    slip = Slip.all[each(0..Slip.all.size)]
+    codeshare = each(Codeshare.nobodys, Codeshare.ours, Codeshare.theirs)
+    ending = each(Ending.live, Ending.departed, Ending.canceled)
+    right = entry("UA 482")
+    wrong = FlightEntry {
+      ..right,
+      number: if slip.has_its_number { "UA 482" } else { "UA 428" },
+      origin: slip.origin,
+      scheduled: at(slip.due, slip.nights_ago),
+    }
+
+    theirs = if codeshare is :theirs {
+      open_with_codeshare(desk, right, "LH 9052", "23:00")
+    } else {
+      open(desk, right, "23:00")
+    }
+
+    ours = if codeshare is :ours {
+      open_with_codeshare(desk, wrong, "LH 9052", "23:30")
+    } else {
+      open(desk, wrong, "23:30")
+    }
+
+    desk.ann.send(Server.travelers.add(ours, "Kim", "", at("04:00")))
+    if ending is :departed {
+      desk.bo.send(Server.outcomes.record_departure(theirs, at("23:10")))
+    }
+
+    if ending is :canceled { desk.bo.send(Server.outcomes.record_cancellation(theirs)) }
+
+    // If the delay has the right number as a codeshare's, its own stays.
+    change = correction(desk, ours, it => {
+      (it.origin, it.scheduled) = (right.origin, right.scheduled)
+      if codeshare is not :ours or not slip.has_its_number { it.number = right.number }
+    })
+
+    advice = refusal_of(desk, ours, change)
+    expect advice.contains("merge") == are_merged(desk, theirs, ours)
+    if not advice.contains("merge") {
+      expect advice.contains(
+        "log the missing times there, move the travelers, and have a supervisor delete this one"
+      )
+      expect advice.contains("reopen") == (ending is not :live)
+      if advice.contains("reopen") {
+        desk.bo.send(Server.outcomes.reopen(Seen.of(desk.shown(theirs))))
+      }
+
+      _ = desk.ann.send(Server.announcements.log(theirs, desk.heard("23:30")))
+      desk.ann.send(Server.travelers.move(as_it_is(desk, ours, "Kim"), theirs, at("04:00")))
+      desk.sue.send(Server.corrections.delete(deletion(desk, ours)))
+    }
+
+    expect scenarios.stored_rows("delays").size == 1 and desk.steps(theirs).size == 2
+    expect desk.ann.send(Server.travelers.list(theirs)).map(it => it.name) == ["Kim"]
   })
 }
