@@ -167,6 +167,9 @@ The counts:
   number to one that it doesn't have frees the old one. Correcting it to a codeshare's swaps the two,
   and both still lead to the delay. A correction is refused if any of its numbers would then have two
   delays.
+- That refusal links to the other delay, and speaks of a merge only if either can be merged into the
+  other as they stand. Otherwise it says to log the missing times there, move the travelers, and have a
+  supervisor delete this one, after reopening the other if it has ended.
 - The Duplicates screen lists the newest fifty groups of delays that share a route and a schedule.
 - A form suggests each time's date, and the agent can change it.
   - A new flight's schedule is put within twelve hours of now, unless the board has an older flight

@@ -163,6 +163,7 @@ function alone opens a traveler's row.
   src/retiming.tests corrects airports on such nights, and while colleagues save or have forms open.
 - src/repeated_hour.tests types a time that the clock shows twice in every form, and gives each answer.
 - src/zones.tests checks the suggested time zone after generated corrections, merges and deletions.
+- src/clashes.tests follows the advice of each correction that's refused for another delay.
 - src/old_log.tests opens a log that has a flight from before 2000, and deletes that delay. It
   also opens one whose travelers were saved before the call list, and one that has EST as a zone.
 - Examples cover the rest: the forms' questions, stale screens, time zones and clock changes, and the

@@ -1,16 +1,21 @@
 // What an agent is told when a correction would give a flight a second delay.
-import calls { Edit, Seen }
+import calls { CallError, Edit, Seen }
 import test_tabs { BrowserTab, css }
 import server/scenarios
 import ../share/airport_time { ClockText }
 import ../share/airports { AirportCode, FlightNumber }
 import ./announcements { Announcement, FlightEntry }
 import ./corrections { correction, deletion }
+import ./delays
 import ./desk { Desk, at, at_desk, entry }
 import ./duplicates { pair }
 import ./model/merging { NumberKind }
 import ./outcomes
+import ./trail { pick }
 import ./travelers { as_it_is }
+
+const link = "Open the other delay"
+const without_a_merge = "That flight already has a delay. To keep that one, log the missing times there, move the travelers, and have a supervisor delete this one."
 
 fn from_midway(desk: Desk, flight: FlightEntry, promised: ClockText, nights_ago: Int = 0) -> Text {
   heard = desk.heard(promised, nights_ago: nights_ago)
@@ -32,8 +37,53 @@ test "a clash at another airport is put right without a merge" with scenarios, t
     (hers, his) = (desk.delay("UA 482", ["22:30"]), from_midway(desk, entry("UA 482"), "03:30"))
     desk.ann.send(Server.travelers.add(hers, "Kim", "", at("04:00")))
     tab = try_correcting(desk, hers, "From", "MDW")
-    expect tab.has_text(css("dialog"), "already has a delay")
-      and not tab.has_text(css("dialog"), "merge")
+    expect tab.is_visible(without_a_merge) and not tab.has_text(css("dialog"), "merge")
+    expect tab.value("From") == "MDW" and desk.shown(hers).flight.origin == "ORD"
+    tab.click(link)
+    expect tab.address() == "/delays/{his}" and tab.count(css("dialog")) == 0
+
+    tab.type("New time", "22:30")
+    for control in ["It's an earlier announcement that we missed", "Log it"] { tab.click(control) }
+    tab.visit("/delays/{hers}")
+    pick(tab, "Kim", "Move to another flight")
+    tab.type("Rebooked onto", "UA 482 MDW → SFO, 22:00 on Sun 28 Feb")
+    tab.type("Must leave by", "04:00")
+    tab.click("Move")
+    desk.sue.send(Server.corrections.delete(deletion(desk, hers)))
+    expect desk.bo.send(Server.delays.board())
+        .map(it => (it.delay.id, it.travelers.map(one => one.name)))
+      == [(his, ["Kim"])]
+    expect desk.steps(his) == ["22:30 Crew ann", "03:30⁺¹ Crew bo"]
+  })
+}
+
+test "a corrected date gets the same advice, which goes once the form is retyped"
+    with scenarios, test_tabs {
+  at_desk(desk => {
+    tonight = from_midway(desk, entry("UA 482"), "03:30")
+    next = from_midway(desk, entry("UA 482", -1), "22:30", -1)
+    tab = try_correcting(desk, next, "Scheduled for, date", "2027-02-28")
+    expect tab.is_visible(without_a_merge) and tab.attribute(link, "href") == "/delays/{tonight}"
+    tab.type("Flight", "UA 483")
+    expect not tab.is_visible(link)
+  })
+}
+
+// The second was due so early that only the other can be merged into it.
+test "a mistyped number is still sent to a merge, even if that only works one way round"
+    with scenarios, test_tabs {
+  at_desk(desk => {
+    right = from_midway(desk, entry("UA 482"), "03:30")
+    (due, promised): (ClockText, ClockText) = if each(true, false) {
+      ("22:00", "22:30")
+    } else {
+      ("21:00", "21:30")
+    }
+
+    wrong = from_midway(desk, FlightEntry { ..entry("UA 428"), scheduled: at(due) }, promised)
+    tab = try_correcting(desk, wrong, "Flight", "UA 482")
+    expect tab.is_visible("That flight already has a delay. A supervisor can merge the two.")
+    expect tab.attribute(link, "href") == "/delays/{right}" and are_merged(desk, right, wrong)
   })
 }
 
@@ -71,8 +121,8 @@ fn open_with_codeshare(
   id
 }
 
-fn refusal_of(desk: Desk, id: Str, change: Edit<FlightEntry>) -> Text {
-  _ = desk.ann.send(Server.corrections.correct_flight(id, change)) catch e { return e.message }
+fn refusal_of(desk: Desk, id: Str, change: Edit<FlightEntry>) -> CallError {
+  _ = desk.ann.send(Server.corrections.correct_flight(id, change)) catch e { return e }
   panic("the flight has two delays")
 }
 
@@ -127,7 +177,9 @@ test "a refusal speaks of a merge just if there can be one, and its advice leave
       if codeshare is not :ours or not slip.has_its_number { it.number = right.number }
     })
 
-    advice = refusal_of(desk, ours, change)
+    refusal = refusal_of(desk, ours, change)
+    advice = refusal.message
+    expect refusal.code == "clash:{theirs}"
     expect advice.contains("merge") == are_merged(desk, theirs, ours)
     if not advice.contains("merge") {
       expect advice.contains(

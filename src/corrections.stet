@@ -6,6 +6,7 @@ import ../share/airport_time { Minute, WallTime }
 import ../share/flight { Flight }
 import ./access { Found, Version }
 import ./announcements { Announcement, FlightEntry, read_flight }
+import ./duplicates
 import ./entries
 import ./history
 import ./model/delay { Delay, horizon }
@@ -236,7 +237,7 @@ export mutation correct_flight(
     )
   }
 
-  check_flights_are_free(db, id, corrected)
+  check_flights_are_free(db, Found { id, delay }, corrected)
   db.delays.put(id, corrected)
   retiming.move_deadlines(edit db, tx, user, id, was, flight.zone)
   if flight != was {
@@ -248,26 +249,22 @@ export mutation correct_flight(
   entry_of(flight)
 }
 
-fn check_flights_are_free(db: State, id: Str, delay: Delay) {
-  if has_other_delay(db, id, delay.flight) {
-    fail calls.invalid(
-      "That flight already has a delay. A supervisor can merge the two.",
-      field: "number",
-    )
-  }
-
-  for duplicate in delay.absorbed {
-    if has_other_delay(db, id, duplicate.flight) {
-      fail calls.invalid(
-        "{duplicate.flight.number} already has a delay on that day. Correct or delete that one first.",
-        field: "scheduled.time",
-      )
-    }
+// The refusal's code has the other delay's id, for the form to link to.
+fn check_flights_are_free(db: State, saved: Found, corrected: Delay) {
+  for flight in [corrected.flight] + corrected.absorbed.map(it => it.flight) {
+    (id, delay) = db.delays.find(it => it.flight, flight.identity()) else continue
+    if id == saved.id { continue }
+    whose = if flight.number == corrected.flight.number { "That flight" } else { flight.number }
+    fail calls.invalid("{whose} already has a delay. {advice(db, saved, Found { id, delay })}")
+      .with_code("clash:{id}")
   }
 }
 
-fn has_other_delay(db: State, own_id: Str, flight: Flight) -> Bool {
-  db.delays.find(it => it.flight, flight.identity()) is some((id, _)) and id != own_id
+fn advice(db: State, own: Found, other: Found) -> Text {
+  if duplicates.can_be_merged(db, own, other) { return "A supervisor can merge the two." }
+  work = "log the missing times there, move the travelers, and have a supervisor delete this one."
+  if other.delay.finish is none { return "To keep that one, {work}" }
+  "It has ended, so reopen that first, or have a supervisor do it. Then {work} Last, record that one's outcome again."
 }
 
 // All that deleting a delay would take away. The travelers are in the order that it lists them.

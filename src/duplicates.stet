@@ -63,6 +63,12 @@ fn preview(db: State, kept: Found, id: Str, duplicate: Delay) -> Preview {
   :merged(shown.delay(db, kept.id, merged(kept.delay, id, duplicate, :mistyped)))
 }
 
+// Whether a supervisor could merge either into the other. As in a preview, one answer about the
+// number is enough.
+pub fn can_be_merged(db: State, one: Found, other: Found) -> Bool {
+  refusal(db, one, other, :mistyped) is none or refusal(db, other, one, :mistyped) is none
+}
+
 // Says why two delays can't be merged, if they can't.
 fn refusal(db: State, kept: Found, duplicate: Found, kind: NumberKind) -> Text? {
   claim if result is none { obstacle(kept.delay, duplicate.delay) is none }

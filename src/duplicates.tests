@@ -84,7 +84,8 @@ test "a codeshare can't be moved to a day on which its other number is logged" w
     id = merged_codeshare(desk)
     _ = desk.delay("LH 9052", ["22:30"], nights_ago: 1)
     expect correct(desk, id, "UA 482", at("22:00", 1)) fails e
-      and e.message == "LH 9052 already has a delay on that day. Correct or delete that one first."
+      and e.message
+        == "LH 9052 already has a delay. To keep that one, log the missing times there, move the travelers, and have a supervisor delete this one."
   })
 }
 

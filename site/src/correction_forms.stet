@@ -135,6 +135,9 @@ view OvertakingQuestion(flight: Flight, overtaken: List<Minute>) {
   </fieldset>
 }
 
+// A correction that was refused because the flight has another delay.
+data Clash { other_id: Text, advice: Text }
+
 pub view FlightDialog(delay: ShownDelay, deadlines: List<Minute>, on.close) {
   live flight = delay.flight
   var draft = Draft.of(FlightEntry {
@@ -145,6 +148,7 @@ pub view FlightDialog(delay: ShownDelay, deadlines: List<Minute>, on.close) {
     scheduled: @flight.clock().wall_time(@flight.scheduled),
   })
 
+  var clash: Clash? = none
   live airport = airport_code(@draft.origin.text())
   live known_zone = well_known_zone(@airport else "")
   live zone = @known_zone else ZoneName.of(@draft.zone.text()) else @flight.zone
@@ -170,9 +174,15 @@ pub view FlightDialog(delay: ShownDelay, deadlines: List<Minute>, on.close) {
       edits={edit @draft}
       key={delay.id}
       on.submit={
-        await Server.corrections.correct_flight(delay.id, form)
+        @clash = none
+        await Server.corrections.correct_flight(delay.id, form) catch e {
+          other_id = e.code?.strip_prefix("clash:") else fail e
+          @clash = Clash { other_id, advice: e.message }
+          return
+        }
         on.close()
       }
+      on.input={if @clash is not none { @clash = none }}
     >
       <div class="field-row">
         <Field label="Flight" class="code" value={edit @draft.number} required autofocus/>
@@ -202,6 +212,14 @@ pub view FlightDialog(delay: ShownDelay, deadlines: List<Minute>, on.close) {
       />
       if @airport is some(code) {
         <ClockWarning delay={delay} deadlines={deadlines} airport={code} zone={@zone}/>
+      }
+      if @clash is some(clash) {
+        <div class="alert danger" role="alert">
+          <div>
+            <p>{clash.advice}</p>
+            <a href="/delays/{clash.other_id}">"Open the other delay"</a>
+          </div>
+        </div>
       }
       <FormButtons submit="Save" on.cancel={on.close()}/>
     </form>
