@@ -21,11 +21,29 @@ To check it, run `stet prove` and `stet test --scripts`. That and `--watch` need
 - Correcting a flight's date doesn't move its promises or its travelers' deadlines. If all were typed
   on the wrong day, correct each step and edit each traveler. Until then, a traveler can seem to have
   a day more or less to spare.
+- Correcting an airport keeps the dates that the wrong airport's clock suggested, and doesn't ask about
+  them. If ORD → NRT was logged with its ends swapped, its times can stay a day late until each is
+  corrected.
 - Correcting a small airport's time zone only changes that one delay. Any other that was logged with
   the wrong zone is corrected by itself, and has to be reopened first if it has ended.
 - A mistyped number that's already in a merged delay stays, as a codeshare would. That's so if an
   earlier release merged it, or if the delay that was kept is the mistyped one. To free it, a
   supervisor deletes the delay, and it's logged again.
+- A merge doesn't ask before it ends a live delay with the duplicate's departure, however early that
+  was. Its travelers can then leave Calls as if in time, and it can't be undone, so read the preview.
+- "Log a delay" doesn't say when it joins a flight with another destination or schedule. So a mistyped
+  number can give another flight a new latest promise.
+- Countdowns, spare minutes and the groups on Calls go by the agent's device, with no warning if its
+  clock is wrong.
+- The reason that's suggested for a new time follows the latest step's, even while the agent is typing.
+  One that they picked stays.
+- A step's form closes without a word if a colleague changes that step's time, and what was typed goes.
+  It opens again if the step is put back to that time.
+- Nobody can be added to a flight that has left, even if it left too late for them. To get them onto
+  Calls, reopen the delay, add them, and record the departure again.
+- A long staircase opens at its schedule, so the latest promise has to be scrolled to. That's from about
+  the 10th postponement on a desktop, and the 5th on a phone.
+- Past only finds a number as the app spells it, so "AA 007" and "aa-7" don't find AA 7.
 - Calls and the board go through every saved traveler. Each 3,000 who left in time add about 6 ms to
   both. Those under Older cost more until they're settled or removed, and with 3,000 of them the board
   opens in a tenth of a second and Calls in half a second.
