@@ -75,8 +75,9 @@ Stet's store, and say nothing about a call that crashes. Throughout, these parts
 - The departure or cancellation that's saved is the one that the agent gave. A departure over 30
   minutes before the latest promise is refused unless it's confirmed. Apart from that, a live delay
   takes any that has happened, from its schedule to a week after.
-- A promise or a departure that the clock shows twice is refused unless it says which. That's only
-  tested of schedules and new deadlines, and so is which answer a form starts on.
+- Whatever else is right about it, a new promise or a departure that the clock shows twice is refused
+  unless it says which. That's only tested of corrections, schedules and deadlines, and so is which
+  answer a form starts on.
 
 **The counts**
 - A live delay on its second postponement, say, is compared with every finished delay that had a second
@@ -124,11 +125,12 @@ Stet's store, and say nothing about a call that crashes. Throughout, these parts
   keeps every traveler, with their name, note, handler, settlement and trail. No other delay changes,
   and nor do its travelers.
 - If the zone stays, so do the promises and deadlines. Otherwise each becomes what would be saved if its
-  old date and time were typed on the new clock. That it then shows that date and time is only tested.
-  A traveler's trail gains one entry if their deadline moves, and otherwise none.
+  old date and time were typed on the new clock, as the first of two unless it was a second. That it then
+  shows that date and time is only tested. A traveler's trail gains one entry if their deadline moves,
+  and otherwise none.
 - The delay only stands for flights from its corrected airport, so it leaves the old one's free.
 - That the number, airports, zone and schedule are saved as they were typed is only tested. So are the
-  refusals and the form's warning.
+  refusals, their advice and the form's warning.
 
 **Merging two delays**
 - The result has each promised time of both, with its reason and those who heard it, and no other.

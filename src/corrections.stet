@@ -177,7 +177,8 @@ fn entry_of(flight: Flight) -> FlightEntry {
 }
 
 // Whether the only change to the delays is what `with_flight` does to this one, whose promises keep
-// their readings. So do its travelers' deadlines, and no other traveler changes.
+// their readings. So do its travelers' deadlines, and no other traveler changes. Only another
+// airport or zone gives it a new stamp.
 spec fn has_new_flight(before: State, after: State, user: User, id: Text) -> Bool {
   was = before.delays.row(id) else return false
   corrected = after.delays.row(id) else return false
@@ -185,6 +186,8 @@ spec fn has_new_flight(before: State, after: State, user: User, id: Text) -> Boo
     and retiming.keeps_each_step(was, corrected.flight.zone, corrected.steps)
     and Delay { ..corrected, zone_stamp: was.zone_stamp }
       == with_flight(was, corrected.flight, corrected.steps)
+    and (corrected.zone_stamp == was.zone_stamp
+      or (corrected.flight.origin, corrected.flight.zone) != (was.flight.origin, was.flight.zone))
     and every key: (Text, Text) {
       if key.0 == id {
         retiming.keeps_traveler(before, after, user, key, was.flight, corrected.flight.zone)
