@@ -171,7 +171,8 @@ function alone opens a traveler's row.
   of correcting one, rest on that and on examples.
 - Agents who save at once are tried in many orders, and one announcement under crashes and lost
   replies too. test/large_log.sh checks the comparisons on the built server with 3,000 flights, and
-  the call list with 3,000 more. It also corrects the airport of a flight with 850 travelers.
+  the call list with 3,000 more. It also corrects the airport of a flight with 850 travelers, and asks
+  for the time zone of one with 3,000 delays.
 - src/access.tests has every route refuse visitors, people who have left, and roles that it isn't
   for. It also checks that no reply to an agent or a visitor gives away an agent's email address, and
   src/travelers.tests that a visitor can't tell who is traveling.

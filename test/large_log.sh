@@ -1,7 +1,7 @@
 #!/bin/sh
 # Logs several years of delays on the built server, with eight agents saving at once, and checks the
-# comparisons and the call list that it then gives. It also corrects a crowded flight's airport. It
-# prints how long each screen's query takes.
+# comparisons and the call list that it then gives. It also corrects a crowded flight's airport, and
+# asks for a busy small airport's zone. It prints how long each screen's query takes.
 exec python3 - <<'PYTHON'
 import datetime, json, os, socket, subprocess, tempfile, time, urllib.request, uuid
 from concurrent.futures import ThreadPoolExecutor
@@ -121,6 +121,17 @@ with tempfile.TemporaryDirectory() as folder:
         assert len(deadlines) == CROWD + 20
         assert times(crowded) == ([minute - 60 for minute in promises], {
             name: minute - 60 * name.startswith("Seat") for name, minute in deadlines.items()})
+
+        # The last zone to be given wins, however many later flights an airport has.
+        def from_aspen(flight, zone):
+            entry = {"number": f"UA {flight}", "origin": "ASE", "destination": "SFO", "zone": zone,
+                     "scheduled": at(flight, "20:00")}
+            call("announcements/open", entry=entry,
+                 heard={"promised": at(flight, "21:00"), "reason_id": reason_id})
+        with ThreadPoolExecutor(8) as agents:
+            list(agents.map(from_aspen, range(1, FLIGHTS), ["America/Chicago"] * FLIGHTS))
+        from_aspen(0, "America/Denver")
+        assert timed("announcements/last_zone", airport="ASE") == "America/Denver"
     finally:
         server.kill()
         server.wait()
