@@ -8,7 +8,7 @@ import ./access { Version }
 import ./account { joined, mailed_code, signed_in }
 import ./announcements { Announcement, FlightEntry }
 import ./call_list
-import ./corrections { deletion }
+import ./corrections { Deletion, deletion }
 import ./delays
 import ./desk { Desk, at, at_desk, entry, new_desk }
 import ./duplicates { Pair, pair }
@@ -176,6 +176,9 @@ fn set_up_users(name: Str) -> Customer {
   (kept, duplicate) =
     (leaver.send(Server.delays.one(ids[0])), leaver.send(Server.delays.one(ids[1])))
   clerk.send(Server.duplicates.merge(Seen.of(Pair { kept, duplicate }), :codeshare))
+  slip_id = leaver.send(Server.announcements.open(entry("DL 9", nights_ago), heard)).delay_id
+  slip = Deletion { delay: clerk.send(Server.delays.one(slip_id)), travelers: [] }
+  clerk.send(Server.corrections.delete(Seen.of(slip)))
   admin.send(Server.people.set_disabled(leaver_id, true))
   Customer {
     people: [user],
