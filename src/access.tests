@@ -8,10 +8,10 @@ import ./access { Version }
 import ./account { joined, mailed_code, signed_in }
 import ./announcements { Announcement, FlightEntry }
 import ./call_list
-import ./corrections { Deletion, deletion }
+import ./corrections { Deletion }
 import ./delays
-import ./desk { Desk, at, at_desk, entry, new_desk }
-import ./duplicates { Pair, pair }
+import ./desk { Desk, at, at_desk, deletion, entry, named, new_desk, pair, retyped }
+import ./duplicates { Pair }
 import ./handling
 import ./history
 import ./main { play }
@@ -23,7 +23,7 @@ import ./reasons
 import ./reset
 import ./settling
 import ./trail
-import ./travelers { named, retyped }
+import ./travelers
 
 // The whole desk works on the same delays, so nothing is kept apart among its people. This fails if
 // a visitor or someone who has left gets in, or if an agent can use what's only for supervisors.

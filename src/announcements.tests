@@ -4,10 +4,8 @@ import test_tabs { BrowserTab, css, open_blank_tab }
 import time
 import server/scenarios { anonymous, becomes_true, kill, move_clock, start }
 import ./account { sign_in_by_form }
-import ./corrections { correct }
 import ./delays
-import ./desk { Desk, at, at_desk, entry, race }
-import ./duplicates { merged_codeshare }
+import ./desk { Desk, at, at_desk, correct, entry, merged_codeshare, race }
 import ./reasons
 
 test "two agents who open the same flight at once create one delay with one step" with scenarios {

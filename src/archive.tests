@@ -1,7 +1,6 @@
 import test_tabs { css, role }
 import server/scenarios { wait }
-import ./desk { at_desk }
-import ./outlook { add_history }
+import ./desk { add_history, at_desk }
 import ./reasons
 
 test "the past flights can be sorted, filtered and searched" with scenarios, test_tabs {

@@ -1,53 +1,12 @@
 import calls { Seen }
 import test_tabs { BrowserTab, css }
 import server/scenarios { move_clock, wait }
-import ../share/airport_time { ClockText }
 import ./announcements { FlightEntry }
-import ./desk { Desk, at, at_desk }
+import ./desk { Desk, at, at_desk, groups, on_the_night }
 import ./model/traveler { TravelerName }
 import ./outcomes
-import ./outlook { add_history }
 import ./settling
 import ./travelers
-
-// The ids of the night's delays.
-pub data Night { united: Text, southwest: Text, delta: Text, american: Text }
-
-// It's 03:00, and UA 482 is like four past flights, which left 10, 45 and 130 minutes after their
-// promise or were canceled.
-pub fn on_the_night(scene: fn(Desk, Night)) {
-  at_desk(desk => {
-    add_history(desk)
-    night = Night {
-      united: desk.delay("UA 482", ["22:30", "03:30"]),
-      southwest: desk.delay("WN 5", ["04:00"], "Maintenance"),
-      delta: desk.delay("DL 9", ["23:30"], "Weather"),
-      american: desk.delay("AA 7", ["02:00"], "Weather"),
-    }
-
-    everyone: List<(Text, TravelerName, ClockText)> = [
-      (night.united, "Max", "04:15"),
-      (night.united, "Kim", "03:15"),
-      (night.united, "Lee", "04:14"),
-      (night.southwest, "Una", "04:05"),
-      (night.delta, "Roy", "06:00"),
-      (night.american, "Sam", "02:29"),
-      (night.american, "Tia", "02:30"),
-    ]
-    for (id, name, deadline) in everyone {
-      desk.ann.send(Server.travelers.add(id, name, "", at(deadline)))
-    }
-
-    desk.ann.send(Server.outcomes.record_cancellation(night.delta))
-    desk.ann.send(Server.outcomes.record_departure(night.american, at("02:30")))
-    scene(desk, night)
-  })
-}
-
-// The names under Stranded, At risk and Watching, as in "Sam Roy | Kim | Una".
-pub fn groups(tab: BrowserTab) -> Text {
-  ["stranded", "at_risk", "watching"].map(it => tab.texts(css(".{it} .name")).join(" ")).join(" | ")
-}
 
 test "Calls has each traveler whose flight didn't leave in time, in their group"
     with scenarios, test_tabs {

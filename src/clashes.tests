@@ -5,14 +5,13 @@ import server/scenarios
 import ../share/airport_time { ClockText }
 import ../share/airports { AirportCode, FlightNumber }
 import ./announcements { Announcement, FlightEntry }
-import ./corrections { correction, deletion }
 import ./delays
-import ./desk { Desk, at, at_desk, entry }
-import ./duplicates { pair }
+import ./desk { Desk, as_it_is, at, at_desk, correction, deletion, entry, pair, pick }
 import ./model/merging { NumberKind }
 import ./outcomes
-import ./trail { pick }
-import ./travelers { as_it_is }
+import ./travelers
+import ./corrections
+import ./duplicates
 
 const link = "Open the other delay"
 const without_a_merge = "That flight already has a delay. To keep that one, log the missing times there, move the travelers, and have a supervisor delete this one."

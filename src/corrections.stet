@@ -166,7 +166,7 @@ export mutation remove_step(
   )
 }
 
-fn entry_of(flight: Flight) -> FlightEntry {
+pub fn entry_of(flight: Flight) -> FlightEntry {
   FlightEntry {
     number: flight.number,
     origin: flight.origin,

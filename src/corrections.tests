@@ -1,9 +1,8 @@
 import test_tabs { BrowserTab, css }
 import server/scenarios { stored_rows, wait }
 import ../share/airport_time { ClockText }
-import ../share/airports { FlightNumber }
 import ./announcements
-import ./desk { Desk, at, at_desk, race }
+import ./desk { Desk, at, at_desk, correct, deletion, race }
 import ./travelers
 
 test "a corrected step moves to its place, or joins the one with that time"
@@ -109,20 +108,6 @@ test "a flight can be corrected, but not into one that's already logged" with sc
   })
 }
 
-// The edit that a flight's form would send, if it was up to date.
-pub fn correction(desk: Desk, id: Str, retype: fn(edit FlightEntry)) -> Edit<FlightEntry> {
-  was = entry_of(desk.shown(id).flight)
-  var now = copy was
-  retype(edit now)
-  Edit.of(was, now)
-}
-
-// Has Bo correct a delay's number and schedule.
-pub fn correct(desk: Desk, id: Str, number: FlightNumber, scheduled: WallTime) {
-  change = correction(desk, id, it => { (it.number, it.scheduled) = (number, scheduled) })
-  _ = desk.bo.send(Server.corrections.correct_flight(id, change))
-}
-
 test "a schedule can't be corrected to more than a week before a promise" with scenarios {
   at_desk(desk => {
     id = desk.delay("UA 482", ["22:30", "23:00"])
@@ -130,11 +115,6 @@ test "a schedule can't be corrected to more than a week before a promise" with s
     correct(desk, id, "UA 482", at("23:00", 7))
     expect desk.steps(id) == ["22:30⁺⁷ Crew ann", "23:00⁺⁷ Crew ann"]
   })
-}
-
-pub fn deletion(desk: Desk, id: Str) -> Seen<Deletion> {
-  travelers = desk.ann.send(Server.travelers.list(id)).map(it => it.version)
-  Seen.of(Deletion { delay: desk.shown(id), travelers })
 }
 
 test "only a supervisor deletes a delay, and its travelers go too" with scenarios, test_tabs {

@@ -3,7 +3,7 @@ import server/scenarios { wait }
 import ./desk { at_desk }
 
 // How high each element that a selector finds is drawn, in whole pixels.
-pub fn heights(tab: BrowserTab, selector: Str) -> List<Int> {
+fn heights(tab: BrowserTab, selector: Str) -> List<Int> {
   tab.bounding_boxes(css(selector)).map(box => box.height.round().to_int_clamped(0, 10_000))
 }
 

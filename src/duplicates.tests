@@ -4,15 +4,9 @@ import ../share/airport_time { WallTime, ZoneName }
 import ../share/airports { FlightNumber }
 import ./announcements
 import ./announcements { Announcement, FlightEntry }
-import ./corrections { correct }
-import ./desk { Desk, at, at_desk, entry, race }
+import ./desk { Desk, at, at_desk, compared, correct, entry, merged_codeshare, pair, race }
 import ./outcomes
-import ./outlook { compared }
 import ./travelers
-
-pub fn pair(desk: Desk, kept_id: Str, duplicate_id: Str) -> Seen<Pair> {
-  Seen.of(Pair { kept: desk.shown(kept_id), duplicate: desk.shown(duplicate_id) })
-}
 
 const codeshare_label = "A codeshare, so whatever is logged for it goes to this delay"
 
@@ -38,14 +32,6 @@ test "a supervisor merges a codeshare, and its number and link lead to the one d
     expect tab.is_visible("Lind") and tab.is_visible("ann logged 23:00 for Crew")
     expect tab.has_text(css("hgroup"), "Also logged as LH 9052.")
   })
-}
-
-// Returns the id of UA 482's delay, which LH 9052's has been merged into.
-pub fn merged_codeshare(desk: Desk, nights_ago: Int = 0) -> Text {
-  id = desk.delay("UA 482", ["22:30"], nights_ago: nights_ago)
-  duplicate_id = desk.delay("LH 9052", ["22:30"], nights_ago: nights_ago)
-  desk.sue.send(Server.duplicates.merge(pair(desk, id, duplicate_id), :codeshare))
-  id
 }
 
 test "both numbers of a codeshare follow a corrected date, and free the wrong one" with scenarios {

@@ -1,17 +1,9 @@
 import test_tabs { BrowserTab, css }
 import server/scenarios { wait }
-import ./call_list { groups, on_the_night }
-import ./corrections { deletion }
-import ./desk { Desk, race }
+import ./desk { Desk, as_it_is, deeds, deletion, groups, handler_on, named, on_the_night, race }
 import ./people { id_of }
-import ./trail { deeds }
-import ./travelers { as_it_is, named }
-
-pub fn handler_on(tab: BrowserTab, name: Str) -> Text {
-  tab.texts(css("tr .handler"))[
-    tab.texts(css("tr .name")).find_where(it => it == name) else panic("not listed")
-  ]
-}
+import ./travelers
+import ./corrections
 
 test "an agent takes a traveler, another takes over, and hands them back"
     with scenarios, test_tabs {

@@ -1,4 +1,4 @@
-// Scenes run the real main on a simulated network, disk and clock. items.tests has examples.
+// Scenes run the real main on a simulated network, disk and clock. desk.tests has their helpers.
 import server/scenarios
 import ./desk { new_desk }  // so that stet eval has it
 

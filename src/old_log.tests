@@ -10,17 +10,14 @@ import ../share/airport_time { AirportClock, ClockText, Minute, WallTime, ZoneNa
 import ../share/airports { AirportCode, FlightNumber }
 import ../share/flight { Flight, Outcome }
 import ./announcements { Announcement, FlightEntry }
-import ./call_list { groups }
-import ./desk { at, entry }
+import ./delays
+import ./desk { at, entry, groups, pick, suggested }
 import ./main { test_settings }
 import ./model/delay { Absorbed, Finish }
 import ./model/reason { Reason, Wording }
 import ./model/staircase { Steps, step }
 import ./people { invited }
 import ./state { State, store_options }
-import ./trail { pick }
-import ./zones { suggested }
-import ./delays
 
 data OldTraveler { name: Text, note: Text, deadline: Minute }
 
@@ -181,7 +178,7 @@ fn OldState.add(
   @delays.insert(number, OldDelay { flight: from_chicago(number, at("22:00").date), steps, finish })
 }
 
-// This is the night of call_list.tests.
+// This is the night of `on_the_night` in desk.tests.
 fn main_after_the_night() -> u8 {
   upgraded_main(db => {
     for (number, slip) in [("AA 1", 10), ("AA 2", 45), ("AA 4", 130)] {

@@ -1,31 +1,9 @@
 import calls { Seen }
 import test_tabs { css }
 import server/scenarios { becomes_true }
-import ../share/odds { Ending }
 import ./announcements
-import ./delays
-import ./desk { Desk, at_desk }
+import ./desk { Desk, add_history, at_desk, compared }
 import ./outcomes
-
-// Four of these flights had a second postponement for crew. From that promise, one left 10 minutes
-// later, one 45 and one 130, and one was canceled.
-pub fn add_history(desk: Desk) {
-  _ = desk.departed("AA 1", ["22:30", "23:00"], "23:10")
-  _ = desk.departed("AA 2", ["22:20", "22:50", "00:30"], "01:00")
-  _ = desk.canceled("AA 3", ["22:30", "23:45"])
-  _ = desk.delay("AA 4", ["22:15"], "Weather")
-  _ = desk.departed("AA 4", ["23:15"], "00:00")
-
-  // These had only one postponement, or a second for weather.
-  _ = desk.departed("DL 1", ["22:30"], "22:35")
-  _ = desk.delay("DL 2", ["22:30"])
-  _ = desk.departed("DL 2", ["23:00"], "23:00", "Weather")
-}
-
-pub fn compared(desk: Desk, id: Str) -> List<(Text, Ending)> {
-  found = desk.bo.send(Server.delays.comparisons(id))
-  found.sorted_by(it => it.number[..]).map(it => (it.number, it.ending))
-}
 
 test "a delay is compared with the finished flights that reached its stage for its reason"
     with scenarios {

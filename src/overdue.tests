@@ -2,13 +2,12 @@
 import calls { Seen }
 import test_tabs { BrowserTab, css }
 import server/scenarios { move_clock, wait }
-import ./desk { Desk, at, at_desk }
-import ./outcomes
-import ./outlook { add_history }
-import ./travelers
 import ../share/airport_time { ClockText, span_text }
 import ../share/airports { FlightNumber }
 import ./delays
+import ./desk { Desk, add_history, at, at_desk }
+import ./outcomes
+import ./travelers
 
 // Returns the id of a delay that's promised for 02:00. From that postponement, the past flights
 // left 10, 45 and 130 minutes later, and AA 3 was canceled.

@@ -1,7 +1,6 @@
 import test_tabs { css }
 import server/scenarios
-import ./desk { at_desk }
-import ./outlook { add_history }
+import ./desk { add_history, at_desk }
 
 test "the patterns count each reason at each postponement" with scenarios, test_tabs {
   at_desk(desk => {

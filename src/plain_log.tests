@@ -13,10 +13,9 @@ import ../share/odds { Ending, Tally, odds_by }
 import ./access { Version }
 import ./announcements { Announcement }
 import ./call_list
-import ./corrections { CorrectionKind, correction, deletion }
+import ./corrections { CorrectionKind }
 import ./delays
-import ./desk { Desk, at, at_desk, entry }
-import ./duplicates { pair }
+import ./desk { Desk, at, at_desk, correct_airport, correction, deletion, entry, named, pair }
 import ./handling
 import ./history
 import ./model/merging { NumberKind }
@@ -25,7 +24,8 @@ import ./outcomes
 import ./reasons
 import ./settling
 import ./trail
-import ./travelers { Details, named }
+import ./travelers { Details }
+import ./duplicates
 
 table Number | text: FlightNumber {
   united     | "UA 1"

@@ -1,9 +1,8 @@
 import test_tabs { css }
 import server/scenarios
 import ./account { joined, signed_in }
-import ./desk { at_desk, race }
+import ./desk { at_desk, compared, race }
 import ./main { play }
-import ./outlook { compared }
 
 test "a supervisor adds, rewords and retires reasons" with scenarios, test_tabs {
   play(() => {

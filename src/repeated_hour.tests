@@ -4,10 +4,8 @@ import time
 import server/scenarios { StoredRow, TestClient, move_clock, stored_rows, wait }
 import ../share/airport_time { ClockText, Showing, WallTime }
 import ./announcements { Announcement, FlightEntry }
-import ./call_list { groups }
-import ./desk { Desk, entry, new_desk, race }
+import ./desk { Desk, entry, groups, new_desk, pick, race }
 import ./main { play }
-import ./trail { pick }
 import ./travelers
 
 // In UTC, the first 01:00 is 06:00 and the second is 07:00.

@@ -5,21 +5,15 @@ import server/scenarios { StoredRow, TestClient, anonymous, stored_rows, wait }
 import ../share/airport_time { ClockText, Showing, WallTime }
 import ../share/airports { AirportCode }
 import ./announcements { Announcement, FlightEntry }
-import ./call_list { Night, groups, on_the_night }
-import ./corrections { correction, deletion }
-import ./desk { Desk, at, at_desk, entry, race }
-import ./duplicates { pair }
-import ./handling
-import ./settling
-import ./trail { deeds, pick }
-import ./travelers { as_it_is, named }
-import ./outcomes
-
-// Has Bo correct a delay's departure airport.
-pub fn move_to(desk: Desk, id: Str, origin: AirportCode, zone: ZoneName? = none) {
-  change = correction(desk, id, it => { (it.origin, it.zone) = (origin, zone) })
-  _ = desk.bo.send(Server.corrections.correct_flight(id, change))
+import ./desk {
+  Desk, Night, as_it_is, at, at_desk, correct_airport, correction, deeds, deletion, entry, groups,
+  named, on_the_night, pair, pick, race,
 }
+import ./handling
+import ./outcomes
+import ./settling
+import ./duplicates
+import ./corrections
 
 // The dates and times that a delay's schedule, promises and deadlines show.
 fn readings(desk: Desk, id: Str) -> List<Text> {
@@ -40,7 +34,7 @@ test "the times keep their readings at another airport, and no other delay chang
     rest = others.map(it => (desk.shown(it), desk.ann.send(Server.travelers.list(it))))
     moves: List<(AirportCode, Int)> = [("mdw", 0), ("JFK", -60), ("DEL", -690), ("HNL", 240)]
     (origin, shift) = moves[each(0..moves.size)]
-    move_to(desk, id, origin)
+    correct_airport(desk, id, origin)
     expect readings(desk, id) == before
     expect desk.steps(id) == ["22:30 Crew ann", "03:30⁺¹ Crew ann"]
     expect named(desk, id, "Lee").deadline == lee.deadline + shift
@@ -56,7 +50,7 @@ test "a traveler who's settled or someone else's follows the clock too, and thei
     desk.ann.send(Server.handling.take_charge(as_it_is(desk, id, "Lee")))
     _ = desk.ann.send(Server.settling.settle(as_it_is(desk, id, "Max"), :not_traveling))
     (before, stale) = (desk.ann.send(Server.travelers.list(id)), as_it_is(desk, id, "Kim"))
-    move_to(desk, id, "JFK")
+    correct_airport(desk, id, "JFK")
     expect desk.ann.send(Server.travelers.list(id))
         .map(it => (it.handler, it.settlement, it.deadline + 60))
       == before.map(it => (it.handler, it.settlement, Int(it.deadline)))
@@ -75,10 +69,10 @@ test "a merged delay takes all its numbers and links to the new airport, if they
     open_at = FlightEntry { ..entry(each("UA 482", "LH 9052")), origin: "MDW" }
     _ = desk.ann.send(Server.announcements.open(open_at, desk.heard("22:30")))
     before = all_rows()
-    expect move_to(desk, id, "MDW") fails e and e.message.contains("already has a delay")
+    expect correct_airport(desk, id, "MDW") fails e and e.message.contains("already has a delay")
     expect all_rows() == before
 
-    move_to(desk, codeshare, "JFK")
+    correct_airport(desk, codeshare, "JFK")
     at_jfk = FlightEntry { ..open_at, origin: "JFK" }
     expect desk.ann.send(Server.announcements.open(at_jfk, desk.heard("22:45"))).delay_id == id
     expect desk.shown(codeshare).flight.route() == "JFK → SFO" and desk.steps(id).size == 2
@@ -141,7 +135,7 @@ test "each time moves by its own amount if only one of the clocks changes that n
     id = opened(desk, "PHX", on(night, "01:00"), [on(night, "01:59"), on(night, "03:00")])
     desk.ann.send(Server.travelers.add(id, "Kim", "", on(night, "04:00")))
     before = readings(desk, id)
-    move_to(desk, id, "ORD")
+    correct_airport(desk, id, "ORD")
     steps = desk.shown(id).steps
     expect readings(desk, id) == before and steps[1].promised - steps[0].promised == 1
   })
@@ -159,7 +153,7 @@ test "a time that the new clock skips is refused, and nothing changes" with scen
     desk.ann.send(Server.travelers.add(id, "Kim", "", on(night, "05:00")))
     desk.ann.send(Server.travelers.add(id, "Lee", "", on(night, deadline)))
     before = all_rows()
-    expect move_to(desk, id, "ORD") fails e and e.message.contains(why)
+    expect correct_airport(desk, id, "ORD") fails e and e.message.contains(why)
     expect all_rows() == before
   })
 }
@@ -171,8 +165,8 @@ test "promises in the repeated hour only go to a clock that keeps them apart and
     again = on(night, each("01:15", "01:45"), :second)
     id = opened(desk, "ORD", on(night, "00:30"), [on(night, "01:45", :first), again])
     (before, steps) = (readings(desk, id), desk.shown(id).steps)
-    expect move_to(desk, id, "PHX") fails e and e.message.contains("out of order")
-    move_to(desk, id, "JFK")
+    expect correct_airport(desk, id, "PHX") fails e and e.message.contains("out of order")
+    correct_airport(desk, id, "JFK")
     expect readings(desk, id) == before
     expect desk.shown(id).steps.map(it => it.promised + 60) == steps.map(it => Int(it.promised))
   })
@@ -181,7 +175,7 @@ test "promises in the repeated hour only go to a clock that keeps them apart and
 test "the week that a promise has to be in is by the new clock" with scenarios {
   at_desk(desk => {
     id = opened(desk, "PHX", on("2026-10-28", "22:00"), [on("2026-11-04", "21:01")])
-    expect move_to(desk, id, "ORD") fails e and e.message.contains("more than a week")
+    expect correct_airport(desk, id, "ORD") fails e and e.message.contains("more than a week")
   })
 }
 
@@ -304,8 +298,8 @@ test "each small airport starts with its own time zone, and never the one that w
     with scenarios, test_tabs {
   at_desk(desk => {
     (id, other_id) = (desk.delay("UA 482", ["03:30"]), desk.delay("WN 5", ["04:00"]))
-    move_to(desk, id, "ASE", "America/Denver")
-    move_to(desk, other_id, "MNM", "America/Menominee")
+    correct_airport(desk, id, "ASE", "America/Denver")
+    correct_airport(desk, other_id, "MNM", "America/Menominee")
     tab = screen_of(desk.bo, id)
     type_from(tab, "BZN")
     expect tab.value("BZN's time zone") == ""
@@ -383,7 +377,7 @@ test "a step's form stays on its own step when the clock is corrected" with scen
     tab = screen_of(desk.ann, id)
     for control in ["Steps and corrections", "Correct 22:30"] { tab.click(control) }
     tab.type("Reason", "Weather")
-    move_to(desk, id, "JFK")
+    correct_airport(desk, id, "JFK")
     if each(true, false) {
       tab.click("Save")
       expect desk.steps(id) == ["22:30 Crew ann", "23:30 Crew ann"]
@@ -402,7 +396,7 @@ test "a step's removal that's confirmed after the clock is corrected takes no st
     id = desk.delay("UA 482", ["22:30", "23:30"])
     tab = screen_of(desk.ann, id)
     for control in ["Steps and corrections", "Remove 22:30"] { tab.click(control) }
-    move_to(desk, id, "JFK")
+    correct_airport(desk, id, "JFK")
     wait(each(0s, 5s))
     tab.click("Remove")
     expect desk.steps(id).size == 2
@@ -417,7 +411,7 @@ test "a form that was open as the airport was corrected doesn't put the old one 
     screen.type("To", "LAX")
     pick(list, "Lee", "Edit")
     list.type("What's at stake", "A wedding")
-    move_to(desk, night.united, "ASE", "America/Denver")
+    correct_airport(desk, night.united, "ASE", "America/Denver")
     lee = named(desk, night.united, "Lee")
     wait(each(0s, 5s))
     for tab in [screen, list] { tab.click("Save") }

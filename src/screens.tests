@@ -1,8 +1,7 @@
 // What has to be true of every screen. Sue's are used, since a supervisor's have the most on them.
 import test_tabs { BrowserTab, css }
 import server/scenarios
-import ./desk { at, at_desk }
-import ./outlook { add_history }
+import ./desk { add_history, at, at_desk }
 import ./travelers
 
 const sections: List<(Text, Text)> = [

@@ -1,12 +1,11 @@
 import test_tabs { css }
 import server/scenarios { TestClient, wait }
-import ./call_list { Night, groups, on_the_night }
-import ./desk { Desk, at }
-import ./duplicates { pair }
-import ./handling { handler_on }
+import ./desk {
+  Desk, Night, as_it_is, at, deeds, edit_as, groups, handler_on, named, on_the_night, pair, pick,
+}
 import ./outcomes
-import ./trail { deeds, pick }
-import ./travelers { as_it_is, edit_as, named }
+import ./handling
+import ./duplicates
 
 fn stays_home(desk: Desk, delay_id: Str, name: Str) {
   _ = desk.ann.send(Server.settling.settle(as_it_is(desk, delay_id, name), :not_traveling))

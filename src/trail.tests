@@ -1,19 +1,6 @@
 import test_tabs { BrowserTab, css }
 import server/scenarios { stored_rows, wait }
-import ./call_list { groups, on_the_night }
-import ./desk { Desk }
-
-// Gives a traveler's trail from its start, as in "ann added them".
-pub fn deeds(desk: Desk, id: Str) -> List<Text> {
-  events = desk.sue.send(Server.trail.list(id)) else panic("they've been removed")
-  events.reversed().map(it => "{it.agent} {it.deed}")
-}
-
-// Picks an item from a traveler's menu.
-pub fn pick(tab: BrowserTab, name: Str, item: Str) {
-  tab.click("More for {name}")
-  tab.click(item)
-}
+import ./desk { Desk, groups, on_the_night, pick }
 
 test "a trail says who added the traveler and when, and goes when they're removed"
     with scenarios, test_tabs {

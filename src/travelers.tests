@@ -2,26 +2,15 @@ import test_tabs { BrowserTab, css }
 import server/scenarios { TestClient, anonymous, move_clock, wait }
 import server/two_worlds
 import ./announcements { FlightEntry }
-import ./call_list { groups, on_the_night }
-import ./corrections { correct }
-import ./duplicates { pair }
-import ./handling { handler_on }
-import ./delays
-import ./outcomes
-import ./trail { deeds, pick }
-import ./desk { Desk, at, at_desk, new_desk, race }
+import ./desk {
+  Desk, add_history, as_it_is, at, at_desk, correct, deeds, edit_as, groups, handler_on, named,
+  new_desk, on_the_night, pair, pick, race,
+}
 import ./main { play }
-import ./outlook { add_history }
-
-pub fn named(desk: Desk, delay_id: Str, name: Str) -> ListedTraveler {
-  listed = desk.sue.send(Server.travelers.list(delay_id))
-  listed.first_where(it => it.name == name) else panic("{name} isn't on that delay")
-}
-
-// What a screen that's up to date would send.
-pub fn as_it_is(desk: Desk, delay_id: Str, name: Str) -> Seen<Version> {
-  Seen.of(named(desk, delay_id, name).version)
-}
+import ./outcomes
+import ./duplicates
+import ./handling
+import ./call_list
 
 test "a traveler's spare minutes and odds shrink as the delay grows" with scenarios, test_tabs {
   at_desk(desk => {
@@ -142,26 +131,6 @@ test "a visitor can't tell who is traveling" with scenarios {
 }
 
 // ## Editing
-
-// The edit that a form which is up to date would send.
-pub fn retyped(desk: Desk, delay_id: Str, name: Str, retype: fn(edit Details)) -> Edit<Details> {
-  saved = named(desk, delay_id, name)
-  flight = desk.sue.send(Server.delays.one(delay_id)).flight
-  was = Details {
-    name: saved.name,
-    note: saved.note,
-    deadline: flight.clock().wall_time(saved.deadline),
-  }
-
-  var now = copy was
-  retype(edit now)
-  Edit.of(was, now)
-}
-
-pub fn edit_as(who: TestClient, desk: Desk, delay_id: Str, name: Str, retype: fn(edit Details)) {
-  change = retyped(desk, delay_id, name, retype)
-  _ = who.send(Server.travelers.update(as_it_is(desk, delay_id, name), change))
-}
 
 test "a changed deadline regroups the traveler, and refuses what was begun before it"
     with scenarios, test_tabs {

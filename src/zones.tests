@@ -6,13 +6,14 @@ import server/scenarios { TestClient, kill, move_clock, start, stored_rows }
 import ../share/airport_time { ClockText, ZoneName }
 import ../share/airports { AirportCode, FlightNumber }
 import ./announcements { FlightEntry }
-import ./call_list { groups }
-import ./corrections { correct, correction, deletion }
-import ./desk { Desk, at, at_desk, entry, new_desk }
-import ./duplicates { pair }
+import ./desk {
+  Desk, at, at_desk, correct, correct_airport, correction, deletion, entry, groups, new_desk, pair,
+  suggested,
+}
 import ./main { play }
 import ./outcomes
-import ./retiming { move_to }
+import ./corrections
+import ./duplicates
 
 // It's 03:00 on 1 July at RDU, where EST would make it 02:00.
 fn in_july(scene: fn(Desk)) {
@@ -20,16 +21,6 @@ fn in_july(scene: fn(Desk)) {
     move_clock(24h * 122 - 2h)
     scene(new_desk())
   })
-}
-
-// The zone that "Log a delay" fills in for an airport.
-pub fn suggested(who: TestClient, airport: Str) -> Text {
-  tab = who.open_tab("/")
-  tab.click("Log a delay")
-  tab.type("From", airport)
-  zone = tab.value("{airport}'s time zone")
-  tab.click("Close")
-  zone
 }
 
 const zone_field = "RDU's time zone"
@@ -140,7 +131,7 @@ test "a corrected zone is suggested, until a delay that's still there is given a
   at_desk(desk => {
     later = open_from(desk, "ASE", "America/Chicago", "UA 2", "23:50")
     earlier = open_from(desk, "ASE", "America/Chicago", "UA 3", "22:00")
-    move_to(desk, earlier, "ASE", "America/Denver")
+    correct_airport(desk, earlier, "ASE", "America/Denver")
     expect suggested(desk.ann, "ASE") == "America/Denver"
 
     kill()
@@ -199,7 +190,7 @@ fn change(desk: Desk, edit given: List<Given>, i: Size, deed: Deed) {
   flight = desk.shown(was.id).flight
   match deed {
     :correct_place(airport, city) => {
-      move_to(desk, was.id, airport.code, city.zone)
+      correct_airport(desk, was.id, airport.code, city.zone)
       if (airport, city) != (was.airport, was.city) {
         _ = given.remove(i)
         given.push(Given { id: was.id, airport, city })
