@@ -1,11 +1,10 @@
-import calls { ExportCall }
 import tasks
-import test_tabs { BrowserTab, css, open_blank_tab }
+import test_tabs { css, open_blank_tab }
 import time
 import server/scenarios { anonymous, becomes_true, kill, move_clock, start }
 import ./account { sign_in_by_form }
 import ./delays
-import ./desk { Desk, at, at_desk, correct, entry, merged_codeshare, race }
+import ./desk { at, at_desk, correct, entry, merged_codeshare, race, type_new_delay }
 import ./reasons
 
 test "two agents who open the same flight at once create one delay with one step" with scenarios {
@@ -90,12 +89,7 @@ test "the same number on another day, or from another airport, is another flight
   at_desk(desk => {
     _ = desk.delay("UA 482", ["22:30"])
     _ = desk.delay("UA 482", ["22:30"], nights_ago: 1)
-    _ = desk.bo.send(
-      Server.announcements.open(
-        FlightEntry { ..entry("UA 482"), origin: "DEN" },
-        desk.heard("22:30"),
-      )
-    )
+    _ = desk.delay("UA 482", ["22:30"], origin: "DEN", agent: desk.bo)
     expect desk.ann.send(Server.delays.board()).size == 3
   })
 }
@@ -130,29 +124,14 @@ test "a small airport needs a time zone, which is remembered" with scenarios {
     small = FlightEntry { ..entry("UA 1"), origin: "BZN" }
     expect desk.ann.send(Server.announcements.open(small, desk.heard("22:30"))) fails e
       and e.field == "zone"
-    _ = desk.ann.send(
-      Server.announcements.open(
-        FlightEntry { ..small, zone: "America/Denver" },
-        desk.heard("22:30"),
-      )
-    )
+    _ = desk.delay("UA 1", ["22:30"], origin: "BZN", zone: "America/Denver")
     expect desk.bo.send(Server.announcements.last_zone("BZN")) == "America/Denver"
   })
 }
 
 // ## Through the page
 
-const crew_option = "Crew (Missing, late or out of hours)"
 const monday_label = "It's really promised for Mon 1 Mar"
-
-fn type_new_delay(tab: BrowserTab, number: Str, scheduled: Str, promised: Str) {
-  tab.click("Log a delay")
-  typing = [
-    ("Flight", number), ("From", "ord"), ("To", "sfo"), ("Scheduled for", scheduled),
-    ("Postponed to", promised), ("Stated reason", crew_option),
-  ]
-  for (field, text) in typing { tab.type(field, text) }
-}
 
 test "an agent logs a delay by its times alone, and the dates fill themselves in"
     with scenarios, test_tabs {
@@ -301,12 +280,8 @@ test "a delay that nobody finished doesn't take the next night's flight" with sc
 test "the form asks for a small airport's time zone once" with scenarios, test_tabs {
   at_desk(desk => {
     tab = desk.ann.open_tab("/")
-    tab.click("Log a delay")
-    typing = [
-      ("Flight", "DL 7"), ("From", "BZN"), ("To", "SLC"), ("Scheduled for", "2300"),
-      ("Postponed to", "2345"), ("Stated reason", crew_option), ("BZN's time zone", "denver"),
-    ]
-    for (field, text) in typing { tab.type(field, text) }
+    type_new_delay(tab, "DL 7", "2300", "2345", from: "BZN", to: "SLC")
+    tab.type("BZN's time zone", "denver")
     tab.click("America/Denver")
     tab.click("Log the delay")
     expect tab.is_visible("Scheduled for 23:00 on Sun 28 Feb 2027. Times are BZN's (MST).")
@@ -417,16 +392,11 @@ test "a schedule before 2000 is refused, whether it's typed or corrected" with s
     too_old = WallTime { date: time.Date { year, month, day }, time: "22:00" }
     oldest = WallTime { ..too_old, date: time.Date { year: 2000, month: 1, day: 1 } }
     refusal = "That's before the year 2000. Check the date."
-    expect desk.ann.send(opening_at(desk, too_old)) fails e and e.message == refusal
-    id = desk.ann.send(opening_at(desk, oldest)).delay_id
+    flight = FlightEntry { ..entry("UA 482"), scheduled: too_old }
+    expect desk.open(flight, [WallTime { ..too_old, time: "23:00" }]) fails e
+      and e.message == refusal
+    earliest = FlightEntry { ..flight, scheduled: oldest }
+    id = desk.open(earliest, [WallTime { ..oldest, time: "23:00" }])
     expect correct(desk, id, "UA 482", too_old) fails e and e.message == refusal
   })
-}
-
-fn opening_at(desk: Desk, scheduled: WallTime) -> ExportCall<Logged> {
-  promised = WallTime { ..scheduled, time: "23:00" }
-  Server.announcements.open(
-    FlightEntry { ..entry("UA 482"), scheduled },
-    Announcement { promised, reason_id: desk.reason("Crew") },
-  )
 }

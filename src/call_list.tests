@@ -1,7 +1,6 @@
 import calls { Seen }
 import test_tabs { BrowserTab, css }
 import server/scenarios { move_clock, wait }
-import ./announcements { FlightEntry }
 import ./desk { Desk, at, at_desk, groups, on_the_night }
 import ./model/traveler { TravelerName }
 import ./outcomes
@@ -37,14 +36,7 @@ test "the deadline that really comes first leads, and then the names, whatever t
     with scenarios, test_tabs {
   on_the_night((desk, night) => {
     tab = desk.ann.open_tab("/calls")
-    from_jfk = FlightEntry {
-      number: "B6 1",
-      origin: "JFK",
-      destination: "SFO",
-      scheduled: at("22:00"),
-    }
-
-    id = desk.bo.send(Server.announcements.open(from_jfk, desk.heard("23:00"))).delay_id
+    id = desk.delay("B6 1", ["23:00"], origin: "JFK", agent: desk.bo)
     desk.bo.send(Server.outcomes.record_cancellation(id))
     desk.bo.send(Server.travelers.add(id, "Zoe", "Has a cruise to catch", at("06:30")))
     wait(2s)

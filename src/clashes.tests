@@ -4,22 +4,17 @@ import test_tabs { BrowserTab, css }
 import server/scenarios
 import ../share/airport_time { ClockText }
 import ../share/airports { AirportCode, FlightNumber }
-import ./announcements { Announcement, FlightEntry }
+import ./announcements { FlightEntry }
+import ./corrections
 import ./delays
 import ./desk { Desk, as_it_is, at, at_desk, correction, deletion, entry, pair, pick }
+import ./duplicates
 import ./model/merging { NumberKind }
 import ./outcomes
 import ./travelers
-import ./corrections
-import ./duplicates
 
 const link = "Open the other delay"
 const without_a_merge = "That flight already has a delay. To keep that one, log the missing times there, move the travelers, and have a supervisor delete this one."
-
-fn from_midway(desk: Desk, flight: FlightEntry, promised: ClockText, nights_ago: Int = 0) -> Text {
-  heard = desk.heard(promised, nights_ago: nights_ago)
-  desk.bo.send(Server.announcements.open(FlightEntry { ..flight, origin: "MDW" }, heard)).delay_id
-}
 
 // Has Ann retype one field of a flight, and try to save it.
 fn try_correcting(desk: Desk, id: Str, field: Str, text: Str) -> BrowserTab {
@@ -33,7 +28,8 @@ fn try_correcting(desk: Desk, id: Str, field: Str, text: Str) -> BrowserTab {
 test "a clash at another airport is put right without a merge" with scenarios, test_tabs {
   set_time_limit(120s)
   at_desk(desk => {
-    (hers, his) = (desk.delay("UA 482", ["22:30"]), from_midway(desk, entry("UA 482"), "03:30"))
+    hers = desk.delay("UA 482", ["22:30"])
+    his = desk.delay("UA 482", ["03:30"], origin: "MDW", agent: desk.bo)
     desk.ann.send(Server.travelers.add(hers, "Kim", "", at("04:00")))
     tab = try_correcting(desk, hers, "From", "MDW")
     expect tab.is_visible(without_a_merge) and not tab.has_text(css("dialog"), "merge")
@@ -59,8 +55,8 @@ test "a clash at another airport is put right without a merge" with scenarios, t
 test "a corrected date gets the same advice, which goes once the form is retyped"
     with scenarios, test_tabs {
   at_desk(desk => {
-    tonight = from_midway(desk, entry("UA 482"), "03:30")
-    next = from_midway(desk, entry("UA 482", -1), "22:30", -1)
+    tonight = desk.delay("UA 482", ["03:30"], origin: "MDW", agent: desk.bo)
+    next = desk.delay("UA 482", ["22:30"], nights_ago: -1, origin: "MDW", agent: desk.bo)
     tab = try_correcting(desk, next, "Scheduled for, date", "2027-02-28")
     expect tab.is_visible(without_a_merge) and tab.attribute(link, "href") == "/delays/{tonight}"
     tab.type("Flight", "UA 483")
@@ -72,14 +68,14 @@ test "a corrected date gets the same advice, which goes once the form is retyped
 test "a mistyped number is still sent to a merge, even if that only works one way round"
     with scenarios, test_tabs {
   at_desk(desk => {
-    right = from_midway(desk, entry("UA 482"), "03:30")
+    right = desk.delay("UA 482", ["03:30"], origin: "MDW", agent: desk.bo)
     (due, promised): (ClockText, ClockText) = if each(true, false) {
       ("22:00", "22:30")
     } else {
       ("21:00", "21:30")
     }
 
-    wrong = from_midway(desk, FlightEntry { ..entry("UA 428"), scheduled: at(due) }, promised)
+    wrong = desk.delay("UA 428", [promised], origin: "MDW", due: due, agent: desk.bo)
     tab = try_correcting(desk, wrong, "Flight", "UA 482")
     expect tab.is_visible("That flight already has a delay. A supervisor can merge the two.")
     expect tab.attribute(link, "href") == "/delays/{right}" and are_merged(desk, right, wrong)
@@ -102,20 +98,14 @@ table Slip   | origin: AirportCode | due: ClockText | nights_ago: Int | has_its_
 type Codeshare = nobodys | ours | theirs
 type Ending = live | departed | canceled
 
-fn open(desk: Desk, flight: FlightEntry, promised: ClockText) -> Text {
-  desk.ann.send(
-    Server.announcements.open(flight, desk.heard(promised), is_date_confirmed: true)
-  ).delay_id
-}
-
-fn open_with_codeshare(
+fn with_codeshare(
   desk: Desk,
   flight: FlightEntry,
   number: FlightNumber,
   promised: ClockText,
 ) -> Text {
-  (id, other_id) =
-    (open(desk, FlightEntry { ..flight, number }, promised), open(desk, flight, promised))
+  id = desk.open(FlightEntry { ..flight, number }, [at(promised)], is_date_confirmed: true)
+  other_id = desk.open(flight, [at(promised)], is_date_confirmed: true)
   desk.sue.send(Server.duplicates.merge(pair(desk, id, other_id), :codeshare))
   id
 }
@@ -152,15 +142,15 @@ test "a refusal speaks of a merge just if there can be one, and its advice leave
     }
 
     theirs = if codeshare is :theirs {
-      open_with_codeshare(desk, right, "LH 9052", "23:00")
+      with_codeshare(desk, right, "LH 9052", "23:00")
     } else {
-      open(desk, right, "23:00")
+      desk.open(right, [at("23:00")], is_date_confirmed: true)
     }
 
     ours = if codeshare is :ours {
-      open_with_codeshare(desk, wrong, "LH 9052", "23:30")
+      with_codeshare(desk, wrong, "LH 9052", "23:30")
     } else {
-      open(desk, wrong, "23:30")
+      desk.open(wrong, [at("23:30")], is_date_confirmed: true)
     }
 
     desk.ann.send(Server.travelers.add(ours, "Kim", "", at("04:00")))

@@ -7,7 +7,7 @@ import calls { Edit, Seen }
 import tasks
 import test_tabs { BrowserTab, css }
 import time
-import server/scenarios { Reply, TestClient, set_disk_fault, wait }
+import server/scenarios { Reply, TestClient, move_clock, set_disk_fault, wait }
 import ../share/airport_time { ClockText, WallTime, ZoneName }
 import ../share/airports { AirportCode, FlightNumber }
 import ../share/odds { Ending }
@@ -30,6 +30,16 @@ import ./travelers { Details }
 pub data Desk { sue: TestClient, ann: TestClient, bo: TestClient, reason_ids: Map<Text, Text> }
 
 pub fn at_desk(scene: fn(Desk)) { play(() => scene(new_desk())) }
+
+// Starts the scene at another moment, such as "2027-07-01T07:00" in UTC.
+pub fn at_desk_on(utc: Str, scene: fn(Desk)) {
+  play(() => {
+    move_clock(moment(utc) - moment("2027-03-01T09:00"))
+    scene(new_desk())
+  })
+}
+
+fn moment(utc: Str) -> Moment { time.parse("{utc}:00Z") else panic("not a time") }
 
 pub fn new_desk() -> Desk {
   (sue, _) = invited("sue", :supervisor)
@@ -84,21 +94,39 @@ pub fn Desk.heard(
   Announcement { promised: at(promised, nights_ago), reason_id: @reason(reason) }
 }
 
-// Has Ann log a flight's promises, and returns its delay's id.
+// Has Ann, or another agent, log each promise as "Log a delay" would. Returns the delay's id.
+pub fn Desk.open(
+  self,
+  flight: FlightEntry,
+  promises: [WallTime],
+  reason: Str = "Crew",
+  agent: TestClient? = none,
+  is_date_confirmed: Bool = false,
+) -> Text {
+  var id = ""
+  for promised in promises {
+    heard = Announcement { promised, reason_id: @reason(reason) }
+    opening = Server.announcements.open(flight, heard, is_date_confirmed: is_date_confirmed)
+    id = (agent else @ann).send(opening).delay_id
+  }
+
+  id
+}
+
+// The short way to `open` a flight whose times are all on one night.
 pub fn Desk.delay(
   self,
   number: FlightNumber,
   promises: [ClockText],
   reason: Str = "Crew",
   nights_ago: Int = 0,
+  origin: AirportCode = "ORD",
+  zone: ZoneName? = none,
+  due: ClockText = "22:00",
+  agent: TestClient? = none,
 ) -> Text {
-  var id = ""
-  for promised in promises {
-    heard = @heard(promised, reason, nights_ago)
-    id = @ann.send(Server.announcements.open(entry(number, nights_ago), heard)).delay_id
-  }
-
-  id
+  flight = FlightEntry { ..entry(number), origin, zone, scheduled: at(due, nights_ago) }
+  @open(flight, promises.map(it => at(it, nights_ago)), reason, agent)
 }
 
 pub fn Desk.departed(
@@ -263,6 +291,27 @@ pub fn on_the_night(scene: fn(Desk, Night)) {
 }
 
 // ## Through the page
+
+pub fn screen_of(who: TestClient, id: Str) -> BrowserTab { who.open_tab("/delays/{id}") }
+
+pub const crew_option = "Crew (Missing, late or out of hours)"
+
+// Opens "Log a delay" from the board, and fills it in without saving.
+pub fn type_new_delay(
+  tab: BrowserTab,
+  number: Str,
+  scheduled: Str,
+  promised: Str,
+  from: Str = "ord",
+  to: Str = "sfo",
+) {
+  tab.click("Log a delay")
+  typing = [
+    ("Flight", number), ("From", from), ("To", to), ("Scheduled for", scheduled),
+    ("Postponed to", promised), ("Stated reason", crew_option),
+  ]
+  for (field, text) in typing { tab.type(field, text) }
+}
 
 // The names under Stranded, At risk and Watching, as in "Sam Roy | Kim | Una".
 pub fn groups(tab: BrowserTab) -> Text {

@@ -1,9 +1,8 @@
 import test_tabs { css }
 import server/scenarios
-import ../share/airport_time { WallTime, ZoneName }
 import ../share/airports { FlightNumber }
 import ./announcements
-import ./announcements { Announcement, FlightEntry }
+import ./announcements { FlightEntry }
 import ./desk { Desk, at, at_desk, compared, correct, entry, merged_codeshare, pair, race }
 import ./outcomes
 import ./travelers
@@ -78,14 +77,8 @@ test "a codeshare can't be moved to a day on which its other number is logged" w
 // Opens a delay that was due at 23:50, and one that Bo took to be due at 00:10, which is the next
 // day.
 fn across_midnight(desk: Desk, kept: FlightNumber, duplicate: FlightNumber) -> Seen<Pair> {
-  pair(desk, due_at(desk, kept, at("23:50", 1), 1), due_at(desk, duplicate, at("00:10", 1), 1))
-}
-
-fn due_at(desk: Desk, number: FlightNumber, scheduled: WallTime, nights_ago: Int) -> Text {
-  heard = desk.heard("01:00", nights_ago: nights_ago)
-  desk.bo.send(
-    Server.announcements.open(FlightEntry { ..entry(number), scheduled }, heard)
-  ).delay_id
+  kept_id = desk.delay(kept, ["01:00"], nights_ago: 1, due: "23:50", agent: desk.bo)
+  pair(desk, kept_id, desk.delay(duplicate, ["01:00"], nights_ago: 1, due: "00:10", agent: desk.bo))
 }
 
 test "a merge across midnight leaves the next night's flight its own delay" with scenarios {
@@ -93,15 +86,16 @@ test "a merge across midnight leaves the next night's flight its own delay" with
     number: FlightNumber = each("UA 482", "LH 9052")
     seen = across_midnight(desk, "UA 482", number)
     desk.sue.send(Server.duplicates.merge(seen, :codeshare))
-    expect due_at(desk, number, at("23:50"), 0) != seen.value.kept.id
-    expect due_at(desk, number, at("23:50", 1), 1) == seen.value.kept.id
+    expect desk.delay(number, ["01:00"], due: "23:50", agent: desk.bo) != seen.value.kept.id
+    expect desk.delay(number, ["01:00"], nights_ago: 1, due: "23:50", agent: desk.bo)
+      == seen.value.kept.id
   })
 }
 
 test "a merge can't move a number to a day on which it's logged" with scenarios {
   at_desk(desk => {
     seen = across_midnight(desk, "UA 482", "LH 9052")
-    _ = due_at(desk, "LH 9052", at("00:10", 2), 2)
+    _ = desk.delay("LH 9052", ["01:00"], nights_ago: 2, due: "00:10", agent: desk.bo)
     why =
       "LH 9052 has another delay on this one's day. Check the schedules, or merge that one first."
     expect desk.sue.send(Server.duplicates.merge(seen, :codeshare)) fails e and e.message == why
@@ -111,7 +105,7 @@ test "a merge can't move a number to a day on which it's logged" with scenarios 
     expect desk.sue.send(Server.duplicates.candidates(kept_id))[0].preview is :merged(_)
 
     // But the duplicate's own codeshare would have to move, whatever the answer.
-    other_id = due_at(desk, "IB 3", at("00:10", 1), 1)
+    other_id = desk.delay("IB 3", ["01:00"], nights_ago: 1, due: "00:10", agent: desk.bo)
     desk.sue.send(
       Server.duplicates.merge(pair(desk, other_id, seen.value.duplicate.id), :codeshare)
     )
@@ -127,20 +121,16 @@ test "a number that was logged twice is freed when it's corrected" with scenario
     id = copy seen.value.kept.id
     expect desk.shown(id).other_numbers == []
     correct(desk, id, "UA 482", at("23:50", 1))
-    expect due_at(desk, "UA 428", at("23:50", 1), 1) != id
+    expect desk.delay("UA 428", ["01:00"], nights_ago: 1, due: "23:50", agent: desk.bo) != id
   })
-}
-
-fn from_bozeman(desk: Desk, number: FlightNumber, zone: ZoneName) -> Text {
-  flight = FlightEntry { ..entry(number), origin: "BZN", zone }
-  desk.bo.send(Server.announcements.open(flight, desk.heard("22:30"))).delay_id
 }
 
 test "a codeshare is merged, though its agents named different cities for the time zone"
     with scenarios {
   at_desk(desk => {
-    kept = from_bozeman(desk, "UA 482", "America/Denver")
-    duplicate = from_bozeman(desk, "LH 9052", "America/Boise")
+    kept = desk.delay("UA 482", ["22:30"], origin: "BZN", zone: "America/Denver", agent: desk.bo)
+    duplicate =
+      desk.delay("LH 9052", ["22:30"], origin: "BZN", zone: "America/Boise", agent: desk.bo)
     desk.sue.send(Server.duplicates.merge(pair(desk, kept, duplicate), :codeshare))
     expect desk.shown(duplicate).id == kept and desk.steps(kept) == ["22:30 Crew bo"]
   })
@@ -185,11 +175,7 @@ test "a merge is refused if it would lose something, or the screen is out of dat
 test "a merge can't bring in a time that's over a week after the schedule" with scenarios {
   at_desk(desk => {
     early = desk.delay("UA 482", ["23:30"], nights_ago: 7)
-    opening = Server.announcements.open(
-      FlightEntry { ..entry("LH 9052"), scheduled: at("23:00", 7) },
-      desk.heard("23:30", nights_ago: 7),
-    )
-    id = desk.bo.send(opening).delay_id
+    id = desk.delay("LH 9052", ["23:30"], nights_ago: 7, due: "23:00", agent: desk.bo)
     if each(false, true) {
       desk.bo.send(Server.outcomes.record_departure(id, at("22:01")))
     } else {
@@ -294,20 +280,20 @@ test "a mistyped number isn't in the way of a merge on a day when its real fligh
     with scenarios {
   at_desk(desk => {
     seen = across_midnight(desk, "UA 482", "UA 428")
-    real_id = due_at(desk, "UA 428", at("00:10", 2), 2)
+    real_id = desk.delay("UA 428", ["01:00"], nights_ago: 2, due: "00:10", agent: desk.bo)
     desk.sue.send(Server.duplicates.merge(seen, :mistyped))
-    expect due_at(desk, "UA 428", at("00:10", 2), 2) == real_id
+    expect desk.delay("UA 428", ["01:00"], nights_ago: 2, due: "00:10", agent: desk.bo) == real_id
   })
 }
 
 test "a number that the kept delay has isn't asked about, and is never freed"
     with scenarios, test_tabs {
   at_desk(desk => {
-    kept_id = due_at(desk, "UA 482", at("23:50", 1), 1)
-    codeshare_id = due_at(desk, "LH 9052", at("23:50", 1), 1)
+    kept_id = desk.delay("UA 482", ["01:00"], nights_ago: 1, due: "23:50", agent: desk.bo)
+    codeshare_id = desk.delay("LH 9052", ["01:00"], nights_ago: 1, due: "23:50", agent: desk.bo)
     desk.sue.send(Server.duplicates.merge(pair(desk, kept_id, codeshare_id), :codeshare))
     number: FlightNumber = each("UA 482", "LH 9052")
-    duplicate_id = due_at(desk, number, at("00:10", 1), 1)
+    duplicate_id = desk.delay(number, ["01:00"], nights_ago: 1, due: "00:10", agent: desk.bo)
     if each(true, false) {
       tab = desk.sue.open_tab("/delays/{kept_id}")
       for control in ["More", "Merge a duplicate into this"] { tab.click(control) }
@@ -318,7 +304,7 @@ test "a number that the kept delay has isn't asked about, and is never freed"
       desk.sue.send(Server.duplicates.merge(pair(desk, kept_id, duplicate_id), :mistyped))
     }
 
-    expect due_at(desk, number, at("23:50", 1), 1) == kept_id
+    expect desk.delay(number, ["01:00"], nights_ago: 1, due: "23:50", agent: desk.bo) == kept_id
     expect desk.sue.send(Server.history.list(kept_id))[1].deed == "merged {number} into UA 482"
   })
 }

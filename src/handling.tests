@@ -1,9 +1,9 @@
-import test_tabs { BrowserTab, css }
+import test_tabs { css }
 import server/scenarios { wait }
-import ./desk { Desk, as_it_is, deeds, deletion, groups, handler_on, named, on_the_night, race }
+import ./corrections
+import ./desk { as_it_is, deeds, deletion, groups, handler_on, named, on_the_night, race }
 import ./people { id_of }
 import ./travelers
-import ./corrections
 
 test "an agent takes a traveler, another takes over, and hands them back"
     with scenarios, test_tabs {

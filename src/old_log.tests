@@ -17,7 +17,7 @@ import ./model/delay { Absorbed, Finish }
 import ./model/reason { Reason, Wording }
 import ./model/staircase { Steps, step }
 import ./people { invited }
-import ./state { State, store_options }
+import ./state { store_options }
 
 data OldTraveler { name: Text, note: Text, deadline: Minute }
 

@@ -2,7 +2,7 @@ import calls { Seen }
 import test_tabs { css }
 import server/scenarios { becomes_true }
 import ./announcements
-import ./desk { Desk, add_history, at_desk, compared }
+import ./desk { add_history, at_desk, compared }
 import ./outcomes
 
 test "a delay is compared with the finished flights that reached its stage for its reason"

@@ -7,7 +7,7 @@
 // airport's clock. So correcting an airport changes none of them.
 import calls { CallError, CallErrorKind, Edit, Seen }
 import server/scenarios { TestClient, kill, start }
-import ../share/airport_time { AirportClock, ClockText, Minute, WallTime, ZoneName }
+import ../share/airport_time { AirportClock, ClockText, Minute, ZoneName }
 import ../share/airports { AirportCode, FlightNumber }
 import ../share/odds { Ending, Tally, odds_by }
 import ./access { Version }
@@ -16,6 +16,7 @@ import ./call_list
 import ./corrections { CorrectionKind }
 import ./delays
 import ./desk { Desk, at, at_desk, correct_airport, correction, deletion, entry, named, pair }
+import ./duplicates
 import ./handling
 import ./history
 import ./model/merging { NumberKind }
@@ -25,7 +26,6 @@ import ./reasons
 import ./settling
 import ./trail
 import ./travelers { Details }
-import ./duplicates
 
 table Number | text: FlightNumber {
   united     | "UA 1"

@@ -1,23 +1,27 @@
 // The night of 6 November 2027, when Chicago's clocks go back from 02:00 CDT to 01:00 CST.
 import test_tabs { BrowserTab, css }
 import time
-import server/scenarios { StoredRow, TestClient, move_clock, stored_rows, wait }
+import server/scenarios { StoredRow, stored_rows, wait }
 import ../share/airport_time { ClockText, Showing, WallTime }
+import ../share/airports { FlightNumber }
 import ./announcements { Announcement, FlightEntry }
-import ./desk { Desk, entry, groups, new_desk, pick, race }
-import ./main { play }
+import ./desk {
+  Desk, at_desk_on, crew_option, entry, groups, pick, race, screen_of, type_new_delay,
+}
 import ./travelers
 
-// In UTC, the first 01:00 is 06:00 and the second is 07:00.
-fn at_utc(now: Str, scene: fn(Desk, Text)) {
-  play(() => {
-    move_clock((time.parse("2027-11-07T{now}:00Z") else panic("not a time")) - scene_start())
-    desk = new_desk()
-    scene(desk, open(desk, entry("UA 482"), "22:00", "23:30"))
+// `utc` is the time now, by which the first 01:00 is 06:00 and the second is 07:00. The scene gets
+// UA 482's delay, which is promised for 23:30.
+fn as_the_clocks_go_back(utc: Str, scene: fn(Desk, Text)) {
+  at_desk_on("2027-11-07T{utc}", desk => {
+    id = desk.open(due_tonight("UA 482"), [tonight("23:30")])
+    scene(desk, id)
   })
 }
 
-fn scene_start() -> Moment { time.parse("2027-03-01T09:00:00Z") else panic("not a time") }
+fn due_tonight(number: FlightNumber) -> FlightEntry {
+  FlightEntry { ..entry(number), scheduled: tonight("22:00") }
+}
 
 fn tonight(shown: ClockText) -> WallTime {
   WallTime {
@@ -33,13 +37,6 @@ fn heard(desk: Desk, promised: WallTime) -> Announcement {
   Announcement { promised, reason_id: desk.reason("Crew") }
 }
 
-fn open(desk: Desk, flight: FlightEntry, scheduled: ClockText, promised: ClockText) -> Text {
-  due = FlightEntry { ..flight, scheduled: tonight(scheduled) }
-  desk.ann.send(Server.announcements.open(due, heard(desk, tonight(promised)))).delay_id
-}
-
-fn screen_of(who: TestClient, id: Str) -> BrowserTab { who.open_tab("/delays/{id}") }
-
 // The answers that are chosen, as "first" or "second".
 fn chosen(tab: BrowserTab) -> List<Text> {
   expect tab.count(css("input[type=radio][value=first], input[type=radio][value=second]")) == 2
@@ -49,7 +46,7 @@ fn chosen(tab: BrowserTab) -> List<Text> {
 }
 
 test "a second agent who types a logged 01:20 is added to its step" with scenarios, test_tabs {
-  at_utc("07:05", (desk, id) => {
+  as_the_clocks_go_back("07:05", (desk, id) => {
     _ = desk.ann.send(Server.announcements.log(id, heard(desk, second("01:20"))))
     tab = screen_of(desk.bo, id)
     tab.type("New time", "01:20")
@@ -59,7 +56,7 @@ test "a second agent who types a logged 01:20 is added to its step" with scenari
 }
 
 test "a departure at 01:55 isn't saved until the agent says which" with scenarios, test_tabs {
-  at_utc("07:57", (desk, id) => {
+  as_the_clocks_go_back("07:57", (desk, id) => {
     _ = desk.ann.send(Server.announcements.log(id, heard(desk, second("01:20"))))
     tab = screen_of(desk.bo, id)
     tab.click("It departed")
@@ -85,7 +82,7 @@ const new_flight: List<(Text, Text)> = [
   ("Flight", "DL 9"),
   ("From", "ORD"),
   ("To", "ATL"),
-  ("Stated reason", "Crew (Missing, late or out of hours)"),
+  ("Stated reason", crew_option),
 ]
 
 const forms: List<Form> = [
@@ -136,9 +133,9 @@ fn saved_rows() -> List<StoredRow> { stored_rows("delays") + stored_rows("travel
 test "no form saves a time that the clock shows twice until the agent says which"
     with scenarios, test_tabs {
   set_time_limit(5m)
-  at_utc("07:57", (desk, _) => {
+  as_the_clocks_go_back("07:57", (desk, _) => {
     form = forms[each(0..forms.size)]
-    id = open(desk, entry("WN 5"), "22:00", form.promised)
+    id = desk.open(due_tonight("WN 5"), [tonight(form.promised)])
     desk.ann.send(Server.travelers.add(id, "Kim", "", tonight("04:00")))
     (tab, before) = (screen_of(desk.bo, id), saved_rows())
     for control in form.clicks { tab.click(control) }
@@ -174,21 +171,13 @@ fn type_promise(tab: BrowserTab, promised: Str, is_on_its_screen: Bool) -> Text 
     return "Log it"
   }
 
-  for control in ["Live", "Log a delay"] { tab.click(control) }
-  for (field, text) in new_flight { tab.type(field, text) }
-  for (field, text) in [
-    ("Flight", "ua482"),
-    ("Scheduled for", "22:00"),
-    ("Postponed to", promised),
-  ] {
-    tab.type(field, text)
-  }
-
+  tab.click("Live")
+  type_new_delay(tab, "ua482", "22:00", promised, to: "ATL")
   "Log the delay"
 }
 
 test "the first agent says which 01:20 it is, and the second needn't" with scenarios, test_tabs {
-  at_utc("07:05", (desk, id) => {
+  as_the_clocks_go_back("07:05", (desk, id) => {
     (ann, bo) = (screen_of(desk.ann, id), screen_of(desk.bo, id))
     ann.type("New time", "01:20")
     ann.click("Log it")
@@ -209,7 +198,7 @@ test "the first agent says which 01:20 it is, and the second needn't" with scena
 
 test "a postponement from one 01:20 to the other is a step, and the next agent starts on the later"
     with scenarios, test_tabs {
-  at_utc("06:05", (desk, id) => {
+  as_the_clocks_go_back("06:05", (desk, id) => {
     (ann, is_on_its_screen) = (screen_of(desk.ann, id), each(true, false))
     ann.type("New time", "01:20")
     for control in ["The first, 01:20 CDT", "Log it"] { ann.click(control) }
@@ -228,7 +217,7 @@ test "a postponement from one 01:20 to the other is a step, and the next agent s
 
 test "two agents who save one 01:20 at once create one step, if they answer alike" with scenarios {
   set_time_limit(120s)
-  at_utc("06:05", (desk, id) => {
+  as_the_clocks_go_back("06:05", (desk, id) => {
     answer = each(Showing.first, Showing.second)
     (ann, bo) = race(
       () => desk.ann.post_call(Server.announcements.log(id, heard(desk, first("01:20")), true)),
@@ -245,7 +234,7 @@ test "two agents who save one 01:20 at once create one step, if they answer alik
 
 test "a step's form keeps its hour, can change it, and starts on a step that it's retyped as"
     with scenarios, test_tabs {
-  at_utc("07:05", (desk, id) => {
+  as_the_clocks_go_back("07:05", (desk, id) => {
     _ = desk.ann.send(Server.announcements.log(id, heard(desk, first("01:20"))))
     _ = desk.bo.send(Server.announcements.log(id, heard(desk, second("01:50"))))
     tab = screen_of(desk.bo, id)
@@ -269,7 +258,7 @@ test "a step's form keeps its hour, can change it, and starts on a step that it'
 test "a traveler whose flight left at the second 01:55 has missed the second 01:30"
     with scenarios, test_tabs {
   set_time_limit(120s)
-  at_utc("07:57", (desk, id) => {
+  as_the_clocks_go_back("07:57", (desk, id) => {
     _ = desk.ann.send(Server.announcements.log(id, heard(desk, second("01:20"))))
     tab = screen_of(desk.ann, id)
     for (name, deadline) in [("Kim", "01:30"), ("Lee", "00:59"), ("Max", "02:00")] {
@@ -299,9 +288,9 @@ test "a traveler whose flight left at the second 01:55 has missed the second 01:
 
 test "a schedule is asked about by whoever types it, and not again when the rest is corrected"
     with scenarios, test_tabs {
-  at_utc("07:05", (desk, _) => {
+  as_the_clocks_go_back("07:05", (desk, _) => {
     flight = FlightEntry { ..entry("DL 9"), scheduled: second("01:10") }
-    id = desk.ann.send(Server.announcements.open(flight, heard(desk, tonight("03:00")))).delay_id
+    id = desk.open(flight, [tonight("03:00")])
     tab = screen_of(desk.bo, id)
     for control in ["More", "Correct the flight"] { tab.click(control) }
     tab.type("From", "JFK")
@@ -320,8 +309,9 @@ test "a schedule is asked about by whoever types it, and not again when the rest
 // Phoenix's clocks never change.
 test "times that aren't retyped go to a clock that repeats them as its first, and open forms stay"
     with scenarios, test_tabs {
-  at_utc("07:05", (desk, _) => {
-    id = open(desk, FlightEntry { ..entry("WN 5"), origin: "PHX" }, "01:10", "01:40")
+  as_the_clocks_go_back("07:05", (desk, _) => {
+    flight = FlightEntry { ..entry("WN 5"), origin: "PHX", scheduled: tonight("01:10") }
+    id = desk.open(flight, [tonight("01:40")])
     (ann, bo) = (screen_of(desk.ann, id), screen_of(desk.bo, id))
     for control in ["Steps and corrections", "Correct 01:40"] { ann.click(control) }
     for control in ["More", "Correct the flight"] { bo.click(control) }

@@ -1,19 +1,16 @@
 import calls { Edit }
 import test_tabs { BrowserTab, css }
 import time
-import server/scenarios { StoredRow, TestClient, anonymous, stored_rows, wait }
+import server/scenarios { StoredRow, anonymous, stored_rows, wait }
 import ../share/airport_time { ClockText, Showing, WallTime }
 import ../share/airports { AirportCode }
-import ./announcements { Announcement, FlightEntry }
-import ./desk {
-  Desk, Night, as_it_is, at, at_desk, correct_airport, correction, deeds, deletion, entry, groups,
-  named, on_the_night, pair, pick, race,
-}
+import ./announcements { FlightEntry }
+import ./corrections
+import ./desk { Desk, Night, as_it_is, at, at_desk, correct_airport, correction, deeds, deletion, entry, groups, named, on_the_night, pair, pick, race, screen_of }
+import ./duplicates
 import ./handling
 import ./outcomes
 import ./settling
-import ./duplicates
-import ./corrections
 
 // The dates and times that a delay's schedule, promises and deadlines show.
 fn readings(desk: Desk, id: Str) -> List<Text> {
@@ -117,22 +114,15 @@ fn on(date: Str, shown: ClockText, which: Showing? = none) -> WallTime {
   WallTime { date: time.Date.parse(date) else panic("not a date"), time: shown, which }
 }
 
-fn opened(desk: Desk, origin: AirportCode, scheduled: WallTime, promises: [WallTime]) -> Text {
-  flight = FlightEntry { ..entry("UA 482"), origin, scheduled }
-  var id = ""
-  for promised in promises {
-    heard = Announcement { promised, reason_id: desk.reason("Crew") }
-    id = desk.ann.send(Server.announcements.open(flight, heard, is_date_confirmed: true)).delay_id
-  }
-
-  id
+fn leaving(origin: AirportCode, scheduled: WallTime) -> FlightEntry {
+  FlightEntry { ..entry("UA 482"), origin, scheduled }
 }
 
 test "each time moves by its own amount if only one of the clocks changes that night"
     with scenarios {
   at_desk(desk => {
     night = "2026-03-08"
-    id = opened(desk, "PHX", on(night, "01:00"), [on(night, "01:59"), on(night, "03:00")])
+    id = desk.open(leaving("PHX", on(night, "01:00")), [on(night, "01:59"), on(night, "03:00")])
     desk.ann.send(Server.travelers.add(id, "Kim", "", on(night, "04:00")))
     before = readings(desk, id)
     correct_airport(desk, id, "ORD")
@@ -149,7 +139,7 @@ test "a time that the new clock skips is refused, and nothing changes" with scen
       ("01:00", "03:30", "02:59", "skip Lee's deadline, 02:59"),
     ]
     (night, (scheduled, promised, deadline, why)) = ("2026-03-08", times[each(0..times.size)])
-    id = opened(desk, "PHX", on(night, scheduled), [on(night, promised)])
+    id = desk.open(leaving("PHX", on(night, scheduled)), [on(night, promised)])
     desk.ann.send(Server.travelers.add(id, "Kim", "", on(night, "05:00")))
     desk.ann.send(Server.travelers.add(id, "Lee", "", on(night, deadline)))
     before = all_rows()
@@ -163,7 +153,7 @@ test "promises in the repeated hour only go to a clock that keeps them apart and
   at_desk(desk => {
     night = "2026-11-01"
     again = on(night, each("01:15", "01:45"), :second)
-    id = opened(desk, "ORD", on(night, "00:30"), [on(night, "01:45", :first), again])
+    id = desk.open(leaving("ORD", on(night, "00:30")), [on(night, "01:45", :first), again])
     (before, steps) = (readings(desk, id), desk.shown(id).steps)
     expect correct_airport(desk, id, "PHX") fails e and e.message.contains("out of order")
     correct_airport(desk, id, "JFK")
@@ -174,15 +164,16 @@ test "promises in the repeated hour only go to a clock that keeps them apart and
 
 test "the week that a promise has to be in is by the new clock" with scenarios {
   at_desk(desk => {
-    id = opened(desk, "PHX", on("2026-10-28", "22:00"), [on("2026-11-04", "21:01")])
+    flight = leaving("PHX", on("2026-10-28", "22:00"))
+    id = desk.open(flight, [on("2026-11-04", "21:01")], is_date_confirmed: true)
     expect correct_airport(desk, id, "ORD") fails e and e.message.contains("more than a week")
   })
 }
 
 // ## The form
 
-// The call list's night, less the two who were on AA 7.
-fn on_the_tickets_night(scene: fn(Desk, Night)) {
+// Sam and Tia go with that flight.
+fn on_the_night_without_aa_7(scene: fn(Desk, Night)) {
   on_the_night((desk, night) => {
     desk.sue.send(Server.corrections.delete(deletion(desk, night.american)))
     scene(desk, night)
@@ -195,11 +186,9 @@ fn type_from(tab: BrowserTab, origin: Str) {
   tab.type("From", origin)
 }
 
-fn screen_of(who: TestClient, id: Str) -> BrowserTab { who.open_tab("/delays/{id}") }
-
 test "an airport on the same clock is corrected, and the flight is free at the old one"
     with scenarios, test_tabs {
-  on_the_tickets_night((desk, night) => {
+  on_the_night_without_aa_7((desk, night) => {
     tab = screen_of(desk.bo, night.united)
     type_from(tab, "mdw")
     expect not tab.has_text(css("dialog"), "clock") and not tab.has_text(css("dialog"), "zone")
@@ -220,7 +209,7 @@ test "an airport on the same clock is corrected, and the flight is free at the o
 test "the form says that the clock differs, and open screens then go by the new one"
     with scenarios, test_tabs {
   set_time_limit(120s)
-  on_the_tickets_night((desk, night) => {
+  on_the_night_without_aa_7((desk, night) => {
     (list, board) = (desk.ann.open_tab("/calls"), desk.ann.open_tab("/"))
     (tab, at_first) = (screen_of(desk.bo, night.united), list.screen())
     type_from(tab, "JFK")
@@ -250,7 +239,7 @@ test "the form says that the clock differs, and open screens then go by the new 
 
 test "an airport is checked as when a flight is opened, so the two ends are swapped in one save"
     with scenarios, test_tabs {
-  on_the_tickets_night((desk, night) => {
+  on_the_night_without_aa_7((desk, night) => {
     (tab, before) = (screen_of(desk.bo, night.united), all_rows())
     type_from(tab, "OR")
     tab.click("Save")
@@ -267,7 +256,7 @@ test "an airport is checked as when a flight is opened, so the two ends are swap
 
 test "a small airport's time zone is asked for, and can be corrected by itself"
     with scenarios, test_tabs {
-  on_the_tickets_night((desk, night) => {
+  on_the_night_without_aa_7((desk, night) => {
     (tab, before) = (screen_of(desk.bo, night.united), all_rows())
     type_from(tab, "ASE")
     tab.click("Save")
@@ -320,7 +309,7 @@ test "each small airport starts with its own time zone, and never the one that w
 
 test "the schedule is checked against the promises as they'll be, and a refusal keeps the typing"
     with scenarios, test_tabs {
-  on_the_tickets_night((desk, night) => {
+  on_the_night_without_aa_7((desk, night) => {
     (tab, before) = (screen_of(desk.bo, night.united), all_rows())
     type_from(tab, "DEN")
     tab.type("Scheduled for", "22:30")
@@ -338,7 +327,7 @@ test "the schedule is checked against the promises as they'll be, and a refusal 
 test "the form warns even if the clocks only part before a deadline" with scenarios, test_tabs {
   at_desk(desk => {
     night = "2026-03-08"
-    id = opened(desk, "PHX", on(night, "00:30"), [on(night, "01:30")])
+    id = desk.open(leaving("PHX", on(night, "00:30")), [on(night, "01:30")])
     (deadline, warning): (ClockText, Text) = if each(true, false) {
       ("04:00", "04:00 will come 1 h sooner")
     } else {
@@ -356,7 +345,7 @@ test "the form warns even if the clocks only part before a deadline" with scenar
 
 test "a form that's open when the flight is canceled is refused, and says why"
     with scenarios, test_tabs {
-  on_the_tickets_night((desk, night) => {
+  on_the_night_without_aa_7((desk, night) => {
     tab = screen_of(desk.ann, night.southwest)
     type_from(tab, "JFK")
     desk.bo.send(Server.outcomes.record_cancellation(night.southwest))
@@ -405,7 +394,7 @@ test "a step's removal that's confirmed after the clock is corrected takes no st
 
 test "a form that was open as the airport was corrected doesn't put the old one back"
     with scenarios, test_tabs {
-  on_the_tickets_night((desk, night) => {
+  on_the_night_without_aa_7((desk, night) => {
     (screen, list) = (screen_of(desk.ann, night.united), desk.ann.open_tab("/calls"))
     for control in ["More", "Correct the flight"] { screen.click(control) }
     screen.type("To", "LAX")

@@ -1,11 +1,9 @@
 import test_tabs { css }
 import server/scenarios { TestClient, wait }
-import ./desk {
-  Desk, Night, as_it_is, at, deeds, edit_as, groups, handler_on, named, on_the_night, pair, pick,
-}
-import ./outcomes
-import ./handling
+import ./desk { Desk, Night, as_it_is, at, deeds, edit_as, groups, handler_on, named, on_the_night, pair, pick }
 import ./duplicates
+import ./handling
+import ./outcomes
 
 fn stays_home(desk: Desk, delay_id: Str, name: Str) {
   _ = desk.ann.send(Server.settling.settle(as_it_is(desk, delay_id, name), :not_traveling))

@@ -1,6 +1,6 @@
-import test_tabs { BrowserTab, css }
+import test_tabs { css }
 import server/scenarios { stored_rows, wait }
-import ./desk { Desk, groups, on_the_night, pick }
+import ./desk { groups, on_the_night, pick }
 
 test "a trail says who added the traveler and when, and goes when they're removed"
     with scenarios, test_tabs {

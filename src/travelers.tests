@@ -1,16 +1,12 @@
 import test_tabs { BrowserTab, css }
-import server/scenarios { TestClient, anonymous, move_clock, wait }
+import server/scenarios { anonymous, move_clock, wait }
 import server/two_worlds
-import ./announcements { FlightEntry }
-import ./desk {
-  Desk, add_history, as_it_is, at, at_desk, correct, deeds, edit_as, groups, handler_on, named,
-  new_desk, on_the_night, pair, pick, race,
-}
-import ./main { play }
-import ./outcomes
+import ./call_list
+import ./desk { Desk, add_history, as_it_is, at, at_desk, correct, deeds, edit_as, groups, handler_on, named, new_desk, on_the_night, pair, pick, race }
 import ./duplicates
 import ./handling
-import ./call_list
+import ./main { play }
+import ./outcomes
 
 test "a traveler's spare minutes and odds shrink as the delay grows" with scenarios, test_tabs {
   at_desk(desk => {
@@ -331,14 +327,7 @@ test "a move is refused if that flight has left or lists the name, or the deadli
 
 test "a moved traveler's deadline is by the new airport's clock" with scenarios, test_tabs {
   on_the_night((desk, night) => {
-    from_jfk = FlightEntry {
-      number: "B6 1",
-      origin: "JFK",
-      destination: "SFO",
-      scheduled: at("22:00"),
-    }
-
-    id = desk.bo.send(Server.announcements.open(from_jfk, desk.heard("05:00", "Weather"))).delay_id
+    id = desk.delay("B6 1", ["05:00"], "Weather", origin: "JFK", agent: desk.bo)
     was = named(desk, night.delta, "Roy").deadline
     tab = moving_roy(desk, "/calls")
     tab.type("Must leave by", "0600")

@@ -2,47 +2,28 @@
 import calls { Seen }
 import test_tabs { BrowserTab, css }
 import tzdata
-import server/scenarios { TestClient, kill, move_clock, start, stored_rows }
+import server/scenarios { kill, start, stored_rows }
 import ../share/airport_time { ClockText, ZoneName }
-import ../share/airports { AirportCode, FlightNumber }
-import ./announcements { FlightEntry }
-import ./desk {
-  Desk, at, at_desk, correct, correct_airport, correction, deletion, entry, groups, new_desk, pair,
-  suggested,
-}
-import ./main { play }
-import ./outcomes
+import ../share/airports { AirportCode }
+import ./announcements
 import ./corrections
-import ./duplicates
-
-// It's 03:00 on 1 July at RDU, where EST would make it 02:00.
-fn in_july(scene: fn(Desk)) {
-  play(() => {
-    move_clock(24h * 122 - 2h)
-    scene(new_desk())
-  })
+import ./desk {
+  Desk, at, at_desk, at_desk_on, correct, correct_airport, correction, deletion, groups, pair,
+  suggested, type_new_delay,
 }
+import ./duplicates
+import ./outcomes
+
+// This is 03:00 at RDU, where EST would make it 02:00.
+const july = "2027-07-01T07:00"
 
 const zone_field = "RDU's time zone"
 
-fn type_new_delay(tab: BrowserTab, zone: Str) {
-  tab.click("Log a delay")
-  typing = [
-    ("Flight", "DL 7"),
-    ("From", "RDU"),
-    ("To", "ATL"),
-    ("Scheduled for", "22:00"),
-    ("Postponed to", "02:30"),
-    ("Stated reason", "Crew (Missing, late or out of hours)"),
-    (zone_field, zone),
-  ]
-  for (field, text) in typing { tab.type(field, text) }
-}
-
 test "Enter doesn't pick a place for an abbreviation" with scenarios, test_tabs {
-  in_july(desk => {
+  at_desk_on(july, desk => {
     (tab, typed) = (desk.ann.open_tab("/"), each("EST", "MST"))
-    type_new_delay(tab, typed)
+    type_new_delay(tab, "DL 7", "22:00", "02:30", from: "RDU", to: "ATL")
+    tab.type(zone_field, typed)
     tab.press_in(zone_field, "enter")
     expect tab.value(zone_field) == typed and stored_rows("delays") == []
   })
@@ -62,9 +43,10 @@ fn expect_only_places(tab: BrowserTab, button: Str) {
 test "both forms refuse a zone that names no place, and a city gives RDU its summer time"
     with scenarios, test_tabs {
   set_time_limit(120s)
-  in_july(desk => {
+  at_desk_on(july, desk => {
     tab = desk.ann.open_tab("/")
-    type_new_delay(tab, "")
+    type_new_delay(tab, "DL 7", "22:00", "02:30", from: "RDU", to: "ATL")
+    tab.type(zone_field, "")
     expect_only_places(tab, "Log the delay")
     tab.type(zone_field, each("york", "new york"))
     for control in ["America/New_York", "Log the delay"] { tab.click(control) }
@@ -94,9 +76,10 @@ fn words_of(name: Str) -> List<Text> {
 test "the list only offers places with a word that begins with what was typed"
     with scenarios, test_tabs {
   set_time_limit(120s)
-  in_july(desk => {
+  at_desk_on(july, desk => {
     tab = desk.ann.open_tab("/")
-    type_new_delay(tab, "")
+    type_new_delay(tab, "DL 7", "22:00", "02:30", from: "RDU", to: "ATL")
+    tab.type(zone_field, "")
 
     // These are the database's abbreviations and other short names, such as EST, UTC and Japan.
     for typed in tzdata.names().filter(it => not it.has('/')) {
@@ -111,26 +94,12 @@ test "the list only offers places with a word that begins with what was typed"
 
 // ## Which zone is suggested
 
-fn open_from(
-  desk: Desk,
-  origin: AirportCode,
-  zone: ZoneName,
-  number: FlightNumber,
-  due: ClockText,
-  nights_ago: Int = 0,
-) -> Text {
-  flight = FlightEntry { ..entry(number), origin, zone, scheduled: at(due, nights_ago) }
-  desk.ann.send(
-    Server.announcements.open(flight, desk.heard("01:00", nights_ago: nights_ago))
-  ).delay_id
-}
-
 test "a corrected zone is suggested, until a delay that's still there is given another"
     with scenarios, test_tabs {
   set_time_limit(120s)
   at_desk(desk => {
-    later = open_from(desk, "ASE", "America/Chicago", "UA 2", "23:50")
-    earlier = open_from(desk, "ASE", "America/Chicago", "UA 3", "22:00")
+    later = desk.delay("UA 2", ["01:00"], origin: "ASE", zone: "America/Chicago", due: "23:50")
+    earlier = desk.delay("UA 3", ["01:00"], origin: "ASE", zone: "America/Chicago")
     correct_airport(desk, earlier, "ASE", "America/Denver")
     expect suggested(desk.ann, "ASE") == "America/Denver"
 
@@ -145,7 +114,7 @@ test "a corrected zone is suggested, until a delay that's still there is given a
     expect tab.value("ASE's time zone") == "America/Denver"
     expect suggested(desk.ann, "ASE") == "America/Denver"
 
-    last_month = open_from(desk, "ASE", "America/Boise", "UA 4", "22:00", nights_ago: 30)
+    last_month = desk.delay("UA 4", ["01:00"], nights_ago: 30, origin: "ASE", zone: "America/Boise")
     expect suggested(desk.ann, "ASE") == "America/Boise"
     desk.sue.send(Server.corrections.delete(deletion(desk, last_month)))
     expect suggested(desk.ann, "ASE") == "America/Denver"
@@ -202,7 +171,7 @@ fn change(desk: Desk, edit given: List<Given>, i: Size, deed: Deed) {
       _ = desk.bo.send(Server.corrections.correct_flight(was.id, to_atlanta))
     }
     :log_again(city) => {
-      expect open_from(desk, flight.origin, city.zone, flight.number, "22:00") == was.id
+      expect desk.delay(flight.number, ["01:00"], origin: flight.origin, zone: city.zone) == was.id
     }
     :cancel_and_reopen => {
       desk.ann.send(Server.outcomes.record_cancellation(was.id))
@@ -231,7 +200,13 @@ test "an airport's suggestion is the zone of the delay there that was given it l
     for count, action in first + actions {
       match action {
         :open(airport, city, due) => {
-          id = open_from(desk, airport.code, city.zone, "UA {count + 1}", due.clock)
+          id = desk.delay(
+            "UA {count + 1}",
+            ["01:00"],
+            origin: airport.code,
+            zone: city.zone,
+            due: due.clock,
+          )
           given.push(Given { id, airport, city })
         }
         :change(pick, deed) => if not given.is_empty() {
