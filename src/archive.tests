@@ -2,6 +2,7 @@ import test_tabs { css, role }
 import server/scenarios { wait }
 import ./desk { add_history, at_desk }
 import ./reasons
+import ./outcomes
 
 test "the past flights can be sorted, filtered and searched" with scenarios, test_tabs {
   at_desk(desk => {
@@ -59,5 +60,22 @@ test "whatever is retired or merged, the filter offers a reason just if past fli
     for name in names {
       expect tab.is_visible(role(:checkbox, name)) == shown.has(name)
     }
+  })
+}
+
+test "Past has the newest 25 first, and keeps its page after a reload" with scenarios, test_tabs {
+  at_desk(desk => {
+    numbers = List.filled_by(30, i => "AA {i + 1}")
+    for i, number in numbers {
+      id = desk.delay(number, ["23:00"], nights_ago: i + 1)
+      desk.ann.send(Server.outcomes.record_cancellation(id))
+    }
+
+    tab = desk.ann.open_tab("/past")
+    expect tab.texts(css("tbody a")) == numbers[..25]
+    tab.click("Next page")
+    expect tab.texts(css("tbody a")) == numbers[25..]
+    tab.reload()
+    expect tab.texts(css("tbody a")) == numbers[25..]
   })
 }

@@ -7,7 +7,9 @@ import ../share/airports { AirportCode, FlightNumber }
 import ./announcements { FlightEntry }
 import ./corrections
 import ./delays
-import ./desk { Desk, as_it_is, at, at_desk, correction, deletion, entry, pair, pick }
+import ./desk {
+  Desk, as_it_is, at, at_desk, correction, deletion, entry, merged_codeshare, pair, pick,
+}
 import ./duplicates
 import ./model/merging { NumberKind }
 import ./outcomes
@@ -79,6 +81,20 @@ test "a mistyped number is still sent to a merge, even if that only works one wa
     tab = try_correcting(desk, wrong, "Flight", "UA 482")
     expect tab.is_visible("That flight already has a delay. A supervisor can merge the two.")
     expect tab.attribute(link, "href") == "/delays/{right}" and are_merged(desk, right, wrong)
+  })
+}
+
+test "a clash on a codeshare names it, and says to reopen its delay if that has ended"
+    with scenarios, test_tabs {
+  at_desk(desk => {
+    (id, other_id) = (merged_codeshare(desk), desk.delay("LH 9052", ["22:30"], origin: "MDW"))
+    desk.ann.send(Server.outcomes.record_cancellation(other_id))
+    tab = try_correcting(desk, id, "From", "MDW")
+    expect tab.is_visible(
+      "LH 9052 already has a delay. It has ended, so reopen that first, or have a supervisor do it. Then log the missing times there, move the travelers, and have a supervisor delete this one. Last, record that one's outcome again."
+    )
+    expect tab.attribute(link, "href") == "/delays/{other_id}"
+    expect desk.shown(id).flight.origin == "ORD"
   })
 }
 

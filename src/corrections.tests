@@ -2,7 +2,7 @@ import test_tabs { BrowserTab, css }
 import server/scenarios { stored_rows, wait }
 import ../share/airport_time { ClockText }
 import ./announcements
-import ./desk { Desk, at, at_desk, correct, deletion, race }
+import ./desk { Desk, at, at_desk, correct, deletion, race, screen_of }
 import ./travelers
 
 test "a corrected step moves to its place, or joins the one with that time"
@@ -43,6 +43,32 @@ test "a step's corrected date stays when its time is typed next" with scenarios,
     tab.type("Promised time", "2300")
     tab.click("Save")
     expect desk.steps(id) == ["23:00⁺¹ Crew ann"]
+  })
+}
+
+test "a new time is dated from the latest promise, and a corrected one from its own step"
+    with scenarios, test_tabs {
+  at_desk(desk => {
+    tab = screen_of(desk.ann, desk.delay("UA 482", ["22:30", "09:00"]))
+    tab.type("New time", "23:15")
+    expect tab.value("New time, date") == "2027-03-01"
+    for control in ["Steps and corrections", "Correct 22:30"] { tab.click(control) }
+    for (typed, date) in [
+      ("23:15", "2027-02-28"), ("10:29", "2027-03-01"), ("10:30", "2027-02-28"),
+    ] {
+      tab.type("Promised time", typed)
+      expect tab.value("Promised time, date") == date
+    }
+  })
+}
+
+test "a corrected step doesn't take the date of another that reads the same"
+    with scenarios, test_tabs {
+  at_desk(desk => {
+    tab = screen_of(desk.ann, desk.delay("UA 482", ["22:30", "11:00"]))
+    for control in ["Steps and corrections", "Correct 22:30"] { tab.click(control) }
+    tab.type("Promised time", "11:00")
+    expect tab.value("Promised time, date") == "2027-02-28"
   })
 }
 

@@ -1,6 +1,6 @@
 import test_tabs { BrowserTab, css }
 import server/scenarios { wait }
-import ./desk { at_desk }
+import ./desk { at_desk, screen_of }
 
 // How high each element that a selector finds is drawn, in whole pixels.
 fn heights(tab: BrowserTab, selector: Str) -> List<Int> {
@@ -42,5 +42,16 @@ test "each tread is as high as its promise is late" with scenarios, test_tabs {
 
     // The plot is 176 pixels high, and the schedule's tread is only a line.
     expect heights(tab, ".staircase .tread") == [3, 44, 132, 176]
+  })
+}
+
+test "a finished delay's staircase ends at its departure, or never" with scenarios, test_tabs {
+  at_desk(desk => {
+    left = screen_of(desk.ann, desk.departed("UA 482", ["22:30", "02:50"], "02:40"))
+    expect left.texts(css(".staircase .rise")) == ["+30 min", "+4 h 20", "−10 min"]
+    expect left.is_visible("Departed at 02:40⁺¹, 4 h 40 late, after 2 postponements.")
+    canceled = screen_of(desk.ann, desk.canceled("DL 9", ["23:30"]))
+    expect canceled.texts(css(".staircase .clock")) == ["22:00", "23:30", "Never"]
+    expect canceled.is_visible("Canceled after 1 postponement.")
   })
 }

@@ -6,7 +6,7 @@ import ../share/airport_time { ClockText, Showing, WallTime }
 import ../share/airports { FlightNumber }
 import ./announcements { Announcement, FlightEntry }
 import ./desk {
-  Desk, at_desk_on, crew_option, entry, groups, pick, race, screen_of, type_new_delay,
+  Desk, at_desk_on, crew_option, deeds, entry, groups, named, pick, race, screen_of, type_new_delay,
 }
 import ./travelers
 
@@ -283,6 +283,24 @@ test "a traveler whose flight left at the second 01:55 has missed the second 01:
     tab.visit("/calls")
     expect groups(tab) == "Lee Kim |  | " and tab.texts(css(".progress"))[1] == "Left at 01:55 CST"
     expect tab.texts(css(".prospects"))[1] == "Missed the deadline"
+  })
+}
+
+test "a deadline's hour is on every screen, and can be changed by itself"
+    with scenarios, test_tabs {
+  as_the_clocks_go_back("07:05", (desk, id) => {
+    _ = desk.ann.send(Server.announcements.log(id, heard(desk, second("01:20"))))
+    desk.ann.send(Server.travelers.add(id, "Kim", "", second("01:30")))
+    tab = screen_of(desk.ann, id)
+    expect tab.is_visible("Must leave by 01:30 CST⁺¹")
+    tab.click("Calls")
+    expect tab.texts(css(".calls .clock, .progress")) == ["Promised for 01:20 CST", "01:30 CST"]
+
+    pick(tab, "Kim", "Edit")
+    for control in ["The first, 01:30 CDT", "Save"] { tab.click(control) }
+    expect groups(tab) == "Kim |  | " and tab.texts(css(".calls .clock")) == ["01:30 CDT"]
+    expect deeds(desk, named(desk, id, "Kim").id).last()
+      == "ann changed the deadline, which was 01:30 CST on Sun 7 Nov"
   })
 }
 

@@ -63,6 +63,34 @@ test "both forms refuse a zone that names no place, and a city gives RDU its sum
   })
 }
 
+test "a zone needs an area, and doesn't follow the form to another airport"
+    with scenarios, test_tabs {
+  at_desk(desk => {
+    tab = desk.ann.open_tab("/")
+    type_new_delay(tab, "DL 7", "22:00", "03:30", from: "RDU", to: "ATL")
+    tab.type(zone_field, "Japan")
+    for control in ["To", "Log the delay"] { tab.click(control) }
+    expect tab.is_visible("Choose a city's time zone, such as America/Chicago.")
+    tab.type("From", "ASE")
+    expect tab.value("ASE's time zone") == ""
+    tab.type("From", "RDU")
+    tab.type(zone_field, "US/Eastern")
+    for control in ["To", "Log the delay"] { tab.click(control) }
+    expect tab.is_visible("Overdue by 30 min")
+  })
+}
+
+// It's 09:00 in UTC and 03:00 in Chicago, so 20:59 is over twelve hours ago only in UTC.
+test "a date is suggested before the zone is known, and then follows it" with scenarios, test_tabs {
+  at_desk(desk => {
+    tab = desk.ann.open_tab("/")
+    type_new_delay(tab, "DL 7", "20:59", "21:30", from: "RDU", to: "ATL")
+    expect ["Scheduled for, date", "Postponed to, date"].all(it => tab.value(it) == "2027-03-01")
+    tab.type("From", "ORD")
+    expect ["Scheduled for, date", "Postponed to, date"].all(it => tab.value(it) == "2027-02-28")
+  })
+}
+
 fn words_of(name: Str) -> List<Text> {
   name.lower_ascii()
     .replace("/", " ")
