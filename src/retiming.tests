@@ -6,7 +6,10 @@ import ../share/airport_time { ClockText, Showing, WallTime }
 import ../share/airports { AirportCode }
 import ./announcements { FlightEntry }
 import ./corrections
-import ./desk { Desk, Night, as_it_is, at, at_desk, correct_airport, correction, deeds, deletion, entry, groups, named, on_the_night, pair, pick, race, screen_of }
+import ./desk {
+  Desk, Night, as_it_is, at, at_desk, correct_airport, correction, deeds, deletion, entry, groups,
+  named, on_the_night, pair, pick, race, screen_of,
+}
 import ./duplicates
 import ./handling
 import ./outcomes

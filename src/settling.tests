@@ -1,6 +1,8 @@
 import test_tabs { css }
 import server/scenarios { TestClient, wait }
-import ./desk { Desk, Night, as_it_is, at, deeds, edit_as, groups, handler_on, named, on_the_night, pair, pick }
+import ./desk {
+  Desk, Night, as_it_is, at, deeds, edit_as, groups, handler_on, named, on_the_night, pair, pick,
+}
 import ./duplicates
 import ./handling
 import ./outcomes

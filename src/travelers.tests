@@ -2,7 +2,10 @@ import test_tabs { BrowserTab, css }
 import server/scenarios { anonymous, move_clock, wait }
 import server/two_worlds
 import ./call_list
-import ./desk { Desk, add_history, as_it_is, at, at_desk, correct, deeds, edit_as, groups, handler_on, named, new_desk, on_the_night, pair, pick, race }
+import ./desk {
+  Desk, add_history, as_it_is, at, at_desk, correct, deeds, edit_as, groups, handler_on, named,
+  new_desk, on_the_night, pair, pick, race,
+}
 import ./duplicates
 import ./handling
 import ./main { play }

@@ -10,6 +10,7 @@ import ../../src/announcements { Effect }
 import ../../src/reasons { ListedReason }
 import ../../src/shown { ShownDelay }
 import ./clock
+import ./latest { latest_promise, latest_step }
 import ./layout { Field }
 import ./parts { Confirmation, FormButtons, TitledDialog }
 import ./time_field { DateGuess, TimeEntry, TimeField }
@@ -186,8 +187,6 @@ pub view NewStepForm(delay: ShownDelay, reasons: List<ListedReason>) {
   live guess = DateGuess.for_promise(delay, clock.now)
   live minute = @promised.minute(@guess)
 
-  latest = delay.steps.last() else return
-
   <form
     class="card"
     on.submit={
@@ -207,7 +206,7 @@ pub view NewStepForm(delay: ShownDelay, reasons: List<ListedReason>) {
       entry={edit @promised}
     />
     if @minute is some(typed) { <StepPreview delay={delay} promised={typed}/> }
-    <ReasonField reasons={reasons} initial={latest.reason.id}/>
+    <ReasonField reasons={reasons} initial={latest_step(delay).reason.id}/>
     <button class="primary"><Icon name={icons.megaphone}/>"Log it"</button>
   </form>
 }
@@ -215,13 +214,13 @@ pub view NewStepForm(delay: ShownDelay, reasons: List<ListedReason>) {
 // Says where a time would go on the staircase, and asks before it goes below the top or over a day
 // up.
 view StepPreview(delay: ShownDelay, promised: Int) {
-  latest = delay.steps.last() else return
+  latest = latest_promise(delay)
 
   if delay.steps.any(step => step.promised == promised) {
     <p class="muted preview">"That time is already logged. You'll be added to its step."</p>
   } else {
-    <p class="muted preview">"{slip_text(promised - latest.promised)} from the latest promise"</p>
-    if promised < latest.promised {
+    <p class="muted preview">"{slip_text(promised - latest)} from the latest promise"</p>
+    if promised < latest {
       <label>
         <input type="checkbox" name="was_missed"/>"It's an earlier announcement that we missed"
       </label>

@@ -9,6 +9,7 @@ import ../../src/reasons
 import ../../src/shown { ShownDelay }
 import ./announcement_forms { NewDelayDialog }
 import ./clock { Countdown }
+import ./latest { latest_promise, latest_step }
 import ./layout { Desk }
 import ./parts { ReasonBadge, TallyBar }
 import ./staircase { SmallStaircase }
@@ -59,7 +60,7 @@ view BoardScreen() at "/" in Desk {
 view DelayCard(delay: ShownDelay, children: view()) {
   live flight = delay.flight
 
-  latest = delay.steps.last() else return
+  latest = latest_step(delay)
 
   <li class="card">
     <div class="row">
@@ -90,15 +91,15 @@ view Odds(row: BoardRow) {
   live waiting = row.travelers.filter(it => it.deadline >= clock.now)
   live stranded = row.travelers.size - @waiting.size
 
-  latest = row.delay.steps.last() else return
-  counts = odds_by(row.endings, latest.promised, @waiting.first()?.deadline, clock.now)
+  promised = latest_promise(row.delay)
+  counts = odds_by(row.endings, promised, @waiting.first()?.deadline, clock.now)
 
   <div class="odds">
     if @stranded > 0 {
       <p class="danger">"{@stranded.with_noun("traveler", "travelers")} past their deadline"</p>
     }
     if @waiting.first() is some(next) {
-      spare = spare_minutes(latest.promised, next.deadline, clock.now)
+      spare = spare_minutes(promised, next.deadline, clock.now)
       <p class.danger={spare < 0}>
         <strong>{next.name}</strong>
         if @waiting.size > 1 { " and {(@waiting.size - 1).with_noun("other", "others")}" }
@@ -115,7 +116,7 @@ view Odds(row: BoardRow) {
         "{counts.in_time} of {counts.total} like it left "
         if not @waiting.is_empty() {
           "in time"
-        } else if latest.promised < clock.now {
+        } else if promised < clock.now {
           "within the next hour"
         } else {
           "within 1 h of the promise"

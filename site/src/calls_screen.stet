@@ -7,9 +7,9 @@ import ../../src/access { ListedTraveler }
 import ../../src/call_list { Call }
 import ../../src/delays
 import ./clock
+import ./latest { latest_promise }
 import ./layout { Desk }
 import ./prospects { Prospects }
-import ./time_field { latest_promise }
 import ./traveler_buttons { Handler, TravelerButtons }
 import ./traveler_forms { OpenForm, TravelerForm }
 

@@ -12,6 +12,7 @@ import ../../src/corrections
 import ../../src/reasons { ListedReason }
 import ../../src/shown { ShownDelay, ShownStep }
 import ./announcement_forms { ZoneField }
+import ./latest { latest_step }
 import ./layout { Field }
 import ./parts { FormButtons, ReasonBadge, TitledDialog }
 import ./time_field { HourQuestion }
@@ -80,7 +81,7 @@ view StepDialog(delay: ShownDelay, step: ShownStep, reasons: List<ListedReason>,
 
   // The promises that would be left above the latest step.
   live typed = @draft.promised.value().map(wall => delay.flight.clock().minute_at(wall))
-  live overtaken = if step == delay.steps.last() and @typed is some(some(minute)) {
+  live overtaken = if step == latest_step(delay) and @typed is some(some(minute)) {
     delay.steps.map(it => it.promised).filter(it => minute < it < step.promised)
   } else {
     []

@@ -14,11 +14,11 @@ import ./clock { Countdown }
 import ./correction_forms { StepList }
 import ./delay_menu { DelayMenu }
 import ./history_panel { HistoryPanel }
+import ./latest { latest_promise }
 import ./layout { Desk }
 import ./outcome_forms { OutcomeBanner, OutcomeButtons }
 import ./outlook_panel { OutlookPanel }
 import ./staircase { Staircase }
-import ./time_field { latest_promise }
 import ./traveler_forms { OpenForm, TravelerForm }
 import ./travelers_panel { TravelersPanel }
 
@@ -113,8 +113,8 @@ view Promises(delay: ShownDelay, choices: List<ListedReason>, typical_slip: Int?
   <section class="card stack promises">
     <div class="row">
       <h2>"The promises"</h2>
-      if delay.outcome is none and delay.steps.last() is some(latest) {
-        <span class="end"><Countdown promised={latest.promised}/></span>
+      if delay.outcome is none {
+        <span class="end"><Countdown promised={latest_promise(delay)}/></span>
       }
     </div>
     <Staircase delay={delay} typical_slip={typical_slip}/>

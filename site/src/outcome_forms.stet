@@ -7,6 +7,7 @@ import ../../share/flight { Outcome }
 import ../../share/questions { is_early_departure }
 import ../../src/outcomes
 import ../../src/shown { ShownDelay }
+import ./latest { latest_promise }
 import ./parts { Confirmation, FormButtons, TitledDialog }
 import ./time_field { DateGuess, TimeEntry, TimeField }
 
@@ -49,9 +50,10 @@ view DepartureDialog(delay: ShownDelay, on.close) {
         entry={edit @departed}
         autofocus
       />
-      if @departed.minute(@guess) is some(minute) and delay.steps.last() is some(latest) {
-        <p class="muted">"{slip_text(minute - latest.promised)} from the latest promise"</p>
-        if is_early_departure(minute, latest.promised) {
+      if @departed.minute(@guess) is some(minute) {
+        latest = latest_promise(delay)
+        <p class="muted">"{slip_text(minute - latest)} from the latest promise"</p>
+        if is_early_departure(minute, latest) {
           <Confirmation name="is_confirmed" key={minute}>"It really left that early"</Confirmation>
         }
       }

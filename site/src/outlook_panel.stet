@@ -6,6 +6,7 @@ import ../../share/airport_time { slip_text, span_text }
 import ../../share/odds { Ending, spare_needed, tally }
 import ../../src/model/comparison { Comparison }
 import ../../src/shown { ShownDelay }
+import ./latest { latest_step }
 import ./parts { SpareMinutes }
 import ./slip_chart { SlipChart, slip_of }
 import ./words { all_left_text, ordinal }
@@ -23,8 +24,7 @@ pub view OutlookPanel(
   spare: Int,
   on.spare: Int,
 ) {
-  latest = delay.steps.last() else return
-  stage = "{ordinal(delay.steps.size)} postponement for {latest.reason.name}"
+  stage = "{ordinal(delay.steps.size)} postponement for {latest_step(delay).reason.name}"
 
   <section class="card stack outlook">
     <h2>"Will it leave in time?"</h2>

@@ -3,13 +3,12 @@ import ../../share/airport_time { Minute, span_text }
 import ../../share/odds { Ending, standing }
 import ../../src/shown { ShownDelay }
 import ./clock
+import ./latest { latest_promise }
 import ./parts { TallyBar }
 import ./words { spare_text }
 
 pub view Prospects(delay: ShownDelay, deadline: Minute, endings: List<Ending>) {
-  latest = delay.steps.last() else return
-
-  match standing(delay.outcome, latest.promised, deadline, clock.now, endings) {
+  match standing(delay.outcome, latest_promise(delay), deadline, clock.now, endings) {
     :left_in_time => <p class="prospects success">"Left in time"</p>
     :missed => <p class="prospects danger">"Missed the deadline"</p>
     :needs_flight(minutes_left) => <p class="prospects danger">

@@ -1,6 +1,7 @@
 // Draws a delay as a staircase. Each promise is a tread, as high as it is later than the schedule.
 import ../../share/airport_time { hour, slip_text }
 import ../../src/shown { ShownDelay }
+import ./latest { latest_promise }
 import ./parts { ReasonBadge }
 
 // The minutes between two lines of the scale, chosen so that there are at most five.
@@ -11,7 +12,7 @@ fn scale_gap(highest: Int) -> Int {
 
 // How many minutes after the schedule the latest promise or the departure is.
 fn highest_point(delay: ShownDelay) -> Int {
-  promised = delay.steps.last()?.promised else delay.flight.scheduled
+  promised = latest_promise(delay)
   left = if delay.outcome is some(:departed(minute)) { minute } else { promised }
   max(promised, left) - delay.flight.scheduled
 }
@@ -47,7 +48,7 @@ pub view Staircase(delay: ShownDelay, typical_slip: Int? = none) {
           <ReasonBadge name={step.reason.name} hue={step.reason.hue}/>
         </Tread>
       }
-      latest = delay.steps.last()?.promised else @flight.scheduled
+      latest = latest_promise(delay)
       match delay.outcome {
         some(:departed(minute)) => <Tread
           kind="departed"

@@ -5,6 +5,7 @@ import ../../share/airport_time {
   AirportClock, ClockText, Minute, Showing, WallTime, ZoneName, hour, parse_clock,
 }
 import ../../src/shown { ShownDelay }
+import ./latest { latest_promise }
 
 // How to choose the date. It's that of a `known` minute that has the typed time, and otherwise the
 // first that puts it at or after the minute `from`. A time that the clock shows twice starts on one
@@ -45,10 +46,6 @@ pub fn DateGuess.for_joining(delay: ShownDelay, now: Int) -> DateGuess {
 // the next day, and the traveler would seem to have hours to spare.
 pub fn DateGuess.for_deadline(delay: ShownDelay, now: Int) -> DateGuess {
   DateGuess { zone: delay.flight.zone, from: max(now, delay.flight.scheduled) - 6 * hour }
-}
-
-pub fn latest_promise(delay: ShownDelay) -> Minute {
-  delay.steps.last()?.promised else panic("a delay has a step")
 }
 
 pub data TimeEntry { typed: Text = "", picked_date: time.Date? = none, answer: Showing? = none }

@@ -14,10 +14,11 @@ import ../../src/travelers { Details }
 import ./clock
 import ./correction_forms { SavedTimeField }
 import ./history_panel { EventList }
+import ./latest { latest_promise }
 import ./layout { Field }
 import ./parts { FormButtons, TitledDialog }
 import ./prospects { Prospects }
-import ./time_field { DateGuess, TimeEntry, TimeField, latest_promise }
+import ./time_field { DateGuess, TimeEntry, TimeField }
 
 pub table FormKind | label: Str {
   details          | "Edit"
