@@ -1,10 +1,9 @@
 // The forms that log a flight's first postponement, and each one after it.
 import icons { Icon }
 import router
-import widgets/combobox
 import widgets/toasts
-import ../../share/airport_time { AirportClock, ZoneName, hour, slip_text, zones_matching }
-import ../../share/airports { airport_code, flight_number, well_known_zone }
+import ../../share/airport_time { AirportClock, ZoneName, hour, slip_text }
+import ../../share/airports { flight_number }
 import ../../share/questions { is_far_promise }
 import ../../src/announcements { Effect }
 import ../../src/reasons { ListedReason }
@@ -14,6 +13,7 @@ import ./latest { latest_promise, latest_step }
 import ./layout { Field }
 import ./parts { Confirmation, FormButtons, TitledDialog }
 import ./time_field { DateGuess, TimeEntry, TimeField }
+import ./zone_field { TypedAirport, ZoneField }
 
 fn announce(effect: Effect) {
   match effect {
@@ -34,16 +34,20 @@ fn has_number(delay: ShownDelay, typed: Str) -> Bool {
   delay.flight.number == number or delay.other_numbers.has(number)
 }
 
+// A time may be typed before its airport or zone is, and its date still has to be suggested by some
+// clock. Nothing is saved by this one, since the server refuses a flight that has no zone.
+const stand_in_zone: ZoneName = "UTC"
+
 pub view NewDelayDialog(on_board: List<ShownDelay>, reasons: List<ListedReason>, on.close) {
   var number = ""
   var origin = ""
   var typed_zone = ""
   var scheduled = TimeEntry {}
   var promised = TimeEntry {}
-  live airport = airport_code(@origin)
-  live known_zone = well_known_zone(@airport else "")
-  live zone: ZoneName = @known_zone else ZoneName.of(@typed_zone) else "UTC"
-  live namesakes = on_board.filter(it => it.flight.origin == @airport and has_number(it, @number))
+  live airport = TypedAirport(@origin, @typed_zone)
+  live zone = @airport.zone else stand_in_zone
+  live namesakes =
+    on_board.filter(it => it.flight.origin == @airport.code and has_number(it, @number))
   live schedule_guess = DateGuess.for_schedule(@zone, @namesakes, clock.now)
 
   // The delay that a colleague has already opened for this flight.
@@ -96,7 +100,7 @@ pub view NewDelayDialog(on_board: List<ShownDelay>, reasons: List<ListedReason>,
           autocomplete="off"
         />
       </div>
-      if @airport is some(code) and @known_zone is none {
+      if @airport.code is some(code) and @airport.needs_zone {
         <ZoneField
           airport={code}
           key={code}
@@ -131,36 +135,6 @@ pub view NewDelayDialog(on_board: List<ShownDelay>, reasons: List<ListedReason>,
       <FormButtons submit="Log the delay" on.cancel={on.close()}/>
     </form>
   </TitledDialog>
-}
-
-// Asks for a small airport's time zone. If that's blank, it starts with the one that it was last
-// given.
-pub view ZoneField(airport: Text, typed: Text, on.enter: Text, ...input) {
-  live last_used = Server.announcements.last_zone(airport)
-  live matches = zones_matching(typed)
-
-  task fill_in {
-    restart on @last_used
-
-    if typed.is_empty() and @last_used is some(some(name)) { on.enter(name) }
-  }
-
-  <div>
-    <label>
-      "{airport}'s time zone"
-      <combobox.Combobox
-        placeholder="A large city on the same time"
-        text={typed}
-        options={@matches[..min(@matches.size, 30)]}
-        mode={:auto_highlight}
-        on.input={on.enter(value)}
-        on.pick={on.enter(value)}
-        ...
-      >
-        view row(name) { {name} }
-      </combobox.Combobox>
-    </label>
-  </div>
 }
 
 fn option_text(reason: ListedReason) -> Text {

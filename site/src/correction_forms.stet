@@ -3,19 +3,19 @@ import calls
 import editing { Draft }
 import widgets/dialog
 import ../../share/airport_time {
-  AirportClock, Minute, WallTime, ZoneName, hour, parse_clock, same_reading, span_text,
+  AirportClock, Minute, WallTime, ZoneName, same_reading, span_text,
 }
-import ../../share/airports { airport_code, well_known_zone }
+import ../../share/airports { airport_code }
 import ../../share/flight { Flight }
 import ../../src/announcements { Announcement, FlightEntry }
 import ../../src/corrections
 import ../../src/reasons { ListedReason }
 import ../../src/shown { ShownDelay, ShownStep }
-import ./announcement_forms { ZoneField }
 import ./latest { latest_step }
 import ./layout { Field }
 import ./parts { FormButtons, ReasonBadge, TitledDialog }
-import ./time_field { HourQuestion }
+import ./time_field { SavedTimeField }
+import ./zone_field { TypedAirport, ZoneField }
 
 // A step is known by its reading, since correcting the airport can give its instant to another.
 fn reading(delay: ShownDelay, step: ShownStep) -> WallTime {
@@ -150,9 +150,8 @@ pub view FlightDialog(delay: ShownDelay, deadlines: List<Minute>, on.close) {
   })
 
   var clash: Clash? = none
-  live airport = airport_code(@draft.origin.text())
-  live known_zone = well_known_zone(@airport else "")
-  live zone = @known_zone else ZoneName.of(@draft.zone.text()) else @flight.zone
+  live airport = TypedAirport(@draft.origin.text(), @draft.zone.text())
+  live zone = @airport.zone else @flight.zone
 
   // One airport's time zone is never taken for another's.
   fn reset_zone() {
@@ -196,7 +195,7 @@ pub view FlightDialog(delay: ShownDelay, deadlines: List<Minute>, on.close) {
         />
         <Field label="To" class="code" value={edit @draft.destination} required/>
       </div>
-      if @airport is some(code) and @known_zone is none {
+      if @airport.code is some(code) and @airport.needs_zone {
         <ZoneField
           airport={code}
           key={code}
@@ -211,7 +210,7 @@ pub view FlightDialog(delay: ShownDelay, deadlines: List<Minute>, on.close) {
         near={same_reading(@flight.scheduled, @flight.zone, @zone) else @flight.scheduled}
         wall={edit @draft.scheduled}
       />
-      if @airport is some(code) {
+      if @airport.code is some(code) {
         <ClockWarning delay={delay} deadlines={deadlines} airport={code} zone={@zone}/>
       }
       if @clash is some(clash) {
@@ -245,51 +244,5 @@ view ClockWarning(delay: ShownDelay, deadlines: List<Minute>, airport: Str, zone
         none => "but that clock skips {shown}."
       }
     </p>
-  </div>
-}
-
-// Typing a time moves the date to keep it `near` the saved one, as from 00:10 back to 23:50. A date
-// that the agent has typed stays. A retyped time that the clock shows twice is asked about afresh,
-// unless it reads as one of the `steps`.
-pub view SavedTimeField(
-  label: Str,
-  zone: ZoneName,
-  near: Int,
-  edit wall: Draft<WallTime>,
-  steps: List<Int> = [],
-) {
-  var is_date_typed = false
-
-  fn follow_typing() {
-    clock = AirportClock(zone)
-    if not @is_date_typed and parse_clock(@wall.time.text()) is some(shown) {
-      @wall.date.set(clock.next_date_showing(shown, near - 12 * hour))
-    }
-
-    @wall.which.set(
-      if @wall.value() is some(typed) { clock.which_among(typed, steps) } else { none }
-    )
-  }
-
-  <div class="time-field">
-    <Field label={label} class="clock" value={edit @wall.time} on.input={follow_typing()} required/>
-    <Field
-      label="Date"
-      aria-label="{label}, date"
-      type="date"
-      value={edit @wall.date}
-      on.input={
-        @is_date_typed = true
-        follow_typing()
-      }
-      required
-    />
-    if @wall.value() is some(typed) {
-      <HourQuestion zone={zone} wall={typed} form-part={edit @wall.which}>
-        view radio(which) {
-          <input type="radio" value={which.name} checked={edit @wall.which}/>
-        }
-      </HourQuestion>
-    }
   </div>
 }

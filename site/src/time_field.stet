@@ -1,11 +1,13 @@
 // A time and its date. An agent on the phone types only the time, and the date fills itself in
 // unless they change it.
+import editing { Draft }
 import time
 import ../../share/airport_time {
   AirportClock, ClockText, Minute, Showing, WallTime, ZoneName, hour, parse_clock,
 }
 import ../../src/shown { ShownDelay }
 import ./latest { latest_promise }
+import ./layout { Field }
 
 // How to choose the date. It's that of a `known` minute that has the typed time, and otherwise the
 // first that puts it at or after the minute `from`. A time that the clock shows twice starts on one
@@ -109,8 +111,54 @@ pub view TimeField(label: Str, name: HtmlName, guess: DateGuess, edit entry: Tim
   </fieldset>
 }
 
+// Typing a time moves the date to keep it `near` the saved one, as from 00:10 back to 23:50. A date
+// that the agent has typed stays. A retyped time that the clock shows twice is asked about afresh,
+// unless it reads as one of the `steps`.
+pub view SavedTimeField(
+  label: Str,
+  zone: ZoneName,
+  near: Int,
+  edit wall: Draft<WallTime>,
+  steps: List<Int> = [],
+) {
+  var is_date_typed = false
+
+  fn follow_typing() {
+    clock = AirportClock(zone)
+    if not @is_date_typed and parse_clock(@wall.time.text()) is some(shown) {
+      @wall.date.set(clock.next_date_showing(shown, near - 12 * hour))
+    }
+
+    @wall.which.set(
+      if @wall.value() is some(typed) { clock.which_among(typed, steps) } else { none }
+    )
+  }
+
+  <div class="time-field">
+    <Field label={label} class="clock" value={edit @wall.time} on.input={follow_typing()} required/>
+    <Field
+      label="Date"
+      aria-label="{label}, date"
+      type="date"
+      value={edit @wall.date}
+      on.input={
+        @is_date_typed = true
+        follow_typing()
+      }
+      required
+    />
+    if @wall.value() is some(typed) {
+      <HourQuestion zone={zone} wall={typed} form-part={edit @wall.which}>
+        view radio(which) {
+          <input type="radio" value={which.name} checked={edit @wall.which}/>
+        }
+      </HourQuestion>
+    }
+  </div>
+}
+
 // Asks which is meant, if the clock shows this time twice.
-pub view HourQuestion(zone: ZoneName, wall: WallTime, radio: view(Showing), ...fieldset) {
+view HourQuestion(zone: ZoneName, wall: WallTime, radio: view(Showing), ...fieldset) {
   clock = AirportClock(zone)
   if not clock.shows_twice(wall) { return }
 

@@ -12,13 +12,12 @@ import ../../src/shown { ShownDelay }
 import ../../src/trail
 import ../../src/travelers { Details }
 import ./clock
-import ./correction_forms { SavedTimeField }
 import ./history_panel { EventList }
 import ./latest { latest_promise }
 import ./layout { Field }
 import ./parts { FormButtons, TitledDialog }
 import ./prospects { Prospects }
-import ./time_field { DateGuess, TimeEntry, TimeField }
+import ./time_field { DateGuess, SavedTimeField, TimeEntry, TimeField }
 
 pub table FormKind | label: Str {
   details          | "Edit"
