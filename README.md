@@ -178,7 +178,7 @@ function alone opens a traveler's row.
   src/travelers.tests that a visitor can't tell who is traveling.
 - src/call_list.tests reads every page of a group on Calls as it grows and shrinks.
 - src/overdue.tests reads each screen's spare minutes and counts for generated flights and promises.
-- site/src/time_field.tests checks the suggested dates on generated delays, and src/screens.tests
+- site/src/time_guess.tests checks the suggested dates on generated delays, and src/screens.tests
   checks each screen's links and tooltips.
 - share/airport_time.tests moves times between generated pairs of zones, around their clock changes.
   src/retiming.tests corrects airports on such nights, and while colleagues save or have forms open.

@@ -2,7 +2,7 @@
 import icons { Icon }
 import router
 import widgets/toasts
-import ../../share/airport_time { AirportClock, ZoneName, hour, slip_text }
+import ../../share/airport_time { AirportClock, ZoneName, slip_text }
 import ../../share/airports { flight_number }
 import ../../share/questions { is_far_promise }
 import ../../src/announcements { Effect }
@@ -12,7 +12,8 @@ import ./clock
 import ./latest { latest_promise, latest_step }
 import ./layout { Field }
 import ./parts { Confirmation, FormButtons, TitledDialog }
-import ./time_field { DateGuess, TimeEntry, TimeField }
+import ./time_field { TimeEntry, TimeField }
+import ./time_guess { TimeGuess }
 import ./zone_field { TypedAirport, ZoneField }
 
 fn announce(effect: Effect) {
@@ -48,16 +49,14 @@ pub view NewDelayDialog(on_board: List<ShownDelay>, reasons: List<ListedReason>,
   live zone = @airport.zone else stand_in_zone
   live namesakes =
     on_board.filter(it => it.flight.origin == @airport.code and has_number(it, @number))
-  live schedule_guess = DateGuess.for_schedule(@zone, @namesakes, clock.now)
+  live schedule_guess = TimeGuess.for_schedule(@zone, @namesakes, clock.now)
 
   // The delay that a colleague has already opened for this flight.
   live joined = @namesakes.first_where(it => it.flight.date == @scheduled.date(@schedule_guess))
   live promise_guess = if @joined is some(delay) {
-    DateGuess.for_joining(delay, clock.now)
+    TimeGuess.for_joining(delay, clock.now)
   } else {
-    // The date doesn't wait for an answer about the schedule's hour.
-    earliest = TimeEntry { ..@scheduled, answer: :first }.minute(@schedule_guess)
-    DateGuess { zone: @zone, from: (earliest else clock.now) - 2 * hour }
+    TimeGuess.for_first_promise(@zone, @scheduled.earliest_minute(@schedule_guess), clock.now)
   }
 
   <TitledDialog title="New delay" on.close={on.close()}>
@@ -158,7 +157,7 @@ view ReasonField(reasons: List<ListedReason>, initial: Str = "") {
 
 pub view NewStepForm(delay: ShownDelay, reasons: List<ListedReason>) {
   var promised = TimeEntry {}
-  live guess = DateGuess.for_promise(delay, clock.now)
+  live guess = TimeGuess.for_promise(delay, clock.now)
   live minute = @promised.minute(@guess)
 
   <form

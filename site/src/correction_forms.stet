@@ -15,6 +15,7 @@ import ./latest { latest_step }
 import ./layout { Field }
 import ./parts { FormButtons, ReasonBadge, TitledDialog }
 import ./time_field { SavedTimeField }
+import ./time_guess { TimeGuess }
 import ./zone_field { TypedAirport, ZoneField }
 
 // A step is known by its reading, since correcting the airport can give its instant to another.
@@ -98,9 +99,7 @@ view StepDialog(delay: ShownDelay, step: ShownStep, reasons: List<ListedReason>,
     >
       <SavedTimeField
         label="Promised time"
-        zone={delay.flight.zone}
-        near={step.promised}
-        steps={delay.steps.map(it => Int(it.promised))}
+        guess={TimeGuess.for_saved_promise(delay, step.promised)}
         wall={edit @draft.promised}
       />
       if not @overtaken.is_empty() {
@@ -206,8 +205,7 @@ pub view FlightDialog(delay: ShownDelay, deadlines: List<Minute>, on.close) {
       }
       <SavedTimeField
         label="Scheduled for"
-        zone={@zone}
-        near={same_reading(@flight.scheduled, @flight.zone, @zone) else @flight.scheduled}
+        guess={TimeGuess.for_saved_schedule(@flight, @zone)}
         wall={edit @draft.scheduled}
       />
       if @airport.code is some(code) {

@@ -9,7 +9,8 @@ import ../../src/outcomes
 import ../../src/shown { ShownDelay }
 import ./latest { latest_promise }
 import ./parts { Confirmation, FormButtons, TitledDialog }
-import ./time_field { DateGuess, TimeEntry, TimeField }
+import ./time_field { TimeEntry, TimeField }
+import ./time_guess { TimeGuess }
 
 pub view OutcomeButtons(delay: ShownDelay) {
   var is_departing = false
@@ -38,7 +39,7 @@ pub view OutcomeButtons(delay: ShownDelay) {
 
 view DepartureDialog(delay: ShownDelay, on.close) {
   var departed = TimeEntry {}
-  live guess = DateGuess.for_departure(delay)
+  live guess = TimeGuess.for_departure(delay)
 
   <TitledDialog title="When did {delay.flight.number} leave?" on.close={on.close()}>
     // allow(unchecked-edit): The date is only a suggestion, and an outcome is never replaced.

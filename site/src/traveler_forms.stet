@@ -3,7 +3,6 @@
 import calls { CallError, Seen }
 import editing { Draft }
 import widgets/toasts
-import ../../share/airport_time { day, hour }
 import ../../src/access { ListedTraveler, Version }
 import ../../src/call_list { Call }
 import ../../src/delays
@@ -17,7 +16,8 @@ import ./latest { latest_promise }
 import ./layout { Field }
 import ./parts { FormButtons, TitledDialog }
 import ./prospects { Prospects }
-import ./time_field { DateGuess, SavedTimeField, TimeEntry, TimeField }
+import ./time_field { SavedTimeField, TimeEntry, TimeField }
+import ./time_guess { TimeGuess }
 
 pub table FormKind | label: Str {
   details          | "Edit"
@@ -76,14 +76,6 @@ view DetailsDialog(call: Call, on.refusal: CallError, on.close) {
     deadline: call.delay.flight.clock().wall_time(@traveler.deadline),
   })
 
-  // A typed time gets the date that a new deadline would, unless the saved one is from another day.
-  live from = DateGuess.for_deadline(call.delay, clock.now).from
-  live near = if @from <= @traveler.deadline < @from + day {
-    @from + 12 * hour
-  } else {
-    @traveler.deadline
-  }
-
   <TitledDialog title="{@traveler.name} on {call.delay.flight.number}" on.close={on.close()}>
     <form
       edits={edit @draft}
@@ -102,8 +94,7 @@ view DetailsDialog(call: Call, on.refusal: CallError, on.close) {
       />
       <SavedTimeField
         label="Must leave by"
-        zone={call.delay.flight.zone}
-        near={@near}
+        guess={TimeGuess.for_saved_deadline(call.delay, @traveler.deadline, clock.now)}
         wall={edit @draft.deadline}
       />
       <Field label="What's at stake" value={edit @draft.note} autocomplete="off"/>
@@ -160,7 +151,7 @@ view MoveDialog(call: Call, on.refusal: CallError, on.close) {
         </p>
       }
       if (@target?.delay else @chosen) is some(delay) {
-        guess = DateGuess.for_deadline(delay, clock.now)
+        guess = TimeGuess.for_deadline(delay, clock.now)
         <TimeField label="Must leave by" name="deadline" guess={guess} entry={edit @deadline}/>
         <p class="muted">
           "That's by {delay.flight.origin}'s clock. It's promised for {delay.flight.time_text(latest_promise(delay))}."

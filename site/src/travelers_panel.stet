@@ -2,16 +2,17 @@
 // them.
 import icons { Icon }
 import widgets/relative_time { RelativeTime }
-import ../../share/odds { Ending, standing }
+import ../../share/odds { Ending }
 import ../../src/access { ListedSettlement, ListedTraveler }
 import ../../src/call_list { Call }
 import ../../src/shown { ShownDelay }
 import ../../src/travelers
 import ./clock
 import ./layout { Field }
-import ./parts { FormButtons, TallyBar, TitledDialog }
+import ./parts { FormButtons, TitledDialog }
 import ./prospects { Prospects }
-import ./time_field { DateGuess, TimeEntry, TimeField }
+import ./time_field { TimeEntry, TimeField }
+import ./time_guess { TimeGuess }
 import ./traveler_buttons { Handler, TravelerButtons }
 import ./traveler_forms { OpenForm }
 
@@ -105,7 +106,7 @@ view TravelerDialog(delay: ShownDelay, on.close) {
       <TimeField
         label="Must leave by"
         name="deadline"
-        guess={DateGuess.for_deadline(delay, clock.now)}
+        guess={TimeGuess.for_deadline(delay, clock.now)}
         entry={edit @deadline}
       />
       <Field

@@ -1,8 +1,7 @@
 // Each test draws a delay and a moment that an agent means. They type only what the clock shows
 // then, and the suggested date has to lead back to that moment.
-import ../../share/airport_time { day }
-import ../../share/flight { Flight }
 import ../../src/shown { ShownReason, ShownStep }
+import ./time_field { TimeEntry }
 
 // Times are on the half hour, so that they often show the same on different days.
 type HalfHours = Int where 0 <= it <= 36
@@ -31,21 +30,21 @@ fn delay_rising_by(rises: Rises, due: Minute = scheduled) -> ShownDelay {
   ShownDelay { id: "", flight, steps, outcome: none, other_numbers: [] }
 }
 
-fn is_understood(meant: Int, guess: DateGuess) -> Bool {
+fn is_understood(meant: Int, guess: TimeGuess) -> Bool {
   TimeEntry { typed: AirportClock(guess.zone).time_text(meant) }.minute(guess) == meant
 }
 
 test "a deadline in the coming hours is understood" (rises: Rises, waited: HalfHours) {
   (delay, now) = (delay_rising_by(rises), scheduled + 30 * waited)
   for deadline in now - 6 * hour..now + 18 * hour by 30 {
-    expect is_understood(deadline, DateGuess.for_deadline(delay, now))
+    expect is_understood(deadline, TimeGuess.for_deadline(delay, now))
   }
 }
 
 test "a departure near the latest promise is understood" (rises: Rises) {
   delay = delay_rising_by(rises)
   for slip in -6 * hour..18 * hour by 30 {
-    expect is_understood(latest_promise(delay) + slip, DateGuess.for_departure(delay))
+    expect is_understood(latest_promise(delay) + slip, TimeGuess.for_departure(delay))
   }
 }
 
@@ -62,7 +61,7 @@ test "a recent promise is understood, and so is a new one soon after the latest"
   plausible = recent + new
   for meant in plausible {
     if plausible.count(other => (other - meant) % day == 0) == 1 {
-      expect is_understood(meant, DateGuess.for_promise(delay, now))
+      expect is_understood(meant, TimeGuess.for_promise(delay, now))
     }
   }
 }
@@ -78,7 +77,7 @@ test "a promise that reads as a logged step is the last such step, however the c
   for promised in promises {
     last = promises.last_where(it => clock.time_text(it) == clock.time_text(promised))
     meant = last else panic("it reads as itself")
-    expect is_understood(meant, DateGuess.for_promise(delay, long_midnight))
-    expect is_understood(meant, DateGuess.for_joining(delay, long_midnight))
+    expect is_understood(meant, TimeGuess.for_promise(delay, long_midnight))
+    expect is_understood(meant, TimeGuess.for_joining(delay, long_midnight))
   }
 }
