@@ -6,12 +6,13 @@ import ../share/airport_time { WallTime }
 import ../share/airports { FlightNumber }
 import ./access { Version }
 import ./account { joined, mailed_code, signed_in }
-import ./announcements { Announcement, FlightEntry }
+import ./announcements { Announcement }
 import ./call_list
 import ./corrections { Deletion }
 import ./delays
 import ./desk { Desk, at, at_desk, deletion, entry, named, new_desk, pair, retyped }
 import ./duplicates { Pair }
+import ./entries { FlightEntry }
 import ./handling
 import ./history
 import ./main { play }

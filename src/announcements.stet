@@ -2,28 +2,18 @@
 // once, the second finds the first one's delay and step, and adds to them.
 import calls
 import server/backend { Tx, User }
-import ../share/airport_time {
-  AirportClock, WallTime, ZoneName, minute_of, names_a_place, span_text,
-}
-import ../share/airports { AirportCode, FlightNumber, airport_code, flight_number, well_known_zone }
+import ../share/airport_time { WallTime, ZoneName, span_text }
 import ../share/flight { Flight, FlightKey }
 import ../share/questions { is_far_promise }
 import ./access { Found }
-import ./entries
+import ./entries { FlightEntry, key_of, read_flight }
 import ./history
-import ./model/delay { Delay, horizon }
+import ./model/delay { Delay }
 import ./model/staircase { Step, is_union, position_of, promises, with_step }
 import ./shown
 import ./state { State }
 
-// `zone` is only needed for an airport that isn't well known.
-pub data FlightEntry {
-  number: FlightNumber,
-  origin: AirportCode,
-  destination: AirportCode,
-  zone: ZoneName? = none,
-  scheduled: WallTime,
-}
+part last_zone
 
 pub data Announcement { promised: WallTime, reason_id: Text }
 
@@ -31,10 +21,6 @@ pub data Announcement { promised: WallTime, reason_id: Text }
 pub type Effect = opened | new_step | earlier_step | same_step | other_reason(Text)
 
 pub data Logged { delay_id: Text, effect: Effect }
-
-spec fn key_of(entry: FlightEntry) -> FlightKey {
-  (airports.spell_number(entry.number), airports.spell_airport(entry.origin), entry.scheduled.date)
-}
 
 // Whether the only change to the delays is that the one with this id now has the announcement.
 spec fn is_added(
@@ -240,46 +226,6 @@ fn read_step(db: State, flight: Flight, heard: Announcement, agent_id: Str) -> S
     reason_id: entries.chosen_reason(db, heard.reason_id),
     heard_by: [agent_id],
   }
-}
-
-// `was` is the flight that's being corrected, which may keep whatever zone it has.
-pub fn read_flight(entry: FlightEntry, now: Moment, was: Flight? = none) -> Flight {
-  claim if succeeds {
-    names_a_place(result.zone) or (was?.origin == result.origin and was?.zone == result.zone)
-  }
-
-  claim if succeeds { result.identity() == key_of(entry) }
-  claim if succeeds {
-    result.date.year >= 2000 and result.scheduled <= minute_of(now) + horizon
-  }
-
-  (origin, destination) =
-    (airports.spell_airport(entry.origin), airports.spell_airport(entry.destination))
-  if origin == destination {
-    fail calls.invalid("That's where the flight leaves from.", field: "destination")
-  }
-
-  zone = (well_known_zone(origin) else entry.zone)
-    else fail calls.invalid("Choose {origin}'s time zone.", field: "zone")
-  if not names_a_place(zone) and (was?.origin != origin or was?.zone != zone) {
-    fail calls.invalid("Choose a city's time zone, such as America/Chicago.", field: "zone")
-  }
-
-  Flight {
-    number: airports.spell_number(entry.number),
-    origin,
-    destination,
-    zone,
-    date: entry.scheduled.date,
-    scheduled: entries.scheduled_time(AirportClock(zone), entry.scheduled, now),
-  }
-}
-
-// The time zone of the delay at this airport that was given its zone last, of those that name a
-// place.
-export query last_zone(_: User, db: State, airport: Text) -> ZoneName? {
-  latest = db.delays.all_by(it => it.place_zone).under(airport).reversed().limit(1).values()
-  latest.first()?.flight.zone
 }
 
 // Two agents open the same flight with the same announcement, though they may spell the flight

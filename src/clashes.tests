@@ -4,16 +4,17 @@ import test_tabs { BrowserTab, css }
 import server/scenarios
 import ../share/airport_time { ClockText }
 import ../share/airports { AirportCode, FlightNumber }
-import ./announcements { FlightEntry }
 import ./corrections
 import ./delays
 import ./desk {
   Desk, as_it_is, at, at_desk, correction, deletion, entry, merged_codeshare, pair, pick,
 }
 import ./duplicates
+import ./entries { FlightEntry }
 import ./model/merging { NumberKind }
 import ./outcomes
 import ./travelers
+import ./announcements
 
 const link = "Open the other delay"
 const without_a_merge = "That flight already has a delay. To keep that one, log the missing times there, move the travelers, and have a supervisor delete this one."

@@ -5,9 +5,9 @@ import server/backend { Staff, Tx, User }
 import ../share/airport_time { Minute, WallTime }
 import ../share/flight { Flight }
 import ./access { Found, Version }
-import ./announcements { Announcement, FlightEntry, read_flight }
+import ./announcements { Announcement }
 import ./duplicates
-import ./entries
+import ./entries { FlightEntry, entry_of, read_flight }
 import ./history
 import ./model/delay { Delay, horizon }
 import ./model/merging { with_flight }
@@ -164,16 +164,6 @@ export mutation remove_step(
     id,
     "removed {shown.step_text(db, delay.flight, delay.steps[at])}",
   )
-}
-
-pub fn entry_of(flight: Flight) -> FlightEntry {
-  FlightEntry {
-    number: flight.number,
-    origin: flight.origin,
-    destination: flight.destination,
-    zone: flight.chosen_zone(),
-    scheduled: flight.clock().wall_time(flight.scheduled),
-  }
 }
 
 // Whether the only change to the delays is what `with_flight` does to this one, whose promises keep

@@ -13,10 +13,11 @@ import ../share/airports { AirportCode, FlightNumber }
 import ../share/odds { Ending }
 import ./access { ListedTraveler, Version }
 import ./account { joined }
-import ./announcements { Announcement, FlightEntry }
-import ./corrections { Deletion, entry_of }
+import ./announcements { Announcement }
+import ./corrections { Deletion }
 import ./delays
 import ./duplicates { Pair }
+import ./entries { FlightEntry, entry_of }
 import ./main { play }
 import ./model/traveler { TravelerName }
 import ./outcomes

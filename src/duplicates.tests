@@ -2,8 +2,8 @@ import test_tabs { css }
 import server/scenarios
 import ../share/airports { FlightNumber }
 import ./announcements
-import ./announcements { FlightEntry }
 import ./desk { Desk, at, at_desk, compared, correct, entry, merged_codeshare, pair, race }
+import ./entries { FlightEntry }
 import ./outcomes
 import ./travelers
 

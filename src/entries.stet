@@ -1,7 +1,8 @@
 // Checks what agents type. Each refusal names the form's field, so that it's shown there.
 import calls
-import ../share/airport_time { AirportClock, Minute, WallTime, minute_of }
-import ../share/flight { Flight }
+import ../share/airport_time { AirportClock, Minute, WallTime, ZoneName, minute_of, names_a_place }
+import ../share/airports { AirportCode, FlightNumber, well_known_zone }
+import ../share/flight { Flight, FlightKey }
 import ./model/delay { horizon }
 import ./state { State }
 
@@ -18,7 +19,7 @@ fn minute_at(clock: AirportClock, wall: WallTime, field: Str) -> Minute {
   fail refusal("The clocks go forward that night, and skip that time.", field)
 }
 
-pub fn scheduled_time(clock: AirportClock, wall: WallTime, now: Moment) -> Minute {
+fn scheduled_time(clock: AirportClock, wall: WallTime, now: Moment) -> Minute {
   if wall.date.year < 2000 {
     fail refusal("That's before the year 2000. Check the date.", "scheduled")
   }
@@ -63,4 +64,63 @@ pub fn chosen_reason(db: State, id: Str) -> Text {
   }
 
   id
+}
+
+// ## A flight
+
+// `zone` is only needed for an airport that isn't well known.
+pub data FlightEntry {
+  number: FlightNumber,
+  origin: AirportCode,
+  destination: AirportCode,
+  zone: ZoneName? = none,
+  scheduled: WallTime,
+}
+
+// What the form that corrects a flight starts with.
+pub fn entry_of(flight: Flight) -> FlightEntry {
+  FlightEntry {
+    number: flight.number,
+    origin: flight.origin,
+    destination: flight.destination,
+    zone: flight.chosen_zone(),
+    scheduled: flight.clock().wall_time(flight.scheduled),
+  }
+}
+
+pub spec fn key_of(entry: FlightEntry) -> FlightKey {
+  (airports.spell_number(entry.number), airports.spell_airport(entry.origin), entry.scheduled.date)
+}
+
+// `was` is the flight that's being corrected, which may keep whatever zone it has.
+pub fn read_flight(entry: FlightEntry, now: Moment, was: Flight? = none) -> Flight {
+  claim if succeeds {
+    names_a_place(result.zone) or (was?.origin == result.origin and was?.zone == result.zone)
+  }
+
+  claim if succeeds { result.identity() == key_of(entry) }
+  claim if succeeds {
+    result.date.year >= 2000 and result.scheduled <= minute_of(now) + horizon
+  }
+
+  (origin, destination) =
+    (airports.spell_airport(entry.origin), airports.spell_airport(entry.destination))
+  if origin == destination {
+    fail calls.invalid("That's where the flight leaves from.", field: "destination")
+  }
+
+  zone = (well_known_zone(origin) else entry.zone)
+    else fail calls.invalid("Choose {origin}'s time zone.", field: "zone")
+  if not names_a_place(zone) and (was?.origin != origin or was?.zone != zone) {
+    fail calls.invalid("Choose a city's time zone, such as America/Chicago.", field: "zone")
+  }
+
+  Flight {
+    number: airports.spell_number(entry.number),
+    origin,
+    destination,
+    zone,
+    date: entry.scheduled.date,
+    scheduled: scheduled_time(AirportClock(zone), entry.scheduled, now),
+  }
 }

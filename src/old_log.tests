@@ -9,9 +9,10 @@ import server/store
 import ../share/airport_time { AirportClock, ClockText, Minute, WallTime, ZoneName }
 import ../share/airports { AirportCode, FlightNumber }
 import ../share/flight { Flight, Outcome }
-import ./announcements { Announcement, FlightEntry }
+import ./announcements { Announcement }
 import ./delays
 import ./desk { at, entry, groups, pick, suggested }
+import ./entries { FlightEntry }
 import ./main { test_settings }
 import ./model/delay { Absorbed, Finish }
 import ./model/reason { Reason, Wording }

@@ -4,10 +4,11 @@ import time
 import server/scenarios { StoredRow, stored_rows, wait }
 import ../share/airport_time { ClockText, Showing, WallTime }
 import ../share/airports { FlightNumber }
-import ./announcements { Announcement, FlightEntry }
+import ./announcements { Announcement }
 import ./desk {
   Desk, at_desk_on, crew_option, deeds, entry, groups, named, pick, race, screen_of, type_new_delay,
 }
+import ./entries { FlightEntry }
 import ./travelers
 
 // `utc` is the time now, by which the first 01:00 is 06:00 and the second is 07:00. The scene gets

@@ -4,16 +4,17 @@ import time
 import server/scenarios { StoredRow, anonymous, stored_rows, wait }
 import ../share/airport_time { ClockText, Showing, WallTime }
 import ../share/airports { AirportCode }
-import ./announcements { FlightEntry }
 import ./corrections
 import ./desk {
   Desk, Night, as_it_is, at, at_desk, correct_airport, correction, deeds, deletion, entry, groups,
   named, on_the_night, pair, pick, race, screen_of,
 }
 import ./duplicates
+import ./entries { FlightEntry }
 import ./handling
 import ./outcomes
 import ./settling
+import ./announcements
 
 // The dates and times that a delay's schedule, promises and deadlines show.
 fn readings(desk: Desk, id: Str) -> List<Text> {

@@ -7,8 +7,9 @@ import ../../share/airport_time {
 }
 import ../../share/airports { airport_code }
 import ../../share/flight { Flight }
-import ../../src/announcements { Announcement, FlightEntry }
+import ../../src/announcements { Announcement }
 import ../../src/corrections
+import ../../src/entries { FlightEntry }
 import ../../src/reasons { ListedReason }
 import ../../src/shown { ShownDelay, ShownStep }
 import ./latest { latest_step }
