@@ -4,6 +4,7 @@ import test_tabs { BrowserTab, css }
 import server/scenarios
 import ../share/airport_time { ClockText }
 import ../share/airports { AirportCode, FlightNumber }
+import ./announcements
 import ./corrections
 import ./delays
 import ./desk {
@@ -14,7 +15,6 @@ import ./entries { FlightEntry }
 import ./model/merging { NumberKind }
 import ./outcomes
 import ./travelers
-import ./announcements
 
 const link = "Open the other delay"
 const without_a_merge = "That flight already has a delay. To keep that one, log the missing times there, move the travelers, and have a supervisor delete this one."
