@@ -14,7 +14,7 @@ import ./entries { FlightEntry, entry_of, read_flight }
 import ./history
 import ./model/delay { Delay, horizon }
 import ./model/merging { with_flight }
-import ./model/staircase { Step, Steps, position_of, records, with_step }
+import ./model/staircase { Corrected, Step, position_of, records, with_correction, without_step }
 import ./retiming
 import ./shown
 import ./shown { ShownDelay }

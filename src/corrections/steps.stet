@@ -6,11 +6,6 @@ fn find_step(delay: Delay, promised: Int) -> Size {
     else fail calls.invalid("Someone else has just corrected or removed that step.")
 }
 
-// Returns none if that's the only step.
-fn other_steps(delay: Delay, at: Size) -> Steps? {
-  Steps.of(delay.steps[..at] + delay.steps[at + 1..])
-}
-
 // If the step that was corrected was the latest, the time that it was given is the latest now.
 spec fn stays_on_top(
   before: State,
@@ -74,36 +69,15 @@ export mutation correct_step(
   Found { id, delay } = access.live_delay(db, delay_id)
   at = find_step(delay, promised)
   wrong = delay.steps[at]
-  reason_id = shown.reason(db, wrong.reason_id).id
-  heard =
-    change.over(Announcement { promised: delay.flight.clock().wall_time(promised), reason_id })
-
-  // A step may keep a reason that has been retired since.
-  var step = Step { ..wrong, promised: entries.promised_time(delay.flight, heard.promised) }
-  if heard.reason_id != reason_id { step.reason_id = entries.chosen_reason(db, heard.reason_id) }
-  if step == wrong { return Announcement { ..heard, reason_id } }
-
-  var steps: Steps = if other_steps(delay, at) is some(others) {
-    with_step(others, step)
-  } else {
-    [step]
+  (heard, step) = read_correction(db, delay.flight, wrong, change)
+  if step == wrong {
+    return Announcement { ..heard, reason_id: db.surviving_reason(wrong.reason_id) }
   }
 
-  place = position_of(steps, step.promised) else panic("it has just been added")
-  saved = steps[place]
-  later = if at == delay.steps.size - 1 { steps[place + 1..] } else { [] }
-  check_answer(later, kind, overtaken)
-
-  (was, now) = (shown.step_text(db, delay.flight, wrong), shown.step_text(db, delay.flight, saved))
-  var deed = "corrected {was} to {now}"
-  if kind == :brought_forward and not later.is_empty() {
-    removed = later.map(it => shown.step_text(db, delay.flight, it)).join(", ")
-    deed = "brought {was} forward to {now}, and removed {removed}"
-    steps.truncate(place + 1)
-  }
-
-  db.delays.put(id, Delay { ..delay, steps })
-  history.record(edit db, edit tx, id, deed)
+  corrected = with_correction(delay.steps, at, step, is_brought_forward: kind == :brought_forward)
+  check_answer(corrected.overtaken, kind, overtaken)
+  db.delays.put(id, Delay { ..delay, steps: corrected.steps })
+  history.record(edit db, edit tx, id, correction_text(db, delay.flight, wrong, corrected, kind))
 
   // Without these steps, the proof takes a long search.
   prove kind == :mistyped or stays_on_top(old db, db, id, promised, heard.promised)
@@ -114,7 +88,24 @@ export mutation correct_step(
     promised,
     if kind == :brought_forward { overtaken } else { [] },
   )
-  Announcement { ..heard, reason_id: db.surviving_reason(saved.reason_id) }
+  Announcement { ..heard, reason_id: db.surviving_reason(corrected.step.reason_id) }
+}
+
+// Returns what the form sent, and the step that it asks for in place of the `wrong` one.
+fn read_correction(
+  db: State,
+  flight: Flight,
+  wrong: Step,
+  change: Edit<Announcement>,
+) -> (Announcement, Step) {
+  reason_id = shown.reason(db, wrong.reason_id).id
+  heard =
+    change.over(Announcement { promised: flight.clock().wall_time(wrong.promised), reason_id })
+  var step = Step { ..wrong, promised: entries.promised_time(flight, heard.promised) }
+
+  // A step may keep a reason that has been retired since.
+  if heard.reason_id != reason_id { step.reason_id = entries.chosen_reason(db, heard.reason_id) }
+  (heard, step)
 }
 
 // `later` has the steps that a correction of the latest one would leave above it.
@@ -128,6 +119,23 @@ fn check_answer(later: [Step], kind: CorrectionKind?, overtaken: [Minute]) {
   }
 }
 
+// What the history says.
+fn correction_text(
+  db: State,
+  flight: Flight,
+  wrong: Step,
+  corrected: Corrected,
+  kind: CorrectionKind?,
+) -> Text {
+  (was, now) = (shown.step_text(db, flight, wrong), shown.step_text(db, flight, corrected.step))
+  if kind != :brought_forward or corrected.overtaken.is_empty() {
+    return "corrected {was} to {now}"
+  }
+
+  removed = corrected.overtaken.map(it => shown.step_text(db, flight, it)).join(", ")
+  "brought {was} forward to {now}, and removed {removed}"
+}
+
 export mutation remove_step(
   _: User,
   edit db: State,
@@ -138,7 +146,7 @@ export mutation remove_step(
   Found { id, delay } = access.live_delay(db, seen.value.id)
   seen.check_unchanged(shown.delay(db, id, delay))
   at = find_step(delay, promised)
-  steps = other_steps(delay, at) else fail calls.invalid(
+  steps = without_step(delay.steps, at) else fail calls.invalid(
     "That's the only step. Correct it, or have a supervisor delete the delay."
   )
   db.delays.put(id, Delay { ..delay, steps })

@@ -72,3 +72,37 @@ pub fn with_step(steps: Steps, heard: Step) -> Steps {
 
   all
 }
+
+// Returns none if that's the only step.
+pub fn without_step(steps: Steps, at: Size) -> Steps? { Steps.of(steps[..at] + steps[at + 1..]) }
+
+// `step` is the corrected one as it now stands among the `steps`. If it was the latest, `overtaken`
+// has those whose times are now after its own.
+pub data Corrected { steps: Steps, step: Step, overtaken: List<Step> }
+
+// Replaces the step that's `at` this place. The new one goes in by its time, or joins another that
+// has it. The overtaken steps go if it was brought forward, and otherwise stay.
+pub fn with_correction(steps: Steps, at: Size, step: Step, is_brought_forward: Bool) -> Corrected {
+  require at < steps.size
+
+  claim if at == steps.size - 1 and (is_brought_forward or result.overtaken.is_empty()) {
+    result.steps[result.steps.size - 1].promised == step.promised
+  }
+
+  claim every other in steps {
+    other.promised == steps[at].promised
+      or records(result.steps, other)
+      or (is_brought_forward and promises(result.overtaken, other.promised))
+  }
+
+  var all: Steps = if without_step(steps, at) is some(others) {
+    with_step(others, step)
+  } else {
+    [step]
+  }
+
+  place = position_of(all, step.promised) else panic("it has just been added")
+  overtaken: List<Step> = if at == steps.size - 1 { all[place + 1..] } else { [] }
+  if is_brought_forward and not overtaken.is_empty() { all.truncate(place + 1) }
+  Corrected { step: all[place], steps: all, overtaken }
+}
