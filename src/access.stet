@@ -3,7 +3,6 @@
 import calls
 import server/backend { User }
 import server/private_rows { Private }
-import ../share/airport_time { Minute }
 import ./account
 import ./model/delay { Delay, Finish }
 import ./model/reason { Reason }
@@ -86,9 +85,11 @@ pub fn traveler(db: State, user: User, id: Str) -> FoundTraveler {
   find_traveler(db, user, id) else fail calls.not_found("That traveler has been removed.")
 }
 
+pub fn is_handler(user: User, saved: Traveler) -> Bool { saved.handler_id == user.id }
+
 // Whether this user may edit, move, settle or remove a traveler.
-fn may_change(user: User, saved: Traveler) -> Bool {
-  saved.handler_id is none or saved.handler_id == user.id or user.role >= Role.supervisor.rank()
+pub fn may_change(user: User, saved: Traveler) -> Bool {
+  saved.handler_id is none or is_handler(user, saved) or user.role >= Role.supervisor.rank()
 }
 
 pub fn check_may_change(db: State, user: User, saved: Traveler) {
@@ -101,48 +102,4 @@ pub fn check_is_unsettled(saved: Traveler) {
   if saved.settlement is not none {
     fail calls.invalid("{saved.name} is settled. Undo that first.")
   }
-}
-
-// Each change adds to a traveler's trail, so its length tells even one that was changed back.
-pub data Version { id: Text, revision: Int }
-
-pub fn version(id: Str, saved: Traveler) -> Version { Version { id, revision: saved.trail.size } }
-
-pub data ListedSettlement { rebooking: Text?, agent: Text, at: Moment }
-
-pub data ListedTraveler {
-  key id: Text,
-  version: Version,
-  name: Text,
-  note: Text,
-  deadline: Minute,
-  handler: Text?,
-  settlement: ListedSettlement?,
-  is_mine: Bool,
-  may_change: Bool,
-}
-
-pub fn listed(db: State, user: User, id: Str, saved: Traveler) -> ListedTraveler {
-  ListedTraveler {
-    id,
-    version: version(id, saved),
-    name: saved.name,
-    note: saved.note,
-    deadline: saved.deadline,
-    handler: saved.handler_id.map(handler_id => account.name_of(db, handler_id)),
-    settlement: saved.settlement.map(it => ListedSettlement {
-      rebooking: it.rebooking.map(words => Text(words)),
-      agent: account.name_of(db, it.agent_id),
-      at: it.at,
-    }),
-    is_mine: saved.handler_id == user.id,
-    may_change: may_change(user, saved),
-  }
-}
-
-// The earliest deadline comes first.
-pub fn travelers(db: State, user: User, delay_id: Str) -> List<ListedTraveler> {
-  rows = db.travelers.all().under(delay_id).to_list()
-  all = rows.filter_map(((key, stored)) => listed(db, user, key.1, try open_row(user, stored)))
-  all.sorted_by(it => it.deadline)
 }

@@ -4,7 +4,6 @@ import server/scenarios { Reply, TestClient, anonymous, checkpoint }
 import server/two_worlds
 import ../share/airport_time { WallTime }
 import ../share/airports { FlightNumber }
-import ./access { Version }
 import ./account { joined, mailed_code, signed_in }
 import ./announcements { Announcement }
 import ./call_list
@@ -23,6 +22,7 @@ import ./people { invited }
 import ./reasons
 import ./reset
 import ./settling
+import ./shown { Version }
 import ./trail
 import ./travelers
 

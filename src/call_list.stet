@@ -4,9 +4,9 @@ import fields
 import server/backend { User }
 import ../share/airport_time { Minute }
 import ../share/flight { Outcome }
-import ./access { FoundTraveler, ListedTraveler }
+import ./access { FoundTraveler }
 import ./model/traveler { Traveler }
-import ./shown { ShownDelay }
+import ./shown { ListedTraveler, ShownDelay }
 import ./state { State }
 import ./traveler_rules { saved_at }
 
@@ -78,7 +78,7 @@ fn call_for(db: State, user: User, found: FoundTraveler) -> Call {
       delay_id,
       db.delays.get(delay_id) else panic("a traveler's delay is in the log"),
     ),
-    traveler: access.listed(db, user, id, found.traveler),
+    traveler: shown.traveler(db, user, id, found.traveler),
   }
 }
 

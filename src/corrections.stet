@@ -7,7 +7,7 @@ import calls { Edit, Seen }
 import server/backend { Staff, Tx, User }
 import ../share/airport_time { Minute, WallTime }
 import ../share/flight { Flight }
-import ./access { Found, Version }
+import ./access { Found }
 import ./announcements { Announcement }
 import ./clashes
 import ./entries { FlightEntry, entry_of, read_flight }
@@ -17,7 +17,7 @@ import ./model/merging { with_flight }
 import ./model/staircase { Corrected, Step, position_of, records, with_correction, without_step }
 import ./retiming
 import ./shown
-import ./shown { ShownDelay }
+import ./shown { ShownDelay, Version }
 import ./state { State }
 
 part corrections/steps, corrections/flight, corrections/deletion

@@ -1,12 +1,12 @@
 // What the board and a delay's own screen show.
 import server/backend { User }
 import ../share/odds { Ending }
-import ./access { ListedTraveler }
+import ./access
 import ./model/comparison { Comparison }
 import ./model/delay { Delay }
 import ./outlook
 import ./outlook { is_outlook }
-import ./shown { ShownDelay }
+import ./shown { ListedTraveler, ShownDelay }
 import ./state { State }
 
 // The page counts the `endings` itself, since the odds change with the clock. Settled travelers are
@@ -62,7 +62,7 @@ fn board_row(db: State, user: User, id: Str, delay: Delay) -> BoardRow {
   }
 
   endings = outlook.for_delay(db, delay).map(it => it.ending)
-  travelers = access.travelers(db, user, id).filter(it => it.settlement is none)
+  travelers = shown.travelers(db, user, id).filter(it => it.settlement is none)
   BoardRow { delay: shown.delay(db, id, delay), endings, travelers }
 }
 

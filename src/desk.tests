@@ -11,7 +11,6 @@ import server/scenarios { Reply, TestClient, move_clock, set_disk_fault, wait }
 import ../share/airport_time { ClockText, WallTime, ZoneName }
 import ../share/airports { AirportCode, FlightNumber }
 import ../share/odds { Ending }
-import ./access { ListedTraveler, Version }
 import ./account { joined }
 import ./announcements { Announcement }
 import ./corrections { Deletion }
@@ -23,7 +22,7 @@ import ./model/traveler { TravelerName }
 import ./outcomes
 import ./people { invited }
 import ./reasons
-import ./shown { ShownDelay }
+import ./shown { ListedTraveler, ShownDelay, Version }
 import ./trail
 import ./travelers { Details }
 

@@ -1,9 +1,10 @@
 // Who is calling each traveler.
 import calls { Seen }
 import server/backend { Tx, User }
-import ./access { Version }
+import ./access
 import ./account
 import ./model/traveler { Traveler }
+import ./shown { Version }
 import ./state { State }
 import ./trail
 import ./traveler_rules { changes_one, saved_at }

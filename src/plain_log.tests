@@ -10,7 +10,6 @@ import server/scenarios { TestClient, kill, start }
 import ../share/airport_time { AirportClock, ClockText, Minute, ZoneName }
 import ../share/airports { AirportCode, FlightNumber }
 import ../share/odds { Ending, Tally, odds_by }
-import ./access { Version }
 import ./announcements { Announcement }
 import ./call_list
 import ./corrections { CorrectionKind }
@@ -24,6 +23,7 @@ import ./model/traveler { TravelerName }
 import ./outcomes
 import ./reasons
 import ./settling
+import ./shown { Version }
 import ./trail
 import ./travelers { Details }
 

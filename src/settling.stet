@@ -1,8 +1,9 @@
 // A traveler who needs no more calls.
 import calls { Seen }
 import server/backend { Tx, User }
-import ./access { FoundTraveler, Version }
+import ./access { FoundTraveler }
 import ./model/traveler { Rebooking, Settlement, Traveler }
+import ./shown { Version }
 import ./state { State }
 import ./trail
 import ./traveler_rules { changes_one, is_theirs_to_change }

@@ -2,10 +2,11 @@
 // and goes when they do.
 import calls { Seen }
 import server/backend { Tx, User }
-import ./access { FoundTraveler, Version }
+import ./access { FoundTraveler }
 import ./account
 import ./history { ListedEvent }
 import ./model/traveler { TrailEntry, Traveler }
+import ./shown { Version }
 import ./state { State }
 
 // Every change to a traveler is saved by this, which returns their new version.
@@ -19,7 +20,7 @@ pub fn save(
   if not db.delays.has(key.0) { panic("a traveler's delay is in the log") }
   traveler.trail.push(TrailEntry { agent_id: tx.user_id, at: tx.now, deed })
   db.travelers.put(key, access.for_the_desk(traveler))
-  access.version(key.1, traveler)
+  shown.version(key.1, traveler)
 }
 
 // Refuses a save from a screen that's out of date, and says what it missed.
@@ -28,7 +29,7 @@ pub fn check_unchanged(db: State, found: FoundTraveler, seen: Seen<Version>) {
     "{found.traveler.name} has changed since you looked: {account.name_of(db, last.agent_id)} {last.deed}."
   })
 
-  seen.check_unchanged(access.version(found.key.1, found.traveler), message)
+  seen.check_unchanged(shown.version(found.key.1, found.traveler), message)
 }
 
 // The newest comes first. It's none if the traveler has been removed.

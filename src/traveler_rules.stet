@@ -1,9 +1,10 @@
 // What the claims about travelers say. These are written from NOTES.md, apart from the code that
 // they check.
 import server/backend { User }
-import ./access { Version }
+import ./access
 import ./model/traveler { Traveler }
 import ./roles { Role }
+import ./shown { Version }
 import ./state { State }
 
 pub spec fn saved_at(db: State, user: User, key: (Text, Text)) -> Traveler? {

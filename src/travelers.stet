@@ -4,9 +4,10 @@ import unicode
 import server/backend { Tx, User }
 import ../share/airport_time { WallTime }
 import ../share/flight { Flight }
-import ./access { FoundTraveler, ListedTraveler, Version }
+import ./access { FoundTraveler }
 import ./entries
 import ./model/traveler { Traveler, TravelerName, TravelerNote }
+import ./shown { ListedTraveler, Version }
 import ./state { State }
 import ./trail
 import ./traveler_rules {
@@ -14,7 +15,7 @@ import ./traveler_rules {
 }
 
 export query list(user: User, db: State, delay_id: Text) -> List<ListedTraveler> {
-  access.travelers(db, user, access.delay(db, delay_id).id)
+  shown.travelers(db, user, access.delay(db, delay_id).id)
 }
 
 export mutation add(
@@ -42,8 +43,7 @@ export mutation add(
 }
 
 fn is_listed(db: State, user: User, delay_id: Str, name: Str) -> Bool {
-  access.travelers(db, user, delay_id)
-    .any(it => unicode.name_key(it.name) == unicode.name_key(name))
+  shown.travelers(db, user, delay_id).any(it => unicode.name_key(it.name) == unicode.name_key(name))
 }
 
 fn name_is_taken() -> calls.CallError {

@@ -3,9 +3,9 @@ import extra/data_table { Query }
 import extra/text_order
 import ../../share/odds { Ending }
 import ../../share/urgency { Urgency, urgency }
-import ../../src/access { ListedTraveler }
 import ../../src/call_list { Call }
 import ../../src/delays
+import ../../src/shown { ListedTraveler }
 import ./clock
 import ./latest { latest_promise }
 import ./layout { Desk }

@@ -3,9 +3,8 @@ import calls
 import router
 import widgets/dialog
 import widgets/menus
-import ../../src/access { ListedTraveler }
 import ../../src/corrections { Deletion }
-import ../../src/shown { ShownDelay }
+import ../../src/shown { ListedTraveler, ShownDelay }
 import ./correction_forms { FlightDialog }
 import ./merge_dialog { MergeDialog }
 import ./parts { MoreMenu }

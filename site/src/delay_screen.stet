@@ -1,12 +1,11 @@
 // One flight's delay.
 import ../../share/airport_time { Minute, hour }
 import ../../share/odds { had_left, minutes_overdue, spare_minutes, spare_needed }
-import ../../src/access { ListedTraveler }
 import ../../src/account
 import ../../src/delays
 import ../../src/history
 import ../../src/reasons { ListedReason }
-import ../../src/shown { ShownDelay }
+import ../../src/shown { ListedTraveler, ShownDelay }
 import ../../src/travelers
 import ./announcement_forms { NewStepForm }
 import ./clock

@@ -4,10 +4,10 @@ import calls { Seen }
 import icons { Icon }
 import widgets/dialog
 import widgets/menus
-import ../../src/access { ListedTraveler, Version }
 import ../../src/call_list { Call }
 import ../../src/handling
 import ../../src/settling
+import ../../src/shown { ListedTraveler }
 import ../../src/travelers
 import ./parts { MoreMenu }
 import ./traveler_forms { FormKind, OpenForm, as_shown }

@@ -3,11 +3,10 @@
 import calls { CallError, Seen }
 import editing { Draft }
 import widgets/toasts
-import ../../src/access { ListedTraveler, Version }
 import ../../src/call_list { Call }
 import ../../src/delays
 import ../../src/settling { SettlementKind }
-import ../../src/shown { ShownDelay }
+import ../../src/shown { ListedTraveler, ShownDelay, Version }
 import ../../src/trail
 import ../../src/travelers { Details }
 import ./clock

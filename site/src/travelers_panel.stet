@@ -3,9 +3,8 @@
 import icons { Icon }
 import widgets/relative_time { RelativeTime }
 import ../../share/odds { Ending }
-import ../../src/access { ListedSettlement, ListedTraveler }
 import ../../src/call_list { Call }
-import ../../src/shown { ShownDelay }
+import ../../src/shown { ListedSettlement, ListedTraveler, ShownDelay }
 import ../../src/travelers
 import ./clock
 import ./layout { Field }

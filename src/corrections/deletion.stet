@@ -14,7 +14,7 @@ export mutation delete(staff: Staff, edit db: State, seen: Seen<Deletion>) {
   }
 
   Found { id, delay } = access.delay(db, seen.value.delay.id)
-  travelers = access.travelers(db, User.of_staff(staff), id).map(it => it.version)
+  travelers = shown.travelers(db, User.of_staff(staff), id).map(it => it.version)
   seen.check_unchanged(Deletion { delay: shown.delay(db, id, delay), travelers })
   _ = db.travelers.remove_range(:under(id))
   db.delays.remove(id)
