@@ -98,7 +98,7 @@ pub proof fn never_guesses(clock: AirportClock, wall: WallTime, which: Showing) 
 }
 
 pub fn AirportClock.wall_time(self, minute: Int) -> WallTime {
-  wall = WallTime { date: @date(minute), time: @time_text(minute) }
+  wall = WallTime { date: @date(minute), time: @bare_text(minute) }
   WallTime { ..wall, which: @which_among(wall, [minute]) }
 }
 
@@ -130,15 +130,20 @@ pub fn AirportClock.next_date_showing(self, shown: time.TimeOfDay, from: Int) ->
 
 pub fn AirportClock.date(self, minute: Int) -> time.Date { @rules.to_local(moment_of(minute)).date }
 
-// As in 23:15.
-pub fn AirportClock.time_text(self, minute: Int) -> Text {
+// As in 01:20, which doesn't say which is meant if the clock shows it twice.
+pub fn AirportClock.bare_text(self, minute: Int) -> Text {
   @rules.format("%H:%M", moment_of(minute))
 }
 
 // As in 23:15, or 01:20 CST for a time that the clock shows twice.
-pub fn AirportClock.exact_text(self, minute: Int) -> Text {
+pub fn AirportClock.time_text(self, minute: Int) -> Text {
   wall = @wall_time(minute)
-  if wall.which is none { wall.time } else { "{wall.time} {@zone_text(minute)}" }
+  if wall.which is none { wall.time } else { @zoned_text(minute) }
+}
+
+// As in 23:15 CST, for where no airport's clock is taken for granted.
+pub fn AirportClock.zoned_text(self, minute: Int) -> Text {
+  "{@bare_text(minute)} {@zone_text(minute)}"
 }
 
 // As in Mon 1 Mar.

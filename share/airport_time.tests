@@ -71,7 +71,7 @@ test "a date and a time alone give an instant only if no other shows the same" (
   start = moment_of((11_000 + days % 15_000) * day)
   change = minute_of(clock.rules.next_change(start) else start)
   minutes = List.filled_by(41, i => change + (i - 20) * 30 + offset)
-  readings = minutes.map(it => WallTime { date: clock.date(it), time: clock.time_text(it) })
+  readings = minutes.map(it => WallTime { date: clock.date(it), time: clock.bare_text(it) })
   for i in 10..=30 {
     is_alone = readings.count(it => it == readings[i]) == 1
     expect clock.minute_at(readings[i]) == if is_alone { minutes[i] } else { none }

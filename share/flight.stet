@@ -29,13 +29,13 @@ pub fn Flight.chosen_zone(self) -> ZoneName? {
 // As in 21:10 on Mon 1 Mar.
 pub fn Flight.schedule_text(self) -> Text {
   clock = @clock()
-  "{clock.exact_text(@scheduled)} on {clock.day_text(@scheduled)}"
+  "{clock.time_text(@scheduled)} on {clock.day_text(@scheduled)}"
 }
 
 // As in 23:15, or as a timetable has it, 00:40⁺¹ for the day after the scheduled one.
 pub fn Flight.time_text(self, minute: Int) -> Text {
   clock = @clock()
-  "{clock.exact_text(minute)}{day_mark(time.days_between(@date, clock.date(minute)))}"
+  "{clock.time_text(minute)}{day_mark(time.days_between(@date, clock.date(minute)))}"
 }
 
 fn day_mark(days: Int) -> Text {

@@ -59,7 +59,7 @@ fn retimed(minute: Minute, was: Flight, zone: ZoneName, whose: Str) -> Minute {
   claim if succeeds { is_retyped(was, minute, zone, result) }
 
   same_reading(minute, was.zone, zone) else fail calls.invalid(
-    "The clocks go forward there that night, and skip {whose}, {was.clock().time_text(minute)}. Correct that first.",
+    "The clocks go forward there that night, and skip {whose}, {was.clock().bare_text(minute)}. Correct that first.",
     field: "origin",
   )
 }

@@ -21,7 +21,7 @@ fn readings(desk: Desk, id: Str) -> List<Text> {
   delay = desk.shown(id)
   deadlines = desk.ann.send(Server.travelers.list(id)).map(it => it.deadline)
   minutes = [delay.flight.scheduled] + delay.steps.map(it => it.promised) + deadlines
-  minutes.map(it => "{delay.flight.clock().date(it)} {delay.flight.clock().time_text(it)}")
+  minutes.map(it => "{delay.flight.clock().date(it)} {delay.flight.clock().bare_text(it)}")
 }
 
 fn all_rows() -> List<StoredRow> {

@@ -181,7 +181,7 @@ export mutation move(
 // As in 04:14 CST on Mon 1 Mar, which still reads rightly once they're on another flight.
 pub fn deadline_text(flight: Flight, traveler: Traveler) -> Text {
   (clock, minute) = (flight.clock(), traveler.deadline)
-  "{clock.time_text(minute)} {clock.zone_text(minute)} on {clock.day_text(minute)}"
+  "{clock.zoned_text(minute)} on {clock.day_text(minute)}"
 }
 
 export mutation remove(user: User, edit db: State, seen: Seen<Version>) {

@@ -89,14 +89,16 @@ view DelayCard(delay: ShownDelay, children: view()) {
 // The odds are for the traveler whose deadline comes next, or else for an hour.
 view Odds(row: BoardRow) {
   live waiting = row.travelers.filter(it => it.deadline >= clock.now)
-  live stranded = row.travelers.size - @waiting.size
+  live past_deadline = row.travelers.size - @waiting.size
 
   promised = latest_promise(row.delay)
   counts = odds_by(row.endings, promised, @waiting.first()?.deadline, clock.now)
 
   <div class="odds">
-    if @stranded > 0 {
-      <p class="danger">"{@stranded.with_noun("traveler", "travelers")} past their deadline"</p>
+    if @past_deadline > 0 {
+      <p class="danger">
+        "{@past_deadline.with_noun("traveler", "travelers")} past their deadline"
+      </p>
     }
     if @waiting.first() is some(next) {
       spare = spare_minutes(promised, next.deadline, clock.now)

@@ -145,16 +145,14 @@ view Cell(call: Call, field: Str, endings: List<Ending>) {
       " " <span class="muted route">{delay.flight.route()}</span>
       <small class="progress">
         match delay.outcome {
-          none => "Promised for {airport.exact_text(latest_promise(delay))}"
-          some(:departed(minute)) => "Left at {airport.exact_text(minute)}"
+          none => "Promised for {airport.time_text(latest_promise(delay))}"
+          some(:departed(minute)) => "Left at {airport.time_text(minute)}"
           some(:canceled) => "Canceled"
         }
       </small>
     </div>
     "deadline" => <div>
-      <span class="clock">
-        "{airport.time_text(traveler.deadline)} {airport.zone_text(traveler.deadline)}"
-      </span>
+      <span class="clock">{airport.zoned_text(traveler.deadline)}</span>
       <small>{airport.day_text(traveler.deadline)}</small>
     </div>
     "handler" => <Handler traveler={traveler}/>

@@ -235,7 +235,7 @@ view ClockWarning(delay: ShownDelay, deadlines: List<Minute>, airport: Str, zone
   <div class="alert warning" role="status">
     <p>
       "The clock differs at {airport}. The schedule, promises and deadlines keep their dates and times, "
-      shown = flight.clock().exact_text(example)
+      shown = flight.clock().time_text(example)
       match same_reading(example, flight.zone, zone) {
         some(moved)
           if moved < example => "so {shown} will come {span_text(example - moved)} sooner."

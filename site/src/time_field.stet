@@ -114,7 +114,7 @@ view HourQuestion(zone: ZoneName, wall: WallTime, radio: view(Showing), ...field
     <legend>"The clocks go back that night. Which is it?"</legend>
     for which in Showing.all {
       minute = clock.minute_at(WallTime { ..wall, which }) else continue
-      <label>radio(which) "The {which.name}, {clock.exact_text(minute)}"</label>
+      <label>radio(which) "The {which.name}, {clock.time_text(minute)}"</label>
     }
   </fieldset>
 }

@@ -17,7 +17,7 @@ pub type TimeGuess { pub readonly zone: ZoneName, from: Int, landmarks: List<Lan
 pub fn TimeGuess.date_for(self, typed: Str) -> time.Date? {
   (clock, shown) = (AirportClock(@zone), try parse_clock(typed))
   same =
-    @landmarks.last_where(it => it.gives_date and parse_clock(clock.time_text(it.minute)) == shown)
+    @landmarks.last_where(it => it.gives_date and parse_clock(clock.bare_text(it.minute)) == shown)
   if same is some(found) { clock.date(found.minute) } else { clock.next_date_showing(shown, @from) }
 }
 

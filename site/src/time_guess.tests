@@ -31,7 +31,7 @@ fn delay_rising_by(rises: Rises, due: Minute = scheduled) -> ShownDelay {
 }
 
 fn is_understood(meant: Int, guess: TimeGuess) -> Bool {
-  TimeEntry { typed: AirportClock(guess.zone).time_text(meant) }.minute(guess) == meant
+  TimeEntry { typed: AirportClock(guess.zone).bare_text(meant) }.minute(guess) == meant
 }
 
 test "a deadline in the coming hours is understood" (rises: Rises, waited: HalfHours) {
@@ -75,7 +75,7 @@ test "a promise that reads as a logged step is the last such step, however the c
   delay = delay_rising_by(rises.map(it => HalfHours(it % 3)), long_midnight)
   (clock, promises) = (delay.flight.clock(), delay.steps.map(it => it.promised))
   for promised in promises {
-    last = promises.last_where(it => clock.time_text(it) == clock.time_text(promised))
+    last = promises.last_where(it => clock.bare_text(it) == clock.bare_text(promised))
     meant = last else panic("it reads as itself")
     expect is_understood(meant, TimeGuess.for_promise(delay, long_midnight))
     expect is_understood(meant, TimeGuess.for_joining(delay, long_midnight))
