@@ -1,18 +1,18 @@
 // Refusing a correction that would give a flight a second delay, with advice on what to do instead.
 import calls
+import ../share/clash_code
 import ./access { Found }
 import ./duplicates
 import ./model/delay { Delay }
 import ./state { State }
 
-// The refusal's code has the other delay's id, for the form to link to.
 pub fn check_flights_are_free(db: State, saved: Found, corrected: Delay) {
   for flight in [corrected.flight] + corrected.absorbed.map(it => it.flight) {
     (id, delay) = db.delays.find(it => it.flight, flight.identity()) else continue
     if id == saved.id { continue }
     whose = if flight.number == corrected.flight.number { "That flight" } else { flight.number }
     fail calls.invalid("{whose} already has a delay. {advice(db, saved, Found { id, delay })}")
-      .with_code("clash:{id}")
+      .with_code(clash_code.for_delay(id))
   }
 }
 

@@ -2,10 +2,9 @@
 import calls
 import editing { Draft }
 import widgets/dialog
-import ../../share/airport_time {
-  AirportClock, Minute, WallTime, ZoneName, same_reading, span_text,
-}
+import ../../share/airport_time { AirportClock, Minute, WallTime, ZoneName, same_reading, span_text }
 import ../../share/airports { airport_code }
+import ../../share/clash_code
 import ../../share/flight { Flight }
 import ../../src/announcements { Announcement }
 import ../../src/corrections
@@ -176,7 +175,7 @@ pub view FlightDialog(delay: ShownDelay, deadlines: List<Minute>, on.close) {
       on.submit={
         @clash = none
         await Server.corrections.correct_flight(delay.id, form) catch e {
-          other_id = e.code?.strip_prefix("clash:") else fail e
+          other_id = clash_code.delay_id(e.code else "") else fail e
           @clash = Clash { other_id, advice: e.message }
           return
         }
