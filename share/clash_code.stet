@@ -1,5 +1,5 @@
-// A correction that's refused because the flight has another delay has that one's id in its code, so
-// that the form can link to it.
+// A correction that's refused because the flight has another delay has that one's id in its code,
+// so that the form can link to it.
 const prefix = "clash:"
 
 pub fn for_delay(id: Str) -> Text {

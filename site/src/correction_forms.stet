@@ -2,7 +2,9 @@
 import calls
 import editing { Draft }
 import widgets/dialog
-import ../../share/airport_time { AirportClock, Minute, WallTime, ZoneName, same_reading, span_text }
+import ../../share/airport_time {
+  AirportClock, Minute, WallTime, ZoneName, same_reading, span_text,
+}
 import ../../share/airports { airport_code }
 import ../../share/clash_code
 import ../../share/flight { Flight }

@@ -1,6 +1,5 @@
 // What can be done to a traveler, on Calls and on their delay's screen. Each decision goes by the
 // traveler as their row showed them when it was pressed.
-import calls { Seen }
 import icons { Icon }
 import widgets/dialog
 import widgets/menus
