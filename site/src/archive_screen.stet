@@ -14,6 +14,10 @@ const endings: List<FilterOption> = [
   FilterOption { value: "canceled", label: "Canceled" },
 ]
 
+fn query_of(search: Str, filter: Str, sort: Str, page: Int, page_size: Int) -> Query {
+  Query { search, filter, sort, page, page_size }
+}
+
 view ArchiveScreen(
   edit search: Text = "",
   edit filter: Text = "",
@@ -21,22 +25,10 @@ view ArchiveScreen(
   edit page: Int = 1,
   edit page_size: Int = 25,
 ) at "/past" in Desk {
-  live query = Query {
-    search: @search,
-    filter: @filter,
-    sort: @sort,
-    page: @page,
-    page_size: @page_size,
-  }
+  live query = query_of(@search, @filter, @sort, @page, @page_size)
 
-  live found = await Server.archive.list(Query {
-    search: @search,
-    filter: @filter,
-    sort: @sort,
-    page: @page,
-    page_size: @page_size,
-  })
-
+  // An awaited call runs before the view is drawn, so it can use the parameters, but not `query`.
+  live found = await Server.archive.list(query_of(@search, @filter, @sort, @page, @page_size))
   live choices = await Server.reasons.choices(with_retired: true)
   live columns = [
     data_table.column("flight", "Flight"),
