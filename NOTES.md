@@ -53,7 +53,6 @@ The counts:
 
 ## Other rules that a user would notice
 Logging:
-- Every time is typed and shown by the departure airport's clock.
 - Opening a flight that's already logged adds to its delay, whose schedule and destination stand.
 - If a second agent gives another reason for a step, they're told that the first stands.
 - A retired reason isn't offered for a new step, but Past can still be narrowed to it.

@@ -1,23 +1,171 @@
 # The Delay That Keeps Growing
 
-A log for a night travel desk. Agents record each departure time that an airline announces, its
-stated reason, and how the delay ended. The app draws the promises as a staircase, and says how many
-past flights at the same postponement, for the same reason, left within a traveler's spare minutes.
-Calls lists the travelers of every flight by urgency, for agents to take, edit, move and settle.
-Supervisors keep the reasons and merge duplicates. NOTES.md has the rules and the open questions.
+Airlines often postpone one flight again and again. This web app helps the agents on a night travel
+desk to judge whether a traveler can afford to wait. They log each departure time that's announced,
+the reason that's given, and in the end the departure or the cancellation. The app draws those promises
+as a staircase. It then counts how many past flights, at the same postponement and for the same reason,
+left within the traveler's spare minutes.
 
-## Starting it
-    ADMIN_EMAIL=you@example.com ADMIN_PASSWORD=… stet run --watch
+The Calls screen lists every flight's travelers by urgency, so that agents can share them out.
+Supervisors keep the list of reasons, and merge duplicates. SPEC.md is the owner's brief, and NOTES.md
+has the rules that this page leaves out.
 
-Sign in at http://127.0.0.1:8081, press "Start with the usual six" under Reasons, and invite the desk
-under People. With no mail settings, each invitation's link is printed. The counts appear as delays
-finish, and old flights can be entered with their dates. Any admin can demote or disable another.
+## Trying it
+You need Stet, and Node 22.15 or later. Start the app from this folder:
 
-To check it, run `stet prove` and `stet test --scripts`. That and `--watch` need Node 22.15 or later.
+    ADMIN_EMAIL=you@example.com ADMIN_PASSWORD=try-the-night-desk stet run --watch
+
+Open http://127.0.0.1:8081, and sign in with that address and password. These steps go from an empty
+desk to a traveler's count, at any hour. Every time is typed and shown by the departure airport's clock.
+A form suggests each time's date, so only change the dates that a step names.
+
+1. Go to Reasons, and press "Start with the usual six".
+2. Give the desk a past flight. Go to Live, and press "Log a delay". Type AA 1 from ORD to SFO,
+   scheduled for 22:00 and postponed to 23:00, and choose Crew as the reason. Change the schedule's
+   date to 10 February 2025, and press "Log the delay".
+3. Press "It departed", type 23:20, and press "Record the departure".
+4. Log AA 2 as in step 2, and record that it departed at 00:30.
+5. Log AA 3 as in step 2. Press "It was canceled", and then "Record the cancellation".
+6. Log UA 482 as in step 2, but with tomorrow as its schedule's date. This one stays live.
+7. Press "Add a traveler". Type Kim as the name and 23:45 under "Must leave by", and press "Add".
+
+Kim's row now reads "45 min to spare · 1 of 3 in time". AA 1 left 20 minutes after its promise, which
+would be soon enough for her. AA 2 took 90, and AA 3 never left. Calls has her under "At risk".
+
+To add your colleagues, invite them under People. With no mail settings, the server prints each
+invitation's link. Any admin can demote or disable another.
+
+## What's proved
+`stet prove` proves these rules for every input, of the server and of the functions that the page counts
+with. The proofs trust Stet's store, and say nothing about a call that crashes. They don't cover the
+screens, and "What's only tested" lists what else they leave out.
+
+### The three rules in SPEC.md
+1. **Two agents who log the same announcement create one step.** A flight never gets a second delay,
+   under any of its numbers, and a time that's already a step doesn't make another.
+2. **Only finished delays serve as comparisons, and each counts once.** A live delay on its second
+   postponement, say, is compared with every finished delay that had a second for the same reason,
+   whatever came before or after, and with no other. Merged reasons count as one. A flight that was
+   logged as two delays counts twice until they're merged.
+3. **A canceled flight always counts as missing the deadline.** It's always in the total, and no number
+   of spare minutes puts it in time.
+
+### The counts
+- A past flight's slip is how long after its promise, at that postponement, it really left. It's in time
+  exactly if that slip, added to the latest promise, meets the traveler's deadline. Once the promise has
+  passed, a count leaves out just the flights that would have gone already.
+- Spare minutes run from the promise or from now, whichever is later, so they're never more than the
+  clock leaves. Less time never gives better odds.
+- A traveler's row and the outlook never give odds on a deadline that has gone by, and the outlook never
+  follows someone who's settled.
+- A traveler on a canceled flight needs another, with just the minutes that the clock leaves them,
+  until their deadline's minute is over. They've then missed it.
+- The board has every live delay and no finished one, each with its latest promise and comparisons.
+
+### Logging
+- An announcement that's accepted has one step on its flight's delay, and never joins another day's.
+  A new step has the reason that was heard. Every other step keeps its time, its reason and those who
+  heard it, and no other delay changes.
+- A new step goes after all the others, unless the agent says that the desk missed it. It's within
+  24 hours of the schedule, unless they confirm its date.
+- While the reason given and the latest step's are neither retired nor merged, a live delay's screen
+  accepts its latest promise again, or a later one within the week, once any far date is confirmed.
+- A corrected latest step stays the latest, unless the agent says that it was mistyped. Every other
+  step keeps its time and reason, apart from those that the agent agreed to remove.
+- The departure or cancellation that's saved is the one that the agent gave. A live delay takes any
+  departure that has happened, from its schedule to a week after, but one that's over 30 minutes before
+  the latest promise has to be confirmed.
+- A new promise or a departure that the clock shows twice is refused unless it says which is meant.
+
+### Travelers
+- The server lists every traveler for Calls once, with their real deadline and their flight's outcome,
+  unless they're settled or their flight left by their deadline. It lists nobody else.
+- Each is in the group that NOTES.md gives. So a canceled flight's traveler is Stranded until their
+  deadline is over 24 hours past, and nobody is under Older while there's still time.
+- Taking, handing back, editing, moving, settling or undoing changes just that traveler, and only if
+  nobody has changed them since the screen showed them. It adds one entry to their trail, and leaves
+  every delay and its history alone.
+- While a traveler has a handler, only that person or a supervisor edits, moves, settles or removes
+  them, and only that person hands them back. Someone else only takes them by confirming a takeover.
+- A settled traveler isn't taken, edited or moved. One who's rebooked has words on how, and undoing a
+  settling leaves them untaken.
+- A moved traveler is on the chosen delay, which is live, and no longer on their old one. They have
+  the deadline that was typed, by its clock, and the same name, note, handler and earlier trail.
+- Removing a traveler takes only the one who was seen. Deleting a delay takes nobody from a delay that
+  stays. Handing back a disabled person's travelers frees all of theirs, and nobody else's.
+
+### Correcting a flight, and merging two delays
+- A corrected delay keeps its links, steps and travelers, and stands only for flights from its corrected
+  airport. A number that's corrected to a new one is given up, and the delay's other numbers still lead
+  to it. No other delay changes, and nor do its travelers.
+- If the zone stays, so do the promises and deadlines. Otherwise each becomes what would be saved if its
+  old date and time were typed on the new clock. Nothing else about a step or a traveler changes, except
+  that a deadline which moves adds one entry to the trail.
+- A merged delay has each promised time of both, with its reason and those who heard it, and no other.
+  Where both have a time, the kept delay's reason stands. It has an outcome just if one of them did,
+  every link and traveler of both, and the duplicate's history.
+- It has their flight numbers on the kept delay's day, less one that was mistyped. A number that's new
+  to the kept delay is neither taken nor freed until the supervisor says which it is.
+- Flights from two airports, or over twelve hours apart, are never merged.
+
+### Every save, including any kind that's added later
+- An agent can't change the reasons, remove a delay, or save an outcome under another name or time.
+  They only change a finished delay by reopening it, within an hour of finishing it themselves.
+- No departure is before its schedule, or over two minutes ahead of the server's clock. No flight is
+  scheduled over a week ahead, or given a date before 2000 by its airport's calendar.
+- No promise or departure is over a week after the schedule. A delay that an earlier release saved
+  like that is let off until it's put right.
+- No airport is given a time zone that has no area, such as EST, or one under Etc. A delay that an
+  earlier release saved with one can keep it, but not take it to another airport.
+- The history is never rewritten, and a reason is never removed. Nothing is merged into a reason
+  that's already been merged away.
+- A delay that's deleted or merged away leaves no traveler behind.
+
+## What's checked as it runs
+Every save checks that a delay's promises rise from its schedule, that no flight has two delays, that
+a traveler is on just one delay and it's in the log, that each step's reason is in the list, and that
+only a supervisor sets someone else's name. A new release won't start on rows that have a departure
+before its schedule, a step with no reason or a traveler with no delay. The compiler checks that one
+function alone opens a traveler's row.
+
+## What's only tested
+`stet test --scripts` runs the tests. These parts are tested, and not proved:
+- **The page.** No proof covers what it sends to the server, what it passes to the proved functions,
+  such as the time now, or how it words their answers. Nor does one cover the chart, the typical time,
+  Patterns, the order and filters on Calls, or which travelers the board shows and counts.
+- **Saving at once.** The proof of one step takes two saves in turn. Tests show that the store makes
+  them take turns, and what the second agent is told.
+- **Typing.** Tests check the suggested dates, hours and zones, and how a typed time or flight number
+  becomes the one that's saved. They check that a correction, a schedule or a deadline asks which hour
+  is meant.
+- **Corrections.** Tests check that a step is removed, that a corrected step or flight is saved as it
+  was typed, and that a new clock shows the same dates and times. They cover the refusals, their advice
+  and the form's warning too.
+- **Travelers.** Tests cover adding one, what an edit saves, and the limits on names and deadlines. They
+  check that disabling someone hands their travelers back.
+- **The rest.** Tests cover a merge's other refusals, and what a history or a trail says. They check
+  that a deletion takes just the chosen delay, and is refused if that has changed. Unless a rule above
+  says that a fair request is accepted, that's only tested too.
+
+Most tests are scenes, which run the real page against the real server. These go further:
+- src/plain_log.tests takes generated actions on both the server and a plain list, and compares them.
+- Agents who save at once are tried in many orders, and one announcement under crashes and lost replies.
+- src/access.tests has every route refuse visitors, people who have left, and roles that it isn't for.
+  It also checks that no reply gives an agent's email address to another agent or a visitor, and
+  src/travelers.tests that a visitor can't tell who is traveling.
+- Each screen's counts, the pages on Calls, the suggested dates and zones, and the changes of the clocks
+  are tried on generated inputs.
+- src/old_log.tests opens logs that earlier releases wrote, and src/walkthrough.tests follows the steps
+  under "Trying it" at each hour of the day.
+- test/large_log.sh runs the built server with thousands of flights, and one that has 850 travelers.
 
 ## Limits
 - In the hour that the clocks repeat, agents say which 01:20 they mean. Agents who answer differently
   log different times, so one announcement can become two steps. Correcting one to the other joins them.
+- In a few past changes of the clocks, such as Moscow's in 2014, both hours have the same abbreviation.
+  The forms still say "first" and "second", but the screens can't tell the two apart.
+- A delay's heading names only its schedule's zone, so it says "Times are ORD's (CDT)" all through the
+  night when that becomes CST.
 - Correcting a flight's date doesn't move its promises or its travelers' deadlines. If all were typed
   on the wrong day, correct each step and edit each traveler. Until then, a traveler can seem to have
   a day more or less to spare.
@@ -48,158 +196,26 @@ To check it, run `stet prove` and `stet test --scripts`. That and `--watch` need
   both. Those under Older cost more until they're settled or removed, and with 3,000 of them the board
   opens in a tenth of a second and Calls in half a second.
 
-## What's proved
-These rules are proved of the server, and of the functions that the page counts with. The proofs trust
-Stet's store, and say nothing about a call that crashes. Throughout, these parts are only tested:
-- The page itself: what it sends to the server and passes to those functions, and how it words their
-  answers. That includes the time now, which is by the agent's device.
-- Suggesting a date or a time zone, and turning a typed time or flight number into the one that's saved.
-- What the entries in a history or a trail say.
-- That a fair request is accepted, except where a rule below says so.
-
-**Logging**
-- An announcement that's accepted has exactly one step on its flight's delay. If its time is new,
-  the step has the reason that was heard. Every other step keeps its time, its reason and those who
-  heard it, and no other delay changes. By either form, a new step goes after all the others, unless
-  the agent says that the desk missed it. It's within 24 hours of the schedule, unless they confirm
-  its date.
-- Logging a flight that has a delay, under any of its numbers, never opens a second, and never joins
-  another day's. So a second agent who logs the same announcement adds no step. That two saves at once
-  take turns, and what the second agent is told, are only tested.
-- A live delay's screen always accepts its latest promise again, or a later one within the week, once
-  any date that it asks about is confirmed. That's proved where neither the reason given nor the latest
-  step's is retired or merged.
-- When the latest step is corrected, it stays the latest, unless the agent says that it was mistyped.
-  Every other step keeps its time and reason, apart from those that the agent agreed to remove. That the
-  corrected step gets the time and reason that were typed is only tested.
-- The departure or cancellation that's saved is the one that the agent gave. A departure over 30
-  minutes before the latest promise is refused unless it's confirmed. Apart from that, a live delay
-  takes any that has happened, from its schedule to a week after.
-- Whatever else is right about it, a new promise or a departure that the clock shows twice is refused
-  unless it says which. That's only tested of corrections, schedules and deadlines, and so is which
-  answer a form starts on.
-
-**The counts**
-- A live delay on its second postponement, say, is compared with every finished delay that had a second
-  for the same reason, and with no other. Each counts once, with its real ending, and merged reasons
-  count as one. A flight that was logged as two delays counts twice until they're merged.
-- The board has every live delay, and no finished one, each with its latest promise and how those
-  comparisons ended. Which travelers the board lists, and in what order, is only tested.
-- Once the promise has passed, a count leaves out just the flights that would have gone already. One
-  of the rest is in time exactly if its slip, added to the promise, meets the traveler's deadline.
-  Spare minutes run from the promise or from now, whichever is later, so they're never more than the
-  clock leaves.
-- A canceled flight is always in the total and never in time, and less time never gives better odds.
-- A traveler on a canceled flight needs another, with just the minutes that the clock leaves them,
-  until their deadline's minute is over. They've then missed it.
-- A traveler's row and the outlook never give odds on a deadline that has gone by, and the outlook never
-  follows someone who's settled.
-- The chart, the typical time, the Patterns screen and which traveler the board shows are only tested.
-
-**The call list**
-- The server lists every traveler once, unless they're settled or their flight left by their deadline,
-  and nobody else. Each has their real deadline and their flight's outcome. So a canceled flight's
-  travelers stay on it until they're settled.
-- Each is in the group that NOTES.md gives. A canceled flight's traveler is Stranded until their deadline
-  is over 24 hours past, and nobody is under Older while there's still time. The order, the filters and
-  the board's count are only tested.
-- Taking, handing back, editing, moving, settling or undoing changes just that traveler, and only if
-  nobody has changed them since the screen showed them. It adds one entry to their trail, and leaves
-  every delay and its history alone.
-- While a traveler has a handler, only that person or a supervisor edits, moves, settles or removes
-  them, and only that person hands them back. Someone else only takes them by confirming a takeover,
-  and is then the handler. Any agent can still undo a settling, or correct the flight's clock, which
-  moves the deadline.
-- A settled traveler isn't taken, edited or moved. One who's rebooked has words on how, and undoing a
-  settling leaves them untaken.
-- A moved traveler is on the chosen delay, which is live, and no longer on their old one. They have
-  the deadline that was typed, by its clock, and the same name, note and handler.
-- Removing a traveler takes only the one who was seen. Deleting a delay takes nobody from a delay that
-  stays. That it deletes just the chosen delay, and is refused if that has changed, is only tested.
-- Handing back a disabled person's travelers frees all of theirs, and nobody else's. That disabling
-  someone sets this off is only tested.
-- Adding a traveler, what an edit saves, and the limits on names and deadlines are only tested.
-
-**Correcting a flight, including its airport or time zone**
-- The delay keeps its links, and each step in its place, with its reason and those who heard it. It
-  keeps every traveler, with their name, note, handler, settlement and trail. No other delay changes,
-  and nor do its travelers.
-- If the zone stays, so do the promises and deadlines. Otherwise each becomes what would be saved if its
-  old date and time were typed on the new clock, as the first of two unless it was a second. That it then
-  shows that date and time is only tested. A traveler's trail gains one entry if their deadline moves,
-  and otherwise none.
-- The delay only stands for flights from its corrected airport, so it leaves the old one's free.
-- That the number, airports, zone and schedule are saved as they were typed is only tested. So are the
-  refusals, their advice and the form's warning.
-
-**Merging two delays**
-- The result has each promised time of both, with its reason and those who heard it, and no other.
-  Where both have a time, the kept delay's reason stands. It has an outcome just if one of them did,
-  every link of both, and their flight numbers on the kept delay's day, less one that was mistyped.
-- If the duplicate's number is new to the kept delay, it's neither taken nor freed without the
-  supervisor's answer.
-- Every traveler moves to it, with their handler, settlement and trail, and the duplicate's history is
-  copied there.
-- Flights from two airports, or over twelve hours apart, are never merged. The other refusals are only
-  tested.
-- When its flight is corrected, its other numbers and its links still lead to it. A number that's
-  corrected to a new one is given up.
-
-**For every kind of save, including any that's added later**
-- An agent can't change the reasons, remove a delay, or save an outcome under another name or time.
-  They only change a finished delay by reopening it, within an hour of finishing it themselves.
-- No departure is before its schedule, or over two minutes ahead of the server's clock. No flight is
-  scheduled over a week ahead, or given a date before 2000.
-- No promise or departure is over a week after the schedule. A delay that an earlier release saved
-  like that is let off until it's put right.
-- No airport is given a time zone that has no area, such as EST, or one under Etc. A delay that an
-  earlier release saved with one can keep it, but not take it to another airport.
-- The history is never rewritten, and a reason is never removed. Nothing is merged into a reason
-  that's already been merged away.
-- A delay that's deleted or merged away leaves no traveler behind.
-
-## What's checked as it runs
-Every save checks that a delay's promises rise from its schedule, that no flight has two delays, that
-a traveler is on just one delay and it's in the log, that each step's reason is in the list, and that
-only a supervisor sets someone else's name. A new release won't start on rows that have a departure
-before its schedule, a step with no reason or a traveler with no delay. The compiler checks that one
-function alone opens a traveler's row.
-
-## What's only tested
-- src/plain_log.tests takes generated actions on the server and on a plain list, and compares what
-  they accept and show, including the call list and corrected airports. Removing a step, and the rest
-  of correcting one, rest on that and on examples.
-- Agents who save at once are tried in many orders, and one announcement under crashes and lost
-  replies too. test/large_log.sh checks the comparisons on the built server with 3,000 flights, and
-  the call list with 3,000 more. It also corrects the airport of a flight with 850 travelers, and asks
-  for the time zone of one with 3,000 delays.
-- src/access.tests has every route refuse visitors, people who have left, and roles that it isn't
-  for. It also checks that no reply to an agent or a visitor gives away an agent's email address, and
-  src/travelers.tests that a visitor can't tell who is traveling.
-- src/call_list.tests reads every page of a group on Calls as it grows and shrinks.
-- src/overdue.tests reads each screen's spare minutes and counts for generated flights and promises.
-- site/src/time_guess.tests checks the suggested dates on generated delays, and src/screens.tests
-  checks each screen's links and tooltips.
-- share/airport_time.tests moves times between generated pairs of zones, around their clock changes.
-  src/retiming.tests corrects airports on such nights, and while colleagues save or have forms open.
-- src/repeated_hour.tests types a time that the clock shows twice in every form, and gives each answer.
-- src/zones.tests checks the suggested time zone after generated corrections, merges and deletions.
-- src/clashes.tests follows the advice of each correction that's refused for another delay.
-- src/old_log.tests opens a log that has a flight from before 2000, and deletes that delay. It
-  also opens one whose travelers were saved before the call list, and one that has EST as a zone.
-- Examples cover the rest: the forms' questions, stale screens, time zones and clock changes, and the
-  figures and drawings on each screen.
-
 ## Where things are
 - src/model/ has the staircase, the comparisons and merging, as plain functions with their claims.
-- src/state.stet has the tables and their rules, and src/access.stet says who may do what. The other
-  files in src/ are mostly the queries and mutations that the page calls.
+- src/state.stet has the tables and their rules, and src/access.stet says who may do what.
+  src/entries.stet checks what agents type, and src/shown.stet builds the delays and travelers that the
+  page gets. The other files in src/ are mostly the queries and mutations that the page calls.
+- A call's address has its module's name. So the files in src/corrections/ are parts of
+  src/corrections.stet, and src/last_zone.stet is a part of src/announcements.stet.
+- src/retiming.stet puts a delay's promises and deadlines on a corrected airport's clock, and
+  src/clashes.stet refuses a correction that would give a flight two delays.
 - src/trail.stet saves each change to a traveler, and src/traveler_rules.stet has the terms for the
   claims about those changes.
-- src/retiming.stet puts a delay's promises and deadlines on a corrected airport's clock.
 - share/ has what both sides use: airport clocks, flight numbers, the count itself, the groups on
-  Calls, and which times an agent is asked to confirm.
-- site/ is the page. The .tests files are beside what they test, and src/desk.tests has their helpers.
+  Calls, which times an agent is asked to confirm, and a clash's code.
+- site/src/ is the page. Its forms share time_field.stet and zone_field.stet, time_guess.stet suggests a
+  time's date and hour, and latest.stet finds a delay's latest promise.
+- The .tests files are beside what they test, or are named for a subject. src/desk.tests has the helpers
+  that scenes share, apart from those for accounts, which are in src/account.tests and src/people.tests.
+
+Spec functions, the rules' own arithmetic in src/state.stet and the plain list in src/plain_log.tests
+repeat some of the code on purpose, so that one slip can't change both. Keep them apart from it.
 
 The page uses Stet's look, icons, data_table, dialog, menus, toasts, tooltips and combobox. It leaves
 out tabs, since each screen has an address, and shortcuts, since agents spend their time in text
@@ -208,11 +224,15 @@ table, since that scrolls in a box and starts with every group open. Stet has no
 here are plain markup.
 
 ## Putting it online
-Stet's pages are experimental, and `stet doc KNOWN.pages` lists their known bugs.
+Stet's pages are experimental, so try each release in the desk's own browsers.
 
-For a hosting service, run `stet release --verify --target x86_64-linux-gnu` and then `stet deploy docker`, which adds a Dockerfile and out/backup. Ship everything in out/, and give it these settings. `stet doc DEPLOY BACKUPS` has the rest.
+Run `stet release --verify --target x86_64-linux-gnu`, which writes the server to out/main with the page
+inside it. Then run `stet deploy docker`, which adds a Dockerfile and out/backup. Some copies of Stet
+leave that command's tools out. Ship everything in out/, and give the server these settings:
 - HOST=0.0.0.0 serves other machines, and PORT is 8080 by default. HOSTS lists the names that people call it by, separated by commas, such as notes.example.com or a router's nas.lan or nas.fritz.box. The server refuses any other, apart from an address or a local name such as localhost.
 - STET_BEHIND_PROXY=https says that a proxy in front of it handles TLS. With no proxy, as on a local network, set it to `none`. Passwords and cookies then travel unencrypted.
 - DATA is the folder that it saves in, which has to be on a disk that lasts. After the first start, set DATA_THERE=1, so that it won't start empty if that disk is missing. Back it up with `out/backup --from FOLDER --to NEW_FOLDER`, and never with cp.
 - ADMIN_EMAIL and ADMIN_PASSWORD add an admin. Use an address that's yours, since its mail can reset the password. If no admin can sign in, a new address adds another.
 - SMTP is the mail relay's HOST:PORT, and SMTP_LOGIN is user:password@HOST if it needs a login. MAIL_FROM is the sender's address, and SITE_URL is where a mail's links lead.
+
+Back up before each new release, since an older one may not open the data that a newer one has saved.

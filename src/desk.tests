@@ -34,10 +34,12 @@ pub fn at_desk(scene: fn(Desk)) { play(() => scene(new_desk())) }
 // Starts the scene at another moment, such as "2027-07-01T07:00" in UTC.
 pub fn at_desk_on(utc: Str, scene: fn(Desk)) {
   play(() => {
-    move_clock(moment(utc) - moment("2027-03-01T09:00"))
+    move_clock(moment(utc) - scene_start())
     scene(new_desk())
   })
 }
+
+pub fn scene_start() -> Moment { moment("2027-03-01T09:00") }
 
 fn moment(utc: Str) -> Moment { time.parse("{utc}:00Z") else panic("not a time") }
 

@@ -1,7 +1,10 @@
 // The desk's main job from start to end, by the forms alone.
 import test_tabs { BrowserTab, css }
-import server/scenarios
-import ./desk { at_desk, groups, type_new_delay }
+import time
+import server/scenarios { move_clock }
+import ./account { signed_in }
+import ./desk { at_desk, groups, scene_start, type_new_delay }
+import ./main { play }
 
 // Logs three flights that were due at 22:00 on that date, and promised for 23:00. One left 20
 // minutes after that, one 90, and one was canceled.
@@ -42,5 +45,26 @@ test "old flights need only their schedule's date, and then give tonight's trave
     expect tab.texts(css(".prospects")) == counts
     tab.click("Calls")
     expect groups(tab) == " | Kim | Lee" and tab.texts(css(".prospects")) == counts
+  })
+}
+
+// Tomorrow is by the reader's own calendar, which may be a day either side of the one in UTC.
+test "README.md's example works at any hour" with scenarios, test_tabs {
+  set_time_limit(120s)
+  play(() => {
+    (later, utc_offset) = (1h * each(0..24), each(-12h, 14h))
+    move_clock(later)
+    tomorrow = time.date(scene_start() + later + utc_offset + 24h)
+
+    tab = signed_in("admin").open_tab("/")
+    for control in ["Reasons", "Start with the usual six", "Live"] { tab.click(control) }
+    log_past_flights(tab, "2025-02-10")
+    type_new_delay(tab, "UA 482", "22:00", "23:00")
+    tab.type("Scheduled for, date", "{tomorrow}")
+    tab.click("Log the delay")
+    add_traveler(tab, "Kim", "23:45")
+    expect tab.texts(css(".prospects")) == ["45 min to spare · 1 of 3 in time"]
+    tab.click("Calls")
+    expect groups(tab) == " | Kim | "
   })
 }
